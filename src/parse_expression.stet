@@ -1,5 +1,6 @@
 // The grammar of expressions, from the loosest operator to the tightest.
 import ./operators { Aggregate, Operator }
+import ./parse_query { finish_subquery, sees_query }
 import ./parser { Parser }
 import ./refusal { refuse_at }
 import ./syntax { Expression, Form }
@@ -110,6 +111,10 @@ fn comparison(edit input: Parser) -> Expression {
 
 fn membership(edit input: Parser, take left: Expression) -> Form {
   input.need("(")
+  if sees_query(input) {
+    return :subquery(:member, finish_subquery(edit input), [left])
+  }
+
   var operands: List<Expression> = [left]
   operands.append(parse_expressions(edit input))
   input.need(")")
@@ -164,7 +169,9 @@ fn operand_form(edit input: Parser) -> Form {
 
   if input.eat("case") { return case(edit input) }
   if input.eat("cast (") { return cast(edit input) }
+  if input.eat("exists (") { return :subquery(:exists, finish_subquery(edit input), []) }
   if input.eat("(") {
+    if sees_query(input) { return :subquery(:scalar, finish_subquery(edit input), []) }
     inner = parse_expression(edit input)
     input.need(")")
     return inner.form

@@ -11,6 +11,7 @@ fn outline(expression: Expression) -> Text {
       name.text
     }
     :apply(operator, operands) => "({operator.label} {operands.map(outline).join(" ")})"
+    :subquery(test, _, operands) => "{test.name}[{operands.map(outline).join(" ")}]"
     :aggregate(aggregate, _, operands) => "{aggregate.name}[{operands.map(outline).join(" ")}]"
   }
 }
@@ -23,14 +24,15 @@ fn parsed(sql: Str) -> Text {
 }
 
 test parsed {
-  "1 + 2 * t.a - 3"                       => "(- (+ 1 (* 2 t.a)) 3)"
-  "(1 + 2) * -a"                          => "(* (+ 1 2) (- 0 a))"
-  "a OR NOT b = 1 AND c OR d"             => "(OR a (AND (NOT (= b 1)) c) d)"
-  "a NOT BETWEEN 1 AND 2 AND b != 3"      => "(AND (NOT (BETWEEN a 1 2)) (<> b 3))"
-  "a || 'x' LIKE b IS NOT NULL"           => "(NOT (IS NULL (LIKE (|| a x) b)))"
-  "a IN (1, -9223372036854775808)"        => "(IN a 1 -9223372036854775808)"
-  "CASE a WHEN 1 THEN CAST(b AS int) END" => "(CASE a 1 (CAST b) null)"
-  "coalesce(sum(DISTINCT a), count(*))"   => "(coalesce sum[a] count[])"
+  "EXISTS (SELECT 1) OR a NOT IN (SELECT 1)" => "(OR exists[] (NOT member[a]))"
+  "1 + 2 * t.a - 3"                          => "(- (+ 1 (* 2 t.a)) 3)"
+  "(1 + 2) * -a"                             => "(* (+ 1 2) (- 0 a))"
+  "a OR NOT b = 1 AND c OR d"                => "(OR a (AND (NOT (= b 1)) c) d)"
+  "a NOT BETWEEN 1 AND 2 AND b != 3"         => "(AND (NOT (BETWEEN a 1 2)) (<> b 3))"
+  "a || 'x' LIKE b IS NOT NULL"              => "(NOT (IS NULL (LIKE (|| a x) b)))"
+  "a IN (1, -9223372036854775808)"           => "(IN a 1 -9223372036854775808)"
+  "CASE a WHEN 1 THEN CAST(b AS int) END"    => "(CASE a 1 (CAST b) null)"
+  "coalesce(sum(DISTINCT a), count(*))"      => "(coalesce sum[a] count[])"
 }
 
 test "mistakes are refused where they are" {

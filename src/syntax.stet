@@ -12,3 +12,70 @@ pub type Form =
   | column(qualifier: Name?, name: Name)
   | apply(Operator, List<Expression>)
   | aggregate(Aggregate, is_distinct: Bool, List<Expression>)
+  | subquery(Test, Box<Query>, List<Expression>)
+
+// How an expression uses a subquery. Only `member`, which is IN, has an operand.
+pub type Test = scalar | exists | member
+
+// Where an entry of a list was written, and the comma after it, if it isn't the last.
+pub data Entry { span: Span, comma: Span? }
+
+// `span` leaves out the WITH clause.
+pub data Query {
+  common: WithClause?,
+  body: Body,
+  order: List<SortKey> = [],
+  limit: Int? = none,
+  offset: Int = 0,
+  span: Span,
+}
+
+pub data WithClause { tables: List<CommonTable>, span: Span }
+pub data CommonTable { name: Name, query: Box<Query>, entry: Entry }
+pub data SortKey { key: Expression, direction: Direction }
+pub data Direction { is_descending: Bool, nulls_first: Bool }
+
+pub data Body { form: BodyForm, span: Span }
+
+// The operations of `combine` are applied from left to right.
+pub type BodyForm =
+  | select(Box<Select>)
+  | nested(Box<Query>)
+  | combine(Box<Body>, List<(SetOperation, Body)>)
+
+pub type SetOperation = union_all | union | intersect | difference
+
+// `group_at` is where a GROUP BY stands, or would stand.
+pub data Select {
+  is_distinct: Bool = false,
+  items: List<Item>,
+  joins: List<Join> = [],
+  filter: Expression? = none,
+  group_by: List<Expression>? = none,
+  group_at: Size,
+  having: Expression? = none,
+}
+
+pub data Item { form: ItemForm, entry: Entry }
+pub type ItemForm = wildcard(qualifier: Name?) | value(Expression, alias: Name?)
+
+// The first table of a FROM, and any after a comma, is an inner join with no condition.
+// `table_span` includes the alias.
+pub data Join {
+  kind: JoinKind,
+  origin: Origin,
+  alias: Name?,
+  table_span: Span,
+  condition: Condition,
+}
+
+pub type Origin = named(Name) | derived(Box<Query>)
+
+pub table JoinKind | keeps_left: Bool | keeps_right: Bool {
+  inner            | false            | false
+  left             | true             | false
+  right            | false            | true
+  full             | true             | true
+}
+
+pub type Condition = always | on(Expression) | using(List<Name>, Span) | natural(Span)
