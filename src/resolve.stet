@@ -1,0 +1,154 @@
+// Works out what each name in a query means, checks the types, and turns the query into a plan.
+part resolve_terms
+
+import ./parse_query
+import ./plan { Block, BlockForm, Id, Join, Plan, Select, Slot, Source, Term }
+import ./refusal { Refusal, refuse_at }
+import ./scope { Field, Scope, find_field }
+import ./syntax { Body, Expression, Item, Name, Query }
+import ./tokens { spell }
+import ./values { Column, Type, common_type }
+
+// What a query can see of a table or a view.
+pub data Heading { id: Id, columns: List<Column> }
+pub type Headings = Map<Text, Heading>
+
+pub data Resolved { plan: Plan, columns: List<Column> }
+
+// The name of an output that's neither a column nor a call, and has no alias.
+const no_name = "?column?"
+
+type Resolver {
+  headings: read Headings,
+  plan: Plan = Plan {},
+  block_columns: List<List<Column>> = [],
+  scopes: List<Scope> = [],  // The innermost is last.
+}
+
+pub fn resolve(query: Query, headings: Headings) -> Resolved {
+  var resolver = Resolver { headings }
+  root = resolver.query(query)
+  Resolved { plan: resolver.plan, columns: resolver.block_columns[root] }
+}
+
+pub fn resolve_text(sql: Str, headings: Headings) -> Resolved {
+  resolve(parse_query.parse(sql), headings)
+}
+
+// Whatever is read in a FROM needs names that tell its columns apart.
+pub fn check_unique(columns: [Column], at: Int) {
+  var names = Set<Text>()
+  for column in columns {
+    if not names.add(column.name) {
+      fail refuse_at(at, "more than one column is called {spell(column.name)}")
+    }
+  }
+}
+
+fn Resolver.add_block(edit self, take form: BlockForm, take columns: List<Column>) -> Int {
+  @plan.blocks.push(Block { form, width: columns.size })
+  @block_columns.push(columns)
+  @plan.root()
+}
+
+// Returns the block that gives the query's rows.
+fn Resolver.query(edit self, query: Query) -> Int {
+  :select(select) = query.body.form else fail refuse_at(query.span.start, "not supported yet")
+  @select(select.value)
+}
+
+fn Resolver.select(edit self, select: syntax.Select) -> Int {
+  @scopes.push(Scope())
+  var joins = List<Join>(), outputs = List<Field>()
+  for join in select.joins { joins.push(@join(join)) }
+  filters = @conditions(select.filter)
+  for item in select.items { outputs.append(@item(item)) }
+
+  _ = @scopes.pop()
+  terms = outputs.map(output => output.term)
+  form =
+    BlockForm.select(Select { joins, filters, outputs: terms, is_distinct: select.is_distinct })
+  @add_block(form, outputs.map(output => output.column()))
+}
+
+fn Resolver.scope(self) -> edit Scope { @scopes[@scopes.size - 1] }
+
+fn Resolver.join(edit self, join: syntax.Join) -> Join {
+  (origin, columns) = @origin(join.origin)
+  source = @plan.sources.size
+  @plan.sources.push(origin)
+  var fields = List<Field>()
+  for at, column in columns {
+    term = Term.slot(Slot { source, column: at })
+    fields.push(Field { name: column.name, kind: column.kind, term })
+  }
+
+  shared: List<Name> = match join.condition {
+    :using(names, _) => names
+    :natural(span) => @scope().fields
+      .filter(left => fields.any(right => right.name == left.name))
+      .map(field => Name { text: field.name, span })
+    :always | :on(_) => []
+  }
+
+  pairs = @scope().join(known_as(join), fields, join.kind, shared)
+  conditions = if join.condition is :on(condition) {
+    @conditions(condition)
+  } else {
+    pairs.map(((left, right)) => Term.apply(:equal, [left, right]))
+  }
+
+  Join { source, kind: join.kind, conditions }
+}
+
+fn known_as(join: syntax.Join) -> Name {
+  if join.alias is some(alias) { return alias }
+  :named(name) = join.origin else panic("the parser gives every subquery an alias")
+  name
+}
+
+fn Resolver.origin(edit self, origin: syntax.Origin) -> (Source, List<Column>) {
+  match origin {
+    :named(name) => {
+      heading = @headings.get(name.text)
+        else fail refuse_at(name.span.start, "there's no table or view called {spell(name.text)}")
+      (:relation(heading.id), heading.columns)
+    }
+    :derived(query) => {
+      block = @table_query(query.value)
+      (:block(block), @block_columns[block])
+    }
+  }
+}
+
+// A query that's read as a table can't see the columns of the queries around it.
+fn Resolver.table_query(edit self, query: Query) -> Int {
+  around = replace(edit @scopes, [])
+  block = @query(query)
+  @scopes = around
+  check_unique(@block_columns[block], query.span.start)
+  block
+}
+
+fn Resolver.item(edit self, item: Item) -> List<Field> {
+  match item.form {
+    :wildcard(none) => {
+      if @scope().fields.is_empty() { fail refuse_at(item.entry.span.start, "* needs a FROM") }
+      copy @scope().fields
+    }
+    :wildcard(some(alias)) => copy @scope().table(alias.text) else fail unknown_alias(alias)
+    :value(expression, alias) => {
+      (term, kind) = @term(expression)
+      [Field { name: alias?.text else default_name(expression), kind, term }]
+    }
+  }
+}
+
+fn default_name(expression: Expression) -> Text {
+  match expression.form {
+    :column(_, name) => name.text
+    :apply(operator, _) if operator.is_function => operator.label
+    :aggregate(aggregate, _, _) => aggregate.name
+    else => no_name
+  }
+}

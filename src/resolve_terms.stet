@@ -1,0 +1,77 @@
+// Resolves the expressions in a query.
+part of resolve
+
+fn Resolver.term(edit self, expression: Expression) -> (Term, Type) {
+  max_depth 1000
+
+  at = expression.span.start
+  match expression.form {
+    :literal(value) => (:constant(value), value.kind())
+    :column(qualifier, name) => {
+      field = @look_up(qualifier, name)
+      (field.term, field.kind)
+    }
+    :apply(operator, operands) => {
+      (terms, kinds) = @terms(operands)
+      kind = operator.result_type(kinds) else fail wrong_types(at, operator.label, kinds)
+      (:apply(operator, terms), kind)
+    }
+    :aggregate(_, _, _) | :subquery(_, _, _) => fail refuse_at(at, "not supported yet")
+  }
+}
+
+fn Resolver.terms(edit self, expressions: [Expression]) -> (List<Term>, List<Type>) {
+  var terms = List<Term>(), kinds = List<Type>()
+  for expression in expressions {
+    (term, kind) = @term(expression)
+    terms.push(term)
+    kinds.push(kind)
+  }
+
+  (terms, kinds)
+}
+
+// The innermost scope that has the name, or the qualifier, decides what it means.
+fn Resolver.look_up(self, qualifier: Name?, name: Name) -> Field {
+  if qualifier is some(alias) {
+    for _, scope in reverse @scopes {
+      fields = scope.table(alias.text) else continue
+      message = "{spell(alias.text)} has no column called {spell(name.text)}"
+      return find_field(fields, name) else fail refuse_at(name.span.start, message)
+    }
+
+    fail unknown_alias(alias)
+  }
+
+  for _, scope in reverse @scopes {
+    if find_field(scope.fields, name) is some(field) { return field }
+  }
+
+  fail refuse_at(name.span.start, "there's no column called {spell(name.text)}")
+}
+
+fn Resolver.conditions(edit self, condition: Expression?) -> List<Term> {
+  expression = condition else return []
+  (term, kind) = @term(expression)
+  if common_type(kind, :boolean) is none {
+    fail refuse_at(expression.span.start, "a condition has to be boolean, not {kind.name}")
+  }
+
+  conjuncts(term)
+}
+
+fn conjuncts(term: Term) -> List<Term> {
+  match term {
+    :apply(:all_of, operands) => operands.flat_map(conjuncts)
+    :constant(:boolean(true)) => []
+    else => [term]
+  }
+}
+
+fn unknown_alias(alias: Name) -> Refusal {
+  refuse_at(alias.span.start, "no table here is called {spell(alias.text)}")
+}
+
+fn wrong_types(at: Int, label: Str, kinds: [Type]) -> Refusal {
+  refuse_at(at, "{label} can't be applied to ({kinds.map(kind => kind.name).join(", ")})")
+}
