@@ -1,0 +1,123 @@
+// Runs a plan. The rows of a join aren't copied: a cursor says which row of each source is current.
+part evaluate_terms
+
+import ./plan { Id, Plan, Select, Term }
+import ./values { Row, Rows, Value }
+
+// The rows of each table and view that a plan reads.
+pub type Inputs = Map<Id, Frozen<Rows>>
+
+// The cursor's value for the side of an outer join that has no match.
+const no_row = -1
+
+type Evaluator {
+  plan: read Plan,
+  inputs: read Inputs,
+  tables: List<Frozen<Rows>>,  // For each source. It's filled in when its select starts.
+  cursor: List<Int>,
+}
+
+// The combinations of rows that a FROM and its WHERE let through.
+type Matches {
+  count: Int = 0,
+  positions: List<Int> = [],     // One for each join, for each match in turn.
+  is_matched: List<List<Bool>>,  // For each row of each table that's kept by a RIGHT or FULL join.
+}
+
+pub fn evaluate(plan: Plan, inputs: Inputs) -> Rows {
+  var evaluator = Evaluator {
+    plan,
+    inputs,
+    tables: List.filled(plan.sources.size, Frozen.of(Rows())),
+    cursor: List.filled(plan.sources.size, no_row),
+  }
+
+  evaluator.rows(plan.root())
+}
+
+fn Evaluator.rows(edit self, block: Int) -> Rows {
+  max_depth 2000
+
+  plan = @plan
+  match plan.blocks[block].form {
+    :select(select) => @select(select)
+  }
+}
+
+fn Evaluator.select(edit self, select: Select) -> Rows {
+  matches = @matches(select)
+  var rows = Rows()
+  for at in 0..matches.count {
+    @move_to(select, matches, at)
+    rows.push(@values(select.outputs))
+  }
+
+  if select.is_distinct { distinct(rows) } else { rows }
+}
+
+fn distinct(take rows: Rows) -> Rows {
+  var seen = Set<Row>()
+  rows.retain(row => seen.add(row))
+  rows
+}
+
+fn Evaluator.move_to(edit self, select: Select, matches: Matches, at: Int) {
+  for step, join in select.joins {
+    @cursor[join.source] = matches.positions[at * select.joins.size + step]
+  }
+}
+
+fn Evaluator.load(edit self, source: Int) {
+  @tables[source] = match @plan.sources[source] {
+    :relation(id) => @inputs.get(id) else panic("the caller supplies all that the plan reads")
+    :block(block) => Frozen.of(@rows(block))
+  }
+}
+
+fn Evaluator.matches(edit self, select: Select) -> Matches {
+  var matches = Matches { is_matched: [] }
+  for join in select.joins {
+    @load(join.source)
+    size = if join.kind.keeps_right { @tables[join.source].value.size } else { 0 }
+    matches.is_matched.push(List.filled(size, false))
+  }
+
+  @join_from(select, 0, edit matches)
+  for step, join in select.joins {
+    for row in 0..matches.is_matched[step].size {
+      if matches.is_matched[step][row] { continue }
+      for earlier in select.joins[..step] { @cursor[earlier.source] = no_row }
+      @cursor[join.source] = row
+      @join_from(select, step + 1, edit matches)
+    }
+  }
+
+  matches
+}
+
+// Finds every way to go on from the rows that are current for the joins before `step`.
+fn Evaluator.join_from(edit self, select: Select, step: Int, edit matches: Matches) {
+  max_depth 2000
+
+  if step == select.joins.size {
+    if not @all_hold(select.filters) { return }
+    for join in select.joins { matches.positions.push(@cursor[join.source]) }
+    matches.count += 1
+    return
+  }
+
+  join = select.joins[step]
+  var has_match = false
+  for row in 0..@tables[join.source].value.size {
+    @cursor[join.source] = row
+    if not @all_hold(join.conditions) { continue }
+    has_match = true
+    if join.kind.keeps_right { matches.is_matched[step][row] = true }
+    @join_from(select, step + 1, edit matches)
+  }
+
+  if join.kind.keeps_left and not has_match {
+    @cursor[join.source] = no_row
+    @join_from(select, step + 1, edit matches)
+  }
+}

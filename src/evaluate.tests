@@ -1,0 +1,39 @@
+import ./refusal { Refusal }
+import ./resolve { Heading, resolve_text }
+import ./values { Column, Rows, Type, Value }
+
+fn heading(id: Int, names: Str) -> Heading {
+  Heading { id, columns: names.words().map(name => Column { name, kind: :integer }) }
+}
+
+fn table_of(rows: Str) -> Frozen<Rows> {
+  Frozen.of(rows.split(';').map(row => row.words().map(cell => Type.integer.read(cell) else :null)))
+}
+
+// Runs a query on t(a, k) and u(k, b). A dash stands for NULL.
+fn answer(sql: Str) -> Text {
+  headings: resolve.Headings = Map.of_pairs([("t", heading(1, "a k")), ("u", heading(2, "k b"))])
+  inputs = Map.of_pairs([(1, table_of("10 1;20 2;30 2;40 -")), (2, table_of("2 5;3 6;- 7"))])
+  rows = evaluate(resolve_text(sql, headings).plan, inputs) catch Refusal(refusal) {
+    return refusal.message
+  }
+
+  rows.map(row => row.map(value => value.as_text() else "-").join(" ")).join(";")
+}
+
+test "filters and expressions" {
+  expect answer("SELECT a + k FROM t WHERE k <> 1 OR a > 30") == "22;32;-"
+  expect answer("SELECT DISTINCT k FROM t") == "1;2;-"
+  expect answer("SELECT NULL AND FALSE, NULL OR FALSE, coalesce(NULL, 2)") == "false - 2"
+  expect answer("SELECT CASE k WHEN 1 THEN 'x' WHEN NULL THEN 'y' END FROM t") == "x;-;-;-"
+  expect answer("SELECT CASE WHEN k <> 1 THEN 4 / (k - 1) ELSE 0 END FROM t") == "0;4;4;0"
+  expect answer("SELECT 4 / (k - 1) FROM t") == "division by zero"
+}
+
+test "joins, in which NULL matches nothing" {
+  expect answer("SELECT * FROM t NATURAL JOIN u") == "2 20 5;2 30 5"
+  expect answer("SELECT a, b FROM t LEFT JOIN u ON t.k = u.k AND a > 20") == "10 -;20 -;30 5;40 -"
+  expect answer("SELECT * FROM t RIGHT JOIN u USING (k)") == "2 20 5;2 30 5;3 - 6;- - 7"
+  expect answer("SELECT k FROM t FULL JOIN u USING (k) WHERE a IS NULL OR b IS NULL") == "1;-;3;-"
+  expect answer("SELECT x, b FROM (SELECT a AS x FROM t WHERE k = 1) s, u") == "10 5;10 6;10 7"
+}

@@ -1,0 +1,60 @@
+// Computes an expression for the rows that are current.
+part of evaluate
+
+fn Evaluator.value(edit self, term: Term) -> Value {
+  match term {
+    :constant(value) => value
+    :slot(slot) => {
+      row = @cursor[slot.source]
+      if row == no_row { :null } else { @tables[slot.source].value[row][slot.column] }
+    }
+    :apply(:all_of, operands) => @junction(operands, settled_by: false)
+    :apply(:any_of, operands) => @junction(operands, settled_by: true)
+    :apply(:case_when, operands) => @case(:boolean(true), operands)
+    :apply(:case_of, operands) => @case(@value(operands[0]), operands[1..])
+    :apply(:coalesce, operands) => @coalesce(operands)
+    :apply(operator, [left, right]) => operator.apply([@value(left), @value(right)])
+    :apply(operator, operands) => operator.apply(@values(operands))
+  }
+}
+
+fn Evaluator.values(edit self, terms: [Term]) -> Row {
+  var row = Row()
+  row.reserve(terms.size)
+  for term in terms { row.push(@value(term)) }
+  row
+}
+
+fn Evaluator.all_hold(edit self, conditions: [Term]) -> Bool {
+  conditions.all(condition => @value(condition) == :boolean(true))
+}
+
+fn Evaluator.junction(edit self, operands: [Term], settled_by: Bool) -> Value {
+  var answer = Value.boolean(not settled_by)
+  for operand in operands {
+    value = @value(operand)
+    if value == :boolean(settled_by) { return value }
+    if value == :null { answer = :null }
+  }
+
+  answer
+}
+
+fn Evaluator.case(edit self, subject: Value, operands: [Term]) -> Value {
+  for branch in operands.chunks(2) {
+    if branch is [test, chosen] and subject != :null and @value(test) == subject {
+      return @value(chosen)
+    }
+  }
+
+  @value(operands[operands.size - 1])
+}
+
+fn Evaluator.coalesce(edit self, operands: [Term]) -> Value {
+  for operand in operands {
+    value = @value(operand)
+    if value != :null { return value }
+  }
+
+  :null
+}
