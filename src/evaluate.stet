@@ -1,6 +1,7 @@
 // Runs a plan. The rows of a join aren't copied: a cursor says which row of each source is current.
 part evaluate_terms
 
+import ./operators { Aggregate }
 import ./plan { Id, Plan, Select, Term }
 import ./values { Row, Rows, Value }
 
@@ -15,7 +16,10 @@ type Evaluator {
   inputs: read Inputs,
   tables: List<Frozen<Rows>>,  // For each source. It's filled in when its select starts.
   cursor: List<Int>,
+  groups: List<Group> = [],  // The group that each select is summing up. The innermost is last.
 }
+
+type Group { sources: List<Int>, positions: List<Int> = [], count: Int = 0 }
 
 // The combinations of rows that a FROM and its WHERE let through.
 type Matches {
@@ -47,12 +51,40 @@ fn Evaluator.rows(edit self, block: Int) -> Rows {
 fn Evaluator.select(edit self, select: Select) -> Rows {
   matches = @matches(select)
   var rows = Rows()
-  for at in 0..matches.count {
-    @move_to(select, matches, at)
-    rows.push(@values(select.outputs))
+  if select.group_keys is some(keys) {
+    for group in take @grouped(select, keys, matches) {
+      if group.count > 0 { @move_to(select, group.positions, 0) }
+      @groups.push(group)
+      if @all_hold(select.having) { rows.push(@values(select.outputs)) }
+      _ = @groups.pop()
+    }
+  } else {
+    for at in 0..matches.count {
+      @move_to(select, matches.positions, at)
+      rows.push(@values(select.outputs))
+    }
   }
 
   if select.is_distinct { distinct(rows) } else { rows }
+}
+
+// Groups come in the order of their first rows. With no keys there's one, even if it's empty.
+fn Evaluator.grouped(edit self, select: Select, keys: [Term], matches: Matches) -> List<Group> {
+  sources = select.joins.map(join => join.source)
+  if keys.is_empty() {
+    return [Group { sources, positions: matches.positions, count: matches.count }]
+  }
+
+  var numbers = Map<Row, Int>(), groups = List<Group>()
+  for at in 0..matches.count {
+    @move_to(select, matches.positions, at)
+    number = numbers.get_or_insert(@values(keys), groups.size)
+    if number == groups.size { groups.push(Group { sources }) }
+    groups[number].positions.extend(matches.positions[at * sources.size..(at + 1) * sources.size])
+    groups[number].count += 1
+  }
+
+  groups
 }
 
 fn distinct(take rows: Rows) -> Rows {
@@ -61,9 +93,9 @@ fn distinct(take rows: Rows) -> Rows {
   rows
 }
 
-fn Evaluator.move_to(edit self, select: Select, matches: Matches, at: Int) {
+fn Evaluator.move_to(edit self, select: Select, positions: [Int], at: Int) {
   for step, join in select.joins {
-    @cursor[join.source] = matches.positions[at * select.joins.size + step]
+    @cursor[join.source] = positions[at * select.joins.size + step]
   }
 }
 

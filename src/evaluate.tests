@@ -37,3 +37,28 @@ test "joins, in which NULL matches nothing" {
   expect answer("SELECT k FROM t FULL JOIN u USING (k) WHERE a IS NULL OR b IS NULL") == "1;-;3;-"
   expect answer("SELECT x, b FROM (SELECT a AS x FROM t WHERE k = 1) s, u") == "10 5;10 6;10 7"
 }
+
+test "groupings" {
+  expect answer("SELECT k, count(*), sum(a) FROM t GROUP BY k") == "1 1 10;2 2 50;- 1 40"
+  expect answer("SELECT k + 1 AS n FROM t GROUP BY n HAVING min(a) > 10") == "3;-"
+  expect answer("SELECT a / 25 * 2, max(a) FROM t GROUP BY a / 25") == "0 20;2 40"
+  expect answer("SELECT count(k), count(DISTINCT k) FROM t") == "3 2"
+  expect answer("SELECT count(*), sum(a) FROM t WHERE FALSE") == "0 -"
+  expect answer("SELECT count(*) FROM t WHERE FALSE GROUP BY k") == ""
+  expect answer("SELECT 7 FROM t GROUP BY ()") == "7"
+}
+
+test "in GROUP BY, a column of the table hides an output of the same name" {
+  expect answer("SELECT k AS a FROM t GROUP BY 1") == "1;2;-"
+  expect answer("SELECT k AS a FROM t GROUP BY a")
+    == "t.k has to be in GROUP BY or inside an aggregate"
+}
+
+test "an aggregate needs a group" {
+  sql = each(
+    "SELECT 1 FROM t WHERE sum(a) > 1",
+    "SELECT sum(max(a)) FROM t",
+    "SELECT sum(a) FROM t GROUP BY 1",
+  )
+  expect answer(sql) == "an aggregate isn't allowed here"
+}

@@ -15,6 +15,7 @@ fn Evaluator.value(edit self, term: Term) -> Value {
     :apply(:coalesce, operands) => @coalesce(operands)
     :apply(operator, [left, right]) => operator.apply([@value(left), @value(right)])
     :apply(operator, operands) => operator.apply(@values(operands))
+    :aggregate(aggregate, is_distinct, operands) => @aggregate(aggregate, is_distinct, operands)
   }
 }
 
@@ -57,4 +58,26 @@ fn Evaluator.coalesce(edit self, operands: [Term]) -> Value {
   }
 
   :null
+}
+
+// This leaves the cursor on the group's last row, which has the same keys as its first.
+fn Evaluator.aggregate(
+  edit self,
+  aggregate: Aggregate,
+  is_distinct: Bool,
+  operands: [Term],
+) -> Value {
+  group = @groups.pop() else panic("an aggregate is only resolved in a select that groups")
+  var known = List<Value>()
+  for at in 0..group.count {
+    for step, source in group.sources {
+      @cursor[source] = group.positions[at * group.sources.size + step]
+    }
+
+    value: Value = if operands is [operand] { @value(operand) } else { :boolean(true) }
+    if value != :null { known.push(value) }
+  }
+
+  @groups.push(group)
+  aggregate.apply(if is_distinct { Set.of(known).keys() } else { known })
 }

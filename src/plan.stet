@@ -1,6 +1,6 @@
 // A query with its names resolved. A plan holds no name at all, only ids and positions, so two
 // definitions with equal plans give the same rows, whatever anything is called.
-import ./operators { Operator }
+import ./operators { Aggregate, Operator }
 import ./syntax { JoinKind }
 import ./values { Value }
 
@@ -16,14 +16,26 @@ pub type Source = relation(Id) | block(Int)
 // A column of a source.
 pub data Slot { source: Int, column: Int }
 
-pub type Term = constant(Value) | slot(Slot) | apply(Operator, List<Term>)
+pub type Term =
+  | constant(Value)
+  | slot(Slot)
+  | apply(Operator, List<Term>)
+  | aggregate(Aggregate, is_distinct: Bool, List<Term>)
 
 pub data Block { form: BlockForm, width: Int }
 
 pub type BlockForm = select(Select)
 
-// Lists of conditions have been split at AND.
-pub data Select { joins: List<Join>, filters: List<Term>, outputs: List<Term>, is_distinct: Bool }
+// Lists of conditions have been split at AND. A select that aggregates without a GROUP BY has an
+// empty list of `group_keys`.
+pub data Select {
+  joins: List<Join>,
+  filters: List<Term>,
+  group_keys: List<Term>?,
+  having: List<Term>,
+  outputs: List<Term>,
+  is_distinct: Bool,
+}
 
 pub data Join { source: Int, kind: JoinKind, conditions: List<Term> }
 
@@ -33,3 +45,16 @@ pub fn Plan.root(self) -> Int { @blocks.size - 1 }
 pub fn Plan.reads(self) -> List<Id> {
   Set.of(@sources.filter_map(source => if source is :relation(id) { id } else { none })).keys()
 }
+
+pub fn Term.operands(self) -> [Term] {
+  match self {
+    :constant(_) | :slot(_) => []
+    :apply(_, operands) | :aggregate(_, _, operands) => operands
+  }
+}
+
+pub fn Term.has_aggregate(self) -> Bool {
+  self is :aggregate(_, _, _) or @operands().any(operand => operand.has_aggregate())
+}
+
+pub fn Select.owns(self, slot: Slot) -> Bool { @joins.any(join => join.source == slot.source) }

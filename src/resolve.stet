@@ -1,5 +1,5 @@
 // Works out what each name in a query means, checks the types, and turns the query into a plan.
-part resolve_terms
+part resolve_groups, resolve_terms
 
 import ./parse_query
 import ./plan { Block, BlockForm, Id, Join, Plan, Select, Slot, Source, Term }
@@ -54,21 +54,31 @@ fn Resolver.add_block(edit self, take form: BlockForm, take columns: List<Column
 // Returns the block that gives the query's rows.
 fn Resolver.query(edit self, query: Query) -> Int {
   :select(select) = query.body.form else fail refuse_at(query.span.start, "not supported yet")
-  @select(select.value)
+  @select(select.value, query.span.start)
 }
 
-fn Resolver.select(edit self, select: syntax.Select) -> Int {
+fn Resolver.select(edit self, written: syntax.Select, at: Int) -> Int {
   @scopes.push(Scope())
   var joins = List<Join>(), outputs = List<Field>()
-  for join in select.joins { joins.push(@join(join)) }
-  filters = @conditions(select.filter)
-  for item in select.items { outputs.append(@item(item)) }
+  for join in written.joins { joins.push(@join(join)) }
+  filters = @row_conditions(written.filter)
+  for item in written.items { outputs.append(@item(item)) }
+
+  var select = Select {
+    joins,
+    filters,
+    group_keys: @group_keys(written.group_by, outputs),
+    having: @conditions(written.having),
+    outputs: outputs.map(output => output.term),
+    is_distinct: written.is_distinct,
+  }
+
+  aggregates = written.having is not none or select.outputs.any(term => term.has_aggregate())
+  if aggregates and select.group_keys is none { select.group_keys = List<Term>() }
+  @check_grouping(select, at)
 
   _ = @scopes.pop()
-  terms = outputs.map(output => output.term)
-  form =
-    BlockForm.select(Select { joins, filters, outputs: terms, is_distinct: select.is_distinct })
-  @add_block(form, outputs.map(output => output.column()))
+  @add_block(:select(select), outputs.map(output => output.column()))
 }
 
 fn Resolver.scope(self) -> edit Scope { @scopes[@scopes.size - 1] }
@@ -93,7 +103,7 @@ fn Resolver.join(edit self, join: syntax.Join) -> Join {
 
   pairs = @scope().join(known_as(join), fields, join.kind, shared)
   conditions = if join.condition is :on(condition) {
-    @conditions(condition)
+    @row_conditions(condition)
   } else {
     pairs.map(((left, right)) => Term.apply(:equal, [left, right]))
   }

@@ -16,7 +16,13 @@ fn Resolver.term(edit self, expression: Expression) -> (Term, Type) {
       kind = operator.result_type(kinds) else fail wrong_types(at, operator.label, kinds)
       (:apply(operator, terms), kind)
     }
-    :aggregate(_, _, _) | :subquery(_, _, _) => fail refuse_at(at, "not supported yet")
+    :aggregate(aggregate, is_distinct, operands) => {
+      (terms, kinds) = @terms(operands)
+      for term in terms { refuse_aggregate(term, at) }
+      kind = aggregate.result_type(kinds.first()) else fail wrong_types(at, aggregate.name, kinds)
+      (:aggregate(aggregate, is_distinct, terms), kind)
+    }
+    :subquery(_, _, _) => fail refuse_at(at, "not supported yet")
   }
 }
 
@@ -58,6 +64,14 @@ fn Resolver.conditions(edit self, condition: Expression?) -> List<Term> {
   }
 
   conjuncts(term)
+}
+
+// A condition on single rows, as in WHERE or ON.
+fn Resolver.row_conditions(edit self, condition: Expression?) -> List<Term> {
+  expression = condition else return []
+  terms = @conditions(expression)
+  for term in terms { refuse_aggregate(term, expression.span.start) }
+  terms
 }
 
 fn conjuncts(term: Term) -> List<Term> {

@@ -16,6 +16,16 @@ pub fn Scope.new() -> Scope { Scope {} }
 
 pub fn Scope.table(self, alias: Str) -> read List<Field>? { @tables.get(alias) }
 
+// Returns `alias.column` for a message, if the term is a column of a table in this scope.
+pub fn Scope.describe(self, term: Term) -> Text? {
+  for alias, fields in @tables {
+    field = fields.first_where(each => each.term == term) else continue
+    return "{spell(alias)}.{spell(field.name)}"
+  }
+
+  none
+}
+
 pub fn find_field(fields: [Field], name: Name) -> Field? {
   at = try fields.find_where(field => field.name == name.text)
   if fields[at + 1..].any(field => field.name == name.text) {
