@@ -3,6 +3,7 @@ part evaluate_terms
 
 import ./operators { Aggregate }
 import ./plan { Id, Plan, Select, Term }
+import ./row_sets { arrange, combine, distinct }
 import ./values { Row, Rows, Value }
 
 // The rows of each table and view that a plan reads.
@@ -45,6 +46,8 @@ fn Evaluator.rows(edit self, block: Int) -> Rows {
   plan = @plan
   match plan.blocks[block].form {
     :select(select) => @select(select)
+    :combine(operation, left, right) => combine(operation, @rows(left), @rows(right))
+    :arrange(how) => arrange(@rows(how.input), how, plan.blocks[block].width)
   }
 }
 
@@ -85,12 +88,6 @@ fn Evaluator.grouped(edit self, select: Select, keys: [Term], matches: Matches) 
   }
 
   groups
-}
-
-fn distinct(take rows: Rows) -> Rows {
-  var seen = Set<Row>()
-  rows.retain(row => seen.add(row))
-  rows
 }
 
 fn Evaluator.move_to(edit self, select: Select, positions: [Int], at: Int) {

@@ -62,3 +62,27 @@ test "an aggregate needs a group" {
   )
   expect answer(sql) == "an aggregate isn't allowed here"
 }
+
+test "set operations match columns by position" {
+  expect answer("SELECT k FROM t UNION ALL SELECT k FROM u") == "1;2;2;-;2;3;-"
+  expect answer("SELECT k FROM t UNION SELECT k FROM u ORDER BY k DESC") == "-;3;2;1"
+  expect answer("SELECT k FROM t INTERSECT SELECT k FROM u") == "2;-"
+  expect answer("SELECT k FROM t EXCEPT SELECT 1") == "2;-"
+  expect answer("SELECT k FROM t UNION SELECT * FROM u") == "this side has 2 columns, not 1"
+  expect answer("SELECT k FROM t UNION SELECT 'x'") == "the two sides have different types for k"
+}
+
+test "ordering and limits" {
+  expect answer("SELECT a FROM t ORDER BY k NULLS FIRST, a DESC") == "40;10;30;20"
+  expect answer("SELECT a FROM t ORDER BY 1 DESC LIMIT 2 OFFSET 1") == "30;20"
+  expect answer("SELECT a FROM t LIMIT 9223372036854775807 OFFSET 9223372036854775807") == ""
+  expect answer("SELECT k FROM t GROUP BY k ORDER BY sum(a) DESC LIMIT 1") == "2"
+  expect answer("(SELECT a FROM t LIMIT 2) ORDER BY a DESC") == "20;10"
+  expect answer("SELECT DISTINCT k FROM t ORDER BY a")
+    == "SELECT DISTINCT can only be ordered by its own columns"
+}
+
+test "in ORDER BY, an output hides a column of the same name" {
+  expect answer("SELECT -a AS a FROM t ORDER BY a LIMIT 1") == "-40"
+  expect answer("SELECT -a AS a FROM t ORDER BY t.a LIMIT 1") == "-10"
+}

@@ -1,7 +1,7 @@
 // A query with its names resolved. A plan holds no name at all, only ids and positions, so two
 // definitions with equal plans give the same rows, whatever anything is called.
 import ./operators { Aggregate, Operator }
-import ./syntax { JoinKind }
+import ./syntax { Direction, JoinKind, SetOperation }
 import ./values { Value }
 
 // A table or a view keeps its id for life.
@@ -24,7 +24,14 @@ pub type Term =
 
 pub data Block { form: BlockForm, width: Int }
 
-pub type BlockForm = select(Select)
+pub type BlockForm =
+  | select(Select)
+  | combine(SetOperation, left: Int, right: Int)
+  | arrange(Arrange)
+
+// ORDER BY, LIMIT and OFFSET. The input may have more columns than the block, just to sort by.
+pub data Arrange { input: Int, keys: List<SortKey>, limit: Int?, offset: Int }
+pub data SortKey { column: Int, direction: Direction }
 
 // Lists of conditions have been split at AND. A select that aggregates without a GROUP BY has an
 // empty list of `group_keys`.

@@ -1,8 +1,8 @@
 // Works out what each name in a query means, checks the types, and turns the query into a plan.
-part resolve_groups, resolve_terms
+part resolve_groups, resolve_order, resolve_terms
 
 import ./parse_query
-import ./plan { Block, BlockForm, Id, Join, Plan, Select, Slot, Source, Term }
+import ./plan { Arrange, Block, BlockForm, Id, Join, Plan, Select, Slot, SortKey, Source, Term }
 import ./refusal { Refusal, refuse_at }
 import ./scope { Field, Scope, find_field }
 import ./syntax { Body, Expression, Item, Name, Query }
@@ -53,22 +53,76 @@ fn Resolver.add_block(edit self, take form: BlockForm, take columns: List<Column
 
 // Returns the block that gives the query's rows.
 fn Resolver.query(edit self, query: Query) -> Int {
-  :select(select) = query.body.form else fail refuse_at(query.span.start, "not supported yet")
-  @select(select.value, query.span.start)
+  sorted = if query.body.form is :select(select) {
+    @select(select.value, query.order, query.span.start)
+  } else {
+    @sort_by_outputs(@body(query.body), query.order)
+  }
+
+  if sorted.keys.is_empty() and query.limit is none and query.offset == 0 { return sorted.block }
+  arrange = Arrange {
+    input: sorted.block,
+    keys: sorted.keys,
+    limit: query.limit,
+    offset: query.offset,
+  }
+
+  @add_block(:arrange(arrange), @block_columns[sorted.block][..sorted.width])
 }
 
-fn Resolver.select(edit self, written: syntax.Select, at: Int) -> Int {
+fn Resolver.body(edit self, body: Body) -> Int {
+  match body.form {
+    :select(select) => @select(select.value, [], body.span.start).block
+    :nested(query) => @query(query.value)
+    :combine(first, others) => {
+      var left = @body(first.value)
+      for (operation, arm) in others {
+        right = @body(arm)
+        columns = combined_columns(@block_columns[left], @block_columns[right], arm.span.start)
+        left = @add_block(:combine(operation, left, right), columns)
+      }
+
+      left
+    }
+  }
+}
+
+// The two sides are matched by position, and the left one gives the names.
+fn combined_columns(left: [Column], right: [Column], at: Int) -> List<Column> {
+  if left.size != right.size {
+    fail refuse_at(at, "this side has {right.size.with_noun("column", "columns")}, not {left.size}")
+  }
+
+  var columns = List<Column>()
+  for position, column in left {
+    kind = common_type(column.kind, right[position].kind)
+      else fail refuse_at(at, "the two sides have different types for {spell(column.name)}")
+    columns.push(Column { name: column.name, kind })
+  }
+
+  columns
+}
+
+fn Resolver.select(edit self, written: syntax.Select, order: [syntax.SortKey], at: Int) -> Sorted {
   @scopes.push(Scope())
   var joins = List<Join>(), outputs = List<Field>()
   for join in written.joins { joins.push(@join(join)) }
   filters = @row_conditions(written.filter)
   for item in written.items { outputs.append(@item(item)) }
 
+  group_keys = @group_keys(written.group_by, outputs)
+  having = @conditions(written.having)
+  width = outputs.size
+  keys = @sort_keys(order, edit outputs)
+  if written.is_distinct and outputs.size > width {
+    fail refuse_at(at, "SELECT DISTINCT can only be ordered by its own columns")
+  }
+
   var select = Select {
     joins,
     filters,
-    group_keys: @group_keys(written.group_by, outputs),
-    having: @conditions(written.having),
+    group_keys,
+    having,
     outputs: outputs.map(output => output.term),
     is_distinct: written.is_distinct,
   }
@@ -78,7 +132,8 @@ fn Resolver.select(edit self, written: syntax.Select, at: Int) -> Int {
   @check_grouping(select, at)
 
   _ = @scopes.pop()
-  @add_block(:select(select), outputs.map(output => output.column()))
+  block = @add_block(:select(select), outputs.map(output => output.column()))
+  Sorted { block, keys, width }
 }
 
 fn Resolver.scope(self) -> edit Scope { @scopes[@scopes.size - 1] }
