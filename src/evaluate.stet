@@ -1,8 +1,10 @@
 // Runs a plan. The rows of a join aren't copied: a cursor says which row of each source is current.
 part evaluate_terms
 
-import ./operators { Aggregate }
+import ./operators { Aggregate, is_among }
 import ./plan { Id, Plan, Select, Term }
+import ./refusal { refuse }
+import ./syntax { Test }
 import ./row_sets { arrange, combine, distinct }
 import ./values { Row, Rows, Value }
 
@@ -17,6 +19,9 @@ type Evaluator {
   inputs: read Inputs,
   tables: List<Frozen<Rows>>,  // For each source. It's filled in when its select starts.
   cursor: List<Int>,
+  results: Map<Int, Frozen<Rows>> = Map(),  // Of the blocks that are read as tables.
+  members: Map<Int, Set<Value>> = Map(),  // Of each IN that doesn't depend on the rows around it.
+  answers: Map<(Int, Row), Value> = Map(),  // Of other subqueries, by the values that they read.
   groups: List<Group> = [],  // The group that each select is summing up. The innermost is last.
 }
 
@@ -99,7 +104,14 @@ fn Evaluator.move_to(edit self, select: Select, positions: [Int], at: Int) {
 fn Evaluator.load(edit self, source: Int) {
   @tables[source] = match @plan.sources[source] {
     :relation(id) => @inputs.get(id) else panic("the caller supplies all that the plan reads")
-    :block(block) => Frozen.of(@rows(block))
+    :block(block) => {
+      if not @results.has(block) {
+        rows = @rows(block)
+        @results[block] = Frozen.of(rows)
+      }
+
+      @results.get(block) else panic("it has just been stored")
+    }
   }
 }
 

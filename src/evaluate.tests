@@ -86,3 +86,27 @@ test "in ORDER BY, an output hides a column of the same name" {
   expect answer("SELECT -a AS a FROM t ORDER BY a LIMIT 1") == "-40"
   expect answer("SELECT -a AS a FROM t ORDER BY t.a LIMIT 1") == "-10"
 }
+
+test "a subquery sees the row around it, unless it has the name itself" {
+  expect answer("SELECT a FROM t WHERE EXISTS (SELECT * FROM u WHERE k = t.k)") == "20;30"
+  expect answer("SELECT (SELECT max(b) + a FROM u WHERE k = 2) FROM t") == "15;25;35;45"
+  expect answer("SELECT k, (SELECT b FROM u WHERE u.k = t.k) FROM t GROUP BY k") == "1 -;2 5;- -"
+  expect answer("SELECT (SELECT a) FROM t GROUP BY k")
+    == "t.a has to be in GROUP BY or inside an aggregate"
+  expect answer("SELECT (SELECT max(a) FROM u) FROM t")
+    == "an aggregate has to use a column of its own query"
+  expect answer("SELECT (SELECT b FROM u)")
+    == "a subquery that stands for a value gave more than one row"
+}
+
+test "IN is unknown where a NULL might have matched" {
+  expect answer("SELECT k IN (SELECT k FROM u) FROM t") == "-;true;true;-"
+  expect answer("SELECT k NOT IN (SELECT k FROM u WHERE FALSE) FROM t") == "true;true;true;true"
+  expect answer("SELECT k IN (SELECT k FROM u WHERE b = a / 4) FROM t") == "false;true;-;false"
+}
+
+test "a name from WITH hides a table, but only in its own query" {
+  expect answer("WITH t AS (SELECT max(a) AS m FROM t), v AS (SELECT * FROM t) SELECT * FROM t, v")
+    == "40 40"
+  expect answer("SELECT count(*) FROM (WITH t AS (SELECT 1 AS a) SELECT a FROM t) s, t") == "4"
+}

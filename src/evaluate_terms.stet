@@ -16,6 +16,7 @@ fn Evaluator.value(edit self, term: Term) -> Value {
     :apply(operator, [left, right]) => operator.apply([@value(left), @value(right)])
     :apply(operator, operands) => operator.apply(@values(operands))
     :aggregate(aggregate, is_distinct, operands) => @aggregate(aggregate, is_distinct, operands)
+    :subquery(test, block, operands) => @subquery(test, block, @values(operands))
   }
 }
 
@@ -80,4 +81,41 @@ fn Evaluator.aggregate(
 
   @groups.push(group)
   aggregate.apply(if is_distinct { Set.of(known).keys() } else { known })
+}
+
+fn Evaluator.subquery(edit self, test: Test, block: Int, operands: [Value]) -> Value {
+  plan = @plan
+  outer = plan.blocks[block].outer
+  if test == :member and outer.is_empty() {
+    if not @members.has(block) {
+      members = first_column(@rows(block))
+      @members[block] = members
+    }
+
+    return membership(operands[0], @members.get(block) else panic("it has just been stored"))
+  }
+
+  var key = (block, copy operands)
+  for slot in outer { key.1.push(@value(:slot(slot))) }
+  if @answers.get(key) is some(known) { return known }
+  rows = @rows(block)
+  answer: Value = match test {
+    :exists => :boolean(not rows.is_empty())
+    :member => membership(operands[0], first_column(rows))
+    :scalar => match rows {
+      [] => :null
+      [row] => row[0]
+      else => fail refuse("a subquery that stands for a value gave more than one row")
+    }
+  }
+
+  @answers[key] = answer
+  answer
+}
+
+fn first_column(rows: Rows) -> Set<Value> { Set.of(rows.map(row => row[0])) }
+
+fn membership(value: Value, members: Set<Value>) -> Value {
+  if members.is_empty() { return :boolean(false) }
+  is_among(value, members.has(value), members.has(:null))
 }

@@ -1,7 +1,7 @@
 // A query with its names resolved. A plan holds no name at all, only ids and positions, so two
 // definitions with equal plans give the same rows, whatever anything is called.
 import ./operators { Aggregate, Operator }
-import ./syntax { Direction, JoinKind, SetOperation }
+import ./syntax { Direction, JoinKind, SetOperation, Test }
 import ./values { Value }
 
 // A table or a view keeps its id for life.
@@ -21,8 +21,10 @@ pub type Term =
   | slot(Slot)
   | apply(Operator, List<Term>)
   | aggregate(Aggregate, is_distinct: Bool, List<Term>)
+  | subquery(Test, block: Int, List<Term>)
 
-pub data Block { form: BlockForm, width: Int }
+// `outer` lists the columns of the queries around it that the block reads.
+pub data Block { form: BlockForm, width: Int, outer: List<Slot> }
 
 pub type BlockForm =
   | select(Select)
@@ -56,7 +58,7 @@ pub fn Plan.reads(self) -> List<Id> {
 pub fn Term.operands(self) -> [Term] {
   match self {
     :constant(_) | :slot(_) => []
-    :apply(_, operands) | :aggregate(_, _, operands) => operands
+    :apply(_, operands) | :aggregate(_, _, operands) | :subquery(_, _, operands) => operands
   }
 }
 
@@ -65,3 +67,28 @@ pub fn Term.has_aggregate(self) -> Bool {
 }
 
 pub fn Select.owns(self, slot: Slot) -> Bool { @joins.any(join => join.source == slot.source) }
+
+// The columns that a term reads, including those that its subqueries read from outside themselves.
+pub fn Plan.slots_in(self, term: Term) -> List<Slot> {
+  var slots = term.operands().flat_map(operand => @slots_in(operand))
+  if term is :slot(slot) { slots.push(slot) }
+  if term is :subquery(_, block, _) { slots.extend(@blocks[block].outer) }
+  slots
+}
+
+pub fn Plan.add_block(edit self, take form: BlockForm, width: Int) {
+  outer = match form {
+    :select(select) => {
+      terms = select.outputs
+        + select.filters
+        + (select.group_keys else [])
+        + select.having
+        + select.joins.flat_map(join => copy join.conditions)
+      terms.flat_map(term => @slots_in(term)).filter(slot => not select.owns(slot))
+    }
+    :combine(_, left, right) => @blocks[left].outer + @blocks[right].outer
+    :arrange(how) => copy @blocks[how.input].outer
+  }
+
+  @blocks.push(Block { form, width, outer: Set.of(outer).keys() })
+}

@@ -23,6 +23,8 @@ type Resolver {
   plan: Plan = Plan {},
   block_columns: List<List<Column>> = [],
   scopes: List<Scope> = [],  // The innermost is last.
+  // The names from WITH that are in view, with their blocks.
+  common_tables: List<(Text, Int)> = [],
 }
 
 pub fn resolve(query: Query, headings: Headings) -> Resolved {
@@ -46,18 +48,22 @@ pub fn check_unique(columns: [Column], at: Int) {
 }
 
 fn Resolver.add_block(edit self, take form: BlockForm, take columns: List<Column>) -> Int {
-  @plan.blocks.push(Block { form, width: columns.size })
+  @plan.add_block(form, columns.size)
   @block_columns.push(columns)
   @plan.root()
 }
 
 // Returns the block that gives the query's rows.
 fn Resolver.query(edit self, query: Query) -> Int {
+  around = @common_tables.size
+  if query.common is some(clause) { @with_clause(clause) }
   sorted = if query.body.form is :select(select) {
     @select(select.value, query.order, query.span.start)
   } else {
     @sort_by_outputs(@body(query.body), query.order)
   }
+
+  @common_tables.truncate(around)
 
   if sorted.keys.is_empty() and query.limit is none and query.offset == 0 { return sorted.block }
   arrange = Arrange {
@@ -68,6 +74,18 @@ fn Resolver.query(edit self, query: Query) -> Int {
   }
 
   @add_block(:arrange(arrange), @block_columns[sorted.block][..sorted.width])
+}
+
+fn Resolver.with_clause(edit self, clause: syntax.WithClause) {
+  var names = Set<Text>()
+  for common in clause.tables {
+    if not names.add(common.name.text) {
+      fail refuse_at(common.name.span.start, "this WITH defines {spell(common.name.text)} twice")
+    }
+
+    block = @table_query(common.query.value)
+    @common_tables.push((common.name.text, block))
+  }
 }
 
 fn Resolver.body(edit self, body: Body) -> Int {
@@ -175,6 +193,10 @@ fn known_as(join: syntax.Join) -> Name {
 fn Resolver.origin(edit self, origin: syntax.Origin) -> (Source, List<Column>) {
   match origin {
     :named(name) => {
+      if @common_tables.last_where(((common, _)) => common == name.text) is some((_, block)) {
+        return (:block(block), @block_columns[block])
+      }
+
       heading = @headings.get(name.text)
         else fail refuse_at(name.span.start, "there's no table or view called {spell(name.text)}")
       (:relation(heading.id), heading.columns)

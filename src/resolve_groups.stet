@@ -38,21 +38,37 @@ fn refuse_aggregate(term: Term, at: Int) {
   if term.has_aggregate() { fail refuse_at(at, "an aggregate isn't allowed here") }
 }
 
+// In standard SQL, an aggregate of outer columns alone belongs to the outer query. That's refused
+// here, so that it can't quietly mean something else.
+fn Resolver.check_aggregated(self, operand: Term, at: Int) {
+  refuse_aggregate(operand, at)
+  slots = @plan.slots_in(operand)
+  if not slots.is_empty() and slots.all(slot => @scope().describe(:slot(slot)) is none) {
+    fail refuse_at(at, "an aggregate has to use a column of its own query")
+  }
+}
+
 fn Resolver.check_grouping(self, select: Select, at: Int) {
   keys = select.group_keys else return
   for term in select.outputs + select.having {
-    slot = ungrouped(term, keys, select) else continue
+    slot = @ungrouped(term, keys, select) else continue
     column = @scope().describe(:slot(slot)) else panic("the select owns this slot")
     fail refuse_at(at, "{column} has to be in GROUP BY or inside an aggregate")
   }
 }
 
 // Returns a column that may have several values in a group, if the term uses one.
-fn ungrouped(term: Term, keys: [Term], select: Select) -> Slot? {
+fn Resolver.ungrouped(self, term: Term, keys: [Term], select: Select) -> Slot? {
   if term is :aggregate(_, _, _) or keys.has(term) { return none }
   if term is :slot(slot) and select.owns(slot) { return slot }
+  if term is :subquery(_, block, _) {
+    for slot in @plan.blocks[block].outer {
+      if select.owns(slot) and not keys.has(:slot(slot)) { return slot }
+    }
+  }
+
   for operand in term.operands() {
-    if ungrouped(operand, keys, select) is some(slot) { return slot }
+    if @ungrouped(operand, keys, select) is some(slot) { return slot }
   }
 
   none

@@ -18,12 +18,27 @@ fn Resolver.term(edit self, expression: Expression) -> (Term, Type) {
     }
     :aggregate(aggregate, is_distinct, operands) => {
       (terms, kinds) = @terms(operands)
-      for term in terms { refuse_aggregate(term, at) }
+      for term in terms { @check_aggregated(term, at) }
       kind = aggregate.result_type(kinds.first()) else fail wrong_types(at, aggregate.name, kinds)
       (:aggregate(aggregate, is_distinct, terms), kind)
     }
-    :subquery(_, _, _) => fail refuse_at(at, "not supported yet")
+    :subquery(test, query, operands) => {
+      (terms, kinds) = @terms(operands)
+      block = @query(query.value)
+      (:subquery(test, block, terms), subquery_type(test, @block_columns[block], kinds, at))
+    }
   }
+}
+
+fn subquery_type(test: syntax.Test, columns: [Column], operands: [Type], at: Int) -> Type {
+  if test == :exists { return :boolean }
+  [column] = columns else fail refuse_at(at, "this subquery has to give one column")
+  [operand] = operands else return column.kind
+  if common_type(operand, column.kind) is none {
+    fail wrong_types(at, "IN", [operand, column.kind])
+  }
+
+  :boolean
 }
 
 fn Resolver.terms(edit self, expressions: [Expression]) -> (List<Term>, List<Type>) {
