@@ -4,6 +4,7 @@ part evaluate_terms
 import ./operators { Aggregate, is_among }
 import ./plan { Id, Plan, Select, Term }
 import ./refusal { refuse }
+import ./schedule { Schedule, Step, schedule }
 import ./syntax { Test }
 import ./row_sets { arrange, combine, distinct }
 import ./values { Row, Rows, Value }
@@ -17,8 +18,10 @@ const no_row = -1
 type Evaluator {
   plan: read Plan,
   inputs: read Inputs,
+  schedules: [Schedule],       // For each block.
   tables: List<Frozen<Rows>>,  // For each source. It's filled in when its select starts.
   cursor: List<Int>,
+  indexes: Map<Int, Map<Row, List<Int>>> = Map(),  // By source, each built when it's first used.
   results: Map<Int, Frozen<Rows>> = Map(),  // Of the blocks that are read as tables.
   members: Map<Int, Set<Value>> = Map(),  // Of each IN that doesn't depend on the rows around it.
   answers: Map<(Int, Row), Value> = Map(),  // Of other subqueries, by the values that they read.
@@ -29,15 +32,21 @@ type Group { sources: List<Int>, positions: List<Int> = [], count: Int = 0 }
 
 // The combinations of rows that a FROM and its WHERE let through.
 type Matches {
+  one_is_enough: Bool,
   count: Int = 0,
   positions: List<Int> = [],     // One for each join, for each match in turn.
   is_matched: List<List<Bool>>,  // For each row of each table that's kept by a RIGHT or FULL join.
 }
 
 pub fn evaluate(plan: Plan, inputs: Inputs) -> Rows {
+  schedules = plan.blocks.map(block => {
+    if block.form is :select(select) { schedule(plan, select) } else { Schedule {} }
+  })
+
   var evaluator = Evaluator {
     plan,
     inputs,
+    schedules,
     tables: List.filled(plan.sources.size, Frozen.of(Rows())),
     cursor: List.filled(plan.sources.size, no_row),
   }
@@ -49,15 +58,16 @@ fn Evaluator.rows(edit self, block: Int) -> Rows {
   max_depth 2000
 
   plan = @plan
+  schedules = @schedules
   match plan.blocks[block].form {
-    :select(select) => @select(select)
+    :select(select) => @select(select, schedules[block])
     :combine(operation, left, right) => combine(operation, @rows(left), @rows(right))
     :arrange(how) => arrange(@rows(how.input), how, plan.blocks[block].width)
   }
 }
 
-fn Evaluator.select(edit self, select: Select) -> Rows {
-  matches = @matches(select)
+fn Evaluator.select(edit self, select: Select, order: Schedule) -> Rows {
+  matches = @matches(select, order)
   var rows = Rows()
   if select.group_keys is some(keys) {
     for group in take @grouped(select, keys, matches) {
@@ -115,21 +125,37 @@ fn Evaluator.load(edit self, source: Int) {
   }
 }
 
-fn Evaluator.matches(edit self, select: Select) -> Matches {
-  var matches = Matches { is_matched: [] }
+// Stops at the first match where it can, since EXISTS needs no more.
+fn Evaluator.has_rows(edit self, block: Int) -> Bool {
+  plan = @plan
+  schedules = @schedules
+  if plan.blocks[block].form is :select(select) and select.group_keys is none {
+    return @matches(select, schedules[block], one_is_enough: true).count > 0
+  }
+
+  not @rows(block).is_empty()
+}
+
+fn Evaluator.matches(
+  edit self,
+  select: Select,
+  order: Schedule,
+  one_is_enough: Bool = false,
+) -> Matches {
+  var matches = Matches { is_matched: [], one_is_enough }
   for join in select.joins {
     @load(join.source)
     size = if join.kind.keeps_right { @tables[join.source].value.size } else { 0 }
     matches.is_matched.push(List.filled(size, false))
   }
 
-  @join_from(select, 0, edit matches)
+  @join_from(select, order, 0, edit matches)
   for step, join in select.joins {
     for row in 0..matches.is_matched[step].size {
       if matches.is_matched[step][row] { continue }
       for earlier in select.joins[..step] { @cursor[earlier.source] = no_row }
       @cursor[join.source] = row
-      @join_from(select, step + 1, edit matches)
+      @go_on(select, order, step, edit matches)
     }
   }
 
@@ -137,28 +163,60 @@ fn Evaluator.matches(edit self, select: Select) -> Matches {
 }
 
 // Finds every way to go on from the rows that are current for the joins before `step`.
-fn Evaluator.join_from(edit self, select: Select, step: Int, edit matches: Matches) {
+fn Evaluator.join_from(
+  edit self,
+  select: Select,
+  order: Schedule,
+  step: Int,
+  edit matches: Matches,
+) {
   max_depth 2000
 
   if step == select.joins.size {
-    if not @all_hold(select.filters) { return }
+    if not @all_hold(order.last_filters) { return }
     for join in select.joins { matches.positions.push(@cursor[join.source]) }
     matches.count += 1
     return
   }
 
   join = select.joins[step]
+  found = @look_up(join.source, order.steps[step])
   var has_match = false
-  for row in 0..@tables[join.source].value.size {
+  for at in 0..(found?.size else @tables[join.source].value.size) {
+    if matches.one_is_enough and matches.count > 0 { return }
+    row = if found is some(rows) { rows[at] } else { at }
     @cursor[join.source] = row
-    if not @all_hold(join.conditions) { continue }
+    if not @all_hold(order.steps[step].conditions) { continue }
     has_match = true
     if join.kind.keeps_right { matches.is_matched[step][row] = true }
-    @join_from(select, step + 1, edit matches)
+    @go_on(select, order, step, edit matches)
   }
 
   if join.kind.keeps_left and not has_match {
     @cursor[join.source] = no_row
-    @join_from(select, step + 1, edit matches)
+    @go_on(select, order, step, edit matches)
   }
+}
+
+fn Evaluator.go_on(edit self, select: Select, order: Schedule, step: Int, edit matches: Matches) {
+  if @all_hold(order.steps[step].filters) { @join_from(select, order, step + 1, edit matches) }
+}
+
+// Returns the rows whose keys match, or none if the step has no keys and has to try every row.
+fn Evaluator.look_up(edit self, source: Int, step: Step) -> List<Int>? {
+  if step.keys.is_empty() { return none }
+  if not @indexes.has(source) {
+    var index = Map<Row, List<Int>>()
+    for row in 0..@tables[source].value.size {
+      @cursor[source] = row
+      key = @values(step.keys)
+      if not key.has(:null) { index.get_or_insert(key, []).push(row) }
+    }
+
+    @indexes[source] = index
+  }
+
+  probe = @values(step.probes)
+  index = @indexes.get(source) else panic("it has just been stored")
+  copy index.get(probe) else []
 }

@@ -110,3 +110,19 @@ test "a name from WITH hides a table, but only in its own query" {
     == "40 40"
   expect answer("SELECT count(*) FROM (WITH t AS (SELECT 1 AS a) SELECT a FROM t) s, t") == "4"
 }
+
+test "a filter doesn't turn a match into an unmatched row" {
+  expect answer("SELECT a, b FROM t LEFT JOIN u ON TRUE WHERE t.k = u.k") == "20 5;30 5"
+  expect answer("SELECT b FROM t RIGHT JOIN u USING (k) WHERE a IS NULL") == "6;7"
+}
+
+test "joins and subqueries on equal keys don't try every pair" {
+  headings: resolve.Headings = Map.of_pairs([("t", heading(1, "k"))])
+  rows: Rows = List.filled_by(20_000, k => [Value.integer(k)])
+  sql = each(
+    "SELECT count(*) FROM t, t u WHERE t.k = u.k + 1",
+    "SELECT count(*) FROM t WHERE EXISTS (SELECT 1 FROM t u WHERE u.k = t.k + 1)",
+  )
+  inputs = Map.of_pairs([(1, Frozen.of(rows))])
+  expect evaluate(resolve_text(sql, headings).plan, inputs)[0][0] == :integer(19_999)
+}

@@ -98,11 +98,10 @@ fn Evaluator.subquery(edit self, test: Test, block: Int, operands: [Value]) -> V
   var key = (block, copy operands)
   for slot in outer { key.1.push(@value(:slot(slot))) }
   if @answers.get(key) is some(known) { return known }
-  rows = @rows(block)
   answer: Value = match test {
-    :exists => :boolean(not rows.is_empty())
-    :member => membership(operands[0], first_column(rows))
-    :scalar => match rows {
+    :exists => :boolean(@has_rows(block))
+    :member => membership(operands[0], first_column(@rows(block)))
+    :scalar => match @rows(block) {
       [] => :null
       [row] => row[0]
       else => fail refuse("a subquery that stands for a value gave more than one row")

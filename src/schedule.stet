@@ -1,0 +1,69 @@
+// Decides when a select tests each of its conditions, and which of them an index can answer.
+// Neither changes the rows or their order, since an index lists its rows in the table's order.
+import ./plan { Plan, Select, Term }
+
+pub data Schedule { steps: List<Step> = [], last_filters: List<Term> = [] }
+
+// One join. It only tries the rows whose `keys` equal the `probes`, which read earlier tables.
+// `conditions` decide whether a row matches, and `filters` whether the match is kept.
+pub data Step {
+  keys: List<Term> = [],
+  probes: List<Term> = [],
+  conditions: List<Term> = [],
+  filters: List<Term> = [],
+}
+
+pub fn schedule(plan: Plan, select: Select) -> Schedule {
+  var result = Schedule { steps: List.filled(select.joins.size, Step {}) }
+  for at, join in select.joins {
+    for condition in join.conditions { result.steps[at].add(plan, join.source, condition) }
+  }
+
+  // A filter can't run before a RIGHT or FULL join, whose unmatched rows it would add to.
+  earliest = select.joins.find_last_where(join => join.kind.keeps_right) else 0
+  for filter in select.filters {
+    if select.joins.is_empty() or has_subquery(filter) {
+      result.last_filters.push(filter)
+      continue
+    }
+
+    slots = plan.slots_in(filter)
+    latest = select.joins.find_last_where(join => slots.any(slot => slot.source == join.source))
+    at = max(earliest, latest else 0)
+    if select.joins[at].kind == :inner {
+      result.steps[at].add(plan, select.joins[at].source, filter)
+    } else {
+      result.steps[at].filters.push(filter)
+    }
+  }
+
+  result
+}
+
+fn has_subquery(term: Term) -> Bool {
+  term is :subquery(_, _, _) or term.operands().any(has_subquery)
+}
+
+fn Step.add(edit self, plan: Plan, source: Int, condition: Term) {
+  if condition is :apply(:equal, [a, b]) {
+    if can_look_up(plan, source, a, b) { return @add_lookup(a, b) }
+    if can_look_up(plan, source, b, a) { return @add_lookup(b, a) }
+  }
+
+  @conditions.push(condition)
+}
+
+fn Step.add_lookup(edit self, key: Term, probe: Term) {
+  @keys.push(key)
+  @probes.push(probe)
+}
+
+// A comparison with a constant is left as a test, since one scan is cheaper than an index.
+fn can_look_up(plan: Plan, source: Int, key: Term, probe: Term) -> Bool {
+  key_slots = plan.slots_in(key)
+  probe_slots = plan.slots_in(probe)
+  not key_slots.is_empty()
+    and not probe_slots.is_empty()
+    and key_slots.all(slot => slot.source == source)
+    and probe_slots.all(slot => slot.source != source)
+}
