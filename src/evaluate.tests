@@ -126,3 +126,9 @@ test "joins and subqueries on equal keys don't try every pair" {
   inputs = Map.of_pairs([(1, Frozen.of(rows))])
   expect evaluate(resolve_text(sql, headings).plan, inputs)[0][0] == :integer(19_999)
 }
+
+test "a condition guards those after it" {
+  expect answer("SELECT a FROM t, u WHERE b <> 6 AND 20 / (6 - b) = a") == "20"
+  expect answer("SELECT a FROM t JOIN u ON b <> 6 AND 20 / (6 - b) = a") == "20"
+  expect answer("SELECT a FROM t JOIN u USING (k) WHERE 2 / (t.k - 1) = 2") == "20;30"
+}

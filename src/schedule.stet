@@ -1,5 +1,6 @@
 // Decides when a select tests each of its conditions, and which of them an index can answer.
 // Neither changes the rows or their order, since an index lists its rows in the table's order.
+// A condition that some values make fail waits for those written before it, which may guard it.
 import ./plan { Plan, Select, Term }
 
 pub data Schedule { steps: List<Step> = [], last_filters: List<Term> = [] }
@@ -16,13 +17,20 @@ pub data Step {
 pub fn schedule(plan: Plan, select: Select) -> Schedule {
   var result = Schedule { steps: List.filled(select.joins.size, Step {}) }
   for at, join in select.joins {
-    for condition in join.conditions { result.steps[at].add(plan, join.source, condition) }
+    for position, condition in join.conditions {
+      if position > 0 and needs_guard(condition) {
+        result.steps[at].conditions.push(condition)
+      } else {
+        result.steps[at].add(plan, join.source, condition)
+      }
+    }
   }
 
   // A filter can't run before a RIGHT or FULL join, whose unmatched rows it would add to.
   earliest = select.joins.find_last_where(join => join.kind.keeps_right) else 0
-  for filter in select.filters {
-    if select.joins.is_empty() or has_subquery(filter) {
+  has_on = select.joins.any(join => not join.conditions.is_empty())
+  for position, filter in select.filters {
+    if select.joins.is_empty() or ((has_on or position > 0) and needs_guard(filter)) {
       result.last_filters.push(filter)
       continue
     }
@@ -40,8 +48,10 @@ pub fn schedule(plan: Plan, select: Select) -> Schedule {
   result
 }
 
-fn has_subquery(term: Term) -> Bool {
-  term is :subquery(_, _, _) or term.operands().any(has_subquery)
+fn needs_guard(term: Term) -> Bool {
+  term is :subquery(_, _, _)
+    or term is :apply(:divide | :remainder | :to_integer | :to_boolean | :substr, _)
+    or term.operands().any(needs_guard)
 }
 
 fn Step.add(edit self, plan: Plan, source: Int, condition: Term) {
