@@ -1,0 +1,110 @@
+// The tables and views of a catalog, with every view resolved.
+import ./plan { Id, Plan }
+import ./refusal { refuse }
+import ./resolve { Heading, Headings, check_unique, resolve_text }
+import ./tokens { spell }
+import ./values { Column }
+
+// What's saved about a table or a view. `note` is the comment that stood above it.
+pub data Definition { id: Id, name: Text, note: Text = "", form: Form }
+
+// A view is kept as it was written, with its layout and its comments.
+pub type Form = table(List<Column>) | view(sql: Text, is_stored: Bool)
+
+// Only a view has a plan.
+pub data Relation { definition: Definition, columns: List<Column>, plan: Plan?, reads: List<Id> }
+
+pub fn Relation.id(self) -> Id { @definition.id }
+
+pub fn Relation.label(self) -> Text { spell(@definition.name) }
+
+pub fn Relation.sql(self) -> Str? {
+  if @definition.form is :view(sql, _) { sql } else { none }
+}
+
+pub fn Relation.is_table(self) -> Bool { @definition.form is :table(_) }
+
+pub fn Relation.is_stored_view(self) -> Bool { @definition.form is :view(_, true) }
+
+pub fn Relation.kind(self) -> Text {
+  match @definition.form {
+    :table(_) => "table"
+    :view(_, false) => "view"
+    :view(_, true) => "materialized view"
+  }
+}
+
+pub fn Relation.position(self, column: Str) -> Int {
+  @columns.find_where(each => each.name == column)
+    else fail refuse("{@label()} has no column called {spell(column)}")
+}
+
+// Each relation comes after all that it reads, since a view can only resolve against earlier ones.
+pub type Schema {
+  pub readonly relations: Map<Id, Relation> = Map(),
+  pub readonly headings: Headings = Map(),
+}
+
+pub fn Schema.new(definitions: [Definition]) -> Schema {
+  var schema = Schema {}
+  for definition in definitions {
+    schema.add(definition) catch refusal.Refusal(problem) {
+      fail refuse("{spell(definition.name)} would break: {problem.message}")
+    }
+  }
+
+  schema
+}
+
+pub fn Schema.add(edit self, take definition: Definition) {
+  require not @relations.has(definition.id)
+
+  @check_free(definition.name)
+  relation = match definition.form {
+    :table(columns) => Relation { definition, columns, plan: none, reads: [] }
+    :view(sql, _) => {
+      resolved = resolve_text(sql, @headings)
+      Relation {
+        definition,
+        columns: resolved.columns,
+        plan: resolved.plan,
+        reads: resolved.plan.reads(),
+      }
+    }
+  }
+
+  check_unique(relation.columns, 0)
+  @headings[definition.name] = Heading { id: definition.id, columns: relation.columns }
+  @relations[definition.id] = relation
+}
+
+pub fn Schema.check_free(self, name: Str) {
+  if @headings.has(name) {
+    fail refuse("there's already a table or view called {spell(name)}")
+  }
+}
+
+pub fn Schema.get(self, id: Id) -> read Relation {
+  @relations.get(id) else panic("ids come from this schema")
+}
+
+pub fn Schema.named(self, name: Str) -> read Relation {
+  from self
+
+  heading = @headings.get(name) else fail refuse("there's no table or view called {spell(name)}")
+  @get(heading.id)
+}
+
+pub fn Schema.definitions(self) -> List<Definition> {
+  @relations.map((_, relation) => relation.definition)
+}
+
+// This relation, and every view that's built on it, directly or not.
+pub fn Schema.downstream(self, id: Id) -> Set<Id> {
+  var reached = Set.of([id])
+  for each, relation in @relations {
+    if relation.reads.any(input => reached.has(input)) { reached.add(each) }
+  }
+
+  reached
+}
