@@ -1,0 +1,123 @@
+// A catalog's files. `catalog` is the manifest: it has every definition, and names the file in
+// rows/ for each table and stored view. A file that's named there is never written again, so a
+// change writes new files beside the old ones, and takes effect when the manifest is replaced.
+import bytes { Bytes }
+import crc
+import io
+import ./plan { Id }
+import ./schema { Definition }
+import ./values { Rows }
+
+// `version` is that of the change that wrote the file.
+pub data RowFile { version: Int, id: Id, checksum: u32 }
+
+pub data Manifest {
+  version: Int = 0,
+  next_id: Id = 1,
+  definitions: List<Definition> = [],
+  files: List<RowFile> = [],
+} where files.all(file => file.version <= version)
+
+Manifest is Bytes { is_saved = true }
+
+data SavedRows { rows: Frozen<Rows> }
+SavedRows is Bytes { is_saved = true }
+
+// Rows that are ready to save. They take far less memory this way.
+pub type Packed { bytes: List<u8>, pub readonly count: Int }
+
+pub fn pack(rows: Frozen<Rows>) -> Packed {
+  Packed { bytes: bytes.encode(SavedRows { rows }), count: rows.value.size }
+}
+
+// The next version of a catalog. It keeps some of the files of the last, and adds `fresh` ones.
+pub data Draft { next_id: Id, definitions: List<Definition>, kept: Set<Id>, fresh: Map<Id, Packed> }
+
+pub type Problem = no_catalog | not_empty | damaged(file: Text) | switch_in_doubt(io.Error)
+
+const signature = "column catalog\n"
+
+fn RowFile.name(self) -> Text { "{@id}-{@version}" }
+
+// Readers share the lock, so no file is removed while one of them may still open it.
+pub fn lock(folder: Path, shared: Bool) -> io.Lock {
+  io.lock("{folder}/", shared: shared) catch io.Error { reason: :missing, .. } {
+    fail Problem.no_catalog
+  }
+}
+
+// Rows without a manifest may be all that's left of someone's data, so they aren't taken over.
+pub fn create(folder: Path) {
+  io.make_folders("{folder}/rows")
+  _lock = lock(folder, shared: false)
+  if io.exists("{folder}/catalog") or not io.list_names("{folder}/rows").is_empty() {
+    fail Problem.not_empty
+  }
+
+  switch_to(folder, Manifest {})
+}
+
+pub fn load(folder: Path) -> Manifest {
+  saved = io.read("{folder}/catalog") catch io.Error { reason: :missing, .. } {
+    fail Problem.no_catalog
+  }
+
+  decode_manifest(saved) else fail Problem.damaged("catalog")
+}
+
+fn decode_manifest(saved: [u8]) -> Manifest? {
+  rest = try saved.strip_prefix(signature)
+  checksum = try rest.be32(0)
+  if crc.crc32c(0, rest[4..]) != checksum { return none }
+  bytes.try_decode<Manifest>(rest[4..])
+}
+
+pub fn load_rows(folder: Path, file: RowFile) -> Frozen<Rows> {
+  saved = io.read("{folder}/rows/{file.name()}")
+  damaged = Problem.damaged("rows/{file.name()}")
+  if crc.crc32c(0, saved) != file.checksum { fail damaged }
+  (bytes.try_decode<SavedRows>(saved) else fail damaged).rows
+}
+
+// Saves the version that follows `was`. The caller has held the lock since it loaded that.
+pub fn commit(folder: Path, was: Manifest, draft: Draft) -> Manifest {
+  // A run that failed may have left files, and their room may be needed.
+  remove_unlisted(folder, was)
+
+  version = was.version + 1
+  var files = was.files.filter(file => draft.kept.has(file.id))
+  for id, packed in draft.fresh {
+    file = RowFile { version, id, checksum: crc.crc32c(0, packed.bytes) }
+    save_rows(folder, file, packed.bytes)
+    files.push(file)
+  }
+
+  now = Manifest { version, next_id: draft.next_id, definitions: draft.definitions, files }
+  switch_to(folder, now)
+  remove_unlisted(folder, now) catch e {
+    Log.line("the change is made, but old files remain until the next one: {e}")
+  }
+
+  now
+}
+
+fn save_rows(folder: Path, file: RowFile, encoded: [u8]) {
+  io.save("{folder}/rows/{file.name()}", encoded)
+}
+
+fn switch_to(folder: Path, manifest: Manifest) {
+  encoded = bytes.encode(manifest)
+  saved = concat([signature, crc.crc32c(0, encoded).be_bytes(), encoded])
+  io.save("{folder}/catalog", saved) catch e { fail Problem.switch_in_doubt(e) }
+}
+
+fn remove_unlisted(folder: Path, manifest: Manifest) {
+  listed = Set.of(manifest.files.map(file => file.name()))
+  unlisted = io.list_names("{folder}/rows").filter(name => not listed.has(name))
+  if unlisted.is_empty() { return }
+
+  // A run that was killed may not have made this manifest durable, and a power cut would then
+  // bring back the one before it, which needs these files.
+  io.sync_parent("{folder}/catalog")
+  for name in unlisted { io.remove("{folder}/rows/{name}", durable: false) }
+}

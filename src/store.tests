@@ -1,0 +1,58 @@
+import io
+import system { FakeDisk }
+import ./values { Rows }
+
+with Fs, Disk, FileInfo, FileControl = FakeDisk.new()
+
+fn one_row(number: Int) -> Frozen<Rows> {
+  rows: Rows = [[:integer(number), :null, :text("é"), :boolean(true)]]
+  Frozen.of(rows)
+}
+
+// Writes the number to both of two tables.
+fn write_both(number: Int) -> Manifest {
+  fresh = Map.of_pairs([(1, pack(one_row(number))), (2, pack(one_row(number)))])
+  commit("db", load("db"), Draft { next_id: 3, definitions: [], kept: Set(), fresh })
+}
+
+test "a commit replaces the files that changed, and keeps the others" {
+  create("db")
+  first = write_both(7)
+  fresh = Map.of_pairs([(2, pack(one_row(8)))])
+  second = commit("db", first, Draft { next_id: 3, definitions: [], kept: Set.of([1]), fresh })
+  expect load("db") == second
+  expect second.files.map(file => load_rows("db", file)) == [one_row(7), one_row(8)]
+  expect io.list_names("db/rows") == ["1-1", "2-2"]
+}
+
+test "a power cut at any point leaves both tables old or both new" {
+  create("db")
+  _ = write_both(7)
+  Disk.power_loss_after = each(0..24)
+  is_done = (write_both(8).version == 2) catch _ { false }
+  Disk.restart(each(0..10))
+  found = load("db").files.map(file => load_rows("db", file))
+  expect found == [one_row(8), one_row(8)] or (not is_done and found == [one_row(7), one_row(7)])
+}
+
+test "a damaged file is noticed" (position: u8) {
+  create("db")
+  manifest = write_both(7)
+  for name in ["db/catalog", "db/rows/1-1"] {
+    edit saved = Fs.files.get(name) else panic("it was saved")
+    at = Int(position) % saved.size
+    saved[at] ^= 1
+  }
+
+  expect load("db") fails Problem.damaged("catalog")
+  expect load_rows("db", manifest.files[0]) fails Problem.damaged("rows/1-1")
+}
+
+test "a new catalog never takes over an old one's files" {
+  expect load("db") fails Problem.no_catalog
+  create("db")
+  expect create("db") fails Problem.not_empty
+  _ = write_both(7)
+  io.remove("db/catalog")
+  expect create("db") fails Problem.not_empty
+}
