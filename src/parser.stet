@@ -22,6 +22,17 @@ pub fn Parser.start(self) -> Size { @peek().span.start }
 // From `start` to the end of the last token that was taken.
 pub fn Parser.since(self, start: Size) -> Span { Span { start, end: @peek(-1).span.end } }
 
+// The comments before the next token, apart from any that begin on the line of the last one.
+pub fn Parser.comment_above(self) -> Text {
+  if @at == 0 { return @sql[..@start()].trim_prefix("\u{feff}").trim() }
+  var rest = @sql[@peek(-1).span.end..@start()]
+  loop {
+    (line, below) = rest.cut('\n')
+    if not line.trim_start().starts_with("/*") { return (below else "").trim() }
+    rest = rest.trim_start()[2..].cut_text("*/").1 else panic("the tokenizer saw it closed")
+  }
+}
+
 // Whether this keyword or symbol is next.
 pub fn Parser.sees(self, text: Str, ahead: Int = 0) -> Bool {
   token = @peek(ahead)

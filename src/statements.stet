@@ -1,0 +1,103 @@
+// The grammar of scripts, which are statements with semicolons between them.
+import ./parse_expression { parse_expression, parse_expressions, parse_type }
+import ./parse_query { clause, parse_query }
+import ./parser { Parser }
+import ./syntax { Expression, Name, Query }
+import ./values { Column }
+
+// `note` is the comment above the statement.
+pub data Statement { action: Action, start: Size, note: Text }
+
+pub type Action =
+  | create_table(name: Text, List<Column>)
+  | create_view(NewView)
+  | insert(table: Text, columns: List<Name>?, NewRows)
+  | update(table: Text, assignments: List<(Name, Expression)>, filter: Expression?)
+  | delete(table: Text, filter: Expression?)
+
+// `sql` is all that follows AS, and `sql_start` is where that is in the script.
+pub data NewView { name: Text, is_stored: Bool, sql: Text, sql_start: Size }
+
+pub type NewRows = values(List<List<Expression>>) | query(Query)
+
+pub fn parse_script(sql: Str) -> List<Statement> {
+  var input = Parser(sql), statements = List<Statement>()
+  while not input.is_at_end() {
+    if input.eat(";") { continue }
+    start = input.start()
+    note = input.comment_above()
+    statements.push(Statement { action: action(edit input), start, note })
+    if not input.is_at_end() { input.need(";") }
+  }
+
+  statements
+}
+
+fn action(edit input: Parser) -> Action {
+  if input.eat("create table") { return create_table(edit input) }
+  if input.eat("create") { return :create_view(new_view(edit input)) }
+  if input.eat("insert into") { return insert(edit input) }
+  if input.eat("update") { return update(edit input) }
+  if input.eat("delete from") {
+    return :delete(input.name().text, clause(edit input, "where"))
+  }
+
+  fail input.expected("CREATE, INSERT, UPDATE or DELETE")
+}
+
+fn column(edit input: Parser) -> Column {
+  name = input.name().text
+  Column { name, kind: parse_type(edit input) }
+}
+
+fn create_table(edit input: Parser) -> Action {
+  name = input.name().text
+  input.need("(")
+  var columns: List<Column> = [column(edit input)]
+  while input.eat(",") { columns.push(column(edit input)) }
+  input.need(")")
+  :create_table(name, columns)
+}
+
+fn new_view(edit input: Parser) -> NewView {
+  is_stored = input.eat("materialized")
+  input.need("view")
+  name = input.name().text
+  input.need("as")
+  after_as = input.since(0).end
+  _ = parse_query(edit input)
+  written = input.sql[after_as..input.start()]
+  sql_start = input.start() - written.trim_start().size
+  NewView { name, is_stored, sql: written.trim(), sql_start }
+}
+
+fn insert(edit input: Parser) -> Action {
+  table = input.name().text
+  has_columns = input.sees("(") and not input.sees("select", 1)
+  columns: List<Name>? = if has_columns { input.names() } else { none }
+  if not input.eat("values") {
+    return :insert(table, columns, :query(parse_query(edit input)))
+  }
+
+  var rows = List<List<Expression>>()
+  loop {
+    input.need("(")
+    rows.push(parse_expressions(edit input))
+    input.need(")")
+    if not input.eat(",") { return :insert(table, columns, :values(rows)) }
+  }
+}
+
+fn update(edit input: Parser) -> Action {
+  table = input.name().text
+  input.need("set")
+  var assignments = List<(Name, Expression)>()
+  loop {
+    name = input.name()
+    input.need("=")
+    assignments.push((name, parse_expression(edit input)))
+    if not input.eat(",") {
+      return :update(table, assignments, clause(edit input, "where"))
+    }
+  }
+}

@@ -1,0 +1,30 @@
+import ./refusal { Refusal }
+
+test "a view keeps its text and the comment above it" {
+  script = "-- Tables\nCREATE TABLE t (a INT); -- of t\n-- Ask Ann.\n"
+    + "CREATE MATERIALIZED VIEW v AS /* x */ SELECT ';'\n  FROM t ;;"
+  statements = parse_script(script)
+  expect statements.map(statement => statement.note) == ["-- Tables", "-- Ask Ann."]
+  :create_view(view) = statements[1].action else panic("it's a view")
+  expect view.is_stored and view.sql == "/* x */ SELECT ';'\n  FROM t"
+  expect script[view.sql_start..].starts_with(view.sql)
+}
+
+test "a comment that starts beside one statement isn't the next one's" {
+  script = "DELETE FROM t; /* one\ntwo */ DELETE FROM t"
+  expect parse_script(script)[1].note == ""
+}
+
+test "statements that change rows" {
+  statements = parse_script(
+    "INSERT INTO t (a) VALUES (1), (2); INSERT INTO t (SELECT 1); UPDATE t SET a = 1, b = 2"
+  )
+  expect statements[0].action is :insert("t", some([_]), :values([_, _]))
+  expect statements[1].action is :insert("t", none, :query(_))
+  expect statements[2].action is :update("t", [_, _], none)
+}
+
+test "mistakes are refused" {
+  script = each("DELETE FROM t DELETE FROM u", "CREATE TABLE t (a REAL)", "SELECT 1")
+  expect parse_script(script) fails Refusal { .. }
+}
