@@ -1,0 +1,122 @@
+// A catalog as one command sees it: a saved version, and the changes that have been made since.
+// Nothing here writes a file.
+import ./evaluate { Inputs, evaluate }
+import ./plan { Id, Plan }
+import ./refusal { Refusal, refuse }
+import ./schema { Definition, Form, Relation, Schema }
+import ./store { Draft, Manifest, Packed, RowFile }
+import ./values { Rows }
+
+// A table's rows are in `files` or in `edited`. A stored view's are in `files`, or else it's out
+// of date, and is computed like any other view until it's rebuilt.
+pub type Database {
+  folder: Path,
+  pub readonly schema: Schema,
+  next_id: Id,
+  files: Map<Id, RowFile>,
+  edited: Map<Id, Frozen<Rows>> = Map(),
+}
+
+pub fn Database.new(take folder: Path, manifest: Manifest) -> Database {
+  Database {
+    folder,
+    schema: Schema(manifest.definitions),
+    next_id: manifest.next_id,
+    files: Map.of(manifest.files, file => (file.id, file)),
+  }
+}
+
+pub fn Database.create(edit self, name: Str, note: Str, form: Form) -> Id {
+  id = @next_id
+  @schema.add(Definition { id, name, note, form })
+  @next_id += 1
+  if form is :table(_) { @edited[id] = Frozen.of(Rows()) }
+  id
+}
+
+pub fn Database.run(self, plan: Plan) -> Rows {
+  reads = plan.reads()
+  var inputs = Inputs()
+  @each_result(reads, (id, rows) => inputs[id] = rows)
+  evaluate(plan, inputs)
+}
+
+pub fn Database.set_rows(edit self, table: Id, take rows: Rows) {
+  if not @edited.has(table) { @outdate(table) }
+  @edited[table] = Frozen.of(rows)
+}
+
+pub fn Database.add_rows(edit self, table: Id, rows: Rows) {
+  if not @edited.has(table) {
+    saved = @held_rows(table)
+    @outdate(table)
+    @edited[table] = saved
+  }
+
+  edit held = @edited.get(table) else panic("it has just been stored")
+  held.edit_value(all => all.extend(rows))
+}
+
+// Gives up the saved rows of this relation, and of every stored view that's built on it.
+fn Database.outdate(edit self, id: Id) {
+  stale = @schema.downstream(id)
+  @files.retain((each, _) => not stale.has(each))
+}
+
+// Rebuilds the stored views that are out of date, each after those that it reads.
+pub fn Database.draft(self) -> Draft {
+  var fresh = Map<Id, Packed>()
+  for id, rows in @edited { fresh[id] = store.pack(rows) }
+  stale = @schema.relations.filter_map((id, relation) => {
+    if relation.is_stored_view() and not @files.has(id) { id } else { none }
+  })
+
+  @each_result(stale, (id, rows) => fresh[id] = store.pack(rows))
+  Draft {
+    next_id: @next_id,
+    definitions: @schema.definitions(),
+    kept: Set.of(@files.keys()),
+    fresh,
+  }
+}
+
+fn Database.is_held(self, id: Id) -> Bool { @files.has(id) or @edited.has(id) }
+
+fn Database.held_rows(self, id: Id) -> Frozen<Rows> {
+  if @edited.get(id) is some(rows) { return rows }
+  store.load_rows(@folder, @files.get(id) else panic("a table's rows are saved or edited"))
+}
+
+// Passes on the rows of each of these relations, in dependency order. Each view beneath them is
+// computed once, and let go after its last reader, so that many layers don't add up in memory.
+fn Database.each_result(self, wanted: [Id], receive: fn(Id, Frozen<Rows>)) {
+  var is_needed = Set.of(wanted), last_reader = Map<Id, Id>()
+  order = @schema.relations.keys()
+  for _, id in reverse order {
+    if not is_needed.has(id) or @is_held(id) { continue }
+    for input in @schema.get(id).reads {
+      is_needed.add(input)
+      if not last_reader.has(input) { last_reader[input] = id }
+    }
+  }
+
+  is_wanted = Set.of(wanted)
+  var results = Inputs()
+  for id in order {
+    if not is_needed.has(id) { continue }
+    relation = @schema.get(id)
+    rows = if @is_held(id) { @held_rows(id) } else { Frozen.of(compute(relation, results)) }
+    if is_wanted.has(id) { receive(id, rows) }
+    if last_reader.has(id) { results[id] = rows }
+    for input in relation.reads {
+      if last_reader.get(input) == id { _ = results.swap_remove(input) }
+    }
+  }
+}
+
+fn compute(view: Relation, inputs: Inputs) -> Rows {
+  plan = view.plan else panic("a table's rows are saved or edited")
+  evaluate(plan, inputs) catch Refusal(problem) {
+    fail refuse("in {view.label()}: {problem.message}")
+  }
+}

@@ -1,0 +1,51 @@
+import system { FakeDisk }
+import ./refusal { Refusal }
+import ./resolve { resolve_text }
+import ./values { Column }
+
+with Fs, Disk, FileInfo, FileControl = FakeDisk.new()
+
+// Saves the changes, and opens the new version.
+fn save(database: Database) -> Database {
+  _ = store.commit("db", store.load("db"), database.draft())
+  Database("db", store.load("db"))
+}
+
+// Has t under the layers v and w, and u under x. w and x are stored.
+fn sample() -> Database {
+  store.create("db")
+  var database = Database("db", store.load("db"))
+  for name in ["t", "u"] {
+    id = database.create(name, "", :table([Column { name: "a", kind: :integer }]))
+    database.add_rows(id, [[:integer(5)]])
+  }
+
+  _ = database.create("v", "", :view("SELECT 10 / a AS b FROM t", false))
+  _ = database.create("w", "", :view("SELECT sum(b) AS c FROM v", true))
+  _ = database.create("x", "", :view("SELECT * FROM u", true))
+  save(database)
+}
+
+fn answer(database: Database, sql: Str) -> Rows {
+  database.run(resolve_text(sql, database.schema.headings).plan)
+}
+
+test "a change of rows rebuilds only the stored views that are built on them" {
+  var database = sample()
+  database.add_rows(1, [[:integer(1)]])
+  expect answer(database, "SELECT c FROM w")[0][0] == :integer(12)
+  expect database.draft().fresh.keys() == [1, 4]
+  expect answer(save(database), "SELECT c FROM w")[0][0] == :integer(12)
+}
+
+test "a stored view is read from its own file" {
+  database = sample()
+  _ = Fs.files.swap_remove("db/rows/1-1")
+  expect answer(database, "SELECT c FROM w")[0][0] == :integer(2)
+}
+
+test "a rebuild that fails names the view" {
+  var database = sample()
+  database.set_rows(1, [[:integer(0)]])
+  expect database.draft() fails Refusal { message: "in v: division by zero", .. }
+}
