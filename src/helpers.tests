@@ -1,0 +1,24 @@
+// Catalogs that are only in memory, for the tests of other modules.
+import ./database { Database }
+import ./refusal { Refusal }
+import ./resolve { resolve_text }
+import ./script
+import ./store { Manifest }
+
+pub fn catalog(sql: Str) -> Database {
+  var database = Database("unused", Manifest {})
+  _ = script.run(edit database, sql)
+  database
+}
+
+// The rows of a query, with a dash for NULL and a semicolon between rows.
+pub fn answer(database: Database, sql: Str) -> Text {
+  rows = database.run(resolve_text(sql, database.schema.headings).plan)
+  rows.map(row => row.map(value => value.as_text() else "-").join(" ")).join(";")
+}
+
+// Why the script is refused.
+pub fn refusal_of(sql: Str) -> Text {
+  _ = catalog(sql) catch Refusal(problem) { return problem.message }
+  "it's accepted"
+}

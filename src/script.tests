@@ -1,0 +1,33 @@
+import ./helpers { answer, catalog, refusal_of }
+
+const start = "CREATE TABLE t (a INT, b INT); INSERT INTO t VALUES (1, 2), (3, NULL), (0, 6);"
+
+fn rows_after(sql: Str) -> Text { answer(catalog(start + sql), "SELECT * FROM t") }
+
+test rows_after {
+  "INSERT INTO t (b) VALUES (1 + 1)"                    => "1 2;3 -;0 6;- 2"
+  "INSERT INTO t (b, a) SELECT max(a), count(*) FROM t" => "1 2;3 -;0 6;3 3"
+  "UPDATE t SET a = b, b = a WHERE b > 0"               => "2 1;3 -;6 0"
+  "UPDATE t SET b = 6 / a WHERE a <> 0"                 => "1 6;3 2;0 6"
+  "DELETE FROM t WHERE b < 5"                           => "3 -;0 6"
+  "DELETE FROM t"                                       => ""
+  "CREATE MATERIALIZED VIEW v AS SELECT max(a) FROM t; DELETE FROM t WHERE a IN (SELECT * FROM v)" => "1 2;0 6"
+}
+
+fn refusal_after(sql: Str) -> Text { refusal_of(start + sql) }
+
+test refusal_after {
+  "INSERT INTO t VALUES (1)"                        => "expected 2 values, not 1"
+  "INSERT INTO t (a, a) VALUES (1, 2)"              => "a is listed twice"
+  "UPDATE t SET a = 'x'"                            => "a is integer, not text"
+  "UPDATE t SET c = 1"                              => "t has no column called c"
+  "DELETE FROM t WHERE a"                           => "a condition has to be boolean, not integer"
+  "CREATE TABLE u (a INT, a INT)"                   => "more than one column is called a"
+  "CREATE VIEW v AS SELECT a FROM t; DELETE FROM v" => "v is a view, and only tables hold rows"
+}
+
+test "a mistake in a view is found in the script" {
+  sql = start + "CREATE VIEW v AS SELECT nope FROM t"
+  place = (catalog(sql).schema.relations.size) catch Refusal(problem) { problem.at else 0 }
+  expect sql[place..] == "nope FROM t"
+}
