@@ -35,6 +35,15 @@ pub data Draft { next_id: Id, definitions: List<Definition>, kept: Set<Id>, fres
 
 pub type Problem = no_catalog | not_empty | damaged(file: Text) | switch_in_doubt(io.Error)
 
+pub fn Problem.explanation(self) -> Text {
+  match self {
+    :no_catalog => "there's no catalog here. To make one, use init"
+    :not_empty => "there's already a catalog here, or the rows of one"
+    :damaged(file) => "the file {file} is damaged"
+    :switch_in_doubt(reason) => "the whole change may or may not have been saved: {reason}"
+  }
+}
+
 const signature = "column catalog\n"
 
 fn RowFile.name(self) -> Text { "{@id}-{@version}" }
