@@ -46,7 +46,7 @@ pub fn Database.set_rows(edit self, table: Id, take rows: Rows) {
   @edited[table] = Frozen.of(rows)
 }
 
-pub fn Database.add_rows(edit self, table: Id, rows: Rows) {
+pub fn Database.add_rows(edit self, table: Id, take rows: Rows) {
   if not @edited.has(table) {
     saved = @held_rows(table)
     @outdate(table)
@@ -54,7 +54,7 @@ pub fn Database.add_rows(edit self, table: Id, rows: Rows) {
   }
 
   edit held = @edited.get(table) else panic("it has just been stored")
-  held.edit_value(all => all.extend(rows))
+  held.edit_value(all => all.append(replace(edit rows, [])))
 }
 
 // Gives up the saved rows of this relation, and of every stored view that's built on it.

@@ -7,11 +7,14 @@ import io
 import scan
 import system
 import ./database { Database }
+import ./import_csv { import_csv }
+import ./parser { parse_name }
 import ./refusal { Refusal, refuse }
 import ./report
 import ./resolve { resolve_text }
 import ./script
 import ./store
+import ./tokens
 
 // Keeps tables and views in a folder, traces their columns, and changes them safely.
 data Options {
@@ -20,11 +23,12 @@ data Options {
 }
 
 type Command =
-  | init                             // make an empty catalog
-  | plan(script: cli.File?)          // list what a script would do
-  | apply(script: cli.File?, Apply)  // run a script, all of it or none
-  | query(sql: Text, Output)         // print the rows of a query
-  | show(name: Text?)                // print one definition, or all of them
+  | init                               // make an empty catalog
+  | plan(script: cli.File?)            // list what a script would do
+  | apply(script: cli.File?, Apply)    // run a script, all of it or none
+  | load(table: Text, csv: cli.File?)  // add the rows of a CSV file to a table
+  | query(sql: Text, Output)           // print the rows of a query
+  | show(name: Text?)                  // print one definition, or all of them
 
 data Apply {
   if_version: Int?,  // refuse unless the catalog is still at the version that was planned for
@@ -76,6 +80,14 @@ fn run(folder: Path, command: Command) -> Text {
       sql = read_text(file)
       change(folder, options.if_version, (edit database) => {
         located(sql, () => script.run(edit database, sql))
+      })
+    }
+    :load(table, file) => {
+      name = parse_name(table)
+      text = read_text(file)
+      change(folder, none, (edit database) => {
+        count = import_csv(edit database, name, text)
+        ["insert {script.rows_text(count)} into {tokens.spell(name)}"]
       })
     }
     :query(sql, output) => inspect(folder, database => {

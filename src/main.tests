@@ -52,6 +52,14 @@ test "rows are printed as a table or as CSV" with scenarios {
   })
 }
 
+test "loading a CSV file rebuilds what's built on the table" with scenarios {
+  with_shop(() => {
+    expect printed("db load Orders", "amount,status\n100,paid\n")
+      == "insert 1 row into orders\nrebuild totals: 2 rows\nrebuild best: 1 row\nswitch to version 2\n"
+    expect printed("db query 'SELECT * FROM best'") == "top\n105\n"
+  })
+}
+
 test "a plan lists the steps and the rebuilds, and changes nothing" with scenarios {
   with_shop(() => {
     steps = "update 3 rows of orders\nrebuild totals: 3 rows\nrebuild best: 1 row\n"

@@ -49,8 +49,9 @@ pub fn insert(edit database: Database, name: Str, columns: List<Name>?, source: 
     }
   }
 
+  count = rows.size
   database.add_rows(table.id(), rows)
-  rows.size
+  count
 }
 
 fn fitted_rows(database: Database, query: Query, table: Relation, positions: [Int]) -> Rows {

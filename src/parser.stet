@@ -89,3 +89,11 @@ pub fn Parser.expected(self, wanted: Str) -> Refusal {
   found = if @is_at_end() { "the end" } else { @sql[span.start..span.end].first_bytes(40) }
   refuse_at(span.start, "expected {wanted} but found {found}")
 }
+
+// Reads a name from the command line, by the same rules as in SQL.
+pub fn parse_name(text: Str) -> Text {
+  var input = Parser(text)
+  name = input.name().text
+  if not input.is_at_end() { fail input.expected("just one name") }
+  name
+}

@@ -1,6 +1,7 @@
 // The text that the commands print.
 import csv
 import unicode
+import ./parser { parse_name }
 import ./schema { Relation, Schema }
 import ./script { rows_text }
 import ./store { Draft }
@@ -36,7 +37,7 @@ pub fn as_csv(columns: [Column], rows: Rows) -> Text {
 
 // A script that would create these tables and views again.
 pub fn definitions(schema: Schema, only: Text?) -> Text {
-  if only is some(name) { return definition(schema.named(name)) }
+  if only is some(name) { return definition(schema.named(parse_name(name))) }
   schema.relations.map((_, relation) => definition(relation)).join("\n")
 }
 
