@@ -9,6 +9,7 @@ import system
 import ./database { Database }
 import ./import_csv { import_csv }
 import ./parser { parse_name }
+import ./questions
 import ./refusal { Refusal, refuse }
 import ./report
 import ./resolve { resolve_text }
@@ -29,6 +30,9 @@ type Command =
   | load(table: Text, csv: cli.File?)  // add the rows of a CSV file to a table
   | query(sql: Text, Output)           // print the rows of a query
   | show(name: Text?)                  // print one definition, or all of them
+  | dependents(column: Text)           // list all that depends on NAME.COLUMN, or on NAME
+  | sources(column: Text)              // trace NAME.COLUMN, or NAME, back to the tables
+  | unused(name: Text?)                // list the columns that no view needs
 
 data Apply {
   if_version: Int?,  // refuse unless the catalog is still at the version that was planned for
@@ -100,6 +104,10 @@ fn run(folder: Path, command: Command) -> Text {
       }
     })
     :show(name) => inspect(folder, database => report.definitions(database.schema, name))
+    :dependents(target) =>
+      inspect(folder, database => questions.dependents(database.schema, target))
+    :sources(target) => inspect(folder, database => questions.sources(database.schema, target))
+    :unused(name) => inspect(folder, database => questions.unused(database.schema, name))
   }
 }
 

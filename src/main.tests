@@ -60,6 +60,41 @@ test "loading a CSV file rebuilds what's built on the table" with scenarios {
   })
 }
 
+test "a column that's only in a filter is needed by every layer above it" with scenarios {
+  with_shop(() => {
+    expect printed("db dependents orders.status") == """
+      OUTPUT          DEPENDS ON      AS
+      rows of paid    orders.status   filter
+      rows of totals  rows of paid    source
+      rows of best    rows of totals  source
+
+      """
+    expect printed("db unused") == ""
+    expect printed("db unused paid") == "paid.id\n"
+    expect printed("db dependents best") == "no view depends on best\n"
+    expect run_command("db dependents orders.nope") == refused("orders has no column called nope")
+  })
+}
+
+test "an output is traced back to the tables" with scenarios {
+  with_shop(() => {
+    expect printed("db sources totals.total") == """
+      OUTPUT          DEPENDS ON      AS
+      rows of totals  paid.region     group
+      rows of totals  rows of paid    source
+      totals.total    paid.amount     value
+      rows of paid    orders.status   filter
+      rows of paid    rows of orders  source
+      paid.amount     orders.amount   value
+      paid.region     orders.region   value
+
+      values come from: orders.amount
+      rows are decided by: orders.region, orders.status
+
+      """
+  })
+}
+
 test "a plan lists the steps and the rebuilds, and changes nothing" with scenarios {
   with_shop(() => {
     steps = "update 3 rows of orders\nrebuild totals: 3 rows\nrebuild best: 1 row\n"
