@@ -168,9 +168,8 @@ fn joined_table(edit input: Parser, kind: JoinKind) -> Join {
 
 fn next_join(edit input: Parser) -> Join? {
   if input.eat(",") or input.eat("cross join") { return joined_table(edit input, :inner) }
-  start = input.start()
+  natural_span = input.peek().span
   is_natural = input.eat("natural")
-  natural_span = Span { start, end: input.start() }
   kind = JoinKind.all.first_where(each => input.sees(each.name))
   if kind is some(named) {
     input.advance()

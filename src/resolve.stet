@@ -1,19 +1,23 @@
 // Works out what each name in a query means, checks the types, and turns the query into a plan.
 part resolve_groups, resolve_order, resolve_terms
 
+import ./outline {
+  BlockSite, CommonSite, ImplicitJoin, ItemSite, Outline, OutputKey, Reference, TableSite,
+  ValueSite, WithSite,
+}
 import ./parse_query
 import ./plan { Arrange, Block, BlockForm, Id, Join, Plan, Select, Slot, SortKey, Source, Term }
 import ./refusal { Refusal, refuse_at }
 import ./scope { Field, Scope, find_field }
 import ./syntax { Body, Expression, Item, Name, Query }
-import ./tokens { spell }
+import ./tokens { Span, spell }
 import ./values { Column, Type, common_type }
 
 // What a query can see of a table or a view.
 pub data Heading { id: Id, columns: List<Column> }
 pub type Headings = Map<Text, Heading>
 
-pub data Resolved { plan: Plan, columns: List<Column> }
+pub data Resolved { plan: Plan, columns: List<Column>, outline: Outline }
 
 // The name of an output that's neither a column nor a call, and has no alias.
 const no_name = "?column?"
@@ -21,7 +25,7 @@ const no_name = "?column?"
 type Resolver {
   headings: read Headings,
   plan: Plan = Plan {},
-  block_columns: List<List<Column>> = [],
+  outline: Outline = Outline {},
   scopes: List<Scope> = [],  // The innermost is last.
   // The names from WITH that are in view, with their blocks.
   common_tables: List<(Text, Int)> = [],
@@ -30,7 +34,8 @@ type Resolver {
 pub fn resolve(query: Query, headings: Headings) -> Resolved {
   var resolver = Resolver { headings }
   root = resolver.query(query)
-  Resolved { plan: resolver.plan, columns: resolver.block_columns[root] }
+  columns = copy resolver.columns(root)
+  Resolved { plan: take resolver.plan, columns, outline: take resolver.outline }
 }
 
 pub fn resolve_text(sql: Str, headings: Headings) -> Resolved {
@@ -47,18 +52,20 @@ pub fn check_unique(columns: [Column], at: Int) {
   }
 }
 
-fn Resolver.add_block(edit self, take form: BlockForm, take columns: List<Column>) -> Int {
-  @plan.add_block(form, columns.size)
-  @block_columns.push(columns)
+fn Resolver.add_block(edit self, take form: BlockForm, take site: BlockSite) -> Int {
+  @plan.add_block(form, site.columns.size)
+  @outline.blocks.push(site)
   @plan.root()
 }
+
+fn Resolver.columns(self, block: Int) -> [Column] { @outline.blocks[block].columns }
 
 // Returns the block that gives the query's rows.
 fn Resolver.query(edit self, query: Query) -> Int {
   around = @common_tables.size
   if query.common is some(clause) { @with_clause(clause) }
   sorted = if query.body.form is :select(select) {
-    @select(select.value, query.order, query.span.start)
+    @select(select.value, query.order, query.body.span)
   } else {
     @sort_by_outputs(@body(query.body), query.order)
   }
@@ -73,11 +80,12 @@ fn Resolver.query(edit self, query: Query) -> Int {
     offset: query.offset,
   }
 
-  @add_block(:arrange(arrange), @block_columns[sorted.block][..sorted.width])
+  columns = copy @columns(sorted.block)[..sorted.width]
+  @add_block(:arrange(arrange), BlockSite { span: query.span, columns })
 }
 
 fn Resolver.with_clause(edit self, clause: syntax.WithClause) {
-  var names = Set<Text>()
+  var names = Set<Text>(), tables = List<CommonSite>()
   for common in clause.tables {
     if not names.add(common.name.text) {
       fail refuse_at(common.name.span.start, "this WITH defines {spell(common.name.text)} twice")
@@ -85,19 +93,23 @@ fn Resolver.with_clause(edit self, clause: syntax.WithClause) {
 
     block = @table_query(common.query.value)
     @common_tables.push((common.name.text, block))
+    tables.push(CommonSite { name: common.name, entry: common.entry, block })
   }
+
+  @outline.with_clauses.push(WithSite { span: clause.span, tables })
 }
 
 fn Resolver.body(edit self, body: Body) -> Int {
   match body.form {
-    :select(select) => @select(select.value, [], body.span.start).block
+    :select(select) => @select(select.value, [], body.span).block
     :nested(query) => @query(query.value)
     :combine(first, others) => {
       var left = @body(first.value)
       for (operation, arm) in others {
         right = @body(arm)
-        columns = combined_columns(@block_columns[left], @block_columns[right], arm.span.start)
-        left = @add_block(:combine(operation, left, right), columns)
+        span = Span { start: body.span.start, end: arm.span.end }
+        columns = combined_columns(@columns(left), @columns(right), arm.span.start)
+        left = @add_block(:combine(operation, left, right), BlockSite { span, columns })
       }
 
       left
@@ -121,17 +133,34 @@ fn combined_columns(left: [Column], right: [Column], at: Int) -> List<Column> {
   columns
 }
 
-fn Resolver.select(edit self, written: syntax.Select, order: [syntax.SortKey], at: Int) -> Sorted {
+fn Resolver.select(
+  edit self,
+  written: syntax.Select,
+  order: [syntax.SortKey],
+  span: Span,
+) -> Sorted {
+  at = span.start
   @scopes.push(Scope())
   var joins = List<Join>(), outputs = List<Field>()
   for join in written.joins { joins.push(@join(join)) }
   filters = @row_conditions(written.filter)
-  for item in written.items { outputs.append(@item(item)) }
+  var site = BlockSite { span, columns: [], group_at: written.group_at }
+  for item in written.items {
+    fields = @item(item)
+    site.items.push(ItemSite {
+      form: item_form(item),
+      entry: item.entry,
+      first: outputs.size,
+      fields,
+    })
 
-  group_keys = @group_keys(written.group_by, outputs)
+    outputs.extend(fields)
+  }
+
+  group_keys = @group_keys(written.group_by, outputs, edit site.keys)
   having = @conditions(written.having)
   width = outputs.size
-  keys = @sort_keys(order, edit outputs)
+  keys = @sort_keys(order, edit outputs, edit site.keys)
   if written.is_distinct and outputs.size > width {
     fail refuse_at(at, "SELECT DISTINCT can only be ordered by its own columns")
   }
@@ -150,7 +179,8 @@ fn Resolver.select(edit self, written: syntax.Select, order: [syntax.SortKey], a
   @check_grouping(select, at)
 
   _ = @scopes.pop()
-  block = @add_block(:select(select), outputs.map(output => output.column()))
+  site.columns = outputs.map(output => output.column())
+  block = @add_block(:select(select), site)
   Sorted { block, keys, width }
 }
 
@@ -174,6 +204,7 @@ fn Resolver.join(edit self, join: syntax.Join) -> Join {
     :always | :on(_) => []
   }
 
+  @outline.tables.push(table_site(join, columns, shared))
   pairs = @scope().join(known_as(join), fields, join.kind, shared)
   conditions = if join.condition is :on(condition) {
     @row_conditions(condition)
@@ -182,6 +213,24 @@ fn Resolver.join(edit self, join: syntax.Join) -> Join {
   }
 
   Join { source, kind: join.kind, conditions }
+}
+
+fn table_site(join: syntax.Join, columns: [Column], shared: [Name]) -> TableSite {
+  implicit_join: ImplicitJoin? = match join.condition {
+    :using(_, span) => ImplicitJoin.using(span)
+    :natural(span) => ImplicitJoin.natural(span)
+    :always | :on(_) => none
+  }
+
+  TableSite {
+    name: if join.origin is :named(name) { name } else { none },
+    alias: join.alias,
+    known_as: known_as(join).text,
+    end: join.table_span.end,
+    columns,
+    shared: shared.map(name => name.text),
+    implicit_join,
+  }
 }
 
 fn known_as(join: syntax.Join) -> Name {
@@ -194,7 +243,7 @@ fn Resolver.origin(edit self, origin: syntax.Origin) -> (Source, List<Column>) {
   match origin {
     :named(name) => {
       if @common_tables.last_where(((common, _)) => common == name.text) is some((_, block)) {
-        return (:block(block), @block_columns[block])
+        return (:block(block), @columns(block))
       }
 
       heading = @headings.get(name.text)
@@ -203,7 +252,7 @@ fn Resolver.origin(edit self, origin: syntax.Origin) -> (Source, List<Column>) {
     }
     :derived(query) => {
       block = @table_query(query.value)
-      (:block(block), @block_columns[block])
+      (:block(block), @columns(block))
     }
   }
 }
@@ -213,7 +262,7 @@ fn Resolver.table_query(edit self, query: Query) -> Int {
   around = replace(edit @scopes, [])
   block = @query(query)
   @scopes = around
-  check_unique(@block_columns[block], query.span.start)
+  check_unique(@columns(block), query.span.start)
   block
 }
 
@@ -227,6 +276,16 @@ fn Resolver.item(edit self, item: Item) -> List<Field> {
     :value(expression, alias) => {
       (term, kind) = @term(expression)
       [Field { name: alias?.text else default_name(expression), kind, term }]
+    }
+  }
+}
+
+fn item_form(item: Item) -> outline.ItemForm {
+  match item.form {
+    :wildcard(qualifier) => :wildcard(qualifier)
+    :value(expression, alias) => {
+      column: Name? = if expression.form is :column(_, name) { name } else { none }
+      :value(ValueSite { end: expression.span.end, alias, column })
     }
   }
 }

@@ -40,3 +40,13 @@ test "different spellings of one query have one plan" {
     == plan_of("SELECT coalesce(x.k, u.k), a AS z, b FROM t x FULL JOIN u ON x.k = u.k")
   expect plan_of("SELECT t.k FROM t, u") != plan_of("SELECT u.k FROM t, u")
 }
+
+test "the outline says where each name is, and what it means" {
+  sql = "SELECT (x.a) AS z, u.* FROM t x JOIN u USING (k) ORDER BY z, 2"
+  outline = resolve_text(sql, sample()).outline
+  expect outline.tables.map(table => "{table.known_as} {table.shared.join("")}") == ["x ", "u k"]
+  expect outline.references.map(reference => (reference.name.span.start, reference.term))
+    == [(10, Term.slot(Slot { source: 0, column: 0 }))]
+  expect outline.blocks[0].items.map(item => (item.first, item.fields.size)) == [(0, 1), (1, 2)]
+  expect outline.blocks[0].keys.map(key => (key.position, key.is_name)) == [(0, true), (1, false)]
+}

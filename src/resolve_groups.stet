@@ -2,11 +2,16 @@
 part of resolve
 
 // A bare name means a column of the FROM if there is one, and otherwise an output.
-fn Resolver.group_keys(edit self, keys: List<Expression>?, outputs: [Field]) -> List<Term>? {
+fn Resolver.group_keys(
+  edit self,
+  keys: List<Expression>?,
+  outputs: [Field],
+  edit sites: List<OutputKey>,
+) -> List<Term>? {
   var terms = List<Term>()
   for key in try keys {
     is_input = key.form is :column(none, name) and find_field(@scope().fields, name) is not none
-    position = if is_input { none } else { output_position(key, outputs) }
+    position = if is_input { none } else { output_key(key, outputs, edit sites) }
     term = if position is some(at) { outputs[at].term } else { @term(key).0 }
     refuse_aggregate(term, key.span.start)
     terms.push(term)
@@ -16,6 +21,12 @@ fn Resolver.group_keys(edit self, keys: List<Expression>?, outputs: [Field]) -> 
 }
 
 // Returns the output that a key stands for, if the key is an output's number or its bare name.
+fn output_key(key: Expression, outputs: [Field], edit sites: List<OutputKey>) -> Int? {
+  position = try output_position(key, outputs)
+  sites.push(OutputKey { span: key.span, position, is_name: key.form is :column(_, _) })
+  position
+}
+
 fn output_position(key: Expression, outputs: [Field]) -> Int? {
   if key.form is :literal(:integer(number)) {
     if not (1 <= number <= outputs.size) {

@@ -10,11 +10,12 @@ fn Resolver.sort_keys(
   edit self,
   order: [syntax.SortKey],
   edit outputs: List<Field>,
+  edit sites: List<OutputKey>,
 ) -> List<SortKey> {
   width = outputs.size
   var keys = List<SortKey>()
   for written in order {
-    var column = output_position(written.key, outputs[..width])
+    var column = output_key(written.key, outputs[..width], edit sites)
     if column is none {
       (term, kind) = @term(written.key)
       column = outputs.find_where(output => output.term == term)
@@ -30,13 +31,13 @@ fn Resolver.sort_keys(
 // After a set operation or parentheses, only the outputs are left to sort by.
 fn Resolver.sort_by_outputs(edit self, block: Int, order: [syntax.SortKey]) -> Sorted {
   var outputs = List<Field>(), keys = List<SortKey>()
-  for at, column in @block_columns[block] {
+  for at, column in @columns(block) {
     // The term only has to tell this output from another that has its name.
     outputs.push(Field { name: column.name, kind: column.kind, term: :constant(:integer(at)) })
   }
 
   for written in order {
-    column = output_position(written.key, outputs)
+    column = output_key(written.key, outputs, edit @outline.blocks[block].keys)
       else fail refuse_at(written.key.span.start, "this ORDER BY needs an output's name or number")
     keys.push(SortKey { column, direction: written.direction })
   }

@@ -9,6 +9,7 @@ fn Resolver.term(edit self, expression: Expression) -> (Term, Type) {
     :literal(value) => (:constant(value), value.kind())
     :column(qualifier, name) => {
       field = @look_up(qualifier, name)
+      @outline.references.push(Reference { qualifier, name, term: field.term })
       (field.term, field.kind)
     }
     :apply(operator, operands) => {
@@ -25,7 +26,7 @@ fn Resolver.term(edit self, expression: Expression) -> (Term, Type) {
     :subquery(test, query, operands) => {
       (terms, kinds) = @terms(operands)
       block = @query(query.value)
-      (:subquery(test, block, terms), subquery_type(test, @block_columns[block], kinds, at))
+      (:subquery(test, block, terms), subquery_type(test, @columns(block), kinds, at))
     }
   }
 }

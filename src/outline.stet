@@ -1,0 +1,53 @@
+// Where each name in a query was written, and what it was found to mean. The resolver notes this
+// as it goes, so that code which edits a definition never has to resolve a name itself.
+import ./plan { Term }
+import ./scope { Field }
+import ./syntax { Entry, Name }
+import ./tokens { Span }
+import ./values { Column }
+
+// `tables` has an entry for each of the plan's sources, and `blocks` for each of its blocks.
+pub data Outline {
+  tables: List<TableSite> = [],
+  blocks: List<BlockSite> = [],
+  references: List<Reference> = [],
+  with_clauses: List<WithSite> = [],
+}
+
+// A table in a FROM. A subquery has no `name`. `shared` are the names that it's joined on.
+pub data TableSite {
+  name: Name?,
+  alias: Name?,
+  known_as: Text,
+  end: Size,
+  columns: List<Column>,
+  shared: List<Text>,
+  implicit_join: ImplicitJoin?,
+}
+
+pub type ImplicitJoin = using(Span) | natural(Span)
+
+// Only a select has `items` and `group_at`.
+pub data BlockSite {
+  span: Span,
+  columns: List<Column>,
+  keys: List<OutputKey> = [],
+  items: List<ItemSite> = [],
+  group_at: Size? = none,
+}
+
+// A key of a GROUP BY or an ORDER BY that stands for an output, by its name or else its number.
+pub data OutputKey { span: Span, position: Int, is_name: Bool }
+
+// The item gives the block's outputs from `first` on.
+pub data ItemSite { form: ItemForm, entry: Entry, first: Int, fields: List<Field> }
+
+pub type ItemForm = wildcard(qualifier: Name?) | value(ValueSite)
+
+// `column` is set if the whole value is a column's name.
+pub data ValueSite { end: Size, alias: Name?, column: Name? }
+
+pub data Reference { qualifier: Name?, name: Name, term: Term }
+
+pub data WithSite { span: Span, tables: List<CommonSite> }
+pub data CommonSite { name: Name, entry: Entry, block: Int }
