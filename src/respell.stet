@@ -5,6 +5,8 @@
 part respell_items
 
 import ./edits { Edit, insertion, removal, replacement }
+import ./operators
+import ./scope { Field }
 import ./outline { BlockSite, ItemSite, Outline, Reference, TableSite, ValueSite }
 import ./plan { Id, Plan, Select, Slot, Term }
 import ./refusal { Refusal }
@@ -12,14 +14,16 @@ import ./resolve { Headings, Resolved, resolve_text }
 import ./tokens { spell }
 import ./syntax
 
-// `headings` are those after the change, in which `relation` is called `name`.
-pub data Goal { headings: read Headings, relation: Id, name: Text }
+// `headings` are those after the change, and `changed` is the name there of the relation that
+// changed, if one did. `outputs` are the names that the view's own columns are to have.
+pub data Goal { headings: read Headings, changed: Text?, outputs: List<Text> }
 
 // Each style does all that the one before it does:
 // - `plain` changes the names that changed.
-// - `qualified` puts a table's alias before each name that could collide.
+// - `qualified` puts a table's alias before each name that could collide, and a renamed table
+//   keeps its old name as its alias.
 // - `explicit_joins` turns USING and NATURAL into ON.
-// - `unique_aliases` renames an alias that hides another.
+// - `unique_aliases` renames an alias that hides another, and a WITH that hides a renamed table.
 table Style      | qualifies: Bool | spells_joins: Bool | renames_aliases: Bool {
   plain          | false           | false              | false
   qualified      | true            | false              | false
@@ -32,7 +36,9 @@ pub fn respell(sql: Str, was: Resolved, goal: Goal) -> Text? {
   for style in Style.all {
     text = edits.apply(sql, Rewriter(sql, was, goal, style).edits())
     now = resolve_text(text, goal.headings) catch Refusal(_) { continue }
-    if now.plan == was.plan and now.columns == was.columns { return text }
+    if now.plan == was.plan and now.columns.map(column => column.name) == goal.outputs {
+      return text
+    }
   }
 
   none
@@ -48,13 +54,19 @@ type Rewriter {
   new_names: Set<Text> = Set(),    // Column names that mean something that they didn't.
   unshared: Set<Text> = Set(),     // Names that were joined on, and now stand for two columns.
   named_blocks: Set<Int> = Set(),  // Those whose outputs are looked up by name.
+  top_blocks: Set<Int>,            // Those that name the view's own columns.
 }
 
 fn Rewriter.new(sql: Str, was: Resolved, goal: Goal, style: Style) -> Rewriter {
-  var rewriter = Rewriter { sql, plan: was.plan, outline: was.outline, goal, style }
-  rewriter.named_blocks.extend(naming_chain(was.plan, was.plan.root()))
+  top_blocks = Set.of(naming_chain(was.plan, was.plan.root()))
+  var rewriter = Rewriter { sql, plan: was.plan, outline: was.outline, goal, style, top_blocks }
+  rewriter.named_blocks.add_all(top_blocks)
+  for at, name in goal.outputs {
+    if name != was.columns[at].name { rewriter.new_names.add(name) }
+  }
+
   for source, site in was.outline.tables {
-    rewriter.aliases.push(rewriter.new_alias(site))
+    rewriter.aliases.push(rewriter.new_alias(source, site))
     if was.plan.sources[source] is :block(block) {
       rewriter.named_blocks.extend(naming_chain(was.plan, block))
     }
@@ -88,18 +100,55 @@ fn naming_chain(plan: Plan, block: Int) -> List<Int> {
   }
 }
 
-fn Rewriter.new_alias(self, site: TableSite) -> Text {
-  var alias = site.known_as, number = 1
-  while @style.renames_aliases and @aliases.has(alias) {
-    number += 1
-    alias = "{site.known_as}_{number}"
+fn Rewriter.new_alias(self, source: Int, site: TableSite) -> Text {
+  if site.alias is none and @is_changed(source) and not @style.qualifies {
+    return @table_name(source, site.known_as)
   }
 
-  alias
+  first_free(
+    site.known_as,
+    alias => @style.renames_aliases and @aliases.any(other => other == alias),
+  )
 }
 
+fn Rewriter.changed_heading(self) -> read resolve.Heading? { @goal.headings.get(try @goal.changed) }
+
 fn Rewriter.is_changed(self, source: Int) -> Bool {
-  @plan.sources[source] == :relation(@goal.relation)
+  @changed_heading() is some(heading) and @plan.sources[source] == :relation(heading.id)
+}
+
+// What a name in a FROM has to become.
+fn Rewriter.table_name(self, source: Int, written: Str) -> Text {
+  if @plan.sources[source] is :block(_) { return @common_name(written) }
+  if @is_changed(source) and @goal.changed is some(name) { name } else { written }
+}
+
+// What a name from a WITH has to become.
+fn Rewriter.common_name(self, written: Str) -> Text {
+  if not @style.renames_aliases or @goal.changed != written { return written }
+  first_free(written, name => {
+    @goal.headings.has(name)
+      or @outline.with_clauses.any(clause => clause.tables.any(common => common.name.text == name))
+  })
+}
+
+fn first_free(name: Str, is_taken: fn(Str) -> Bool) -> Text {
+  var free = copy name, number = 1
+  while is_taken(free) {
+    number += 1
+    free = "{name}_{number}"
+  }
+
+  free
+}
+
+// What a block's output is called after the change.
+fn Rewriter.output_name(self, block: Int, position: Int) -> Text {
+  if @top_blocks.has(block) {
+    @goal.outputs[position]
+  } else {
+    @outline.blocks[block].columns[position].name
+  }
 }
 
 fn Rewriter.spells_joins_of(self, select: Select) -> Bool {
@@ -110,12 +159,11 @@ fn Rewriter.spells_joins_of(self, select: Select) -> Bool {
 
 // What a column is called after the change.
 fn Rewriter.name_of(self, slot: Slot) -> Text {
-  if not @is_changed(slot.source) {
-    return @outline.tables[slot.source].columns[slot.column].name
+  if @is_changed(slot.source) and @changed_heading() is some(heading) {
+    heading.columns[slot.column].name
+  } else {
+    @outline.tables[slot.source].columns[slot.column].name
   }
-
-  heading = @goal.headings.get(@goal.name) else panic("the goal's headings have the relation")
-  heading.columns[slot.column].name
 }
 
 // Spells, with qualifiers, one of the terms that a name or an implicit join can stand for.
@@ -132,6 +180,12 @@ fn Rewriter.edits(self) -> List<Edit> {
   var all = List<Edit>()
   for reference in @outline.references { all.append(@reference_edits(reference)) }
   for source, site in @outline.tables { all.append(@table_edits(source, site)) }
+  for clause in @outline.with_clauses {
+    for common in clause.tables {
+      all.append(renaming(common.name, @common_name(common.name.text)))
+    }
+  }
+
   for number, block in @plan.blocks {
     all.append(@key_edits(number))
     :select(select) = block.form else continue
@@ -142,6 +196,10 @@ fn Rewriter.edits(self) -> List<Edit> {
   }
 
   all
+}
+
+fn renaming(written: syntax.Name, name: Str) -> List<Edit> {
+  if name == written.text { [] } else { [replacement(written.span, spell(name))] }
 }
 
 fn Rewriter.needs_qualifier(self, name: Str) -> Bool {
@@ -157,24 +215,25 @@ fn Rewriter.reference_edits(self, reference: Reference) -> List<Edit> {
     return [replacement(reference.name.span, @spelled(reference.term))]
   }
 
-  if name != reference.name.text { all.push(replacement(reference.name.span, spell(name))) }
-  all
+  all + renaming(reference.name, name)
 }
 
 fn Rewriter.qualifier_edits(self, qualifier: syntax.Name, term: Term) -> List<Edit> {
   :slot(slot) = term else panic("a qualified name is one table's column")
-  alias = @aliases[slot.source]
-  if alias == qualifier.text { [] } else { [replacement(qualifier.span, spell(alias))] }
+  renaming(qualifier, @aliases[slot.source])
 }
 
 fn Rewriter.table_edits(self, source: Int, site: TableSite) -> List<Edit> {
+  var all = List<Edit>()
   alias = @aliases[source]
-  if alias == site.known_as { return [] }
-  if site.alias is some(written) {
-    [replacement(written.span, spell(alias))]
-  } else {
-    [insertion(site.end, " AS {spell(alias)}")]
+  if site.alias is some(written) { all.append(renaming(written, alias)) }
+  if site.name is some(written) {
+    name = @table_name(source, written.text)
+    all.append(renaming(written, name))
+    if site.alias is none and alias != name { all.push(insertion(site.end, " AS {spell(alias)}")) }
   }
+
+  all
 }
 
 fn Rewriter.join_edits(self, join: plan.Join) -> List<Edit> {

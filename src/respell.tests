@@ -4,8 +4,9 @@ import ./helpers { catalog }
 fn after_rename(sql: Str) -> Text {
   before = catalog("CREATE TABLE t (a INT, k INT); CREATE TABLE u (k INT, b INT)").schema.headings
   after = catalog("CREATE TABLE t (b INT, k INT); CREATE TABLE u (k INT, b INT)").schema.headings
-  goal = Goal { headings: after, relation: 1, name: "t" }
-  respell(sql, resolve_text(sql, before), goal) else "no rewrite"
+  was = resolve_text(sql, before)
+  goal = Goal { headings: after, changed: "t", outputs: was.columns.map(column => column.name) }
+  respell(sql, was, goal) else "no rewrite"
 }
 
 test "only what has to change is changed" {
@@ -42,4 +43,36 @@ test "NATURAL and USING neither gain a key nor lose one" {
     == "SELECT t.k, t.b AS a, u.b FROM t JOIN u ON t.k = u.k"
   expect after_rename("SELECT a FROM t FULL JOIN (SELECT b AS a FROM u) s USING (a)")
     == "SELECT COALESCE(t.b, s.a) AS a FROM t FULL JOIN (SELECT u.b AS a FROM u) s ON t.b = s.a"
+}
+
+// The query, after t(a, k) is renamed to w.
+fn after_table_rename(sql: Str) -> Text {
+  before = catalog("CREATE TABLE t (a INT, k INT); CREATE TABLE u (k INT)").schema.headings
+  after = catalog("CREATE TABLE w (a INT, k INT); CREATE TABLE u (k INT)").schema.headings
+  was = resolve_text(sql, before)
+  goal = Goal { headings: after, changed: "w", outputs: was.columns.map(column => column.name) }
+  respell(sql, was, goal) else "no rewrite"
+}
+
+test after_table_rename {
+  "SELECT t.*, t.a FROM t, t x"                    => "SELECT w.*, w.a FROM w, w x"
+  "SELECT t.a FROM t, u w"                         => "SELECT t.a FROM w AS t, u w"
+  "WITH w AS (SELECT 1 AS a) SELECT t.a FROM t, w" => "WITH w_2 AS (SELECT 1 AS a) SELECT t.a FROM w AS t, w_2 AS w"
+}
+
+// The query, with its first output named k.
+fn with_output_named_k(sql: Str) -> Text {
+  headings = catalog("CREATE TABLE t (a INT, k INT)").schema.headings
+  was = resolve_text(sql, headings)
+  var outputs = was.columns.map(column => column.name)
+  outputs[0] = "k"
+  respell(sql, was, Goal { headings, changed: none, outputs }) else "no rewrite"
+}
+
+test with_output_named_k {
+  "SELECT a + 1 FROM t UNION SELECT a FROM t" => "SELECT a + 1 AS k FROM t UNION SELECT a FROM t"
+  "SELECT a AS z FROM t ORDER BY z"           => "SELECT a AS k FROM t ORDER BY k"
+  "SELECT a FROM t ORDER BY k"                => "SELECT a AS k FROM t ORDER BY t.k"
+  "SELECT a AS z FROM t GROUP BY z"           => "SELECT a AS k FROM t GROUP BY 1"
+  "SELECT * FROM (SELECT a FROM t) s"         => "SELECT a AS k FROM (SELECT a FROM t) s"
 }

@@ -3,24 +3,39 @@ part of respell
 
 // A name in GROUP BY could now mean a column, but a number can't.
 fn Rewriter.key_edits(self, block: Int) -> List<Edit> {
+  var all = List<Edit>()
   site = @outline.blocks[block]
-  site.keys
-    .filter(
-      key => @style.qualifies and key.is_name and @new_names.has(site.columns[key.position].name)
-    )
-    .map(key => replacement(key.span, "{key.position + 1}"))
+  for key in site.keys {
+    name = @output_name(block, key.position)
+    if not key.is_name or not @new_names.has(name) { continue }
+    if @style.qualifies {
+      all.push(replacement(key.span, "{key.position + 1}"))
+    } else if name != site.columns[key.position].name {
+      all.push(replacement(key.span, spell(name)))
+    }
+  }
+
+  all
 }
 
 fn Rewriter.item_edits(self, block: Int, select: Select, item: ItemSite) -> List<Edit> {
   names_matter = @named_blocks.has(block) or not @outline.blocks[block].keys.is_empty()
+  outputs = List.filled_by(item.fields.size, at => {
+    Field { ..item.fields[at], name: @output_name(block, item.first + at) }
+  })
+
   match item.form {
-    :value(value) => if names_matter { @alias_edits(item, value) } else { [] }
+    :value(value) => if names_matter {
+      @alias_edits(value, item.fields[0], outputs[0].name)
+    } else {
+      []
+    }
     :wildcard(qualifier) => {
-      is_renamed =
-        item.fields.any(field => field.term is :slot(slot) and @name_of(slot) != field.name)
+      is_renamed = outputs != item.fields
+        or outputs.any(output => output.term is :slot(slot) and @name_of(slot) != output.name)
       if (names_matter and is_renamed) or (qualifier is none and @spells_joins_of(select)) {
         is_bare = qualifier is none and select.joins.size == 1
-        list = item.fields.map(field => @spelled_item(field.term, field.name, is_bare))
+        list = outputs.map(output => @spelled_item(output.term, output.name, is_bare))
         return [replacement(item.entry.span, list.join(", "))]
       }
 
@@ -35,28 +50,21 @@ fn Rewriter.spelled_item(self, term: Term, name: Str, is_bare: Bool) -> Text {
   if @name_of(slot) == name { column } else { "{column} AS {spell(name)}" }
 }
 
-// Adds the alias that keeps an output's name, or takes off one that the change makes needless.
-fn Rewriter.alias_edits(self, item: ItemSite, value: ValueSite) -> List<Edit> {
-  field = item.fields[0]
-  column = value.column else return []
-  own_name: Text? = if field.term is :slot(slot) {
-    @name_of(slot)
-  } else if @needs_qualifier(column.text) {
-    none
-  } else {
-    column.text
-  }
-
-  if own_name == column.text { return [] }
+// Adds the alias that gives an output its name, or takes off one that the change makes needless.
+fn Rewriter.alias_edits(self, value: ValueSite, was: Field, name: Str) -> List<Edit> {
+  implied = value.column.map(column => @implied_name(column.text, was.term))
+  if name == was.name and implied == value.column?.text { return [] }
   alias = value.alias else {
-    return if own_name == field.name {
-      []
-    } else {
-      [insertion(value.end, " AS {spell(field.name)}")]
-    }
+    return if implied == name { [] } else { [insertion(value.end, " AS {spell(name)}")] }
   }
 
   has_comment = not (@sql[value.end..alias.span.start].trim().lower_ascii() is "" | "as")
-  if own_name != field.name or has_comment { return [] }
+  if implied != name or has_comment { return renaming(alias, name) }
   [replacement(tokens.Span { start: value.end, end: alias.span.end }, "")]
+}
+
+// The name that an item which is just a column will have, if it has no alias.
+fn Rewriter.implied_name(self, written: Str, term: Term) -> Text {
+  if term is :slot(slot) { return @name_of(slot) }
+  if @needs_qualifier(written) { operators.Operator.coalesce.label } else { written }
 }
