@@ -3,7 +3,7 @@
 import ./evaluate { Inputs, evaluate }
 import ./plan { Id, Plan }
 import ./refusal { Refusal, refuse }
-import ./schema { Definition, Form, Relation, Schema }
+import ./schema { Definition, Form, Relation, Schema, same_plans }
 import ./store { Draft, Manifest, Packed, RowFile }
 import ./values { Rows }
 
@@ -32,6 +32,13 @@ pub fn Database.create(edit self, name: Str, note: Str, form: Form) -> Id {
   @next_id += 1
   if form is :table(_) { @edited[id] = Frozen.of(Rows()) }
   id
+}
+
+// Rows are kept by id and position, so a rename rebuilds nothing.
+pub fn Database.rename(edit self, take schema: Schema) {
+  require same_plans(@schema, schema)
+
+  @schema = schema
 }
 
 pub fn Database.run(self, plan: Plan) -> Rows {

@@ -13,6 +13,7 @@ const shop = """
 const scripts: List<(Str, [u8])> = [
   ("shop.sql", shop),
   ("pay.sql", "UPDATE orders SET status = 'paid', amount = amount * 2"),
+  ("rename.sql", "ALTER TABLE orders RENAME COLUMN amount TO cents"),
   ("add.sql", "INSERT INTO orders VALUES (4, 'north', 1, 'paid')"),
 ]
 
@@ -95,6 +96,24 @@ test "an output is traced back to the tables" with scenarios {
   })
 }
 
+test "a rename lists what it affects and rewrites, and rebuilds nothing" with scenarios {
+  with_shop(() => {
+    before = printed("db query 'SELECT * FROM paid, totals'")
+    expect printed("db apply rename.sql") == """
+      rename column orders.amount to cents
+        keep paid.amount (value: orders.amount)
+        keep totals.total (value: paid.amount)
+        keep best.top (value: totals.total)
+        rewrite paid
+          - SELECT id, region, amount FROM orders WHERE status = 'paid'
+          + SELECT id, region, cents AS amount FROM orders WHERE status = 'paid'
+      switch to version 2
+
+      """
+    expect printed("db query 'SELECT * FROM paid, totals'") == before
+  })
+}
+
 test "a plan lists the steps and the rebuilds, and changes nothing" with scenarios {
   with_shop(() => {
     steps = "update 3 rows of orders\nrebuild totals: 3 rows\nrebuild best: 1 row\n"
@@ -150,6 +169,7 @@ test "whatever fails, a change of rows is made everywhere or nowhere" with scena
 table Concurrent | arguments: Str {
   pay            | "db apply pay.sql"
   add            | "db apply add.sql"
+  rename         | "db apply rename.sql"
   query          | "db query 'SELECT * FROM orders, best'"
 }
 

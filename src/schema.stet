@@ -39,6 +39,16 @@ pub fn Relation.position(self, column: Str) -> Int {
     else fail refuse("{@label()} has no column called {spell(column)}")
 }
 
+pub fn Relation.check_free(self, column: Str) {
+  if @columns.any(each => each.name == column) {
+    fail refuse("{@label()} already has a column called {spell(column)}")
+  }
+}
+
+pub fn Relation.with_sql(self, take sql: Text) -> Definition {
+  Definition { ..@definition, form: :view(sql, @is_stored_view()) }
+}
+
 // Each relation comes after all that it reads, since a view can only resolve against earlier ones.
 pub type Schema {
   pub readonly relations: Map<Id, Relation> = Map(),
@@ -107,4 +117,10 @@ pub fn Schema.downstream(self, id: Id) -> Set<Id> {
   }
 
   reached
+}
+
+// Whether two schemas differ in nothing but names and spelling.
+pub fn same_plans(a: Schema, b: Schema) -> Bool {
+  a.relations.size == b.relations.size
+    and a.relations.all((id, was) => b.relations.get(id) is some(now) and now.plan == was.plan)
 }

@@ -1,4 +1,5 @@
 // Runs a script on a database, and reports each step. If it fails, the database is thrown away.
+import ./alter { alter }
 import ./database { Database }
 import ./modify
 import ./refusal { Refusal, refuse_at }
@@ -31,6 +32,7 @@ fn steps_of(edit database: Database, statement: Statement) -> List<Text> {
     :create_view(view) => create_view(edit database, view, statement.note) catch Refusal(problem) {
       fail Refusal { ..problem, at: problem.at.map(at => view.sql_start + at) }
     }
+    :alter(target, alteration) => alter(edit database, target, alteration)
     :insert(table, columns, rows) => {
       count = modify.insert(edit database, table, columns, rows)
       ["insert {rows_text(count)} into {spell(table)}"]

@@ -11,12 +11,17 @@ pub data Statement { action: Action, start: Size, note: Text }
 pub type Action =
   | create_table(name: Text, List<Column>)
   | create_view(NewView)
+  | alter(Target, Alteration)
   | insert(table: Text, columns: List<Name>?, NewRows)
   | update(table: Text, assignments: List<(Name, Expression)>, filter: Expression?)
   | delete(table: Text, filter: Expression?)
 
 // `sql` is all that follows AS, and `sql_start` is where that is in the script.
 pub data NewView { name: Text, is_stored: Bool, sql: Text, sql_start: Size }
+
+pub data Target { name: Text, is_table: Bool }
+
+pub type Alteration = rename(name: Text) | rename_column(column: Text, name: Text)
 
 pub type NewRows = values(List<List<Expression>>) | query(Query)
 
@@ -36,13 +41,14 @@ pub fn parse_script(sql: Str) -> List<Statement> {
 fn action(edit input: Parser) -> Action {
   if input.eat("create table") { return create_table(edit input) }
   if input.eat("create") { return :create_view(new_view(edit input)) }
+  if input.eat("alter") { return :alter(target(edit input), alteration(edit input)) }
   if input.eat("insert into") { return insert(edit input) }
   if input.eat("update") { return update(edit input) }
   if input.eat("delete from") {
     return :delete(input.name().text, clause(edit input, "where"))
   }
 
-  fail input.expected("CREATE, INSERT, UPDATE or DELETE")
+  fail input.expected("CREATE, ALTER, INSERT, UPDATE or DELETE")
 }
 
 fn column(edit input: Parser) -> Column {
@@ -69,6 +75,27 @@ fn new_view(edit input: Parser) -> NewView {
   written = input.sql[after_as..input.start()]
   sql_start = input.start() - written.trim_start().size
   NewView { name, is_stored, sql: written.trim(), sql_start }
+}
+
+fn target(edit input: Parser) -> Target {
+  is_table = input.eat("table")
+  if not is_table and not input.eat("view") and not input.eat("materialized view") {
+    fail input.expected("TABLE or VIEW")
+  }
+
+  Target { name: input.name().text, is_table }
+}
+
+fn alteration(edit input: Parser) -> Alteration {
+  if input.eat("rename to") { return :rename(input.name().text) }
+  if input.eat("rename") {
+    _ = input.eat("column")
+    name = input.name().text
+    input.need("to")
+    return :rename_column(name, input.name().text)
+  }
+
+  fail input.expected("RENAME")
 }
 
 fn insert(edit input: Parser) -> Action {

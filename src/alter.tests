@@ -1,0 +1,35 @@
+import ./helpers { answer, catalog, refusal_of }
+
+const start = """
+  CREATE TABLE t (a INT, b INT);
+  INSERT INTO t VALUES (1, 2), (3, 4);
+  CREATE VIEW v AS SELECT * FROM t WHERE b > 2;
+  CREATE VIEW w AS SELECT v.a FROM v;
+  """
+
+fn sql_of(database: Database, view: Str) -> Text { database.schema.named(view).sql() else "" }
+
+test "two columns can swap names" {
+  database = catalog(
+    start + "ALTER TABLE t RENAME a TO x; ALTER TABLE t RENAME b TO a; ALTER TABLE t RENAME x TO b"
+  )
+  expect sql_of(database, "v") == "SELECT b AS a, a AS b FROM t WHERE a > 2"
+  expect answer(database, "SELECT a, b FROM v") == "3 4"
+}
+
+test "a name is passed up by renaming each layer" {
+  database = catalog(
+    start + "ALTER TABLE t RENAME a TO x; ALTER VIEW v RENAME a TO x; ALTER VIEW v RENAME TO big"
+  )
+  expect sql_of(database, "big") == "SELECT x, b FROM t WHERE b > 2"
+  expect sql_of(database, "w") == "SELECT big.x AS a FROM big"
+}
+
+fn refusal_after(sql: Str) -> Text { refusal_of(start + sql) }
+
+test refusal_after {
+  "ALTER TABLE t RENAME a TO b" => "t already has a column called b"
+  "ALTER TABLE t RENAME c TO d" => "t has no column called c"
+  "ALTER TABLE t RENAME TO w"   => "there's already a table or view called w"
+  "ALTER VIEW t RENAME TO x"    => "t is a table"
+}

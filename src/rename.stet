@@ -1,0 +1,66 @@
+// Renames a table, a view or a column, and rewrites the views that read it.
+//
+// Every view keeps the names of its own columns, so only those that read the relation directly
+// need a new text.
+import ./plan { Id }
+import ./refusal { refuse }
+import ./resolve { Heading, resolve_text }
+import ./respell { Goal, respell }
+import ./schema { Definition, Relation, Schema }
+
+pub fn rename_relation(schema: Schema, id: Id, name: Str) -> Schema {
+  schema.check_free(name)
+  relation = schema.get(id)
+  renamed = Definition { ..relation.definition, name }
+  Schema(with_readers_following(schema, renamed, Heading { id, columns: relation.columns }))
+}
+
+pub fn rename_column(schema: Schema, id: Id, position: Int, name: Str) -> Schema {
+  relation = schema.get(id)
+  relation.check_free(name)
+  var columns = copy relation.columns, renamed = copy relation.definition
+  columns[position].name = name
+  match edit renamed.form {
+    :table(declared) => declared = copy columns
+    :view(sql, _) => {
+      goal = Goal {
+        headings: schema.headings,
+        changed: none,
+        outputs: columns.map(column => column.name),
+      }
+
+      sql = respelled(schema, relation, goal)
+    }
+  }
+
+  Schema(with_readers_following(schema, renamed, Heading { id, columns }))
+}
+
+// Returns every definition, with `changed` in place of the one that has its id, and its readers
+// rewritten to mean what they did once it has this heading.
+pub fn with_readers_following(
+  schema: Schema,
+  changed: Definition,
+  heading: Heading,
+) -> List<Definition> {
+  var headings = copy schema.headings
+  _ = headings.swap_remove(schema.get(changed.id).definition.name)
+  headings[changed.name] = heading
+  schema.relations.map((id, relation) => {
+    if id == changed.id { return changed }
+    if not relation.reads.has(changed.id) { return relation.definition }
+    goal = Goal {
+      headings,
+      changed: changed.name,
+      outputs: relation.columns.map(column => column.name),
+    }
+
+    relation.with_sql(respelled(schema, relation, goal))
+  })
+}
+
+fn respelled(schema: Schema, view: Relation, goal: Goal) -> Text {
+  sql = view.sql() else panic("only a view reads anything")
+  respell(sql, resolve_text(sql, schema.headings), goal)
+    else fail refuse("{view.label()} can't be rewritten to keep its meaning")
+}
