@@ -27,7 +27,7 @@ pub data TableSite {
 
 pub type ImplicitJoin = using(Span) | natural(Span)
 
-// Only a select has `items` and `group_at`.
+// Only a select has `items`. If it has no GROUP BY or HAVING, `group_at` is where one would go.
 pub data BlockSite {
   span: Span,
   columns: List<Column>,

@@ -144,7 +144,8 @@ fn Resolver.select(
   var joins = List<Join>(), outputs = List<Field>()
   for join in written.joins { joins.push(@join(join)) }
   filters = @row_conditions(written.filter)
-  var site = BlockSite { span, columns: [], group_at: written.group_at }
+  var site = BlockSite { span, columns: [] }
+  if written.group_by is none and written.having is none { site.group_at = written.group_at }
   for item in written.items {
     fields = @item(item)
     site.items.push(ItemSite {

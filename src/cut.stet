@@ -1,0 +1,159 @@
+// Takes out of a view's text all that depends on what's being removed, and leaves its rows as they
+// were. The view's own rows mustn't depend on any of that.
+import ./edits { Edit, insertion, list_removals, replacement }
+import ./lineage { Part, trace }
+import ./outline { BlockSite, ItemSite, Outline }
+import ./plan { Plan, Select, Term }
+import ./resolve { Resolved }
+import ./tokens { Span, spell }
+
+type Cutter {
+  sql: Str,
+  plan: read Plan,
+  outline: read Outline,
+  dead: List<Set<Int>>,  // For each block, the outputs that can't be computed any more.
+  edits: List<Edit> = [],
+}
+
+// `unwanted` are outputs of the view that have to go even though they could still be computed.
+pub fn cut(sql: Str, was: Resolved, gone: Set<Part>, unwanted: Set<Int>) -> Text {
+  traced = trace(was.plan)
+  dead = traced.map(lineage => {
+    Set.of(
+      indexes(lineage.outputs.size).filter(at => lineage.outputs[at].any(part => gone.has(part)))
+    )
+  })
+
+  // A block whose rows can't be decided is inside an output that's dead, or a WITH that's unused.
+  is_broken = traced.map(lineage => lineage.rows.any(need => gone.has(need.part)))
+  var cutter = Cutter { sql, plan: was.plan, outline: was.outline, dead }
+  for clause in was.outline.with_clauses { cutter.cut_with(clause, is_broken) }
+
+  var asked = List.filled(traced.size, Set<Int>()), closings = List<Edit>()
+  asked[was.plan.root()] = unwanted
+  for number, block in reverse was.plan.blocks {
+    if is_broken[number] { continue }
+    site = was.outline.blocks[number]
+    var lost = dead[number].union(asked[number])
+    if not lost.all(at => dead[number].has(at) or cutter.is_loose(number, at)) {
+      cutter.edits.push(insertion(site.span.start, "SELECT {kept_names(site, lost)} FROM ("))
+      closings.push(insertion(site.span.end, ") AS kept"))
+      lost = copy dead[number]
+    }
+
+    cutter.renumber_keys(site, lost)
+    match block.form {
+      :select(select) => cutter.cut_select(number, select, lost)
+      :arrange(how) => asked[how.input] = lost
+      :combine(_, left, right) => {
+        asked[left] = lost
+        asked[right] = lost
+      }
+    }
+  }
+
+  edits.apply(sql, cutter.edits + closings)
+}
+
+// Whether an output can be left out without changing the block's rows. If it can't, as under
+// DISTINCT, the block stays whole, and goes inside a select of the other outputs.
+fn Cutter.is_loose(self, block: Int, position: Int) -> Bool {
+  if @outline.blocks[block].keys.any(key => key.position == position) { return false }
+  match @plan.blocks[block].form {
+    :select(select) => not select.is_distinct
+    :combine(operation, _, _) => operation == :union_all
+    :arrange(how) => @is_loose(how.input, position)
+  }
+}
+
+fn kept_names(site: BlockSite, lost: Set<Int>) -> Text {
+  kept = indexes(site.columns.size).filter(at => not lost.has(at))
+  if kept.is_empty() { return placeholder(site) }
+  kept.map(at => spell(site.columns[at].name)).join(", ")
+}
+
+// A select needs an output, even where only its rows matter. A name that it had can't collide.
+fn placeholder(site: BlockSite) -> Text { "NULL AS {spell(site.columns[0].name)}" }
+
+fn Cutter.cut_with(edit self, clause: outline.WithSite, is_broken: [Bool]) {
+  is_kept = clause.tables.map(common => not is_broken[common.block])
+  if is_kept.has(true) {
+    @edits.append(list_removals(@sql, clause.tables.map(common => common.entry), is_kept))
+  } else {
+    @edits.push(edits.removal(@sql, clause.span))
+  }
+}
+
+fn Cutter.renumber_keys(edit self, site: BlockSite, lost: Set<Int>) {
+  for key in site.keys {
+    shift = lost.count(at => at < key.position)
+    if shift > 0 and not key.is_name {
+      @edits.push(replacement(key.span, "{key.position + 1 - shift}"))
+    }
+  }
+}
+
+fn Cutter.cut_select(edit self, block: Int, select: Select, lost: Set<Int>) {
+  if lost.is_empty() { return }
+  site = @outline.blocks[block]
+  var is_kept = site.items.map(item => positions(item).any(at => not lost.has(at)))
+  for at, item in site.items {
+    if is_kept[at] and not @shrinks_by_itself(block, select, item, lost) {
+      list = positions(item)
+        .filter(each => not lost.has(each))
+        .map(each => @spelled_item(select.outputs[each], site.columns[each].name))
+      @edits.push(replacement(item.entry.span, list.join(", ")))
+    }
+  }
+
+  if not is_kept.has(true) {
+    is_kept[0] = true
+    @edits.push(replacement(site.items[0].entry.span, placeholder(site)))
+  }
+
+  @edits.append(list_removals(@sql, site.items.map(item => item.entry), is_kept))
+
+  // Without its last aggregate, a select would give a row for each row, and not just one.
+  has_aggregate =
+    indexes(select.outputs.size).any(at => not lost.has(at) and select.outputs[at].has_aggregate())
+  if site.group_at is some(at) and select.group_keys is not none and not has_aggregate {
+    @edits.push(insertion(at, " GROUP BY ()"))
+  }
+}
+
+fn indexes(count: Size) -> List<Int> { List.filled_by(count, at => at) }
+
+fn positions(item: ItemSite) -> List<Int> {
+  List.filled_by(item.fields.size, at => item.first + at)
+}
+
+// A wildcard needs no edit if what it loses is gone from its tables, with no placeholder left.
+fn Cutter.shrinks_by_itself(
+  self,
+  block: Int,
+  select: Select,
+  item: ItemSite,
+  lost: Set<Int>,
+) -> Bool {
+  loses = positions(item).filter(at => lost.has(at))
+  has_placeholder = select.joins.any(join => {
+    @plan.sources[join.source] is :block(inner) and @dead[inner].size == @plan.blocks[inner].width
+  })
+
+  loses.is_empty() or (loses.all(at => @dead[block].has(at)) and not has_placeholder)
+}
+
+fn Cutter.spelled_item(self, term: Term, name: Str) -> Text {
+  if term is :slot(_) { @spelled(term) } else { "{@spelled(term)} AS {spell(name)}" }
+}
+
+fn Cutter.spelled(self, term: Term) -> Text {
+  match term {
+    :slot(slot) => {
+      table = @outline.tables[slot.source]
+      "{spell(table.known_as)}.{spell(table.columns[slot.column].name)}"
+    }
+    :apply(:coalesce, [left, right]) => "COALESCE({@spelled(left)}, {@spelled(right)})"
+    else => panic("a wildcard stands for no such term")
+  }
+}
