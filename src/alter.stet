@@ -4,6 +4,7 @@ import ./database { Database }
 import ./impact { dependents, label, links, whole }
 import ./lineage { Part }
 import ./refusal { refuse }
+import ./removal { Removal }
 import ./rename { rename_column, rename_relation }
 import ./schema { Schema }
 import ./statements { Alteration, Target }
@@ -31,9 +32,55 @@ pub fn alter(edit database: Database, target: Target, alteration: Alteration) ->
       steps.append(effects(was, [part], "keep"))
       database.rename(rename_column(was, id, position, name))
     }
+    :drop(cascades) => {
+      steps.push("drop {relation.kind()} {relation.label()}")
+      steps.append(remove(edit database, whole(was, id), cascades))
+    }
+    :drop_column(column, cascades) => {
+      position = relation.position(column)
+      part = Part { relation: id, column: position }
+      if relation.columns.size == 1 { fail refuse("{label(was, part)} is the only column") }
+      steps.push("drop column {label(was, part)}")
+      steps.append(remove(edit database, [part], cascades))
+      if relation.is_table() {
+        database.edit_rows(id, rows => for edit row in rows { _ = row.remove(position) })
+      }
+    }
   }
 
   steps + rewrites(was, database.schema)
+}
+
+fn remove(edit database: Database, parts: [Part], cascades: Bool) -> List<Text> {
+  removal = Removal(database.schema, parts)
+  lines = losses(database.schema, removal)
+  if not cascades and not removal.losses.is_empty() {
+    fail refuse("it's still needed. With CASCADE, this would\n{lines.join("\n")}")
+  }
+
+  database.reshape(removal.apply(database.schema))
+  lines
+}
+
+// A line for each view that goes, and for each column that goes from a view that stays. Where a
+// view's rows depend on what's removed, that's the reason given.
+fn losses(schema: Schema, removal: Removal) -> List<Text> {
+  var lines = Map<Part, Text>()
+  for link in removal.losses {
+    view = schema.get(link.reader.relation)
+    is_dropped = removal.drops(view.id())
+    part = if is_dropped { impact.rows_of(view.id()) } else { link.reader }
+    lost = if is_dropped { "{view.kind()} {view.label()}" } else { "column {label(schema, part)}" }
+    if not lines.has(part) or link.role != :value {
+      lines[part] = "  drop {lost} {reason(schema, link)}"
+    }
+  }
+
+  lines.values()
+}
+
+fn reason(schema: Schema, link: impact.Link) -> Text {
+  "({link.role.name}: {label(schema, link.input)})"
 }
 
 // A line for each output that depends on these parts, with the first reason that it does.
@@ -41,9 +88,7 @@ fn effects(schema: Schema, parts: [Part], verb: Str) -> List<Text> {
   var seen = Set<Part>(), lines = List<Text>()
   for link in dependents(links(schema), parts) {
     if not seen.add(link.reader) { continue }
-    lines.push(
-      "  {verb} {label(schema, link.reader)} ({link.role.name}: {label(schema, link.input)})"
-    )
+    lines.push("  {verb} {label(schema, link.reader)} {reason(schema, link)}")
   }
 
   lines

@@ -32,4 +32,34 @@ test refusal_after {
   "ALTER TABLE t RENAME c TO d" => "t has no column called c"
   "ALTER TABLE t RENAME TO w"   => "there's already a table or view called w"
   "ALTER VIEW t RENAME TO x"    => "t is a table"
+  "ALTER VIEW w DROP a"         => "w.a is the only column"
+  "DROP VIEW v"                 => "it's still needed. With CASCADE, this would\n  drop view w (source: rows of v)"
+}
+
+fn names_after(sql: Str) -> Text {
+  catalog(start + sql).schema.relations
+    .map(
+      (_, relation) => "{relation.label()}({relation.columns.map(column => column.name).join(" ")})"
+    )
+    .join(" ")
+}
+
+test names_after {
+  "DROP VIEW w; DROP VIEW v RESTRICT" => "t(a b)"
+  "DROP TABLE t CASCADE"              => ""
+  "ALTER TABLE t DROP b CASCADE"      => "t(a)"
+  "ALTER TABLE t DROP a CASCADE"      => "t(b) v(b)"
+  "ALTER VIEW v DROP COLUMN b"        => "t(a b) v(a) w(a)"
+  "CREATE VIEW n AS SELECT count(*) FROM w; ALTER TABLE t DROP a CASCADE" => "t(b) v(b)"
+}
+
+test "a column that's named, but changes nothing, isn't needed" {
+  database = catalog("""
+    CREATE TABLE t (a INT, b INT);
+    INSERT INTO t VALUES (1, 2);
+    CREATE VIEW v AS SELECT b FROM (SELECT a, b FROM t) s;
+    ALTER TABLE t DROP a
+    """)
+  expect sql_of(database, "v") == "SELECT b FROM (SELECT b FROM t) s"
+  expect answer(database, "SELECT * FROM v") == "2"
 }

@@ -15,6 +15,7 @@ pub type Database {
   next_id: Id,
   files: Map<Id, RowFile>,
   edited: Map<Id, Frozen<Rows>> = Map(),
+  touched: Set<Id> = Set(),  // Tables whose stored views have been given up already.
 }
 
 pub fn Database.new(take folder: Path, manifest: Manifest) -> Database {
@@ -49,19 +50,37 @@ pub fn Database.run(self, plan: Plan) -> Rows {
 }
 
 pub fn Database.set_rows(edit self, table: Id, take rows: Rows) {
-  if not @edited.has(table) { @outdate(table) }
+  if @touched.add(table) { @outdate(table) }
   @edited[table] = Frozen.of(rows)
 }
 
 pub fn Database.add_rows(edit self, table: Id, take rows: Rows) {
+  @edit_rows(table, all => all.append(replace(edit rows, [])))
+  if @touched.add(table) { @outdate(table) }
+}
+
+// On its own, this is for changes that no view can see, such as removing a column that's unused.
+pub fn Database.edit_rows(edit self, table: Id, change: fn(edit Rows)) {
   if not @edited.has(table) {
     saved = @held_rows(table)
-    @outdate(table)
     @edited[table] = saved
+    _ = @files.swap_remove(table)
   }
 
   edit held = @edited.get(table) else panic("it has just been stored")
-  held.edit_value(all => all.append(replace(edit rows, [])))
+  held.edit_value(change)
+}
+
+// Takes a schema in which each view that's left has the rows that it had, but for its columns.
+// A stored view whose columns differ is rebuilt. The caller sees to a table's rows.
+pub fn Database.reshape(edit self, take schema: Schema) {
+  @edited.retain((id, _) => schema.relations.has(id))
+  @files.retain((id, _) => {
+    schema.relations.get(id) is some(now)
+      and (now.is_table() or now.columns == @schema.get(id).columns)
+  })
+
+  @schema = schema
 }
 
 // Gives up the saved rows of this relation, and of every stored view that's built on it.

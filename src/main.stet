@@ -148,6 +148,9 @@ fn change<E>(
 ) -> Text {
   _lock = store.lock(folder, shared: false)
   was = store.load(folder)
+
+  // A run that was cut short may have left files, and their room may be needed.
+  store.remove_unlisted(folder, was)
   if if_version is some(planned) and planned != was.version {
     fail refuse("the catalog is at version {was.version}, not {planned}")
   }

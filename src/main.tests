@@ -14,6 +14,7 @@ const scripts: List<(Str, [u8])> = [
   ("shop.sql", shop),
   ("pay.sql", "UPDATE orders SET status = 'paid', amount = amount * 2"),
   ("rename.sql", "ALTER TABLE orders RENAME COLUMN amount TO cents"),
+  ("drop.sql", "ALTER TABLE orders DROP COLUMN id CASCADE; UPDATE orders SET amount = 7"),
   ("add.sql", "INSERT INTO orders VALUES (4, 'north', 1, 'paid')"),
 ]
 
@@ -114,6 +115,35 @@ test "a rename lists what it affects and rewrites, and rebuilds nothing" with sc
   })
 }
 
+test "a column that's only in a filter can't be removed without CASCADE" with scenarios {
+  with_shop(() => {
+    expect run_command("db apply", input: "ALTER TABLE orders DROP status") == refused("""
+      line 1, column 1: it's still needed. With CASCADE, this would
+        drop view paid (filter: orders.status)
+        drop materialized view totals (source: rows of paid)
+        drop materialized view best (source: rows of totals)
+      """)
+  })
+}
+
+test "a removal rebuilds just the stored views whose columns change" with scenarios {
+  with_shop(() => {
+    _ = printed("db apply", "CREATE MATERIALIZED VIEW copy AS SELECT * FROM paid")
+    expect printed("db apply", "ALTER TABLE orders DROP id CASCADE") == """
+      drop column orders.id
+        drop column paid.id (value: orders.id)
+        drop column copy.id (value: paid.id)
+        rewrite paid
+          - SELECT id, region, amount FROM orders WHERE status = 'paid'
+          + SELECT region, amount FROM orders WHERE status = 'paid'
+      rebuild copy: 2 rows
+      switch to version 3
+
+      """
+    expect printed("db query --csv 'SELECT * FROM copy'") == "region,amount\nnorth,30\n,5\n"
+  })
+}
+
 test "a plan lists the steps and the rebuilds, and changes nothing" with scenarios {
   with_shop(() => {
     steps = "update 3 rows of orders\nrebuild totals: 3 rows\nrebuild best: 1 row\n"
@@ -164,6 +194,10 @@ test "a missing catalog or script is an error, and isn't created" with scenarios
 
 test "whatever fails, a change of rows is made everywhere or nowhere" with scenarios {
   with_shop(() => check_all_or_nothing("db apply pay.sql", reads: reads))
+}
+
+test "whatever fails, the schema and its rows are all old or all new" with scenarios {
+  with_shop(() => check_all_or_nothing("db apply drop.sql", reads: reads))
 }
 
 table Concurrent | arguments: Str {

@@ -21,7 +21,11 @@ pub data NewView { name: Text, is_stored: Bool, sql: Text, sql_start: Size }
 
 pub data Target { name: Text, is_table: Bool }
 
-pub type Alteration = rename(name: Text) | rename_column(column: Text, name: Text)
+pub type Alteration =
+  | rename(name: Text)
+  | rename_column(column: Text, name: Text)
+  | drop(cascades: Bool)
+  | drop_column(column: Text, cascades: Bool)
 
 pub type NewRows = values(List<List<Expression>>) | query(Query)
 
@@ -42,13 +46,17 @@ fn action(edit input: Parser) -> Action {
   if input.eat("create table") { return create_table(edit input) }
   if input.eat("create") { return :create_view(new_view(edit input)) }
   if input.eat("alter") { return :alter(target(edit input), alteration(edit input)) }
+  if input.eat("drop") {
+    return :alter(target(edit input), :drop(cascades(edit input)))
+  }
+
   if input.eat("insert into") { return insert(edit input) }
   if input.eat("update") { return update(edit input) }
   if input.eat("delete from") {
     return :delete(input.name().text, clause(edit input, "where"))
   }
 
-  fail input.expected("CREATE, ALTER, INSERT, UPDATE or DELETE")
+  fail input.expected("CREATE, ALTER, DROP, INSERT, UPDATE or DELETE")
 }
 
 fn column(edit input: Parser) -> Column {
@@ -95,8 +103,12 @@ fn alteration(edit input: Parser) -> Alteration {
     return :rename_column(name, input.name().text)
   }
 
-  fail input.expected("RENAME")
+  if not input.eat("drop") { fail input.expected("RENAME or DROP") }
+  _ = input.eat("column")
+  :drop_column(input.name().text, cascades(edit input))
 }
+
+fn cascades(edit input: Parser) -> Bool { not input.eat("restrict") and input.eat("cascade") }
 
 fn insert(edit input: Parser) -> Action {
   table = input.name().text

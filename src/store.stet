@@ -90,9 +90,6 @@ pub fn load_rows(folder: Path, file: RowFile) -> Frozen<Rows> {
 
 // Saves the version that follows `was`. The caller has held the lock since it loaded that.
 pub fn commit(folder: Path, was: Manifest, draft: Draft) -> Manifest {
-  // A run that failed may have left files, and their room may be needed.
-  remove_unlisted(folder, was)
-
   version = was.version + 1
   var files = was.files.filter(file => draft.kept.has(file.id))
   for id, packed in draft.fresh {
@@ -120,7 +117,8 @@ fn switch_to(folder: Path, manifest: Manifest) {
   io.save("{folder}/catalog", saved) catch e { fail Problem.switch_in_doubt(e) }
 }
 
-fn remove_unlisted(folder: Path, manifest: Manifest) {
+// Removes the files that the current manifest doesn't list. The caller holds the lock alone.
+pub fn remove_unlisted(folder: Path, manifest: Manifest) {
   listed = Set.of(manifest.files.map(file => file.name()))
   unlisted = io.list_names("{folder}/rows").filter(name => not listed.has(name))
   if unlisted.is_empty() { return }
@@ -129,4 +127,5 @@ fn remove_unlisted(folder: Path, manifest: Manifest) {
   // bring back the one before it, which needs these files.
   io.sync_parent("{folder}/catalog")
   for name in unlisted { io.remove("{folder}/rows/{name}", durable: false) }
+  io.sync("{folder}/rows")
 }

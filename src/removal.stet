@@ -1,0 +1,79 @@
+// Works out all that a removal takes with it, and the schema that's left.
+import ./cut { cut }
+import ./impact { Link, dependents, label, links, rows_of, whole }
+import ./lineage { Part, Role }
+import ./plan { Id }
+import ./resolve { resolve_text }
+import ./schema { Definition, Relation, Schema }
+import ./values
+
+// `asked` is what the statement names, and `gone` is that and all that depends on it. If a
+// relation's rows are gone, so is the relation. `losses` are the links that it spread by.
+pub type Removal { asked: List<Part>, gone: Set<Part>, pub readonly losses: List<Link> }
+
+// A view that loses its last column goes too, and so do those that take their rows from it.
+pub fn Removal.new(schema: Schema, asked: [Part]) -> Removal {
+  all = links(schema)
+  var starts = copy asked
+  loop {
+    losses = dependents(all, starts)
+    var gone = Set.of(starts)
+    for link in losses { gone.add(link.reader) }
+    emptied = schema.relations.keys().filter(id => {
+      not gone.has(rows_of(id))
+        and whole(schema, id).all(part => part.column is none or gone.has(part))
+    })
+
+    if emptied.is_empty() { return Removal { asked, gone, losses } }
+    starts.append(emptied.map(rows_of))
+  }
+}
+
+pub fn Removal.drops(self, relation: Id) -> Bool { @gone.has(rows_of(relation)) }
+
+// The definitions that are left, with all that's gone cut out of them.
+fn Removal.definitions(self, schema: Schema) -> List<Definition> {
+  touched = Set.of(@gone.map(part => part.relation))
+  var left = List<Definition>()
+  for id, relation in schema.relations {
+    if @drops(id) { continue }
+    is_touched = touched.has(id) or relation.reads.any(input => touched.has(input))
+    left.push(if is_touched { @trimmed(schema, relation) } else { relation.definition })
+  }
+
+  left
+}
+
+fn Removal.kept_columns(self, relation: Relation) -> List<values.Column> {
+  var kept = List<values.Column>()
+  for column, each in relation.columns {
+    if not @gone.has(Part { relation: relation.id(), column }) { kept.push(each) }
+  }
+
+  kept
+}
+
+fn Removal.trimmed(self, schema: Schema, relation: Relation) -> Definition {
+  sql = relation.sql()
+    else return Definition { ..relation.definition, form: :table(@kept_columns(relation)) }
+  unwanted = @asked.filter(part => part.relation == relation.id()).filter_map(part => part.column)
+  relation.with_sql(cut(sql, resolve_text(sql, schema.headings), @gone, Set.of(unwanted)))
+}
+
+// The schema after the removal. As a check on the rewriting, each view has to have just the columns
+// that it should, and each of those, and its rows, have to depend on just what they did.
+pub fn Removal.apply(self, schema: Schema) -> Schema {
+  now = Schema(@definitions(schema))
+  expected =
+    links(schema).filter(link => not @gone.has(link.reader) and not @drops(link.reader.relation))
+  if by_name(now, links(now)) != by_name(schema, expected)
+      or now.relations.any((id, relation) => relation.columns != @kept_columns(schema.get(id))) {
+    panic("a rewritten view doesn't mean what it did")
+  }
+
+  now
+}
+
+fn by_name(schema: Schema, all: [Link]) -> Set<(Text, Text, Role)> {
+  Set.of(all.map(link => (label(schema, link.reader), label(schema, link.input), link.role)))
+}
