@@ -5,6 +5,7 @@ import ./impact { dependents, label, links, whole }
 import ./lineage { Part }
 import ./refusal { refuse }
 import ./removal { Removal }
+import ./redefine { add_column }
 import ./rename { rename_column, rename_relation }
 import ./schema { Schema }
 import ./statements { Alteration, Target }
@@ -31,6 +32,11 @@ pub fn alter(edit database: Database, target: Target, alteration: Alteration) ->
       steps.push("rename column {label(was, part)} to {spell(name)}")
       steps.append(effects(was, [part], "keep"))
       database.rename(rename_column(was, id, position, name))
+    }
+    :add_column(column) => {
+      steps.push("add column {relation.label()}.{spell(column.name)}")
+      database.reshape(add_column(was, id, column))
+      database.edit_rows(id, rows => for edit row in rows { row.push(:null) })
     }
     :drop(cascades) => {
       steps.push("drop {relation.kind()} {relation.label()}")

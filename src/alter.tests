@@ -63,3 +63,18 @@ test "a column that's named, but changes nothing, isn't needed" {
   expect sql_of(database, "v") == "SELECT b FROM (SELECT b FROM t) s"
   expect answer(database, "SELECT * FROM v") == "2"
 }
+
+test "a new column is NULL, and no view sees it" {
+  database = catalog(
+    start + """
+      CREATE TABLE u (c INT);
+      CREATE VIEW x AS SELECT c FROM u WHERE EXISTS (SELECT * FROM t WHERE a = c);
+      CREATE VIEW y AS SELECT * FROM t NATURAL JOIN u;
+      ALTER TABLE t ADD COLUMN c INT
+      """
+  )
+  expect answer(database, "SELECT * FROM t") == "1 2 -;3 4 -"
+  expect sql_of(database, "v") == "SELECT a, b FROM t WHERE b > 2"
+  expect sql_of(database, "x") == "SELECT u.c FROM u WHERE EXISTS (SELECT * FROM t WHERE a = u.c)"
+  expect sql_of(database, "y") == "SELECT t.a, t.b, u.c FROM t JOIN u ON TRUE"
+}

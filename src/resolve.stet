@@ -14,7 +14,10 @@ import ./tokens { Span, spell }
 import ./values { Column, Type, common_type }
 
 // What a query can see of a table or a view.
-pub data Heading { id: Id, columns: List<Column> }
+//
+// A plan normally calls a column by its position. To compare a plan with one from before columns
+// were added or moved, `slots` gives the number that each had then, or an unused one.
+pub data Heading { id: Id, columns: List<Column>, slots: List<Int>? = none }
 pub type Headings = Map<Text, Heading>
 
 pub data Resolved { plan: Plan, columns: List<Column>, outline: Outline }
@@ -188,12 +191,12 @@ fn Resolver.select(
 fn Resolver.scope(self) -> edit Scope { @scopes[@scopes.size - 1] }
 
 fn Resolver.join(edit self, join: syntax.Join) -> Join {
-  (origin, columns) = @origin(join.origin)
+  (origin, columns, slots) = @origin(join.origin)
   source = @plan.sources.size
   @plan.sources.push(origin)
   var fields = List<Field>()
   for at, column in columns {
-    term = Term.slot(Slot { source, column: at })
+    term = Term.slot(Slot { source, column: if slots is some(numbers) { numbers[at] } else { at } })
     fields.push(Field { name: column.name, kind: column.kind, term })
   }
 
@@ -240,20 +243,20 @@ fn known_as(join: syntax.Join) -> Name {
   name
 }
 
-fn Resolver.origin(edit self, origin: syntax.Origin) -> (Source, List<Column>) {
+fn Resolver.origin(edit self, origin: syntax.Origin) -> (Source, List<Column>, List<Int>?) {
   match origin {
     :named(name) => {
       if @common_tables.last_where(((common, _)) => common == name.text) is some((_, block)) {
-        return (:block(block), @columns(block))
+        return (:block(block), @columns(block), none)
       }
 
       heading = @headings.get(name.text)
         else fail refuse_at(name.span.start, "there's no table or view called {spell(name.text)}")
-      (:relation(heading.id), heading.columns)
+      (:relation(heading.id), heading.columns, heading.slots)
     }
     :derived(query) => {
       block = @table_query(query.value)
-      (:block(block), @columns(block))
+      (:block(block), @columns(block), none)
     }
   }
 }
@@ -270,7 +273,7 @@ fn Resolver.table_query(edit self, query: Query) -> Int {
 fn Resolver.item(edit self, item: Item) -> List<Field> {
   match item.form {
     :wildcard(none) => {
-      if @scope().fields.is_empty() { fail refuse_at(item.entry.span.start, "* needs a FROM") }
+      if not @scope().has_tables() { fail refuse_at(item.entry.span.start, "* needs a FROM") }
       copy @scope().fields
     }
     :wildcard(some(alias)) => copy @scope().table(alias.text) else fail unknown_alias(alias)

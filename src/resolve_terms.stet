@@ -26,9 +26,22 @@ fn Resolver.term(edit self, expression: Expression) -> (Term, Type) {
     :subquery(test, query, operands) => {
       (terms, kinds) = @terms(operands)
       block = @query(query.value)
+      if test == :exists { @ignore_wildcard(block) }
       (:subquery(test, block, terms), subquery_type(test, @columns(block), kinds, at))
     }
   }
+}
+
+// In a plain `EXISTS (SELECT * …)` the wildcard stands for nothing, so it never needs rewriting.
+fn Resolver.ignore_wildcard(edit self, block: Int) {
+  edit site = @outline.blocks[block]
+  :select(select) = edit @plan.blocks[block].form else return
+  is_plain = not select.is_distinct and select.group_keys is none and site.keys.is_empty()
+  if not (is_plain and site.items is [item] and item.form is :wildcard(none)) { return }
+  select.outputs.clear()
+  site.items.clear()
+  site.columns.clear()
+  @plan.blocks[block].width = 0
 }
 
 fn subquery_type(test: syntax.Test, columns: [Column], operands: [Type], at: Int) -> Type {

@@ -71,9 +71,11 @@ fn Rewriter.new(sql: Str, was: Resolved, goal: Goal, style: Style) -> Rewriter {
       rewriter.named_blocks.extend(naming_chain(was.plan, block))
     }
 
-    for column, before in site.columns {
-      name = rewriter.name_of(Slot { source, column })
-      if name != before.name { rewriter.new_names.add(name) }
+    if rewriter.is_changed(source) and rewriter.changed_heading() is some(heading) {
+      names = heading.columns.map(column => column.name)
+      rewriter.new_names.extend(
+        names.filter(name => not site.columns.any(before => before.name == name))
+      )
     }
   }
 
@@ -160,7 +162,8 @@ fn Rewriter.spells_joins_of(self, select: Select) -> Bool {
 // What a column is called after the change.
 fn Rewriter.name_of(self, slot: Slot) -> Text {
   if @is_changed(slot.source) and @changed_heading() is some(heading) {
-    heading.columns[slot.column].name
+    position = if heading.slots is some(slots) { slots.find(slot.column) } else { slot.column }
+    heading.columns[position else panic("a column that's in use is kept")].name
   } else {
     @outline.tables[slot.source].columns[slot.column].name
   }

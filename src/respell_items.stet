@@ -33,7 +33,9 @@ fn Rewriter.item_edits(self, block: Int, select: Select, item: ItemSite) -> List
     :wildcard(qualifier) => {
       is_renamed = outputs != item.fields
         or outputs.any(output => output.term is :slot(slot) and @name_of(slot) != output.name)
-      if (names_matter and is_renamed) or (qualifier is none and @spells_joins_of(select)) {
+      if (names_matter and is_renamed)
+          or (qualifier is none and @spells_joins_of(select))
+          or @covers_new_layout(select, qualifier?.text) {
         is_bare = qualifier is none and select.joins.size == 1
         list = outputs.map(output => @spelled_item(output.term, output.name, is_bare))
         return [replacement(item.entry.span, list.join(", "))]
@@ -42,6 +44,14 @@ fn Rewriter.item_edits(self, block: Int, select: Select, item: ItemSite) -> List
       if qualifier is some(alias) { @qualifier_edits(alias, item.fields[0].term) } else { [] }
     }
   }
+}
+
+// Whether a wildcard would now bring in more columns, or the same ones in another order.
+fn Rewriter.covers_new_layout(self, select: Select, qualifier: Str?) -> Bool {
+  @changed_heading() is some(heading) and heading.slots is not none and select.joins.any(join => {
+    @is_changed(join.source)
+      and (qualifier is none or qualifier == @outline.tables[join.source].known_as)
+  })
 }
 
 fn Rewriter.spelled_item(self, term: Term, name: Str, is_bare: Bool) -> Text {

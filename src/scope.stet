@@ -14,6 +14,8 @@ pub type Scope { tables: Map<Text, List<Field>> = Map(), pub readonly fields: Li
 
 pub fn Scope.new() -> Scope { Scope {} }
 
+pub fn Scope.has_tables(self) -> Bool { not @tables.is_empty() }
+
 pub fn Scope.table(self, alias: Str) -> read List<Field>? { @tables.get(alias) }
 
 // Returns `alias.column` for a message, if the term is a column of a table in this scope.

@@ -24,6 +24,7 @@ pub data Target { name: Text, is_table: Bool }
 pub type Alteration =
   | rename(name: Text)
   | rename_column(column: Text, name: Text)
+  | add_column(Column)
   | drop(cascades: Bool)
   | drop_column(column: Text, cascades: Bool)
 
@@ -103,7 +104,12 @@ fn alteration(edit input: Parser) -> Alteration {
     return :rename_column(name, input.name().text)
   }
 
-  if not input.eat("drop") { fail input.expected("RENAME or DROP") }
+  if input.eat("add") {
+    _ = input.eat("column")
+    return :add_column(column(edit input))
+  }
+
+  if not input.eat("drop") { fail input.expected("RENAME, ADD or DROP") }
   _ = input.eat("column")
   :drop_column(input.name().text, cascades(edit input))
 }
