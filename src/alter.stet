@@ -5,10 +5,11 @@ import ./impact { dependents, label, links, whole }
 import ./lineage { Part }
 import ./refusal { refuse }
 import ./removal { Removal }
-import ./redefine { add_column }
+import ./redefine { add_column, dropped_by, replace_view, with_column_names }
+import ./resolve { resolve_text }
 import ./rename { rename_column, rename_relation }
-import ./schema { Schema }
-import ./statements { Alteration, Target }
+import ./schema { Definition, Schema }
+import ./statements { Alteration, NewView, Target }
 import ./tokens { spell }
 
 pub fn alter(edit database: Database, target: Target, alteration: Alteration) -> List<Text> {
@@ -54,6 +55,48 @@ pub fn alter(edit database: Database, target: Target, alteration: Alteration) ->
     }
   }
 
+  steps + rewrites(was, database.schema)
+}
+
+pub fn define_view(edit database: Database, view: NewView, note: Str) -> List<Text> {
+  var sql = view.sql
+  if view.columns is some(names) {
+    sql = with_column_names(database.schema, spell(view.name), sql, names.map(name => name.text))
+  }
+
+  if view.may_replace and database.schema.headings.has(view.name) {
+    return redefine(edit database, view, sql, note)
+  }
+
+  id = database.create(view.name, note, :view(sql, view.is_stored))
+  created = database.schema.get(id)
+  ["create {created.kind()} {created.label()}"]
+}
+
+fn redefine(edit database: Database, view: NewView, sql: Str, note: Str) -> List<Text> {
+  relation = database.schema.named(view.name)
+  if relation.is_table() { fail refuse("{relation.label()} is a table") }
+  definition = Definition {
+    ..relation.definition,
+    note: if note.is_empty() { relation.definition.note } else { note },
+    form: :view(sql, view.is_stored),
+  }
+
+  if definition == relation.definition {
+    return ["keep {relation.kind()} {relation.label()} as it is"]
+  }
+
+  was = database.schema
+  id = definition.id
+  resolved = resolve_text(sql, was.headings)
+  needs = effects(was, dropped_by(was, id, resolved.columns), "break")
+  if not needs.is_empty() {
+    fail refuse("a column that's left out is still needed. This would\n{needs.join("\n")}")
+  }
+
+  database.redefine(id, replace_view(was, definition, resolved))
+  var steps: List<Text> = ["replace {was.get(id).kind()} {spell(view.name)}"]
+  steps.append(effects(was, whole(was, id), "may change"))
   steps + rewrites(was, database.schema)
 }
 

@@ -28,12 +28,15 @@ test "a name is passed up by renaming each layer" {
 fn refusal_after(sql: Str) -> Text { refusal_of(start + sql) }
 
 test refusal_after {
-  "ALTER TABLE t RENAME a TO b" => "t already has a column called b"
-  "ALTER TABLE t RENAME c TO d" => "t has no column called c"
-  "ALTER TABLE t RENAME TO w"   => "there's already a table or view called w"
-  "ALTER VIEW t RENAME TO x"    => "t is a table"
-  "ALTER VIEW w DROP a"         => "w.a is the only column"
-  "DROP VIEW v"                 => "it's still needed. With CASCADE, this would\n  drop view w (source: rows of v)"
+  "ALTER TABLE t RENAME a TO b"                 => "t already has a column called b"
+  "ALTER TABLE t RENAME c TO d"                 => "t has no column called c"
+  "ALTER TABLE t RENAME TO w"                   => "there's already a table or view called w"
+  "ALTER VIEW t RENAME TO x"                    => "t is a table"
+  "CREATE OR REPLACE VIEW t AS SELECT 1"        => "t is a table"
+  "CREATE VIEW x (p) AS SELECT 1, 2"            => "x has 2 columns, not 1"
+  "CREATE OR REPLACE VIEW v AS SELECT * FROM w" => "v would depend on itself"
+  "ALTER VIEW w DROP a"                         => "w.a is the only column"
+  "DROP VIEW v"                                 => "it's still needed. With CASCADE, this would\n  drop view w (source: rows of v)"
 }
 
 fn names_after(sql: Str) -> Text {
@@ -77,4 +80,35 @@ test "a new column is NULL, and no view sees it" {
   expect sql_of(database, "v") == "SELECT a, b FROM t WHERE b > 2"
   expect sql_of(database, "x") == "SELECT u.c FROM u WHERE EXISTS (SELECT * FROM t WHERE a = u.c)"
   expect sql_of(database, "y") == "SELECT t.a, t.b, u.c FROM t JOIN u ON TRUE"
+}
+
+test "a view's readers follow its columns by name when it's replaced" {
+  database = catalog(
+    start + """
+      CREATE VIEW copy AS SELECT * FROM v;
+      CREATE VIEW later (n, m) AS SELECT 7, 8;
+      CREATE OR REPLACE VIEW v AS SELECT n, b, a FROM t, later
+      """
+  )
+  expect sql_of(database, "later") == "SELECT 7 AS n, 8 AS m"
+  expect sql_of(database, "copy") == "SELECT a, b FROM v"
+  expect answer(database, "SELECT * FROM copy") == "1 2;3 4"
+}
+
+test "a replacement can only leave out a column that nothing needs" {
+  expect refusal_after("CREATE OR REPLACE VIEW v AS SELECT b FROM t")
+    == "a column that's left out is still needed. This would\n  break w.a (value: v.a)"
+  database = catalog(
+    start + """
+      CREATE OR REPLACE VIEW w AS SELECT count(*) FROM (SELECT * FROM v) s WHERE EXISTS (SELECT * FROM v);
+      CREATE OR REPLACE VIEW v AS SELECT 1 AS z FROM t
+      """
+  )
+  expect answer(database, "SELECT * FROM w") == "2"
+}
+
+test "a new type that a reader can't take is refused" {
+  expect refusal_after(
+    "CREATE VIEW x AS SELECT a + 1 AS n FROM w; CREATE OR REPLACE VIEW v AS SELECT 'x' AS a"
+  ) == "x would break: + can't be applied to (text, integer)"
 }

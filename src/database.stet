@@ -42,6 +42,12 @@ pub fn Database.rename(edit self, take schema: Schema) {
   @schema = schema
 }
 
+// Takes a schema in which this view may have other rows.
+pub fn Database.redefine(edit self, view: Id, take schema: Schema) {
+  @schema = schema
+  @outdate(view)
+}
+
 pub fn Database.run(self, plan: Plan) -> Rows {
   reads = plan.reads()
   var inputs = Inputs()

@@ -144,6 +144,16 @@ test "a removal rebuilds just the stored views whose columns change" with scenar
   })
 }
 
+test "replacing a view rebuilds the stored views above it, lowest first" with scenarios {
+  with_shop(() => {
+    output = printed("db apply", "CREATE OR REPLACE VIEW paid AS SELECT * FROM orders WHERE id > 1")
+    expect output.contains("  may change best.top (value: totals.total)\n")
+    expect output.ends_with("rebuild totals: 2 rows\nrebuild best: 1 row\nswitch to version 2\n")
+    expect printed("db query 'SELECT * FROM best'") == "top\n  9\n"
+    expect printed("db show paid").starts_with("-- Finance reads this.")
+  })
+}
+
 test "a plan lists the steps and the rebuilds, and changes nothing" with scenarios {
   with_shop(() => {
     steps = "update 3 rows of orders\nrebuild totals: 3 rows\nrebuild best: 1 row\n"

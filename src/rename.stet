@@ -29,7 +29,7 @@ pub fn rename_column(schema: Schema, id: Id, position: Int, name: Str) -> Schema
         outputs: columns.map(column => column.name),
       }
 
-      sql = respelled(schema, relation, goal)
+      sql = respelled(relation.label(), sql, schema.headings, goal)
     }
   }
 
@@ -48,6 +48,7 @@ pub fn with_readers_following(
   headings[changed.name] = heading
   schema.relations.map((id, relation) => {
     if id == changed.id { return changed }
+    sql = relation.sql() else return relation.definition
     if not relation.reads.has(changed.id) { return relation.definition }
     goal = Goal {
       headings,
@@ -55,12 +56,12 @@ pub fn with_readers_following(
       outputs: relation.columns.map(column => column.name),
     }
 
-    relation.with_sql(respelled(schema, relation, goal))
+    relation.with_sql(respelled(relation.label(), sql, schema.headings, goal))
   })
 }
 
-fn respelled(schema: Schema, view: Relation, goal: Goal) -> Text {
-  sql = view.sql() else panic("only a view reads anything")
-  respell(sql, resolve_text(sql, schema.headings), goal)
-    else fail refuse("{view.label()} can't be rewritten to keep its meaning")
+// `before` are the headings that `sql` was written for.
+pub fn respelled(view: Str, sql: Str, before: resolve.Headings, goal: Goal) -> Text {
+  respell(sql, resolve_text(sql, before), goal)
+    else fail refuse("{view} can't be rewritten to keep its meaning")
 }

@@ -1,5 +1,5 @@
 // Runs a script on a database, and reports each step. If it fails, the database is thrown away.
-import ./alter { alter }
+import ./alter { alter, define_view }
 import ./database { Database }
 import ./modify
 import ./refusal { Refusal, refuse_at }
@@ -29,7 +29,7 @@ fn steps_of(edit database: Database, statement: Statement) -> List<Text> {
 
       ["create table {spell(name)}"]
     }
-    :create_view(view) => create_view(edit database, view, statement.note) catch Refusal(problem) {
+    :create_view(view) => define_view(edit database, view, statement.note) catch Refusal(problem) {
       fail Refusal { ..problem, at: problem.at.map(at => view.sql_start + at) }
     }
     :alter(target, alteration) => alter(edit database, target, alteration)
@@ -49,9 +49,3 @@ fn steps_of(edit database: Database, statement: Statement) -> List<Text> {
 }
 
 pub fn rows_text(count: Int) -> Text { count.with_noun("row", "rows") }
-
-fn create_view(edit database: Database, view: NewView, note: Str) -> List<Text> {
-  id = database.create(view.name, note, :view(view.sql, view.is_stored))
-  created = database.schema.get(id)
-  ["create {created.kind()} {created.label()}"]
-}

@@ -17,7 +17,14 @@ pub type Action =
   | delete(table: Text, filter: Expression?)
 
 // `sql` is all that follows AS, and `sql_start` is where that is in the script.
-pub data NewView { name: Text, is_stored: Bool, sql: Text, sql_start: Size }
+pub data NewView {
+  name: Text,
+  may_replace: Bool,
+  columns: List<Name>?,
+  is_stored: Bool,
+  sql: Text,
+  sql_start: Size,
+}
 
 pub data Target { name: Text, is_table: Bool }
 
@@ -75,15 +82,17 @@ fn create_table(edit input: Parser) -> Action {
 }
 
 fn new_view(edit input: Parser) -> NewView {
+  may_replace = input.eat("or replace")
   is_stored = input.eat("materialized")
   input.need("view")
   name = input.name().text
+  columns: List<Name>? = if input.sees("(") { input.names() } else { none }
   input.need("as")
   after_as = input.since(0).end
   _ = parse_query(edit input)
   written = input.sql[after_as..input.start()]
   sql_start = input.start() - written.trim_start().size
-  NewView { name, is_stored, sql: written.trim(), sql_start }
+  NewView { name, may_replace, columns, is_stored, sql: written.trim(), sql_start }
 }
 
 fn target(edit input: Parser) -> Target {
