@@ -6,10 +6,62 @@ import ./refusal { Refusal, refuse_at }
 import ./statements { NewView, Statement, parse_script }
 import ./tokens { Span, spell }
 
+// A view that reads a name which doesn't exist yet, and the refusal that it gets if it never does.
+type Waiting { statement: Int, missing: Text, refusal: Refusal }
+
+// A run of CREATE statements can be in any order, as when a folder of files has been joined.
 pub fn run(edit database: Database, sql: Str) -> List<Text> {
-  var steps = List<Text>()
-  for statement in parse_script(sql) { steps.append(perform(edit database, statement)) }
+  statements = parse_script(sql)
+  var steps = List<Text>(), waiting = Map<Text, Waiting>()
+  for at, next in statements {
+    // Nothing else may overtake a view that's waiting, not even another definition of it.
+    if created_name(next).map(name => waiting.has(name)) else true { check_none(waiting) }
+
+    var ready: List<Int> = [at]
+    while ready.pop() is some(index) {
+      statement = statements[index]
+      done = perform(edit database, statement) catch Refusal(refusal) {
+        :create_view(view) = statement.action else fail refusal
+        missing = refusal.missing else fail refusal
+        waiting[view.name] = Waiting { statement: index, missing, refusal }
+        continue
+      }
+
+      steps.append(done)
+      name = created_name(statement) else continue
+      ready.append(
+        waiting
+          .filter_map((_, view) => if view.missing == name { view.statement } else { none })
+          .reversed()
+      )
+      waiting.retain((_, view) => view.missing != name)
+    }
+  }
+
+  check_none(waiting)
   steps
+}
+
+fn created_name(statement: Statement) -> Str? {
+  match statement.action {
+    :create_table(name, _) => name
+    :create_view(view) => view.name
+    else => none
+  }
+}
+
+// Blames a view that waits for something other than another such view, if there is one.
+fn check_none(waiting: Map<Text, Waiting>) {
+  for _, view in waiting {
+    if not waiting.has(view.missing) { fail view.refusal }
+  }
+
+  for name, view in waiting {
+    fail Refusal {
+      message: "{spell(name)} is built on views that depend on each other",
+      at: view.refusal.at,
+    }
+  }
 }
 
 // A refusal that has no place of its own is put at the start of the statement.

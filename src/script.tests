@@ -31,3 +31,24 @@ test "a mistake in a view is found in the script" {
   place = (catalog(sql).schema.relations.size) catch Refusal(problem) { problem.at else 0 }
   expect sql[place..] == "nope FROM t"
 }
+
+test "views can be defined in any order" {
+  database = catalog("""
+    CREATE VIEW top AS SELECT * FROM middle, side;
+    CREATE VIEW middle AS SELECT a FROM t;
+    CREATE TABLE t (a INT);
+    CREATE VIEW side AS SELECT max(a) FROM middle;
+    INSERT INTO t VALUES (4)
+    """)
+  expect answer(database, "SELECT * FROM top") == "4 4"
+}
+
+test "a view that never resolves is refused, for its real reason" {
+  expect refusal_of("CREATE VIEW a AS SELECT * FROM b; CREATE VIEW b AS SELECT * FROM typo")
+    == "there's no table or view called typo"
+  expect refusal_of("CREATE VIEW a AS SELECT * FROM b; CREATE VIEW b AS SELECT * FROM a")
+    == "a is built on views that depend on each other"
+  expect refusal_of(
+    "CREATE VIEW a AS SELECT * FROM t; CREATE OR REPLACE VIEW a AS SELECT 1; " + start
+  ) == "there's no table or view called t"
+}
