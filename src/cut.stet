@@ -36,8 +36,9 @@ pub fn cut(sql: Str, was: Resolved, gone: Set<Part>, unwanted: Set<Int>) -> Text
     site = was.outline.blocks[number]
     var lost = dead[number].union(asked[number])
     if not lost.all(at => dead[number].has(at) or cutter.is_loose(number, at)) {
-      cutter.edits.push(insertion(site.span.start, "SELECT {kept_names(site, lost)} FROM ("))
-      closings.push(insertion(site.span.end, ") AS kept"))
+      (opening, closing) = wrapper(site, dead[number], lost)
+      cutter.edits.push(insertion(site.span.start, opening))
+      closings.push(insertion(site.span.end, closing))
       lost = copy dead[number]
     }
 
@@ -52,7 +53,7 @@ pub fn cut(sql: Str, was: Resolved, gone: Set<Part>, unwanted: Set<Int>) -> Text
     }
   }
 
-  edits.apply(sql, cutter.edits + closings)
+  edits.apply(sql, cutter.edits + closings.reversed())
 }
 
 // Whether an output can be left out without changing the block's rows. If it can't, as under
@@ -66,10 +67,21 @@ fn Cutter.is_loose(self, block: Int, position: Int) -> Bool {
   }
 }
 
-fn kept_names(site: BlockSite, lost: Set<Int>) -> Text {
-  kept = indexes(site.columns.size).filter(at => not lost.has(at))
-  if kept.is_empty() { return placeholder(site) }
-  kept.map(at => spell(site.columns[at].name)).join(", ")
+// The text to put before and after a block that has lost its `dead` outputs, to hide the rest of
+// `lost`. The right side of a UNION ALL may repeat a name, so it gets new ones from an empty
+// select.
+fn wrapper(site: BlockSite, dead: Set<Int>, lost: Set<Int>) -> (Text, Text) {
+  inner = indexes(site.columns.size).filter(at => not dead.has(at))
+  has_repeats = Set.of(inner.map(at => site.columns[at].name)).size < inner.size
+  names = List.filled_by(site.columns.size, at => {
+    if has_repeats { "column_{at + 1}" } else { spell(site.columns[at].name) }
+  })
+
+  kept = inner.filter(at => not lost.has(at)).map(at => names[at])
+  opening = "SELECT {if kept.is_empty() { placeholder(site) } else { kept.join(", ") }} FROM ("
+  if not has_repeats { return (opening, ") AS kept") }
+  header = inner.map(at => "NULL AS {names[at]}").join(", ")
+  ("{opening}SELECT {header} WHERE FALSE UNION ALL (", ")) AS kept")
 }
 
 // A select needs an output, even where only its rows matter. A name that it had can't collide.

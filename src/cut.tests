@@ -23,6 +23,12 @@ test "the other side of a UNION ALL loses the same position" {
     == "SELECT k FROM t UNION ALL SELECT b FROM (SELECT DISTINCT k, b FROM u) AS kept"
 }
 
+test "a side that has to stay whole may repeat a name" {
+  expect without_a("SELECT a, k FROM t UNION ALL SELECT DISTINCT k, k FROM u")
+    == "SELECT k FROM t UNION ALL SELECT column_2 FROM (SELECT NULL AS column_1, NULL AS column_2 "
+      + "WHERE FALSE UNION ALL (SELECT DISTINCT k, k FROM u)) AS kept"
+}
+
 test "a select that loses its outputs keeps its rows" {
   expect without_a("SELECT 1 AS one, sum(a) FROM t") == "SELECT 1 AS one FROM t GROUP BY ()"
   expect without_a("SELECT * FROM u, (SELECT a FROM t) s")

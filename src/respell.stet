@@ -50,27 +50,31 @@ type Rewriter {
   outline: read Outline,
   goal: Goal,
   style: Style,
-  aliases: List<Text> = [],        // For each source, after the change.
-  new_names: Set<Text> = Set(),    // Column names that mean something that they didn't.
-  unshared: Set<Text> = Set(),     // Names that were joined on, and now stand for two columns.
-  named_blocks: Set<Int> = Set(),  // Those whose outputs are looked up by name.
-  top_blocks: Set<Int>,            // Those that name the view's own columns.
+  aliases: List<Text> = [],      // For each source, after the change.
+  new_names: Set<Text> = Set(),  // Column names that mean something that they didn't.
+  unshared: Set<Text> = Set(),   // Names that were joined on, and now stand for two columns.
+  named_blocks: Set<Int>,        // Those whose outputs are looked up by name.
+  top_blocks: Set<Int>,          // Those that name the view's own columns.
 }
 
 fn Rewriter.new(sql: Str, was: Resolved, goal: Goal, style: Style) -> Rewriter {
   top_blocks = Set.of(naming_chain(was.plan, was.plan.root()))
-  var rewriter = Rewriter { sql, plan: was.plan, outline: was.outline, goal, style, top_blocks }
-  rewriter.named_blocks.add_all(top_blocks)
+  var rewriter = Rewriter {
+    sql,
+    plan: was.plan,
+    outline: was.outline,
+    goal,
+    style,
+    top_blocks,
+    named_blocks: named_blocks(was),
+  }
+
   for at, name in goal.outputs {
     if name != was.columns[at].name { rewriter.new_names.add(name) }
   }
 
   for source, site in was.outline.tables {
     rewriter.aliases.push(rewriter.new_alias(source, site))
-    if was.plan.sources[source] is :block(block) {
-      rewriter.named_blocks.extend(naming_chain(was.plan, block))
-    }
-
     if rewriter.is_changed(source) and rewriter.changed_heading() is some(heading) {
       names = heading.columns.map(column => column.name)
       rewriter.new_names.extend(
@@ -88,6 +92,24 @@ fn Rewriter.new(sql: Str, was: Resolved, goal: Goal, style: Style) -> Rewriter {
   }
 
   rewriter
+}
+
+// A WITH counts even if nothing reads it, since its names still have to differ.
+fn named_blocks(was: Resolved) -> Set<Int> {
+  var blocks: List<Int> = [was.plan.root()]
+  for source in was.plan.sources {
+    if source is :block(block) { blocks.push(block) }
+  }
+
+  for clause in was.outline.with_clauses {
+    blocks.append(clause.tables.map(common => common.block))
+  }
+
+  for block, site in was.outline.blocks {
+    if not site.keys.is_empty() { blocks.push(block) }
+  }
+
+  Set.of(blocks.flat_map(block => naming_chain(was.plan, block)))
 }
 
 // The block, and those that its outputs get their names from.

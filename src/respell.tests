@@ -19,6 +19,13 @@ test "only what has to change is changed" {
     == "SELECT k FROM u WHERE k IN (SELECT b FROM t)"
 }
 
+test "outputs keep their names wherever those are used, or have to differ" {
+  expect after_rename("WITH w AS (SELECT a, k AS b FROM t) SELECT 1")
+    == "WITH w AS (SELECT b AS a, k AS b FROM t) SELECT 1"
+  expect after_rename("SELECT (SELECT a FROM t UNION SELECT 1 ORDER BY a LIMIT 1)")
+    == "SELECT (SELECT b AS a FROM t UNION SELECT 1 ORDER BY a LIMIT 1)"
+}
+
 test "a name that would be ambiguous is qualified" {
   expect after_rename("SELECT a, b FROM t, u") == "SELECT t.b AS a, u.b FROM t, u"
 }

@@ -19,7 +19,7 @@ fn Rewriter.key_edits(self, block: Int) -> List<Edit> {
 }
 
 fn Rewriter.item_edits(self, block: Int, select: Select, item: ItemSite) -> List<Edit> {
-  names_matter = @named_blocks.has(block) or not @outline.blocks[block].keys.is_empty()
+  names_matter = @named_blocks.has(block)
   outputs = List.filled_by(item.fields.size, at => {
     Field { ..item.fields[at], name: @output_name(block, item.first + at) }
   })

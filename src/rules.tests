@@ -1,0 +1,169 @@
+// Tries the rules in NOTES.md on random catalogs. Each test judges by the rows that views give,
+// and not by how a view was traced or rewritten.
+import system { FakeDisk }
+import ./database { Database }
+import ./impact { dependents, links, rows_of }
+import ./lineage { Part }
+import ./plan { Id }
+import ./refusal { Refusal }
+import ./resolve { resolve_text }
+import ./schema { Relation }
+import ./script
+import ./tangles { Tangler, column_names, table_names }
+import ./values { Value }
+import ./store
+
+// What a table or a view shows: each column's name, and its values in order.
+type Picture = List<(Text, List<Value>)>
+
+fn picture(database: Database, sql: Str) -> Picture {
+  resolved = resolve_text(sql, database.schema.headings)
+  rows = database.run(resolved.plan)
+  List.filled_by(resolved.columns.size, at => (resolved.columns[at].name, rows.map(row => row[at])))
+}
+
+fn pictures(database: Database) -> Map<Id, Picture> {
+  var all = Map<Id, Picture>()
+  for id, relation in database.schema.relations {
+    all[id] = picture(database, "SELECT * FROM {relation.label()}")
+  }
+
+  all
+}
+
+fn Tangler.relation(edit self, database: Database) -> Relation {
+  ids = database.schema.relations.keys()
+  database.schema.get(ids[@rng.below(if @one_in(2) { min(2, ids.size) } else { ids.size })])
+}
+
+fn alter(relation: Relation) -> Text { "ALTER {relation.kind()} {relation.label()}" }
+
+test "a rename leaves every view's rows exactly unchanged" (seed: u64) {
+  var tangler = Tangler(seed)
+  var database = tangler.catalog()
+  var expected = pictures(database)
+  for _ in 0..8 {
+    relation = tangler.relation(database)
+    if tangler.one_in(4) {
+      name = tangler.pick(table_names)
+      if database.schema.headings.has(name) { continue }
+      _ = script.run(edit database, "{alter(relation)} RENAME TO {name}")
+    } else {
+      name = tangler.pick(column_names)
+      if relation.columns.any(column => column.name == name) { continue }
+      at = tangler.rng.below(relation.columns.size)
+      _ = script.run(
+        edit database,
+        "{alter(relation)} RENAME {relation.columns[at].name} TO {name}",
+      )
+      edit shown = expected.get(relation.id()) else panic("it was there before")
+      shown[at].0 = name
+    }
+
+    expect pictures(database) == expected
+  }
+}
+
+test "whatever changes with a column's values is listed as depending on it" (seed: u64) {
+  var tangler = Tangler(seed)
+  database = tangler.catalog()
+  before = pictures(database)
+  for id in [1, 2] {
+    table = database.schema.get(id)
+    for column, scrambled in table.columns {
+      listed =
+        dependents(links(database.schema), [Part { relation: id, column }]).map(link => link.reader)
+      var changed = copy database
+      name = scrambled.name
+      update = "CASE {name} WHEN 1 THEN {tangler.cell()} WHEN 0 THEN 2 ELSE {tangler.cell()} END"
+      _ = script.run(edit changed, "UPDATE {table.label()} SET {name} = {update}")
+      for view, now in pictures(changed) {
+        if view == id or listed.has(rows_of(view)) { continue }
+        was = before.get(view) else panic("it was there before")
+        for at, shown in now {
+          expect shown.1.size == was[at].1.size
+          expect shown == was[at] or listed.has(Part { relation: view, column: at })
+        }
+      }
+    }
+  }
+}
+
+test "what a removal leaves is as it was, and without CASCADE that's all the rest" (seed: u64) {
+  var tangler = Tangler(seed)
+  database = tangler.catalog()
+  before = pictures(database)
+  for id, relation in database.schema.relations {
+    for column in relation.columns {
+      if relation.columns.size == 1 { continue }
+      var cascaded = copy database, restricted = copy database
+      statement = "{alter(relation)} DROP {column.name}"
+      _ = script.run(edit cascaded, "{statement} CASCADE")
+      after = pictures(cascaded)
+      for each, now in after {
+        was = before.get(each) else panic("it was there before")
+        expect now == was.filter(((name, _)) => now.any(((kept, _)) => kept == name))
+      }
+
+      is_accepted = (script.run(edit restricted, statement).size > 0) catch Refusal(_) { false }
+      expect is_accepted == before.all((each, was) => each == id or after.get(each) == was)
+    }
+  }
+}
+
+test "a new column changes no other view, wherever it's put" (seed: u64) {
+  var tangler = Tangler(seed)
+  var database = tangler.catalog()
+  for _ in 0..4 {
+    before = pictures(database)
+    relation = tangler.relation(database)
+    name = tangler.pick(column_names)
+    if relation.columns.any(column => column.name == name) { continue }
+    var items = relation.columns.map(column => column.name) + ["9 AS {name}"]
+    tangler.rng.shuffle(edit items)
+    statement = if relation.sql() is some(sql) {
+      "CREATE OR REPLACE VIEW {relation.label()} AS SELECT {items.join(", ")} FROM ({sql}) s"
+    } else {
+      "{alter(relation)} ADD {name} INT"
+    }
+
+    _ = script.run(edit database, statement)
+    for id, now in pictures(database) { expect id == relation.id() or before.get(id) == now }
+  }
+}
+
+fn Tangler.statement(edit self, database: Database) -> Text {
+  relation = @relation(database)
+  label = relation.label()
+  column = relation.columns[@rng.below(relation.columns.size)].name
+  @pick([
+    "INSERT INTO {label} ({column}) VALUES ({@cell()})",
+    "UPDATE {label} SET {column} = {@cell()} WHERE {column} = 1",
+    "DELETE FROM {label} WHERE {column} = 2",
+    "{alter(relation)} RENAME {column} TO {@pick(column_names)}",
+    "{alter(relation)} ADD {@pick(column_names)} INT",
+    "{alter(relation)} DROP {column} CASCADE",
+    "CREATE OR REPLACE {@pick(["VIEW", "MATERIALIZED VIEW"])} {label} AS SELECT * FROM ({relation.sql() else ""}) s LIMIT 2",
+  ])
+}
+
+test "a stored result is always what its query gives" (seed: u64)
+    with Fs, Disk, FileInfo, FileControl = FakeDisk.new() {
+  var tangler = Tangler(seed)
+  store.create("db")
+  var database = tangler.catalog()
+  for _ in 0..5 {
+    _ = store.commit("db", store.load("db"), database.draft())
+    database = Database("db", store.load("db"))
+    for _, relation in database.schema.relations {
+      sql = relation.sql() else continue
+      expect picture(database, "SELECT * FROM {relation.label()}") == picture(database, sql)
+    }
+
+    for _ in 0..3 {
+      var changed = copy database
+      _ = script.run(edit changed, tangler.statement(database)) catch Refusal(_) { continue }
+      database = changed
+    }
+  }
+}
