@@ -114,6 +114,10 @@ fn Evaluator.move_to(edit self, select: Select, positions: [Int], at: Int) {
 fn Evaluator.load(edit self, source: Int) {
   @tables[source] = match @plan.sources[source] {
     :relation(id) => @inputs.get(id) else panic("the caller supplies all that the plan reads")
+    :block(block) if not @plan.blocks[block].outer.is_empty() => {
+      _ = @indexes.swap_remove(source)  // The rows differ for each row of the query around it.
+      Frozen.of(@rows(block))
+    }
     :block(block) => {
       if not @results.has(block) {
         rows = @rows(block)

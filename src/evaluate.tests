@@ -99,6 +99,13 @@ test "a subquery sees the row around it, unless it has the name itself" {
     == "a subquery that stands for a value gave more than one row"
 }
 
+test "a subquery in a FROM sees the queries around it" {
+  expect answer(
+    "SELECT (SELECT max(b) FROM t x JOIN (SELECT 1 AS k, b FROM u WHERE b * 4 <= a) s USING (k)) FROM t"
+  ) == "-;5;7;7"
+  expect answer("SELECT (WITH w AS (SELECT a + 1 AS n) SELECT n FROM w) FROM t") == "11;21;31;41"
+}
+
 test "IN is unknown where a NULL might have matched" {
   expect answer("SELECT k IN (SELECT k FROM u) FROM t") == "-;true;true;-"
   expect answer("SELECT k NOT IN (SELECT k FROM u WHERE FALSE) FROM t") == "true;true;true;true"

@@ -84,7 +84,12 @@ pub fn Plan.add_block(edit self, take form: BlockForm, width: Int) {
         + (select.group_keys else [])
         + select.having
         + select.joins.flat_map(join => copy join.conditions)
-      terms.flat_map(term => @slots_in(term)).filter(slot => not select.owns(slot))
+      var slots = terms.flat_map(term => @slots_in(term))
+      for join in select.joins {
+        if @sources[join.source] is :block(block) { slots.extend(@blocks[block].outer) }
+      }
+
+      slots.filter(slot => not select.owns(slot))
     }
     :combine(_, left, right) => @blocks[left].outer + @blocks[right].outer
     :arrange(how) => copy @blocks[how.input].outer

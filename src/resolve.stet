@@ -259,17 +259,17 @@ fn Resolver.origin(edit self, origin: syntax.Origin) -> (Source, List<Column>, L
       (:relation(heading.id), heading.columns, heading.slots)
     }
     :derived(query) => {
+      // It can see the queries around this one, but not the tables beside it.
+      beside = @scopes.pop() else panic("a FROM is inside a select")
       block = @table_query(query.value)
+      @scopes.push(beside)
       (:block(block), @columns(block), none)
     }
   }
 }
 
-// A query that's read as a table can't see the columns of the queries around it.
 fn Resolver.table_query(edit self, query: Query) -> Int {
-  around = replace(edit @scopes, [])
   block = @query(query)
-  @scopes = around
   check_unique(@columns(block), query.span.start)
   block
 }

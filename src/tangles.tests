@@ -184,5 +184,11 @@ fn Tangler.subquery(edit self, outer: [Visible], depth: Int, function: Str) -> T
   var tables = copy outer
   from = @table(0, edit tables)
   item = if function == "*" { "*" } else { "{function}({@column(tables[outer.size..])})" }
-  "(SELECT {item} FROM {from} WHERE {@condition(tables, depth - 1)})"
+  condition = @condition(tables, depth - 1)
+  if function == "" and @one_in(3) {
+    other = "SELECT DISTINCT {@column(outer)} FROM {@pick(@headings.keys())}"
+    return "(SELECT * FROM (SELECT {item} FROM {from} WHERE {condition} UNION ALL {other}) {@pick(table_names)})"
+  }
+
+  "(SELECT {item} FROM {from} WHERE {condition})"
 }
