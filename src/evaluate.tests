@@ -139,3 +139,11 @@ test "a condition guards those after it" {
   expect answer("SELECT a FROM t JOIN u ON b <> 6 AND 20 / (6 - b) = a") == "20"
   expect answer("SELECT a FROM t JOIN u USING (k) WHERE 2 / (t.k - 1) = 2") == "20;30"
 }
+
+test "deep expressions that are stacked through WITH don't overflow the stack" {
+  layers =
+    List.filled_by(40, at => "c{at + 1} AS (SELECT (SELECT a FROM c{at}){" + 0".repeat(400)} AS a)")
+  expect answer(
+    "WITH c0 AS (SELECT 1 AS a), {layers.join(", ")} SELECT * FROM c40"
+  ) fails TooDeep {}
+}

@@ -2,6 +2,8 @@
 part of evaluate
 
 fn Evaluator.value(edit self, term: Term) -> Value {
+  max_depth 3000  // A chain of WITHs can stack one expression on another.
+
   match term {
     :constant(value) => value
     :slot(slot) => {
