@@ -1,0 +1,85 @@
+#!/usr/bin/env python3
+"""Runs each command on 600 layered views over 100,000 rows, and kills a change partway."""
+import os
+import shutil
+import subprocess
+import time
+
+PROGRAM = os.environ["PROGRAM"]
+ROWS = int(os.environ.get("ROWS", "100000"))
+CHAINS = int(os.environ.get("CHAINS", "20"))
+DEPTH = 30
+
+
+def lineage(*arguments, script="", exit_code=0):
+    started = time.monotonic()
+    done = subprocess.run([PROGRAM, *arguments], input=script, capture_output=True, text=True)
+    assert done.returncode == exit_code, f"{arguments}: {done.returncode} {done.stderr[:500]}"
+    print(f"{time.monotonic() - started:6.2f} s  {' '.join(arguments)[:60]} {script[:60]!r}")
+    return done.stdout
+
+
+def total(folder, chain):
+    sql = f"SELECT sum(amount) FROM v{chain}_{DEPTH - 1}"
+    return int(lineage(folder, "query", "--csv", sql).split()[1])
+
+
+def state(folder):
+    return lineage(folder, "show"), total(folder, 0), total(folder, CHAINS - 1)
+
+
+views = []
+for chain in range(CHAINS):
+    views.append(f"""CREATE VIEW v{chain}_0 AS SELECT customer, sum(amount) AS amount, max(note) AS note
+        FROM orders JOIN customers USING (customer) WHERE region = {chain} GROUP BY customer;""")
+    for layer in range(1, DEPTH):
+        below = f"v{chain}_{layer - 1}"
+        query = [
+            f"SELECT * FROM {below}",
+            f"SELECT v.* FROM {below} v WHERE EXISTS (SELECT * FROM customers WHERE customer = v.customer)",
+            f"SELECT * FROM {below} WHERE customer < 99 UNION ALL SELECT * FROM {below} WHERE customer >= 99",
+        ][layer % 3]
+        kind = "MATERIALIZED VIEW" if layer % 5 == 4 else "VIEW"
+        views.append(f"CREATE {kind} v{chain}_{layer} AS {query};")
+
+lineage("db", "init")
+lineage("db", "apply", script="\n".join(reversed(views)) + """
+    CREATE TABLE orders (id INTEGER, customer INTEGER, amount INTEGER, note TEXT);
+    CREATE TABLE customers (customer INTEGER, region INTEGER);""")
+lineage("db", "load", "customers",
+        script="customer,region\n" + "".join(f"{n},{n % CHAINS}\n" for n in range(5000)))
+lineage("db", "load", "orders",
+        script="id,customer,amount,note\n" + "".join(f"{n},{n % 5000},{n % 7},n{n}\n" for n in range(ROWS)))
+expected = sum(n % 7 for n in range(ROWS) if n % 5000 % CHAINS == 0)
+assert total("db", 0) == expected
+
+assert len(lineage("db", "dependents", "orders.amount").splitlines()) == 1 + CHAINS * DEPTH
+assert "values come from: orders.amount\n" in lineage("db", "sources", f"v0_{DEPTH - 1}.amount")
+assert lineage("db", "unused") == "orders.id\n"
+lineage("db", "apply", script="ALTER TABLE customers DROP region", exit_code=1)
+assert "rebuild" not in lineage("db", "apply", script="ALTER TABLE orders RENAME customer TO region")
+assert total("db", 0) == expected
+
+with open("change.sql", "w") as file:
+    file.write("ALTER TABLE orders DROP note CASCADE; UPDATE orders SET amount = amount * 2")
+assert lineage("db", "plan", "change.sql").count("\nrebuild ") == CHAINS * DEPTH // 5
+old = state("db")
+shutil.copytree("db", "whole")
+lineage("whole", "apply", "change.sql")
+new = state("whole")
+assert new[1] == 2 * expected
+
+# Kills the change once it has written a few of its files, and then nearly all of them.
+for written in (2, CHAINS * DEPTH // 5):
+    folder = f"killed{written}"
+    shutil.copytree("db", folder)
+    files = len(os.listdir(f"{folder}/rows"))
+    with subprocess.Popen([PROGRAM, folder, "apply", "change.sql"], stdout=subprocess.DEVNULL) as child:
+        while child.poll() is None and len(os.listdir(f"{folder}/rows")) < files + written:
+            time.sleep(0.0002)
+        child.kill()
+    found = state(folder)
+    assert found in (old, new)
+    if found == old:
+        lineage(folder, "apply", "change.sql")
+        assert state(folder) == new and len(os.listdir(f"{folder}/rows")) == files
