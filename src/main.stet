@@ -71,6 +71,21 @@ fn stop(exit_code: u8, message: Str) -> u8 {
 }
 
 fn run(folder: Path, command: Command) -> Text {
+  // A command that only looks or plans writes nothing, and any other saves at most one version.
+  claim never uses files except [
+    files.read,
+    store.lock,
+    store.create,
+    store.commit,
+    store.remove_unlisted,
+  ]
+  claim if command is not :init { store.create never called }
+  claim if command is not :apply(_, _) | :load(_, _) {
+    store.commit never called and store.remove_unlisted never called
+  }
+
+  claim store.commit.calls.size <= 1
+
   match command {
     :init => {
       store.create(folder)

@@ -90,6 +90,21 @@ pub fn load_rows(folder: Path, file: RowFile) -> Frozen<Rows> {
 
 // Saves the version that follows `was`. The caller has held the lock since it loaded that.
 pub fn commit(folder: Path, was: Manifest, draft: Draft) -> Manifest {
+  // There's one switch, and each file that it names is an old one or has been saved.
+  claim switch_to.calls.size <= 1
+  claim if succeeds { switch_to(_, result) returned _ }
+  claim before switch_to(_, next) {
+    every file in next.files { was.files.has(file) or save_rows(_, file, _) returned _ }
+  }
+
+  // Until then, the old version's files are neither written over nor removed.
+  claim before save_rows(_, file, _) {
+    every kept in was.files { kept.version < file.version }
+  }
+
+  claim before remove_unlisted(_, current) { switch_to(_, current) returned _ }
+  claim never uses files except [save_rows, switch_to, remove_unlisted]
+
   version = was.version + 1
   var files = was.files.filter(file => draft.kept.has(file.id))
   for id, packed in draft.fresh {
@@ -119,6 +134,10 @@ fn switch_to(folder: Path, manifest: Manifest) {
 
 // Removes the files that the current manifest doesn't list. The caller holds the lock alone.
 pub fn remove_unlisted(folder: Path, manifest: Manifest) {
+  claim before remove_rows(_, name) {
+    every file in manifest.files { file.name() != name }
+  }
+
   listed = Set.of(manifest.files.map(file => file.name()))
   unlisted = io.list_names("{folder}/rows").filter(name => not listed.has(name))
   if unlisted.is_empty() { return }
@@ -126,6 +145,8 @@ pub fn remove_unlisted(folder: Path, manifest: Manifest) {
   // A run that was killed may not have made this manifest durable, and a power cut would then
   // bring back the one before it, which needs these files.
   io.sync_parent("{folder}/catalog")
-  for name in unlisted { io.remove("{folder}/rows/{name}", durable: false) }
+  for name in unlisted { remove_rows(folder, name) }
   io.sync("{folder}/rows")
 }
+
+fn remove_rows(folder: Path, name: Str) { io.remove("{folder}/rows/{name}", durable: false) }
