@@ -101,6 +101,11 @@ fn redefine(edit database: Database, view: NewView, sql: Str, note: Str) -> List
 }
 
 fn remove(edit database: Database, parts: [Part], cascades: Bool) -> List<Text> {
+  // Without CASCADE, a removal only goes ahead if no view has a link to what it names.
+  claim if succeeds and not cascades {
+    every link in links(old database.schema) { not parts.has(link.input) }
+  }
+
   removal = Removal(database.schema, parts)
   lines = losses(database.schema, removal)
   if not cascades and not removal.losses.is_empty() {

@@ -38,6 +38,11 @@ pub fn Database.create(edit self, name: Str, note: Str, form: Form) -> Id {
 // Rows are kept by id and position, so a rename rebuilds nothing.
 pub fn Database.rename(edit self, take schema: Schema) {
   require same_plans(@schema, schema)
+  claim every id, was in (old self).schema.relations {
+    @schema.relations.get(id) is some(now) and now.plan == was.plan
+  }
+
+  claim identical(self, Database { ..old self, schema: @schema })
 
   @schema = schema
 }

@@ -37,6 +37,17 @@ pub fn whole(schema: Schema, relation: Id) -> List<Part> {
 
 // The links by which a change to any of `starts` spreads.
 pub fn dependents(all: [Link], starts: [Part]) -> List<Link> {
+  // No link is left out, in whatever role, and however many layers up it is.
+  claim every link in all {
+    if starts.has(link.input) { result.has(link) }
+  }
+
+  claim every lower in result {
+    every link in all {
+      if link.input == lower.reader { result.has(link) }
+    }
+  }
+
   affected = spread(all, starts)
   all.filter(link => affected.has(link.input))
 }
@@ -50,10 +61,22 @@ pub fn sources(all: [Link], ends: [Part]) -> List<Link> {
 
 // Links in dependency order take two passes, the second of which finds nothing new.
 fn spread(all: [Link], starts: [Part]) -> Set<Part> {
+  claim every part in starts { result.has(part) }
+  claim every link in all {
+    if result.has(link.input) { result.has(link.reader) }
+  }
+
   var reached = Set.of(starts)
   loop {
+    invariant every part in starts { reached.has(part) }
+
     var has_grown = false
-    for link in all {
+    for at, link in all {
+      invariant every part in starts { reached.has(part) }
+      invariant has_grown or every done in all[..at] {
+        if reached.has(done.input) { reached.has(done.reader) }
+      }
+
       if reached.has(link.input) and not reached.has(link.reader) {
         reached.add(link.reader)
         has_grown = true

@@ -32,9 +32,39 @@ pub fn trace(plan: Plan) -> List<Lineage> {
   traced
 }
 
+// Whether a column is written in a term, outside any subquery.
+spec fn mentions(term: Term, slot: Slot) -> Bool {
+  match term {
+    :constant(_) => false
+    :slot(used) => used == slot
+    :apply(_, operands)
+      | :aggregate(_, _, operands)
+      | :subquery(_, _, operands) => any operand in operands { mentions(operand, slot) }
+  }
+}
+
+// Whether each column of a table or a view that these terms mention is listed in this role.
+spec fn covers(plan: Plan, rows: [Need], terms: [Term], role: Role) -> Bool {
+  every term in terms {
+    every slot: Slot {
+      if mentions(term, slot) and plan.sources.get(slot.source) is some(:relation(id)) {
+        rows.has(Need { part: Part { relation: id, column: slot.column }, role })
+      }
+    }
+  }
+}
+
 fn trace_select(plan: Plan, traced: [Lineage], select: Select) -> Lineage {
+  // A column that's only in a filter or a join is still needed.
+  claim covers(plan, result.rows, select.filters, :filter)
+  claim covers(plan, result.rows, select.having, :filter)
+  claim covers(plan, result.rows, select.group_keys else [], :group)
+  claim every join in select.joins { covers(plan, result.rows, join.conditions, :join) }
+
   var rows = List<Need>()
-  for join in select.joins {
+  for at, join in select.joins {
+    invariant every done in select.joins[..at] { covers(plan, rows, done.conditions, :join) }
+
     match plan.sources[join.source] {
       :relation(id) => rows.push(Need { part: Part { relation: id, column: none }, role: :source })
       :block(block) => rows.extend(traced[block].rows)
@@ -72,12 +102,20 @@ fn trace_arrange(how: Arrange, input: Lineage, width: Int) -> Lineage {
 fn in_role(parts: [Part], role: Role) -> List<Need> { parts.map(part => Need { part, role }) }
 
 fn needs(plan: Plan, traced: [Lineage], terms: [Term], role: Role) -> List<Need> {
+  claim covers(plan, result, terms, role)
+
   in_role(terms.flat_map(term => parts_in(plan, traced, term)), role)
 }
 
 // All that can change a term's value. What decides a subquery's rows decides its answer too, but
 // EXISTS never looks at its outputs.
 fn parts_in(plan: Plan, traced: [Lineage], term: Term) -> List<Part> {
+  claim every slot: Slot {
+    if mentions(term, slot) and plan.sources.get(slot.source) is some(:relation(id)) {
+      result.has(Part { relation: id, column: slot.column })
+    }
+  }
+
   var parts = term.operands().flat_map(operand => parts_in(plan, traced, operand))
   if term is :slot(slot) { parts.append(parts_of(plan, traced, slot)) }
   if term is :subquery(test, block, _) {

@@ -13,9 +13,15 @@ pub type Removal { asked: List<Part>, gone: Set<Part>, pub readonly losses: List
 
 // A view that loses its last column goes too, and so do those that take their rows from it.
 pub fn Removal.new(schema: Schema, asked: [Part]) -> Removal {
+  claim every link in links(schema) {
+    if asked.has(link.input) { result.losses.has(link) }
+  }
+
   all = links(schema)
   var starts = copy asked
   loop {
+    invariant every part in asked { starts.has(part) }
+
     losses = dependents(all, starts)
     var gone = Set.of(starts)
     for link in losses { gone.add(link.reader) }
