@@ -41,14 +41,14 @@ pub fn alter(edit database: Database, target: Target, alteration: Alteration) ->
     }
     :drop(cascades) => {
       steps.push("drop {relation.kind()} {relation.label()}")
-      steps.append(remove(edit database, whole(was, id), cascades))
+      steps.append(remove(edit database, relation.label(), whole(was, id), cascades))
     }
     :drop_column(column, cascades) => {
       position = relation.position(column)
       part = Part { relation: id, column: position }
       if relation.columns.size == 1 { fail refuse("{label(was, part)} is the only column") }
       steps.push("drop column {label(was, part)}")
-      steps.append(remove(edit database, [part], cascades))
+      steps.append(remove(edit database, label(was, part), [part], cascades))
       if relation.is_table() {
         database.edit_rows(id, rows => for edit row in rows { _ = row.remove(position) })
       }
@@ -100,7 +100,7 @@ fn redefine(edit database: Database, view: NewView, sql: Str, note: Str) -> List
   steps + rewrites(was, database.schema)
 }
 
-fn remove(edit database: Database, parts: [Part], cascades: Bool) -> List<Text> {
+fn remove(edit database: Database, name: Str, parts: [Part], cascades: Bool) -> List<Text> {
   // Without CASCADE, a removal only goes ahead if no view has a link to what it names.
   claim if succeeds and not cascades {
     every link in links(old database.schema) { not parts.has(link.input) }
@@ -109,7 +109,7 @@ fn remove(edit database: Database, parts: [Part], cascades: Bool) -> List<Text> 
   removal = Removal(database.schema, parts)
   lines = losses(database.schema, removal)
   if not cascades and not removal.losses.is_empty() {
-    fail refuse("it's still needed. With CASCADE, this would\n{lines.join("\n")}")
+    fail refuse("{name} is still needed. With CASCADE, this would\n{lines.join("\n")}")
   }
 
   database.reshape(removal.apply(database.schema))

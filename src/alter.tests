@@ -36,7 +36,7 @@ test refusal_after {
   "CREATE VIEW x (p) AS SELECT 1, 2"            => "x has 2 columns, not 1"
   "CREATE OR REPLACE VIEW v AS SELECT * FROM w" => "v would depend on itself"
   "ALTER VIEW w DROP a"                         => "w.a is the only column"
-  "DROP VIEW v"                                 => "it's still needed. With CASCADE, this would\n  drop view w (source: rows of v)"
+  "DROP VIEW v"                                 => "v is still needed. With CASCADE, this would\n  drop view w (source: rows of v)"
 }
 
 fn names_after(sql: Str) -> Text {

@@ -118,7 +118,7 @@ test "a rename lists what it affects and rewrites, and rebuilds nothing" with sc
 test "a column that's only in a filter can't be removed without CASCADE" with scenarios {
   with_shop(() => {
     expect run_command("db apply", input: "ALTER TABLE orders DROP status") == refused("""
-      line 1, column 1: it's still needed. With CASCADE, this would
+      line 1, column 1: orders.status is still needed. With CASCADE, this would
         drop view paid (filter: orders.status)
         drop materialized view totals (source: rows of paid)
         drop materialized view best (source: rows of totals)

@@ -94,10 +94,13 @@ test "what a removal leaves is as it was, and without CASCADE that's all the res
   database = tangler.catalog()
   before = pictures(database)
   for id, relation in database.schema.relations {
-    for column in relation.columns {
-      if relation.columns.size == 1 { continue }
+    var statements: List<Text> = ["DROP {relation.kind()} {relation.label()}"]
+    if relation.columns.size > 1 {
+      statements.append(relation.columns.map(column => "{alter(relation)} DROP {column.name}"))
+    }
+
+    for statement in statements {
       var cascaded = copy database, restricted = copy database
-      statement = "{alter(relation)} DROP {column.name}"
       _ = script.run(edit cascaded, "{statement} CASCADE")
       after = pictures(cascaded)
       for each, now in after {
