@@ -25,6 +25,8 @@ pub fn alter(edit database: Database, target: Target, alteration: Alteration) ->
     :rename(name) => {
       steps.push("rename {relation.kind()} {relation.label()} to {spell(name)}")
       steps.append(effects(was, whole(was, id), "keep"))
+
+      // allow(slow-guard): comparing every plan is the check that a rename changes no rows.
       database.rename(rename_relation(was, id, name))
     }
     :rename_column(column, name) => {
@@ -32,6 +34,8 @@ pub fn alter(edit database: Database, target: Target, alteration: Alteration) ->
       part = Part { relation: id, column: position }
       steps.push("rename column {label(was, part)} to {spell(name)}")
       steps.append(effects(was, [part], "keep"))
+
+      // allow(slow-guard): comparing every plan is the check that a rename changes no rows.
       database.rename(rename_column(was, id, position, name))
     }
     :add_column(column) => {
