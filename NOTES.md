@@ -21,3 +21,34 @@
 4. A stored result is always what its query would give now.
 5. After a kill, the whole catalog is either the old version or the new one.
 6. Looking, planning or being refused changes nothing.
+
+## Other rules that a user would notice
+- No view gains a column unless it's redefined. When its source gains one, its `*` is spelled out.
+- A rewrite keeps the rest of a view's layout and comments, and the comment above its CREATE.
+- If a view can't be rewritten to keep its meaning, the change is refused and names the view.
+- A column that's only named where it can't matter, such as an inner output that nothing reads,
+  isn't needed. A removal takes it out of the text without `CASCADE`.
+- A column in ORDER BY is needed even without a LIMIT, since the order is part of a view's rows.
+- All that decides a subquery's answer counts as a `value` of the output that the subquery is in.
+- With `CASCADE`, a view loses just the outputs whose values came from what's removed. If none is
+  left, the view goes.
+- The only column of a table or a view can't be dropped.
+- `CREATE OR REPLACE` matches columns by name. It's refused if it leaves out one that's needed,
+  gives one a type that a reader can't take, or makes a cycle.
+- A change is refused if a stored view can't be rebuilt, as after a division by zero.
+- Names are folded to lower case (A to Z only) unless they're in double quotes, on the command
+  line too. The columns of a view, a WITH or a subquery in FROM need different names.
+- Integers have 64 bits. Overflow and division by zero are errors, and `/` rounds toward zero.
+- Text is compared by its bytes. LIKE minds case and has no escape, and `lower` and `upper` only
+  change A to Z. NULL sorts as the largest value, and ties keep their order.
+- Joins are read from left to right, and a comma is a CROSS JOIN.
+- A condition guards a division, a cast or a subquery that's written after it. Nothing guards an
+  overflow but CASE.
+- An aggregate in a subquery has to use a column of that subquery, or none.
+- A query that could overflow the stack is refused: about 100 levels of parentheses, 500 operands
+  in a row, or 2,000 sides of a UNION.
+- In CSV, an empty cell is NULL, and `""` is an empty text. Columns that aren't given are NULL.
+- Each `apply` and `load` that succeeds makes a new version. A command waits while another changes
+  the catalog.
+- A catalog owns its folder rows/. The next `apply` or `load`, even one that's then refused, removes
+  what a killed run left there. `init` refuses a folder that has a catalog or its rows.

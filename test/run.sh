@@ -1,10 +1,21 @@
 #!/bin/sh
-# Tries the built program, $PROGRAM, on real files. It runs in an empty folder.
+# Runs the session in README.md with the built program, $PROGRAM, and compares what it prints. It
+# starts in an empty folder.
 set -eu
 
-"$PROGRAM" db init
-echo "CREATE TABLE t (a INTEGER); INSERT INTO t VALUES (1), (2);
-CREATE MATERIALIZED VIEW v AS SELECT sum(a) FROM t" > script.sql
-"$PROGRAM" db apply script.sql > out
-printf 'sum\n3\n' > expected
-"$PROGRAM" db query --csv 'SELECT * FROM v' | diff expected -
+project=$(dirname "$0")/..
+mkdir examples
+cp "$project/examples/shop.sql" examples/
+lineage() { "$PROGRAM" "$@"; }
+
+sed -n '/^## A first session/,/^## Commands/s/^    //p' "$project/README.md" > expected
+sed -n 's/^\$ //p' expected > commands
+test -s commands
+while IFS= read -r command; do
+  printf '$ %s\n' "$command"
+  eval "$command" 2>&1 < /dev/null || echo "$?" >> failures
+done < commands > printed
+diff expected printed
+
+# Only the removal without CASCADE is refused.
+test "$(cat failures)" = 1
