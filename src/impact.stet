@@ -68,11 +68,8 @@ fn spread(all: [Link], starts: [Part]) -> Set<Part> {
 
   var reached = Set.of(starts)
   loop {
-    invariant every part in starts { reached.has(part) }
-
     var has_grown = false
     for at, link in all {
-      invariant every part in starts { reached.has(part) }
       invariant has_grown or every done in all[..at] {
         if reached.has(done.input) { reached.has(done.reader) }
       }

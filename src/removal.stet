@@ -20,8 +20,6 @@ pub fn Removal.new(schema: Schema, asked: [Part]) -> Removal {
   all = links(schema)
   var starts = copy asked
   loop {
-    invariant every part in asked { starts.has(part) }
-
     losses = dependents(all, starts)
     var gone = Set.of(starts)
     for link in losses { gone.add(link.reader) }
