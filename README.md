@@ -113,9 +113,9 @@ that names them all (src/store.stet).
   version names, and clearing up spares each file of the version that it clears up for. That the
   switch itself is atomic rests on the standard library's save, and is tested.
 - `plan` and the commands that only look never save or remove a file.
-- Each column of a table or a view that a select names directly in its WHERE, ON, HAVING or GROUP
-  BY is among that select's needs. Tracing through subqueries, WITH and set operations is only
-  tested.
+- Once a select's names are resolved, each column of a table or a view that it uses directly in
+  WHERE, ON, HAVING or GROUP BY is among its needs. Resolving the names, and tracing through
+  subqueries, WITH and set operations, are only tested.
 - Following dependencies upward leaves out none that was traced, whatever its role or its layer.
 - A DROP without CASCADE is refused if any view was traced to what it names.
 
