@@ -16,6 +16,8 @@ const scripts: List<(Str, [u8])> = [
   ("rename.sql", "ALTER TABLE orders RENAME COLUMN amount TO cents"),
   ("drop.sql", "ALTER TABLE orders DROP COLUMN id CASCADE; UPDATE orders SET amount = 7"),
   ("add.sql", "INSERT INTO orders VALUES (4, 'north', 1, 'paid')"),
+  ("replace.sql", "CREATE OR REPLACE MATERIALIZED VIEW paid AS SELECT * FROM orders WHERE id > 1"),
+  ("more.csv", "region,amount,status\nsouth,100,paid\nnorth,2,paid\n"),
 ]
 
 // Commands that print all of the catalog's state.
@@ -210,10 +212,32 @@ test "whatever fails, the schema and its rows are all old or all new" with scena
   with_shop(() => check_all_or_nothing("db apply drop.sql", reads: reads))
 }
 
+test "whatever fails, a view and what's stored above it are replaced together" with scenarios {
+  with_shop(() => check_all_or_nothing("db apply replace.sql", reads: reads))
+}
+
+test "whatever fails, a CSV file is loaded everywhere or nowhere" with scenarios {
+  with_shop(() => check_all_or_nothing("db load orders more.csv", reads: reads))
+}
+
+test "whatever fails, init makes a whole catalog or none" with scenarios {
+  scenarios.run(main, autostart: false, files: scripts, () => {
+    check_all_or_nothing("new/db init", reads: ["new/db plan shop.sql"])
+  })
+}
+
+test "a second init never undoes what's been applied since the first" with scenarios {
+  scenarios.run(main, autostart: false, files: scripts, () => {
+    if each(false, true) { _ = printed("db init") }
+    check_concurrent("db init", each("db init", "db apply shop.sql"), reads: ["db show"])
+  })
+}
+
 table Concurrent | arguments: Str {
   pay            | "db apply pay.sql"
   add            | "db apply add.sql"
   rename         | "db apply rename.sql"
+  load           | "db load orders more.csv"
   query          | "db query 'SELECT * FROM orders, best'"
 }
 
