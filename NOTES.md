@@ -28,6 +28,8 @@
 - If a view can't be rewritten to keep its meaning, the change is refused and names the view.
 - A column that's only named where it can't matter, such as an inner output that nothing reads,
   isn't needed. A removal takes it out of the text without `CASCADE`.
+- A value that nothing reads isn't computed, so it can't make a query fail. That goes for an inner
+  output, and for a column of a view that isn't stored.
 - A column in ORDER BY is needed even without a LIMIT, since the order is part of a view's rows.
 - All that decides a subquery's answer counts as a `value` of the output that the subquery is in.
 - With `CASCADE`, a view loses just the outputs whose values came from what's removed. If none is

@@ -2,6 +2,7 @@
 // Nothing here writes a file.
 import ./evaluate { Inputs, evaluate }
 import ./plan { Id, Plan }
+import ./prune { Demand, all_columns, prune }
 import ./refusal { Refusal, refuse }
 import ./schema { Definition, Form, Relation, Schema, same_plans }
 import ./store { Draft, Manifest, Packed, RowFile }
@@ -54,10 +55,10 @@ pub fn Database.redefine(edit self, view: Id, take schema: Schema) {
 }
 
 pub fn Database.run(self, plan: Plan) -> Rows {
-  reads = plan.reads()
+  pruned = prune(plan, all_columns(plan.blocks[plan.root()].width))
   var inputs = Inputs()
-  @each_result(reads, (id, rows) => inputs[id] = rows)
-  evaluate(plan, inputs)
+  @each_result(pruned.demand, (id, rows) => inputs[id] = rows)
+  evaluate(pruned.plan, inputs)
 }
 
 pub fn Database.set_rows(edit self, table: Id, take rows: Rows) {
@@ -104,9 +105,12 @@ fn Database.outdate(edit self, id: Id) {
 pub fn Database.draft(self) -> Draft {
   var fresh = Map<Id, Packed>()
   for id, rows in @edited { fresh[id] = store.pack(rows) }
-  stale = @schema.relations.filter_map((id, relation) => {
-    if relation.is_stored_view() and not @files.has(id) { id } else { none }
-  })
+  var stale = Demand()
+  for id, relation in @schema.relations {
+    if relation.is_stored_view() and not @files.has(id) {
+      stale[id] = all_columns(relation.columns.size)
+    }
+  }
 
   @each_result(stale, (id, rows) => fresh[id] = store.pack(rows))
   Draft {
@@ -126,24 +130,33 @@ fn Database.held_rows(self, id: Id) -> Frozen<Rows> {
 
 // Passes on the rows of each of these relations, in dependency order. Each view beneath them is
 // computed once, and let go after its last reader, so that many layers don't add up in memory.
-fn Database.each_result(self, wanted: [Id], receive: fn(Id, Frozen<Rows>)) {
-  var is_needed = Set.of(wanted), last_reader = Map<Id, Id>()
+fn Database.each_result(self, wanted: Demand, receive: fn(Id, Frozen<Rows>)) {
+  var needed = copy wanted, plans = Map<Id, Plan>(), last_reader = Map<Id, Id>()
   order = @schema.relations.keys()
   for _, id in reverse order {
-    if not is_needed.has(id) or @is_held(id) { continue }
-    for input in @schema.get(id).reads {
-      is_needed.add(input)
+    columns = needed.get(id) else continue
+    if @is_held(id) { continue }
+    plan = @schema.get(id).plan else panic("a table's rows are saved or edited")
+    pruned = prune(plan, columns)
+    for input, read_columns in pruned.demand {
+      needed.get_or_insert(input, Set()).add_all(read_columns)
       if not last_reader.has(input) { last_reader[input] = id }
     }
+
+    plans[id] = pruned.plan
   }
 
-  is_wanted = Set.of(wanted)
   var results = Inputs()
   for id in order {
-    if not is_needed.has(id) { continue }
+    if not needed.has(id) { continue }
     relation = @schema.get(id)
-    rows = if @is_held(id) { @held_rows(id) } else { Frozen.of(compute(relation, results)) }
-    if is_wanted.has(id) { receive(id, rows) }
+    rows = if plans.get(id) is some(plan) {
+      Frozen.of(compute(relation, plan, results))
+    } else {
+      @held_rows(id)
+    }
+
+    if wanted.has(id) { receive(id, rows) }
     if last_reader.has(id) { results[id] = rows }
     for input in relation.reads {
       if last_reader.get(input) == id { _ = results.swap_remove(input) }
@@ -151,8 +164,7 @@ fn Database.each_result(self, wanted: [Id], receive: fn(Id, Frozen<Rows>)) {
   }
 }
 
-fn compute(view: Relation, inputs: Inputs) -> Rows {
-  plan = view.plan else panic("a table's rows are saved or edited")
+fn compute(view: Relation, plan: Plan, inputs: Inputs) -> Rows {
   evaluate(plan, inputs) catch Refusal(problem) {
     fail refuse("in {view.label()}: {problem.message}")
   }
