@@ -2,6 +2,7 @@
 // and not by how a view was traced or rewritten.
 import system { FakeDisk }
 import ./database { Database }
+import ./evaluate { Inputs, evaluate }
 import ./impact { dependents, links, rows_of }
 import ./lineage { Part }
 import ./plan { Id }
@@ -10,24 +11,31 @@ import ./resolve { resolve_text }
 import ./schema { Relation }
 import ./script
 import ./tangles { Tangler, column_names, table_names }
-import ./values { Value }
+import ./values { Rows, Type, Value }
 import ./store
 
-// What a table or a view shows: each column's name, and its values in order.
-type Picture = List<(Text, List<Value>)>
+// What a table or a view shows: each column's name, and its values in order, or none if asking for
+// them fails.
+type Picture = List<(Text, List<Value>?)>
 
-fn picture(database: Database, sql: Str) -> Picture {
-  resolved = resolve_text(sql, database.schema.headings)
-  rows = database.run(resolved.plan)
-  List.filled_by(resolved.columns.size, at => (resolved.columns[at].name, rows.map(row => row[at])))
+fn answer(database: Database, sql: Str) -> Rows? {
+  plan = resolve_text(sql, database.schema.headings).plan
+  database.run(plan) catch Refusal(_) { return none }
+}
+
+fn picture(database: Database, relation: Relation) -> Picture {
+  whole = answer(database, "SELECT * FROM {relation.label()}")
+  List.filled_by(relation.columns.size, at => {
+    name = relation.columns[at].name
+    if whole is some(rows) { return (name, rows.map(row => row[at])) }
+    alone = answer(database, "SELECT {name} FROM {relation.label()}")
+    (name, alone.map(rows => rows.map(row => row[0])))
+  })
 }
 
 fn pictures(database: Database) -> Map<Id, Picture> {
   var all = Map<Id, Picture>()
-  for id, relation in database.schema.relations {
-    all[id] = picture(database, "SELECT * FROM {relation.label()}")
-  }
-
+  for id, relation in database.schema.relations { all[id] = picture(database, relation) }
   all
 }
 
@@ -37,6 +45,42 @@ fn Tangler.relation(edit self, database: Database) -> Relation {
 }
 
 fn alter(relation: Relation) -> Text { "ALTER {relation.kind()} {relation.label()}" }
+
+test "the random views show values of every type, and some of their columns fail" {
+  var kinds = Set<Type>(), has_partial_failure = false
+  for seed in 0..40 {
+    var tangler = Tangler(u64(seed))
+    for shown in pictures(tangler.catalog()).values()[2..] {
+      for (_, cells) in shown { kinds.extend((cells else []).map(cell => cell.kind())) }
+      if 0 < shown.count(((_, cells)) => cells is none) < shown.size { has_partial_failure = true }
+    }
+  }
+
+  expect kinds == Set.of(Type.all) and has_partial_failure
+}
+
+test "leaving out the values that nothing reads changes no answer" (seed: u64) {
+  var tangler = Tangler(seed)
+  database = tangler.catalog()
+  var in_full = Inputs()
+  for id, relation in database.schema.relations {
+    whole = answer(database, "SELECT * FROM {relation.label()}")
+    plan = relation.plan else {
+      in_full[id] = Frozen.of(whole else panic("a table can be read"))
+      continue
+    }
+
+    if not relation.reads.all(input => in_full.has(input)) { continue }
+    rows = evaluate(plan, in_full) catch Refusal(_) { continue }
+    expect whole == rows
+    for at, column in relation.columns {
+      alone: Rows = rows.map(row => [row[at]])
+      expect answer(database, "SELECT {column.name} FROM {relation.label()}") == alone
+    }
+
+    in_full[id] = Frozen.of(rows)
+  }
+}
 
 test "a rename leaves every view's rows exactly unchanged" (seed: u64) {
   var tangler = Tangler(seed)
@@ -75,13 +119,17 @@ test "whatever changes with a column's values is listed as depending on it" (see
         dependents(links(database.schema), [Part { relation: id, column }]).map(link => link.reader)
       var changed = copy database
       name = scrambled.name
-      update = "CASE {name} WHEN 1 THEN {tangler.cell()} WHEN 0 THEN 2 ELSE {tangler.cell()} END"
+      cells = List.filled_by(5, _ => tangler.cell(scrambled.kind))
+      update = "CASE {name} WHEN {cells[0]} THEN {cells[1]} WHEN {cells[2]} THEN {cells[3]} ELSE {cells[4]} END"
       _ = script.run(edit changed, "UPDATE {table.label()} SET {name} = {update}")
       for view, now in pictures(changed) {
         if view == id or listed.has(rows_of(view)) { continue }
         was = before.get(view) else panic("it was there before")
         for at, shown in now {
-          expect shown.1.size == was[at].1.size
+          if shown.1 is some(after) and was[at].1 is some(earlier) {
+            expect after.size == earlier.size
+          }
+
           expect shown == was[at] or listed.has(Part { relation: view, column: at })
         }
       }
@@ -122,12 +170,13 @@ test "a new column changes no other view, wherever it's put" (seed: u64) {
     relation = tangler.relation(database)
     name = tangler.pick(column_names)
     if relation.columns.any(column => column.name == name) { continue }
-    var items = relation.columns.map(column => column.name) + ["9 AS {name}"]
+    var items =
+      relation.columns.map(column => column.name) + ["{tangler.cell(tangler.kind())} AS {name}"]
     tangler.rng.shuffle(edit items)
     statement = if relation.sql() is some(sql) {
       "CREATE OR REPLACE VIEW {relation.label()} AS SELECT {items.join(", ")} FROM ({sql}) s"
     } else {
-      "{alter(relation)} ADD {name} INT"
+      "{alter(relation)} ADD {name} {tangler.kind().name}"
     }
 
     _ = script.run(edit database, statement)
@@ -138,13 +187,14 @@ test "a new column changes no other view, wherever it's put" (seed: u64) {
 fn Tangler.statement(edit self, database: Database) -> Text {
   relation = @relation(database)
   label = relation.label()
-  column = relation.columns[@rng.below(relation.columns.size)].name
+  chosen = relation.columns[@rng.below(relation.columns.size)]
+  column = chosen.name
   @pick([
-    "INSERT INTO {label} ({column}) VALUES ({@cell()})",
-    "UPDATE {label} SET {column} = {@cell()} WHERE {column} = 1",
-    "DELETE FROM {label} WHERE {column} = 2",
+    "INSERT INTO {label} ({column}) VALUES ({@cell(chosen.kind)})",
+    "UPDATE {label} SET {column} = {@cell(chosen.kind)} WHERE {column} = {@cell(chosen.kind)}",
+    "DELETE FROM {label} WHERE {column} = {@cell(chosen.kind)}",
     "{alter(relation)} RENAME {column} TO {@pick(column_names)}",
-    "{alter(relation)} ADD {@pick(column_names)} INT",
+    "{alter(relation)} ADD {@pick(column_names)} {@kind().name}",
     "{alter(relation)} DROP {column} CASCADE",
     "CREATE OR REPLACE {@pick(["VIEW", "MATERIALIZED VIEW"])} {label} AS SELECT * FROM ({relation.sql() else ""}) s LIMIT 2",
   ])
@@ -160,12 +210,20 @@ test "a stored result is always what its query gives" (seed: u64)
     database = Database("db", store.load("db"))
     for _, relation in database.schema.relations {
       sql = relation.sql() else continue
-      expect picture(database, "SELECT * FROM {relation.label()}") == picture(database, sql)
+      expect answer(database, "SELECT * FROM {relation.label()}") == answer(database, sql)
     }
 
     for _ in 0..3 {
       var changed = copy database
       _ = script.run(edit changed, tangler.statement(database)) catch Refusal(_) { continue }
+      _ = changed.draft() catch Refusal(_) {
+        expect changed.schema.relations.any((_, view) => {
+          view.is_stored_view() and answer(changed, view.sql() else "") is none
+        })
+
+        continue
+      }
+
       database = changed
     }
   }

@@ -1,20 +1,20 @@
 // Makes random catalogs whose views use every part of the grammar. They draw on very few names, so
-// that a new name usually collides with something.
+// that a new name usually collides with something. Some of their expressions fail on some values.
 import random
 import ./database { Database }
 import ./helpers { catalog }
 import ./refusal { Refusal }
 import ./resolve { Heading, Headings, check_unique, resolve_text }
 import ./script
-import ./values
+import ./values { Column, Type }
 
-pub const column_names: List<Text> = ["a", "b", "c", "d", "e"]
+pub const column_names: List<Text> = ["a", "b", "c", "d", "e", "f"]
 pub const table_names: List<Text> = ["t", "u", "x", "y"]
 
 pub type Tangler { pub rng: random.Rng, headings: Headings = Map() }
 
 // A table that an expression can see.
-data Visible { alias: Text, columns: List<Text> }
+data Visible { alias: Text, columns: List<Column> }
 
 pub fn Tangler.new(seed: u64) -> Tangler { Tangler { rng: random.new(seed) } }
 
@@ -22,46 +22,66 @@ pub fn Tangler.pick(edit self, choices: [Text]) -> Text { choices[@rng.below(cho
 
 pub fn Tangler.one_in(edit self, n: Int) -> Bool { @rng.below(n) == 0 }
 
-pub fn Tangler.cell(edit self) -> Text { @pick(["0", "1", "1", "2", "3", "NULL"]) }
+pub fn Tangler.cell(edit self, kind: Type) -> Text {
+  match kind {
+    :integer => @pick(["0", "1", "1", "2", "3", "NULL"])
+    :text => @pick(["'0'", "'1'", "'1'", "'2'", "'x'", "''", "NULL"])
+    :boolean => @pick(["TRUE", "TRUE", "FALSE", "NULL"])
+    :unknown => "NULL"
+  }
+}
 
 // Has the tables t and u, and layers of views called v1, v2 and so on.
 pub fn Tangler.catalog(edit self) -> Database {
-  var database = catalog("CREATE TABLE t (a INT, b INT, c INT); CREATE TABLE u (c INT, d INT)")
-  for _ in 0..4 {
-    rows = "INSERT INTO t VALUES ({@cell()}, {@cell()}, {@cell()}); INSERT INTO u VALUES ({@cell()}, {@cell()})"
-    _ = script.run(edit database, rows)
+  var database = catalog("""
+    CREATE TABLE t (a INT, b INT, c INT, e TEXT);
+    CREATE TABLE u (c INT, d INT, e TEXT, f BOOLEAN)
+    """)
+  for table in database.schema.relations.values() {
+    for _ in 0..4 {
+      cells = table.columns.map(column => @cell(column.kind))
+      _ = script.run(edit database, "INSERT INTO {table.label()} VALUES ({cells.join(", ")})")
+    }
   }
 
   while database.schema.relations.size < 7 {
-    @headings = database.schema.headings
-    (sql, _) = @table_query(1)
-
-    // Large views would make those above them slow, and empty ones show nothing.
-    if not (1 <= database.run(resolve_text(sql, @headings).plan).size <= 10) { continue }
-    kind = if @one_in(2) { "MATERIALIZED VIEW" } else { "VIEW" }
+    (kind, sql) = @view(database)
     _ = script.run(edit database, "CREATE {kind} v{database.schema.relations.size - 1} AS {sql}")
   }
 
   database
 }
 
-// Tries until it has a valid query, and returns that with the names of its columns.
-fn Tangler.table_query(edit self, depth: Int) -> (Text, List<Text>) {
+// Returns the kind and the query of a view that could be added. If it isn't stored, it may fail.
+pub fn Tangler.view(edit self, database: Database) -> (Text, Text) {
+  @headings = database.schema.headings
+  loop {
+    (sql, _) = @table_query(1)
+    rows = database.run(resolve_text(sql, @headings).plan) catch Refusal(_) {
+      if @one_in(3) { return ("VIEW", "SELECT * FROM ({sql}) s LIMIT 10") }
+      continue
+    }
+
+    // Large views would make those above them slow, and empty ones show nothing.
+    if 1 <= rows.size <= 10 { return (@pick(["VIEW", "MATERIALIZED VIEW"]), sql) }
+  }
+}
+
+// Tries until it has a valid query, and returns that with its columns.
+fn Tangler.table_query(edit self, depth: Int) -> (Text, List<Column>) {
   around = @headings
   var head = ""
   if depth > 0 and @one_in(4) {
     name = @pick(table_names)
-    (sql, names) = @table_query(depth - 1)
+    (sql, columns) = @table_query(depth - 1)
     head = "WITH {name} AS ({sql}) "
-    @headings[name] = Heading {
-      id: 0,
-      columns: names.map(each => values.Column { name: each, kind: :integer }),
-    }
+    @headings[name] = Heading { id: 0, columns }
   }
 
-  var (sql, names) = @valid_select(depth, none)
+  var (sql, columns) = @valid_select(depth, none)
+  names = columns.map(column => column.name)
   while @one_in(4) {
-    (arm, _) = @valid_select(0, names.size)
+    (arm, _) = @valid_select(0, columns.map(column => column.kind))
     operation = @pick(["UNION ALL", "UNION ALL", "UNION ALL", "UNION", "EXCEPT", "INTERSECT"])
     sql = "{if sql.contains("ORDER") { "({sql})" } else { sql }} {operation} {if arm.contains("ORDER") { "({arm})" } else { arm }}"
     if @one_in(4) {
@@ -70,34 +90,42 @@ fn Tangler.table_query(edit self, depth: Int) -> (Text, List<Text>) {
   }
 
   @headings = around
-  (head + sql, names)
+  (head + sql, columns)
 }
 
-// The right side of a set operation has a given width, and its names needn't differ.
-fn Tangler.valid_select(edit self, depth: Int, width: Int?) -> (Text, List<Text>) {
+// The right side of a set operation has given types, and its names needn't differ.
+fn Tangler.valid_select(edit self, depth: Int, kinds: List<Type>?) -> (Text, List<Column>) {
   loop {
-    sql = @select(depth, width)
+    sql = @select(depth, kinds else List.filled_by(1 + @rng.below(3), _ => @kind()))
     columns = resolve_text(sql, @headings).columns catch Refusal(_) { continue }
-    if width is none {
+    if kinds is none {
       check_unique(columns, 0) catch Refusal(_) { continue }
+      if columns.all(column => column.name != "?column?") { return (sql, columns) }
     }
 
-    names = columns.map(column => column.name)
-    if width == names.size or (width is none and not names.has("?column?")) { return (sql, names) }
+    if kinds == columns.map(column => column.kind) { return (sql, columns) }
   }
 }
 
-fn Tangler.select(edit self, depth: Int, width: Int?) -> Text {
+pub fn Tangler.kind(edit self) -> Type {
+  match @rng.below(6) {
+    0 => :boolean
+    1 | 2 => :text
+    else => :integer
+  }
+}
+
+fn Tangler.select(edit self, depth: Int, kinds: [Type]) -> Text {
   var tables = List<Visible>()
   from = @from(depth, edit tables)
   is_grouped = @one_in(4)
-  key = @column(tables)
+  key = @column(tables, @kind())
   var items = List<Text>()
-  for _ in 0..(width else (1 + @rng.below(3))) {
+  for kind in kinds {
     value = if is_grouped {
-      @pick([key, "count(*)", "sum({@column(tables)})", "1"])
+      @pick([key, "count(*)", "sum({@column(tables)})", "min({@operand(tables, kind)})", "1"])
     } else {
-      @value(tables)
+      @value(tables, kind)
     }
 
     items.push(if @one_in(2) { value } else { "{value} AS {@pick(column_names)}" })
@@ -117,7 +145,7 @@ fn Tangler.select(edit self, depth: Int, width: Int?) -> Text {
 
   if is_grouped and @one_in(4) { sql += " HAVING max({@column(tables)}) > 0" }
   if @one_in(4) {
-    sql += " ORDER BY {@pick([@column(tables), @pick(column_names), "2"])}{@pick(["", " DESC LIMIT 2"])}"
+    sql += " ORDER BY {@pick([@operand(tables, @kind()), @pick(column_names), "2"])}{@pick(["", " DESC LIMIT 2"])}"
   }
 
   sql
@@ -128,8 +156,8 @@ fn Tangler.from(edit self, depth: Int, edit tables: List<Visible>) -> Text {
   while tables.size < 3 and @one_in(2) {
     table = @table(0, edit tables)
     kind = @pick(["JOIN", "JOIN", "LEFT JOIN", "RIGHT JOIN", "FULL JOIN"])
-    shared = @pick(tables[tables.size - 1].columns)
-    on = "{@column(tables)} = {@column(tables)}"
+    shared = @pick(tables[tables.size - 1].columns.map(column => column.name))
+    on = @comparison(tables, "=")
     sql += @pick([
       ", {table}",
       " NATURAL {kind} {table}",
@@ -150,43 +178,73 @@ fn Tangler.table(edit self, depth: Int, edit tables: List<Visible>) -> Text {
   }
 
   name = @pick(@headings.keys())
-  columns = (@headings.get(name) else panic("it's a key")).columns.map(column => column.name)
+  columns = (@headings.get(name) else panic("it's a key")).columns
   has_alias = @one_in(2)
   tables.push(Visible { alias: if has_alias { alias } else { name }, columns })
   if has_alias { "{name} {alias}" } else { name }
 }
 
-fn Tangler.column(edit self, tables: [Visible]) -> Text {
+// If the table that it picks has no column of this type, it casts another.
+fn Tangler.column(edit self, tables: [Visible], kind: Type = :integer) -> Text {
   table = tables[@rng.below(tables.size)]
-  name = @pick(table.columns)
-  if @one_in(3) { "{table.alias}.{name}" } else { name }
+  has_kind = table.columns.any(column => column.kind == kind)
+  choices = table.columns.filter(column => column.kind == kind or not has_kind)
+  name = @pick(choices.map(column => column.name))
+  written = if @one_in(3) { "{table.alias}.{name}" } else { name }
+  if has_kind { written } else { "CAST({written} AS {kind.name})" }
 }
 
-fn Tangler.value(edit self, tables: [Visible]) -> Text {
-  match @rng.below(8) {
-    0 => "{@column(tables)} + {@column(tables)}"
-    1 => "CASE WHEN {@condition(tables, 1)} THEN {@column(tables)} ELSE 0 END"
-    2 => @subquery(tables, 1, "max")
-    else => @column(tables)
+// A column, or now and then an expression, most of which can fail.
+fn Tangler.operand(edit self, tables: [Visible], kind: Type) -> Text {
+  if not @one_in(4) { return @column(tables, kind) }
+  number = @column(tables)
+  text = @column(tables, :text)
+  match kind {
+    :text => @pick(["substr({text}, 1, {number} - 1)", "({text} || {number})", "upper({text})"])
+    :boolean => @pick(["CAST({text} AS BOOLEAN)", "({text} LIKE '1%')", "({number} IS NULL)"])
+    else => @pick([
+      "{number} / {@column(tables)}",
+      "3 % {number}",
+      "CAST({text} AS INTEGER)",
+      "{number} * 4000000000000000000",
+    ])
   }
+}
+
+fn Tangler.value(edit self, tables: [Visible], kind: Type) -> Text {
+  match @rng.below(8) {
+    0 if kind == :integer => "{@column(tables)} + {@column(tables)}"
+    0 => "coalesce({@column(tables, kind)}, {@operand(tables, kind)})"
+    1 => "CASE WHEN {@condition(tables, 1)} THEN {@operand(tables, kind)} ELSE {@cell(kind)} END"
+    2 => @subquery(tables, 1, @pick(["max", "max", ""]), kind)
+    else => @operand(tables, kind)
+  }
+}
+
+fn Tangler.comparison(edit self, tables: [Visible], operator: Str) -> Text {
+  kind = @kind()
+  "{@operand(tables, kind)} {operator} {@column(tables, kind)}"
 }
 
 fn Tangler.condition(edit self, tables: [Visible], depth: Int) -> Text {
-  match if depth == 0 { 0 } else { @rng.below(4) } {
-    1 => "EXISTS {@subquery(tables, depth, @pick(["*", ""]))}"
-    2 => "{@column(tables)} IN {@subquery(tables, depth, "")}"
-    else => "{@column(tables)} {@pick(["=", "<=", "<>"])} {@column(tables)}"
+  kind = @kind()
+  match if depth == 0 { 0 } else { @rng.below(5) } {
+    1 => "EXISTS {@subquery(tables, depth, @pick(["*", ""]), kind)}"
+    2 => "{@column(tables, kind)} IN {@subquery(tables, depth, "", kind)}"
+    3 => "{@condition(tables, 0)} {@pick(["AND", "OR"])} {@condition(tables, depth - 1)}"
+    else => @comparison(tables, @pick(["=", "<=", "<>"]))
   }
 }
 
-// Selects a wildcard, or else a column inside the function that's given, which may be empty.
-fn Tangler.subquery(edit self, outer: [Visible], depth: Int, function: Str) -> Text {
+// Selects a wildcard, or else an operand inside the function that's given, which may be empty.
+fn Tangler.subquery(edit self, outer: [Visible], depth: Int, function: Str, kind: Type) -> Text {
   var tables = copy outer
   from = @table(0, edit tables)
-  item = if function == "*" { "*" } else { "{function}({@column(tables[outer.size..])})" }
+  operand = @operand(tables[if @one_in(4) { 0 } else { outer.size }..], kind)
+  item = if function == "*" { "*" } else { "{function}({operand})" }
   condition = @condition(tables, depth - 1)
   if function == "" and @one_in(3) {
-    other = "SELECT DISTINCT {@column(outer)} FROM {@pick(@headings.keys())}"
+    other = "SELECT DISTINCT {@column(outer, kind)} FROM {@pick(@headings.keys())}"
     return "(SELECT * FROM (SELECT {item} FROM {from} WHERE {condition} UNION ALL {other}) {@pick(table_names)})"
   }
 
