@@ -6,12 +6,13 @@ import ./evaluate { Inputs, evaluate }
 import ./impact { dependents, links, rows_of }
 import ./lineage { Part }
 import ./plan { Id }
+import ./questions
 import ./refusal { Refusal }
 import ./resolve { resolve_text }
 import ./schema { Relation }
 import ./script
 import ./tangles { Tangler, column_names, table_names }
-import ./values { Rows, Type, Value }
+import ./values { Column, Rows, Type, Value }
 import ./store
 
 // What a table or a view shows: each column's name, and its values in order, or none if asking for
@@ -42,6 +43,19 @@ fn pictures(database: Database) -> Map<Id, Picture> {
 fn Tangler.relation(edit self, database: Database) -> Relation {
   ids = database.schema.relations.keys()
   database.schema.get(ids[@rng.below(if @one_in(2) { min(2, ids.size) } else { ids.size })])
+}
+
+// The same catalog, with other values in one column of a table.
+fn Tangler.scrambled(
+  edit self,
+  take database: Database,
+  table: Relation,
+  column: Column,
+) -> Database {
+  cases = List.filled_by(2, _ => "WHEN {@cell(column.kind)} THEN {@cell(column.kind)}")
+  value = "CASE {column.name} {cases.join(" ")} ELSE {@cell(column.kind)} END"
+  _ = script.run(edit database, "UPDATE {table.label()} SET {column.name} = {value}")
+  database
 }
 
 fn alter(relation: Relation) -> Text { "ALTER {relation.kind()} {relation.label()}" }
@@ -114,15 +128,10 @@ test "whatever changes with a column's values is listed as depending on it" (see
   before = pictures(database)
   for id in [1, 2] {
     table = database.schema.get(id)
-    for column, scrambled in table.columns {
+    for column, changed in table.columns {
       listed =
         dependents(links(database.schema), [Part { relation: id, column }]).map(link => link.reader)
-      var changed = copy database
-      name = scrambled.name
-      cells = List.filled_by(5, _ => tangler.cell(scrambled.kind))
-      update = "CASE {name} WHEN {cells[0]} THEN {cells[1]} WHEN {cells[2]} THEN {cells[3]} ELSE {cells[4]} END"
-      _ = script.run(edit changed, "UPDATE {table.label()} SET {name} = {update}")
-      for view, now in pictures(changed) {
+      for view, now in pictures(tangler.scrambled(database, table, changed)) {
         if view == id or listed.has(rows_of(view)) { continue }
         was = before.get(view) else panic("it was there before")
         for at, shown in now {
@@ -134,6 +143,79 @@ test "whatever changes with a column's values is listed as depending on it" (see
         }
       }
     }
+  }
+}
+
+// The columns that `sources` prints after a heading.
+fn listed_after(printed: Str, heading: Str) -> List<Text> {
+  line = printed.lines().first_where(line => line.starts_with(heading)) else panic("it's printed")
+  line.trim_prefix(heading).split(',').map(name => copy name.trim())
+}
+
+test "sources names each column that changes an output, and agrees with dependents" (seed: u64) {
+  var tangler = Tangler(seed)
+  database = tangler.catalog()
+  schema = database.schema
+  views = schema.relations.values()[2..]
+  before = views.map(view => picture(database, view))
+  for table in schema.relations.values()[..2] {
+    for column in table.columns {
+      input = "{table.label()}.{column.name}"
+      above = questions.dependents(schema, input)
+      changed = tangler.scrambled(database, table, column)
+      for number, view in views {
+        for at, (name, now) in picture(changed, view) {
+          printed = questions.sources(schema, "{view.label()}.{name}")
+          supplies = listed_after(printed, "values come from:").has(input)
+          decides = listed_after(printed, "rows are decided by:").has(input)
+          was = before[number][at].1
+          expect now == was or supplies or decides
+          expect now is none or was is none or now?.size == was?.size or decides
+          expect supplies == above.contains("\n{view.label()}.{name} ")
+          expect decides == above.contains("\nrows of {view.label()} ")
+        }
+      }
+    }
+  }
+}
+
+test "unused lists just the columns whose removal takes nothing from another view" (seed: u64) {
+  var tangler = Tangler(seed)
+  database = tangler.catalog()
+  before = pictures(database)
+  for id, relation in database.schema.relations {
+    if relation.columns.size == 1 { continue }
+    var harmless = ""
+    for column in relation.columns {
+      var cascaded = copy database
+      _ = script.run(edit cascaded, "{alter(relation)} DROP {column.name} CASCADE")
+      after = pictures(cascaded)
+      if before.all((each, was) => each == id or after.get(each) == was) {
+        harmless += "{relation.label()}.{column.name}\n"
+      }
+    }
+
+    expect questions.unused(database.schema, relation.label()) == harmless
+  }
+}
+
+test "no value in an unused column changes a view, or makes it fail" (seed: u64) {
+  var tangler = Tangler(seed)
+  var database = tangler.catalog()
+
+  // Few columns are unused under five views, so this takes the views away one at a time.
+  for view in database.schema.relations.values()[2..].reversed() {
+    before = pictures(database).values()
+    unused = questions.unused(database.schema, none)
+    expect unused == ["t", "u"].map(name => questions.unused(database.schema, name)).join("")
+    for table in database.schema.relations.values()[..2] {
+      for column in table.columns {
+        if not unused.contains("{table.label()}.{column.name}\n") { continue }
+        expect pictures(tangler.scrambled(database, table, column)).values()[2..] == before[2..]
+      }
+    }
+
+    _ = script.run(edit database, "DROP VIEW {view.label()}")
   }
 }
 
