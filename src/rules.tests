@@ -271,6 +271,11 @@ fn Tangler.statement(edit self, database: Database) -> Text {
   label = relation.label()
   chosen = relation.columns[@rng.below(relation.columns.size)]
   column = chosen.name
+  if @one_in(4) {
+    (kind, sql) = @view(database)
+    return "CREATE OR REPLACE {kind} {@pick([label, @pick(table_names)])} AS {sql}"
+  }
+
   @pick([
     "INSERT INTO {label} ({column}) VALUES ({@cell(chosen.kind)})",
     "UPDATE {label} SET {column} = {@cell(chosen.kind)} WHERE {column} = {@cell(chosen.kind)}",
@@ -278,6 +283,8 @@ fn Tangler.statement(edit self, database: Database) -> Text {
     "{alter(relation)} RENAME {column} TO {@pick(column_names)}",
     "{alter(relation)} ADD {@pick(column_names)} {@kind().name}",
     "{alter(relation)} DROP {column} CASCADE",
+    "{alter(relation)} RENAME TO {@pick(table_names)}",
+    "DROP VIEW {label} CASCADE",
     "CREATE OR REPLACE {@pick(["VIEW", "MATERIALIZED VIEW"])} {label} AS SELECT * FROM ({relation.sql() else ""}) s LIMIT 2",
   ])
 }
@@ -287,26 +294,28 @@ test "a stored result is always what its query gives" (seed: u64)
   var tangler = Tangler(seed)
   store.create("db")
   var database = tangler.catalog()
+  var never_saved = copy database  // It has no stored results, so it computes every view afresh.
   for _ in 0..5 {
     _ = store.commit("db", store.load("db"), database.draft())
     database = Database("db", store.load("db"))
+    expect pictures(database) == pictures(never_saved)
     for _, relation in database.schema.relations {
       sql = relation.sql() else continue
       expect answer(database, "SELECT * FROM {relation.label()}") == answer(database, sql)
     }
 
-    for _ in 0..3 {
+    for _ in 0..4 {
+      statement = tangler.statement(database)
       var changed = copy database
-      _ = script.run(edit changed, tangler.statement(database)) catch Refusal(_) { continue }
-      _ = changed.draft() catch Refusal(_) {
-        expect changed.schema.relations.any((_, view) => {
-          view.is_stored_view() and answer(changed, view.sql() else "") is none
-        })
+      _ = script.run(edit changed, statement) catch Refusal(_) { continue }
+      can_rebuild = (changed.draft().next_id > 0) catch Refusal(_) { false }
+      expect can_rebuild == changed.schema.relations.all((_, view) => {
+        not (view.definition.form is :view(sql, true) and answer(changed, sql) is none)
+      })
 
-        continue
-      }
-
+      if not can_rebuild { continue }
       database = changed
+      _ = script.run(edit never_saved, statement)
     }
   }
 }
