@@ -1,7 +1,7 @@
 // Carries out the statements that change the schema, and says what each one affects.
 import diff
 import ./database { Database }
-import ./impact { dependents, label, links, whole }
+import ./impact { dependents, is_needed, label, links, whole }
 import ./lineage { Part }
 import ./refusal { refuse }
 import ./removal { Removal }
@@ -105,7 +105,11 @@ fn redefine(edit database: Database, view: NewView, sql: Str, note: Str) -> List
 }
 
 fn remove(edit database: Database, name: Str, parts: [Part], cascades: Bool) -> List<Text> {
-  // Without CASCADE, a removal only goes ahead if no view has a link to what it names.
+  // Without CASCADE, a removal only goes ahead if no view needs what it names, or has a link to it.
+  claim if succeeds and not cascades {
+    every part in parts { not is_needed(old database.schema, part) }
+  }
+
   claim if succeeds and not cascades {
     every link in links(old database.schema) { not parts.has(link.input) }
   }

@@ -27,18 +27,13 @@ pub fn sources(schema: Schema, target: Str) -> Text {
 
 // The columns that no view needs, of one table or view, or else of every table.
 pub fn unused(schema: Schema, name: Text?) -> Text {
-  needed = Set.of(links(schema).map(link => link.input))
   ids: List<Int> = if name is some(written) {
     [schema.named(parse_name(written)).id()]
   } else {
     schema.relations.keys().filter(id => schema.get(id).is_table())
   }
 
-  ids
-    .flat_map(id => whole(schema, id))
-    .filter(part => part.column is not none and not needed.has(part))
-    .map(part => "{label(schema, part)}\n")
-    .join("")
+  impact.unused(schema, ids).map(part => "{label(schema, part)}\n").join("")
 }
 
 // Reads `relation.column`, or just `relation` for all of it.

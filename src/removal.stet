@@ -1,6 +1,6 @@
 // Works out all that a removal takes with it, and the schema that's left.
 import ./cut { cut }
-import ./impact { Link, dependents, label, links, rows_of, whole }
+import ./impact { Link, dependents, label, links, needs, rows_of, whole }
 import ./lineage { Part, Role }
 import ./plan { Id }
 import ./resolve { resolve_text }
@@ -17,12 +17,25 @@ pub fn Removal.new(schema: Schema, asked: [Part]) -> Removal {
     if asked.has(link.input) { result.losses.has(link) }
   }
 
+  // Nothing that stays needs anything that goes.
+  claim every part in asked { result.gone.has(part) }
+  claim every reader: Part, input: Part {
+    if needs(schema, reader, input) and result.gone.has(input) { result.gone.has(reader) }
+  }
+
   all = links(schema)
   var starts = copy asked
   loop {
     losses = dependents(all, starts)
-    var gone = Set.of(starts)
-    for link in losses { gone.add(link.reader) }
+    gone = Set.of(starts).union(Set.of(losses.map(link => link.reader)))
+    prove every link in all {
+      if gone.has(link.input) { losses.has(link) }
+    }
+
+    prove every link in all {
+      if gone.has(link.input) { gone.has(link.reader) }
+    }
+
     emptied = schema.relations.keys().filter(id => {
       not gone.has(rows_of(id))
         and whole(schema, id).all(part => part.column is none or gone.has(part))
