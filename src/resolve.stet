@@ -33,8 +33,19 @@ type Resolver {
   // The names from WITH that are in view, with their blocks.
   common_tables: List<(Text, Int)> = [],
 }
+  claim reads_only(@plan.sources, @headings)
+
+pub spec fn reads_only(sources: [Source], headings: Headings) -> Bool {
+  every source in sources {
+    if source is :relation(id) {
+      any _, heading in headings { heading.id == id }
+    }
+  }
+}
 
 pub fn resolve(query: Query, headings: Headings) -> Resolved {
+  claim if succeeds { reads_only(result.plan.sources, headings) }
+
   var resolver = Resolver { headings }
   root = resolver.query(query)
   columns = copy resolver.columns(root)

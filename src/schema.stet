@@ -54,6 +54,37 @@ pub type Schema {
   pub readonly relations: Map<Id, Relation> = Map(),
   pub readonly headings: Headings = Map(),
 }
+  claim every id, relation in @relations {
+    relation.definition.id == id and lists_its_reads(relation)
+  }
+  claim every _, heading in @headings { @relations.has(heading.id) }
+  claim every _, relation in @relations {
+    every input in relation.reads { @relations.has(input) }
+  }
+  claim every later, input in @relations.entry_list() {
+    every earlier in 0..=later {
+      not @relations.entry_list()[earlier].value.reads.has(input.key)
+    }
+  }
+
+spec fn lists_its_reads(relation: Relation) -> Bool {
+  every input: Id { relation.reads.has(input) == plan_reads(relation, input) }
+}
+
+spec fn plan_reads(relation: Relation, input: Id) -> Bool {
+  relation.plan is some(plan) and plan.sources.has(:relation(input))
+}
+
+// Whether `upper` is `lower`, or is a view that's at most this many layers above it.
+pub spec fn Schema.is_built_on(self, upper: Id, lower: Id, layers: Int) -> Bool {
+  decreases max(layers, 0)
+
+  if upper == lower { return true }
+  view = @relations.get(upper) else return false
+  layers > 0 and any middle: Id {
+    plan_reads(view, middle) and @is_built_on(middle, lower, layers - 1)
+  }
+}
 
 pub fn Schema.new(definitions: [Definition]) -> Schema {
   var schema = Schema {}
@@ -111,12 +142,43 @@ pub fn Schema.definitions(self) -> List<Definition> {
 
 // This relation, and every view that's built on it, directly or not.
 pub fn Schema.downstream(self, id: Id) -> Set<Id> {
+  claim every view: Id, layers: Int {
+    if @is_built_on(view, id, layers) { result.has(view) }
+  } by {
+    reaches_every_layer(self, result, id, layers)
+  }
+
+  // One pass is enough, since a view comes after all that it reads.
   var reached = Set.of([id])
   for each, relation in @relations {
+    invariant reached.has(id)
+    invariant every view, passed in @relations {
+      if not _rest.has(view) {
+        every input in passed.reads {
+          not _rest.has(input) and (reached.has(view) or not reached.has(input))
+        }
+      }
+    }
+
     if relation.reads.any(input => reached.has(input)) { reached.add(each) }
   }
 
   reached
+}
+
+proof fn reaches_every_layer(schema: Schema, reached: Set<Id>, id: Id, layers: Int) {
+  require reached.has(id)
+  require every view, relation in schema.relations {
+    every input in relation.reads {
+      if reached.has(input) { reached.has(view) }
+    }
+  }
+
+  claim every view: Id {
+    if schema.is_built_on(view, id, layers) { reached.has(view) }
+  }
+
+  if layers > 0 { reaches_every_layer(schema, reached, id, layers - 1) }
 }
 
 // Whether two schemas differ in nothing but names and spelling.
