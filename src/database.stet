@@ -16,7 +16,25 @@ pub type Database {
   next_id: Id,
   files: Map<Id, RowFile>,
   edited: Map<Id, Frozen<Rows>> = Map(),
-  touched: Set<Id> = Set(),  // Tables whose stored views have been given up already.
+  touched: Set<Id> = Set(),  // Those whose stored views, in this schema, have been given up.
+}
+  claim every table in @touched { is_given_up(@schema, @files, table) }
+  // Saved rows that have been given up never come back.
+  claim every method {
+    every id, file in @files { (old self).files.get(id) == file }
+  }
+  // A change to a table's rows gives up all that's stored above it.
+  claim every method except [create, edit_rows] {
+    every table, rows in @edited {
+      (old self).edited.get(table) == rows or is_given_up(@schema, @files, table)
+    }
+  }
+
+// Whether no saved rows are left of this relation, or of any view that's built on it.
+spec fn is_given_up(schema: Schema, files: Map<Id, RowFile>, changed: Id) -> Bool {
+  every view: Id, layers: Int {
+    if schema.is_built_on(view, changed, layers) { not files.has(view) }
+  }
 }
 
 pub fn Database.new(take folder: Path, manifest: Manifest) -> Database {
@@ -30,6 +48,7 @@ pub fn Database.new(take folder: Path, manifest: Manifest) -> Database {
 
 pub fn Database.create(edit self, name: Str, note: Str, form: Form) -> Id {
   id = @next_id
+  @touched.clear()
   @schema.add(Definition { id, name, note, form })
   @next_id += 1
   if form is :table(_) { @edited[id] = Frozen.of(Rows()) }
@@ -43,32 +62,38 @@ pub fn Database.rename(edit self, take schema: Schema) {
     @schema.relations.get(id) is some(now) and now.plan == was.plan
   }
 
-  claim identical(self, Database { ..old self, schema: @schema })
+  claim identical(self, Database { ..old self, schema: @schema, touched: @touched })
 
   @schema = schema
+  @touched.clear()
 }
 
 // Takes a schema in which this view may have other rows.
 pub fn Database.redefine(edit self, view: Id, take schema: Schema) {
+  claim is_given_up(@schema, @files, view)
+
   @schema = schema
+  @touched.clear()
   @outdate(view)
 }
 
 pub fn Database.run(self, plan: Plan) -> Rows {
   pruned = prune(plan, all_columns(plan.blocks[plan.root()].width))
-  var inputs = Inputs()
-  @each_result(pruned.demand, (id, rows) => inputs[id] = rows)
-  evaluate(pruned.plan, inputs)
+  evaluate(pruned.plan, @results_of(pruned.demand, rows => rows))
 }
 
 pub fn Database.set_rows(edit self, table: Id, take rows: Rows) {
-  if @touched.add(table) { @outdate(table) }
+  claim is_given_up(@schema, @files, table)
+
+  @outdate(table)
   @edited[table] = Frozen.of(rows)
 }
 
 pub fn Database.add_rows(edit self, table: Id, take rows: Rows) {
+  claim if succeeds { is_given_up(@schema, @files, table) }
+
   @edit_rows(table, all => all.append(replace(edit rows, [])))
-  if @touched.add(table) { @outdate(table) }
+  @outdate(table)
 }
 
 // On its own, this is for changes that no view can see, such as removing a column that's unused.
@@ -86,6 +111,11 @@ pub fn Database.edit_rows(edit self, table: Id, change: fn(edit Rows)) {
 // Takes a schema in which each view that's left has the rows that it had, but for its columns.
 // A stored view whose columns differ is rebuilt. The caller sees to a table's rows.
 pub fn Database.reshape(edit self, take schema: Schema) {
+  claim every id, _ in @files {
+    @schema.relations.get(id) is some(now)
+      and (now.is_table() or (old self).schema.relations.get(id)?.columns == now.columns)
+  }
+
   @edited.retain((id, _) => schema.relations.has(id))
   @files.retain((id, _) => {
     schema.relations.get(id) is some(now)
@@ -93,32 +123,43 @@ pub fn Database.reshape(edit self, take schema: Schema) {
   })
 
   @schema = schema
+  @touched.clear()
 }
 
 // Gives up the saved rows of this relation, and of every stored view that's built on it.
 fn Database.outdate(edit self, id: Id) {
+  if @touched.has(id) { return }
   stale = @schema.downstream(id)
   @files.retain((each, _) => not stale.has(each))
+  @touched.add(id)
 }
 
 // Rebuilds the stored views that are out of date, each after those that it reads.
 pub fn Database.draft(self) -> Draft {
-  var fresh = Map<Id, Packed>()
-  for id, rows in @edited { fresh[id] = store.pack(rows) }
-  var stale = Demand()
-  for id, relation in @schema.relations {
-    if relation.is_stored_view() and not @files.has(id) {
-      stale[id] = all_columns(relation.columns.size)
+  // It keeps no rows that were given up, and has new ones for each table or stored view without.
+  claim if succeeds {
+    every id: Id {
+      result.kept.has(id) == @files.has(id) and result.fresh.has(id) == @is_unsaved(id)
     }
   }
 
-  @each_result(stale, (id, rows) => fresh[id] = store.pack(rows))
+  unsaved = @schema.relations.keys().filter(id => {
+    relation = @schema.get(id)
+    (relation.is_table() or relation.is_stored_view()) and not @files.has(id)
+  })
+
+  wanted = Map.of(unsaved, id => (id, all_columns(@schema.get(id).columns.size)))
   Draft {
     next_id: @next_id,
     definitions: @schema.definitions(),
     kept: Set.of(@files.keys()),
-    fresh,
+    fresh: @results_of(wanted, store.pack),
   }
+}
+
+spec fn Database.is_unsaved(self, id: Id) -> Bool {
+  relation = @schema.relations.get(id) else return false
+  relation.definition.form is :table(_) | :view(_, true) and not @files.has(id)
 }
 
 fn Database.is_held(self, id: Id) -> Bool { @files.has(id) or @edited.has(id) }
@@ -128,12 +169,24 @@ fn Database.held_rows(self, id: Id) -> Frozen<Rows> {
   store.load_rows(@folder, @files.get(id) else panic("a table's rows are saved or edited"))
 }
 
-// Passes on the rows of each of these relations, in dependency order. Each view beneath them is
+// Converts the rows of each of these relations, in dependency order. Each view beneath them is
 // computed once, and let go after its last reader, so that many layers don't add up in memory.
-fn Database.each_result(self, wanted: Demand, receive: fn(Id, Frozen<Rows>)) {
+fn Database.results_of<T: Owned>(
+  self,
+  wanted: Demand,
+  convert: fn(Frozen<Rows>) -> T,
+) -> Map<Id, T> {
+  claim if succeeds {
+    every id: Id {
+      result.has(id) == (wanted.has(id) and @schema.relations.has(id))
+    }
+  }
+
   var needed = copy wanted, plans = Map<Id, Plan>(), last_reader = Map<Id, Id>()
   order = @schema.relations.keys()
   for _, id in reverse order {
+    invariant every asked, _ in wanted { needed.has(asked) }
+
     columns = needed.get(id) else continue
     if @is_held(id) { continue }
     plan = @schema.get(id).plan else panic("a table's rows are saved or edited")
@@ -146,8 +199,12 @@ fn Database.each_result(self, wanted: Demand, receive: fn(Id, Frozen<Rows>)) {
     plans[id] = pruned.plan
   }
 
-  var results = Inputs()
-  for id in order {
+  var results = Inputs(), converted = Map<Id, T>()
+  for at, id in order {
+    invariant every done: Id {
+      converted.has(done) == (wanted.has(done) and order[..at].has(done))
+    }
+
     if not needed.has(id) { continue }
     relation = @schema.get(id)
     rows = if plans.get(id) is some(plan) {
@@ -156,12 +213,14 @@ fn Database.each_result(self, wanted: Demand, receive: fn(Id, Frozen<Rows>)) {
       @held_rows(id)
     }
 
-    if wanted.has(id) { receive(id, rows) }
+    if wanted.has(id) { converted[id] = convert(rows) }
     if last_reader.has(id) { results[id] = rows }
     for input in relation.reads {
       if last_reader.get(input) == id { _ = results.swap_remove(input) }
     }
   }
+
+  converted
 }
 
 fn compute(view: Relation, plan: Plan, inputs: Inputs) -> Rows {

@@ -6,6 +6,7 @@ import cli
 import io
 import scan
 import system
+import ./alter
 import ./database { Database }
 import ./import_csv { import_csv }
 import ./parser { parse_name }
@@ -45,6 +46,9 @@ data Output {
 Options is cli.Cli { catalog as "CATALOG", command as "COMMAND" }
 Apply is cli.Cli { if_version as "--if-version N" }
 Output is cli.Cli {}
+
+// Only ADD and DROP of a column change a table's rows without giving up what's stored above it.
+claim never uses Database.edit_rows except [Database.add_rows, alter.alter]
 
 fn main() -> u8 {
   options = cli.read<Options>("lineage") catch e { return cli.report(e) }
