@@ -18,6 +18,7 @@ pub type Database {
   edited: Map<Id, Frozen<Rows>> = Map(),
   touched: Set<Id> = Set(),  // Those whose stored views, in this schema, have been given up.
 }
+  claim every id, _ in @files { @schema.relations.has(id) and not @edited.has(id) }
   claim every table in @touched { is_given_up(@schema, @files, table) }
   // Saved rows that have been given up never come back.
   claim every method {
@@ -72,8 +73,7 @@ pub fn Database.rename(edit self, take schema: Schema) {
 pub fn Database.redefine(edit self, view: Id, take schema: Schema) {
   claim is_given_up(@schema, @files, view)
 
-  @schema = schema
-  @touched.clear()
+  @reshape(schema)
   @outdate(view)
 }
 
@@ -143,11 +143,10 @@ pub fn Database.draft(self) -> Draft {
     }
   }
 
-  unsaved = @schema.relations.keys().filter(id => {
-    relation = @schema.get(id)
-    (relation.is_table() or relation.is_stored_view()) and not @files.has(id)
-  })
+  claim if succeeds { result.is_whole() }
 
+  unsaved = @schema.relations.keys()
+    .filter(id => @schema.get(id).definition.holds_rows() and not @files.has(id))
   wanted = Map.of(unsaved, id => (id, all_columns(@schema.get(id).columns.size)))
   Draft {
     next_id: @next_id,

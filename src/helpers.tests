@@ -6,7 +6,7 @@ import ./script
 import ./store { Manifest }
 
 pub fn catalog(sql: Str) -> Database {
-  var database = Database("unused", Manifest {})
+  var database = Database("unused", Manifest.empty())
   _ = script.run(edit database, sql)
   database
 }

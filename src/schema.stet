@@ -11,6 +11,8 @@ pub data Definition { id: Id, name: Text, note: Text = "", form: Form }
 // A view is kept as it was written, with its layout and its comments.
 pub type Form = table(List<Column>) | view(sql: Text, is_stored: Bool)
 
+pub fn Definition.holds_rows(self) -> Bool { @form is :table(_) | :view(_, true) }
+
 // Only a view has a plan.
 pub data Relation { definition: Definition, columns: List<Column>, plan: Plan?, reads: List<Id> }
 
@@ -87,8 +89,14 @@ pub spec fn Schema.is_built_on(self, upper: Id, lower: Id, layers: Int) -> Bool 
 }
 
 pub fn Schema.new(definitions: [Definition]) -> Schema {
+  claim if succeeds {
+    every definition in definitions { result.relations.has(definition.id) }
+  }
+
   var schema = Schema {}
-  for definition in definitions {
+  for at, definition in definitions {
+    invariant every added in definitions[..at] { schema.relations.has(added.id) }
+
     schema.add(definition) catch refusal.Refusal(problem) {
       fail refuse("{spell(definition.name)} would break: {problem.message}")
     }

@@ -11,12 +11,29 @@ import ./values { Rows }
 // `version` is that of the change that wrote the file.
 pub data RowFile { version: Int, id: Id, checksum: u32 }
 
-pub data Manifest {
-  version: Int = 0,
-  next_id: Id = 1,
-  definitions: List<Definition> = [],
-  files: List<RowFile> = [],
+pub type Manifest {
+  pub readonly version: Int = 0,
+  pub readonly next_id: Id = 1,
+  pub readonly definitions: List<Definition> = [],
+  pub readonly files: List<RowFile> = [],
 } where files.all(file => file.version <= version)
+  // No table or stored view is left without rows.
+  // allow(slow-guard): a command reads one manifest, and this only compares ids.
+  claim every definition in @definitions {
+    definition.form is :view(_, false) or any file in @files { file.id == definition.id }
+  }
+  // None has two files, such as its old one and its new one.
+  // allow(slow-guard): as above.
+  claim every later, file in @files {
+    every earlier in 0..later { @files[earlier].id != file.id }
+  }
+  // No file outlives its definition.
+  // allow(slow-guard): as above.
+  claim every file in @files {
+    any definition in @definitions { definition.id == file.id }
+  }
+
+pub fn Manifest.empty() -> Manifest { Manifest {} }
 
 Manifest is Bytes { is_saved = true }
 
@@ -32,6 +49,18 @@ pub fn pack(rows: Frozen<Rows>) -> Packed {
 
 // The next version of a catalog. It keeps some of the files of the last, and adds `fresh` ones.
 pub data Draft { next_id: Id, definitions: List<Definition>, kept: Set<Id>, fresh: Map<Id, Packed> }
+
+// Whether each table and stored view has kept rows or fresh ones, and not both.
+pub spec fn Draft.is_whole(self) -> Bool {
+  (every definition in @definitions {
+    definition.form is :view(_, false) or @kept.has(definition.id) or @fresh.has(definition.id)
+  })
+    and every id: Id {
+      if @kept.has(id) or @fresh.has(id) {
+        @kept.has(id) != @fresh.has(id) and any definition in @definitions { definition.id == id }
+      }
+    }
+}
 
 pub type Problem = no_catalog | not_empty | damaged(file: Text) | switch_in_doubt(io.Error)
 
@@ -63,7 +92,7 @@ pub fn create(folder: Path) {
     fail Problem.not_empty
   }
 
-  switch_to(folder, Manifest {})
+  switch_to(folder, Manifest.empty())
 }
 
 pub fn load(folder: Path) -> Manifest {
@@ -90,6 +119,24 @@ pub fn load_rows(folder: Path, file: RowFile) -> Frozen<Rows> {
 
 // Saves the version that follows `was`. The caller has held the lock since it loaded that.
 pub fn commit(folder: Path, was: Manifest, draft: Draft) -> Manifest {
+  proved require draft.is_whole()
+  require draft.kept.all(id => was.files.any(file => file.id == id))
+
+  // The new version is the draft: its definitions, the files that it keeps, and its fresh rows.
+  claim before switch_to(_, next) {
+    next.version == was.version + 1
+      and next.next_id == draft.next_id
+      and next.definitions == draft.definitions
+  }
+
+  claim before switch_to(_, next) {
+    every file in next.files { was.files.has(file) == draft.kept.has(file.id) }
+  }
+
+  claim before save_rows(_, file, encoded) {
+    draft.fresh.get(file.id) is some(packed) and encoded == packed.bytes
+  }
+
   // There's one switch, and each file that it names is an old one or has been saved.
   claim switch_to.calls.size <= 1
   claim if succeeds { switch_to(_, result) returned _ }
@@ -108,6 +155,24 @@ pub fn commit(folder: Path, was: Manifest, draft: Draft) -> Manifest {
   version = was.version + 1
   var files = was.files.filter(file => draft.kept.has(file.id))
   for id, packed in draft.fresh {
+    invariant every later, file in files {
+      every earlier in 0..later { files[earlier].id != file.id }
+    }
+
+    invariant every file in files {
+      if draft.kept.has(file.id) {
+        was.files.has(file)
+      } else {
+        file.version == version and draft.fresh.has(file.id) and not _rest.has(file.id)
+      }
+    }
+
+    invariant every done: Id {
+      if draft.kept.has(done) or (draft.fresh.has(done) and not _rest.has(done)) {
+        any file in files { file.id == done }
+      }
+    }
+
     file = RowFile { version, id, checksum: crc.crc32c(0, packed.bytes) }
     save_rows(folder, file, packed.bytes)
     files.push(file)

@@ -9,17 +9,22 @@ fn one_row(number: Int) -> Frozen<Rows> {
   Frozen.of(rows)
 }
 
+fn two_tables() -> List<Definition> {
+  [1, 2].map(id => Definition { id, name: "t{id}", form: :table([]) })
+}
+
 // Writes the number to both of two tables.
 fn write_both(number: Int) -> Manifest {
   fresh = Map.of_pairs([(1, pack(one_row(number))), (2, pack(one_row(number)))])
-  commit("db", load("db"), Draft { next_id: 3, definitions: [], kept: Set(), fresh })
+  commit("db", load("db"), Draft { next_id: 3, definitions: two_tables(), kept: Set(), fresh })
 }
 
 test "a commit replaces the files that changed, and keeps the others" {
   create("db")
   first = write_both(7)
   fresh = Map.of_pairs([(2, pack(one_row(8)))])
-  second = commit("db", first, Draft { next_id: 3, definitions: [], kept: Set.of([1]), fresh })
+  second =
+    commit("db", first, Draft { next_id: 3, definitions: two_tables(), kept: Set.of([1]), fresh })
   expect load("db") == second
   expect second.files.map(file => load_rows("db", file)) == [one_row(7), one_row(8)]
   expect io.list_names("db/rows") == ["1-1", "2-2"]
@@ -46,6 +51,29 @@ test "a damaged file is noticed" (position: u8) {
 
   expect load("db") fails Problem.damaged("catalog")
   expect load_rows("db", manifest.files[0]) fails Problem.damaged("rows/1-1")
+}
+
+// It's saved just as a Manifest is, but has none of its rules.
+data LooseManifest {
+  version: Int,
+  next_id: Int,
+  definitions: List<Definition>,
+  files: List<RowFile>,
+}
+
+LooseManifest is Bytes
+
+fn reads_with_files(ids: [Int]) -> Bool {
+  files = List.filled_by(ids.size, version => RowFile { version, id: ids[version], checksum: 0 })
+  encoded = bytes.encode(LooseManifest { version: 9, next_id: 3, definitions: two_tables(), files })
+  decode_manifest(concat([signature, crc.crc32c(0, encoded).be_bytes(), encoded])) is not none
+}
+
+test reads_with_files {
+  [2, 1]    => true
+  [1]       => false
+  [1, 2, 2] => false
+  [1, 2, 3] => false
 }
 
 test "a new catalog never takes over an old one's files" {
