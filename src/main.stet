@@ -89,6 +89,22 @@ fn run(folder: Path, command: Command) -> Text {
   }
 
   claim store.commit.calls.size <= 1
+  claim if fails Refusal(_) { store.commit never called }
+
+  // A change takes the lock for itself before it loads a version, and works from that version.
+  claim before store.load(_) { store.lock returned _ }
+  claim before store.commit(_, was, _) {
+    last store.lock(_, false) returned _ and last store.load returned loaded and loaded == was
+  }
+
+  claim before store.remove_unlisted(_, current) {
+    last store.lock(_, false) returned _
+      and if store.switch_to called {
+        store.switch_to(_, current) returned _
+      } else {
+        last store.load returned loaded and loaded == current
+      }
+  }
 
   match command {
     :init => {
