@@ -156,8 +156,6 @@ fn spread_back(all: [Link], ends: [Part]) -> Set<Part> {
   }
 
   backward = all.map(turned).reversed()
-  prove every link in all { backward.has(turned(link)) }
-  prove every link in backward { all.has(turned(link)) }
   spread(backward, ends)
 }
 

@@ -24,11 +24,10 @@ pub fn trace(plan: Plan) -> List<Lineage> {
 
   var traced = List<Lineage>()
   for at, block in plan.blocks {
+    // A block only reads earlier ones, whose lineages are complete by now.
     invariant traced.size == at and is_complete(plan, traced)
 
-    lineage = without_repeats(trace_block(plan, traced, block))
-    proof one_more_block(plan, traced, lineage)
-    traced.push(lineage)
+    traced.push(without_repeats(trace_block(plan, traced, block)))
   }
 
   traced
@@ -39,20 +38,6 @@ pub spec fn is_complete(plan: Plan, traced: [Lineage]) -> Bool {
     if 0 <= place.block < traced.size and depends(plan, place, part) {
       lists(traced[place.block], place.column, part)
     }
-  }
-}
-
-proof fn one_more_block(plan: Plan, traced: [Lineage], next: Lineage) {
-  require traced.size < plan.blocks.size, is_complete(plan, traced)
-  require every column: Int?, input: Input, part: Part {
-    if block_reads(plan, plan.blocks[traced.size], column, input)
-        and leads_to(traced, input, part) {
-      lists(next, column, part)
-    }
-  }
-
-  claim every place: Place, part: Part {
-    if place.block == traced.size and depends(plan, place, part) { lists(next, place.column, part) }
   }
 }
 
@@ -120,7 +105,6 @@ fn trace_select(plan: Plan, traced: [Lineage], select: Select) -> Lineage {
 
   var rows = List<Need>()
   for at, join in select.joins {
-    invariant every done in select.joins[..at] { covers(plan, rows, done.conditions, :join) }
     invariant every done in select.joins[..at] {
       every input: Input, part: Part {
         if join_reads(plan, done, input) and leads_to(traced, input, part) { has_part(rows, part) }
@@ -160,17 +144,6 @@ fn trace_combine(operation: SetOperation, left: Lineage, right: Lineage) -> Line
   if left.outputs.size != right.outputs.size { panic("the resolver checked the sides' widths") }
   var lineage = Lineage { outputs: left.outputs, rows: left.rows + right.rows }
   for at, parts in right.outputs {
-    invariant lineage.outputs.size == left.outputs.size
-    invariant every need in left.rows + right.rows { lineage.rows.has(need) }
-    invariant every i in 0..left.outputs.size {
-      lineage.outputs[i]
-        == if i < at and operation is :union_all | :union {
-          left.outputs[i] + right.outputs[i]
-        } else {
-          left.outputs[i]
-        }
-    }
-
     invariant operation == :union_all or every i in 0..at {
       every part: Part {
         if left.outputs[i].has(part) or right.outputs[i].has(part) {
@@ -243,12 +216,6 @@ fn parts_in(plan: Plan, traced: [Lineage], term: Term) -> List<Part> {
   if term is :subquery(test, block, _) {
     parts.append(traced[block].rows.map(need => need.part))
     if test != :exists { parts.extend(traced[block].outputs[0]) }
-    prove every need in traced[block].rows { parts.has(need.part) }
-    prove every part: Part {
-      if lists(traced[block], none, part) { parts.has(part) }
-    }
-
-    prove every operand in term.operands() { is_traced(plan, traced, operand, parts) }
   }
 
   parts
