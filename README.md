@@ -99,36 +99,70 @@ fractions, dates, constraints, window functions or recursive queries. NOTES.md h
 
 ## How it works
 
-A view resolves to a plan that holds ids and positions, and no names (src/resolve.stet). Rows are
-computed from that plan, and lineage is traced from it. A rename edits the text, spelling out more
-until it resolves to the same plan again (src/respell.stet). A removal cuts out the outputs that
-depended on it (src/cut.stet). Each change writes new row files, and then replaces the one file
-that names them all (src/store.stet).
+A view resolves to a plan that holds ids and positions, and no names (src/resolve.stet). Lineage is
+traced from that plan, and rows are computed from it, less the values that nothing reads
+(src/prune.stet). A rename edits the text, spelling out more until it resolves to the same plan
+again (src/respell.stet). A removal cuts out the outputs that depended on it (src/cut.stet). Each
+change writes new row files, and then replaces the one file that names them all (src/store.stet).
 
 ## What's proved, and what isn't
 
-**Proved**
-- A change switches over once. By then each row file that the new version names is either the old
-  version's or has been saved. New row files carry a later version number than any that the old
-  version names, and clearing up spares each file of the version that it clears up for. That the
-  switch itself is atomic rests on the standard library's save, and is tested.
-- `plan` and the commands that only look never save or remove a file.
-- Once a select's names are resolved, each column of a table or a view that it uses directly in
-  WHERE, ON, HAVING or GROUP BY is among its needs. Resolving the names, and tracing through
-  subqueries, WITH and set operations, are only tested.
-- Following dependencies upward leaves out none that was traced, whatever its role or its layer.
-- A DROP without CASCADE is refused if any view was traced to what it names.
+**Proved about what's needed**
 
-**Checked on every change, before anything is saved**
+These start from a view's plan. There an output, or the view's rows, *needs* a column if a chain of
+reads leads to it: through expressions, ON, WHERE, GROUP BY, HAVING, DISTINCT, ORDER BY, set
+operations, WITH and subqueries (src/lineage_rules.stet).
+- `dependents` and `sources` find every such need, through any number of layers of views.
+- `unused` never finds a column that a view needs, and finds each one that nothing was traced to.
+- A DROP without CASCADE is refused if a view needs what it names. With CASCADE, all that needs
+  something that goes is marked to go too.
+
+Only tested: resolving SQL to the right plan, that nothing but a need can change a view's rows,
+that no more is traced than is needed, the role that each need is shown in, and reading a question
+and printing its answer.
+
+**Proved about stored results**
+- Adding to a table's rows, replacing them or installing a view's new definition gives up the saved
+  rows of every view above it, at any depth. They never come back.
+- The next version keeps no rows that were given up, and has new ones for each such stored view
+  that's still there.
+
+Only tested: that each statement reports the right table or view as changed, that the rebuilt rows
+are right, and that ADD and DROP leave the rows of a stored view alone if its columns are the same.
+
+**Proved about saving**
+- Every version names exactly one row file for each table and stored view, and none for anything
+  that's been dropped.
+- A change takes the lock for itself, builds on the version that it loaded, and switches over once.
+  By then each row file that the new version names is either one that it meant to keep, or has been
+  saved with the new rows.
+- New row files carry a later version number than any that the old version names, and clearing up
+  spares each file of the current version.
+- `plan` and the commands that only look never save or remove a file, and a change that's refused
+  saves no version.
+
+Only tested: that the switch is atomic, which rests on the standard library's save, and that the
+lock is held from the load to the end.
+
+**Checked as it runs, before anything is saved**
 - After a rename, every view has exactly the plan that it had. Installing that schema is proved to
   touch no rows.
 - After a DROP, each view that's left has the expected columns and the same dependencies.
+- Each file that a change keeps is one of the old version's. A catalog that's read with a row file
+  left out, or two for one table, counts as damaged.
 
-**Only tested**
-- On random catalogs whose names collide: a rename is accepted and keeps every view's rows; all
-  that changes with a column's values is listed; a removal leaves the other rows alone; a new
-  column changes no other view; stored results equal their queries (src/rules.tests).
-- Query results, and definitions after a rename, agree with SQLite (test/sqlite.py).
-- A kill, a power cut or a failing disk at each file operation leaves the old version or the new
-  one, and two commands at once act as if they took turns (src/main.tests). test/large.py kills the
-  real program, on 600 views over 100,000 rows.
+**How the rest is tested**
+- On random catalogs with colliding names, values of every type, and divisions, casts and
+  subqueries that can fail (src/rules.tests). Whether a column can be read counts as part of what
+  it shows.
+  - A rename is accepted and keeps every view's rows.
+  - `dependents` and `sources` list all that changes with a column's values, and agree.
+  - `unused` lists just the columns whose removal takes nothing from another view, and no value in
+    one changes a view.
+  - A removal leaves the other rows alone, and a new column changes no other view.
+  - Stored results equal their queries, and those of a catalog that stores none.
+  - Leaving out the values that nothing reads changes no answer.
+- Query results, and definitions after a rename, agree with SQLite on integers (test/sqlite.py).
+- A kill, a power cut or a failing disk at each file operation of `init`, `apply` or `load` leaves
+  the old version or the new one, and two commands at once act as if they took turns
+  (src/main.tests). test/large.py kills the real program, on 600 views over 100,000 rows.
