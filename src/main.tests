@@ -1,5 +1,8 @@
 // These tests run the real main on a simulated machine.
-import server/scenarios { CommandResult, check_all_or_nothing, check_concurrent, run_command }
+import server/scenarios {
+  CommandResult, check_all_or_nothing, check_concurrent, read_file, read_file_bytes, run_command,
+  write_file,
+}
 
 const shop = """
   CREATE TABLE orders (id INTEGER, region TEXT, amount INTEGER, status TEXT);
@@ -201,6 +204,29 @@ test "a missing catalog or script is an error, and isn't created" with scenarios
     expect run_command("db apply typo.sql").exit_code == 3
     expect run_command("db init").exit_code == 3
     expect run_command("db frobnicate").exit_code == 2
+  })
+}
+
+test "a CSV file that's kept in rows/ is still there after it's loaded" with scenarios {
+  with_shop(() => {
+    write_file("db/rows/orders.csv", "id\n7\n")
+    _ = printed("db load orders db/rows/orders.csv")
+    expect read_file("db/rows/orders.csv") == "id\n7\n"
+  })
+}
+
+test "a refused script doesn't remove the newer rows under an old manifest" with scenarios {
+  with_shop(() => {
+    older = read_file_bytes("db/catalog") else panic("it was saved")
+    _ = printed("db apply pay.sql")
+    newer = read_file_bytes("db/catalog") else panic("it was saved")
+    before = state()
+
+    write_file("db/catalog", older)
+    result = run_command("db apply", input: "nonsense")
+    write_file("db/catalog", newer)
+    expect state() == before
+    expect result.exit_code == 3
   })
 }
 
