@@ -84,3 +84,41 @@ test "a new catalog never takes over an old one's files" {
   io.remove("db/catalog")
   expect create("db") fails Problem.not_empty
 }
+
+test "clearing up takes what a killed run left, and nothing of anyone else's" {
+  create("db")
+  current = write_both(7)
+  other =
+    each("{each("1-1", "1-2")}{each(".bak", "~", "-3", " copy")}", "01-2", "1-", "12", ".keep")
+  if each(false, true) {
+    io.make_folders("db/rows/{other}/inner")
+  } else {
+    io.save("db/rows/{other}", "mine")
+  }
+
+  for left in ["1-2", "3-2", ".2-2.38ceaaf11113cd12.saving~"] { Fs.files["db/rows/{left}"] = [] }
+  remove_unlisted("db", current)
+  expect Set.of(io.list_names("db/rows")) == Set.of(["1-1", "2-1", other])
+}
+
+test "no old manifest, if it's put back, costs the rows that replaced its own" {
+  create("db")
+  var history: List<Manifest> = [write_both(7)]
+  for number in 0..3 {
+    changed = each(1, 2)
+    fresh = Map.of_pairs([(changed, pack(one_row(number)))])
+    draft = Draft { next_id: 3, definitions: two_tables(), kept: Set.of([3 - changed]), fresh }
+    history.push(commit("db", load("db"), draft))
+  }
+
+  newest = io.list_names("db/rows")
+  switch_to("db", history[each(0..3)])
+  is_stopped = {
+    remove_unlisted("db", load("db"))
+    false
+  } catch Problem(_) {
+    true
+  }
+
+  expect io.list_names("db/rows") == newest and is_stopped
+}
