@@ -52,5 +52,8 @@
 - In CSV, an empty cell is NULL, and `""` is an empty text. Columns that aren't given are NULL.
 - Each `apply` and `load` that succeeds makes a new version. A command waits while another changes
   the catalog.
-- A catalog owns its folder rows/. The next `apply` or `load`, even one that's then refused, removes
-  what a killed run left there. `init` refuses a folder that has a catalog or its rows.
+- The next `apply` or `load`, even one that's then refused, removes what a killed run left in rows/:
+  unfinished saves, and unlisted files with names like `12-3`. Anything else there is left alone.
+- If a row file is missing and there are later ones, as when an old copy of the file `catalog` is
+  put back, `apply` and `load` stop with exit code 3 and remove nothing.
+- `init` refuses a folder that has a catalog, or anything in rows/.

@@ -3,6 +3,7 @@
 // change writes new files beside the old ones, and takes effect when the manifest is replaced.
 import bytes { Bytes }
 import crc
+import file_trees
 import io
 import ./plan { Id }
 import ./schema { Definition }
@@ -62,13 +63,19 @@ pub spec fn Draft.is_whole(self) -> Bool {
     }
 }
 
-pub type Problem = no_catalog | not_empty | damaged(file: Text) | switch_in_doubt(io.Error)
+pub type Problem =
+  | no_catalog
+  | not_empty
+  | damaged(file: Text)
+  | outdated
+  | switch_in_doubt(io.Error)
 
 pub fn Problem.explanation(self) -> Text {
   match self {
     :no_catalog => "there's no catalog here. To make one, use init"
     :not_empty => "there's already a catalog here, or the rows of one"
     :damaged(file) => "the file {file} is damaged"
+    :outdated => "the file catalog is older than the files in rows/, and some of its own are gone"
     :switch_in_doubt(reason) => "the whole change may or may not have been saved: {reason}"
   }
 }
@@ -76,6 +83,14 @@ pub fn Problem.explanation(self) -> Text {
 const signature = "column catalog\n"
 
 fn RowFile.name(self) -> Text { "{@id}-{@version}" }
+
+// The version in a row file's name, or none if no row file is named like this.
+fn version_in(name: Str) -> Int? {
+  (left, right) = name.cut('-')
+  id = try left.to_int()
+  version = try (try right).to_int()
+  if name == "{id}-{version}" { version } else { none }
+}
 
 // Readers share the lock, so no file is removed while one of them may still open it.
 pub fn lock(folder: Path, shared: Bool) -> io.Lock {
@@ -197,21 +212,31 @@ fn switch_to(folder: Path, manifest: Manifest) {
   io.save("{folder}/catalog", saved) catch e { fail Problem.switch_in_doubt(e) }
 }
 
-// Removes the files that the current manifest doesn't list. The caller holds the lock alone.
+// Removes unfinished saves, and the row files that the current manifest doesn't list. The caller
+// holds the lock alone.
 pub fn remove_unlisted(folder: Path, manifest: Manifest) {
   claim before remove_rows(_, name) {
     every file in manifest.files { file.name() != name }
   }
 
   listed = Set.of(manifest.files.map(file => file.name()))
-  unlisted = io.list_names("{folder}/rows").filter(name => not listed.has(name))
+  present = io.list_names("{folder}/rows")
+  unlisted = present.filter(name => is_ours(name) and not listed.has(name))
   if unlisted.is_empty() { return }
+
+  // No kill loses a listed file, so this manifest is an old copy, and the later rows are the data.
+  has_later = unlisted.any(name => version_in(name) is some(version) and version > manifest.version)
+  if has_later and not Set.of(present).has_all(listed) { fail Problem.outdated }
 
   // A run that was killed may not have made this manifest durable, and a power cut would then
   // bring back the one before it, which needs these files.
   io.sync_parent("{folder}/catalog")
   for name in unlisted { remove_rows(folder, name) }
   io.sync("{folder}/rows")
+}
+
+fn is_ours(name: Str) -> Bool {
+  version_in(name) is not none or file_trees.is_unfinished(name)
 }
 
 fn remove_rows(folder: Path, name: Str) { io.remove("{folder}/rows/{name}", durable: false) }
