@@ -14,6 +14,12 @@ test rows_after {
   "CREATE MATERIALIZED VIEW v AS SELECT max(a) FROM t; DELETE FROM t WHERE a IN (SELECT * FROM v)" => "1 2;0 6"
 }
 
+test "a condition that's NULL guards a division in UPDATE and DELETE" {
+  unknown = "INSERT INTO t VALUES (0, NULL);"
+  expect rows_after(unknown + "DELETE FROM t WHERE b < 5 AND 6 / a > 1") == "3 -;0 6;0 -"
+  expect rows_after(unknown + "UPDATE t SET b = 9 WHERE b < 5 AND 6 / a > 1") == "1 9;3 -;0 6;0 -"
+}
+
 fn refusal_after(sql: Str) -> Text { refusal_of(start + sql) }
 
 test refusal_after {
