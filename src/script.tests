@@ -20,6 +20,26 @@ test "a condition that's NULL guards a division in UPDATE and DELETE" {
   expect rows_after(unknown + "UPDATE t SET b = 9 WHERE b < 5 AND 6 / a > 1") == "1 9;3 -;0 6;0 -"
 }
 
+test "a guard picks the same rows wherever its condition is written" {
+  // Only the first two rows pass the guard, and each risky test fails on the others.
+  table = """
+    CREATE TABLE g (id INT, ok BOOL, n INT, s TEXT);
+    INSERT INTO g VALUES (1, TRUE, 1, '1'), (2, TRUE, 2, '2'), (3, FALSE, 0, 'x'), (4, NULL, 0, 'x');
+    """
+  risky = each("1 / n = 1", "CAST(s AS INT) = 1", "(SELECT x.id FROM g x WHERE x.n = g.n) = 1")
+  guarded = each("ok AND {risky}", "NOT (NOT ok OR NOT {risky})")
+  condition = each(guarded, "({guarded}) OR id = 9", "id > 0 AND (id = 9 OR ({guarded}))")
+  (change, query) = each(
+    ("", "SELECT id FROM g WHERE {condition}"),
+    ("", "SELECT id FROM (SELECT 1) one JOIN g ON {condition}"),
+    ("", "SELECT id FROM g GROUP BY id, ok, n, s HAVING {condition}"),
+    ("", "SELECT sum(CASE WHEN {condition} THEN id END) FROM g"),
+    ("UPDATE g SET s = 'hit' WHERE {condition}", "SELECT id FROM g WHERE s = 'hit'"),
+    ("DELETE FROM g WHERE {condition}", "SELECT 10 - sum(id) FROM g"),
+  )
+  expect answer(catalog(table + change), query) == "1"
+}
+
 fn refusal_after(sql: Str) -> Text { refusal_of(start + sql) }
 
 test refusal_after {
