@@ -44,8 +44,8 @@
 - Text is compared by its bytes. LIKE minds case and has no escape, and `lower` and `upper` only
   change A to Z. NULL sorts as the largest value, and ties keep their order.
 - Joins are read from left to right, and a comma is a CROSS JOIN.
-- A condition guards a division, a cast or a subquery that's written after it. Nothing guards an
-  overflow but CASE.
+- A condition that's false or NULL guards a division, a cast or a subquery that's written after it,
+  in a query, an UPDATE or a DELETE. Nothing guards an overflow but CASE.
 - An aggregate in a subquery has to use a column of that subquery, or none.
 - A query that could overflow the stack is refused: about 100 levels of parentheses, 500 operands
   in a row, or 2,000 sides of a UNION.

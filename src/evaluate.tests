@@ -140,6 +140,13 @@ test "a condition guards those after it" {
   expect answer("SELECT a FROM t JOIN u USING (k) WHERE 2 / (t.k - 1) = 2") == "20;30"
 }
 
+test "a condition keeps a row just when its value is true" {
+  truths = List.filled_by(3, _ => each("TRUE", "FALSE", "NULL"))
+  inner = "{each("", "NOT ")}({truths[0]} {each("AND", "OR")} {truths[1]})"
+  condition = "{each("", "NOT ")}({inner} {each("AND", "OR")} {truths[2]})"
+  expect (answer("SELECT 1 WHERE {condition}") == "1") == (answer("SELECT {condition}") == "true")
+}
+
 test "deep expressions that are stacked through WITH don't overflow the stack" {
   layers =
     List.filled_by(40, at => "c{at + 1} AS (SELECT (SELECT a FROM c{at}){" + 0".repeat(400)} AS a)")

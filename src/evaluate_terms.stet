@@ -30,7 +30,32 @@ fn Evaluator.values(edit self, terms: [Term]) -> Row {
 }
 
 fn Evaluator.all_hold(edit self, conditions: [Term]) -> Bool {
-  conditions.all(condition => @value(condition) == :boolean(true))
+  conditions.all(condition => @comes_out(condition, true))
+}
+
+// Where only one answer is of use, a NULL settles as much as the other does, and so guards as much.
+fn Evaluator.comes_out(edit self, condition: Term, truth: Bool) -> Bool {
+  max_depth 3000
+
+  match condition {
+    :apply(:negation, [operand]) => @comes_out(operand, not truth)
+    :apply(operator, operands) if operator is :all_of | :any_of => {
+      if truth == (operator == :all_of) {
+        operands.all(operand => @comes_out(operand, truth))
+      } else {
+        operands.any(operand => @comes_out(operand, truth))
+      }
+    }
+    else => @value(condition) == :boolean(truth)
+  }
+}
+
+fn Evaluator.equals(edit self, term: Term, wanted: Value) -> Bool {
+  match wanted {
+    :null => false
+    :boolean(truth) => @comes_out(term, truth)
+    else => @value(term) == wanted
+  }
 }
 
 fn Evaluator.junction(edit self, operands: [Term], settled_by: Bool) -> Value {
@@ -46,9 +71,7 @@ fn Evaluator.junction(edit self, operands: [Term], settled_by: Bool) -> Value {
 
 fn Evaluator.case(edit self, subject: Value, operands: [Term]) -> Value {
   for branch in operands.chunks(2) {
-    if branch is [test, chosen] and subject != :null and @value(test) == subject {
-      return @value(chosen)
-    }
+    if branch is [test, chosen] and @equals(test, subject) { return @value(chosen) }
   }
 
   @value(operands[operands.size - 1])

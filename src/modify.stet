@@ -115,7 +115,7 @@ pub fn delete(edit database: Database, name: Str, filter: Expression?, span: Spa
   count
 }
 
-// Resolves `SELECT *, filter, CASE WHEN filter THEN value END, ... FROM table`.
+// Resolves `SELECT *, CASE WHEN filter THEN TRUE END, CASE WHEN filter THEN value END, ... FROM t`.
 fn marked_rows(
   database: Database,
   table: Relation,
@@ -123,26 +123,30 @@ fn marked_rows(
   new_values: [Expression],
   span: Span,
 ) -> Resolved {
-  mark = filter else Expression { form: :literal(:boolean(true)), span }
-  null = Expression { form: :literal(:null), span }
-  var items: List<ItemForm> = [:wildcard(none), :value(mark, none)]
-  for value in new_values {
-    items.push(:value(Expression { form: :apply(:case_when, [mark, value, null]), span }, none))
-  }
-
   origin = syntax.Origin.named(Name { text: table.definition.name, span })
   join = Join { kind: :inner, origin, alias: none, table_span: span, condition: :always }
-  resolved = resolve(select_of(items, [join], span), database.schema.headings)
-  kind = resolved.columns[table.columns.size].kind
-  if common_type(kind, :boolean) is none {
-    fail refuse_at(mark.span.start, "a condition has to be boolean, not {kind.name}")
+  var items: List<ItemForm> = [:wildcard(none)]
+
+  // A mistake in the filter is reported as one in a WHERE, since nobody wrote the CASE.
+  _ = resolve(select_of(items, [join], span, filter), database.schema.headings)
+
+  yes = Expression { form: :literal(:boolean(true)), span }
+  null = Expression { form: :literal(:null), span }
+  for value in List.filled(1, yes) + new_values {
+    choice = Expression { form: :apply(:case_when, [filter else yes, value, null]), span }
+    items.push(:value(choice, none))
   }
 
-  resolved
+  resolve(select_of(items, [join], span), database.schema.headings)
 }
 
-fn select_of(forms: [ItemForm], take joins: List<Join>, span: Span) -> Query {
+fn select_of(
+  forms: [ItemForm],
+  take joins: List<Join>,
+  span: Span,
+  filter: Expression? = none,
+) -> Query {
   items = forms.map(form => Item { form, entry: Entry { span, comma: none } })
-  select = Select { items, joins, group_at: span.end }
+  select = Select { items, joins, filter, group_at: span.end }
   Query { common: none, body: Body { form: :select(Box.of(select)), span }, span }
 }

@@ -48,6 +48,8 @@ test refusal_after {
   "UPDATE t SET a = 'x'"                            => "a is integer, not text"
   "UPDATE t SET c = 1"                              => "t has no column called c"
   "DELETE FROM t WHERE a"                           => "a condition has to be boolean, not integer"
+  "UPDATE t SET a = 1 WHERE a"                      => "a condition has to be boolean, not integer"
+  "DELETE FROM t WHERE count(*) > 0"                => "an aggregate isn't allowed here"
   "CREATE TABLE u (a INT, a INT)"                   => "more than one column is called a"
   "CREATE VIEW v AS SELECT a FROM t; DELETE FROM v" => "v is a view, and only tables hold rows"
 }
