@@ -147,6 +147,12 @@ test "a condition keeps a row just when its value is true" {
   expect (answer("SELECT 1 WHERE {condition}") == "1") == (answer("SELECT {condition}") == "true")
 }
 
+test "EXISTS doesn't take the rows that it skipped for unmatched ones" {
+  query = "SELECT x.a FROM t RIGHT JOIN t x USING (a) WHERE 40 / coalesce(t.a, 0) > 1"
+  expect answer(query) == "10;20"
+  expect answer("SELECT EXISTS ({query})") == "true"
+}
+
 test "deep expressions that are stacked through WITH don't overflow the stack" {
   layers =
     List.filled_by(40, at => "c{at + 1} AS (SELECT (SELECT a FROM c{at}){" + 0".repeat(400)} AS a)")
