@@ -153,6 +153,17 @@ test "EXISTS doesn't take the rows that it skipped for unmatched ones" {
   expect answer("SELECT EXISTS ({query})") == "true"
 }
 
+test "EXISTS says whether its query has rows, under any joins, if that query works" {
+  kinds = List.filled_by(2, _ => each("INNER", "LEFT", "RIGHT", "FULL"))
+  joins = "t x {kinds[0]} JOIN t y USING ({each("a", "k")}) {kinds[1]} JOIN t z ON z.a = y.a"
+
+  // This fails on a row that an outer join has padded.
+  filter = "40 / coalesce({each("x", "y", "z")}.a, 0) = {each(0, 1, 4)}"
+  count = answer("SELECT count(*) FROM {joins} WHERE {filter}")
+  expect count == "division by zero"
+    or answer("SELECT EXISTS (SELECT * FROM {joins} WHERE {filter})") == "{count != "0"}"
+}
+
 test "deep expressions that are stacked through WITH don't overflow the stack" {
   layers =
     List.filled_by(40, at => "c{at + 1} AS (SELECT (SELECT a FROM c{at}){" + 0".repeat(400)} AS a)")
