@@ -38,6 +38,9 @@ type Matches {
   is_matched: List<List<Bool>>,  // For each row of each table that's kept by a RIGHT or FULL join.
 }
 
+// A search that stops early leaves `is_matched` incomplete.
+fn Matches.has_enough(self) -> Bool { @one_is_enough and @count > 0 }
+
 pub fn evaluate(plan: Plan, inputs: Inputs) -> Rows {
   schedules = plan.blocks.map(block => {
     if block.form is :select(select) { schedule(plan, select) } else { Schedule {} }
@@ -156,6 +159,7 @@ fn Evaluator.matches(
   @join_from(select, order, 0, edit matches)
   for step, join in select.joins {
     for row in 0..matches.is_matched[step].size {
+      if matches.has_enough() { return matches }
       if matches.is_matched[step][row] { continue }
       for earlier in select.joins[..step] { @cursor[earlier.source] = no_row }
       @cursor[join.source] = row
@@ -187,7 +191,7 @@ fn Evaluator.join_from(
   found = @look_up(join.source, order.steps[step])
   var has_match = false
   for at in 0..(found?.size else @tables[join.source].value.size) {
-    if matches.one_is_enough and matches.count > 0 { return }
+    if matches.has_enough() { return }
     row = if found is some(rows) { rows[at] } else { at }
     @cursor[join.source] = row
     if not @all_hold(order.steps[step].conditions) { continue }
