@@ -71,6 +71,18 @@ test "views can be defined in any order" {
   expect answer(database, "SELECT * FROM top") == "4 4"
 }
 
+test "a view doesn't overtake the replacement that it reads" {
+  database = catalog(
+    start + """
+      CREATE VIEW v AS SELECT a FROM t;
+      CREATE OR REPLACE VIEW v AS SELECT a, b FROM later;
+      CREATE VIEW w AS SELECT * FROM v;
+      CREATE VIEW later AS SELECT * FROM t
+      """
+  )
+  expect answer(database, "SELECT * FROM w") == "1 2;3 -;0 6"
+}
+
 test "a view that never resolves is refused, for its real reason" {
   expect refusal_of("CREATE VIEW a AS SELECT * FROM b; CREATE VIEW b AS SELECT * FROM typo")
     == "there's no table or view called typo"
