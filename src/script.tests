@@ -83,6 +83,24 @@ test "a view doesn't overtake the replacement that it reads" {
   expect answer(database, "SELECT * FROM w") == "1 2;3 -;0 6"
 }
 
+test "in any order of a run, a view sees each replacement that's written above it" {
+  var unwritten: List<Text> = [
+    "CREATE OR REPLACE VIEW v AS SELECT a, b, c FROM t, g, h LIMIT 1;",
+    "CREATE OR REPLACE VIEW w AS SELECT v.* FROM h, v;",
+    "CREATE VIEW g AS SELECT 3 AS c {each("", "FROM h")};",
+    "CREATE VIEW h AS SELECT 4 AS d;",
+  ]
+  var sql = ""
+  while not unwritten.is_empty() { sql += unwritten.remove(each(0..unwritten.size)) }
+  before = "CREATE VIEW v AS SELECT a FROM t; {each("", "CREATE VIEW w AS SELECT a FROM v;")}"
+  database = catalog(start + before + sql)
+  if sql.cut_text("v.*").0.contains("REPLACE VIEW v") {
+    expect answer(database, "SELECT * FROM w") == "1 2 3"
+  }
+
+  expect answer(database, "SELECT a FROM w") == "1"
+}
+
 test "a view that never resolves is refused, for its real reason" {
   expect refusal_of("CREATE VIEW a AS SELECT * FROM b; CREATE VIEW b AS SELECT * FROM typo")
     == "there's no table or view called typo"
