@@ -88,7 +88,9 @@ damaged or can't be written. A command holds the rows that it works on in memory
     UPDATE t SET a = ... [WHERE ...]
     DELETE FROM t [WHERE ...]
 
-A materialized view is one whose result is stored. A run of CREATE statements can be in any order.
+A materialized view is one whose result is stored. In a run of CREATE statements, a view can come
+before the new tables and views that it reads. A replacement has to come before the views that use
+its new columns.
 
 A query can have WITH, DISTINCT, `*` and `t.*`, aliases, subqueries in FROM, inner, left, right,
 full and cross joins with ON, USING or NATURAL, WHERE, GROUP BY, HAVING, UNION [ALL], INTERSECT,

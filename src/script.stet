@@ -3,13 +3,14 @@ import ./alter { alter, define_view }
 import ./database { Database }
 import ./modify
 import ./refusal { Refusal, refuse_at }
+import ./resolve { resolve_text }
 import ./statements { NewView, Statement, parse_script }
 import ./tokens { Span, spell }
 
-// A view that reads a name which doesn't exist yet, and the refusal that it gets if it never does.
+// A view that reads a name which isn't defined yet, and the refusal that it gets if it never is.
 type Waiting { statement: Int, missing: Text, refusal: Refusal }
 
-// A run of CREATE statements can be in any order, as when a folder of files has been joined.
+// In a run of CREATE statements, a view can come before what it reads, as when files are joined.
 pub fn run(edit database: Database, sql: Str) -> List<Text> {
   statements = parse_script(sql)
   var steps = List<Text>(), waiting = Map<Text, Waiting>()
@@ -20,7 +21,8 @@ pub fn run(edit database: Database, sql: Str) -> List<Text> {
     var ready: List<Int> = [at]
     while ready.pop() is some(index) {
       statement = statements[index]
-      done = perform(edit database, statement) catch Refusal(refusal) {
+      if created_name(statement) is some(own) { waiting.retain((name, _) => name != own) }
+      done = perform(edit database, statement, waiting) catch Refusal(refusal) {
         :create_view(view) = statement.action else fail refusal
         missing = refusal.missing else fail refusal
         waiting[view.name] = Waiting { statement: index, missing, refusal }
@@ -34,7 +36,6 @@ pub fn run(edit database: Database, sql: Str) -> List<Text> {
           .filter_map((_, view) => if view.missing == name { view.statement } else { none })
           .reversed()
       )
-      waiting.retain((_, view) => view.missing != name)
     }
   }
 
@@ -65,13 +66,29 @@ fn check_none(waiting: Map<Text, Waiting>) {
 }
 
 // A refusal that has no place of its own is put at the start of the statement.
-fn perform(edit database: Database, statement: Statement) -> List<Text> {
-  steps_of(edit database, statement) catch Refusal(problem) {
+fn perform(
+  edit database: Database,
+  statement: Statement,
+  waiting: Map<Text, Waiting>,
+) -> List<Text> {
+  steps_of(edit database, statement, waiting) catch Refusal(problem) {
     fail Refusal { ..problem, at: problem.at else statement.start }
   }
 }
 
-fn steps_of(edit database: Database, statement: Statement) -> List<Text> {
+// The old definition of a view whose replacement is waiting counts as missing.
+fn check_not_overtaking(database: Database, view: NewView, waiting: Map<Text, Waiting>) {
+  if not waiting.any((name, _) => database.schema.headings.has(name)) { return }
+  var settled = copy database.schema.headings
+  settled.retain((name, _) => not waiting.has(name))
+  _ = resolve_text(view.sql, settled)
+}
+
+fn steps_of(
+  edit database: Database,
+  statement: Statement,
+  waiting: Map<Text, Waiting>,
+) -> List<Text> {
   span = Span { start: statement.start, end: statement.start }
   match statement.action {
     :create_table(name, columns) => {
@@ -81,7 +98,10 @@ fn steps_of(edit database: Database, statement: Statement) -> List<Text> {
 
       ["create table {spell(name)}"]
     }
-    :create_view(view) => define_view(edit database, view, statement.note) catch Refusal(problem) {
+    :create_view(view) => {
+      check_not_overtaking(database, view, waiting)
+      define_view(edit database, view, statement.note)
+    } catch Refusal(problem) {
       fail Refusal { ..problem, at: problem.at.map(at => view.sql_start + at) }
     }
     :alter(target, alteration) => alter(edit database, target, alteration)
