@@ -112,3 +112,12 @@ test "a new type that a reader can't take is refused" {
     "CREATE VIEW x AS SELECT a + 1 AS n FROM w; CREATE OR REPLACE VIEW v AS SELECT 'x' AS a"
   ) == "x would break: + can't be applied to (text, integer)"
 }
+
+test "a reader that can't be rewritten is blamed, and not the replacement" {
+  expect refusal_after("""
+    CREATE VIEW x AS
+      SELECT (SELECT sum(CASE WHEN EXISTS (SELECT v.b) THEN t.a END) FROM v) AS n FROM t;
+    CREATE OR REPLACE VIEW v AS SELECT a FROM t
+    """)
+    == "x can't be rewritten to keep its meaning"
+}
