@@ -121,3 +121,20 @@ test "a reader that can't be rewritten is blamed, and not the replacement" {
     """)
     == "x can't be rewritten to keep its meaning"
 }
+
+test "any change that a view can't follow is refused in that view's name" {
+  // Spelled out, this key is nested too deeply.
+  deep = "SELECT * FROM v {List.filled_by(110, at => "FULL JOIN w j{at} USING (a)").join(" ")}"
+
+  // Without v.b, this sum would use no column of its own query.
+  outer = "SELECT (SELECT sum(CASE WHEN EXISTS (SELECT v.b) THEN t.a END) FROM v) AS n FROM t"
+  (query, change) = each(
+    (deep, "ALTER VIEW v RENAME a TO c"),
+    (deep, "ALTER VIEW x RENAME a TO c"),
+    (deep, "ALTER VIEW x DROP b"),
+    (deep, "CREATE OR REPLACE VIEW v AS SELECT b, a FROM t"),
+    (outer, "ALTER VIEW v DROP b"),
+    (outer, "CREATE OR REPLACE VIEW v AS SELECT a FROM t"),
+  )
+  expect refusal_after("CREATE VIEW x AS {query}; {change}").starts_with("x ")
+}
