@@ -62,6 +62,7 @@ pub fn with_readers_following(
 
 // `before` are the headings that `sql` was written for.
 pub fn respelled(view: Str, sql: Str, before: resolve.Headings, goal: Goal) -> Text {
-  respell(sql, resolve_text(sql, before), goal)
-    else fail refuse("{view} can't be rewritten to keep its meaning")
+  refusal = refuse("{view} can't be rewritten to keep its meaning")
+  text = respell(sql, resolve_text(sql, before), goal) catch _ { fail refusal }
+  text else fail refusal
 }

@@ -97,8 +97,13 @@ pub fn Schema.new(definitions: [Definition]) -> Schema {
   for at, definition in definitions {
     invariant every added in definitions[..at] { schema.relations.has(added.id) }
 
-    schema.add(definition) catch refusal.Refusal(problem) {
-      fail refuse("{spell(definition.name)} would break: {problem.message}")
+    schema.add(definition) catch e {
+      reason: Text = match e {
+        refusal.Refusal(problem) => problem.message
+        TooDeep(_) => "it's nested too deeply"
+      }
+
+      fail refuse("{spell(definition.name)} would break: {reason}")
     }
   }
 
