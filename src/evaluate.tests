@@ -134,6 +134,18 @@ test "joins and subqueries on equal keys don't try every pair" {
   expect evaluate(resolve_text(sql, headings).plan, inputs)[0][0] == :integer(19_999)
 }
 
+// Counts the rows of t(k, half) that meet a condition. There are too many to try every pair.
+fn count_among_many(condition: Str) -> Value {
+  headings: resolve.Headings = Map.of_pairs([("t", heading(1, "k half"))])
+  rows: Rows = List.filled_by(40_000, k => [Value.integer(k), Value.integer(k % 2)])
+  plan = resolve_text("SELECT count(*) FROM t WHERE {condition}", headings).plan
+  evaluate(plan, Map.of_pairs([(1, Frozen.of(rows))]))[0][0]
+}
+
+test "an IN that depends on the row around it doesn't try every pair" {
+  expect count_among_many("k + 2 IN (SELECT k FROM t u WHERE u.half = t.half)") == :integer(39_998)
+}
+
 test "a condition guards those after it" {
   expect answer("SELECT a FROM t, u WHERE b <> 6 AND 20 / (6 - b) = a") == "20"
   expect answer("SELECT a FROM t JOIN u ON b <> 6 AND 20 / (6 - b) = a") == "20"
