@@ -146,6 +146,18 @@ test "an IN that depends on the row around it doesn't try every pair" {
   expect count_among_many("k + 2 IN (SELECT k FROM t u WHERE u.half = t.half)") == :integer(39_998)
 }
 
+test "no kind of subquery tries every pair, whether its key has few values or many" {
+  key = each("half", "k")
+  rest = "FROM t u WHERE u.{key} = t.{key}"
+  condition = each(
+    "EXISTS (SELECT k {rest})",
+    "k <= (SELECT max(k) {rest})",
+    "k IN (SELECT k {rest})",
+    "k + 1 NOT IN (SELECT k {rest})",
+  )
+  expect count_among_many(condition) == :integer(40_000)
+}
+
 test "a condition guards those after it" {
   expect answer("SELECT a FROM t, u WHERE b <> 6 AND 20 / (6 - b) = a") == "20"
   expect answer("SELECT a FROM t JOIN u ON b <> 6 AND 20 / (6 - b) = a") == "20"
