@@ -23,7 +23,8 @@ type Evaluator {
   cursor: List<Int>,
   indexes: Map<Int, Map<Row, List<Int>>> = Map(),  // By source, each built when it's first used.
   results: Map<Int, Frozen<Rows>> = Map(),  // Of the blocks that are read as tables.
-  members: Map<Int, Set<Value>> = Map(),  // Of each IN that doesn't depend on the rows around it.
+  members: Map<(Int, Row), Set<Value>> = Map(),  // Of each IN, by the outer values that it reads.
+  member_room: Int,  // How many more can be kept for those that read any.
   answers: Map<(Int, Row), Value> = Map(),  // Of other subqueries, by the values that they read.
   groups: List<Group> = [],  // The group that each select is summing up. The innermost is last.
 }
@@ -52,6 +53,10 @@ pub fn evaluate(plan: Plan, inputs: Inputs) -> Rows {
     schedules,
     tables: List.filled(plan.sources.size, Frozen.of(Rows())),
     cursor: List.filled(plan.sources.size, no_row),
+    // That's room for sets that don't overlap. Keeping any number could take quadratic memory.
+    member_room: plan.sources.sum(source => {
+      if source is :relation(id) and inputs.get(id) is some(rows) { rows.value.size } else { 0 }
+    }),
   }
 
   evaluator.rows(plan.root())

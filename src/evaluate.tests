@@ -112,6 +112,12 @@ test "IN is unknown where a NULL might have matched" {
   expect answer("SELECT k IN (SELECT k FROM u WHERE b = a / 4) FROM t") == "false;true;-;false"
 }
 
+test "IN is right when its sets are too many to keep" {
+  expect answer(
+    "SELECT a * 2 IN (SELECT x.a + y.a - 10 * b + 50 FROM t x, t y, u WHERE x.a < t.a) FROM t"
+  ) == "false;true;true;false"
+}
+
 test "a name from WITH hides a table, but only in its own query" {
   expect answer("WITH t AS (SELECT max(a) AS m FROM t), v AS (SELECT * FROM t) SELECT * FROM t, v")
     == "40 40"

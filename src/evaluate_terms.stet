@@ -111,21 +111,24 @@ fn Evaluator.aggregate(
 fn Evaluator.subquery(edit self, test: Test, block: Int, operands: [Value]) -> Value {
   plan = @plan
   outer = plan.blocks[block].outer
-  if test == :member and outer.is_empty() {
-    if not @members.has(block) {
-      members = first_column(@rows(block))
-      @members[block] = members
-    }
-
-    return membership(operands[0], @members.get(block) else panic("it has just been stored"))
-  }
-
-  var key = (block, copy operands)
-  for slot in outer { key.1.push(@value(:slot(slot))) }
+  context = (block, outer.map(slot => @value(:slot(slot))))
+  if @members.get(context) is some(members) { return membership(operands[0], members) }
+  key = (block, context.1 + operands)
   if @answers.get(key) is some(known) { return known }
   answer: Value = match test {
     :exists => :boolean(@has_rows(block))
-    :member => membership(operands[0], first_column(@rows(block)))
+    :member => {
+      members = first_column(@rows(block))
+      found = membership(operands[0], members)
+      cost = if outer.is_empty() { 0 } else { members.size }
+      if cost <= @member_room {
+        @member_room -= cost
+        @members[context] = members
+        return found
+      }
+
+      found
+    }
     :scalar => match @rows(block) {
       [] => :null
       [row] => row[0]
