@@ -89,7 +89,10 @@ fn run(folder: Path, command: Command) -> Text {
   }
 
   claim store.commit.calls.size <= 1
-  claim if fails Refusal(_) { store.commit never called }
+  claim if fails Refusal(_) or fails TooDeep(_) { store.commit never called }
+
+  // A change that's reported as done has been saved.
+  claim if succeeds and command is :apply(_, _) | :load(_, _) { store.commit returned _ }
 
   // A change takes the lock for itself before it loads a version, and works from that version.
   claim before store.load(_) { store.lock returned _ }

@@ -94,6 +94,8 @@ fn version_in(name: Str) -> Int? {
 
 // Readers share the lock, so no file is removed while one of them may still open it.
 pub fn lock(folder: Path, shared: Bool) -> io.Lock {
+  claim if succeeds { io.lock(shared: shared) returned _ }
+
   io.lock("{folder}/", shared: shared) catch io.Error { reason: :missing, .. } {
     fail Problem.no_catalog
   }
@@ -101,6 +103,11 @@ pub fn lock(folder: Path, shared: Bool) -> io.Lock {
 
 // Rows without a manifest may be all that's left of someone's data, so they aren't taken over.
 pub fn create(folder: Path) {
+  claim before io.exists(_) { lock(_, false) returned _ }
+  claim before switch_to(_, _) {
+    last io.exists returned false and last io.list_names returned names and names.is_empty()
+  }
+
   io.make_folders("{folder}/rows")
   _lock = lock(folder, shared: false)
   if io.exists("{folder}/catalog") or not io.list_names("{folder}/rows").is_empty() {
@@ -203,10 +210,18 @@ pub fn commit(folder: Path, was: Manifest, draft: Draft) -> Manifest {
 }
 
 fn save_rows(folder: Path, file: RowFile, encoded: [u8]) {
+  claim never uses files except [io.save]
+  claim if succeeds { io.save(_, encoded, true) returned _ }
+
   io.save("{folder}/rows/{file.name()}", encoded)
 }
 
 fn switch_to(folder: Path, manifest: Manifest) {
+  // The switch is one atomic save, which is durable by the time that it's reported.
+  claim never uses files except [io.save]
+  claim io.save.calls.size <= 1
+  claim if succeeds { io.save(_, _, true) returned _ }
+
   encoded = bytes.encode(manifest)
   saved = concat([signature, crc.crc32c(0, encoded).be_bytes(), encoded])
   io.save("{folder}/catalog", saved) catch e { fail Problem.switch_in_doubt(e) }
@@ -218,6 +233,9 @@ pub fn remove_unlisted(folder: Path, manifest: Manifest) {
   claim before remove_rows(_, name) {
     every file in manifest.files { file.name() != name }
   }
+
+  claim before remove_rows(_, _) { io.sync_parent returned _ }
+  claim never uses files except [files.read, io.sync_parent, io.sync, remove_rows]
 
   listed = Set.of(manifest.files.map(file => file.name()))
   present = io.list_names("{folder}/rows")
