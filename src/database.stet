@@ -60,10 +60,13 @@ pub fn Database.create(edit self, name: Str, note: Str, form: Form) -> Id {
 pub fn Database.rename(edit self, take schema: Schema) {
   require same_plans(@schema, schema)
   claim every id, was in (old self).schema.relations {
-    @schema.relations.get(id) is some(now) and now.plan == was.plan
+    @schema.relations.get(id) is some(now)
+      and now.plan == was.plan
+      and now.columns.map(column => column.kind) == was.columns.map(column => column.kind)
+      and (now.definition.form is :view(_, true)) == (was.definition.form is :view(_, true))
   }
 
-  claim identical(self, Database { ..old self, schema: @schema, touched: @touched })
+  claim identical(self, Database { ..old self, schema: old schema, touched: @touched })
 
   @schema = schema
   @touched.clear()

@@ -23,11 +23,20 @@ pub fn Removal.new(schema: Schema, asked: [Part]) -> Removal {
     if needs(schema, reader, input) and result.gone.has(input) { result.gone.has(reader) }
   }
 
+  // Nothing goes unless it's asked for, reads something that goes, or is left without a column.
+  claim every part in result.gone {
+    asked.has(part) or has_to_go(schema, links(schema), result.gone, part)
+  }
+
   all = links(schema)
-  var starts = copy asked
+  var gone = Set.of(asked)
   loop {
-    losses = dependents(all, starts)
-    gone = Set.of(starts).union(Set.of(losses.map(link => link.reader)))
+    invariant every part in asked { gone.has(part) }
+    invariant every part in gone { asked.has(part) or has_to_go(schema, all, gone, part) }
+
+    spec before = gone
+    losses = dependents(all, gone.keys())
+    gone.extend(losses.map(link => link.reader))
     prove every link in all {
       if gone.has(link.input) { losses.has(link) }
     }
@@ -36,13 +45,37 @@ pub fn Removal.new(schema: Schema, asked: [Part]) -> Removal {
       if gone.has(link.input) { gone.has(link.reader) }
     }
 
-    emptied = schema.relations.keys().filter(id => {
+    prove every link in losses { all.has(link) and gone.has(link.input) }
+    prove every part in before { gone.has(part) }
+    prove every part in before { asked.has(part) or has_to_go(schema, all, gone, part) }
+    prove every part in gone { asked.has(part) or has_to_go(schema, all, gone, part) }
+
+    emptied = newly_emptied(schema, gone)
+    if emptied.is_empty() { return Removal { asked, gone, losses } }
+    gone.extend(emptied)
+  }
+}
+
+spec fn has_to_go(schema: Schema, all: [Link], gone: Set<Part>, part: Part) -> Bool {
+  is_emptied(schema, gone, part) or any link in all { link.reader == part and gone.has(link.input) }
+}
+
+// The rows of each relation that's still there, but has lost all of its columns.
+fn newly_emptied(schema: Schema, gone: Set<Part>) -> List<Part> {
+  claim every part in result { is_emptied(schema, gone, part) }
+
+  schema.relations.keys()
+    .filter(id => {
       not gone.has(rows_of(id))
         and whole(schema, id).all(part => part.column is none or gone.has(part))
     })
+    .map(rows_of)
+}
 
-    if emptied.is_empty() { return Removal { asked, gone, losses } }
-    starts.append(emptied.map(rows_of))
+spec fn is_emptied(schema: Schema, gone: Set<Part>, part: Part) -> Bool {
+  relation = schema.relations.get(part.relation) else return false
+  part.column is none and every column in 0..relation.columns.size {
+    gone.has(Part { relation: part.relation, column })
   }
 }
 

@@ -196,6 +196,10 @@ proof fn reaches_every_layer(schema: Schema, reached: Set<Id>, id: Id, layers: I
 
 // Whether two schemas differ in nothing but names and spelling.
 pub fn same_plans(a: Schema, b: Schema) -> Bool {
-  a.relations.size == b.relations.size
-    and a.relations.all((id, was) => b.relations.get(id) is some(now) and now.plan == was.plan)
+  a.relations.size == b.relations.size and a.relations.all((id, was) => {
+    b.relations.get(id) is some(now)
+      and now.plan == was.plan
+      and now.columns.map(column => column.kind) == was.columns.map(column => column.kind)
+      and now.is_stored_view() == was.is_stored_view()
+  })
 }
