@@ -10,7 +10,20 @@
 - **When are stored results rebuilt?** In the same change that makes them out of date, so nobody
   ever reads a stale one.
 - **Which SQL?** The spec names none. It's a subset of standard SQL, which follows PostgreSQL
-  where databases differ.
+  where databases differ. Which one were the old views written for? These are accepted here with
+  another meaning than in PostgreSQL, and could be refused instead:
+  - `FROM a, b RIGHT JOIN c` joins a and b first.
+  - In `SELECT a ISNULL`, the second word is an alias.
+  - `CAST(a AS TEXT)` isn't named `a`, so `ORDER BY a` sorts by the column and not the cast.
+  - A `--` comment runs on past a carriage return that has no line feed.
+- **Should several replacements take effect together?** Here they're made one at a time. So a view
+  has to be replaced before a reader uses its new column, and after a reader gives up an old one.
+  A `*` above the replacement may get just the old columns. Otherwise a folder of changed views
+  could be applied in any order.
+- **Should a guard reach into another view?** Here it doesn't. A view is computed before the query
+  that reads it, so its division by zero fails that query even in a branch of CASE that isn't taken.
+- **Should `CREATE OR REPLACE VIEW` turn a stored view into a plain one?** Here it does, and the
+  plan doesn't point that out. PostgreSQL refuses.
 
 ## Rules that must always hold
 1. A rename leaves every view's rows exactly as they were, even where names could collide.
@@ -45,10 +58,11 @@
   change A to Z. NULL sorts as the largest value, and ties keep their order.
 - Joins are read from left to right, and a comma is a CROSS JOIN.
 - A condition that's false or NULL guards a division, a cast or a subquery that's written after it,
-  in a query, an UPDATE or a DELETE. Nothing guards an overflow but CASE.
+  in a query, an UPDATE or a DELETE. Nothing guards an overflow but CASE, and a join with an empty
+  table isn't a guard.
 - An aggregate in a subquery has to use a column of that subquery, or none.
 - A query that could overflow the stack is refused: about 100 levels of parentheses, 500 operands
-  in a row, or 2,000 sides of a UNION.
+  in a row, or 2,000 sides of a UNION. The last is only noticed when its rows are computed.
 - In CSV, an empty cell is NULL, and `""` is an empty text. Columns that aren't given are NULL.
 - Each `apply` and `load` that succeeds makes a new version. A command waits while another changes
   the catalog.

@@ -75,6 +75,11 @@ A dependency's role is `value`, or one that decides rows: `filter`, `join`, `gro
 The exit code is 1 if a request is refused, 2 for a wrong command line, and 3 if a file is missing,
 damaged or can't be written. A command holds the rows that it works on in memory.
 
+Joins run in the order that they're written, and only an `=` is looked up by an index. One that has
+a cast, a division or a subquery is tried on every pair of rows if it comes after another
+condition. Each ALTER, DROP or replacement resolves every view again, so a script that changes each
+of 600 views takes some 12 seconds.
+
 ## The SQL
 
     CREATE TABLE t (a INTEGER, b TEXT, c BOOLEAN)
@@ -118,10 +123,12 @@ operations, WITH and subqueries (src/lineage_rules.stet).
 - `unused` never finds a column that a view needs, and finds each one that nothing was traced to.
 - A DROP without CASCADE is refused if a view needs what it names. With CASCADE, all that needs
   something that goes is marked to go too.
+- Nothing is marked to go unless it's named, is traced to something that goes, or has no column
+  left.
 
 Only tested: resolving SQL to the right plan, that nothing but a need can change a view's rows,
-that no more is traced than is needed, the role that each need is shown in, and reading a question
-and printing its answer.
+that no more is traced than is needed, that a DROP takes just what was marked, the role that each
+need is shown in, and reading a question and printing its answer.
 
 **Proved about stored results**
 - Adding to a table's rows, replacing them or installing a view's new definition gives up the saved
@@ -137,18 +144,21 @@ are right, and that ADD and DROP leave the rows of a stored view alone if its co
   that's been dropped.
 - A change takes the lock for itself, builds on the version that it loaded, and switches over once.
   By then each row file that the new version names is either one that it meant to keep, or has been
-  saved with the new rows.
+  saved with the new rows. Those saves are durable, and `apply` and `load` only succeed after them.
+- `init` only saves after it has taken the lock, and its checks for a catalog and for rows have
+  found nothing.
 - New row files carry a later version number than any that the old version names, and clearing up
   spares each file of the current version.
 - `plan` and the commands that only look never save or remove a file, and a change that's refused
   saves no version.
 
-Only tested: that the switch is atomic, which rests on the standard library's save, and that the
-lock is held from the load to the end.
+Only tested: that the switch is atomic, which rests on the standard library's save, that the lock is
+held from the load to the end, that each file has the right path, and that clearing up spares other
+people's files and the later rows under an old manifest.
 
 **Checked as it runs, before anything is saved**
-- After a rename, every view has exactly the plan that it had. Installing that schema is proved to
-  touch no rows.
+- After a rename, every view has exactly the plan that it had, and every column its type.
+  Installing that schema is proved to touch no rows.
 - After a DROP, each view that's left has the expected columns and the same dependencies.
 - Each file that a change keeps is one of the old version's. A catalog that's read with a row file
   left out, or two for one table, counts as damaged.
