@@ -1,14 +1,6 @@
 # Notes
 
 ## Open questions about the spec
-- **Does a new name travel up through the views?** Here it doesn't. A view keeps its column names
-  as well as its rows, so `SELECT a` becomes `SELECT b AS a`, and nothing that reads the view
-  breaks. To pass the name on, rename the view's column too.
-- **What happens to a view that filters or joins on a column that's removed?** The removal is
-  refused. With `CASCADE` the whole view goes, since leaving out a condition would silently show
-  other rows.
-- **When are stored results rebuilt?** In the same change that makes them out of date, so nobody
-  ever reads a stale one.
 - **Which SQL?** The spec names none. It's a subset of standard SQL, which follows PostgreSQL
   where databases differ. Which one were the old views written for? These are accepted here with
   another meaning than in PostgreSQL, and could be refused instead:
@@ -16,14 +8,6 @@
   - In `SELECT a ISNULL`, the second word is an alias.
   - `CAST(a AS TEXT)` isn't named `a`, so `ORDER BY a` sorts by the column and not the cast.
   - A `--` comment runs on past a carriage return that has no line feed.
-- **Should several replacements take effect together?** Here they're made one at a time. So a view
-  has to be replaced before a reader uses its new column, and after a reader gives up an old one.
-  A `*` above the replacement may get just the old columns. Otherwise a folder of changed views
-  could be applied in any order.
-- **Should a guard reach into another view?** Here it doesn't. A view is computed before the query
-  that reads it, so its division by zero fails that query even in a branch of CASE that isn't taken.
-- **Should `CREATE OR REPLACE VIEW` turn a stored view into a plain one?** Here it does, and the
-  plan doesn't point that out. PostgreSQL refuses.
 
 ## Rules that must always hold
 1. A rename leaves every view's rows exactly as they were, even where names could collide.
@@ -34,8 +18,13 @@
 4. A stored result is always what its query would give now.
 5. After a kill, the whole catalog is either the old version or the new one.
 6. Looking, planning or being refused changes nothing.
+7. However I order a run of CREATE statements for different names, it's refused every time, or
+   gives the same views, columns and rows.
+8. A catalog that an earlier release saved opens, and each view has the same columns and rows.
 
 ## Other rules that a user would notice
+- A new name doesn't travel up by itself. A view keeps its column names, so `SELECT a` becomes
+  `SELECT b AS a`. To pass the name on, rename the view's column too.
 - No view gains a column unless it's redefined. When its source gains one, its `*` is spelled out.
 - A rewrite keeps the rest of a view's layout and comments, and the comment above its CREATE.
 - If a view can't be rewritten to keep its meaning, the change is refused and names the view.
@@ -46,10 +35,17 @@
 - A column in ORDER BY is needed even without a LIMIT, since the order is part of a view's rows.
 - All that decides a subquery's answer counts as a `value` of the output that the subquery is in.
 - With `CASCADE`, a view loses just the outputs whose values came from what's removed. If none is
-  left, the view goes.
-- The only column of a table or a view can't be dropped.
-- `CREATE OR REPLACE` matches columns by name. It's refused if it leaves out one that's needed,
-  gives one a type that a reader can't take, or makes a cycle.
+  left, the view goes. So does a view that filters or joins on what's removed.
+- A run of CREATE statements takes effect together. Any other statement ends it, and defining a
+  name a second time begins a new one.
+  - Each name in it means the definition at its end, so a `*` there gets the new columns.
+  - Only the end state is judged. It's refused for a cycle, or if a view needs a column that's gone
+    or can't take its type. Views outside the run keep their columns, which are matched by name.
+  - Each statement is reported after those that it reads. "may change" follows the final
+    definitions, and lists only outputs that existed before the run.
+- A replacement may change whether a view is stored. The first line under its `replace` line then
+  says `stop storing` or `start storing`.
+- Stored results are rebuilt in the same change that makes them out of date.
 - A change is refused if a stored view can't be rebuilt, as after a division by zero.
 - Names are folded to lower case (A to Z only) unless they're in double quotes, on the command
   line too. The columns of a view, a WITH or a subquery in FROM need different names.
@@ -60,6 +56,8 @@
 - A condition that's false or NULL guards a division, a cast or a subquery that's written after it,
   in a query, an UPDATE or a DELETE. Nothing guards an overflow but CASE, and a join with an empty
   table isn't a guard.
+- A guard doesn't reach into another view. That's computed first, so its division by zero fails a
+  query even in a branch of CASE that isn't taken.
 - An aggregate in a subquery has to use a column of that subquery, or none.
 - A query that could overflow the stack is refused: about 100 levels of parentheses, 500 operands
   in a row, or 2,000 sides of a UNION. The last is only noticed when its rows are computed.
