@@ -230,6 +230,22 @@ test "a refused script doesn't remove the newer rows under an old manifest" with
   })
 }
 
+test "an old manifest doesn't cost the rows of the tables that were made since" with scenarios {
+  with_shop(() => {
+    older = read_file_bytes("db/catalog") else panic("it was saved")
+    _ = printed("db apply", "CREATE TABLE a (x INT); INSERT INTO a VALUES (1)")
+    _ = printed("db apply", "CREATE TABLE b (y INT); INSERT INTO b VALUES (2)")
+    newer = read_file_bytes("db/catalog") else panic("it was saved")
+
+    write_file("db/catalog", older)
+    command = each("db apply", "db apply add.sql", "db load orders more.csv")
+    result = run_command(command, input: "nonsense")
+    write_file("db/catalog", newer)
+    expect printed("db query --csv 'SELECT * FROM a, b'") == "x,y\n1,2\n"
+    expect result.exit_code == 3 and result.stderr.contains("catalog is older")
+  })
+}
+
 test "whatever fails, a change of rows is made everywhere or nowhere" with scenarios {
   with_shop(() => check_all_or_nothing("db apply pay.sql", reads: reads))
 }
