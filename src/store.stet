@@ -171,8 +171,11 @@ pub fn commit(folder: Path, was: Manifest, draft: Draft) -> Manifest {
     every kept in was.files { kept.version < file.version }
   }
 
+  // The old version is made durable first, so no power cut leaves rows two versions ahead.
+  claim before save_rows(_, _, _) { io.sync_parent returned _ }
+
   claim before remove_unlisted(_, current) { switch_to(_, current) returned _ }
-  claim never uses files except [save_rows, switch_to, remove_unlisted]
+  claim never uses files except [io.sync_parent, save_rows, switch_to, remove_unlisted]
 
   version = was.version + 1
   var files = was.files.filter(file => draft.kept.has(file.id))
@@ -232,6 +235,11 @@ fn switch_to(folder: Path, manifest: Manifest) {
 pub fn remove_unlisted(folder: Path, manifest: Manifest) {
   claim before remove_rows(_, name) {
     every file in manifest.files { file.name() != name }
+  }
+
+  // No rows are removed that are two or more versions later than the manifest.
+  claim before remove_rows(_, name) {
+    if version_in(name) is some(version) { version - manifest.version < 2 }
   }
 
   claim before remove_rows(_, _) { io.sync_parent returned _ }

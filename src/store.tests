@@ -122,3 +122,50 @@ test "no old manifest, if it's put back, costs the rows that replaced its own" {
 
   expect io.list_names("db/rows") == newest and is_stopped
 }
+
+// Clears up, as each change does first, and saves a version with one more table. That leaves every
+// older manifest all of its files.
+fn add_table() -> Manifest {
+  was = load("db")
+  remove_unlisted("db", was)
+  id = was.next_id
+  commit("db", was, Draft {
+    next_id: id + 1,
+    definitions: was.definitions + [Definition { id, name: "t{id}", form: :table([]) }],
+    kept: Set.of(was.files.map(file => file.id)),
+    fresh: Map.of_pairs([(id, pack(one_row(id)))]),
+  })
+}
+
+test "rows that are two or more versions later stop the clearing up, and nothing is removed" {
+  create("db")
+  history = List.filled_by(5, _ => add_table())
+  behind = each(0..5)
+  switch_to("db", history[4 - behind])
+  Fs.files["db/rows/.2-2.38ceaaf11113cd12.saving~"] = []
+  present = io.list_names("db/rows")
+  if behind >= 2 {
+    expect remove_unlisted("db", load("db")) fails Problem.outdated
+    expect io.list_names("db/rows") == present
+  } else {
+    remove_unlisted("db", load("db"))
+    expect io.list_names("db/rows").size == 5 - behind
+  }
+}
+
+// The disk that's left by a change that's killed after this many of its writes and syncs.
+fn killed_after(changes: Int) -> FakeDisk {
+  Disk.snapshot_at = changes
+  _ = add_table()
+  Disk.at_snapshot()
+}
+
+test "kills and power cuts, one after another, never make the manifest look old" {
+  create("db")
+  with Fs, Disk, FileInfo, FileControl = killed_after(each(0..14)) {
+    with Fs, Disk, FileInfo, FileControl = killed_after(each(0..18)) {
+      Disk.restart(each(0..4))
+      expect add_table().files.all(file => load_rows("db", file) == one_row(file.id))
+    }
+  }
+}
