@@ -66,6 +66,7 @@
   the catalog.
 - The next `apply` or `load`, even one that's then refused, removes what a killed run left in rows/:
   unfinished saves, and unlisted files with names like `12-3`. Anything else there is left alone.
-- If a row file is missing and there are later ones, as when an old copy of the file `catalog` is
-  put back, `apply` and `load` stop with exit code 3 and remove nothing.
+- If a row file is two or more versions later than the file `catalog`, as when an old copy of that
+  is put back, `apply` and `load` stop with exit code 3 and remove nothing. One version is enough if
+  a file of its own is missing too. No kills or power cuts can bring that on.
 - `init` refuses a folder that has a catalog, or anything in rows/.

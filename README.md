@@ -75,6 +75,11 @@ A dependency's role is `value`, or one that decides rows: `filter`, `join`, `gro
 The exit code is 1 if a request is refused, 2 for a wrong command line, and 3 if a file is missing,
 damaged or can't be written. A command holds the rows that it works on in memory.
 
+If you put an old copy of the file `catalog` back, `apply` and `load` stop with exit code 3 and remove
+nothing. That has a limit: a copy that's just one version old, and still has all of its own row
+files, looks like a run that was killed. The next `apply` or `load`, even one that's refused, then
+clears the rows that the later version added.
+
 Joins run in the order that they're written, and only an `=` is looked up by an index. One that has
 a cast, a division or a subquery is tried on every pair of rows if it comes after another
 condition. Each ALTER, DROP or replacement resolves every view again, so a script that changes each

@@ -67,7 +67,7 @@ pub type Problem =
   | no_catalog
   | not_empty
   | damaged(file: Text)
-  | outdated
+  | outdated(later_file: Text)
   | switch_in_doubt(io.Error)
 
 pub fn Problem.explanation(self) -> Text {
@@ -75,7 +75,7 @@ pub fn Problem.explanation(self) -> Text {
     :no_catalog => "there's no catalog here. To make one, use init"
     :not_empty => "there's already a catalog here, or the rows of one"
     :damaged(file) => "the file {file} is damaged"
-    :outdated => "the file catalog is older than the files in rows/, and some of its own are gone"
+    :outdated(later_file) => "the file catalog is older than {later_file}, so nothing is changed"
     :switch_in_doubt(reason) => "the whole change may or may not have been saved: {reason}"
   }
 }
@@ -177,6 +177,9 @@ pub fn commit(folder: Path, was: Manifest, draft: Draft) -> Manifest {
   claim before remove_unlisted(_, current) { switch_to(_, current) returned _ }
   claim never uses files except [io.sync_parent, save_rows, switch_to, remove_unlisted]
 
+  // The run that saved `was` may have been killed before its own sync.
+  io.sync_parent("{folder}/catalog")
+
   version = was.version + 1
   var files = was.files.filter(file => draft.kept.has(file.id))
   for id, packed in draft.fresh {
@@ -250,9 +253,13 @@ pub fn remove_unlisted(folder: Path, manifest: Manifest) {
   unlisted = present.filter(name => is_ours(name) and not listed.has(name))
   if unlisted.is_empty() { return }
 
-  // No kill loses a listed file, so this manifest is an old copy, and the later rows are the data.
-  has_later = unlisted.any(name => version_in(name) is some(version) and version > manifest.version)
-  if has_later and not Set.of(present).has_all(listed) { fail Problem.outdated }
+  // No crash loses a listed file, or leaves rows beyond the next version. So if either has
+  // happened, this manifest is an old copy, and the later rows are the data.
+  leeway = if Set.of(present).has_all(listed) { 1 } else { 0 }
+  too_late = unlisted.first_where(
+    name => version_in(name) is some(version) and version > manifest.version + leeway
+  )
+  if too_late is some(name) { fail Problem.outdated("rows/{name}") }
 
   // A run that was killed may not have made this manifest durable, and a power cut would then
   // bring back the one before it, which needs these files.

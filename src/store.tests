@@ -33,7 +33,7 @@ test "a commit replaces the files that changed, and keeps the others" {
 test "a power cut at any point leaves both tables old or both new" {
   create("db")
   _ = write_both(7)
-  Disk.power_loss_after = each(0..24)
+  Disk.power_loss_after = each(0..25)
   is_done = (write_both(8).version == 2) catch _ { false }
   Disk.restart(each(0..10))
   found = load("db").files.map(file => load_rows("db", file))
@@ -145,7 +145,7 @@ test "rows that are two or more versions later stop the clearing up, and nothing
   Fs.files["db/rows/.2-2.38ceaaf11113cd12.saving~"] = []
   present = io.list_names("db/rows")
   if behind >= 2 {
-    expect remove_unlisted("db", load("db")) fails Problem.outdated
+    expect remove_unlisted("db", load("db")) fails Problem.outdated(_)
     expect io.list_names("db/rows") == present
   } else {
     remove_unlisted("db", load("db"))
@@ -162,7 +162,7 @@ fn killed_after(changes: Int) -> FakeDisk {
 
 test "kills and power cuts, one after another, never make the manifest look old" {
   create("db")
-  with Fs, Disk, FileInfo, FileControl = killed_after(each(0..14)) {
+  with Fs, Disk, FileInfo, FileControl = killed_after(each(0..18)) {
     with Fs, Disk, FileInfo, FileControl = killed_after(each(0..18)) {
       Disk.restart(each(0..4))
       expect add_table().files.all(file => load_rows("db", file) == one_row(file.id))
