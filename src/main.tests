@@ -186,6 +186,18 @@ test "a script that's refused partway changes nothing" with scenarios {
   })
 }
 
+test "SQL that would lose rows or a WHERE is refused, with its place" with scenarios {
+  with_shop(() => {
+    query =
+      run_command("db query 'SELECT count(*) FROM best, paid RIGHT JOIN totals ON id = total'")
+    expect query.exit_code == 1 and query.stderr.starts_with("lineage: line 1, column 33: ")
+
+    sql = "\nCREATE VIEW big AS SELECT id FROM paid -- only the big ones\rWHERE amount > 9\n;\n"
+    change = run_command("db {each("plan", "apply")}", input: sql)
+    expect change.exit_code == 1 and change.stderr.starts_with("lineage: line 2, column 40: ")
+  })
+}
+
 test "what show prints makes the same catalog again" with scenarios {
   with_shop(() => {
     _ = printed("db apply", `CREATE VIEW "Odd" AS SELECT 1 AS one -- last word`)
