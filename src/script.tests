@@ -60,6 +60,65 @@ test "a mistake in a view is found in the script" {
   expect sql[place..] == "nope FROM t"
 }
 
+// Queries that PostgreSQL reads another way, with a ^ at the fault, and the way to write each.
+const misleading: List<(Text, Text)> = [
+  ("SELECT 1 FROM t, t u ^RIGHT JOIN t v ON TRUE", "CROSS JOIN"),
+  ("SELECT 1 FROM t, t u LEFT JOIN t v ON TRUE ^FULL OUTER JOIN t w ON TRUE", "CROSS JOIN"),
+  ("SELECT 1 FROM t, t u CROSS JOIN t v ^NATURAL RIGHT JOIN (SELECT 1 AS z) w", "CROSS JOIN"),
+  ("SELECT a ^ISNULL FROM t", "IS NULL"),
+  ("SELECT a + 1 ^notNull FROM t", "IS NOT NULL"),
+  ("SELECT a FROM t ^isnull", "AS isnull"),
+  ("SELECT CAST(a AS INT) FROM t ORDER BY b, ^A DESC", "alias"),
+  ("SELECT (CAST(CAST(t.a AS TEXT) AS INT)) FROM t ORDER BY ^(a)", "alias"),
+  ("(SELECT a, CAST(a AS BOOL) FROM t) UNION SELECT 1, TRUE ORDER BY ^a", "alias"),
+  ("SELECT a FROM t ^-- big ones\rWHERE a > 1\n", "line feed"),
+  ("SELECT a FROM t ^--\r\r WHERE (a > 1\r\n)", "line feed"),
+]
+
+test "what PostgreSQL reads another way is refused wherever a query can go" {
+  (query, advice) = misleading[each(0..misleading.size)]
+  nested = each(
+    query,
+    "SELECT 1 WHERE EXISTS ({query})",
+    "SELECT 1 FROM ({query}) s",
+    "WITH unread AS ({query}) SELECT 1",
+  )
+  sql = start + each(
+    "CREATE VIEW x AS {nested}",
+    "CREATE VIEW x AS SELECT 1; CREATE OR REPLACE MATERIALIZED VIEW x (n) AS {nested}",
+    "INSERT INTO t (a) {nested}",
+    "UPDATE t SET a = ({nested})",
+    "DELETE FROM t WHERE EXISTS ({nested})",
+  )
+  (place, message) = (
+    catalog(sql.replace("^", "")).schema.relations.size,
+    "it's accepted",
+  ) catch Refusal(problem) {
+    (problem.at else 0, problem.message)
+  }
+
+  expect message.contains(advice) and place == sql.find('^')
+}
+
+fn rows_of(query: Str) -> Text {
+  answer(catalog(start + "CREATE VIEW x AS {query}"), "SELECT * FROM x")
+}
+
+test "what only looks like that is accepted" {
+  count = "SELECT count(*) FROM t"
+  expect rows_of("{count} CROSS JOIN t u RIGHT JOIN t v ON FALSE") == "3"
+  expect rows_of("{count}, (SELECT 1 FROM t u RIGHT JOIN t v ON FALSE) s") == "9"
+  expect rows_of("{count} FULL JOIN t u ON FALSE, t v LEFT JOIN t w ON FALSE") == "18"
+  expect rows_of(`SELECT a AS isnull, b "notnull" FROM t AS notnull WHERE notnull.a = 1`) == "1 2"
+  expect rows_of("SELECT CAST(a AS BOOL) FROM t ORDER BY {each("t.a", "1", "a + 0")}")
+    == "false;true;true"
+  expect rows_of("SELECT CAST(a AS TEXT) s, CAST(b AS TEXT) FROM t ORDER BY a") == "0 6;1 2;3 -"
+  expect rows_of("SELECT a FROM t UNION SELECT CAST(a AS INT) FROM t ORDER BY a") == "0;1;3"
+  expect rows_of("{count} {each("-- x\r\n", "-- x\r\r\n", "/* x\ry */", "\r")}WHERE a > 1 -- y\r")
+    == "1"
+  expect rows_of("SELECT length('--\rx')") == "4"
+}
+
 test "views can be defined in any order" {
   database = catalog("""
     CREATE VIEW top AS SELECT * FROM middle, side;
