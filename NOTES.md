@@ -1,13 +1,9 @@
 # Notes
 
 ## Open questions about the spec
-- **Which SQL?** The spec names none. It's a subset of standard SQL, which follows PostgreSQL
-  where databases differ. Which one were the old views written for? These are accepted here with
-  another meaning than in PostgreSQL, and could be refused instead:
-  - `FROM a, b RIGHT JOIN c` joins a and b first.
-  - In `SELECT a ISNULL`, the second word is an alias.
-  - `CAST(a AS TEXT)` isn't named `a`, so `ORDER BY a` sorts by the column and not the cast.
-  - A `--` comment runs on past a carriage return that has no line feed.
+- **Should `ORDER BY x` be refused beside other outputs than a CAST?** PostgreSQL also gives the name
+  `x` to `CASE ... ELSE x END` and to `(SELECT x ...)`, and sorts by that output. Here those have no
+  name, so it sorts by the column.
 
 ## Rules that must always hold
 1. A rename leaves every view's rows exactly as they were, even where names could collide.
@@ -52,7 +48,8 @@
 - Integers have 64 bits. Overflow and division by zero are errors, and `/` rounds toward zero.
 - Text is compared by its bytes. LIKE minds case and has no escape, and `lower` and `upper` only
   change A to Z. NULL sorts as the largest value, and ties keep their order.
-- Joins are read from left to right, and a comma is a CROSS JOIN.
+- The SQL is a subset of PostgreSQL's. Joins are read from left to right, and a comma is a CROSS
+  JOIN.
 - A condition that's false or NULL guards a division, a cast or a subquery that's written after it,
   in a query, an UPDATE or a DELETE. Nothing guards an overflow but CASE, and a join with an empty
   table isn't a guard.

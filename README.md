@@ -109,6 +109,16 @@ NOT, IS NULL, IN, BETWEEN, LIKE, CASE, CAST, EXISTS, correlated subqueries, `coa
 `abs`, `lower`, `upper`, `trim`, `length`, `substr`, `count`, `sum`, `min` and `max`. There are no
 fractions, dates, constraints, window functions or recursive queries. NOTES.md has the finer rules.
 
+These would mean something else than in PostgreSQL, so a script or a query that has one is refused,
+with its line and column and a way to write it:
+- a RIGHT or FULL join after a comma in the same FROM
+- ISNULL or NOTNULL as an alias without AS or quotes
+- `ORDER BY x`, where an output is a CAST of `x` with no alias
+- a `--` comment with more text after a carriage return that has no line feed.
+
+A view that an earlier release saved with one keeps its meaning, and follows renames and removals.
+`show` prints it as it is, so it has to be reworded before it can be applied again.
+
 ## How it works
 
 A view resolves to a plan that holds ids and positions, and no names (src/resolve.stet). Lineage is

@@ -1,6 +1,8 @@
 import system { FakeDisk }
+import ./helpers
 import ./refusal { Refusal }
 import ./resolve { resolve_text }
+import ./script
 import ./values { Column }
 
 with Fs, Disk, FileInfo, FileControl = FakeDisk.new()
@@ -48,4 +50,24 @@ test "a rebuild that fails names the view" {
   var database = sample()
   database.set_rows(1, [[:integer(0)]])
   expect database.draft() fails Refusal { message: "in v: division by zero", .. }
+}
+
+test "a saved view that a script can't say any more keeps its meaning, and follows changes" {
+  (sql, rows) = each(
+    ("SELECT count(*) FROM t, t u RIGHT JOIN t v ON v.a = 0", "2"),
+    ("SELECT a ISNULL FROM t NOTNULL", "10;9"),
+    ("SELECT CAST(a AS TEXT) FROM (SELECT a, b FROM t) s ORDER BY a", "9;10"),
+    ("SELECT CAST(a AS TEXT) FROM t ORDER BY a", "9;10"),
+    ("SELECT a FROM t -- big ones\rWHERE b > 1", "10;9"),
+  )
+  store.create("db")
+  var database =
+    helpers.catalog("CREATE TABLE t (a INT, b INT); INSERT INTO t VALUES (10, 1), (9, 2)")
+  _ = database.create("x", "", :view(sql, each(false, true)))
+  for change in ["RENAME a TO c", "DROP b", "ADD a INT", "RENAME TO u"] {
+    database = save(database)
+    expect helpers.answer(database, "SELECT * FROM x") == rows
+    _ = script.run(edit database, "ALTER TABLE t {change}")
+    expect helpers.answer(database, "SELECT * FROM x") == rows
+  }
 }

@@ -3,12 +3,18 @@ import ./database { Database }
 import ./refusal { Refusal }
 import ./resolve { resolve_text }
 import ./script
+import ./statements { parse_script }
 import ./store { Manifest }
 
 pub fn catalog(sql: Str) -> Database {
   var database = Database("unused", Manifest.empty())
   _ = script.run(edit database, sql)
   database
+}
+
+// Runs a script as earlier releases did, which saved views that are refused today.
+pub fn run_leniently(edit database: Database, sql: Str) {
+  _ = script.run_statements(edit database, parse_script(sql, is_strict: false))
 }
 
 // The rows of a query, with a dash for NULL and a semicolon between rows.

@@ -9,11 +9,12 @@ import system
 import ./alter
 import ./database { Database }
 import ./import_csv { import_csv }
+import ./parse_query { parse }
 import ./parser { parse_name }
 import ./questions
 import ./refusal { Refusal, refuse }
 import ./report
-import ./resolve { resolve_text }
+import ./resolve { resolve }
 import ./script
 import ./store
 import ./tokens
@@ -133,7 +134,7 @@ fn run(folder: Path, command: Command) -> Text {
       })
     }
     :query(sql, output) => inspect(folder, database => {
-      resolved = located(sql, () => resolve_text(sql, database.schema.headings))
+      resolved = located(sql, () => resolve(parse(sql, is_strict: true), database.schema.headings))
       rows = database.run(resolved.plan)
       if output.csv {
         report.as_csv(resolved.columns, rows)

@@ -5,11 +5,11 @@ import ./syntax {
   Body, BodyForm, CommonTable, Condition, Direction, Entry, Expression, Item, ItemForm, Join,
   JoinKind, Name, Origin, Query, Select, SetOperation, SortKey, WithClause,
 }
-import ./tokens { Span }
+import ./tokens { Span, spell }
 
 // Parses text that holds one query and nothing else, apart from a closing semicolon.
-pub fn parse(sql: Str) -> Query {
-  var input = Parser(sql)
+pub fn parse(sql: Str, is_strict: Bool = false) -> Query {
+  var input = Parser(sql, is_strict)
   query = parse_query(edit input)
   _ = input.eat(";")
   if not input.is_at_end() { fail input.expected("the end of the query") }
@@ -29,6 +29,8 @@ pub fn parse_query(edit input: Parser) -> Query {
     order.push(sort_key(edit input))
     while input.eat(",") { order.push(sort_key(edit input)) }
   }
+
+  for written in order { check_sort_key(input, body, written.key) }
 
   limit: Int? = if input.eat("limit") { input.integer() } else { none }
   offset = if input.eat("offset") { input.integer() } else { 0 }
@@ -67,6 +69,35 @@ fn sort_key(edit input: Parser) -> SortKey {
   is_descending = not input.eat("asc") and input.eat("desc")
   nulls_first = input.eat("nulls first") or (not input.eat("nulls last") and is_descending)
   SortKey { key, direction: Direction { is_descending, nulls_first } }
+}
+
+// PostgreSQL names a cast after the column in it, so there the key would mean that output.
+fn check_sort_key(input: Parser, body: Body, key: Expression) {
+  :column(none, name) = key.form else return
+  for item in naming_items(body) {
+    if item.form is :value(value, none) and is_cast_of(value, name.text) {
+      column = spell(name.text)
+      input.refuse_if_strict(
+        key.span.start,
+        "ORDER BY {column} could mean the column or its CAST. Give the CAST an alias with AS, "
+          + "and order by that alias for PostgreSQL's meaning, or by {column} for the column",
+      )
+    }
+  }
+}
+
+// The items of the select that names the outputs.
+fn naming_items(body: Body) -> [Item] {
+  match body.form {
+    :select(select) => select.items
+    :nested(query) => naming_items(query.body)
+    :combine(first, _) => naming_items(first.value)
+  }
+}
+
+fn is_cast_of(value: Expression, column: Str) -> Bool {
+  :apply(:to_integer | :to_text | :to_boolean, [operand]) = value.form else return false
+  (operand.form is :column(_, name) and name.text == column) or is_cast_of(operand, column)
 }
 
 // INTERSECT binds more tightly than UNION and EXCEPT.
@@ -116,12 +147,7 @@ fn select(edit input: Parser) -> Select {
     if entry.comma is none { break }
   }
 
-  var joins = List<Join>()
-  if input.eat("from") {
-    joins.push(joined_table(edit input, :inner))
-    while next_join(edit input) is some(join) { joins.push(join) }
-  }
-
+  joins = if input.eat("from") { from_list(edit input) } else { List<Join>() }
   filter = clause(edit input, "where")
   group_at = input.peek(-1).span.end
   var group_by: List<Expression>? = none
@@ -149,8 +175,43 @@ fn item(edit input: Parser) -> ItemForm {
   :value(value, alias(edit input))
 }
 
+// The test that a word stands for in PostgreSQL, if it comes right after a value.
+pub table null_test(word: Str) -> Str? {
+  "isnull"  => "IS NULL"
+  "notnull" => "IS NOT NULL"
+  else      => none
+}
+
 fn alias(edit input: Parser) -> Name? {
+  next = input.peek()
+  if next.kind == :word and null_test(next.text) is some(meaning) {
+    input.refuse_if_strict(
+      next.span.start,
+      "{next.text.upper_ascii()} would be an alias here, unlike in PostgreSQL. "
+        + "Write {meaning} for the test, or AS {next.text} for an alias",
+    )
+  }
+
   if input.eat("as") or input.sees_name() { input.name() } else { none }
+}
+
+fn from_list(edit input: Parser) -> List<Join> {
+  var joins: List<Join> = [joined_table(edit input, :inner)], has_comma = false
+  loop {
+    start = input.start()
+    if input.sees(",") { has_comma = true }
+    join = next_join(edit input) else return joins
+    if has_comma and join.kind.keeps_right {
+      input.refuse_if_strict(
+        start,
+        "a {join.kind.name.upper_ascii()} JOIN after a comma would mean something else than in "
+          + "PostgreSQL. For its meaning, put this join first in the FROM, or in a subquery. "
+          + "To join from left to right, write CROSS JOIN in place of the comma",
+      )
+    }
+
+    joins.push(join)
+  }
 }
 
 fn joined_table(edit input: Parser, kind: JoinKind) -> Join {

@@ -3,9 +3,17 @@ import ./refusal { Refusal, refuse_at }
 import ./syntax { Name }
 import ./tokens { Span, Token, is_reserved, tokenize }
 
-pub type Parser { pub readonly sql: Str, tokens: List<Token>, at: Int = 0 }
+// A strict parser refuses what PostgreSQL would read another way. Scripts and queries get one, but
+// a saved view doesn't, since it may have been accepted earlier and has to keep its meaning.
+pub type Parser { pub readonly sql: Str, is_strict: Bool, tokens: List<Token>, at: Int = 0 }
 
-pub fn Parser.new(sql: Str) -> Parser { Parser { sql, tokens: tokenize(sql) } }
+pub fn Parser.new(sql: Str, is_strict: Bool = false) -> Parser {
+  Parser { sql, is_strict, tokens: tokenize(sql, is_strict) }
+}
+
+pub fn Parser.refuse_if_strict(self, at: Int, message: Str) {
+  if @is_strict { fail refuse_at(at, message) }
+}
 
 // Looking past the end gives the `end` token.
 pub fn Parser.peek(self, ahead: Int = 0) -> read Token {

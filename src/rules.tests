@@ -3,6 +3,7 @@
 import system { FakeDisk }
 import ./database { Database }
 import ./evaluate { Inputs, evaluate }
+import ./helpers { run_leniently }
 import ./impact { dependents, links, rows_of }
 import ./lineage { Part }
 import ./plan { Id }
@@ -261,7 +262,7 @@ test "a new column changes no other view, wherever it's put" (seed: u64) {
       "{alter(relation)} ADD {name} {tangler.kind().name}"
     }
 
-    _ = script.run(edit database, statement)
+    run_leniently(edit database, statement)
     for id, now in pictures(database) { expect id == relation.id() or before.get(id) == now }
   }
 }
@@ -307,7 +308,7 @@ test "a stored result is always what its query gives" (seed: u64)
     for _ in 0..4 {
       statement = tangler.statement(database)
       var changed = copy database
-      _ = script.run(edit changed, statement) catch Refusal(_) { continue }
+      run_leniently(edit changed, statement) catch Refusal(_) { continue }
       can_rebuild = (changed.draft().next_id > 0) catch Refusal(_) { false }
       expect can_rebuild == changed.schema.relations.all((_, view) => {
         not (view.definition.form is :view(sql, true) and answer(changed, sql) is none)
@@ -315,7 +316,7 @@ test "a stored result is always what its query gives" (seed: u64)
 
       if not can_rebuild { continue }
       database = changed
-      _ = script.run(edit never_saved, statement)
+      run_leniently(edit never_saved, statement)
     }
   }
 }

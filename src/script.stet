@@ -10,9 +10,12 @@ import ./tokens { Span, spell }
 // A view that reads a name which isn't defined yet, and the refusal that it gets if it never is.
 type Waiting { statement: Int, missing: Text, refusal: Refusal }
 
-// In a run of CREATE statements, a view can come before what it reads, as when files are joined.
 pub fn run(edit database: Database, sql: Str) -> List<Text> {
-  statements = parse_script(sql)
+  run_statements(edit database, parse_script(sql))
+}
+
+// In a run of CREATE statements, a view can come before what it reads, as when files are joined.
+pub fn run_statements(edit database: Database, statements: [Statement]) -> List<Text> {
   var steps = List<Text>(), waiting = Map<Text, Waiting>()
   for at, next in statements {
     // Nothing else may overtake a view that's waiting, not even another definition of it.

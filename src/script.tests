@@ -87,7 +87,7 @@ test "what PostgreSQL reads another way is refused wherever a query can go" {
     "CREATE VIEW x AS {nested}",
     "CREATE VIEW x AS SELECT 1; CREATE OR REPLACE MATERIALIZED VIEW x (n) AS {nested}",
     "INSERT INTO t (a) {nested}",
-    "UPDATE t SET a = ({nested})",
+    "UPDATE t SET a = (SELECT 1 FROM ({nested}) s)",
     "DELETE FROM t WHERE EXISTS ({nested})",
   )
   (place, message) = (

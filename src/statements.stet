@@ -37,8 +37,8 @@ pub type Alteration =
 
 pub type NewRows = values(List<List<Expression>>) | query(Query)
 
-pub fn parse_script(sql: Str) -> List<Statement> {
-  var input = Parser(sql), statements = List<Statement>()
+pub fn parse_script(sql: Str, is_strict: Bool = true) -> List<Statement> {
+  var input = Parser(sql, is_strict), statements = List<Statement>()
   while not input.is_at_end() {
     if input.eat(";") { continue }
     start = input.start()

@@ -2,7 +2,7 @@
 // that a new name usually collides with something. Some of their expressions fail on some values.
 import random
 import ./database { Database }
-import ./helpers { catalog }
+import ./helpers { catalog, run_leniently }
 import ./refusal { Refusal }
 import ./resolve { Heading, Headings, check_unique, resolve_text }
 import ./script
@@ -46,7 +46,7 @@ pub fn Tangler.catalog(edit self) -> Database {
 
   while database.schema.relations.size < 7 {
     (kind, sql) = @view(database)
-    _ = script.run(edit database, "CREATE {kind} v{database.schema.relations.size - 1} AS {sql}")
+    run_leniently(edit database, "CREATE {kind} v{database.schema.relations.size - 1} AS {sql}")
   }
 
   database

@@ -46,12 +46,12 @@ pub fn spell(name: Str) -> Text {
   if is_plain { name } else { `"` + name.replace(`"`, `""`) + `"` }
 }
 
-// The last token is always of the kind `end`.
-pub fn tokenize(sql: Str) -> List<Token> {
+// The last token is always of the kind `end`. `is_strict` is as for a Parser.
+pub fn tokenize(sql: Str, is_strict: Bool = false) -> List<Token> {
   var input = scan.new(sql), tokens = List<Token>()
   _ = input.eat(byte_order_mark)
   loop {
-    skip_blanks(edit input)
+    skip_blanks(edit input, is_strict)
     start = input.offset()
     (kind, text) = read_token(edit input)
     tokens.push(Token { kind, text, span: Span { start, end: input.offset() } })
@@ -59,12 +59,19 @@ pub fn tokenize(sql: Str) -> List<Token> {
   }
 }
 
-fn skip_blanks(edit input: scan.Scanner) {
+fn skip_blanks(edit input: scan.Scanner, is_strict: Bool) {
   loop {
     input.skip_while(spaces)
     start = input.offset()
     if input.eat("--") {
-      _ = input.eat_until('\n')
+      comment = input.eat_until('\n')
+      if is_strict and comment.trim_end().has('\r') {
+        fail refuse_at(
+          start,
+          "this comment goes on after a carriage return, where PostgreSQL would end it. "
+            + "Put a line feed after the carriage return",
+        )
+      }
     } else if input.eat("/*") {
       _ = input.eat_until_text("*/")
       if not input.eat("*/") { fail refuse_at(start, "this comment isn't closed") }
