@@ -23,6 +23,7 @@
   `SELECT b AS a`. To pass the name on, rename the view's column too.
 - No view gains a column unless it's redefined. When its source gains one, its `*` is spelled out.
 - A rewrite keeps the rest of a view's layout and comments, and the comment above its CREATE.
+  It never turns a view that a script could define into one that would be refused.
 - If a view can't be rewritten to keep its meaning, the change is refused and names the view.
 - A column that's only named where it can't matter, such as an inner output that nothing reads,
   isn't needed. A removal takes it out of the text without `CASCADE`.

@@ -25,6 +25,24 @@ test "a name is passed up by renaming each layer" {
   expect sql_of(database, "w") == "SELECT big.x AS a FROM big"
 }
 
+// A view's query after a change.
+fn rewritten(query: Str, change: Str) -> Text {
+  sql_of(catalog(start + "CREATE VIEW x AS {query}; {change}"), "x")
+}
+
+test "a rename doesn't write what a script can't say" {
+  expect rewritten("SELECT a n FROM t", "ALTER VIEW x RENAME n TO isnull")
+    == `SELECT a "isnull" FROM t`
+  expect rewritten("SELECT a AS n FROM t", "ALTER VIEW x RENAME n TO notnull")
+    == "SELECT a AS notnull FROM t"
+
+  sorted = "SELECT CAST(a AS TEXT), b AS n FROM t ORDER BY n"
+  expect rewritten(sorted, "ALTER TABLE t RENAME a TO n")
+    == "SELECT CAST(t.n AS TEXT), b AS n FROM t ORDER BY 2"
+  expect rewritten(sorted, "ALTER VIEW x RENAME n TO a")
+    == "SELECT CAST(t.a AS TEXT), b AS a FROM t ORDER BY 2"
+}
+
 fn refusal_after(sql: Str) -> Text { refusal_of(start + sql) }
 
 test refusal_after {

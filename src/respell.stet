@@ -8,9 +8,10 @@ import ./edits { Edit, insertion, removal, replacement }
 import ./operators
 import ./scope { Field }
 import ./outline { BlockSite, ItemSite, Outline, Reference, TableSite, ValueSite }
+import ./parse_query { null_test, parse }
 import ./plan { Id, Plan, Select, Slot, Term }
 import ./refusal { Refusal }
-import ./resolve { Headings, Resolved, resolve_text }
+import ./resolve { Headings, Resolved, resolve }
 import ./tokens { spell }
 import ./syntax
 
@@ -33,15 +34,22 @@ table Style      | qualifies: Bool | spells_joins: Bool | renames_aliases: Bool 
 
 // `was` is what `sql` resolved to before the change. Returns none if no style keeps its plan.
 pub fn respell(sql: Str, was: Resolved, goal: Goal) -> Text? {
+  // If a script could say the old text, it has to be able to say the new one, which `show` prints.
+  is_strict = is_allowed_in_scripts(sql)
   for style in Style.all {
     text = edits.apply(sql, Rewriter(sql, was, goal, style).edits())
-    now = resolve_text(text, goal.headings) catch Refusal(_) { continue }
+    now = resolve(parse(text, is_strict), goal.headings) catch Refusal(_) { continue }
     if now.plan == was.plan and now.columns.map(column => column.name) == goal.outputs {
       return text
     }
   }
 
   none
+}
+
+fn is_allowed_in_scripts(sql: Str) -> Bool {
+  _ = parse(sql, is_strict: true) catch Refusal(_) { return false }
+  true
 }
 
 type Rewriter {

@@ -1,4 +1,5 @@
 import ./helpers { catalog }
+import ./resolve { resolve_text }
 
 // The query, after t.a is renamed to b, where the tables were t(a, k) and u(k, b).
 fn after_rename(sql: Str) -> Text {

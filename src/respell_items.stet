@@ -68,9 +68,14 @@ fn Rewriter.alias_edits(self, value: ValueSite, was: Field, name: Str) -> List<E
     return if implied == name { [] } else { [insertion(value.end, " AS {spell(name)}")] }
   }
 
-  has_comment = not (@sql[value.end..alias.span.start].trim().lower_ascii() is "" | "as")
-  if implied != name or has_comment { return renaming(alias, name) }
-  [replacement(tokens.Span { start: value.end, end: alias.span.end }, "")]
+  between = @sql[value.end..alias.span.start].trim().lower_ascii()
+  has_comment = not (between is "" | "as")
+  if implied == name and not has_comment {
+    return [replacement(tokens.Span { start: value.end, end: alias.span.end }, "")]
+  }
+
+  needs_quotes = name != alias.text and between != "as" and null_test(name) is not none
+  if needs_quotes { [replacement(alias.span, "\"{name}\"")] } else { renaming(alias, name) }
 }
 
 // The name that an item which is just a column will have, if it has no alias.
