@@ -164,6 +164,25 @@ test "no kind of subquery tries every pair, whether its key has few values or ma
   expect count_among_many(condition) == :integer(40_000)
 }
 
+// Counts what's selected from o(id, kind, ref, c), whose rows are too many to try every pair. An
+// even id has the kind 'num' and itself as its ref, and an odd one has a ref that can't be cast.
+fn count_from_orders(from: Str) -> Value {
+  var orders = heading(1, "id kind ref c")
+  for at in [1, 2] { orders.columns[at].kind = :text }
+  rows: Rows = List.filled_by(40_000, id => {
+    (kind, ref) = if id % 2 == 0 { ("num", "{id}") } else { ("note", "n/a") }
+    [Value.integer(id), :text(kind), :text(ref), :integer(id / 4)]
+  })
+
+  plan = resolve_text("SELECT count(*) FROM {from}", Map.of_pairs([("o", orders)])).plan
+  evaluate(plan, Map.of_pairs([(1, Frozen.of(rows))]))[0][0]
+}
+
+test "a join on a guarded cast doesn't try every pair" {
+  expect count_from_orders("o JOIN o t ON o.kind = 'num' AND CAST(o.ref AS INT) = t.id")
+    == :integer(20_000)
+}
+
 test "a condition guards those after it" {
   expect answer("SELECT a FROM t, u WHERE b <> 6 AND 20 / (6 - b) = a") == "20"
   expect answer("SELECT a FROM t JOIN u ON b <> 6 AND 20 / (6 - b) = a") == "20"
