@@ -183,6 +183,22 @@ test "a join on a guarded cast doesn't try every pair" {
     == :integer(20_000)
 }
 
+test "no guarded key tries every pair, whichever table it's on and wherever it's written" {
+  set_time_limit(120s)
+  on = each(
+    "o.kind = 'num' AND CAST(o.ref AS INT) = t.id",
+    "t.kind = o.kind AND t.id = CAST(o.ref AS INT)",
+    "o.id % 2 = 0 AND t.c >= 0 AND t.id = (SELECT o.id / (1 - o.id % 2))",
+  )
+  from = each(
+    "o t JOIN o ON {on}",
+    "o, o t WHERE {on}",
+    "o FULL JOIN o t ON {on} WHERE o.c = t.c",
+    "o t WHERE EXISTS (SELECT 1 FROM o WHERE {on})",
+  )
+  expect count_from_orders(from) == :integer(20_000)
+}
+
 test "a condition guards those after it" {
   expect answer("SELECT a FROM t, u WHERE b <> 6 AND 20 / (6 - b) = a") == "20"
   expect answer("SELECT a FROM t JOIN u ON b <> 6 AND 20 / (6 - b) = a") == "20"
