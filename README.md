@@ -80,10 +80,13 @@ nothing. That has a limit: a copy that's just one version old, and still has all
 files, looks like a run that was killed. The next `apply` or `load`, even one that's refused, then
 clears the rows that the later version added.
 
-Joins run in the order that they're written, and only an `=` is looked up by an index. One that has
-a cast, a division or a subquery is tried on every pair of rows if it comes after another
-condition. Each ALTER, DROP or replacement resolves every view again, so a script that changes each
-of 600 views takes some 12 seconds.
+Joins run in the order that they're written, and only an `=` is looked up by an index. These are slow:
+- A join tries every pair of rows if a cast, a division or a subquery that comes before its `=` is
+  in a condition on both tables, or if only such a condition keeps that `=` from failing.
+- WITHs that read the query around them, where each reads the one before it twice, take twice as
+  long for each one more.
+- Each ALTER, DROP or replacement resolves every view again, so a script that changes each of 600
+  views takes some 12 seconds.
 
 ## The SQL
 

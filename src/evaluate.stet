@@ -1,10 +1,11 @@
 // Runs a plan. The rows of a join aren't copied: a cursor says which row of each source is current.
-part evaluate_terms
+part evaluate_shortcuts, evaluate_terms
 
 import ./operators { Aggregate, is_among }
 import ./plan { Id, Plan, Select, Term }
 import ./refusal { refuse }
 import ./schedule { Schedule, Step, schedule }
+import ./shortcuts { Hop, Shortcut, shortcuts }
 import ./syntax { Test }
 import ./row_sets { arrange, combine, distinct }
 import ./values { Row, Rows, Value }
@@ -21,7 +22,9 @@ type Evaluator {
   schedules: [Schedule],       // For each block.
   tables: List<Frozen<Rows>>,  // For each source. It's filled in when its select starts.
   cursor: List<Int>,
-  indexes: Map<Int, Map<Row, List<Int>>> = Map(),  // By source, each built when it's first used.
+  experience: List<Experience>,
+  indexes: Map<Int, Index> = Map(),  // By source, each built when it's first used.
+  shortcuts: Map<Int, Frozen<List<Shortcut>>> = Map(),  // The same.
   results: Map<Int, Frozen<Rows>> = Map(),  // Of the blocks that are read as tables.
   members: Map<(Int, Row), Set<Value>> = Map(),  // Of each IN, by the outer values that it reads.
   member_room: Int,  // How many more can be kept for those that read any.
@@ -43,23 +46,30 @@ type Matches {
 fn Matches.has_enough(self) -> Bool { @one_is_enough and @count > 0 }
 
 pub fn evaluate(plan: Plan, inputs: Inputs) -> Rows {
-  schedules = plan.blocks.map(block => {
+  schedules = schedules_of(plan)
+  var evaluator = Evaluator(plan, inputs, schedules)
+  evaluator.rows(plan.root())
+}
+
+fn schedules_of(plan: Plan) -> List<Schedule> {
+  plan.blocks.map(block => {
     if block.form is :select(select) { schedule(plan, select) } else { Schedule {} }
   })
+}
 
-  var evaluator = Evaluator {
+fn Evaluator.new(plan: Plan, inputs: Inputs, schedules: [Schedule]) -> Evaluator {
+  Evaluator {
     plan,
     inputs,
     schedules,
     tables: List.filled(plan.sources.size, Frozen.of(Rows())),
     cursor: List.filled(plan.sources.size, no_row),
+    experience: List.filled(plan.sources.size, Experience {}),
     // That's room for sets that don't overlap. Keeping any number could take quadratic memory.
     member_room: plan.sources.sum(source => {
       if source is :relation(id) and inputs.get(id) is some(rows) { rows.value.size } else { 0 }
     }),
   }
-
-  evaluator.rows(plan.root())
 }
 
 fn Evaluator.rows(edit self, block: Int) -> Rows {
@@ -124,6 +134,7 @@ fn Evaluator.load(edit self, source: Int) {
     :relation(id) => @inputs.get(id) else panic("the caller supplies all that the plan reads")
     :block(block) if not @plan.blocks[block].outer.is_empty() => {
       _ = @indexes.swap_remove(source)  // The rows differ for each row of the query around it.
+      @experience[source] = Experience {}
       Frozen.of(@rows(block))
     }
     :block(block) => {
@@ -193,11 +204,8 @@ fn Evaluator.join_from(
   }
 
   join = select.joins[step]
-  found = @look_up(join.source, order.steps[step])
-  var has_match = false
-  for at in 0..(found?.size else @tables[join.source].value.size) {
-    if matches.has_enough() { return }
-    row = if found is some(rows) { rows[at] } else { at }
+  var search = Search { rows: @look_up(join.source, order.steps[step]) }, has_match = false
+  while not matches.has_enough() and @next_row(select, order, step, edit search) is some(row) {
     @cursor[join.source] = row
     if not @all_hold(order.steps[step].conditions) { continue }
     has_match = true
@@ -216,14 +224,13 @@ fn Evaluator.go_on(edit self, select: Select, order: Schedule, step: Int, edit m
 }
 
 // Returns the rows whose keys match, or none if the step has no keys and has to try every row.
-fn Evaluator.look_up(edit self, source: Int, step: Step) -> List<Int>? {
+fn Evaluator.look_up(edit self, source: Int, step: Step) -> Frozen<List<Int>>? {
   if step.keys.is_empty() { return none }
   if not @indexes.has(source) {
-    var index = Map<Row, List<Int>>()
+    var index = Index()
     for row in 0..@tables[source].value.size {
       @cursor[source] = row
-      key = @values(step.keys)
-      if not key.has(:null) { index.get_or_insert(key, []).push(row) }
+      add_to(edit index, @values(step.keys), row)
     }
 
     @indexes[source] = index
@@ -231,5 +238,5 @@ fn Evaluator.look_up(edit self, source: Int, step: Step) -> List<Int>? {
 
   probe = @values(step.probes)
   index = @indexes.get(source) else panic("it has just been stored")
-  copy index.get(probe) else []
+  copy index.get(probe) else Frozen.of(List<Int>())
 }

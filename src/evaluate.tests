@@ -1,3 +1,4 @@
+import random
 import ./refusal { Refusal }
 import ./resolve { Heading, resolve_text }
 import ./values { Column, Rows, Type, Value }
@@ -184,10 +185,9 @@ test "a join on a guarded cast doesn't try every pair" {
 }
 
 test "no guarded key tries every pair, whichever table it's on and wherever it's written" {
-  set_time_limit(120s)
   on = each(
     "o.kind = 'num' AND CAST(o.ref AS INT) = t.id",
-    "t.kind = o.kind AND t.id = CAST(o.ref AS INT)",
+    "o.id % 2 = t.id * 0 AND t.id = CAST(o.ref AS INT)",
     "o.id % 2 = 0 AND t.c >= 0 AND t.id = (SELECT o.id / (1 - o.id % 2))",
   )
   from = each(
@@ -197,6 +197,83 @@ test "no guarded key tries every pair, whichever table it's on and wherever it's
     "o t WHERE EXISTS (SELECT 1 FROM o WHERE {on})",
   )
   expect count_from_orders(from) == :integer(20_000)
+}
+
+fn pick(edit rng: random.Rng, choices: [Text]) -> Text { choices[rng.below(choices.size)] }
+
+// Mostly an `=` between the two tables. It may divide by a column d, which has the odd zero.
+fn random_condition(edit rng: random.Rng, left: Str, right: Str) -> Text {
+  (x, y) = if rng.below(2) == 0 { (left, right) } else { (right, left) }
+  key = "{y}.{pick(edit rng, ["a", "b"])}"
+  risky = pick(edit rng, ["{x}.a / {x}.d", "{x}.b / {x}.d", "(SELECT count(*) * {x}.b / {x}.d)"])
+  guard =
+    pick(edit rng, ["{x}.d <> 0", "{x}.d <> 0", "{y}.d <> 0", "{x}.d = {y}.a", "{x}.d > {y}.d"])
+  pick(edit rng, [
+    "{x}.a = {key}",
+    "{x}.b + 1 = {key}",
+    "coalesce({x}.b, 1) = {key}",
+    "{guard} AND {risky} = {key}",
+    "{guard} AND {risky} = {key}",
+    "{guard} AND {risky} < {pick(edit rng, [key, "9"])}",
+    "({x}.a IS NULL OR {x}.a <> {key})",
+  ])
+}
+
+fn random_conditions(edit rng: random.Rng, lefts: [Text], rights: [Text]) -> Text {
+  List
+    .filled_by(1 + rng.below(3) / 2, _ => {
+      random_condition(edit rng, pick(edit rng, lefts), pick(edit rng, rights))
+    })
+    .join(" AND ")
+}
+
+fn random_joins(edit rng: random.Rng, tables: [Text]) -> Text {
+  var sql = tables[0]
+  for at in 1..tables.size {
+    kind = pick(edit rng, ["", "", "", "", "", "", "LEFT", "LEFT", "RIGHT", "FULL"])
+    on = random_conditions(edit rng, tables[..at], [tables[at]])
+    sql += " {kind} JOIN {tables[at]} ON {pick(edit rng, [on, on, on, "TRUE"])}"
+  }
+
+  sql
+}
+
+// The rows of a query on random tables o, l, m and n, with shortcuts and then without any. They're
+// none if it fails.
+fn with_and_without_shortcuts(edit rng: random.Rng, sql: Str) -> (Rows?, Rows?) {
+  var headings = resolve.Headings(), inputs = Inputs()
+  for id, name in ["o", "l", "m", "n"] {
+    headings[name] = heading(id, "id a b d")
+    rows = List.filled_by(1 + rng.below(45), at => {
+      cells = [rng.below(3) + 1, rng.below(20), min(rng.below(20), 1)]
+      "{at} {cells.map(cell => if rng.below(12) == 0 { "-" } else { "{cell}" }).join(" ")}"
+    })
+
+    inputs[id] = table_of(rows.join(";"))
+  }
+
+  plan = resolve_text(sql, headings).plan
+  schedules = schedules_of(plan)
+  var usual = Evaluator(plan, inputs, schedules), plain = Evaluator(plan, inputs, schedules)
+  for source in 0..plan.sources.size { plain.shortcuts[source] = Frozen.of(List<Shortcut>()) }
+  (usual.outcome(), plain.outcome())
+}
+
+fn Evaluator.outcome(edit self) -> Rows? {
+  @rows(@plan.root()) catch Refusal(_) { return none }
+}
+
+test "with shortcuts, a join gives the same rows in the same order, or fails as before" (
+  seed: u64,
+) {
+  var rng = random.new(seed)
+  for _ in 0..10 {
+    tables: List<Text> = if rng.below(2) == 0 { ["o", "l"] } else { ["o", "l", "m"] }
+    filter = pick(edit rng, ["TRUE", random_conditions(edit rng, ["o"], tables[1..])])
+    sql = "SELECT * FROM {random_joins(edit rng, tables)} WHERE {filter}"
+    (usual, plain) = with_and_without_shortcuts(edit rng, sql)
+    expect usual == plain
+  }
 }
 
 test "a condition guards those after it" {

@@ -14,6 +14,11 @@ pub data Step {
   filters: List<Term> = [],
 }
 
+// All that decides whether a row matches, in the order that it's tested.
+pub fn Step.matching(self) -> List<Term> {
+  List.filled_by(@keys.size, at => Term.apply(:equal, [@keys[at], @probes[at]])) + @conditions
+}
+
 pub fn schedule(plan: Plan, select: Select) -> Schedule {
   var result = Schedule { steps: List.filled(select.joins.size, Step {}) }
   for at, join in select.joins {
@@ -48,24 +53,23 @@ pub fn schedule(plan: Plan, select: Select) -> Schedule {
   result
 }
 
-fn needs_guard(term: Term) -> Bool {
+pub fn needs_guard(term: Term) -> Bool {
   term is :subquery(_, _, _)
     or term is :apply(:divide | :remainder | :to_integer | :to_boolean | :substr, _)
     or term.operands().any(needs_guard)
 }
 
 fn Step.add(edit self, plan: Plan, source: Int, condition: Term) {
-  if condition is :apply(:equal, [a, b]) {
-    if can_look_up(plan, source, a, b) { return @add_lookup(a, b) }
-    if can_look_up(plan, source, b, a) { return @add_lookup(b, a) }
-  }
-
-  @conditions.push(condition)
-}
-
-fn Step.add_lookup(edit self, key: Term, probe: Term) {
+  (key, probe) = key_and_probe(plan, source, condition) else return @conditions.push(condition)
   @keys.push(key)
   @probes.push(probe)
+}
+
+// The two sides of an `=`, if one reads just this source and the other just other ones.
+pub fn key_and_probe(plan: Plan, source: Int, condition: Term) -> (Term, Term)? {
+  :apply(:equal, [a, b]) = condition else return none
+  if can_look_up(plan, source, a, b) { return (a, b) }
+  if can_look_up(plan, source, b, a) { (b, a) } else { none }
 }
 
 // A comparison with a constant is left as a test, since one scan is cheaper than an index.
