@@ -199,6 +199,11 @@ test "no guarded key tries every pair, whichever table it's on and wherever it's
   expect count_from_orders(from) == :integer(20_000)
 }
 
+test "a subquery whose key is on its second table doesn't try every pair" {
+  subquery = "SELECT 1 FROM o l JOIN o m ON l.id = m.id WHERE m.c = o.id"
+  expect count_from_orders("o WHERE EXISTS ({subquery})") == :integer(10_000)
+}
+
 fn pick(edit rng: random.Rng, choices: [Text]) -> Text { choices[rng.below(choices.size)] }
 
 // Mostly an `=` between the two tables. It may divide by a column d, which has the odd zero.
