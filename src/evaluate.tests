@@ -204,6 +204,30 @@ test "a subquery whose key is on its second table doesn't try every pair" {
   expect count_from_orders("o WHERE EXISTS ({subquery})") == :integer(10_000)
 }
 
+test "no kind of subquery tries every pair, however its key is joined to its first table" {
+  rest = each(
+    "FROM o l, o m WHERE o.id = m.c AND m.id = l.id",
+    "FROM o l LEFT JOIN o m USING (id) WHERE m.c + 1 = o.id + 1",
+    "FROM o l JOIN o m ON l.id = m.id JOIN o n ON n.id = m.id WHERE n.c = o.id",
+    "FROM o l JOIN o m ON l.kind = 'num' AND CAST(l.ref AS INT) = m.id WHERE m.id / 4 = o.id",
+    "FROM o l JOIN o m USING (id) JOIN o n USING (id) WHERE m.kind = o.kind AND n.c = o.id",
+    "FROM o l JOIN o m USING (id) WHERE l.kind = o.kind AND m.c = o.id",
+  )
+  condition = each(
+    "EXISTS (SELECT 1 {rest})",
+    "o.id IN (SELECT l.c {rest})",
+    "o.id = (SELECT max(l.c) {rest})",
+  )
+  expect count_from_orders("o WHERE {condition}") == :integer(10_000)
+}
+
+test "an EXISTS that soon finds a row doesn't list all the others" {
+  rest =
+    each("l.id = m.id WHERE m.kind = o.kind AND l.id <> o.id", "l.kind = m.kind WHERE m.id = o.id")
+  expect count_from_orders("o WHERE EXISTS (SELECT 1 FROM o l JOIN o m ON {rest})")
+    == :integer(40_000)
+}
+
 fn pick(edit rng: random.Rng, choices: [Text]) -> Text { choices[rng.below(choices.size)] }
 
 // Mostly an `=` between the two tables. It may divide by a column d, which has the odd zero.
