@@ -82,7 +82,9 @@ clears the rows that the later version added.
 
 Joins run in the order that they're written, and only an `=` is looked up by an index. These are slow:
 - A join tries every pair of rows if a cast, a division or a subquery that comes before its `=` is
-  in a condition on both tables, or if only such a condition keeps that `=` from failing.
+  in a condition on both tables or on a third, or if only such a condition keeps the `=` from failing.
+- A correlated subquery goes through its first table each time, if its key is on another table and
+  it has a RIGHT or FULL join, or no chain of `=` leads from the key to the first table.
 - WITHs that read the query around them, where each reads the one before it twice, take twice as
   long for each one more.
 - Each ALTER, DROP or replacement resolves every view again, so a script that changes each of 600

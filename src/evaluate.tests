@@ -305,6 +305,24 @@ test "with shortcuts, a join gives the same rows in the same order, or fails as 
   }
 }
 
+test "with shortcuts, a subquery that worked gives the same answer" (seed: u64) {
+  var rng = random.new(seed)
+  for _ in 0..10 {
+    tables: List<Text> = if rng.below(2) == 0 { ["l", "m"] } else { ["l", "m", "n"] }
+    rest = "FROM {random_joins(edit rng, tables)} WHERE {random_conditions(edit rng, ["o"], tables[1..])}"
+    subquery = pick(edit rng, [
+      "EXISTS (SELECT 1 {rest})",
+      "o.b IN (SELECT l.b {rest})",
+      "(SELECT sum(l.id * 50 + coalesce(m.id, 49)) {rest})",
+      "(SELECT l.id * 50 + coalesce(m.id, 49) {rest} LIMIT 1 OFFSET {rng.below(3)})",
+    ])
+    (usual, plain) = with_and_without_shortcuts(edit rng, "SELECT {subquery} FROM o")
+
+    // A row that the key rules out may be skipped before it can fail, as NOTES.md says.
+    expect plain is none or usual == plain
+  }
+}
+
 test "a condition guards those after it" {
   expect answer("SELECT a FROM t, u WHERE b <> 6 AND 20 / (6 - b) = a") == "20"
   expect answer("SELECT a FROM t JOIN u ON b <> 6 AND 20 / (6 - b) = a") == "20"

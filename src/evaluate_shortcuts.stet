@@ -76,12 +76,24 @@ fn Evaluator.worth_trying(
 
 fn Evaluator.follow(edit self, id: ShortcutId, shortcut: Shortcut, effort: Int) -> List<Int>? {
   var rows = List<Int>()
-  for listed in @proposed(id, shortcut) {
-    if rows.size + listed.value.size > effort * rows_per_look_up { return none }
-    rows.extend(listed.value)
+  for at, hop in shortcut {
+    if rows.size > effort { return none }
+
+    // Starting from no row finds those whose keys fail, even if the hop before found nothing.
+    starts = replace(edit rows, []) + [no_row]
+    for start in starts {
+      if at > 0 { @cursor[shortcut[at - 1].source] = start }
+      for listed in @proposed(id, hop) {
+        if rows.size + listed.value.size > effort * rows_per_look_up { return none }
+        rows.extend(listed.value)
+      }
+    }
+
+    rows.sort()
+    rows.dedup()
   }
 
-  rows.sorted()
+  rows
 }
 
 // The lists of the rows that a hop finds. A row whose key fails is listed under the keys before it.

@@ -1,7 +1,8 @@
 // Finds ways to pick out the rows of a table that are worth trying, by an `=` that the schedule
 // can't look up. A shortcut only proposes rows. Each is then tested as it would have been anyway,
 // in the table's order, so a guard still comes before what it guards.
-import ./plan { Plan, Select, Term }
+import ./operators { Operator }
+import ./plan { Join, Plan, Select, Slot, Term }
 import ./schedule { Schedule, key_and_probe, needs_guard }
 
 // A row of the source is worth trying if each of its `keys` equals that probe, as far as the first
@@ -9,17 +10,40 @@ import ./schedule { Schedule, key_and_probe, needs_guard }
 // the query fail, and mustn't be skipped.
 pub data Hop { source: Int, keys: List<Term> = [], probes: List<Term> = [] }
 
-pub type Shortcut = Hop
+// The last hop is to the table whose rows are wanted. Any before it are to tables that are joined
+// later, and each hop's probes may read the rows that the one before it found.
+pub type Shortcut = List<Hop>
 
 // A condition, and whether every row that the select finds has to pass it.
 data Check { term: Term, is_required: Bool }
+
+// The operators of a key or an `=` that are NULL if any operand is.
+const passes_null_on: List<Operator> = [
+  :equal,
+  :add,
+  :subtract,
+  :multiply,
+  :divide,
+  :remainder,
+  :concatenate,
+  :to_integer,
+  :to_text,
+  :to_boolean,
+  :abs,
+  :lower,
+  :upper,
+  :trim,
+  :length,
+  :substr,
+]
 
 // The shortcuts to the rows of the select's join number `at`.
 pub fn shortcuts(plan: Plan, select: Select, order: Schedule, at: Int) -> List<Shortcut> {
   checks = checks_from(select, order, at)
   unknown = Set.of(select.joins[at..].map(join => join.source))
-  (hop, used) = hop_to(plan, checks, select.joins[at].source, unknown)
-  if hop.keys == order.steps[at].keys or hides_failure(checks, used) { [] } else { [hop] }
+  found = paths_to(plan, checks, select.joins[at..])
+    .filter_map(path => shortcut_along(plan, checks, path, unknown))
+  found.filter(shortcut => not (shortcut is [hop] and hop.keys == order.steps[at].keys))
 }
 
 // What's tested of a row of this join and may rule it out, in order.
@@ -32,7 +56,7 @@ fn checks_from(select: Select, order: Schedule, at: Int) -> List<Check> {
   var checks = required(order.last_filters)
   for step in reverse at..select.joins.size {
     checks = required(order.steps[step].filters) + checks
-    is_required = select.joins[step].kind == :inner
+    is_required = has_to_match(select.joins[step], checks)
     checks = order.steps[step].matching().map(term => Check { term, is_required }) + checks
   }
 
@@ -41,22 +65,74 @@ fn checks_from(select: Select, order: Schedule, at: Int) -> List<Check> {
 
 fn required(terms: [Term]) -> List<Check> { terms.map(term => Check { term, is_required: true }) }
 
-// Returns a hop whose probes read none of the `unknown` sources, which include its own, and the
-// positions of the checks that it stands for. It ends at its last `=`, and is empty if it has none.
-fn hop_to(plan: Plan, checks: [Check], source: Int, unknown: Set<Int>) -> (Hop, List<Int>) {
+// A LEFT join has to match too, if a later check drops the rows that it pads.
+fn has_to_match(join: Join, checks: [Check]) -> Bool {
+  join.kind == :inner
+    or checks.any(check => check.is_required and is_null_without(check.term, join.source))
+}
+
+fn is_null_without(term: Term, source: Int) -> Bool {
+  if term is :slot(slot) { return slot.source == source }
+  term is :apply(operator, operands)
+    and passes_null_on.has(operator)
+    and operands.any(operand => is_null_without(operand, source))
+}
+
+// The first join's source alone, and the shortest chain of `=` to it from each later one.
+fn paths_to(plan: Plan, checks: [Check], joins: [Join]) -> List<List<Int>> {
+  var unreached =
+    Set.of(joins[1..].filter(join => has_to_match(join, checks)).map(join => join.source))
+  var paths: List<List<Int>> = [[joins[0].source]], next = 0
+  while next < paths.size {
+    path = copy paths[next]
+    next += 1
+    for check in checks {
+      if not check.is_required { continue }
+      (_, probe) = key_and_probe(plan, path[0], check.term) else continue
+      for slot in plan.slots_in(probe) {
+        if unreached.swap_remove(slot.source) { paths.push(List.filled(1, slot.source) + path) }
+      }
+    }
+  }
+
+  paths
+}
+
+fn shortcut_along(plan: Plan, checks: [Check], path: [Int], unknown: Set<Int>) -> Shortcut? {
+  var hops = Shortcut(), all_used = List<Int>()
+  for source in path {
+    previous = hops.last()?.source
+    (hop, used) =
+      hop_to(plan, checks, source, slot => slot.source == previous or not unknown.has(slot.source))
+    if used.is_empty() { return none }
+    hops.push(hop)
+    all_used.append(used)
+  }
+
+  if hides_failure(checks, all_used) { none } else { hops }
+}
+
+// Returns a hop whose probes only read what's known, and the positions of the checks that it stands
+// for. It ends at its last `=`, and is empty if it has none.
+fn hop_to(
+  plan: Plan,
+  checks: [Check],
+  source: Int,
+  is_known: fn(Slot) -> Bool,
+) -> (Hop, List<Int>) {
   yes = Term.constant(:boolean(true))
   var hop = Hop { source }, used = List<Int>(), width = 0
   for position, check in checks {
     if not check.is_required { continue }
     slots = plan.slots_in(check.term)
     holds = Term.apply(:case_when, [check.term, yes, :constant(:null)])
-    (key, probe) = if slots.all(slot => not unknown.has(slot.source)) {
+    (key, probe) = if slots.all(is_known) {
       (yes, holds)
     } else if slots.all(slot => slot.source == source) {
       (holds, yes)
     } else {
       sides = key_and_probe(plan, source, check.term) else continue
-      if plan.slots_in(sides.1).any(slot => unknown.has(slot.source)) { continue }
+      if not plan.slots_in(sides.1).all(is_known) { continue }
       width = used.size + 1
       sides
     }

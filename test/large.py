@@ -83,3 +83,15 @@ for written in (2, CHAINS * DEPTH // 5):
     if found == old:
         lineage(folder, "apply", "change.sql")
         assert state(folder) == new and len(os.listdir(f"{folder}/rows")) == files
+
+# Keys that are behind a guard, or on a subquery's second table, are looked up too.
+lineage("refs", "init")
+lineage("refs", "apply", script="CREATE TABLE o (id INTEGER, kind TEXT, ref TEXT, c INTEGER)")
+lineage("refs", "load", "o", script="id,kind,ref,c\n" + "".join(
+    f"{n},note,n/a,{n // 4}\n" if n % 2 else f"{n},num,{n},{n // 4}\n" for n in range(ROWS)))
+joined = "FROM o l JOIN o m ON l.id = m.id WHERE m.c = o.id"
+for rest, one_in in [("JOIN o t ON o.kind = 'num' AND CAST(o.ref AS INT) = t.id", 2),
+                     (f"WHERE EXISTS (SELECT 1 {joined})", 4), (f"WHERE id IN (SELECT l.c {joined})", 4),
+                     (f"WHERE id = (SELECT max(l.c) {joined})", 4)]:
+    printed = lineage("refs", "query", "--csv", f"SELECT count(*) FROM o {rest}")
+    assert printed == f"count\n{len(range(0, ROWS, one_in))}\n"
