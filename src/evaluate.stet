@@ -205,12 +205,16 @@ fn Evaluator.join_from(
 
   join = select.joins[step]
   var search = Search { rows: @look_up(join.source, order.steps[step]) }, has_match = false
-  while not matches.has_enough() and @next_row(select, order, step, edit search) is some(row) {
-    @cursor[join.source] = row
-    if not @all_hold(order.steps[step].conditions) { continue }
-    has_match = true
-    if join.kind.keeps_right { matches.is_matched[step][row] = true }
-    @go_on(select, order, step, edit matches)
+  while @next_stretch(select, order, step, edit search) {
+    for at in search.start..search.end {
+      row = if search.rows is some(rows) { rows.value[at] } else { at }
+      @cursor[join.source] = row
+      if not @all_hold(order.steps[step].conditions) { continue }
+      has_match = true
+      if join.kind.keeps_right { matches.is_matched[step][row] = true }
+      @go_on(select, order, step, edit matches)
+      if matches.has_enough() { return }
+    }
   }
 
   if join.kind.keeps_left and not has_match {

@@ -10,52 +10,56 @@ type Experience {
   indexes: Map<(ShortcutId, Int), Index> = Map(),  // By how many of the hop's keys they have.
 }
 
-// One pass over the rows that a join tries. With no list, that's all of the table's.
-type Search { rows: Frozen<List<Int>>?, at: Int = 0, is_narrowed: Bool = false }
+// One pass over the rows that a join tries. With no list, that's all of the table's. It goes a
+// stretch at a time, from `start` to `end`, and may take a shortcut before each.
+type Search { rows: Frozen<List<Int>>?, start: Int = 0, end: Int = 0 }
 
 data ShortcutId { step: Int, number: Int }
 
-// A shortcut is first allowed this many look-ups, and then twice as many whenever the search has
-// tried as many rows. So an EXISTS that soon finds a row never pays for a long one.
-const least_effort = 8
-const rows_per_look_up = 16  // About how many can be listed in the time of one.
+// Each stretch is twice as long as the last, and a shortcut is given up if it would take longer
+// than the stretch. So an EXISTS that soon finds a row never pays for a long one.
+const first_stretch = 8
 
-fn Evaluator.next_row(
+// About how the time to try a row compares with that to hop from one, and to list one.
+const tries_per_hop = 4
+const listed_per_try = 16
+
+// Moves the search on, and returns whether it has any rows left.
+fn Evaluator.next_stretch(
   edit self,
   select: Select,
   order: Schedule,
   step: Int,
   edit search: Search,
-) -> Int? {
+) -> Bool {
   source = select.joins[step].source
   size = @tables[source].value.size
-  effort = least_effort + search.at
-  is_due = effort.is_power_of_two() and effort < (search.rows?.value.size else size) - search.at
+  count = search.rows?.value.size else size
+  @experience[source].tried += search.end - search.start
+  search.start = search.end
+  search.end = min(2 * search.start + first_stretch, count)
 
   // An index can't pay for a table that's only gone through once.
-  if is_due and not search.is_narrowed and @experience[source].tried >= size {
+  if search.end < count and @experience[source].tried >= size {
+    effort = search.end - search.start
     if @worth_trying(select, order, step, effort) is some(rows) { search.narrow_to(rows) }
   }
 
-  row = if search.rows is some(rows) { try rows.value.get(search.at) } else { search.at }
-  if row == size { return none }
-  search.at += 1
-  @experience[source].tried += 1
-  row
+  search.start < search.end
 }
 
-// Of the rows that are still to be tried, keeps just these.
+// Of the rows that are still to be tried, keeps just these, as one last stretch.
 fn Search.narrow_to(edit self, proposed: [Int]) {
   kept = proposed.filter(row => {
-    rows = @rows else return row >= @at
-    left = rows.value[@at..]
+    rows = @rows else return row >= @start
+    left = rows.value[@start..]
     left.get(left.partition_point(other => other < row)) == row
   })
 
-  self = Search { rows: Frozen.of(kept), is_narrowed: true }
+  self = Search { end: kept.size, rows: Frozen.of(kept) }
 }
 
-// Returns in order the rows that a shortcut proposes, if one can with this much effort.
+// Returns in order the rows that a shortcut proposes, if one can in the time of `effort` tries.
 fn Evaluator.worth_trying(
   edit self,
   select: Select,
@@ -77,14 +81,14 @@ fn Evaluator.worth_trying(
 fn Evaluator.follow(edit self, id: ShortcutId, shortcut: Shortcut, effort: Int) -> List<Int>? {
   var rows = List<Int>()
   for at, hop in shortcut {
-    if rows.size > effort { return none }
+    if rows.size * tries_per_hop > effort { return none }
 
     // Starting from no row finds those whose keys fail, even if the hop before found nothing.
     starts = replace(edit rows, []) + [no_row]
     for start in starts {
       if at > 0 { @cursor[shortcut[at - 1].source] = start }
       for listed in @proposed(id, hop) {
-        if rows.size + listed.value.size > effort * rows_per_look_up { return none }
+        if rows.size + listed.value.size > effort * listed_per_try { return none }
         rows.extend(listed.value)
       }
     }
