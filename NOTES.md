@@ -54,8 +54,8 @@
 - A condition that's false or NULL guards a division, a cast or a subquery that's written after it,
   in a query, an UPDATE or a DELETE. Nothing guards an overflow but CASE, and a join with an empty
   table isn't a guard.
-- An `=` on a table that's joined later may rule a row out before its other conditions are tested,
-  so one of those that would fail on that row may not.
+- A correlated subquery's key may rule out a row of a table that's joined earlier before anything
+  else is tested on it. So a condition that would fail on just such rows may not fail the query.
 - A guard doesn't reach into another view. That's computed first, so its division by zero fails a
   query even in a branch of CASE that isn't taken.
 - An aggregate in a subquery has to use a column of that subquery, or none.

@@ -211,6 +211,7 @@ test "no kind of subquery tries every pair, however its key is joined to its fir
     "FROM o l JOIN o m ON l.id = m.id JOIN o n ON n.id = m.id WHERE n.c = o.id",
     "FROM o l JOIN o m ON l.kind = 'num' AND CAST(l.ref AS INT) = m.id WHERE m.id / 4 = o.id",
     "FROM o l JOIN o m USING (id) JOIN o n USING (id) WHERE m.kind = o.kind AND n.c = o.id",
+    "FROM o l JOIN o m USING (id) WHERE l.id % 2 = 0 AND m.id / 4 = o.id",
     "FROM o l JOIN o m USING (id) WHERE l.kind = o.kind AND m.c = o.id",
   )
   condition = each(

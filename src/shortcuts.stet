@@ -41,9 +41,17 @@ const passes_null_on: List<Operator> = [
 pub fn shortcuts(plan: Plan, select: Select, order: Schedule, at: Int) -> List<Shortcut> {
   checks = checks_from(select, order, at)
   unknown = Set.of(select.joins[at..].map(join => join.source))
-  found = paths_to(plan, checks, select.joins[at..])
-    .filter_map(path => shortcut_along(plan, checks, path, unknown))
-  found.filter(shortcut => not (shortcut is [hop] and hop.keys == order.steps[at].keys))
+  paths_to(plan, checks, select.joins[at..]).filter_map(path => {
+    (hops, used) = try hops_along(plan, checks, path, unknown)
+    is_of_use = if hops is [hop] {
+      hop.keys != order.steps[at].keys and not hides_failure(checks, used)
+    } else {
+      // Only the key of a correlated subquery rules out the rows of earlier tables.
+      hops[0].probes.flat_map(probe => plan.slots_in(probe)).any(slot => not select.owns(slot))
+    }
+
+    if is_of_use { hops } else { none }
+  })
 }
 
 // What's tested of a row of this join and may rule it out, in order.
@@ -98,7 +106,13 @@ fn paths_to(plan: Plan, checks: [Check], joins: [Join]) -> List<List<Int>> {
   paths
 }
 
-fn shortcut_along(plan: Plan, checks: [Check], path: [Int], unknown: Set<Int>) -> Shortcut? {
+// Returns a hop to each source of the path, and the positions of the checks that they stand for.
+fn hops_along(
+  plan: Plan,
+  checks: [Check],
+  path: [Int],
+  unknown: Set<Int>,
+) -> (Shortcut, List<Int>)? {
   var hops = Shortcut(), all_used = List<Int>()
   for source in path {
     previous = hops.last()?.source
@@ -109,7 +123,7 @@ fn shortcut_along(plan: Plan, checks: [Check], path: [Int], unknown: Set<Int>) -
     all_used.append(used)
   }
 
-  if hides_failure(checks, all_used) { none } else { hops }
+  (hops, all_used)
 }
 
 // Returns a hop whose probes only read what's known, and the positions of the checks that it stands
