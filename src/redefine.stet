@@ -37,7 +37,7 @@ pub fn with_column_names(schema: Schema, view: Str, sql: Str, names: [Text]) -> 
 
   respelled(view, sql, schema.headings, Goal {
     headings: schema.headings,
-    changed: none,
+    changed: [],
     outputs: names,
   })
 }
@@ -75,7 +75,7 @@ pub fn replace_view(schema: Schema, view: Definition, now: resolve.Resolved) -> 
     trimmed = cut(sql, resolve_text(sql, schema.headings), gone, Set())
     goal = Goal {
       headings: after,
-      changed: view.name,
+      changed: [view.name],
       outputs: relation.columns.map(column => column.name),
     }
 

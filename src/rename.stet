@@ -25,7 +25,7 @@ pub fn rename_column(schema: Schema, id: Id, position: Int, name: Str) -> Schema
     :view(sql, _) => {
       goal = Goal {
         headings: schema.headings,
-        changed: none,
+        changed: [],
         outputs: columns.map(column => column.name),
       }
 
@@ -52,7 +52,7 @@ pub fn with_readers_following(
     if not relation.reads.has(changed.id) { return relation.definition }
     goal = Goal {
       headings,
-      changed: changed.name,
+      changed: [changed.name],
       outputs: relation.columns.map(column => column.name),
     }
 

@@ -15,9 +15,9 @@ import ./resolve { Headings, Resolved, resolve }
 import ./tokens { spell }
 import ./syntax
 
-// `headings` are those after the change, and `changed` is the name there of the relation that
-// changed, if one did. `outputs` are the names that the view's own columns are to have.
-pub data Goal { headings: read Headings, changed: Text?, outputs: List<Text> }
+// `headings` are those after the change, and `changed` are the names there of the relations that
+// changed. `outputs` are the names that the view's own columns are to have.
+pub data Goal { headings: read Headings, changed: List<Text>, outputs: List<Text> }
 
 // Each style does all that the one before it does:
 // - `plain` changes the names that changed.
@@ -83,7 +83,7 @@ fn Rewriter.new(sql: Str, was: Resolved, goal: Goal, style: Style) -> Rewriter {
 
   for source, site in was.outline.tables {
     rewriter.aliases.push(rewriter.new_alias(source, site))
-    if rewriter.is_changed(source) and rewriter.changed_heading() is some(heading) {
+    if rewriter.new_heading(source) is some(heading) {
       names = heading.columns.map(column => column.name)
       rewriter.new_names.extend(
         names.filter(name => not site.columns.any(before => before.name == name))
@@ -143,21 +143,27 @@ fn Rewriter.new_alias(self, source: Int, site: TableSite) -> Text {
   )
 }
 
-fn Rewriter.changed_heading(self) -> read resolve.Heading? { @goal.headings.get(try @goal.changed) }
+// What the source's relation is called after the change, if it's one that changed.
+fn Rewriter.changed_name(self, source: Int) -> read Text? {
+  :relation(id) = @plan.sources[source] else return none
+  @goal.changed.first_where(name => @goal.headings.get(name)?.id == id)
+}
 
-fn Rewriter.is_changed(self, source: Int) -> Bool {
-  @changed_heading() is some(heading) and @plan.sources[source] == :relation(heading.id)
+fn Rewriter.is_changed(self, source: Int) -> Bool { @changed_name(source) is not none }
+
+fn Rewriter.new_heading(self, source: Int) -> read resolve.Heading? {
+  @goal.headings.get(try @changed_name(source))
 }
 
 // What a name in a FROM has to become.
 fn Rewriter.table_name(self, source: Int, written: Str) -> Text {
   if @plan.sources[source] is :block(_) { return @common_name(written) }
-  if @is_changed(source) and @goal.changed is some(name) { name } else { written }
+  if @changed_name(source) is some(name) { name } else { written }
 }
 
 // What a name from a WITH has to become.
 fn Rewriter.common_name(self, written: Str) -> Text {
-  if not @style.renames_aliases or @goal.changed != written { return written }
+  if not @style.renames_aliases or @goal.changed.all(name => name != written) { return written }
   first_free(written, name => {
     @goal.headings.has(name)
       or @outline.with_clauses.any(clause => clause.tables.any(common => common.name.text == name))
@@ -191,7 +197,7 @@ fn Rewriter.spells_joins_of(self, select: Select) -> Bool {
 
 // What a column is called after the change.
 fn Rewriter.name_of(self, slot: Slot) -> Text {
-  if @is_changed(slot.source) and @changed_heading() is some(heading) {
+  if @new_heading(slot.source) is some(heading) {
     position = if heading.slots is some(slots) { slots.find(slot.column) } else { slot.column }
     heading.columns[position else panic("a column that's in use is kept")].name
   } else {

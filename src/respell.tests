@@ -6,7 +6,7 @@ fn after_rename(sql: Str) -> Text {
   before = catalog("CREATE TABLE t (a INT, k INT); CREATE TABLE u (k INT, b INT)").schema.headings
   after = catalog("CREATE TABLE t (b INT, k INT); CREATE TABLE u (k INT, b INT)").schema.headings
   was = resolve_text(sql, before)
-  goal = Goal { headings: after, changed: "t", outputs: was.columns.map(column => column.name) }
+  goal = Goal { headings: after, changed: ["t"], outputs: was.columns.map(column => column.name) }
   respell(sql, was, goal) else "no rewrite"
 }
 
@@ -53,12 +53,21 @@ test "NATURAL and USING neither gain a key nor lose one" {
     == "SELECT COALESCE(t.b, s.a) AS a FROM t FULL JOIN (SELECT u.b AS a FROM u) s ON t.b = s.a"
 }
 
+test "a view can follow two tables that change at once" {
+  before = catalog("CREATE TABLE t (a INT, k INT); CREATE TABLE u (k INT, b INT)").schema.headings
+  after = catalog("CREATE TABLE t (c INT, k INT); CREATE TABLE u (k INT, c INT)").schema.headings
+  sql = "SELECT a, b FROM t NATURAL JOIN u"
+  goal = Goal { headings: after, changed: ["t", "u"], outputs: ["a", "b"] }
+  expect respell(sql, resolve_text(sql, before), goal)
+    == "SELECT t.c AS a, u.c AS b FROM t JOIN u ON t.k = u.k"
+}
+
 // The query, after t(a, k) is renamed to w.
 fn after_table_rename(sql: Str) -> Text {
   before = catalog("CREATE TABLE t (a INT, k INT); CREATE TABLE u (k INT)").schema.headings
   after = catalog("CREATE TABLE w (a INT, k INT); CREATE TABLE u (k INT)").schema.headings
   was = resolve_text(sql, before)
-  goal = Goal { headings: after, changed: "w", outputs: was.columns.map(column => column.name) }
+  goal = Goal { headings: after, changed: ["w"], outputs: was.columns.map(column => column.name) }
   respell(sql, was, goal) else "no rewrite"
 }
 
@@ -74,7 +83,7 @@ fn with_output_named_k(sql: Str) -> Text {
   was = resolve_text(sql, headings)
   var outputs = was.columns.map(column => column.name)
   outputs[0] = "k"
-  respell(sql, was, Goal { headings, changed: none, outputs }) else "no rewrite"
+  respell(sql, was, Goal { headings, changed: [], outputs }) else "no rewrite"
 }
 
 test with_output_named_k {

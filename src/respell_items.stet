@@ -48,8 +48,9 @@ fn Rewriter.item_edits(self, block: Int, select: Select, item: ItemSite) -> List
 
 // Whether a wildcard would now bring in more columns, or the same ones in another order.
 fn Rewriter.covers_new_layout(self, select: Select, qualifier: Str?) -> Bool {
-  @changed_heading() is some(heading) and heading.slots is not none and select.joins.any(join => {
-    @is_changed(join.source)
+  select.joins.any(join => {
+    @new_heading(join.source) is some(heading)
+      and heading.slots is not none
       and (qualifier is none or qualifier == @outline.tables[join.source].known_as)
   })
 }
