@@ -134,11 +134,13 @@ fn hop_to(
   source: Int,
   is_known: fn(Slot) -> Bool,
 ) -> (Hop, List<Int>) {
-  yes = Term.constant(:boolean(true))
   var hop = Hop { source }, used = List<Int>(), width = 0
   for position, check in checks {
     if not check.is_required { continue }
     slots = plan.slots_in(check.term)
+
+    // A check on just one side is written as an `=` with TRUE.
+    yes = Term.constant(:boolean(true))
     holds = Term.apply(:case_when, [check.term, yes, :constant(:null)])
     (key, probe) = if slots.all(is_known) {
       (yes, holds)
