@@ -36,6 +36,16 @@ test "NULL sorts as the largest value unless the query says otherwise" {
   expect query.order.map(key => key.direction.nulls_first) == [false, true, true, false]
 }
 
+test "a query reads the tables in each of its clauses, unless a WITH hides them" {
+  query = parse("""
+    WITH a AS (SELECT * FROM a, b), b AS (SELECT * FROM a)
+    SELECT max((SELECT 1 FROM f)) FROM a JOIN (SELECT 1 FROM b, c) s ON EXISTS (SELECT 1 FROM d)
+    WHERE 1 IN (SELECT 1 FROM e) GROUP BY (SELECT 1 FROM g) HAVING NOT (SELECT TRUE FROM h)
+    UNION (SELECT 1 FROM i) ORDER BY (SELECT 1 FROM j)
+    """)
+  expect query.reads().map(name => name.text).join("") == "abcdefghij"
+}
+
 test "incomplete queries are refused" {
   sql = each("SELECT", "SELECT 1 FROM t JOIN u", "SELECT 1 FROM (SELECT 1)", "SELECT 1; 2", "")
   expect parse(sql) fails Refusal { .. }

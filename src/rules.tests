@@ -6,6 +6,7 @@ import ./evaluate { Inputs, evaluate }
 import ./helpers { run_leniently }
 import ./impact { dependents, links, rows_of }
 import ./lineage { Part }
+import ./parse_query { parse }
 import ./plan { Id }
 import ./questions
 import ./refusal { Refusal }
@@ -72,6 +73,16 @@ test "the random views show values of every type, and some of their columns fail
   }
 
   expect kinds == Set.of(Type.all) and has_partial_failure
+}
+
+test "the names that a view is seen to read are those that it resolves to" (seed: u64) {
+  var tangler = Tangler(seed)
+  schema = tangler.catalog().schema
+  for _, view in schema.relations {
+    sql = view.sql() else continue
+    expect Set.of(parse(sql).reads().map(name => name.text))
+      == Set.of(view.reads.map(id => schema.get(id).definition.name))
+  }
 }
 
 test "leaving out the values that nothing reads changes no answer" (seed: u64) {

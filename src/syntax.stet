@@ -79,3 +79,53 @@ pub table JoinKind | keeps_left: Bool | keeps_right: Bool {
 }
 
 pub type Condition = always | on(Expression) | using(List<Name>, Span) | natural(Span)
+
+// The tables and views that the query names. A name from WITH hides one, once it's been defined.
+pub fn Query.reads(self) -> List<Name> {
+  var names = @body.reads() + @order.flat_map(written => written.key.reads())
+  clause = @common else return names
+  for _, common in reverse clause.tables {
+    names = common.query.value.reads() + names.filter(name => name.text != common.name.text)
+  }
+
+  names
+}
+
+fn Body.reads(self) -> List<Name> {
+  match @form {
+    :select(select) => select.value.reads()
+    :nested(query) => query.value.reads()
+    :combine(first, others) => first.value.reads() + others.flat_map(((_, arm)) => arm.reads())
+  }
+}
+
+fn Select.reads(self) -> List<Name> {
+  var names = List<Name>()
+  for join in @joins {
+    match join.origin {
+      :named(name) => names.push(name)
+      :derived(query) => names.append(query.value.reads())
+    }
+
+    if join.condition is :on(condition) { names.append(condition.reads()) }
+  }
+
+  if @filter is some(condition) { names.append(condition.reads()) }
+  for item in @items {
+    if item.form is :value(value, _) { names.append(value.reads()) }
+  }
+
+  if @group_by is some(keys) { names.append(keys.flat_map(key => key.reads())) }
+  if @having is some(condition) { names.append(condition.reads()) }
+  names
+}
+
+fn Expression.reads(self) -> List<Name> {
+  max_depth 1000
+
+  match @form {
+    :literal(_) | :column(_, _) => []
+    :apply(_, operands) | :aggregate(_, _, operands) => operands.flat_map(each => each.reads())
+    :subquery(_, query, operands) => operands.flat_map(each => each.reads()) + query.value.reads()
+  }
+}
