@@ -87,8 +87,8 @@ Joins run in the order that they're written, and only an `=` is looked up by an 
   it has a RIGHT or FULL join, or no chain of `=` leads from the key to the first table.
 - WITHs that read the query around them, where each reads the one before it twice, take twice as
   long for each one more.
-- Each ALTER, DROP or replacement resolves every view again, so a script that changes each of 600
-  views takes some 12 seconds.
+- Each ALTER or DROP resolves every view again, so a script that alters each of 600 views
+  takes some 12 seconds.
 
 ## The SQL
 
@@ -103,9 +103,10 @@ Joins run in the order that they're written, and only an `=` is looked up by an 
     UPDATE t SET a = ... [WHERE ...]
     DELETE FROM t [WHERE ...]
 
-A materialized view is one whose result is stored. In a run of CREATE statements, a view can come
-before the new tables and views that it reads. A replacement has to come before the views that use
-its new columns.
+A materialized view is one whose result is stored. A run of CREATE statements takes effect together,
+in any order, so a view and its readers can be replaced at once. Each name in the run means the
+definition at its end, and only that end state is judged. Defining a name a second time begins a
+new run.
 
 A query can have WITH, DISTINCT, `*` and `t.*`, aliases, subqueries in FROM, inner, left, right,
 full and cross joins with ON, USING or NATURAL, WHERE, GROUP BY, HAVING, UNION [ALL], INTERSECT,

@@ -1,15 +1,14 @@
-// Carries out the statements that change the schema, and says what each one affects.
+// Carries out ALTER and DROP, and says what each one affects.
 import diff
 import ./database { Database }
 import ./impact { dependents, is_needed, label, links, whole }
 import ./lineage { Part }
 import ./refusal { refuse }
 import ./removal { Removal }
-import ./redefine { add_column, dropped_by, replace_view, with_column_names }
-import ./resolve { resolve_text }
+import ./redefine { add_column }
 import ./rename { rename_column, rename_relation }
 import ./schema { Definition, Schema }
-import ./statements { Alteration, NewView, Target }
+import ./statements { Alteration, Target }
 import ./tokens { spell }
 
 pub fn alter(edit database: Database, target: Target, alteration: Alteration) -> List<Text> {
@@ -62,48 +61,6 @@ pub fn alter(edit database: Database, target: Target, alteration: Alteration) ->
   steps + rewrites(was, database.schema)
 }
 
-pub fn define_view(edit database: Database, view: NewView, note: Str) -> List<Text> {
-  var sql = view.sql
-  if view.columns is some(names) {
-    sql = with_column_names(database.schema, spell(view.name), sql, names.map(name => name.text))
-  }
-
-  if view.may_replace and database.schema.headings.has(view.name) {
-    return redefine(edit database, view, sql, note)
-  }
-
-  id = database.create(view.name, note, :view(sql, view.is_stored))
-  created = database.schema.get(id)
-  ["create {created.kind()} {created.label()}"]
-}
-
-fn redefine(edit database: Database, view: NewView, sql: Str, note: Str) -> List<Text> {
-  relation = database.schema.named(view.name)
-  if relation.is_table() { fail refuse("{relation.label()} is a table") }
-  definition = Definition {
-    ..relation.definition,
-    note: if note.is_empty() { relation.definition.note } else { note },
-    form: :view(sql, view.is_stored),
-  }
-
-  if definition == relation.definition {
-    return ["keep {relation.kind()} {relation.label()} as it is"]
-  }
-
-  was = database.schema
-  id = definition.id
-  resolved = resolve_text(sql, was.headings)
-  needs = effects(was, dropped_by(was, id, resolved.columns), "break")
-  if not needs.is_empty() {
-    fail refuse("a column that's left out is still needed. This would\n{needs.join("\n")}")
-  }
-
-  database.redefine(id, replace_view(was, definition, resolved))
-  var steps: List<Text> = ["replace {was.get(id).kind()} {spell(view.name)}"]
-  steps.append(effects(was, whole(was, id), "may change"))
-  steps + rewrites(was, database.schema)
-}
-
 fn remove(edit database: Database, name: Str, parts: [Part], cascades: Bool) -> List<Text> {
   // Without CASCADE, a removal only goes ahead if no view needs what it names, or has a link to it.
   claim if succeeds and not cascades {
@@ -145,10 +102,14 @@ fn reason(schema: Schema, link: impact.Link) -> Text {
   "({link.role.name}: {label(schema, link.input)})"
 }
 
-// A line for each output that depends on these parts, with the first reason that it does.
 fn effects(schema: Schema, parts: [Part], verb: Str) -> List<Text> {
+  effect_lines(schema, dependents(links(schema), parts), verb)
+}
+
+// A line for each output that these links reach, with the first reason that they do.
+pub fn effect_lines(schema: Schema, found: [impact.Link], verb: Str) -> List<Text> {
   var seen = Set<Part>(), lines = List<Text>()
-  for link in dependents(links(schema), parts) {
+  for link in found {
     if not seen.add(link.reader) { continue }
     lines.push("  {verb} {label(schema, link.reader)} {reason(schema, link)}")
   }
@@ -156,22 +117,28 @@ fn effects(schema: Schema, parts: [Part], verb: Str) -> List<Text> {
   lines
 }
 
-// Shows the lines that differ in each view whose text has changed.
 fn rewrites(was: Schema, now: Schema) -> List<Text> {
   var lines = List<Text>()
   for id, relation in now.relations {
-    before = was.get(id).sql() else continue
-    after = relation.sql() else continue
-    if before == after { continue }
-    lines.push("  rewrite {relation.label()}")
-    old_lines = before.lines()
-    new_lines = after.lines()
-    for change in diff.items(old_lines, new_lines) {
-      match change {
-        :same(_, _) => {}
-        :removed(at) => lines.push("    - {old_lines[at]}")
-        :added(at) => lines.push("    + {new_lines[at]}")
-      }
+    lines.append(rewrite_lines(was.get(id).definition, relation.definition))
+  }
+
+  lines
+}
+
+// Shows the lines that differ, if this is a view whose text has changed.
+pub fn rewrite_lines(was: Definition, now: Definition) -> List<Text> {
+  :view(before, _) = was.form else return []
+  :view(after, _) = now.form else return []
+  if before == after { return [] }
+  var lines: List<Text> = ["  rewrite {spell(now.name)}"]
+  old_lines = before.lines()
+  new_lines = after.lines()
+  for change in diff.items(old_lines, new_lines) {
+    match change {
+      :same(_, _) => {}
+      :removed(at) => lines.push("    - {old_lines[at]}")
+      :added(at) => lines.push("    + {new_lines[at]}")
     }
   }
 

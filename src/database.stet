@@ -72,12 +72,23 @@ pub fn Database.rename(edit self, take schema: Schema) {
   @touched.clear()
 }
 
-// Takes a schema in which this view may have other rows.
-pub fn Database.redefine(edit self, view: Id, take schema: Schema) {
-  claim is_given_up(@schema, @files, view)
+// Takes out a view that's being replaced, and all that's built on it, until each is restored.
+pub fn Database.withdraw(edit self, view: Id) {
+  claim is_given_up((old self).schema, @files, view)
 
-  @reshape(schema)
   @outdate(view)
+  @touched.clear()
+  @schema.remove_downstream(view)
+}
+
+// Gives a view that was withdrawn its definition, under which it may have other rows.
+pub fn Database.restore(edit self, view: Definition) {
+  require not @schema.relations.has(view.id)
+  claim if succeeds { @schema.relations.get(view.id)?.definition == view }
+  claim if succeeds { is_given_up(@schema, @files, view.id) }
+
+  @touched.clear()
+  @schema.add(view)
 }
 
 pub fn Database.run(self, plan: Plan) -> Rows {

@@ -39,7 +39,6 @@ test "mistakes are refused where they are" {
   expect parsed("1 + from") fails Refusal {
     message: "expected an expression but found from",
     at: some(4),
-    missing: none,
   }
 
   expect parsed("avg(a)") fails Refusal { message: "there's no function called avg", .. }

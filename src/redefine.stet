@@ -5,8 +5,8 @@ import ./respell { Goal }
 import ./plan { Id }
 import ./refusal { refuse }
 import ./rename { respelled, with_readers_following }
-import ./resolve { Heading, resolve_text }
-import ./schema { Definition, Schema }
+import ./resolve { Heading, Headings, resolve_text }
+import ./schema { Definition, Relation, Schema }
 import ./values { Column }
 
 // No view gains the column, so each wildcard over the table is spelled out.
@@ -43,47 +43,50 @@ pub fn with_column_names(schema: Schema, view: Str, sql: Str, names: [Text]) -> 
 }
 
 // The columns of a view that it won't have once it has these instead. They're matched by name.
-pub fn dropped_by(schema: Schema, id: Id, columns: [Column]) -> List<Part> {
+pub fn dropped_by(view: Relation, columns: [Column]) -> List<Part> {
   var parts = List<Part>()
-  for column, before in schema.get(id).columns {
-    if not columns.any(now => now.name == before.name) { parts.push(Part { relation: id, column }) }
+  for column, before in view.columns {
+    if not columns.any(now => now.name == before.name) {
+      parts.push(Part { relation: view.id(), column })
+    }
   }
 
   parts
 }
 
-// Gives a view a new definition, which resolved to `now`. No view may need a column that it drops.
-pub fn replace_view(schema: Schema, view: Definition, now: resolve.Resolved) -> Schema {
-  downstream = schema.downstream(view.id)
-  if now.plan.reads().any(input => downstream.has(input)) {
-    fail refuse("{schema.get(view.id).label()} would depend on itself")
-  }
+// The views that have been given new columns, for their readers to follow.
+//
+// A reader first stops naming the columns that are `gone`, so that it's written for `trimmed`, and
+// then follows the others to their places in `moved`. They keep their old types for that, so that
+// a clash is reported as what it is.
+pub type Replacements {
+  pub readonly names: Map<Id, Text> = Map(),
+  pub readonly gone: Set<Part> = Set(),
+  trimmed: Headings,
+  moved: Headings,
+}
 
-  // Each reader first stops naming the dropped columns, and then follows the others to their new
-  // places. They keep their old types for that, so that a clash is reported as what it is.
-  gone = Set.of(dropped_by(schema, view.id, now.columns))
-  kept = schema.get(view.id).columns
-    .filter(before => now.columns.any(column => column.name == before.name))
-  var before = copy schema.headings, after = copy schema.headings
-  before[view.name] = Heading { id: view.id, columns: kept }
-  after[view.name] = moved_heading(view.id, kept, now.columns)
+pub fn Replacements.new(was: Schema) -> Replacements {
+  Replacements { trimmed: was.headings, moved: was.headings }
+}
 
-  definitions = schema.relations.map((id, relation) => {
-    if id == view.id { return view }
-    sql = relation.sql() else return relation.definition
-    if not relation.reads.has(view.id) { return relation.definition }
-    trimmed = cut(sql, resolve_text(sql, schema.headings), gone, Set())
-    goal = Goal {
-      headings: after,
-      changed: [view.name],
-      outputs: relation.columns.map(column => column.name),
-    }
+pub fn Replacements.add(edit self, view: Relation, columns: [Column]) {
+  name = view.definition.name
+  kept = view.columns.filter(before => columns.any(column => column.name == before.name))
+  @names[view.id()] = name
+  @gone.extend(dropped_by(view, columns))
+  @trimmed[name] = Heading { id: view.id(), columns: kept }
+  @moved[name] = moved_heading(view.id(), kept, columns)
+}
 
-    relation.with_sql(respelled(relation.label(), trimmed, before, goal))
-  })
-
-  // The view may now read one that was defined after it.
-  Schema(definitions.sorted_by(definition => downstream.has(definition.id)))
+// A view of the old schema, rewritten to mean what it did. It mustn't need a column that's gone.
+pub fn Replacements.followed_by(self, was: Schema, view: Relation) -> Definition {
+  changed = view.reads.filter_map(input => copy @names.get(input))
+  if changed.is_empty() { return view.definition }
+  sql = view.sql() else panic("only a view reads anything")
+  text = cut(sql, resolve_text(sql, was.headings), @gone, Set())
+  goal = Goal { headings: @moved, changed, outputs: view.columns.map(column => column.name) }
+  view.with_sql(respelled(view.label(), text, @trimmed, goal))
 }
 
 fn moved_heading(id: Id, kept: [Column], columns: [Column]) -> Heading {

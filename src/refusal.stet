@@ -1,7 +1,6 @@
 // Why a statement or a question was turned down, in words for the person who wrote it.
 // `at` is the offset in the SQL of the part that's at fault, where there is one.
-// `missing` is set if the reason is that no table or view has this name.
-pub data Refusal { message: Text, at: Int? = none, missing: Text? = none }
+pub data Refusal { message: Text, at: Int? = none }
 
 pub fn refuse(take message: Text) -> Refusal { Refusal { message } }
 

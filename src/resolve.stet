@@ -261,12 +261,8 @@ fn Resolver.origin(edit self, origin: syntax.Origin) -> (Source, List<Column>, L
         return (:block(block), @columns(block), none)
       }
 
-      heading = @headings.get(name.text) else fail Refusal {
-        message: "there's no table or view called {spell(name.text)}",
-        at: name.span.start,
-        missing: name.text,
-      }
-
+      heading = @headings.get(name.text)
+        else fail refuse_at(name.span.start, "there's no table or view called {spell(name.text)}")
       (:relation(heading.id), heading.columns, heading.slots)
     }
     :derived(query) => {

@@ -132,6 +132,12 @@ pub fn Schema.add(edit self, take definition: Definition) {
   @relations[definition.id] = relation
 }
 
+pub fn Schema.remove_downstream(edit self, id: Id) {
+  gone = @downstream(id)
+  @relations.retain((each, _) => not gone.has(each))
+  @headings.retain((_, heading) => not gone.has(heading.id))
+}
+
 pub fn Schema.check_free(self, name: Str) {
   if @headings.has(name) {
     fail refuse("there's already a table or view called {spell(name)}")

@@ -1,48 +1,36 @@
 // Runs a script on a database, and reports each step. If it fails, the database is thrown away.
-import ./alter { alter, define_view }
+import ./alter { alter }
+import ./create { Run, create_all }
 import ./database { Database }
 import ./modify
-import ./refusal { Refusal, refuse_at }
-import ./resolve { resolve_text }
-import ./statements { NewView, Statement, parse_script }
+import ./refusal { Refusal }
+import ./statements { Statement, parse_script }
 import ./tokens { Span, spell }
-
-// A view that reads a name which isn't defined yet, and the refusal that it gets if it never is.
-type Waiting { statement: Int, missing: Text, refusal: Refusal }
 
 pub fn run(edit database: Database, sql: Str) -> List<Text> {
   run_statements(edit database, parse_script(sql))
 }
 
-// In a run of CREATE statements, a view can come before what it reads, as when files are joined.
+// A run of CREATE statements ends at any other statement, or at a name that it has already defined.
 pub fn run_statements(edit database: Database, statements: [Statement]) -> List<Text> {
-  var steps = List<Text>(), waiting = Map<Text, Waiting>()
-  for at, next in statements {
-    // Nothing else may overtake a view that's waiting, not even another definition of it.
-    if created_name(next).map(name => waiting.has(name)) else true { check_none(waiting) }
+  var steps = List<Text>(), at = 0
+  while at < statements.size {
+    var creates = Run()
+    for statement in statements[at..] {
+      name = created_name(statement) else break
+      if creates.has(name) { break }
+      creates[name] = statement
+    }
 
-    var ready: List<Int> = [at]
-    while ready.pop() is some(index) {
-      statement = statements[index]
-      if created_name(statement) is some(own) { waiting.retain((name, _) => name != own) }
-      done = perform(edit database, statement, waiting) catch Refusal(refusal) {
-        :create_view(view) = statement.action else fail refusal
-        missing = refusal.missing else fail refusal
-        waiting[view.name] = Waiting { statement: index, missing, refusal }
-        continue
-      }
-
-      steps.append(done)
-      name = created_name(statement) else continue
-      ready.append(
-        waiting
-          .filter_map((_, view) => if view.missing == name { view.statement } else { none })
-          .reversed()
-      )
+    if creates.is_empty() {
+      steps.append(perform(edit database, statements[at]))
+      at += 1
+    } else {
+      steps.append(create_all(edit database, creates))
+      at += creates.size
     }
   }
 
-  check_none(waiting)
   steps
 }
 
@@ -54,59 +42,17 @@ fn created_name(statement: Statement) -> Str? {
   }
 }
 
-// Blames a view that waits for something other than another such view, if there is one.
-fn check_none(waiting: Map<Text, Waiting>) {
-  for _, view in waiting {
-    if not waiting.has(view.missing) { fail view.refusal }
-  }
-
-  for name, view in waiting {
-    fail Refusal {
-      message: "{spell(name)} is built on views that depend on each other",
-      at: view.refusal.at,
-    }
-  }
-}
-
 // A refusal that has no place of its own is put at the start of the statement.
-fn perform(
-  edit database: Database,
-  statement: Statement,
-  waiting: Map<Text, Waiting>,
-) -> List<Text> {
-  steps_of(edit database, statement, waiting) catch Refusal(problem) {
+fn perform(edit database: Database, statement: Statement) -> List<Text> {
+  steps_of(edit database, statement) catch Refusal(problem) {
     fail Refusal { ..problem, at: problem.at else statement.start }
   }
 }
 
-// The old definition of a view whose replacement is waiting counts as missing.
-fn check_not_overtaking(database: Database, view: NewView, waiting: Map<Text, Waiting>) {
-  if not waiting.any((name, _) => database.schema.headings.has(name)) { return }
-  var settled = copy database.schema.headings
-  settled.retain((name, _) => not waiting.has(name))
-  _ = resolve_text(view.sql, settled)
-}
-
-fn steps_of(
-  edit database: Database,
-  statement: Statement,
-  waiting: Map<Text, Waiting>,
-) -> List<Text> {
+fn steps_of(edit database: Database, statement: Statement) -> List<Text> {
   span = Span { start: statement.start, end: statement.start }
   match statement.action {
-    :create_table(name, columns) => {
-      _ = database.create(name, statement.note, :table(columns)) catch Refusal(problem) {
-        fail refuse_at(statement.start, problem.message)
-      }
-
-      ["create table {spell(name)}"]
-    }
-    :create_view(view) => {
-      check_not_overtaking(database, view, waiting)
-      define_view(edit database, view, statement.note)
-    } catch Refusal(problem) {
-      fail Refusal { ..problem, at: problem.at.map(at => view.sql_start + at) }
-    }
+    :create_table(_, _) | :create_view(_) => panic("these are carried out in runs")
     :alter(target, alteration) => alter(edit database, target, alteration)
     :insert(table, columns, rows) => {
       count = modify.insert(edit database, table, columns, rows)

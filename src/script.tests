@@ -142,7 +142,7 @@ test "a view doesn't overtake the replacement that it reads" {
   expect answer(database, "SELECT * FROM w") == "1 2;3 -;0 6"
 }
 
-test "in any order of a run, a view sees each replacement that's written above it" {
+test "in any order of a run, a view sees each replacement" {
   var unwritten: List<Text> = [
     "CREATE OR REPLACE VIEW v AS SELECT a, b, c FROM t, g, h LIMIT 1;",
     "CREATE OR REPLACE VIEW w AS SELECT v.* FROM h, v;",
@@ -152,12 +152,9 @@ test "in any order of a run, a view sees each replacement that's written above i
   var sql = ""
   while not unwritten.is_empty() { sql += unwritten.remove(each(0..unwritten.size)) }
   before = "CREATE VIEW v AS SELECT a FROM t; {each("", "CREATE VIEW w AS SELECT a FROM v;")}"
-  database = catalog(start + before + sql)
-  if sql.cut_text("v.*").0.contains("REPLACE VIEW v") {
-    expect answer(database, "SELECT * FROM w") == "1 2 3"
-  }
-
-  expect answer(database, "SELECT a FROM w") == "1"
+  var database = catalog(start + before)
+  _ = run(edit database, sql)
+  expect answer(database, "SELECT * FROM w") == "1 2 3"
 }
 
 test "a view that never resolves is refused, for its real reason" {

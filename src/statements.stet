@@ -24,6 +24,7 @@ pub data NewView {
   is_stored: Bool,
   sql: Text,
   sql_start: Size,
+  reads: List<Name>,
 }
 
 pub data Target { name: Text, is_table: Bool }
@@ -89,10 +90,10 @@ fn new_view(edit input: Parser) -> NewView {
   columns: List<Name>? = if input.sees("(") { input.names() } else { none }
   input.need("as")
   after_as = input.since(0).end
-  _ = parse_query(edit input)
+  reads = parse_query(edit input).reads()
   written = input.sql[after_as..input.start()]
   sql_start = input.start() - written.trim_start().size
-  NewView { name, may_replace, columns, is_stored, sql: written.trim(), sql_start }
+  NewView { name, may_replace, columns, is_stored, sql: written.trim(), sql_start, reads }
 }
 
 fn target(edit input: Parser) -> Target {

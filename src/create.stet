@@ -1,0 +1,249 @@
+// Carries out a run of CREATE statements, which take effect together.
+//
+// Each name is defined after all that it reads. A view that's replaced is first withdrawn, with all
+// that's built on it, and those come back in their turn. So nothing is resolved against a
+// definition that the run goes on to replace.
+import graph
+import ./alter { effect_lines, rewrite_lines }
+import ./database { Database }
+import ./impact { Link, dependents, links, whole }
+import ./lineage { Part }
+import ./plan { Id }
+import ./redefine { Replacements, dropped_by, with_column_names }
+import ./refusal { Refusal, refuse, refuse_at }
+import ./run_order { Reads, definition_order, reads_of }
+import ./schema { Definition, Relation, Schema }
+import ./statements { NewView, Statement }
+import ./syntax { Name }
+import ./tokens { spell }
+
+// The statements of a run, by the name that each defines.
+pub type Run = Map<Text, Statement>
+
+type Outcome = created | kept | replaced
+
+type Creator {
+  run: read Run,
+  was: Schema,  // Only a replacement looks back, so this is empty if the run has none.
+  old_links: List<Link>,
+  replacements: Replacements,
+  outcomes: Map<Text, Outcome> = Map(),  // In the order that they're reported.
+}
+
+pub fn create_all(edit database: Database, run: Run) -> List<Text> {
+  var reads = Reads()
+  for name, statement in run {
+    check_name(database.schema, name, statement)
+    reads[name] = names_read(statement).map(input => input.text)
+  }
+
+  replaces = run.any((name, _) => database.schema.headings.has(name))
+  was = if replaces { copy database.schema } else { Schema([]) }
+  var creator = Creator { run, old_links: links(was), replacements: Replacements(was), was }
+  for name in definition_order(database.schema, reads) {
+    if run.get(name) is some(statement) {
+      outcome = creator.define(edit database, statement)
+      creator.outcomes[name] = outcome
+    } else if not database.schema.headings.has(name) {
+      creator.bring_back(edit database, name)
+    }
+  }
+
+  stuck = run.keys().filter(name => not creator.outcomes.has(name))
+  if not stuck.is_empty() { fail creator.cycle(reads, stuck) }
+  creator.report(database.schema)
+}
+
+fn names_read(statement: Statement) -> [Name] {
+  if statement.action is :create_view(view) { view.reads } else { [] }
+}
+
+fn check_name(schema: Schema, name: Str, statement: Statement) {
+  if statement.action is :create_view(view) and view.may_replace {
+    if schema.headings.has(name) and schema.named(name).is_table() {
+      fail refuse_at(statement.start, "{spell(name)} is a table")
+    }
+  } else {
+    schema.check_free(name) catch problem { fail refuse_at(statement.start, problem.message) }
+  }
+}
+
+fn Creator.statement(self, name: Str) -> read Statement {
+  from self
+
+  @run.get(name) else panic("the run defines this name")
+}
+
+// A refusal that has no place of its own is put at the start of the statement.
+fn Creator.define(edit self, edit database: Database, statement: Statement) -> Outcome {
+  match statement.action {
+    :create_table(name, columns) => {
+      _ = database.create(name, statement.note, :table(columns)) catch Refusal(problem) {
+        fail refuse_at(statement.start, problem.message)
+      }
+
+      :created
+    }
+    :create_view(view) => @define_view(edit database, view, statement.note) catch Refusal(problem) {
+      fail refuse_at(
+        problem.at.map(at => view.sql_start + at) else statement.start,
+        problem.message,
+      )
+    }
+    else => panic("a run only has CREATE statements")
+  }
+}
+
+fn Creator.define_view(edit self, edit database: Database, view: NewView, note: Str) -> Outcome {
+  var sql = view.sql
+  if view.columns is some(names) {
+    sql = with_column_names(database.schema, spell(view.name), sql, names.map(name => name.text))
+  }
+
+  if not @was.headings.has(view.name) {
+    _ = database.create(view.name, note, :view(sql, view.is_stored))
+    return :created
+  }
+
+  before = @was.named(view.name)
+  definition = Definition {
+    ..before.definition,
+    note: if note.is_empty() { before.definition.note } else { note },
+    form: :view(sql, view.is_stored),
+  }
+
+  if database.schema.headings.has(view.name) {
+    if definition == before.definition { return :kept }
+    database.withdraw(definition.id)
+  }
+
+  database.restore(definition)
+  columns = database.schema.get(definition.id).columns
+  if definition == before.definition and @means_the_same(before) { return :kept }
+
+  // A view in the run answers for itself, when its turn comes.
+  outside = @old_links.filter(link => not @run.has(@was.get(link.reader.relation).definition.name))
+  needs = effect_lines(@was, dependents(outside, dropped_by(before, columns)), "break")
+  if not needs.is_empty() {
+    fail refuse("a column that's left out is still needed. This would\n{needs.join("\n")}")
+  }
+
+  @replacements.add(before, columns)
+  :replaced
+}
+
+// Whether a view's old text still means what it did, which a `*` over new columns doesn't.
+fn Creator.means_the_same(self, view: Relation) -> Bool {
+  if @old_links.any(
+    link => link.reader.relation == view.id() and @replacements.gone.has(link.input)
+  ) {
+    return false
+  }
+
+  (@replacements.followed_by(@was, view) == view.definition) catch _ { false }
+}
+
+// Restores a view that's outside the run, with the columns that it had.
+fn Creator.bring_back(self, edit database: Database, name: Str) {
+  view = @was.named(name)
+  {
+    definition = @replacements.followed_by(@was, view)
+    database.restore(definition) catch Refusal(problem) {
+      fail refuse("{view.label()} would break: {problem.message}")
+    }
+  } catch Refusal(problem) {
+    fail refuse_at(@statement(@culprit(database.schema, view)).start, problem.message)
+  }
+}
+
+// The replacement beneath a view that's likeliest to have broken it.
+fn Creator.culprit(self, now: Schema, view: Relation) -> Text {
+  beneath = @replacements.names.keys().filter(id => @was.downstream(id).has(view.id()))
+  id = beneath.max_by(each => {
+    (before, after) = (@was.get(each).columns, now.get(each).columns)
+    is_retyped = before.any(a => after.any(b => a.name == b.name and a.kind != b.kind))
+    (is_retyped, before != after)
+  })
+
+  @was.get(id else panic("only a replacement withdraws a view")).definition.name
+}
+
+// Blames a replacement that's on a cycle, if there is one.
+fn Creator.cycle(self, reads: Reads, stuck: [Text]) -> Refusal {
+  for name in stuck.filter(name => @was.headings.has(name)) {
+    beneath = graph.reachable(reads_of(@was, reads, name), input => reads_of(@was, reads, input))
+    if beneath.has(name) {
+      return refuse_at(@statement(name).start, "{spell(name)} would depend on itself")
+    }
+  }
+
+  input = names_read(@statement(stuck[0])).first_where(name => stuck.has(name.text))
+  refuse_at(
+    input?.span.start else @statement(stuck[0]).start,
+    "{spell(stuck[0])} is built on views that depend on each other",
+  )
+}
+
+fn Creator.report(self, now: Schema) -> List<Text> {
+  new_links = if @replacements.names.is_empty() { List<Link>() } else { @links_in_old_order(now) }
+  var lines = List<Text>(), reported = Replacements(@was), shown = Map<Id, Definition>()
+  for name, outcome in @outcomes {
+    relation = now.named(name)
+    match outcome {
+      :created => lines.push("create {relation.kind()} {relation.label()}")
+      :kept => lines.push("keep {relation.kind()} {relation.label()} as it is")
+      :replaced => {
+        before = @was.get(relation.id())
+        affected = dependents(new_links, whole(now, relation.id()))
+          .filter(link => @existed(now, link.reader))
+        lines.push("replace {before.kind()} {before.label()}")
+        lines.append(effect_lines(now, affected, "may change"))
+        lines.append(rewrite_lines(before.definition, relation.definition))
+        reported.add(before, relation.columns)
+        lines.append(@reader_rewrites(now, relation.id(), reported, edit shown))
+      }
+    }
+  }
+
+  lines
+}
+
+// The links at the run's end, with the views in the order that they had, as far as that still has
+// each after those that it reads.
+fn Creator.links_in_old_order(self, now: Schema) -> List<Link> {
+  ids = Set.of(@was.relations.keys() + now.relations.keys()).keys()
+  edges = ids.flat_map(id => now.get(id).reads.map(input => (id, input)))
+  :sorted(order) = graph.dependency_order(ids, edges) else panic("a schema has no cycle")
+  by_view = links(now).group_by(link => link.reader.relation)
+  order.flat_map(id => copy by_view.get(id) else [])
+}
+
+// Whether this part of the new schema was there before the run. Columns are matched by name.
+fn Creator.existed(self, now: Schema, part: Part) -> Bool {
+  before = @was.relations.get(part.relation) else return false
+  position = part.column else return true
+  before.columns.any(column => column.name == now.get(part.relation).columns[position].name)
+}
+
+// How a view's readers outside the run are rewritten. One that reads several replacements gets to
+// its last text in steps, and `shown` has where the report has left each.
+fn Creator.reader_rewrites(
+  self,
+  now: Schema,
+  view: Id,
+  reported: Replacements,
+  edit shown: Map<Id, Definition>,
+) -> List<Text> {
+  var lines = List<Text>()
+  for id, reader in @was.relations {
+    if not reader.reads.has(view) or @run.has(reader.definition.name) { continue }
+    if now.get(id).definition == reader.definition { continue }
+
+    // Only the last step has to be possible.
+    next = reported.followed_by(@was, reader) catch _ { continue }
+    lines.append(rewrite_lines(shown.get(id) else reader.definition, next))
+    shown[id] = next
+  }
+
+  lines
+}
