@@ -197,6 +197,11 @@ fn Creator.report(self, now: Schema) -> List<Text> {
         affected = dependents(new_links, whole(now, relation.id()))
           .filter(link => @existed(now, link.reader))
         lines.push("replace {before.kind()} {before.label()}")
+        if relation.is_stored_view() != before.is_stored_view() {
+          verb = if relation.is_stored_view() { "start" } else { "stop" }
+          lines.push("  {verb} storing {relation.label()}")
+        }
+
         lines.append(effect_lines(now, affected, "may change"))
         lines.append(rewrite_lines(before.definition, relation.definition))
         reported.add(before, relation.columns)

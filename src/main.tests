@@ -159,6 +159,25 @@ test "replacing a view rebuilds the stored views above it, lowest first" with sc
   })
 }
 
+test "a replacement says first whether its view stops or starts being stored" with scenarios {
+  with_shop(() => {
+    sql = """
+      CREATE OR REPLACE VIEW best AS SELECT max(total) AS top FROM totals;
+      CREATE OR REPLACE MATERIALIZED VIEW totals AS SELECT amount AS total FROM paid;
+      CREATE OR REPLACE MATERIALIZED VIEW paid AS SELECT amount FROM orders
+      """
+    for command in ["plan", "apply"] {
+      output = printed("db {command}", sql)
+      expect output.starts_with("replace view paid\n  start storing paid\n  may change ")
+      expect output.contains("replace materialized view totals\n  may change ")
+      expect output.contains("replace materialized view best\n  stop storing best\nrebuild paid: ")
+    }
+
+    expect read_file_bytes("db/rows/4-1") is none and read_file_bytes("db/rows/2-2") is not none
+    expect printed("db query 'SELECT * FROM best'") == "top\n 30\n"
+  })
+}
+
 test "a plan lists the steps and the rebuilds, and changes nothing" with scenarios {
   with_shop(() => {
     steps = "update 3 rows of orders\nrebuild totals: 3 rows\nrebuild best: 1 row\n"
