@@ -11,7 +11,7 @@ import ./plan { Id }
 import ./questions
 import ./refusal { Refusal }
 import ./resolve { resolve_text }
-import ./schema { Relation }
+import ./schema { Form, Relation, Schema }
 import ./script
 import ./tangles { Tangler, column_names, table_names }
 import ./values { Column, Rows, Type, Value }
@@ -329,5 +329,64 @@ test "a stored result is always what its query gives" (seed: u64)
       database = changed
       run_leniently(edit never_saved, statement)
     }
+  }
+}
+
+// CREATE statements for different names. Each is written for the catalog that those before it
+// leave, where they can be made one at a time.
+fn Tangler.run(edit self, take database: Database) -> Map<Text, Text> {
+  var statements = Map<Text, Text>()
+  for _ in 0..4 {
+    name = "v{1 + @rng.below(7)}"
+    var (kind, sql) = @view(database)
+    if database.schema.headings.has(name) and not @one_in(4) {
+      view = database.schema.named(name)
+      same = view.sql() else panic("it's a view")
+      added = @pick(column_names)
+      var items = view.columns.map(column => column.name).filter(other => other != added)
+      if not items.is_empty() and @one_in(4) { _ = items.pop() }
+      items.push("{@cell(@kind())} AS {added}")
+      @rng.shuffle(edit items)
+      sql = if @one_in(3) { same } else { "SELECT {items.join(", ")} FROM ({same}) s" }
+    }
+
+    statement = "CREATE OR REPLACE {kind} {name} AS {sql}"
+    statements[name] = statement
+    var changed = copy database
+    run_leniently(edit changed, statement) catch Refusal(_) { continue }
+    database = changed
+  }
+
+  statements
+}
+
+// Each definition after the statements, and what it shows, or none if they're refused.
+fn views_after(take database: Database, statements: [Text]) -> Map<Text, (Form, Picture)>? {
+  run_leniently(edit database, statements.join(";")) catch Refusal(_) { return none }
+  expect Schema(database.schema.definitions()) == database.schema
+  Map.of(database.schema.relations.values(), relation => {
+    (relation.definition.name, (relation.definition.form, picture(database, relation)))
+  })
+}
+
+test "in any order, a run is refused every time or gives the same views" (seed: u64)
+    with Fs, Disk, FileInfo, FileControl = FakeDisk.new() {
+  var tangler = Tangler(seed)
+  never_saved = tangler.catalog()
+  store.create("db")
+  saved = Database("db", store.commit("db", store.load("db"), never_saved.draft()))
+
+  run = tangler.run(never_saved)
+  var statements = run.values()
+  expected = views_after(never_saved, statements)
+  expect views_after(saved, statements.reversed()) == expected
+  tangler.rng.shuffle(edit statements)
+  expect views_after(saved, statements) == expected
+
+  views = expected else return
+  for _, was in saved.schema.relations {
+    if run.has(was.definition.name) { continue }
+    (_, shown) = views.get(was.definition.name) else panic("a run drops nothing")
+    expect shown.map(((name, _)) => name) == was.columns.map(column => column.name)
   }
 }
