@@ -76,9 +76,9 @@ pub fn Database.rename(edit self, take schema: Schema) {
 pub fn Database.withdraw(edit self, view: Id) {
   claim is_given_up((old self).schema, @files, view)
 
-  @outdate(view)
   @touched.clear()
   @schema.remove_downstream(view)
+  @files.retain((id, _) => @schema.relations.has(id))
 }
 
 // Gives a view that was withdrawn its definition, under which it may have other rows.

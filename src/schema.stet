@@ -113,6 +113,14 @@ pub fn Schema.new(definitions: [Definition]) -> Schema {
 pub fn Schema.add(edit self, take definition: Definition) {
   require not @relations.has(definition.id)
 
+  // Nothing reads it yet, and so nothing else is built on it.
+  claim every _, relation in @relations { not relation.reads.has(definition.id) }
+  claim every view: Id, layers: Int {
+    if @is_built_on(view, definition.id, layers) { view == definition.id }
+  } by {
+    unread_has_no_layers(self, definition.id, layers)
+  }
+
   @check_free(definition.name)
   relation = match definition.form {
     :table(columns) => Relation { definition, columns, plan: none, reads: [] }
@@ -132,7 +140,22 @@ pub fn Schema.add(edit self, take definition: Definition) {
   @relations[definition.id] = relation
 }
 
+proof fn unread_has_no_layers(schema: Schema, id: Id, layers: Int) {
+  require every _, relation in schema.relations { not relation.reads.has(id) }
+
+  claim every view: Id {
+    if schema.is_built_on(view, id, layers) { view == id }
+  }
+
+  if layers > 0 { unread_has_no_layers(schema, id, layers - 1) }
+}
+
+// Removes this relation, and every view that's built on it.
 pub fn Schema.remove_downstream(edit self, id: Id) {
+  claim every view: Id, layers: Int {
+    if (old self).is_built_on(view, id, layers) { not @relations.has(view) }
+  }
+
   gone = @downstream(id)
   @relations.retain((each, _) => not gone.has(each))
   @headings.retain((_, heading) => not gone.has(heading.id))
@@ -165,6 +188,12 @@ pub fn Schema.downstream(self, id: Id) -> Set<Id> {
     if @is_built_on(view, id, layers) { result.has(view) }
   } by {
     reaches_every_layer(self, result, id, layers)
+  }
+
+  claim every view, relation in @relations {
+    every input in relation.reads {
+      if result.has(input) { result.has(view) }
+    }
   }
 
   // One pass is enough, since a view comes after all that it reads.
