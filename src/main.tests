@@ -277,6 +277,18 @@ test "an old manifest doesn't cost the rows of the tables that were made since" 
   })
 }
 
+test "a change names the row file that's too late for the catalog, and keeps it" with scenarios {
+  with_shop(() => {
+    write_file("db/rows/9-3", "the rows of a later table")
+    expect run_command("db apply add.sql") == CommandResult {
+      exit_code: 3,
+      stderr: "lineage: db: the file catalog is older than rows/9-3, so nothing is changed\n",
+    }
+
+    expect read_file("db/rows/9-3") == "the rows of a later table"
+  })
+}
+
 test "whatever fails, a change of rows is made everywhere or nowhere" with scenarios {
   with_shop(() => check_all_or_nothing("db apply pay.sql", reads: reads))
 }
