@@ -40,6 +40,8 @@
     or can't take its type. Views outside the run keep their columns, which are matched by name.
   - Each statement is reported after those that it reads. "may change" follows the final
     definitions, and lists only outputs that existed before the run.
+  - A view that's given the text that it already has is reported as kept, unless the run changes
+    what a name or a `*` in it means.
 - A replacement may change whether a view is stored. The first line under its `replace` line then
   says `stop storing` or `start storing`.
 - Stored results are rebuilt in the same change that makes them out of date.

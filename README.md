@@ -75,20 +75,23 @@ A dependency's role is `value`, or one that decides rows: `filter`, `join`, `gro
 The exit code is 1 if a request is refused, 2 for a wrong command line, and 3 if a file is missing,
 damaged or can't be written. A command holds the rows that it works on in memory.
 
-If you put an old copy of the file `catalog` back, `apply` and `load` stop with exit code 3 and remove
-nothing. That has a limit: a copy that's just one version old, and still has all of its own row
-files, looks like a run that was killed. The next `apply` or `load`, even one that's refused, then
-clears the rows that the later version added.
+If you put an old copy of the file `catalog` back, `apply` and `load` stop with exit code 3 and
+remove nothing. That has a limit. If the copy still has all of its own row files, and no other is
+more than one version later, it looks like a run that was killed. The next `apply` or `load`, even
+one that's refused, then clears those later files.
 
-Joins run in the order that they're written, and only an `=` is looked up by an index. These are slow:
-- A join tries every pair of rows if a cast, a division or a subquery that comes before its `=` is
-  in a condition on both tables or on a third, or if only such a condition keeps the `=` from failing.
-- A correlated subquery goes through its first table each time, if its key is on another table and
-  it has a RIGHT or FULL join, or no chain of `=` leads from the key to the first table.
-- WITHs that read the query around them, where each reads the one before it twice, take twice as
-  long for each one more.
-- Each ALTER or DROP resolves every view again, so a script that alters each of 600 views
-  takes some 12 seconds.
+Joins run in the order that they're written, and only an `=` is looked up by an index. These are
+slow:
+- A join tries every pair of rows if its `=` has a cast, a division or a subquery, and so does an
+  earlier condition that reads both tables or a third.
+- A row on which a key would fail is tried against every other, if all that guards it is a third
+  table, or a condition on both tables that isn't an `=`.
+- A correlated subquery whose key isn't on its first table goes through that table each time, if it
+  has a RIGHT or FULL join, or if no chain of `=` leads there from the key.
+- Correlated WITHs, where each reads the one before it twice, take exponential time: twice as long
+  for each one more.
+- Each ALTER or DROP resolves every view again, so a script that alters each of 600 views takes some
+  12 seconds.
 
 ## The SQL
 
@@ -106,7 +109,7 @@ Joins run in the order that they're written, and only an `=` is looked up by an 
 A materialized view is one whose result is stored. A run of CREATE statements takes effect together,
 in any order, so a view and its readers can be replaced at once. Each name in the run means the
 definition at its end, and only that end state is judged. Defining a name a second time begins a
-new run.
+new run. A replacement that changes whether a view is stored says `stop storing` or `start storing`.
 
 A query can have WITH, DISTINCT, `*` and `t.*`, aliases, subqueries in FROM, inner, left, right,
 full and cross joins with ON, USING or NATURAL, WHERE, GROUP BY, HAVING, UNION [ALL], INTERSECT,
@@ -130,7 +133,8 @@ A view that an earlier release saved with one keeps its meaning, and follows ren
 A view resolves to a plan that holds ids and positions, and no names (src/resolve.stet). Lineage is
 traced from that plan, and rows are computed from it, less the values that nothing reads
 (src/prune.stet). A rename edits the text, spelling out more until it resolves to the same plan
-again (src/respell.stet). A removal cuts out the outputs that depended on it (src/cut.stet). Each
+again (src/respell.stet). A removal cuts out the outputs that depended on it (src/cut.stet). A run of
+CREATE statements takes out the views that it replaces, and builds up again (src/create.stet). Each
 change writes new row files, and then replaces the one file that names them all (src/store.stet).
 
 ## What's proved, and what isn't
@@ -152,8 +156,8 @@ that no more is traced than is needed, that a DROP takes just what was marked, t
 need is shown in, and reading a question and printing its answer.
 
 **Proved about stored results**
-- Adding to a table's rows, replacing them or installing a view's new definition gives up the saved
-  rows of every view above it, at any depth. They never come back.
+- Adding to a table's rows, replacing them, or taking out a view and installing its new definition
+  gives up the saved rows of every view above it, at any depth. They never come back.
 - The next version keeps no rows that were given up, and has new ones for each such stored view
   that's still there.
 
@@ -170,12 +174,14 @@ are right, and that ADD and DROP leave the rows of a stored view alone if its co
   found nothing.
 - New row files carry a later version number than any that the old version names, and clearing up
   spares each file of the current version.
+- Clearing up never removes a row file that's two or more versions later than the manifest, and a
+  change syncs a folder before it saves any rows.
 - `plan` and the commands that only look never save or remove a file, and a change that's refused
   saves no version.
 
 Only tested: that the switch is atomic, which rests on the standard library's save, that the lock is
-held from the load to the end, that each file has the right path, and that clearing up spares other
-people's files and the later rows under an old manifest.
+held from the load to the end, that each file and sync has the right path, that clearing up spares
+other people's files, that an old manifest stops the command, and that no crashes make one look old.
 
 **Checked as it runs, before anything is saved**
 - After a rename, every view has exactly the plan that it had, and every column its type.
@@ -195,6 +201,9 @@ people's files and the later rows under an old manifest.
   - A removal leaves the other rows alone, and a new column changes no other view.
   - Stored results equal their queries, and those of a catalog that stores none.
   - Leaving out the values that nothing reads changes no answer.
+  - A run of CREATE statements is refused in each order that's tried, or gives the same views.
+- Random joins give the same rows in the same order with and without the shortcuts of
+  src/shortcuts.stet, or fail both ways. A subquery that works without them gives the same answer.
 - Query results, and definitions after a rename, agree with SQLite on integers (test/sqlite.py).
 - A kill, a power cut or a failing disk at each file operation of `init`, `apply` or `load` leaves
   the old version or the new one, and two commands at once act as if they took turns
