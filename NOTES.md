@@ -1,9 +1,9 @@
 # Notes
 
 ## Open questions about the spec
-- **Should `ORDER BY x` be refused beside other outputs than a CAST?** PostgreSQL also gives the name
-  `x` to `CASE ... ELSE x END` and to `(SELECT x ...)`, and sorts by that output. Here those have no
-  name, so it sorts by the column.
+- **Should `ORDER BY x` be refused beside `(SELECT * ...)` whose one column is `x`?** PostgreSQL
+  names that output `x` too. Only a name that's written in the subquery is refused here, so this
+  still sorts by the column.
 
 ## Rules that must always hold
 1. A rename leaves every view's rows exactly as they were, even where names could collide.
@@ -17,6 +17,10 @@
 7. However I order a run of CREATE statements for different names, it's refused every time, or
    gives the same views, columns and rows.
 8. A catalog that an earlier release saved opens, and each view has the same columns and rows.
+9. While something is published, it keeps its name, and each of its columns keeps its name, place
+   and type.
+10. After a PRUNE, all that's published has exactly the same columns and rows, in the same order.
+11. PRUNE removes nothing that `dead` didn't list, and after PRUNE ALL, `dead` lists nothing.
 
 ## Other rules that a user would notice
 - A new name doesn't travel up by itself. A view keeps its column names, so `SELECT a` becomes
@@ -44,6 +48,23 @@
     what a name or a `*` in it means.
 - A replacement may change whether a view is stored. The first line under its `replace` line then
   says `stop storing` or `start storing`.
+- PUBLISH and UNPUBLISH are accepted even if they change nothing. The mark is saved with the version
+  and outlasts a replacement. A catalog from before there were marks has nothing published.
+- A statement or a run that would break rule 9 is refused, and names all that's published that it
+  would break. A DROP is judged as if it had CASCADE, before any other reason to refuse it.
+  - A run that has another fault gives that first, and then those names. A published view that
+    couldn't take a new type is among them. One that's built on a faulty statement isn't judged.
+  - A column that's a bare NULL has a type of its own, so giving it another retypes it.
+  - What's published may get other rows, gain columns at its end, and start or stop being stored.
+- A published table or view is live, with all that it depends on. So is the first column of one that
+  has live rows and no other live column, which is settled for readers first. The rest is dead, even
+  if a live view names it where it can't matter.
+- PRUNE rewrites views as a DROP does. A `*` over tables or views stays if all that it loses goes
+  from them too. Only stored views that lose a column are rebuilt.
+- With nothing published, `dead`, PRUNE and `dependents --published` are refused.
+- `ORDER BY x` is refused beside an output with no alias that's `x` inside any nesting of CAST, the
+  ELSE of a CASE, and `(SELECT ...)`. An alias in the subquery counts, so `(SELECT y AS x ...)` is
+  refused, and `(SELECT x AS y ...)` isn't.
 - Stored results are rebuilt in the same change that makes them out of date.
 - A change is refused if a stored view can't be rebuilt, as after a division by zero.
 - Names are folded to lower case (A to Z only) unless they're in double quotes, on the command
