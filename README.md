@@ -122,7 +122,8 @@ These would mean something else than in PostgreSQL, so a script or a query that 
 with its line and column and a way to write it:
 - a RIGHT or FULL join after a comma in the same FROM
 - ISNULL or NOTNULL as an alias without AS or quotes
-- `ORDER BY x`, where an output is a CAST of `x` with no alias
+- `ORDER BY x`, where an output with no alias is a CAST of `x`, `CASE ... ELSE x END` or
+  `(SELECT x ...)`, or one of those inside another
 - a `--` comment with more text after a carriage return that has no line feed.
 
 A view that an earlier release saved with one keeps its meaning, and follows renames and removals.

@@ -43,6 +43,20 @@ test "a rename doesn't write what a script can't say" {
     == "SELECT CAST(t.a AS TEXT), b AS a FROM t ORDER BY 2"
 }
 
+test "no rewrite leaves ORDER BY beside a CASE or a subquery of the same name" {
+  rename = "ALTER TABLE t RENAME a TO n"
+  expect rewritten("SELECT CASE b WHEN 2 THEN 9 ELSE a END, b AS n FROM t ORDER BY n", rename)
+    == "SELECT CASE b WHEN 2 THEN 9 ELSE t.n END, b AS n FROM t ORDER BY 2"
+  expect rewritten("SELECT (SELECT a), b AS n FROM t ORDER BY n", rename)
+    == "SELECT (SELECT t.n), b AS n FROM t ORDER BY 2"
+
+  widen = "CREATE OR REPLACE VIEW w AS SELECT a, b FROM v"
+  expect rewritten("SELECT (SELECT * FROM w) FROM t ORDER BY a", widen)
+    == "SELECT (SELECT a FROM w) FROM t ORDER BY t.a"
+  expect rewritten("SELECT (SELECT w.* FROM w), b AS a FROM t ORDER BY a", widen)
+    == "SELECT (SELECT w.a FROM w), t.b AS a FROM t ORDER BY 2"
+}
+
 fn refusal_after(sql: Str) -> Text { refusal_of(start + sql) }
 
 test refusal_after {

@@ -58,6 +58,8 @@ test "a saved view that a script can't say any more keeps its meaning, and follo
     ("SELECT a ISNULL FROM t NOTNULL", "10;9"),
     ("SELECT CAST(a AS TEXT) FROM (SELECT a, b FROM t) s ORDER BY a", "9;10"),
     ("SELECT CAST(a AS TEXT) FROM t ORDER BY a", "9;10"),
+    ("SELECT CASE WHEN a = 9 THEN 11 ELSE a END FROM t ORDER BY a", "11;10"),
+    ("SELECT (SELECT a FROM t v WHERE v.a <> t.a) FROM t ORDER BY a", "10;9"),
     ("SELECT a FROM t -- big ones\rWHERE b > 1", "10;9"),
   )
   store.create("db")

@@ -71,18 +71,19 @@ fn sort_key(edit input: Parser) -> SortKey {
   SortKey { key, direction: Direction { is_descending, nulls_first } }
 }
 
-// PostgreSQL names a cast after the column in it, so there the key would mean that output.
+// PostgreSQL names some outputs after a column in them, so there the key would mean that output.
 fn check_sort_key(input: Parser, body: Body, key: Expression) {
   :column(none, name) = key.form else return
   for item in naming_items(body) {
-    if item.form is :value(value, none) and is_cast_of(value, name.text) {
-      column = spell(name.text)
-      input.refuse_if_strict(
-        key.span.start,
-        "ORDER BY {column} could mean the column or its CAST. Give the CAST an alias with AS, "
-          + "and order by that alias for PostgreSQL's meaning, or by {column} for the column",
-      )
-    }
+    :value(value, none) = item.form else continue
+    if value.form is :column(_, _) or not is_named_after(value, name.text) { continue }
+    column = spell(name.text)
+    output = if value.form is :apply(operator, _) { operator.label } else { "subquery" }
+    input.refuse_if_strict(
+      key.span.start,
+      "ORDER BY {column} could mean the column or its {output}. Give the {output} an alias with "
+        + "AS, and order by that alias for PostgreSQL's meaning, or by {column} for the column",
+    )
   }
 }
 
@@ -95,9 +96,19 @@ fn naming_items(body: Body) -> [Item] {
   }
 }
 
-fn is_cast_of(value: Expression, column: Str) -> Bool {
-  :apply(:to_integer | :to_text | :to_boolean, [operand]) = value.form else return false
-  (operand.form is :column(_, name) and name.text == column) or is_cast_of(operand, column)
+// In PostgreSQL, a name passes out through a CAST, the ELSE of a CASE, and a subquery's output.
+fn is_named_after(value: Expression, column: Str) -> Bool {
+  match value.form {
+    :column(_, name) => name.text == column
+    :apply(:to_integer | :to_text | :to_boolean | :case_when | :case_of, operands) =>
+      is_named_after(operands[operands.size - 1], column)
+    :subquery(:scalar, query, _) => match naming_items(query.body)[0].form {
+      :value(_, some(alias)) => alias.text == column
+      :value(inner, none) => is_named_after(inner, column)
+      :wildcard(_) => false
+    }
+    else => false
+  }
 }
 
 // INTERSECT binds more tightly than UNION and EXCEPT.

@@ -25,11 +25,14 @@ pub data Goal { headings: read Headings, changed: List<Text>, outputs: List<Text
 //   keeps its old name as its alias.
 // - `explicit_joins` turns USING and NATURAL into ON.
 // - `unique_aliases` renames an alias that hides another, and a WITH that hides a renamed table.
-table Style      | qualifies: Bool | spells_joins: Bool | renames_aliases: Bool {
-  plain          | false           | false              | false
-  qualified      | true            | false              | false
-  explicit_joins | true            | true               | false
-  unique_aliases | true            | true               | true
+// - `guarded_keys` counts the name behind a `*` of one column as new. Once that's spelled out in a
+//   subquery, a script can't have the bare name in an ORDER BY beside it.
+table Style      | qualifies: Bool | spells_joins: Bool | renames_aliases: Bool | guards_keys: Bool {
+  plain          | false           | false              | false                 | false
+  qualified      | true            | false              | false                 | false
+  explicit_joins | true            | true               | false                 | false
+  unique_aliases | true            | true               | true                  | false
+  guarded_keys   | true            | true               | true                  | true
 }
 
 // `was` is what `sql` resolved to before the change. Returns none if no style keeps its plan.
@@ -96,6 +99,12 @@ fn Rewriter.new(sql: Str, was: Resolved, goal: Goal, style: Style) -> Rewriter {
       for join in select.joins {
         rewriter.unshared.extend(was.outline.tables[join.source].shared)
       }
+    }
+  }
+
+  for site in was.outline.blocks {
+    if style.guards_keys and site.items is [ItemSite { form: :wildcard(_), fields: [only], .. }] {
+      rewriter.new_names.add(only.name)
     }
   }
 

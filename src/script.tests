@@ -71,6 +71,14 @@ const misleading: List<(Text, Text)> = [
   ("SELECT CAST(a AS INT) FROM t ORDER BY b, ^A DESC", "alias"),
   ("SELECT (CAST(CAST(t.a AS TEXT) AS INT)) FROM t ORDER BY ^(a)", "alias"),
   ("(SELECT a, CAST(a AS BOOL) FROM t) UNION SELECT 1, TRUE ORDER BY ^a", "alias"),
+  ("SELECT CASE WHEN b > 2 THEN 0 ELSE a END FROM t ORDER BY ^a", "Give the CASE an alias"),
+  ("SELECT CASE b WHEN 2 THEN 0 ELSE CAST(t.a AS INT) END FROM t ORDER BY ^a", "alias"),
+  ("SELECT (SELECT a FROM t u LIMIT 1) FROM t ORDER BY ^a", "Give the subquery an alias"),
+  ("SELECT (SELECT -b AS a UNION SELECT 1 LIMIT 1) FROM t ORDER BY ^a", "alias"),
+  (
+    "SELECT CAST((SELECT CASE b WHEN 2 THEN 0 ELSE (SELECT a) END) AS INT) FROM t ORDER BY ^a",
+    "CAST",
+  ),
   ("SELECT a FROM t ^-- big ones\rWHERE a > 1\n", "line feed"),
   ("SELECT a FROM t ^--\r\r WHERE (a > 1\r\n)", "line feed"),
 ]
@@ -117,6 +125,20 @@ test "what only looks like that is accepted" {
   expect rows_of("{count} {each("-- x\r\n", "-- x\r\r\n", "/* x\ry */", "\r")}WHERE a > 1 -- y\r")
     == "1"
   expect rows_of("SELECT length('--\rx')") == "4"
+}
+
+test "ORDER BY a is accepted beside a CASE or a subquery that PostgreSQL wouldn't call a" {
+  (output, rows) = each(
+    ("CASE WHEN b > 0 THEN a END", "0;1;-"),
+    ("CASE a WHEN 0 THEN a ELSE b END", "0;2;-"),
+    ("CASE WHEN b > 2 THEN 9 ELSE -a END", "9;-1;-3"),
+    ("CASE WHEN b > 2 THEN 9 ELSE a END AS c", "9;1;3"),
+    ("(SELECT a AS c)", "0;1;3"),
+    ("(SELECT b UNION ALL SELECT a LIMIT 1)", "6;2;-"),
+    ("1 IN (SELECT a)", "false;true;false"),
+    ("EXISTS (SELECT a WHERE b > 2)", "true;false;false"),
+  )
+  expect rows_of("SELECT {output} FROM t ORDER BY a") == rows
 }
 
 test "views can be defined in any order" {
