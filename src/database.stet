@@ -72,6 +72,11 @@ pub fn Database.rename(edit self, take schema: Schema) {
   @touched.clear()
 }
 
+pub fn Database.set_published(edit self, id: Id, is_published: Bool) {
+  @touched.clear()
+  @schema.set_published(id, is_published)
+}
+
 // Takes out a view that's being replaced, and all that's built on it, until each is restored.
 pub fn Database.withdraw(edit self, view: Id) {
   claim is_given_up((old self).schema, @files, view)

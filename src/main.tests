@@ -228,6 +228,28 @@ test "what show prints makes the same catalog again" with scenarios {
   })
 }
 
+test "PUBLISH and UNPUBLISH are saved and shown, and rebuild nothing" with scenarios {
+  with_shop(() => {
+    sql = "PUBLISH Orders; PUBLISH best; PUBLISH best; UNPUBLISH paid"
+    expect printed("db apply", sql) == """
+      publish table orders
+      publish materialized view best
+      publish materialized view best
+      unpublish view paid
+      switch to version 2
+
+      """
+    expect printed("db show").contains("status TEXT);\nPUBLISH orders;\n\n-- Finance reads this.")
+    _ = printed("copy init")
+    _ = printed("copy apply", printed("db show"))
+    expect printed("copy show") == printed("db show")
+
+    _ = printed("db apply", "UNPUBLISH orders; CREATE OR REPLACE VIEW best AS SELECT 1 top -- x")
+    expect printed("db show best") == "CREATE VIEW best AS\nSELECT 1 top -- x\n;\nPUBLISH best;\n"
+    expect printed("db show").count("PUBLISH") == 1
+  })
+}
+
 test "a missing catalog or script is an error, and isn't created" with scenarios {
   with_shop(() => {
     expect run_command("typo apply add.sql").exit_code == 3

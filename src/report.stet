@@ -42,6 +42,11 @@ pub fn definitions(schema: Schema, only: Text?) -> Text {
 }
 
 fn definition(relation: Relation) -> Text {
+  mark = if relation.definition.is_published { "PUBLISH {relation.label()};\n" } else { "" }
+  creation(relation) + mark
+}
+
+fn creation(relation: Relation) -> Text {
   note = if relation.definition.note.is_empty() { "" } else { "{relation.definition.note}\n" }
   head = "{note}CREATE {relation.kind().upper_ascii()} {relation.label()}"
   sql = relation.sql() else {

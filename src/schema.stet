@@ -6,7 +6,7 @@ import ./tokens { spell }
 import ./values { Column }
 
 // What's saved about a table or a view. `note` is the comment that stood above it.
-pub data Definition { id: Id, name: Text, note: Text = "", form: Form }
+pub data Definition { id: Id, name: Text, note: Text = "", form: Form, is_published: Bool = false }
 
 // A view is kept as it was written, with its layout and its comments.
 pub type Form = table(List<Column>) | view(sql: Text, is_stored: Bool)
@@ -159,6 +159,11 @@ pub fn Schema.remove_downstream(edit self, id: Id) {
   gone = @downstream(id)
   @relations.retain((each, _) => not gone.has(each))
   @headings.retain((_, heading) => not gone.has(heading.id))
+}
+
+pub fn Schema.set_published(edit self, id: Id, is_published: Bool) {
+  edit relation = @relations.get(id) else panic("ids come from this schema")
+  relation.definition.is_published = is_published
 }
 
 pub fn Schema.check_free(self, name: Str) {

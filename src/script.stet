@@ -54,6 +54,11 @@ fn steps_of(edit database: Database, statement: Statement) -> List<Text> {
   match statement.action {
     :create_table(_, _) | :create_view(_) => panic("these are carried out in runs")
     :alter(target, alteration) => alter(edit database, target, alteration)
+    :publish(name, is_published) => {
+      database.set_published(database.schema.named(name).id(), is_published)
+      verb = if is_published { "publish" } else { "unpublish" }
+      ["{verb} {database.schema.named(name).kind()} {spell(name)}"]
+    }
     :insert(table, columns, rows) => {
       count = modify.insert(edit database, table, columns, rows)
       ["insert {rows_text(count)} into {spell(table)}"]

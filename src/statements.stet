@@ -12,6 +12,7 @@ pub type Action =
   | create_table(name: Text, List<Column>)
   | create_view(NewView)
   | alter(Target, Alteration)
+  | publish(name: Text, is_published: Bool)
   | insert(table: Text, columns: List<Name>?, NewRows)
   | update(table: Text, assignments: List<(Name, Expression)>, filter: Expression?)
   | delete(table: Text, filter: Expression?)
@@ -59,13 +60,15 @@ fn action(edit input: Parser) -> Action {
     return :alter(target(edit input), :drop(cascades(edit input)))
   }
 
+  if input.eat("publish") { return :publish(input.name().text, true) }
+  if input.eat("unpublish") { return :publish(input.name().text, false) }
   if input.eat("insert into") { return insert(edit input) }
   if input.eat("update") { return update(edit input) }
   if input.eat("delete from") {
     return :delete(input.name().text, clause(edit input, "where"))
   }
 
-  fail input.expected("CREATE, ALTER, DROP, INSERT, UPDATE or DELETE")
+  fail input.expected("CREATE, ALTER, DROP, INSERT, UPDATE, DELETE, PUBLISH or UNPUBLISH")
 }
 
 fn column(edit input: Parser) -> Column {

@@ -24,6 +24,13 @@ test "statements that change rows" {
   expect statements[2].action is :update("t", [_, _], none)
 }
 
+test "the words for publishing are still names" {
+  name = each("publish", "unpublish", "view")
+  statements = parse_script("CREATE TABLE {name} ({name} INT); PUBLISH {name}; UNPUBLISH {name}")
+  expect statements[1].action == :publish(name, true)
+  expect statements[2].action == :publish(name, false)
+}
+
 test "mistakes are refused" {
   script = each("DELETE FROM t DELETE FROM u", "CREATE TABLE t (a REAL)", "SELECT 1")
   expect parse_script(script) fails Refusal { .. }

@@ -1,3 +1,4 @@
+import codec
 import io
 import system { FakeDisk }
 import ./values { Rows }
@@ -74,6 +75,14 @@ test reads_with_files {
   [1]       => false
   [1, 2, 2] => false
   [1, 2, 3] => false
+}
+
+test "a catalog that was saved before PUBLISH has nothing published" {
+  saved = codec.from_hex(
+    "8d27c414840b3c777e279fe6e80260a104df30d85d1f87a79d417601c25c2f4853454c4543542031004001"
+  ) else panic("it's hex")
+  view = Definition { id: 1, name: "v", form: :view("SELECT 1", false), is_published: false }
+  expect decode_manifest(concat([signature, saved]))?.definitions == [view]
 }
 
 test "a new catalog never takes over an old one's files" {
