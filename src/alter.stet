@@ -3,6 +3,7 @@ import diff
 import ./database { Database }
 import ./impact { dependents, is_needed, label, links, whole }
 import ./lineage { Part }
+import ./published { broken_by, protect }
 import ./refusal { refuse }
 import ./removal { Removal }
 import ./redefine { add_column }
@@ -22,6 +23,7 @@ pub fn alter(edit database: Database, target: Target, alteration: Alteration) ->
   var steps = List<Text>()
   match alteration {
     :rename(name) => {
+      protect(was, [id])
       steps.push("rename {relation.kind()} {relation.label()} to {spell(name)}")
       steps.append(effects(was, whole(was, id), "keep"))
 
@@ -31,6 +33,7 @@ pub fn alter(edit database: Database, target: Target, alteration: Alteration) ->
     :rename_column(column, name) => {
       position = relation.position(column)
       part = Part { relation: id, column: position }
+      protect(was, [id])
       steps.push("rename column {label(was, part)} to {spell(name)}")
       steps.append(effects(was, [part], "keep"))
 
@@ -49,7 +52,11 @@ pub fn alter(edit database: Database, target: Target, alteration: Alteration) ->
     :drop_column(column, cascades) => {
       position = relation.position(column)
       part = Part { relation: id, column: position }
-      if relation.columns.size == 1 { fail refuse("{label(was, part)} is the only column") }
+      if relation.columns.size == 1 {
+        protect(was, Removal(was, [part]).touched().keys())
+        fail refuse("{label(was, part)} is the only column")
+      }
+
       steps.push("drop column {label(was, part)}")
       steps.append(remove(edit database, label(was, part), [part], cascades))
       if relation.is_table() {
@@ -58,6 +65,8 @@ pub fn alter(edit database: Database, target: Target, alteration: Alteration) ->
     }
   }
 
+  // The refusals above come early, to have the first word. This one covers every alteration.
+  protect(was, broken_by(was, database.schema))
   steps + rewrites(was, database.schema)
 }
 
@@ -72,6 +81,7 @@ fn remove(edit database: Database, name: Str, parts: [Part], cascades: Bool) -> 
   }
 
   removal = Removal(database.schema, parts)
+  protect(database.schema, removal.touched().keys())
   lines = losses(database.schema, removal)
   if not cascades and not removal.losses.is_empty() {
     fail refuse("{name} is still needed. With CASCADE, this would\n{lines.join("\n")}")

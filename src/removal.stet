@@ -81,9 +81,12 @@ spec fn is_emptied(schema: Schema, gone: Set<Part>, part: Part) -> Bool {
 
 pub fn Removal.drops(self, relation: Id) -> Bool { @gone.has(rows_of(relation)) }
 
+// The tables and views that go, or lose a column.
+pub fn Removal.touched(self) -> Set<Id> { Set.of(@gone.map(part => part.relation)) }
+
 // The definitions that are left, with all that's gone cut out of them.
 fn Removal.definitions(self, schema: Schema) -> List<Definition> {
-  touched = Set.of(@gone.map(part => part.relation))
+  touched = @touched()
   var left = List<Definition>()
   for id, relation in schema.relations {
     if @drops(id) { continue }
