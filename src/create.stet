@@ -3,14 +3,19 @@
 // Each name is defined after all that it reads. A view that's replaced is first withdrawn, with all
 // that's built on it, and those come back in their turn. So nothing is resolved against a
 // definition that the run goes on to replace.
+//
+// A run that has a fault goes on as far as it can, as if with CASCADE, so that its refusal can name
+// all that's published that it would break.
 import graph
 import ./alter { effect_lines, rewrite_lines }
 import ./database { Database }
-import ./impact { Link, dependents, links, whole }
+import ./impact { Link, dependents, links, rows_of, whole }
 import ./lineage { Part }
 import ./plan { Id }
+import ./published { broken_by, protect }
 import ./redefine { Replacements, dropped_by, with_column_names }
 import ./refusal { Refusal, refuse, refuse_at }
+import ./removal { kept_columns }
 import ./run_order { Reads, definition_order, reads_of }
 import ./schema { Definition, Relation, Schema }
 import ./statements { NewView, Statement }
@@ -28,6 +33,8 @@ type Creator {
   old_links: List<Link>,
   replacements: Replacements,
   outcomes: Map<Text, Outcome> = Map(),  // In the order that they're reported.
+  fault: Refusal? = none,  // The first one that's found.
+  lost: Set<Part> = Set(),  // What needs a column that's left out, in the views outside the run.
 }
 
 pub fn create_all(edit database: Database, run: Run) -> List<Text> {
@@ -40,18 +47,50 @@ pub fn create_all(edit database: Database, run: Run) -> List<Text> {
   replaces = run.any((name, _) => database.schema.headings.has(name))
   was = if replaces { copy database.schema } else { Schema([]) }
   var creator = Creator { run, old_links: links(was), replacements: Replacements(was), was }
-  for name in definition_order(database.schema, reads) {
-    if run.get(name) is some(statement) {
-      outcome = creator.define(edit database, statement)
-      creator.outcomes[name] = outcome
+  judged = creator.build(edit database, reads)
+  creator.check(database.schema, judged)
+  creator.report(database.schema)
+}
+
+// Returns the names that had their turn, less each faulty statement's and those built on one.
+fn Creator.build(edit self, edit database: Database, reads: Reads) -> Set<Text> {
+  order = definition_order(database.schema, reads)
+  var unjudged = Set.of(order)
+  for name in order {
+    if reads_of(@was, reads, name).any(input => unjudged.has(input)) { continue }
+    if @run.get(name) is some(statement) {
+      outcome = @define(edit database, statement) catch Refusal(problem) {
+        if @fault is none { @fault = problem }
+        continue
+      }
+
+      @outcomes[name] = outcome
     } else if not database.schema.headings.has(name) {
-      creator.bring_back(edit database, name)
+      @bring_back(edit database, name)
     }
+
+    _ = unjudged.swap_remove(name)
   }
 
-  stuck = run.keys().filter(name => not creator.outcomes.has(name))
-  if not stuck.is_empty() { fail creator.cycle(reads, stuck) }
-  creator.report(database.schema)
+  stuck = @run.keys().filter(name => not @outcomes.has(name))
+  if @fault is none and not stuck.is_empty() { @fault = @cycle(reads, stuck) }
+  Set.of(order).difference(unjudged)
+}
+
+// Refuses the run if it has a fault, or breaks something that's published.
+fn Creator.check(self, now: Schema, judged: Set<Text>) {
+  broken = broken_by(@was, now).filter(id => @was.get(id).definition.is_published)
+  if @fault is some(fault) {
+    protect(@was, broken.filter(id => judged.has(@was.get(id).definition.name))) catch harm {
+      fail Refusal { ..fault, message: "{fault.message}\nAlso, {harm.message}" }
+    }
+
+    fail fault
+  }
+
+  protect(@was, broken) catch harm {
+    fail refuse_at(@statement(@culprit(now, @was.get(broken[0]))).start, harm.message)
+  }
 }
 
 fn names_read(statement: Statement) -> [Name] {
@@ -84,7 +123,7 @@ fn Creator.define(edit self, edit database: Database, statement: Statement) -> O
 
       :created
     }
-    :create_view(view) => @define_view(edit database, view, statement.note) catch Refusal(problem) {
+    :create_view(view) => @define_view(edit database, view, statement) catch Refusal(problem) {
       fail refuse_at(
         problem.at.map(at => view.sql_start + at) else statement.start,
         problem.message,
@@ -94,7 +133,13 @@ fn Creator.define(edit self, edit database: Database, statement: Statement) -> O
   }
 }
 
-fn Creator.define_view(edit self, edit database: Database, view: NewView, note: Str) -> Outcome {
+fn Creator.define_view(
+  edit self,
+  edit database: Database,
+  view: NewView,
+  statement: Statement,
+) -> Outcome {
+  note = statement.note
   var sql = view.sql
   if view.columns is some(names) {
     sql = with_column_names(database.schema, spell(view.name), sql, names.map(name => name.text))
@@ -123,9 +168,12 @@ fn Creator.define_view(edit self, edit database: Database, view: NewView, note: 
 
   // A view in the run answers for itself, when its turn comes.
   outside = @old_links.filter(link => not @run.has(@was.get(link.reader.relation).definition.name))
-  needs = effect_lines(@was, dependents(outside, dropped_by(before, columns)), "break")
+  needs = dependents(outside, dropped_by(before, columns))
   if not needs.is_empty() {
-    fail refuse("a column that's left out is still needed. This would\n{needs.join("\n")}")
+    lines = effect_lines(@was, needs, "break").join("\n")
+    message = "a column that's left out is still needed. This would\n{lines}"
+    if @fault is none { @fault = refuse_at(statement.start, message) }
+    @lost.extend(needs.map(link => link.reader))
   }
 
   @replacements.add(before, columns)
@@ -143,21 +191,31 @@ fn Creator.means_the_same(self, view: Relation) -> Bool {
   (@replacements.followed_by(@was, view) == view.definition) catch _ { false }
 }
 
-// Restores a view that's outside the run, with the columns that it had.
-fn Creator.bring_back(self, edit database: Database, name: Str) {
+// Restores a view that's outside the run, with the columns that it had. After a fault, it may
+// have lost some, or not come back at all.
+fn Creator.bring_back(edit self, edit database: Database, name: Str) {
   view = @was.named(name)
+  if @fault is not none {
+    kept = kept_columns(view, @lost)
+    has_inputs = view.reads.all(input => database.schema.relations.has(input))
+    if kept.is_empty() or @lost.has(rows_of(view.id())) or not has_inputs { return }
+    if kept != view.columns { @replacements.add(view, kept) }
+  }
+
   {
     definition = @replacements.followed_by(@was, view)
     database.restore(definition) catch Refusal(problem) {
       fail refuse("{view.label()} would break: {problem.message}")
     }
   } catch Refusal(problem) {
-    fail refuse_at(@statement(@culprit(database.schema, view)).start, problem.message)
+    if @fault is not none { return }
+    @fault = refuse_at(@statement(@culprit(database.schema, view)).start, problem.message)
   }
 }
 
-// The replacement beneath a view that's likeliest to have broken it.
+// A view's own replacement, or else the one beneath it that's likeliest to have broken it.
 fn Creator.culprit(self, now: Schema, view: Relation) -> Text {
+  if @replacements.names.has(view.id()) { return view.definition.name }
   beneath = @replacements.names.keys().filter(id => @was.downstream(id).has(view.id()))
   id = beneath.max_by(each => {
     (before, after) = (@was.get(each).columns, now.get(each).columns)

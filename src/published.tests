@@ -1,4 +1,4 @@
-import ./helpers { answer, catalog, refusal_of }
+import ./helpers { catalog, refusal_of }
 
 const start = """
   CREATE TABLE t (a INT, b INT, c INT, spare INT);
@@ -47,4 +47,54 @@ test "a published count is protected from the loss of a last column beneath it" 
     ALTER TABLE t DROP spare {each("", "CASCADE")}
     """)
     == "breaks view n"
+}
+
+// The outcome of a run of replacements, which have semicolons between them.
+fn replacing(views: Str) -> Text {
+  outcome(views.split(';').map(view => "CREATE OR REPLACE VIEW {view}").join(";"))
+}
+
+test replacing {
+  "first AS SELECT a FROM stg"                      => "breaks materialized view first"
+  "first AS SELECT c, a FROM stg"                   => "breaks materialized view first"
+  "first AS SELECT * FROM stg"                      => "breaks materialized view first"
+  "second (z) AS SELECT b FROM stg"                 => "breaks view second"
+  "second AS SELECT NULL AS b"                      => "breaks view second"
+  "base AS SELECT a, 'x' AS b, c FROM t"            => "breaks view second"
+  "second AS SELECT 1; first AS SELECT 1 a"         => "breaks materialized view first, view second"
+  "second AS SELECT 1; second AS SELECT 1 b"        => "breaks view second"
+  "second AS SELECT 1 b, 2; second AS SELECT 1 b"   => "breaks view second"
+  "first AS SELECT 7 a, 8 c, 'new' z"               => "it's accepted"
+  "base AS SELECT spare, c, b, a FROM t"            => "it's accepted"
+  "stg AS SELECT a, c FROM t; second AS SELECT 1 b" => "it's accepted"
+}
+
+test "a run that has another fault gives that, and names just the published views that it breaks" {
+  left_out = "a column that's left out is still needed"
+  both = "materialized view first, view second"
+  (views, fault, names) = each(
+    ("base AS SELECT a, c FROM t", left_out, "view second"),
+    ("base AS SELECT a, b FROM t", left_out, both),
+    ("base AS SELECT 'x' AS b, c FROM t", left_out, both),
+    ("first AS SELECT c FROM stg", left_out, "materialized view first"),
+    ("first AS SELECT c FROM stg; second AS SELECT 1", left_out, both),
+    ("base AS SELECT 'x' AS a, b, c FROM t", "side would break", "materialized view first"),
+    ("base AS SELECT a, b, 'x' AS c FROM t", "second would break", both),
+    ("first AS SELECT 1 c; side AS SELECT a FROM first", "there's no", "materialized view first"),
+  )
+  expect replacing(views).starts_with(fault)
+  expect replacing(views).ends_with("\nAlso, breaks {names}")
+}
+
+test "what's built on a faulty statement isn't said to break" {
+  expect replacing("base AS SELECT typo FROM t") == "there's no column called typo"
+  expect replacing("base AS SELECT 1 a, 2 b, 3 c; stg AS SELECT * FROM side")
+    == "stg would depend on itself"
+}
+
+test "a run that breaks a published view is refused at the replacement that's to blame" {
+  blamed = "CREATE OR REPLACE VIEW {each("stg", "second")} AS SELECT a, 'x' AS b, c FROM base"
+  sql = start + "CREATE OR REPLACE VIEW base AS SELECT 1 a, 2 b, 3 c; {blamed}"
+  place = catalog(sql).schema.relations.size catch refusal.Refusal(problem) { problem.at else 0 }
+  expect sql[place..] == blamed
 }

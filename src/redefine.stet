@@ -79,13 +79,15 @@ pub fn Replacements.add(edit self, view: Relation, columns: [Column]) {
   @moved[name] = moved_heading(view.id(), kept, columns)
 }
 
-// A view of the old schema, rewritten to mean what it did. It mustn't need a column that's gone.
+// A view of the old schema, rewritten to mean what it did. It mustn't need a column that's gone,
+// but for its own columns that are gone too.
 pub fn Replacements.followed_by(self, was: Schema, view: Relation) -> Definition {
   changed = view.reads.filter_map(input => copy @names.get(input))
   if changed.is_empty() { return view.definition }
   sql = view.sql() else panic("only a view reads anything")
   text = cut(sql, resolve_text(sql, was.headings), @gone, Set())
-  goal = Goal { headings: @moved, changed, outputs: view.columns.map(column => column.name) }
+  kept = @trimmed.get(view.definition.name) else panic("the view is in the old schema")
+  goal = Goal { headings: @moved, changed, outputs: kept.columns.map(column => column.name) }
   view.with_sql(respelled(view.label(), text, @trimmed, goal))
 }
 

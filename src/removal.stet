@@ -97,10 +97,10 @@ fn Removal.definitions(self, schema: Schema) -> List<Definition> {
   left
 }
 
-fn Removal.kept_columns(self, relation: Relation) -> List<values.Column> {
+pub fn kept_columns(relation: Relation, gone: Set<Part>) -> List<values.Column> {
   var kept = List<values.Column>()
   for column, each in relation.columns {
-    if not @gone.has(Part { relation: relation.id(), column }) { kept.push(each) }
+    if not gone.has(Part { relation: relation.id(), column }) { kept.push(each) }
   }
 
   kept
@@ -108,7 +108,7 @@ fn Removal.kept_columns(self, relation: Relation) -> List<values.Column> {
 
 fn Removal.trimmed(self, schema: Schema, relation: Relation) -> Definition {
   sql = relation.sql()
-    else return Definition { ..relation.definition, form: :table(@kept_columns(relation)) }
+    else return Definition { ..relation.definition, form: :table(kept_columns(relation, @gone)) }
   unwanted = @asked.filter(part => part.relation == relation.id()).filter_map(part => part.column)
   relation.with_sql(cut(sql, resolve_text(sql, schema.headings), @gone, Set.of(unwanted)))
 }
@@ -120,7 +120,9 @@ pub fn Removal.apply(self, schema: Schema) -> Schema {
   expected =
     links(schema).filter(link => not @gone.has(link.reader) and not @drops(link.reader.relation))
   if by_name(now, links(now)) != by_name(schema, expected)
-      or now.relations.any((id, relation) => relation.columns != @kept_columns(schema.get(id))) {
+      or now.relations.any(
+        (id, relation) => relation.columns != kept_columns(schema.get(id), @gone)
+      ) {
     panic("a rewritten view doesn't mean what it did")
   }
 
