@@ -145,7 +145,8 @@ pub fn unused(schema: Schema, ids: [Id]) -> List<Part> {
     .filter(part => part.column is not none and not needed.has(part))
 }
 
-fn spread_back(all: [Link], ends: [Part]) -> Set<Part> {
+// These parts, and all that they depend on.
+pub fn spread_back(all: [Link], ends: [Part]) -> Set<Part> {
   claim every part in ends { result.has(part) }
   claim every link in all {
     if result.has(link.reader) { result.has(link.input) }

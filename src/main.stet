@@ -35,6 +35,7 @@ type Command =
   | dependents(column: Text)           // list all that depends on NAME.COLUMN, or on NAME
   | sources(column: Text)              // trace NAME.COLUMN, or NAME, back to the tables
   | unused(name: Text?)                // list the columns that no view needs
+  | dead                               // list what nothing published needs
 
 data Apply {
   if_version: Int?,  // refuse unless the catalog is still at the version that was planned for
@@ -147,6 +148,7 @@ fn run(folder: Path, command: Command) -> Text {
       inspect(folder, database => questions.dependents(database.schema, target))
     :sources(target) => inspect(folder, database => questions.sources(database.schema, target))
     :unused(name) => inspect(folder, database => questions.unused(database.schema, name))
+    :dead => inspect(folder, database => questions.what_is_dead(database.schema))
   }
 }
 

@@ -354,3 +354,83 @@ test "two commands at once act as if one ran after the other" (
 ) with scenarios {
   with_shop(() => check_concurrent(first.arguments, second.arguments, reads: reads))
 }
+
+const reports = """
+  CREATE TABLE orders (id INTEGER, region TEXT, amount INTEGER, status TEXT, fax TEXT);
+  CREATE TABLE visits (day INTEGER, page TEXT);
+  CREATE TABLE legacy (k INTEGER);
+  CREATE VIEW stg AS SELECT * FROM orders;
+  CREATE VIEW paid AS SELECT region, amount, fax FROM stg WHERE status = 'paid';
+  CREATE MATERIALIZED VIEW revenue AS
+    SELECT region, sum(amount) AS total FROM paid GROUP BY region;
+  CREATE MATERIALIZED VIEW faxed AS SELECT region FROM paid WHERE fax IS NOT NULL;
+  CREATE MATERIALIZED VIEW pages AS SELECT page, day FROM visits;
+  CREATE VIEW traffic AS SELECT count(*) AS n FROM pages;
+  INSERT INTO orders VALUES (1, 'north', 10, 'paid', '555'), (2, 'north', 20, 'paid', NULL),
+    (3, 'south', 5, 'paid', NULL), (4, 'west', 7, 'open', NULL);
+  INSERT INTO visits VALUES (1, 'home'), (2, 'home'), (2, 'cart');
+  PUBLISH revenue;
+  PUBLISH traffic;
+  """
+
+fn with_reports(scene: fn()) {
+  scenarios.run(main, autostart: false, () => {
+    expect printed("db init") == ""
+    expect printed("db apply", reports) == """
+      create table orders
+      create table visits
+      create table legacy
+      create view stg
+      create view paid
+      create materialized view revenue
+      create materialized view faxed
+      create materialized view pages
+      create view traffic
+      insert 4 rows into orders
+      insert 3 rows into visits
+      publish materialized view revenue
+      publish view traffic
+      rebuild revenue: 2 rows
+      rebuild faxed: 1 row
+      rebuild pages: 3 rows
+      switch to version 1
+
+      """
+    scene()
+  })
+}
+
+test "dead lists what nothing published needs" with scenarios {
+  with_reports(() => {
+    expect printed("db dead") == """
+      materialized view faxed
+      table legacy
+      column orders.id
+      column orders.fax
+      column pages.day
+      column paid.fax
+      column stg.id
+      column stg.fax
+      column visits.day
+
+      """
+    expect printed("db unused") == "legacy.k\n"
+  })
+}
+
+test "CASCADE doesn't take what's published" with scenarios {
+  with_reports(() => {
+    expect run_command("db apply", input: "ALTER TABLE orders DROP status CASCADE;") == refused(
+      "line 1, column 1: what's published has to keep its name and its columns, "
+        + "and this would break materialized view revenue"
+    )
+  })
+}
+
+test "with nothing published, what starts from there is refused" with scenarios {
+  with_shop(() => {
+    result = run_command("db dead")
+    expect result.exit_code == 1 and result.stdout == ""
+    expect result.stderr.contains("nothing is published")
+  })
+}

@@ -1,5 +1,6 @@
 // Answers the questions about lineage that the command line can ask.
 import unicode
+import ./dead { dead_lines, dead_parts }
 import ./impact { Link, label, links, rows_of, whole }
 import ./lineage { Part }
 import ./parser { Parser, parse_name }
@@ -34,6 +35,10 @@ pub fn unused(schema: Schema, name: Text?) -> Text {
   }
 
   impact.unused(schema, ids).map(part => "{label(schema, part)}\n").join("")
+}
+
+pub fn what_is_dead(schema: Schema) -> Text {
+  dead_lines(schema, dead_parts(schema)).map(line => "{line}\n").join("")
 }
 
 // Reads `relation.column`, or just `relation` for all of it.

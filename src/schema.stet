@@ -183,6 +183,11 @@ pub fn Schema.named(self, name: Str) -> read Relation {
   @get(heading.id)
 }
 
+// Sorts tables and views by the bytes of their names.
+pub fn Schema.by_name(self, ids: [Id]) -> List<Id> {
+  ids.sorted_by(id => @get(id).definition.name[..])
+}
+
 pub fn Schema.definitions(self) -> List<Definition> {
   @relations.map((_, relation) => relation.definition)
 }
