@@ -32,7 +32,7 @@ type Command =
   | load(table: Text, csv: cli.File?)  // add the rows of a CSV file to a table
   | query(sql: Text, Output)           // print the rows of a query
   | show(name: Text?)                  // print one definition, or all of them
-  | dependents(column: Text)           // list all that depends on NAME.COLUMN, or on NAME
+  | dependents(column: Text, Reach)    // list all that depends on NAME.COLUMN, or on NAME
   | sources(column: Text)              // trace NAME.COLUMN, or NAME, back to the tables
   | unused(name: Text?)                // list the columns that no view needs
   | dead                               // list what nothing published needs
@@ -41,12 +41,17 @@ data Apply {
   if_version: Int?,  // refuse unless the catalog is still at the version that was planned for
 }
 
+data Reach {
+  published: Bool,  // list only the published outputs that it names or reaches
+}
+
 data Output {
   csv: Bool,  // print CSV instead of a table
 }
 
 Options is cli.Cli { catalog as "CATALOG", command as "COMMAND" }
 Apply is cli.Cli { if_version as "--if-version N" }
+Reach is cli.Cli {}
 Output is cli.Cli {}
 
 // Only ADD and DROP of a column change a table's rows without giving up what's stored above it.
@@ -144,8 +149,13 @@ fn run(folder: Path, command: Command) -> Text {
       }
     })
     :show(name) => inspect(folder, database => report.definitions(database.schema, name))
-    :dependents(target) =>
-      inspect(folder, database => questions.dependents(database.schema, target))
+    :dependents(target, reach) => inspect(folder, database => {
+      if reach.published {
+        questions.published_dependents(database.schema, target)
+      } else {
+        questions.dependents(database.schema, target)
+      }
+    })
     :sources(target) => inspect(folder, database => questions.sources(database.schema, target))
     :unused(name) => inspect(folder, database => questions.unused(database.schema, name))
     :dead => inspect(folder, database => questions.what_is_dead(database.schema))

@@ -418,6 +418,34 @@ test "dead lists what nothing published needs" with scenarios {
   })
 }
 
+test "dependents --published lists each published output that's named or reached" with scenarios {
+  with_reports(() => {
+    expect printed("db dependents orders.region --published") == "rows of revenue\nrevenue.region\n"
+    expect printed("db dependents revenue.total --published") == "revenue.total\n"
+    expect printed("db dependents traffic --published") == "rows of traffic\ntraffic.n\n"
+    expect printed("db dependents orders.fax --published") == ""
+    expect printed("db dependents visits.page --published") == ""
+
+    _ = printed(
+      "db apply",
+      """
+        CREATE VIEW "when" AS SELECT page, day FROM visits UNION SELECT * FROM pages;
+        PUBLISH "when"; PUBLISH visits
+        """,
+    )
+    expect printed("db dependents visits --published") == """
+      rows of traffic
+      rows of visits
+      visits.day
+      visits.page
+      rows of "when"
+      "when".page
+      "when".day
+
+      """
+  })
+}
+
 test "CASCADE doesn't take what's published" with scenarios {
   with_reports(() => {
     expect run_command("db apply", input: "ALTER TABLE orders DROP status CASCADE;") == refused(
@@ -429,7 +457,7 @@ test "CASCADE doesn't take what's published" with scenarios {
 
 test "with nothing published, what starts from there is refused" with scenarios {
   with_shop(() => {
-    result = run_command("db dead")
+    result = run_command("db {each("dead", "dependents orders --published")}")
     expect result.exit_code == 1 and result.stdout == ""
     expect result.stderr.contains("nothing is published")
   })

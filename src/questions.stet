@@ -4,11 +4,24 @@ import ./dead { dead_lines, dead_parts }
 import ./impact { Link, label, links, rows_of, whole }
 import ./lineage { Part }
 import ./parser { Parser, parse_name }
+import ./published
 import ./schema { Schema }
 
 pub fn dependents(schema: Schema, target: Str) -> Text {
   found = impact.dependents(links(schema), parts_named(schema, target))
   if found.is_empty() { "no view depends on {target}\n" } else { table_of(schema, found) }
+}
+
+// The published outputs that the target names or reaches, with each one's rows before its columns.
+pub fn published_dependents(schema: Schema, target: Str) -> Text {
+  outputs = published.outputs(schema)
+  named = parts_named(schema, target)
+  reached = Set.of(named + impact.dependents(links(schema), named).map(link => link.reader))
+  outputs
+    .filter(part => reached.has(part))
+    .sorted_by(part => (schema.get(part.relation).definition.name[..], part.column else -1))
+    .map(part => "{label(schema, part)}\n")
+    .join("")
 }
 
 pub fn sources(schema: Schema, target: Str) -> Text {
