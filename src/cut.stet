@@ -149,6 +149,10 @@ fn Cutter.shrinks_by_itself(
 ) -> Bool {
   loses = positions(item).filter(at => lost.has(at))
   has_placeholder = select.joins.any(join => {
+    if item.form is :wildcard(some(alias)) and alias.text != @outline.tables[join.source].known_as {
+      return false
+    }
+
     @plan.sources[join.source] is :block(inner) and @dead[inner].size == @plan.blocks[inner].width
   })
 

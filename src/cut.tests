@@ -37,6 +37,11 @@ test "a select that loses its outputs keeps its rows" {
     == "SELECT k FROM u WHERE EXISTS (SELECT NULL AS a FROM t)"
 }
 
+test "a table's own * isn't spelled out for a placeholder beside it" {
+  expect without_a("SELECT t.* FROM t, (SELECT a FROM t) s")
+    == "SELECT t.* FROM t, (SELECT NULL AS a FROM t) s"
+}
+
 test "a WITH that only a lost output read goes too" {
   expect without_a(
     "WITH w AS (SELECT k FROM t WHERE a > 0) SELECT b, (SELECT max(k) FROM w) FROM u"
