@@ -1,6 +1,7 @@
-// Carries out ALTER and DROP, and says what each one affects.
+// Carries out ALTER, DROP and PRUNE, and says what each one affects.
 import diff
 import ./database { Database }
+import ./dead { dead_lines, dead_parts }
 import ./impact { dependents, is_needed, label, links, whole }
 import ./lineage { Part }
 import ./published { broken_by, protect }
@@ -9,7 +10,7 @@ import ./removal { Removal }
 import ./redefine { add_column }
 import ./rename { rename_column, rename_relation }
 import ./schema { Definition, Schema }
-import ./statements { Alteration, Target }
+import ./statements { Alteration, Extent, Target }
 import ./tokens { spell }
 
 pub fn alter(edit database: Database, target: Target, alteration: Alteration) -> List<Text> {
@@ -59,9 +60,6 @@ pub fn alter(edit database: Database, target: Target, alteration: Alteration) ->
 
       steps.push("drop column {label(was, part)}")
       steps.append(remove(edit database, label(was, part), [part], cascades))
-      if relation.is_table() {
-        database.edit_rows(id, rows => for edit row in rows { _ = row.remove(position) })
-      }
     }
   }
 
@@ -87,8 +85,36 @@ fn remove(edit database: Database, name: Str, parts: [Part], cascades: Bool) -> 
     fail refuse("{name} is still needed. With CASCADE, this would\n{lines.join("\n")}")
   }
 
-  database.reshape(removal.apply(database.schema))
+  carry_out(edit database, removal)
   lines
+}
+
+pub fn remove_dead(edit database: Database, extent: Extent) -> List<Text> {
+  was = database.schema
+  parts = dead_parts(was).filter(part => extent == :all or not was.get(part.relation).is_table())
+  carry_out(edit database, Removal.of_just(parts))
+  protect(was, broken_by(was, database.schema))
+
+  var steps: List<Text> = ["prune {extent.name}"]
+  steps.append(dead_lines(was, parts).map(line => "  drop {line}"))
+  steps + rewrites(was, database.schema)
+}
+
+// Installs the schema that's left, and takes the columns that are gone out of each table's rows.
+fn carry_out(edit database: Database, removal: Removal) {
+  tables = removal.touched()
+    .keys()
+    .filter(id => database.schema.get(id).is_table() and not removal.drops(id))
+    .map(id => (id, removal.lost_columns(database.schema.get(id))))
+  database.reshape(removal.apply(database.schema))
+  for (id, positions) in tables {
+    database.edit_rows(
+      id,
+      rows => for edit row in rows {
+        for _, position in reverse positions { _ = row.remove(position) }
+      },
+    )
+  }
 }
 
 // A line for each view that goes, and for each column that goes from a view that stays. Where a

@@ -54,8 +54,8 @@ Apply is cli.Cli { if_version as "--if-version N" }
 Reach is cli.Cli {}
 Output is cli.Cli {}
 
-// Only ADD and DROP of a column change a table's rows without giving up what's stored above it.
-claim never uses Database.edit_rows except [Database.add_rows, alter.alter]
+// Only ADD, DROP and PRUNE of a column change a table's rows and keep what's stored above it.
+claim never uses Database.edit_rows except [Database.add_rows, alter.alter, alter.remove_dead]
 
 fn main() -> u8 {
   options = cli.read<Options>("lineage") catch e { return cli.report(e) }

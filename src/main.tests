@@ -20,6 +20,7 @@ const scripts: List<(Str, [u8])> = [
   ("drop.sql", "ALTER TABLE orders DROP COLUMN id CASCADE; UPDATE orders SET amount = 7"),
   ("add.sql", "INSERT INTO orders VALUES (4, 'north', 1, 'paid')"),
   ("replace.sql", "CREATE OR REPLACE MATERIALIZED VIEW paid AS SELECT * FROM orders WHERE id > 1"),
+  ("prune.sql", "PUBLISH totals; PRUNE ALL"),
   ("more.csv", "region,amount,status\nsouth,100,paid\nnorth,2,paid\n"),
 ]
 
@@ -457,8 +458,90 @@ test "CASCADE doesn't take what's published" with scenarios {
 
 test "with nothing published, what starts from there is refused" with scenarios {
   with_shop(() => {
-    result = run_command("db {each("dead", "dependents orders --published")}")
+    command = each("dead", "dependents orders --published", "plan", "apply")
+    sql = "PUBLISH best; UNPUBLISH best; PRUNE {each("ALL", "VIEWS")}"
+    result = run_command("db {command}", input: sql)
     expect result.exit_code == 1 and result.stdout == ""
     expect result.stderr.contains("nothing is published")
   })
+}
+
+test "PRUNE VIEWS goes by what's published at that point, and leaves the tables" with scenarios {
+  with_reports(() => {
+    expect printed("db plan", "UNPUBLISH traffic;\nPRUNE VIEWS;\n") == """
+      unpublish view traffic
+      prune views
+        drop materialized view faxed
+        drop materialized view pages
+        drop column paid.fax
+        drop column stg.id
+        drop column stg.fax
+        drop view traffic
+        rewrite stg
+          - SELECT * FROM orders
+          + SELECT orders.region, orders.amount, orders.status FROM orders
+        rewrite paid
+          - SELECT region, amount, fax FROM stg WHERE status = 'paid'
+          + SELECT region, amount FROM stg WHERE status = 'paid'
+      nothing is changed: this is a plan for version 1
+
+      """
+  })
+}
+
+test "PRUNE ALL removes what's dead, and rebuilds just what loses a column" with scenarios {
+  with_reports(() => {
+    expect printed("db apply", "PRUNE ALL;\n") == """
+      prune all
+        drop materialized view faxed
+        drop table legacy
+        drop column orders.id
+        drop column orders.fax
+        drop column pages.day
+        drop column paid.fax
+        drop column stg.id
+        drop column stg.fax
+        drop column visits.day
+        rewrite paid
+          - SELECT region, amount, fax FROM stg WHERE status = 'paid'
+          + SELECT region, amount FROM stg WHERE status = 'paid'
+        rewrite pages
+          - SELECT page, day FROM visits
+          + SELECT page FROM visits
+      rebuild pages: 3 rows
+      switch to version 2
+
+      """
+    expect printed("db show") == """
+      CREATE TABLE orders (region TEXT, amount INTEGER, status TEXT);
+
+      CREATE TABLE visits (page TEXT);
+
+      CREATE VIEW stg AS
+      SELECT * FROM orders;
+
+      CREATE VIEW paid AS
+      SELECT region, amount FROM stg WHERE status = 'paid';
+
+      CREATE MATERIALIZED VIEW revenue AS
+      SELECT region, sum(amount) AS total FROM paid GROUP BY region;
+      PUBLISH revenue;
+
+      CREATE MATERIALIZED VIEW pages AS
+      SELECT page FROM visits;
+
+      CREATE VIEW traffic AS
+      SELECT count(*) AS n FROM pages;
+      PUBLISH traffic;
+
+      """
+    expect printed("db query --csv 'SELECT * FROM stg, traffic WHERE amount < 9'")
+      == "region,amount,status,n\nsouth,5,paid,3\nwest,7,open,3\n"
+    expect printed("db dead") == ""
+    expect printed("db apply", "PRUNE ALL") == "prune all\nswitch to version 3\n"
+  })
+}
+
+test "whatever fails, the marks and a PRUNE are saved together or not at all" with scenarios {
+  with_shop(() => check_all_or_nothing("db apply prune.sql", reads: reads[..2]))
 }

@@ -7,9 +7,9 @@ import ./resolve { resolve_text }
 import ./schema { Definition, Relation, Schema }
 import ./values
 
-// `asked` is what the statement names, and `gone` is that and all that depends on it. If a
-// relation's rows are gone, so is the relation. `losses` are the links that it spread by.
-pub type Removal { asked: List<Part>, gone: Set<Part>, pub readonly losses: List<Link> }
+// `gone` is what the statement names, and all that depends on it. If a relation's rows are gone, so
+// is the relation. `losses` are the links that it spread by.
+pub type Removal { gone: Set<Part>, pub readonly losses: List<Link> }
 
 // A view that loses its last column goes too, and so do those that take their rows from it.
 pub fn Removal.new(schema: Schema, asked: [Part]) -> Removal {
@@ -51,10 +51,13 @@ pub fn Removal.new(schema: Schema, asked: [Part]) -> Removal {
     prove every part in gone { asked.has(part) or has_to_go(schema, all, gone, part) }
 
     emptied = newly_emptied(schema, gone)
-    if emptied.is_empty() { return Removal { asked, gone, losses } }
+    if emptied.is_empty() { return Removal { gone, losses } }
     gone.extend(emptied)
   }
 }
+
+// For parts that nothing but each other depends on.
+pub fn Removal.of_just(parts: [Part]) -> Removal { Removal { gone: Set.of(parts), losses: [] } }
 
 spec fn has_to_go(schema: Schema, all: [Link], gone: Set<Part>, part: Part) -> Bool {
   is_emptied(schema, gone, part) or any link in all { link.reader == part and gone.has(link.input) }
@@ -106,10 +109,17 @@ pub fn kept_columns(relation: Relation, gone: Set<Part>) -> List<values.Column> 
   kept
 }
 
+// The positions of the columns that a table or a view loses, in order.
+pub fn Removal.lost_columns(self, relation: Relation) -> List<Int> {
+  List
+    .filled_by(relation.columns.size, at => at)
+    .filter(column => @gone.has(Part { relation: relation.id(), column }))
+}
+
 fn Removal.trimmed(self, schema: Schema, relation: Relation) -> Definition {
   sql = relation.sql()
     else return Definition { ..relation.definition, form: :table(kept_columns(relation, @gone)) }
-  unwanted = @asked.filter(part => part.relation == relation.id()).filter_map(part => part.column)
+  unwanted = @lost_columns(relation)
   relation.with_sql(cut(sql, resolve_text(sql, schema.headings), @gone, Set.of(unwanted)))
 }
 

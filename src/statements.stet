@@ -13,6 +13,7 @@ pub type Action =
   | create_view(NewView)
   | alter(Target, Alteration)
   | publish(name: Text, is_published: Bool)
+  | prune(Extent)
   | insert(table: Text, columns: List<Name>?, NewRows)
   | update(table: Text, assignments: List<(Name, Expression)>, filter: Expression?)
   | delete(table: Text, filter: Expression?)
@@ -36,6 +37,8 @@ pub type Alteration =
   | add_column(Column)
   | drop(cascades: Bool)
   | drop_column(column: Text, cascades: Bool)
+
+pub type Extent = all | views
 
 pub type NewRows = values(List<List<Expression>>) | query(Query)
 
@@ -62,13 +65,14 @@ fn action(edit input: Parser) -> Action {
 
   if input.eat("publish") { return :publish(input.name().text, true) }
   if input.eat("unpublish") { return :publish(input.name().text, false) }
+  if input.eat("prune") { return :prune(extent(edit input)) }
   if input.eat("insert into") { return insert(edit input) }
   if input.eat("update") { return update(edit input) }
   if input.eat("delete from") {
     return :delete(input.name().text, clause(edit input, "where"))
   }
 
-  fail input.expected("CREATE, ALTER, DROP, INSERT, UPDATE, DELETE, PUBLISH or UNPUBLISH")
+  fail input.expected("CREATE, ALTER, DROP, INSERT, UPDATE, DELETE, PUBLISH, UNPUBLISH or PRUNE")
 }
 
 fn column(edit input: Parser) -> Column {
@@ -128,6 +132,12 @@ fn alteration(edit input: Parser) -> Alteration {
 }
 
 fn cascades(edit input: Parser) -> Bool { not input.eat("restrict") and input.eat("cascade") }
+
+fn extent(edit input: Parser) -> Extent {
+  if input.eat("all") { return :all }
+  if input.eat("views") { return :views }
+  fail input.expected("ALL or VIEWS")
+}
 
 fn insert(edit input: Parser) -> Action {
   table = input.name().text

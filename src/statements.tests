@@ -25,10 +25,16 @@ test "statements that change rows" {
 }
 
 test "the words for publishing are still names" {
-  name = each("publish", "unpublish", "view")
+  name = each("publish", "unpublish", "view", "prune", "views")
   statements = parse_script("CREATE TABLE {name} ({name} INT); PUBLISH {name}; UNPUBLISH {name}")
   expect statements[1].action == :publish(name, true)
   expect statements[2].action == :publish(name, false)
+}
+
+test "PRUNE has to say how much" {
+  expect parse_script("PRUNE ALL; prune views").map(statement => statement.action)
+    == [:prune(:all), :prune(:views)]
+  expect parse_script(each("PRUNE", "PRUNE t", "PRUNE ALL VIEWS")) fails Refusal { .. }
 }
 
 test "mistakes are refused" {
