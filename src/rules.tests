@@ -390,3 +390,108 @@ test "in any order, a run is refused every time or gives the same views" (seed: 
     expect shown.map(((name, _)) => name) == was.columns.map(column => column.name)
   }
 }
+
+// Publishes a view, and now and then other tables and views.
+fn Tangler.with_published(edit self, take database: Database) -> Database {
+  names = database.schema.headings.keys().filter(_ => @one_in(8)) + ["v{1 + @rng.below(5)}"]
+  for name in names { _ = script.run(edit database, "PUBLISH {name}") }
+  database
+}
+
+// Why the statements are refused, or none if they aren't.
+fn objection(take database: Database, sql: Str) -> Text? {
+  run_leniently(edit database, sql) catch Refusal(problem) { return problem.message }
+  none
+}
+
+test "publishing refuses just the changes that would break it, and names each view" (seed: u64) {
+  var tangler = Tangler(seed)
+  open = tangler.catalog()
+  guarded = tangler.with_published(open)
+  for _ in 0..8 {
+    sql = if tangler.one_in(3) {
+      tangler.run(open).values().join(";")
+    } else {
+      tangler.statement(open)
+    }
+
+    var changed = copy open
+    run_leniently(edit changed, sql) catch Refusal(_) {
+      expect objection(guarded, sql) is not none
+      continue
+    }
+
+    broken = guarded.schema.relations.values().filter(was => {
+      now = changed.schema.relations.get(was.id()) else return was.definition.is_published
+      is_same =
+        now.label() == was.label() and now.columns.first_items(was.columns.size) == was.columns
+      was.definition.is_published and not is_same
+    })
+
+    if broken.is_empty() {
+      expect objection(guarded, sql) is none
+      continue
+    }
+
+    names = broken.sorted_by(was => was.label()).map(was => "{was.kind()} {was.label()}").join(", ")
+    for written in [sql, sql.replace(" CASCADE", "")] {
+      message = objection(guarded, written) else "it's accepted"
+      expect message.contains("published") and message.ends_with("would break {names}")
+    }
+  }
+}
+
+// What's gone between two schemas, as `dead` would list it.
+fn removed(was: Schema, now: Schema) -> List<Text> {
+  was.relations.values().sorted_by(relation => relation.label()).flat_map(before => {
+    after =
+      now.relations.get(before.id()) else return List.filled(1, "{before.kind()} {before.label()}")
+    before.columns
+      .filter(column => not after.columns.has(column))
+      .map(column => "column {before.label()}.{column.name}")
+  })
+}
+
+test "PRUNE takes just what's dead, and what it leaves is as it was" (seed: u64)
+    with Fs, Disk, FileInfo, FileControl = FakeDisk.new() {
+  var tangler = Tangler(seed)
+  never_saved = tangler.with_published(tangler.catalog())
+  store.create("db")
+  saved = Database("db", store.commit("db", store.load("db"), never_saved.draft()))
+  before = pictures(never_saved)
+  listed = questions.what_is_dead(saved.schema).lines().map(line => copy line)
+  of_tables = listed.filter(line => ["table ", " t.", " u."].any(sign => line.contains(sign)))
+  for extent in ["ALL", "VIEWS"] {
+    spared = if extent == "ALL" { List<Text>() } else { copy of_tables }
+    var pruned = copy saved, afresh = copy never_saved
+    _ = script.run(edit pruned, "PRUNE {extent}")
+    _ = script.run(edit afresh, "PRUNE {extent}")
+    expect removed(saved.schema, pruned.schema) == listed.filter(line => not spared.has(line))
+    expect questions.what_is_dead(pruned.schema).lines().map(line => copy line) == spared
+
+    after = pictures(afresh)
+    expect pictures(pruned) == after
+    rewritten = pruned.draft().fresh
+    for id, now in after {
+      was = before.get(id) else panic("it was there before")
+      expect now == was.filter(((name, _)) => now.any(((kept, _)) => kept == name))
+      expect rewritten.has(id) == (saved.schema.get(id).definition.holds_rows() and now != was)
+    }
+
+    for id, relation in saved.schema.relations {
+      if relation.definition.is_published { expect after.get(id) == before.get(id) }
+    }
+  }
+}
+
+test "after PRUNE ALL, nothing more can go without breaking what's published" (seed: u64) {
+  var tangler = Tangler(seed)
+  var database = tangler.with_published(tangler.catalog())
+  _ = script.run(edit database, "PRUNE ALL")
+  for _, relation in database.schema.relations {
+    for column in relation.columns {
+      message = objection(database, "{alter(relation)} DROP {column.name} CASCADE")
+      expect (message else "it's accepted").contains("published")
+    }
+  }
+}

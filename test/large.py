@@ -95,3 +95,27 @@ for rest, one_in in [("JOIN o t ON o.kind = 'num' AND CAST(o.ref AS INT) = t.id"
                      (f"WHERE id = (SELECT max(l.c) {joined})", 4)]:
     printed = lineage("refs", "query", "--csv", f"SELECT count(*) FROM o {rest}")
     assert printed == f"count\n{len(range(0, ROWS, one_in))}\n"
+
+# Publishing and pruning 800 wide views, in layers that are read for a column or just for their rows.
+WIDTH = int(os.environ.get("WIDTH", "40"))
+columns = [f"c{n}" for n in range(WIDTH)]
+script = f"CREATE TABLE w0 ({', '.join(name + ' INT' for name in columns)});"
+for n in range(1, 801):
+    items = ["*", ", ".join(columns), ", ".join(["0 AS c0"] + columns[1:])][n % 3]
+    script += f"CREATE {'MATERIALIZED ' * (n % 100 == 0)}VIEW w{n} AS SELECT {items} FROM w{n - 1};"
+lineage("wide", "init")
+lineage("wide", "apply", script=script + """INSERT INTO w0 (c1) VALUES (3), (4);
+    CREATE VIEW total AS SELECT sum(c1) AS n FROM w400; CREATE VIEW tally AS SELECT count(*) AS n FROM w800""")
+lineage("wide", "apply", script="".join(f"PUBLISH w{n};" for n in range(801)))
+assert lineage("wide", "dead") == "view tally\nview total\n"
+assert len(lineage("wide", "dependents", "w0.c1", "--published").splitlines()) == 801
+lineage("wide", "apply", script="ALTER TABLE w0 DROP c1 CASCADE", exit_code=1)
+lineage("wide", "apply", script="CREATE OR REPLACE VIEW w1 AS SELECT c1 FROM w0", exit_code=1)
+lineage("again", "init")
+lineage("again", "apply", script=lineage("wide", "show"))
+lineage("wide", "apply", script="".join(f"UNPUBLISH w{n};" for n in range(801)) + "PUBLISH total; PUBLISH tally")
+assert len(lineage("wide", "dead").splitlines()) == 801 * (WIDTH - 1)
+assert lineage("wide", "plan", script="PRUNE VIEWS").count("\n  drop ") == 800 * (WIDTH - 1)
+assert lineage("wide", "apply", script="PRUNE ALL").count("\n  drop ") == 801 * (WIDTH - 1)
+assert lineage("wide", "dead") == ""
+assert lineage("wide", "query", "--csv", "SELECT * FROM total, tally") == "n,n\n7,2\n"
