@@ -4,7 +4,7 @@ import ./database { Database }
 import ./dead { dead_lines, dead_parts }
 import ./impact { dependents, is_needed, label, links, whole }
 import ./lineage { Part }
-import ./published { broken_by, protect }
+import ./published { broken_by, keeps_published, protect }
 import ./refusal { refuse }
 import ./removal { Removal }
 import ./redefine { add_column }
@@ -14,6 +14,8 @@ import ./statements { Alteration, Extent, Target }
 import ./tokens { spell }
 
 pub fn alter(edit database: Database, target: Target, alteration: Alteration) -> List<Text> {
+  claim if succeeds { keeps_published(old database.schema, database.schema) }
+
   was = database.schema
   relation = was.named(target.name)
   id = relation.id()
@@ -90,6 +92,8 @@ fn remove(edit database: Database, name: Str, parts: [Part], cascades: Bool) -> 
 }
 
 pub fn remove_dead(edit database: Database, extent: Extent) -> List<Text> {
+  claim if succeeds { keeps_published(old database.schema, database.schema) }
+
   was = database.schema
   parts = dead_parts(was).filter(part => extent == :all or not was.get(part.relation).is_table())
   carry_out(edit database, Removal.of_just(parts))

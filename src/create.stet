@@ -12,7 +12,7 @@ import ./database { Database }
 import ./impact { Link, dependents, links, rows_of, whole }
 import ./lineage { Part }
 import ./plan { Id }
-import ./published { broken_by, protect }
+import ./published { broken_by, keeps_published, protect }
 import ./redefine { Replacements, dropped_by, with_column_names }
 import ./refusal { Refusal, refuse, refuse_at }
 import ./removal { kept_columns }
@@ -38,6 +38,8 @@ type Creator {
 }
 
 pub fn create_all(edit database: Database, run: Run) -> List<Text> {
+  claim if succeeds { keeps_published(old database.schema, database.schema) }
+
   var reads = Reads()
   for name, statement in run {
     check_name(database.schema, name, statement)
@@ -54,9 +56,16 @@ pub fn create_all(edit database: Database, run: Run) -> List<Text> {
 
 // Returns the names that had their turn, less each faulty statement's and those built on one.
 fn Creator.build(edit self, edit database: Database, reads: Reads) -> Set<Text> {
+  // A run with no replacement has nothing to compare with, and only adds to the schema.
+  claim identical(@was, old @was)
+  claim if @was.headings.is_empty() { keeps_published(old database.schema, database.schema) }
+
   order = definition_order(database.schema, reads)
   var unjudged = Set.of(order)
   for name in order {
+    invariant identical(@was, old @was)
+    invariant if @was.headings.is_empty() { keeps_published(old database.schema, database.schema) }
+
     if reads_of(@was, reads, name).any(input => unjudged.has(input)) { continue }
     if @run.get(name) is some(statement) {
       outcome = @define(edit database, statement) catch Refusal(problem) {
@@ -79,6 +88,8 @@ fn Creator.build(edit self, edit database: Database, reads: Reads) -> Set<Text> 
 
 // Refuses the run if it has a fault, or breaks something that's published.
 fn Creator.check(self, now: Schema, judged: Set<Text>) {
+  claim if succeeds { @fault is none and keeps_published(@was, now) }
+
   broken = broken_by(@was, now).filter(id => @was.get(id).definition.is_published)
   if @fault is some(fault) {
     protect(@was, broken.filter(id => judged.has(@was.get(id).definition.name))) catch harm {
@@ -115,6 +126,9 @@ fn Creator.statement(self, name: Str) -> read Statement {
 
 // A refusal that has no place of its own is put at the start of the statement.
 fn Creator.define(edit self, edit database: Database, statement: Statement) -> Outcome {
+  claim identical(@was, old @was)
+  claim if @was.headings.is_empty() { keeps_published(old database.schema, database.schema) }
+
   match statement.action {
     :create_table(name, columns) => {
       _ = database.create(name, statement.note, :table(columns)) catch Refusal(problem) {

@@ -73,6 +73,12 @@ fn links_of(view: Id, lineage: Lineage) -> List<Link> {
 
 pub fn rows_of(relation: Id) -> Part { Part { relation, column: none } }
 
+pub spec fn is_in(schema: Schema, part: Part) -> Bool {
+  relation = schema.relations.get(part.relation) else return false
+  at = part.column else return true
+  0 <= at < relation.columns.size
+}
+
 // The parts that stand for all of a table or a view.
 pub fn whole(schema: Schema, relation: Id) -> List<Part> {
   claim result.has(rows_of(relation))
@@ -80,8 +86,29 @@ pub fn whole(schema: Schema, relation: Id) -> List<Part> {
     result.has(Part { relation, column })
   }
 
+  claim every part: Part {
+    result.has(part) == (part.relation == relation and is_in(schema, part))
+  }
+
   var parts = List.filled_by(schema.get(relation).columns.size, column => Part { relation, column })
   parts.push(rows_of(relation))
+  parts
+}
+
+pub fn parts_of(schema: Schema, ids: [Id]) -> List<Part> {
+  claim every part: Part {
+    result.has(part) == (ids.has(part.relation) and is_in(schema, part))
+  }
+
+  var parts = List<Part>()
+  for at, id in ids {
+    invariant every part: Part {
+      parts.has(part) == (ids[..at].has(part.relation) and is_in(schema, part))
+    }
+
+    parts.append(whole(schema, id))
+  }
+
   parts
 }
 

@@ -2,7 +2,7 @@
 part of impact
 
 // Whether `upper` needs `lower`, directly or through at most this many views between them.
-spec fn needs_through(schema: Schema, upper: Part, lower: Part, layers: Int) -> Bool {
+pub spec fn needs_through(schema: Schema, upper: Part, lower: Part, layers: Int) -> Bool {
   decreases max(layers, 0)
 
   needs(schema, upper, lower)

@@ -93,6 +93,8 @@ pub fn Schema.new(definitions: [Definition]) -> Schema {
     every definition in definitions { result.relations.has(definition.id) }
   }
 
+  claim if succeeds and definitions.is_empty() { result.headings.is_empty() }
+
   var schema = Schema {}
   for at, definition in definitions {
     invariant every added in definitions[..at] { schema.relations.has(added.id) }
@@ -112,6 +114,8 @@ pub fn Schema.new(definitions: [Definition]) -> Schema {
 
 pub fn Schema.add(edit self, take definition: Definition) {
   require not @relations.has(definition.id)
+
+  claim every id, relation in old @relations { @relations.get(id) == relation }
 
   // Nothing reads it yet, and so nothing else is built on it.
   claim every _, relation in @relations { not relation.reads.has(definition.id) }
@@ -185,6 +189,8 @@ pub fn Schema.named(self, name: Str) -> read Relation {
 
 // Sorts tables and views by the bytes of their names.
 pub fn Schema.by_name(self, ids: [Id]) -> List<Id> {
+  claim every id: Id { result.has(id) == ids.has(id) }
+
   ids.sorted_by(id => @get(id).definition.name[..])
 }
 

@@ -3,6 +3,7 @@ import ./alter { alter, remove_dead }
 import ./create { Run, create_all }
 import ./database { Database }
 import ./modify
+import ./published { keeps_published }
 import ./refusal { Refusal }
 import ./statements { Statement, parse_script }
 import ./tokens { Span, spell }
@@ -13,8 +14,14 @@ pub fn run(edit database: Database, sql: Str) -> List<Text> {
 
 // A run of CREATE statements ends at any other statement, or at a name that it has already defined.
 pub fn run_statements(edit database: Database, statements: [Statement]) -> List<Text> {
+  claim if succeeds and not statements.any(unpublishes) {
+    keeps_published(old database.schema, database.schema)
+  }
+
   var steps = List<Text>(), at = 0
   while at < statements.size {
+    invariant statements.any(unpublishes) or keeps_published(old database.schema, database.schema)
+
     var creates = Run()
     for statement in statements[at..] {
       name = created_name(statement) else break
@@ -34,6 +41,8 @@ pub fn run_statements(edit database: Database, statements: [Statement]) -> List<
   steps
 }
 
+spec fn unpublishes(statement: Statement) -> Bool { statement.action is :publish(_, false) }
+
 fn created_name(statement: Statement) -> Str? {
   match statement.action {
     :create_table(name, _) => name
@@ -44,6 +53,10 @@ fn created_name(statement: Statement) -> Str? {
 
 // A refusal that has no place of its own is put at the start of the statement.
 fn perform(edit database: Database, statement: Statement) -> List<Text> {
+  claim if succeeds and not unpublishes(statement) {
+    keeps_published(old database.schema, database.schema)
+  }
+
   steps_of(edit database, statement) catch Refusal(problem) {
     fail Refusal { ..problem, at: problem.at else statement.start }
   }
