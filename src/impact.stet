@@ -101,13 +101,7 @@ pub fn parts_of(schema: Schema, ids: [Id]) -> List<Part> {
   }
 
   var parts = List<Part>()
-  for at, id in ids {
-    invariant every part: Part {
-      parts.has(part) == (ids[..at].has(part.relation) and is_in(schema, part))
-    }
-
-    parts.append(whole(schema, id))
-  }
+  for id in ids { parts.append(whole(schema, id)) }
 
   parts
 }

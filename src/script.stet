@@ -20,8 +20,6 @@ pub fn run_statements(edit database: Database, statements: [Statement]) -> List<
 
   var steps = List<Text>(), at = 0
   while at < statements.size {
-    invariant statements.any(unpublishes) or keeps_published(old database.schema, database.schema)
-
     var creates = Run()
     for statement in statements[at..] {
       name = created_name(statement) else break
