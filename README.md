@@ -3,7 +3,8 @@
 `lineage` keeps tables and layers of views in a folder. It traces each column through them, and
 tells the columns that supply values from those that decide which rows appear. For a change to the
 schema, it lists the affected outputs, rewrites the definitions, rebuilds the stored results in
-order, and switches over atomically.
+order, and switches over atomically. You can publish what people read, which protects it, and prune
+the rest.
 
 Build it with `stet build -o tmp/lineage`, and put `tmp` on your PATH.
 
@@ -52,6 +53,24 @@ This new name is also a column of `customers`, so the natural join would gain a 
     north      30
     south       5
 
+Say what people read, and clear away the rest.
+
+    $ echo 'PUBLISH totals' | lineage shop apply
+    publish materialized view totals
+    switch to version 2
+    $ lineage shop dependents orders.status --published
+    rows of totals
+    $ lineage shop dead
+    column customers.name
+    column orders.id
+    column orders.fax
+    $ echo 'PRUNE ALL' | lineage shop apply
+    prune all
+      drop column customers.name
+      drop column orders.id
+      drop column orders.fax
+    switch to version 3
+
 ## Commands
 
 Each is `lineage CATALOG COMMAND`. A script or a CSV file that isn't named is read from standard
@@ -65,9 +84,10 @@ input.
 | `load TABLE [CSV]` | Adds the rows of a CSV file, whose header names the columns |
 | `query SQL` | Prints a query's rows, as a table or with `--csv` |
 | `show [NAME]` | Prints definitions, as a script that would make them again |
-| `dependents NAME[.COLUMN]` | Lists every output that depends on it, through all the layers |
+| `dependents NAME[.COLUMN]` | Lists every output that depends on it, through all the layers. `--published` lists only the published outputs that it names or reaches |
 | `sources NAME[.COLUMN]` | Traces a view or its column back to the tables |
 | `unused [NAME]` | Lists the columns that no view needs, of every table or of NAME |
+| `dead` | Lists the tables, views and columns that nothing published needs |
 
 A dependency's role is `value`, or one that decides rows: `filter`, `join`, `group`, `distinct`
 (also UNION, INTERSECT and EXCEPT), `order`, or `source` for a FROM.
@@ -91,7 +111,7 @@ slow:
 - Correlated WITHs, where each reads the one before it twice, take exponential time: twice as long
   for each one more.
 - Each ALTER or DROP resolves every view again, so a script that alters each of 600 views takes some
-  12 seconds.
+  12 seconds. A PRUNE does that just once.
 
 ## The SQL
 
@@ -102,6 +122,9 @@ slow:
     ALTER TABLE|VIEW x DROP [COLUMN] a [CASCADE]
     ALTER TABLE t ADD [COLUMN] d INTEGER
     DROP TABLE|VIEW x [CASCADE]
+    PUBLISH x
+    UNPUBLISH x
+    PRUNE ALL|VIEWS
     INSERT INTO t [(names)] VALUES (...), (...) | query
     UPDATE t SET a = ... [WHERE ...]
     DELETE FROM t [WHERE ...]
@@ -110,6 +133,15 @@ A materialized view is one whose result is stored. A run of CREATE statements ta
 in any order, so a view and its readers can be replaced at once. Each name in the run means the
 definition at its end, and only that end state is judged. Defining a name a second time begins a
 new run. A replacement that changes whether a view is stored says `stop storing` or `start storing`.
+
+While a table or view is published, a statement or a run is refused if it would drop or rename it,
+or drop, rename, move or retype one of its columns, even with CASCADE or from layers beneath. Its
+rows may change, and columns may be added at the end.
+
+What's published is live, and so is all that it depends on, in any role. If only the rows of a table
+or view are live, as under `count(*)`, its first column is too. `dead` lists the rest, `PRUNE ALL`
+removes it, and `PRUNE VIEWS` does so but leaves every table whole. With nothing published, these
+are refused, and so is `--published`.
 
 A query can have WITH, DISTINCT, `*` and `t.*`, aliases, subqueries in FROM, inner, left, right,
 full and cross joins with ON, USING or NATURAL, WHERE, GROUP BY, HAVING, UNION [ALL], INTERSECT,
@@ -134,9 +166,10 @@ A view that an earlier release saved with one keeps its meaning, and follows ren
 A view resolves to a plan that holds ids and positions, and no names (src/resolve.stet). Lineage is
 traced from that plan, and rows are computed from it, less the values that nothing reads
 (src/prune.stet). A rename edits the text, spelling out more until it resolves to the same plan
-again (src/respell.stet). A removal cuts out the outputs that depended on it (src/cut.stet). A run of
-CREATE statements takes out the views that it replaces, and builds up again (src/create.stet). Each
-change writes new row files, and then replaces the one file that names them all (src/store.stet).
+again (src/respell.stet). A removal cuts out the outputs that depended on it (src/cut.stet), and
+PRUNE is one removal of all that's dead (src/dead.stet). A run of CREATE statements takes out the
+views that it replaces, and builds up again (src/create.stet). Each change writes new row files, and
+then replaces the one file that names them all (src/store.stet).
 
 ## What's proved, and what isn't
 
@@ -155,6 +188,15 @@ operations, WITH and subqueries (src/lineage_rules.stet).
 Only tested: resolving SQL to the right plan, that nothing but a need can change a view's rows,
 that no more is traced than is needed, that a DROP takes just what was marked, the role that each
 need is shown in, and reading a question and printing its answer.
+
+**Proved about what's dead**
+- Nothing is found dead that's published, or that something published needs, through any number of
+  layers. Nothing live needs anything dead.
+- Apart from first columns, everything is found dead unless it's published or something live was
+  traced to it.
+
+Only tested: which first columns are live, the order and wording of `dead`, that PRUNE takes just
+what that lists, that it leaves the other rows as they were, and that nothing's dead after PRUNE ALL.
 
 **Proved about stored results**
 - Adding to a table's rows, replacing them, or taking out a view and installing its new definition
@@ -187,7 +229,10 @@ other people's files, that an old manifest stops the command, and that no crashe
 **Checked as it runs, before anything is saved**
 - After a rename, every view has exactly the plan that it had, and every column its type.
   Installing that schema is proved to touch no rows.
-- After a DROP, each view that's left has the expected columns and the same dependencies.
+- After a DROP or a PRUNE, each view that's left has the expected columns and the same dependencies.
+- After an ALTER, a DROP, a PRUNE or a run with a replacement, all that's published has its name,
+  and each of its columns has its name, place and type. It's proved that no statement but UNPUBLISH
+  gets around that. That only such changes are refused, and with the right names, is only tested.
 - Each file that a change keeps is one of the old version's. A catalog that's read with a row file
   left out, or two for one table, counts as damaged.
 
@@ -203,9 +248,13 @@ other people's files, that an old manifest stops the command, and that no crashe
   - Stored results equal their queries, and those of a catalog that stores none.
   - Leaving out the values that nothing reads changes no answer.
   - A run of CREATE statements is refused in each order that's tried, or gives the same views.
+  - Publishing refuses just the changes that break it when they're made on an unpublished copy.
+  - PRUNE removes what `dead` lists, keeps the other rows, and rebuilds only what loses a column.
+    After PRUNE ALL, no further column can go.
 - Random joins give the same rows in the same order with and without the shortcuts of
   src/shortcuts.stet, or fail both ways. A subquery that works without them gives the same answer.
 - Query results, and definitions after a rename, agree with SQLite on integers (test/sqlite.py).
 - A kill, a power cut or a failing disk at each file operation of `init`, `apply` or `load` leaves
   the old version or the new one, and two commands at once act as if they took turns
-  (src/main.tests). test/large.py kills the real program, on 600 views over 100,000 rows.
+  (src/main.tests). test/large.py kills the real program, on 600 views over 100,000 rows. It also
+  publishes and prunes 800 views.
