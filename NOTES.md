@@ -9,8 +9,8 @@
 1. A rename leaves every view's rows exactly as they were, even where names could collide.
 2. If a column can change what a view shows, the catalog says so, even when it's only used in a
    filter or a join.
-3. A removal never takes anything that a view shows unless I say `CASCADE`, and what it leaves
-   has the same rows as before.
+3. A removal never takes anything that a view shows unless I say `CASCADE` or `PRUNE`, and what it
+   leaves has the same rows as before.
 4. A stored result is always what its query would give now.
 5. After a kill, the whole catalog is either the old version or the new one.
 6. Looking, planning or being refused changes nothing.
@@ -50,6 +50,7 @@
   says `stop storing` or `start storing`.
 - PUBLISH and UNPUBLISH are accepted even if they change nothing. The mark is saved with the version
   and outlasts a replacement. A catalog from before there were marks has nothing published.
+  Releases from back then can't open what this one saves, and call it damaged.
 - A statement or a run that would break rule 9 is refused, and names all that's published that it
   would break. A DROP is judged as if it had CASCADE, before any other reason to refuse it.
   - A run that has another fault gives that first, and then those names. A published view that
