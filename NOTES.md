@@ -1,9 +1,10 @@
 # Notes
 
 ## Open questions about the spec
-- **Should `ORDER BY x` be refused beside `(SELECT * ...)` whose one column is `x`?** PostgreSQL
-  names that output `x` too. Only a name that's written in the subquery is refused here, so this
-  still sorts by the column.
+- **Should a rename with `CASCADE` stop at a published view, and leave its column's name?** That
+  column follows by the ticket's rules, and rule 9 forbids it, so the whole statement is refused.
+- **Does a column of a WITH or a subquery follow when none of its view's own columns does?** Here it
+  does, so `WITH p AS (SELECT * FROM t) SELECT sum(a) FROM p` keeps its `*` and says `sum(b)`.
 
 ## Rules that must always hold
 1. A rename leaves every view's rows exactly as they were, even where names could collide.
@@ -21,10 +22,26 @@
    and type.
 10. After a PRUNE, all that's published has exactly the same columns and rows, in the same order.
 11. PRUNE removes nothing that `dead` didn't list, and after PRUNE ALL, `dead` lists nothing.
+12. The columns of tables and views whose names a rename changes are exactly those that its report
+    says are renamed.
+13. Without `CASCADE`, a rename changes no name but the one that it's given.
 
 ## Other rules that a user would notice
 - A new name doesn't travel up by itself. A view keeps its column names, so `SELECT a` becomes
-  `SELECT b AS a`. To pass the name on, rename the view's column too.
+  `SELECT b AS a`. `RENAME a TO b CASCADE` also renames each view's column that *follows*: one that
+  just passes on the renamed column, or one that follows, as `a` all the way.
+  - The first side of a set operation decides. A column that a join merges passes on its left side,
+    its right side in a RIGHT join, and neither in a FULL join.
+  - A computed column doesn't follow, which includes `(SELECT a ...) AS a`. Nor does one whose view
+    already has a `b`.
+  - A WITH or a subquery that already has a `b` keeps its `a`. The view's column still follows, and
+    the next select on its way up says `a AS b`.
+  - The report says `rename` in place of `keep` for a column that follows, under its old name.
+  - No more is rewritten than is needed. `a AS a` becomes `b`, and so does the `a` in a USING whose
+    two sides both follow. Only a name that would be misread is qualified, and only a join whose keys
+    would change becomes an ON, which spells out a bare `*` over it.
+  - It's refused if a published view's column would follow. A name that's taken is reported first.
+  - A rename takes no `RESTRICT`, and that of a whole table or view takes no `CASCADE`.
 - No view gains a column unless it's redefined. When its source gains one, its `*` is spelled out.
 - A rewrite keeps the rest of a view's layout and comments, and the comment above its CREATE.
   It never turns a view that a script could define into one that would be refused.
