@@ -161,6 +161,9 @@ with its line and column and a way to write it:
 A view that an earlier release saved with one keeps its meaning, and follows renames and removals.
 `show` prints it as it is, so it has to be reworded before it can be applied again.
 
+That check has a limit. `ORDER BY x` is accepted beside a `(SELECT * ...)` whose one column is `x`.
+It sorts by the column `x` of the FROM, where PostgreSQL would sort by the subquery.
+
 ## How it works
 
 A view resolves to a plan that holds ids and positions, and no names (src/resolve.stet). Lineage is

@@ -141,6 +141,10 @@ test "ORDER BY a is accepted beside a CASE or a subquery that PostgreSQL wouldn'
   expect rows_of("SELECT {output} FROM t ORDER BY a") == rows
 }
 
+test "ORDER BY a sorts by the column beside a subquery whose * is called a" {
+  expect rows_of("SELECT (SELECT * FROM (SELECT -t.a AS a) s) FROM t ORDER BY a") == "0;-1;-3"
+}
+
 test "views can be defined in any order" {
   database = catalog("""
     CREATE VIEW top AS SELECT * FROM middle, side;
