@@ -55,6 +55,23 @@ pub fn Plan.reads(self) -> List<Id> {
   Set.of(@sources.filter_map(source => if source is :relation(id) { id } else { none })).keys()
 }
 
+// The block, and those that its outputs get their names from.
+pub fn Plan.naming_chain(self, block: Int) -> List<Int> {
+  var chain: List<Int> = [block]
+  loop {
+    match @blocks[chain[chain.size - 1]].form {
+      :select(_) => return chain
+      :combine(_, left, _) => chain.push(left)
+      :arrange(how) => chain.push(how.input)
+    }
+  }
+}
+
+// The select that names the block's outputs.
+pub fn Plan.naming_select(self, block: Int) -> Int {
+  @naming_chain(block).last() else panic("a chain starts with its block")
+}
+
 pub fn Term.operands(self) -> [Term] {
   match self {
     :constant(_) | :slot(_) => []

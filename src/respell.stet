@@ -69,7 +69,7 @@ type Rewriter {
 }
 
 fn Rewriter.new(sql: Str, was: Resolved, goal: Goal, style: Style) -> Rewriter {
-  top_blocks = Set.of(naming_chain(was.plan, was.plan.root()))
+  top_blocks = Set.of(was.plan.naming_chain(was.plan.root()))
   var rewriter = Rewriter {
     sql,
     plan: was.plan,
@@ -126,19 +126,7 @@ fn named_blocks(was: Resolved) -> Set<Int> {
     if not site.keys.is_empty() { blocks.push(block) }
   }
 
-  Set.of(blocks.flat_map(block => naming_chain(was.plan, block)))
-}
-
-// The block, and those that its outputs get their names from.
-fn naming_chain(plan: Plan, block: Int) -> List<Int> {
-  var chain: List<Int> = [block]
-  loop {
-    match plan.blocks[chain[chain.size - 1]].form {
-      :select(_) => return chain
-      :combine(_, left, _) => chain.push(left)
-      :arrange(how) => chain.push(how.input)
-    }
-  }
+  Set.of(blocks.flat_map(block => was.plan.naming_chain(block)))
 }
 
 fn Rewriter.new_alias(self, source: Int, site: TableSite) -> Text {
