@@ -1,5 +1,6 @@
 // Carries out ALTER, DROP and PRUNE, and says what each one affects.
 import diff
+import ./cascade { Cascade }
 import ./database { Database }
 import ./dead { dead_lines, dead_parts }
 import ./impact { dependents, is_needed, label, links, whole }
@@ -28,20 +29,22 @@ pub fn alter(edit database: Database, target: Target, alteration: Alteration) ->
     :rename(name) => {
       protect(was, [id])
       steps.push("rename {relation.kind()} {relation.label()} to {spell(name)}")
-      steps.append(effects(was, whole(was, id), "keep"))
+      steps.append(effects(was, whole(was, id), renamed: Set()))
 
       // allow(slow-guard): comparing every plan is the check that a rename changes no rows.
       database.rename(rename_relation(was, id, name))
     }
-    :rename_column(column, name) => {
+    :rename_column(column, name, cascades) => {
       position = relation.position(column)
       part = Part { relation: id, column: position }
-      protect(was, [id])
+      cascade: Cascade? = if cascades { Cascade(was, id, position, name) } else { none }
+      renamed: List<Part> = cascade?.parts() else [part]
+      protect(was, renamed.map(each => each.relation))
       steps.push("rename column {label(was, part)} to {spell(name)}")
-      steps.append(effects(was, [part], "keep"))
+      steps.append(effects(was, [part], Set.of(renamed)))
 
       // allow(slow-guard): comparing every plan is the check that a rename changes no rows.
-      database.rename(rename_column(was, id, position, name))
+      database.rename(rename_column(was, id, position, name, cascade))
     }
     :add_column(column) => {
       steps.push("add column {relation.label()}.{spell(column.name)}")
@@ -142,16 +145,17 @@ fn reason(schema: Schema, link: impact.Link) -> Text {
   "({link.role.name}: {label(schema, link.input)})"
 }
 
-fn effects(schema: Schema, parts: [Part], verb: Str) -> List<Text> {
-  effect_lines(schema, dependents(links(schema), parts), verb)
+fn effects(schema: Schema, parts: [Part], renamed: Set<Part>) -> List<Text> {
+  found = dependents(links(schema), parts)
+  effect_lines(schema, found, output => if renamed.has(output) { "rename" } else { "keep" })
 }
 
 // A line for each output that these links reach, with the first reason that they do.
-pub fn effect_lines(schema: Schema, found: [impact.Link], verb: Str) -> List<Text> {
+pub fn effect_lines(schema: Schema, found: [impact.Link], verb: fn(Part) -> Text) -> List<Text> {
   var seen = Set<Part>(), lines = List<Text>()
   for link in found {
     if not seen.add(link.reader) { continue }
-    lines.push("  {verb} {label(schema, link.reader)} {reason(schema, link)}")
+    lines.push("  {verb(link.reader)} {label(schema, link.reader)} {reason(schema, link)}")
   }
 
   lines

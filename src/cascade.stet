@@ -1,10 +1,16 @@
 // Finds the columns that follow one that's renamed with CASCADE.
-import ./plan { Id, Slot }
+import ./lineage { Part }
+import ./plan { Id, Plan, Slot }
 import ./resolve { Resolved, resolve_text }
 import ./schema { Schema }
 
 // An output of one of a query's selects.
 pub data Output { block: Int, position: Int }
+
+// The output that names this column of a block, which in a set operation is on the first side.
+pub fn naming_output(plan: Plan, block: Int, position: Int) -> Output {
+  Output { block: plan.naming_select(block), position }
+}
 
 // `columns` has the position of the one that's renamed, in each table or view that has one.
 pub type Cascade {
@@ -30,19 +36,44 @@ pub fn Cascade.new(schema: Schema, id: Id, position: Int, new_name: Str) -> Casc
   cascade
 }
 
+pub fn Cascade.parts(self) -> List<Part> {
+  @columns.map((relation, column) => Part { relation, column })
+}
+
+// The outputs of a view's selects that take the new name, if the view's columns are to have these
+// `names`. A select that already has it can't, so then the next one on the way to the view does.
+pub fn Cascade.outputs_in(self, query: Resolved, names: [Text]) -> Set<Output> {
+  path = if names.find(@new_name) is some(at) { @path_to(query, at) } else { none }
+  var renamed = Set<Output>()
+  for block, site in query.outline.blocks {
+    fields = site.items.flat_map(item => copy item.fields)
+    if fields.any(field => field.name == @new_name) { continue }
+    for position in 0..fields.size {
+      output = Output { block, position }
+      slot = @passed_on(query, output) else continue
+      has_renamed_input = match query.plan.sources[slot.source] {
+        :relation(id) => @columns.get(id) == slot.column
+        :block(input) => renamed.has(naming_output(query.plan, input, slot.column))
+      }
+
+      if has_renamed_input or path?.has(output) == true { renamed.add(output) }
+    }
+  }
+
+  renamed
+}
+
 // The outputs that hand a renamed column up to this column of the query, each under the old name.
 // Returns none if that isn't where it comes from.
 fn Cascade.path_to(self, query: Resolved, position: Int) -> List<Output>? {
   var path = List<Output>()
-  var output = Output { block: query.plan.naming_select(query.plan.root()), position }
+  var output = naming_output(query.plan, query.plan.root(), position)
   loop {
     path.push(output)
     slot = try @passed_on(query, output)
     match query.plan.sources[slot.source] {
       :relation(id) => return if @columns.get(id) == slot.column { path } else { none }
-      :block(block) => {
-        output = Output { block: query.plan.naming_select(block), position: slot.column }
-      }
+      :block(block) => output = naming_output(query.plan, block, slot.column)
     }
   }
 }

@@ -68,3 +68,52 @@ test "a view that has the new name stops it, for the views above too" {
     """)
     == "t v around"
 }
+
+// A view's query after the rename.
+fn rewritten(query: Str) -> Text {
+  database = catalog(start + "CREATE VIEW x AS {query}; ALTER TABLE t RENAME a TO b CASCADE")
+  database.schema.named("x").sql() else panic("it's a view")
+}
+
+// Here # stands for the name, before and after.
+fn expect_just_renamed(query: Str) {
+  expect rewritten(query.replace("#", "a")) == query.replace("#", "b")
+}
+
+test "where the name is just passed on, nothing else in the text changes" {
+  expect_just_renamed(
+    each(
+      "select # -- a stays\n  from v /* a */ where (v.#)>0 order by #",
+      "SELECT t.* FROM t JOIN w USING (k) JOIN v ON t.# = v.#",
+      "WITH p AS (SELECT * FROM t) SELECT s.* FROM (SELECT p.# FROM p) s",
+      "WITH p AS (SELECT * FROM t) SELECT sum(#) AS a FROM p",
+      "WITH unread AS (SELECT # FROM t) SELECT 1 AS n",
+      "SELECT # FROM (SELECT # FROM t UNION SELECT a FROM u ORDER BY #) s GROUP BY #",
+      "SELECT a FROM u UNION SELECT # FROM t GROUP BY 1",
+      "SELECT (SELECT max(#) FROM (SELECT t.#) s) AS a FROM t",
+    )
+  )
+}
+
+test "an alias that repeats the name goes, unless a comment would go with it" {
+  expect rewritten("SELECT a AS a FROM (SELECT t.a a FROM t) s")
+    == "SELECT b FROM (SELECT t.b FROM t) s"
+  expect rewritten("SELECT a /* net */ AS a FROM t") == "SELECT b /* net */ AS b FROM t"
+}
+
+test "a select that has the new name keeps the old one, and the view can still follow" {
+  expect rewritten("SELECT *, 1 AS b FROM (SELECT * FROM t) s")
+    == "SELECT b AS a, k, 1 AS b FROM (SELECT * FROM t) s"
+
+  before = "WITH p AS (SELECT a, k AS b FROM t), q AS (SELECT a FROM p)"
+  expect rewritten("{before} SELECT * FROM q")
+    == "WITH p AS (SELECT b AS a, k AS b FROM t), q AS (SELECT a AS b FROM p) SELECT * FROM q"
+  expect rewritten("{before} SELECT max(a) FROM q")
+    == "WITH p AS (SELECT b AS a, k AS b FROM t), q AS (SELECT a FROM p) SELECT max(a) FROM q"
+}
+
+test "a join on the name neither loses a key nor gains one" {
+  expect rewritten("SELECT * FROM (SELECT * FROM t) s JOIN u USING (a)")
+    == "SELECT s.b, s.k, u.j FROM (SELECT * FROM t) s JOIN u ON s.b = u.a"
+  expect rewritten("SELECT v.* FROM v NATURAL JOIN w") == "SELECT v.* FROM v JOIN w ON TRUE"
+}

@@ -184,7 +184,7 @@ fn Creator.define_view(
   outside = @old_links.filter(link => not @run.has(@was.get(link.reader.relation).definition.name))
   needs = dependents(outside, dropped_by(before, columns))
   if not needs.is_empty() {
-    lines = effect_lines(@was, needs, "break").join("\n")
+    lines = effect_lines(@was, needs, _ => "break").join("\n")
     message = "a column that's left out is still needed. This would\n{lines}"
     if @fault is none { @fault = refuse_at(statement.start, message) }
     @lost.extend(needs.map(link => link.reader))
@@ -274,7 +274,7 @@ fn Creator.report(self, now: Schema) -> List<Text> {
           lines.push("  {verb} storing {relation.label()}")
         }
 
-        lines.append(effect_lines(now, affected, "may change"))
+        lines.append(effect_lines(now, affected, _ => "may change"))
         lines.append(rewrite_lines(before.definition, relation.definition))
         reported.add(before, relation.columns)
         lines.append(@reader_rewrites(now, relation.id(), reported, edit shown))

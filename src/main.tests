@@ -545,3 +545,125 @@ test "PRUNE ALL removes what's dead, and rebuilds just what loses a column" with
 test "whatever fails, the marks and a PRUNE are saved together or not at all" with scenarios {
   with_shop(() => check_all_or_nothing("db apply prune.sql", reads: reads[..2]))
 }
+
+const layers = """
+  CREATE TABLE orders (id INTEGER, amt INTEGER, status TEXT);
+  CREATE TABLE archive (id INTEGER, amt INTEGER);
+  CREATE VIEW stg AS SELECT * FROM orders;
+  CREATE VIEW paid AS SELECT s.id, s.amt FROM stg s WHERE status = 'paid';
+  CREATE MATERIALIZED VIEW big AS WITH p AS (SELECT * FROM paid) SELECT * FROM p WHERE amt >= 10;
+  CREATE VIEW totals AS SELECT sum(amt) AS amt FROM paid;
+  CREATE VIEW board AS SELECT amt FROM totals;
+  CREATE VIEW doubled AS SELECT amt, amt * 2 AS amount FROM paid;
+  CREATE VIEW history AS SELECT id, amt FROM orders UNION ALL SELECT id, amt FROM archive;
+  INSERT INTO orders VALUES (1, 10, 'paid'), (2, 20, 'paid'), (3, 5, 'paid'), (4, 70, 'open');
+  """
+
+fn with_layers(scene: fn()) {
+  scenarios.run(main, autostart: false, () => {
+    expect printed("db init") == ""
+    expect printed("db apply", layers).ends_with("rebuild big: 2 rows\nswitch to version 1\n")
+    scene()
+  })
+}
+
+test "a plan says which columns would follow a rename with CASCADE" with scenarios {
+  with_layers(() => {
+    expect printed("db plan", "ALTER VIEW paid RENAME COLUMN amt TO \"Net Amount\" CASCADE;") == """
+      rename column paid.amt to "Net Amount"
+        rename big.amt (value: paid.amt)
+        keep rows of big (filter: paid.amt)
+        keep totals.amt (value: paid.amt)
+        keep board.amt (value: totals.amt)
+        rename doubled.amt (value: paid.amt)
+        keep doubled.amount (value: paid.amt)
+        rewrite paid
+          - SELECT s.id, s.amt FROM stg s WHERE status = 'paid'
+          + SELECT s.id, s.amt AS "Net Amount" FROM stg s WHERE status = 'paid'
+        rewrite big
+          - WITH p AS (SELECT * FROM paid) SELECT * FROM p WHERE amt >= 10
+          + WITH p AS (SELECT * FROM paid) SELECT * FROM p WHERE "Net Amount" >= 10
+        rewrite totals
+          - SELECT sum(amt) AS amt FROM paid
+          + SELECT sum("Net Amount") AS amt FROM paid
+        rewrite doubled
+          - SELECT amt, amt * 2 AS amount FROM paid
+          + SELECT "Net Amount", "Net Amount" * 2 AS amount FROM paid
+      nothing is changed: this is a plan for version 1
+
+      """
+    expect printed("db plan", "ALTER TABLE archive RENAME amt TO amount CASCADE;") == """
+      rename column archive.amt to amount
+        keep history.amt (value: archive.amt)
+        rewrite history
+          - SELECT id, amt FROM orders UNION ALL SELECT id, amt FROM archive
+          + SELECT id, amt FROM orders UNION ALL SELECT id, amount FROM archive
+      nothing is changed: this is a plan for version 1
+
+      """
+  })
+}
+
+test "CASCADE carries a new name up through the views, and rebuilds nothing" with scenarios {
+  with_layers(() => {
+    expect run_command("db apply", input: "ALTER TABLE orders RENAME amt TO status CASCADE;")
+      == refused("line 1, column 1: orders already has a column called status")
+    expect printed("db apply", "ALTER TABLE orders RENAME amt TO amount CASCADE;") == """
+      rename column orders.amt to amount
+        rename stg.amt (value: orders.amt)
+        rename paid.amt (value: stg.amt)
+        rename big.amt (value: paid.amt)
+        keep rows of big (filter: paid.amt)
+        keep totals.amt (value: paid.amt)
+        keep board.amt (value: totals.amt)
+        keep doubled.amt (value: paid.amt)
+        keep doubled.amount (value: paid.amt)
+        rename history.amt (value: orders.amt)
+        rewrite paid
+          - SELECT s.id, s.amt FROM stg s WHERE status = 'paid'
+          + SELECT s.id, s.amount FROM stg s WHERE status = 'paid'
+        rewrite big
+          - WITH p AS (SELECT * FROM paid) SELECT * FROM p WHERE amt >= 10
+          + WITH p AS (SELECT * FROM paid) SELECT * FROM p WHERE amount >= 10
+        rewrite totals
+          - SELECT sum(amt) AS amt FROM paid
+          + SELECT sum(amount) AS amt FROM paid
+        rewrite doubled
+          - SELECT amt, amt * 2 AS amount FROM paid
+          + SELECT amount AS amt, amount * 2 AS amount FROM paid
+        rewrite history
+          - SELECT id, amt FROM orders UNION ALL SELECT id, amt FROM archive
+          + SELECT id, amount FROM orders UNION ALL SELECT id, amt FROM archive
+      switch to version 2
+
+      """
+    expect printed("db query 'SELECT * FROM big' --csv") == "id,amount\n1,10\n2,20\n"
+    expect printed("db show") == """
+      CREATE TABLE orders (id INTEGER, amount INTEGER, status TEXT);
+
+      CREATE TABLE archive (id INTEGER, amt INTEGER);
+
+      CREATE VIEW stg AS
+      SELECT * FROM orders;
+
+      CREATE VIEW paid AS
+      SELECT s.id, s.amount FROM stg s WHERE status = 'paid';
+
+      CREATE MATERIALIZED VIEW big AS
+      WITH p AS (SELECT * FROM paid) SELECT * FROM p WHERE amount >= 10;
+
+      CREATE VIEW totals AS
+      SELECT sum(amount) AS amt FROM paid;
+
+      CREATE VIEW board AS
+      SELECT amt FROM totals;
+
+      CREATE VIEW doubled AS
+      SELECT amount AS amt, amount * 2 AS amount FROM paid;
+
+      CREATE VIEW history AS
+      SELECT id, amount FROM orders UNION ALL SELECT id, amt FROM archive;
+
+      """
+  })
+}

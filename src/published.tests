@@ -39,6 +39,14 @@ test outcome {
   "PUBLISH typo"                     => "there's no table or view called typo"
 }
 
+test "a rename with CASCADE is refused if a published column would follow" {
+  expect outcome("ALTER TABLE t RENAME b TO z CASCADE") == "breaks view second"
+  expect outcome("PUBLISH t; PUBLISH stg; ALTER TABLE t RENAME c TO z CASCADE")
+    == "breaks materialized view first, view stg, table t"
+  expect outcome("UNPUBLISH first; ALTER TABLE t RENAME c TO z CASCADE") == "it's accepted"
+  expect outcome("ALTER TABLE t RENAME b TO spare CASCADE") == "t already has a column called spare"
+}
+
 test "a published count is protected from the loss of a last column beneath it" {
   expect outcome("""
     CREATE VIEW one AS SELECT spare FROM t;

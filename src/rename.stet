@@ -1,7 +1,8 @@
 // Renames a table, a view or a column, and rewrites the views that read it.
 //
-// Every view keeps the names of its own columns, so only those that read the relation directly
-// need a new text.
+// A view keeps the names of its own columns, but for one that follows a CASCADE. So it only needs a
+// new text if something that it reads directly has changed.
+import ./cascade { Cascade }
 import ./plan { Id }
 import ./refusal { refuse }
 import ./resolve { Heading, resolve_text }
@@ -15,7 +16,13 @@ pub fn rename_relation(schema: Schema, id: Id, name: Str) -> Schema {
   Schema(with_readers_following(schema, renamed, Heading { id, columns: relation.columns }))
 }
 
-pub fn rename_column(schema: Schema, id: Id, position: Int, name: Str) -> Schema {
+pub fn rename_column(
+  schema: Schema,
+  id: Id,
+  position: Int,
+  name: Str,
+  cascade: Cascade?,
+) -> Schema {
   relation = schema.get(id)
   relation.check_free(name)
   var columns = copy relation.columns, renamed = copy relation.definition
@@ -33,27 +40,41 @@ pub fn rename_column(schema: Schema, id: Id, position: Int, name: Str) -> Schema
     }
   }
 
-  Schema(with_readers_following(schema, renamed, Heading { id, columns }))
+  Schema(with_readers_following(schema, renamed, Heading { id, columns }, cascade))
 }
 
 // Returns every definition, with `changed` in place of the one that has its id, and its readers
-// rewritten to mean what they did once it has this heading.
+// rewritten to mean what they did once it has this heading. A cascade renames its columns too.
 pub fn with_readers_following(
   schema: Schema,
   changed: Definition,
   heading: Heading,
+  cascade: Cascade? = none,
 ) -> List<Definition> {
   var headings = copy schema.headings
   _ = headings.swap_remove(schema.get(changed.id).definition.name)
   headings[changed.name] = heading
+  var names = Map.of_pairs([(changed.id, changed.name)])
+  if cascade is some(carried) {
+    for id, position in carried.columns {
+      name = schema.get(id).definition.name
+      edit follower = headings.get(name) else panic("each relation has a heading")
+      follower.columns[position].name = carried.new_name
+      names[id] = name
+    }
+  }
+
   schema.relations.map((id, relation) => {
     if id == changed.id { return changed }
     sql = relation.sql() else return relation.definition
-    if not relation.reads.has(changed.id) { return relation.definition }
+    inputs = relation.reads.filter_map(input => copy names.get(input))
+    if inputs.is_empty() { return relation.definition }
+    own = headings.get(relation.definition.name) else panic("each relation has a heading")
     goal = Goal {
       headings,
-      changed: [changed.name],
-      outputs: relation.columns.map(column => column.name),
+      changed: inputs,
+      outputs: own.columns.map(column => column.name),
+      cascade,
     }
 
     relation.with_sql(respelled(relation.label(), sql, schema.headings, goal))

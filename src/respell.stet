@@ -4,6 +4,7 @@
 // plan that the old one had. So a collision can make the text longer, but never wrong.
 part respell_items
 
+import ./cascade { Cascade, Output, naming_output }
 import ./edits { Edit, insertion, removal, replacement }
 import ./operators
 import ./scope { Field }
@@ -16,8 +17,14 @@ import ./tokens { spell }
 import ./syntax
 
 // `headings` are those after the change, and `changed` are the names there of the relations that
-// changed. `outputs` are the names that the view's own columns are to have.
-pub data Goal { headings: read Headings, changed: List<Text>, outputs: List<Text> }
+// changed. `outputs` are the names that the view's own columns are to have. With a
+// `cascade`, the columns of a WITH or a subquery follow it too.
+pub data Goal {
+  headings: read Headings,
+  changed: List<Text>,
+  outputs: List<Text>,
+  cascade: read Cascade? = none,
+}
 
 // Each style does all that the one before it does:
 // - `plain` changes the names that changed.
@@ -61,11 +68,12 @@ type Rewriter {
   outline: read Outline,
   goal: Goal,
   style: Style,
-  aliases: List<Text> = [],      // For each source, after the change.
-  new_names: Set<Text> = Set(),  // Column names that mean something that they didn't.
-  unshared: Set<Text> = Set(),   // Names that were joined on, and now stand for two columns.
-  named_blocks: Set<Int>,        // Those whose outputs are looked up by name.
-  top_blocks: Set<Int>,          // Those that name the view's own columns.
+  aliases: List<Text> = [],            // For each source, after the change.
+  new_names: Set<Text> = Set(),        // Column names that mean something that they didn't.
+  unshared: Set<Text> = Set(),         // Names that were joined on, and now stand for two columns.
+  named_blocks: Set<Int>,              // Those whose outputs are looked up by name.
+  top_blocks: Set<Int>,                // Those that name the view's own columns.
+  carried: Map<Output, Text> = Map(),  // The names that a cascade gives to outputs.
 }
 
 fn Rewriter.new(sql: Str, was: Resolved, goal: Goal, style: Style) -> Rewriter {
@@ -78,6 +86,12 @@ fn Rewriter.new(sql: Str, was: Resolved, goal: Goal, style: Style) -> Rewriter {
     style,
     top_blocks,
     named_blocks: named_blocks(was),
+  }
+
+  if goal.cascade is some(cascade) {
+    for output in cascade.outputs_in(was, goal.outputs) {
+      rewriter.carried[output] = cascade.new_name
+    }
   }
 
   for at, name in goal.outputs {
@@ -179,16 +193,21 @@ fn first_free(name: Str, is_taken: fn(Str) -> Bool) -> Text {
 
 // What a block's output is called after the change.
 fn Rewriter.output_name(self, block: Int, position: Int) -> Text {
-  if @top_blocks.has(block) {
-    @goal.outputs[position]
-  } else {
-    @outline.blocks[block].columns[position].name
-  }
+  if @top_blocks.has(block) { return @goal.outputs[position] }
+  @carried.get(naming_output(@plan, block, position))
+    else @outline.blocks[block].columns[position].name
+}
+
+// Whether the source is a WITH or a subquery that has a column renamed.
+fn Rewriter.is_carrier(self, source: Int) -> Bool {
+  :block(block) = @plan.sources[source] else return false
+  select = @plan.naming_select(block)
+  @carried.any((output, _) => output.block == select)
 }
 
 fn Rewriter.spells_joins_of(self, select: Select) -> Bool {
   @style.spells_joins
-    and select.joins.any(join => @is_changed(join.source))
+    and select.joins.any(join => @is_changed(join.source) or @is_carrier(join.source))
     and select.joins.any(join => @outline.tables[join.source].implicit_join is not none)
 }
 
@@ -197,9 +216,16 @@ fn Rewriter.name_of(self, slot: Slot) -> Text {
   if @new_heading(slot.source) is some(heading) {
     position = if heading.slots is some(slots) { slots.find(slot.column) } else { slot.column }
     heading.columns[position else panic("a column that's in use is kept")].name
+  } else if @plan.sources[slot.source] is :block(block) {
+    @output_name(block, slot.column)
   } else {
     @outline.tables[slot.source].columns[slot.column].name
   }
+}
+
+// What the name that stood for this term has to become.
+fn Rewriter.term_name(self, term: Term, was: Str) -> Text {
+  if term is :slot(slot) { @name_of(slot) } else { was }
 }
 
 // Spells, with qualifiers, one of the terms that a name or an implicit join can stand for.
@@ -244,7 +270,7 @@ fn Rewriter.needs_qualifier(self, name: Str) -> Bool {
 
 fn Rewriter.reference_edits(self, reference: Reference) -> List<Edit> {
   var all = List<Edit>()
-  name = if reference.term is :slot(slot) { @name_of(slot) } else { reference.name.text }
+  name = @term_name(reference.term, reference.name.text)
   if reference.qualifier is some(qualifier) {
     all.append(@qualifier_edits(qualifier, reference.term))
   } else if @needs_qualifier(name) or @needs_qualifier(reference.name.text) {

@@ -1,4 +1,4 @@
-// Keeps the names and the order of each select's outputs, so that a change goes no further.
+// Keeps the order of each select's outputs, and each name that isn't meant to change.
 part of respell
 
 // A name in GROUP BY could now mean a column, but a number can't.
@@ -31,9 +31,8 @@ fn Rewriter.item_edits(self, block: Int, select: Select, item: ItemSite) -> List
       []
     }
     :wildcard(qualifier) => {
-      is_renamed = outputs != item.fields
-        or outputs.any(output => output.term is :slot(slot) and @name_of(slot) != output.name)
-      if (names_matter and is_renamed)
+      implied = item.fields.map(field => @term_name(field.term, field.name))
+      if (names_matter and implied != outputs.map(output => output.name))
           or (qualifier is none and @spells_joins_of(select))
           or @covers_new_layout(select, qualifier?.text) {
         is_bare = qualifier is none and select.joins.size == 1

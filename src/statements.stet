@@ -33,7 +33,7 @@ pub data Target { name: Text, is_table: Bool }
 
 pub type Alteration =
   | rename(name: Text)
-  | rename_column(column: Text, name: Text)
+  | rename_column(column: Text, name: Text, cascades: Bool)
   | add_column(Column)
   | drop(cascades: Bool)
   | drop_column(column: Text, cascades: Bool)
@@ -118,7 +118,7 @@ fn alteration(edit input: Parser) -> Alteration {
     _ = input.eat("column")
     name = input.name().text
     input.need("to")
-    return :rename_column(name, input.name().text)
+    return :rename_column(name, input.name().text, input.eat("cascade"))
   }
 
   if input.eat("add") {

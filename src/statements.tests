@@ -37,6 +37,15 @@ test "PRUNE has to say how much" {
   expect parse_script(each("PRUNE", "PRUNE t", "PRUNE ALL VIEWS")) fails Refusal { .. }
 }
 
+test "only a column's rename takes CASCADE" {
+  start = "ALTER TABLE t RENAME"
+  expect parse_script("{start} a TO b CASCADE")[0].action
+    is :alter(_, :rename_column("a", "b", true))
+  expect parse_script("{start} a TO cascade")[0].action
+    is :alter(_, :rename_column("a", "cascade", false))
+  expect parse_script("{start} {each("TO u CASCADE", "a TO b RESTRICT")}") fails Refusal { .. }
+}
+
 test "mistakes are refused" {
   script = each("DELETE FROM t DELETE FROM u", "CREATE TABLE t (a REAL)", "SELECT 1")
   expect parse_script(script) fails Refusal { .. }
