@@ -117,3 +117,22 @@ test "a join on the name neither loses a key nor gains one" {
     == "SELECT s.b, s.k, u.j FROM (SELECT * FROM t) s JOIN u ON s.b = u.a"
   expect rewritten("SELECT v.* FROM v NATURAL JOIN w") == "SELECT v.* FROM v JOIN w ON TRUE"
 }
+
+test "a USING or a NATURAL join stays if both its sides follow" {
+  expect_just_renamed(
+    each(
+      "SELECT * FROM t JOIN v USING (/* key */ #)",
+      "SELECT * FROM t RIGHT JOIN (SELECT * FROM t) s USING (k, #) NATURAL JOIN v",
+      "SELECT count(#) FROM t FULL JOIN v USING (#) NATURAL FULL JOIN t s WHERE # > 0",
+    )
+  )
+}
+
+test "the column that a FULL join merges keeps its name" {
+  expect rewritten("SELECT a FROM t FULL JOIN v USING (a) ORDER BY a")
+    == "SELECT b AS a FROM t FULL JOIN v USING (b) ORDER BY a"
+  expect rewritten("SELECT * FROM t NATURAL FULL JOIN v")
+    == "SELECT COALESCE(t.b, v.b) AS a, t.k, v.n FROM t NATURAL FULL JOIN v"
+  expect rewritten("SELECT a FROM t FULL JOIN u USING (a)")
+    == "SELECT COALESCE(t.b, u.a) AS a FROM t FULL JOIN u ON t.b = u.a"
+}

@@ -25,7 +25,7 @@ pub data TableSite {
   implicit_join: ImplicitJoin?,
 }
 
-pub type ImplicitJoin = using(Span) | natural(Span)
+pub type ImplicitJoin = using(List<Name>, Span) | natural(Span)
 
 // Only a select has `items`. If it has no GROUP BY or HAVING, `group_at` is where one would go.
 pub data BlockSite {

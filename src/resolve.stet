@@ -232,7 +232,7 @@ fn Resolver.join(edit self, join: syntax.Join) -> Join {
 
 fn table_site(join: syntax.Join, columns: [Column], shared: [Name]) -> TableSite {
   implicit_join: ImplicitJoin? = match join.condition {
-    :using(_, span) => ImplicitJoin.using(span)
+    :using(names, span) => ImplicitJoin.using(names, span)
     :natural(span) => ImplicitJoin.natural(span)
     :always | :on(_) => none
   }

@@ -223,9 +223,16 @@ fn Rewriter.name_of(self, slot: Slot) -> Text {
   }
 }
 
-// What the name that stood for this term has to become.
+// What the name that stood for this term has to become. A cascade also renames the column that a
+// FULL join merges, if both its sides follow.
 fn Rewriter.term_name(self, term: Term, was: Str) -> Text {
-  if term is :slot(slot) { @name_of(slot) } else { was }
+  if term is :slot(slot) { @name_of(slot) } else { @shared_name(term.operands(), was) }
+}
+
+// What the name that a join found on both these sides has to become.
+fn Rewriter.shared_name(self, sides: [Term], was: Str) -> Text {
+  cascade = @goal.cascade else return was
+  if sides.all(side => @term_name(side, was) == cascade.new_name) { cascade.new_name } else { was }
 }
 
 // Spells, with qualifiers, one of the terms that a name or an implicit join can stand for.
@@ -254,6 +261,8 @@ fn Rewriter.edits(self) -> List<Edit> {
     for item in @outline.blocks[number].items { all.append(@item_edits(number, select, item)) }
     if @spells_joins_of(select) {
       for join in select.joins { all.append(@join_edits(join)) }
+    } else {
+      for join in select.joins { all.append(@using_edits(join)) }
     }
   }
 
@@ -304,7 +313,18 @@ fn Rewriter.join_edits(self, join: plan.Join) -> List<Edit> {
   tests = join.conditions.map(condition => @spelled(condition))
   condition = "ON {if tests.is_empty() { "TRUE" } else { tests.join(" AND ") }}"
   match implicit {
-    :using(span) => [replacement(span, condition)]
+    :using(_, span) => [replacement(span, condition)]
     :natural(span) => [removal(@sql, span), insertion(site.end, " {condition}")]
   }
+}
+
+// A USING has a condition for each of its names.
+fn Rewriter.using_edits(self, join: plan.Join) -> List<Edit> {
+  some(:using(names, _)) = @outline.tables[join.source].implicit_join else return []
+  var all = List<Edit>()
+  for at, name in names {
+    all.append(renaming(name, @shared_name(join.conditions[at].operands(), name.text)))
+  }
+
+  all
 }

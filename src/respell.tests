@@ -53,6 +53,11 @@ test "NATURAL and USING neither gain a key nor lose one" {
     == "SELECT COALESCE(t.b, s.a) AS a FROM t FULL JOIN (SELECT u.b AS a FROM u) s ON t.b = s.a"
 }
 
+test "without a cascade, a USING is spelled out even if both its sides are renamed" {
+  expect after_rename("SELECT t.k FROM t JOIN t s USING (a)")
+    == "SELECT t.k FROM t JOIN t s ON t.b = s.b"
+}
+
 test "a view can follow two tables that change at once" {
   before = catalog("CREATE TABLE t (a INT, k INT); CREATE TABLE u (k INT, b INT)").schema.headings
   after = catalog("CREATE TABLE t (c INT, k INT); CREATE TABLE u (k INT, c INT)").schema.headings

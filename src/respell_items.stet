@@ -81,5 +81,9 @@ fn Rewriter.alias_edits(self, value: ValueSite, was: Field, name: Str) -> List<E
 // The name that an item which is just a column will have, if it has no alias.
 fn Rewriter.implied_name(self, written: Str, term: Term) -> Text {
   if term is :slot(slot) { return @name_of(slot) }
-  if @needs_qualifier(written) { operators.Operator.coalesce.label } else { written }
+  if @needs_qualifier(written) {
+    operators.Operator.coalesce.label
+  } else {
+    @term_name(term, written)
+  }
 }
