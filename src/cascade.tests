@@ -136,3 +136,24 @@ test "the column that a FULL join merges keeps its name" {
   expect rewritten("SELECT a FROM t FULL JOIN u USING (a)")
     == "SELECT COALESCE(t.b, u.a) AS a FROM t FULL JOIN u ON t.b = u.a"
 }
+
+test "only a name that would be misread is qualified" {
+  expect rewritten("WITH p AS (SELECT a FROM t) SELECT a FROM p, w ORDER BY a")
+    == "WITH p AS (SELECT b FROM t) SELECT p.b FROM p, w ORDER BY b"
+  expect rewritten("SELECT a FROM t WHERE EXISTS (SELECT * FROM w WHERE b = a)")
+    == "SELECT b FROM t WHERE EXISTS (SELECT * FROM w WHERE b = t.b)"
+  expect rewritten("SELECT a FROM t RIGHT JOIN u USING (a)")
+    == "SELECT a FROM t RIGHT JOIN u ON t.b = u.a"
+}
+
+test "only a join whose keys would change is spelled out, and each other * stays" {
+  before = "WITH p AS (SELECT * FROM t NATURAL JOIN v) SELECT p.* FROM p JOIN w USING (k) JOIN u"
+  expect rewritten("{before} USING (a)") == "{before} ON p.b = u.a"
+  expect rewritten("SELECT a FROM t JOIN u USING (a) JOIN v USING (a)")
+    == "SELECT b FROM t JOIN u ON t.b = u.a JOIN v USING (b)"
+}
+
+test "only an alias that hides a qualifier is renamed" {
+  before = "WITH v AS (SELECT * FROM v) SELECT * FROM v WHERE EXISTS (SELECT 1 FROM w"
+  expect rewritten("{before} v WHERE b = a)") == "{before} v_2 WHERE b = v.b)"
+}

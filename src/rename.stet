@@ -34,6 +34,7 @@ pub fn rename_column(
         headings: schema.headings,
         changed: [],
         outputs: columns.map(column => column.name),
+        cascade,
       }
 
       sql = respelled(relation.label(), sql, schema.headings, goal)

@@ -2,7 +2,7 @@
 //
 // It starts with the fewest edits, and spells more out until the new text resolves to the very
 // plan that the old one had. So a collision can make the text longer, but never wrong.
-part respell_items
+part respell_items, respell_sparingly
 
 import ./cascade { Cascade, Output, naming_output }
 import ./edits { Edit, insertion, removal, replacement }
@@ -17,8 +17,8 @@ import ./tokens { spell }
 import ./syntax
 
 // `headings` are those after the change, and `changed` are the names there of the relations that
-// changed. `outputs` are the names that the view's own columns are to have. With a
-// `cascade`, the columns of a WITH or a subquery follow it too.
+// changed. `outputs` are the names that the view's own columns are to have. With a `cascade`, the
+// columns of a WITH or a subquery follow it too.
 pub data Goal {
   headings: read Headings,
   changed: List<Text>,
@@ -47,14 +47,23 @@ pub fn respell(sql: Str, was: Resolved, goal: Goal) -> Text? {
   // If a script could say the old text, it has to be able to say the new one, which `show` prints.
   is_strict = is_allowed_in_scripts(sql)
   for style in Style.all {
-    text = edits.apply(sql, Rewriter(sql, was, goal, style).edits())
-    now = resolve(parse(text, is_strict), goal.headings) catch Refusal(_) { continue }
-    if now.plan == was.plan and now.columns.map(column => column.name) == goal.outputs {
-      return text
-    }
+    rewriter = Rewriter(sql, was, goal, style, spared: Set())
+    text = rewriter.checked_text(is_strict) else continue
+    if goal.cascade is none or style == :plain { return text }
+    return sparingly(text, rewriter.spelled_sites(), spared => {
+      Rewriter(sql, was, goal, style, spared).checked_text(is_strict)
+    })
   }
 
   none
+}
+
+// The new text, if it has the old plan and the names that it's meant to.
+fn Rewriter.checked_text(self, is_strict: Bool) -> Text? {
+  text = edits.apply(@sql, @edits())
+  now = resolve(parse(text, is_strict), @goal.headings) catch Refusal(_) { return none }
+  if now.plan != @plan or now.columns.map(column => column.name) != @goal.outputs { return none }
+  text
 }
 
 fn is_allowed_in_scripts(sql: Str) -> Bool {
@@ -68,6 +77,7 @@ type Rewriter {
   outline: read Outline,
   goal: Goal,
   style: Style,
+  spared: Set<Site>,                   // These are written in the plain style.
   aliases: List<Text> = [],            // For each source, after the change.
   new_names: Set<Text> = Set(),        // Column names that mean something that they didn't.
   unshared: Set<Text> = Set(),         // Names that were joined on, and now stand for two columns.
@@ -76,7 +86,13 @@ type Rewriter {
   carried: Map<Output, Text> = Map(),  // The names that a cascade gives to outputs.
 }
 
-fn Rewriter.new(sql: Str, was: Resolved, goal: Goal, style: Style) -> Rewriter {
+fn Rewriter.new(
+  sql: Str,
+  was: Resolved,
+  goal: Goal,
+  style: Style,
+  take spared: Set<Site>,
+) -> Rewriter {
   top_blocks = Set.of(was.plan.naming_chain(was.plan.root()))
   var rewriter = Rewriter {
     sql,
@@ -84,6 +100,7 @@ fn Rewriter.new(sql: Str, was: Resolved, goal: Goal, style: Style) -> Rewriter {
     outline: was.outline,
     goal,
     style,
+    spared,
     top_blocks,
     named_blocks: named_blocks(was),
   }
@@ -111,7 +128,9 @@ fn Rewriter.new(sql: Str, was: Resolved, goal: Goal, style: Style) -> Rewriter {
   for block in was.plan.blocks {
     if block.form is :select(select) and rewriter.spells_joins_of(select) {
       for join in select.joins {
-        rewriter.unshared.extend(was.outline.tables[join.source].shared)
+        if rewriter.can_spell(join) {
+          rewriter.unshared.extend(was.outline.tables[join.source].shared)
+        }
       }
     }
   }
@@ -144,6 +163,7 @@ fn named_blocks(was: Resolved) -> Set<Int> {
 }
 
 fn Rewriter.new_alias(self, source: Int, site: TableSite) -> Text {
+  if @spared.has(:alias(source)) { return site.known_as }
   if site.alias is none and @is_changed(source) and not @style.qualifies {
     return @table_name(source, site.known_as)
   }
@@ -174,6 +194,7 @@ fn Rewriter.table_name(self, source: Int, written: Str) -> Text {
 
 // What a name from a WITH has to become.
 fn Rewriter.common_name(self, written: Str) -> Text {
+  if @goal.cascade is not none { return written }  // No table has a new name for it to hide.
   if not @style.renames_aliases or @goal.changed.all(name => name != written) { return written }
   first_free(written, name => {
     @goal.headings.has(name)
@@ -208,7 +229,11 @@ fn Rewriter.is_carrier(self, source: Int) -> Bool {
 fn Rewriter.spells_joins_of(self, select: Select) -> Bool {
   @style.spells_joins
     and select.joins.any(join => @is_changed(join.source) or @is_carrier(join.source))
-    and select.joins.any(join => @outline.tables[join.source].implicit_join is not none)
+    and select.joins.any(join => @can_spell(join))
+}
+
+fn Rewriter.can_spell(self, join: plan.Join) -> Bool {
+  @outline.tables[join.source].implicit_join is not none and not @spared.has(:join(join.source))
 }
 
 // What a column is called after the change.
@@ -259,10 +284,10 @@ fn Rewriter.edits(self) -> List<Edit> {
     all.append(@key_edits(number))
     :select(select) = block.form else continue
     for item in @outline.blocks[number].items { all.append(@item_edits(number, select, item)) }
-    if @spells_joins_of(select) {
-      for join in select.joins { all.append(@join_edits(join)) }
-    } else {
-      for join in select.joins { all.append(@using_edits(join)) }
+    spells_joins = @spells_joins_of(select)
+    for join in select.joins {
+      is_spelled = spells_joins and @can_spell(join)
+      all.append(if is_spelled { @join_edits(join) } else { @using_edits(join) })
     }
   }
 
@@ -273,8 +298,10 @@ fn renaming(written: syntax.Name, name: Str) -> List<Edit> {
   if name == written.text { [] } else { [replacement(written.span, spell(name))] }
 }
 
-fn Rewriter.needs_qualifier(self, name: Str) -> Bool {
-  @style.qualifies and (@new_names.has(name) or @unshared.has(name))
+fn Rewriter.needs_qualifier(self, written: syntax.Name, term: Term) -> Bool {
+  if not @style.qualifies or @spared.has(:name(written.span.start)) { return false }
+  names = [written.text, @term_name(term, written.text)]
+  names.any(name => @new_names.has(name) or @unshared.has(name))
 }
 
 fn Rewriter.reference_edits(self, reference: Reference) -> List<Edit> {
@@ -282,7 +309,7 @@ fn Rewriter.reference_edits(self, reference: Reference) -> List<Edit> {
   name = @term_name(reference.term, reference.name.text)
   if reference.qualifier is some(qualifier) {
     all.append(@qualifier_edits(qualifier, reference.term))
-  } else if @needs_qualifier(name) or @needs_qualifier(reference.name.text) {
+  } else if @needs_qualifier(reference.name, reference.term) {
     return [replacement(reference.name.span, @spelled(reference.term))]
   }
 

@@ -8,7 +8,7 @@ fn Rewriter.key_edits(self, block: Int) -> List<Edit> {
   for key in site.keys {
     name = @output_name(block, key.position)
     if not key.is_name or not @new_names.has(name) { continue }
-    if @style.qualifies {
+    if @style.qualifies and not @spared.has(:name(key.span.start)) {
       all.push(replacement(key.span, "{key.position + 1}"))
     } else if name != site.columns[key.position].name {
       all.push(replacement(key.span, spell(name)))
@@ -62,7 +62,7 @@ fn Rewriter.spelled_item(self, term: Term, name: Str, is_bare: Bool) -> Text {
 
 // Adds the alias that gives an output its name, or takes off one that the change makes needless.
 fn Rewriter.alias_edits(self, value: ValueSite, was: Field, name: Str) -> List<Edit> {
-  implied = value.column.map(column => @implied_name(column.text, was.term))
+  implied = value.column.map(column => @implied_name(column, was.term))
   if name == was.name and implied == value.column?.text { return [] }
   alias = value.alias else {
     return if implied == name { [] } else { [insertion(value.end, " AS {spell(name)}")] }
@@ -79,11 +79,10 @@ fn Rewriter.alias_edits(self, value: ValueSite, was: Field, name: Str) -> List<E
 }
 
 // The name that an item which is just a column will have, if it has no alias.
-fn Rewriter.implied_name(self, written: Str, term: Term) -> Text {
-  if term is :slot(slot) { return @name_of(slot) }
-  if @needs_qualifier(written) {
+fn Rewriter.implied_name(self, written: syntax.Name, term: Term) -> Text {
+  if term is not :slot(_) and @needs_qualifier(written, term) {
     operators.Operator.coalesce.label
   } else {
-    @term_name(term, written)
+    @term_name(term, written.text)
   }
 }
