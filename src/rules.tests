@@ -3,6 +3,7 @@
 import system { FakeDisk }
 import ./database { Database }
 import ./evaluate { Inputs, evaluate }
+import ./following { followers }
 import ./helpers { run_leniently }
 import ./impact { dependents, links, rows_of }
 import ./lineage { Part }
@@ -131,6 +132,66 @@ test "a rename leaves every view's rows exactly unchanged" (seed: u64) {
     }
 
     expect pictures(database) == expected
+  }
+}
+
+// The lines of a report that list outputs, or that name the views which are rewritten.
+fn reported(steps: [Text], verbs: [Text]) -> List<Text> {
+  steps.filter_map(step => {
+    verb = try verbs.first_where(each => step.starts_with("  {each} "))
+    copy step.trim_prefix("  {verb} ")
+  })
+}
+
+test "CASCADE renames just what follows, reports just that, and keeps every row" (seed: u64) {
+  var tangler = Tangler(seed)
+  var database = tangler.catalog()
+  var expected = pictures(database)
+  for _ in 0..12 {
+    was = copy database.schema
+    relation = tangler.relation(database)
+    name = tangler.pick(column_names)
+    if relation.columns.any(each => each.name == name) { continue }
+    column = tangler.pick(relation.columns.map(each => each.name))
+    sql = "{alter(relation)} RENAME {column} TO {name}"
+    var other = copy database
+    plain = script.run(edit other, sql)
+    steps = script.run(edit database, "{sql} CASCADE")
+
+    views = followers(was, relation.label(), column, name)
+    expect reported(steps, ["rename"]).map(line => copy line.cut(' ').0)
+      == views.map(view => "{view}.{column}")
+    expect steps[0] == plain[0] and reported(steps, ["rename", "keep"]) == reported(plain, ["keep"])
+
+    edited =
+      was.relations.values().filter(view => view.sql() != database.schema.get(view.id()).sql())
+    expect reported(steps, ["rewrite"]) == edited.map(view => view.label())
+
+    for label in views + [relation.label()] {
+      edit shown = expected.get(was.named(label).id()) else panic("it was there before")
+      shown[was.named(label).position(column)].0 = copy name
+    }
+
+    expect pictures(database) == expected
+  }
+}
+
+test "CASCADE to an unused name only swaps names, where no join merges them" (seed: u64) {
+  var tangler = Tangler(seed)
+  database = tangler.catalog()
+  for table in database.schema.relations.values()[..2] {
+    for column in table.columns.map(each => each.name) {
+      var renamed = copy database
+      _ = script.run(edit renamed, "{alter(table)} RENAME {column} TO zz CASCADE")
+      for id, view in database.schema.relations {
+        was = view.sql() else continue
+        if was.contains("NATURAL") or was.contains("USING ({column})") { continue }
+        now = renamed.schema.get(id).sql() else panic("it's still a view")
+        expect now.replace("zz", column).replace(" AS {column}", "")
+          == was.replace(" AS {column}", "")
+        expect now.count(" AS ") <= was.count(" AS ") and not now.contains(" AS zz")
+      }
+    }
   }
 }
 
@@ -293,6 +354,7 @@ fn Tangler.statement(edit self, database: Database) -> Text {
     "UPDATE {label} SET {column} = {@cell(chosen.kind)} WHERE {column} = {@cell(chosen.kind)}",
     "DELETE FROM {label} WHERE {column} = {@cell(chosen.kind)}",
     "{alter(relation)} RENAME {column} TO {@pick(column_names)}",
+    "{alter(relation)} RENAME {column} TO {@pick(column_names)} CASCADE",
     "{alter(relation)} ADD {@pick(column_names)} {@kind().name}",
     "{alter(relation)} DROP {column} CASCADE",
     "{alter(relation)} RENAME TO {@pick(table_names)}",
@@ -434,7 +496,9 @@ test "publishing refuses just the changes that would break it, and names each vi
     }
 
     names = broken.sorted_by(was => was.label()).map(was => "{was.kind()} {was.label()}").join(", ")
-    for written in [sql, sql.replace(" CASCADE", "")] {
+
+    // A DROP is judged as if it had CASCADE, but a rename without it is another change.
+    for written in [sql, if sql.contains("RENAME") { sql } else { sql.replace(" CASCADE", "") }] {
       message = objection(guarded, written) else "it's accepted"
       expect message.contains("published") and message.ends_with("would break {names}")
     }
