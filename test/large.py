@@ -60,6 +60,15 @@ lineage("db", "apply", script="ALTER TABLE customers DROP region", exit_code=1)
 assert "rebuild" not in lineage("db", "apply", script="ALTER TABLE orders RENAME customer TO region")
 assert total("db", 0) == expected
 
+# A new name goes up through every layer and comes back, and only the lowest views are rewritten.
+before = state("db")
+for names in ("amount TO cents", "cents TO amount"):
+    printed = lineage("db", "apply", script="".join(
+        f"ALTER VIEW v{chain}_0 RENAME {names} CASCADE;" for chain in range(CHAINS)))
+    assert printed.count("\n  rename ") == CHAINS * (DEPTH - 1)
+    assert printed.count("\n  rewrite ") == CHAINS and "rebuild" not in printed
+assert state("db") == before
+
 with open("change.sql", "w") as file:
     file.write("ALTER TABLE orders DROP note CASCADE; UPDATE orders SET amount = amount * 2")
 assert lineage("db", "plan", "change.sql").count("\nrebuild ") == CHAINS * DEPTH // 5
@@ -106,9 +115,11 @@ for n in range(1, 801):
 lineage("wide", "init")
 lineage("wide", "apply", script=script + """INSERT INTO w0 (c1) VALUES (3), (4);
     CREATE VIEW total AS SELECT sum(c1) AS n FROM w400; CREATE VIEW tally AS SELECT count(*) AS n FROM w800""")
+assert lineage("wide", "plan", script="ALTER TABLE w0 RENAME c1 TO z CASCADE").count("\n  rename ") == 800
 lineage("wide", "apply", script="".join(f"PUBLISH w{n};" for n in range(801)))
 assert lineage("wide", "dead") == "view tally\nview total\n"
 assert len(lineage("wide", "dependents", "w0.c1", "--published").splitlines()) == 801
+lineage("wide", "apply", script="ALTER TABLE w0 RENAME c1 TO z CASCADE", exit_code=1)
 lineage("wide", "apply", script="ALTER TABLE w0 DROP c1 CASCADE", exit_code=1)
 lineage("wide", "apply", script="CREATE OR REPLACE VIEW w1 AS SELECT c1 FROM w0", exit_code=1)
 lineage("again", "init")

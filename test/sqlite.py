@@ -105,7 +105,8 @@ def compare(seed):
             sql += f" {operation} {select(relations, outputs)}"
         sql += " ORDER BY 1 DESC NULLS LAST, 2 NULLS FIRST LIMIT 8" + random.choice(["", " OFFSET 1"])
         db.execute(f"CREATE VIEW {view} AS {sql}")
-        script += f"CREATE {random.choice(['', 'MATERIALIZED '])}VIEW {view} AS {sql};"
+        script += f"CREATE {random.choice(['', 'MATERIALIZED '])}VIEW s{number} AS {sql};"
+        script += f"CREATE VIEW {view} AS SELECT * FROM s{number};"  # This one can follow a CASCADE.
         relations[view], views[view] = outputs, their_rows(db, sql)
 
     lineage(folder, "init")
@@ -113,13 +114,14 @@ def compare(seed):
     for view, expected in views.items():
         assert our_rows(folder, view) == expected, f"seed {seed}: {view} differs in {script}"
 
-    lineage(folder, "apply", script="""
-        ALTER TABLE t RENAME a TO d; ALTER TABLE u RENAME c TO b; ALTER TABLE t RENAME TO x""")
-    rewritten = lineage(folder, "show").replace("MATERIALIZED ", "")
-    db = sqlite3.connect(":memory:")
-    db.executescript(rewritten + inserts.replace("INTO t ", "INTO x "))
-    for view, expected in views.items():
-        assert their_rows(db, f"SELECT * FROM {view}") == expected, f"seed {seed}: {view} in {rewritten}"
+    for renames in ["ALTER TABLE t RENAME a TO d; ALTER TABLE u RENAME c TO b; ALTER TABLE t RENAME TO x",
+                    "".join(f"ALTER VIEW s{n} RENAME p{n} TO d CASCADE;" for n in range(6))]:
+        lineage(folder, "apply", script=renames)
+        rewritten = lineage(folder, "show").replace("MATERIALIZED ", "")
+        db = sqlite3.connect(":memory:")
+        db.executescript(rewritten + inserts.replace("INTO t ", "INTO x "))
+        for view, expected in views.items():
+            assert their_rows(db, f"SELECT * FROM {view}") == expected, f"seed {seed}: {view} in {rewritten}"
 
 
 for seed in range(int(os.environ.get("ROUNDS", "100"))):
