@@ -9,7 +9,7 @@ import ./published { broken_by, keeps_published, protect }
 import ./refusal { refuse }
 import ./removal { Removal }
 import ./redefine { add_column }
-import ./rename { rename_column, rename_relation }
+import ./rename { rename_column, rename_relation, renamed_columns }
 import ./schema { Definition, Schema }
 import ./statements { Alteration, Extent, Target }
 import ./tokens { spell }
@@ -38,13 +38,12 @@ pub fn alter(edit database: Database, target: Target, alteration: Alteration) ->
       position = relation.position(column)
       part = Part { relation: id, column: position }
       cascade: Cascade? = if cascades { Cascade(was, id, position, name) } else { none }
-      renamed: List<Part> = cascade?.parts() else [part]
-      protect(was, renamed.map(each => each.relation))
+      protect(was, cascade?.columns.keys() else [id])
       steps.push("rename column {label(was, part)} to {spell(name)}")
-      steps.append(effects(was, [part], Set.of(renamed)))
 
       // allow(slow-guard): comparing every plan is the check that a rename changes no rows.
       database.rename(rename_column(was, id, position, name, cascade))
+      steps.append(effects(was, [part], renamed_columns(was, database.schema)))
     }
     :add_column(column) => {
       steps.push("add column {relation.label()}.{spell(column.name)}")

@@ -1,5 +1,4 @@
 // Finds the columns that follow one that's renamed with CASCADE.
-import ./lineage { Part }
 import ./plan { Id, Plan, Slot }
 import ./resolve { Resolved, resolve_text }
 import ./schema { Schema }
@@ -20,6 +19,22 @@ pub type Cascade {
 }
 
 pub fn Cascade.new(schema: Schema, id: Id, position: Int, new_name: Str) -> Cascade {
+  claim if succeeds { result.columns.has(id) and result.new_name == new_name }
+
+  // It renames no column that has another name, and gives nothing the new name twice.
+  claim if succeeds {
+    every each, at in result.columns {
+      can_take(schema, each, at, schema.get(id).columns[position].name, new_name)
+    }
+  }
+
+  // It only spreads from a table or a view to those that read it.
+  claim if succeeds {
+    every each, _ in result.columns {
+      each == id or any input in schema.get(each).reads { result.columns.has(input) }
+    }
+  }
+
   schema.get(id).check_free(new_name)
   old_name = schema.get(id).columns[position].name
   var cascade = Cascade { old_name, new_name, columns: Map.of_pairs([(id, position)]) }
@@ -36,8 +51,10 @@ pub fn Cascade.new(schema: Schema, id: Id, position: Int, new_name: Str) -> Casc
   cascade
 }
 
-pub fn Cascade.parts(self) -> List<Part> {
-  @columns.map((relation, column) => Part { relation, column })
+spec fn can_take(schema: Schema, id: Id, at: Int, old_name: Str, new_name: Str) -> Bool {
+  schema.relations.get(id) is some(relation)
+    and relation.columns.get(at)?.name == old_name
+    and every column in relation.columns { column.name != new_name }
 }
 
 // The outputs of a view's selects that take the new name, if the view's columns are to have these

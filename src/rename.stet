@@ -3,6 +3,8 @@
 // A view keeps the names of its own columns, but for one that follows a CASCADE. So it only needs a
 // new text if something that it reads directly has changed.
 import ./cascade { Cascade }
+import ./impact { is_in, parts_of }
+import ./lineage { Part }
 import ./plan { Id }
 import ./refusal { refuse }
 import ./resolve { Heading, resolve_text }
@@ -42,6 +44,24 @@ pub fn rename_column(
   }
 
   Schema(with_readers_following(schema, renamed, Heading { id, columns }, cascade))
+}
+
+// The columns of `was` that have another name in `now`.
+pub fn renamed_columns(was: Schema, now: Schema) -> Set<Part> {
+  claim every part: Part {
+    result.has(part) == (is_in(was, part) and name_in(was, part) != name_in(now, part))
+  }
+
+  ids = was.relations.keys().filter(id => was.get(id).columns != now.get(id).columns)
+  Set.of(parts_of(was, ids).filter(part => {
+    part.column is some(at)
+      and was.get(part.relation).columns[at].name != now.get(part.relation).columns[at].name
+  }))
+}
+
+spec fn name_in(schema: Schema, part: Part) -> Text? {
+  relation = try schema.relations.get(part.relation)
+  relation.columns.get(try part.column)?.name
 }
 
 // Returns every definition, with `changed` in place of the one that has its id, and its readers
