@@ -28,18 +28,15 @@
 
 ## Other rules that a user would notice
 - A new name doesn't travel up by itself. A view keeps its column names, so `SELECT a` becomes
-  `SELECT b AS a`. `RENAME a TO b CASCADE` also renames each view's column that *follows*: one that
-  just passes on the renamed column, or one that follows, as `a` all the way.
-  - The first side of a set operation decides. A column that a join merges passes on its left side,
-    its right side in a RIGHT join, and neither in a FULL join.
-  - A computed column doesn't follow, which includes `(SELECT a ...) AS a`. Nor does one whose view
-    already has a `b`.
+  `SELECT b AS a`. `RENAME a TO b CASCADE` passes it on to the columns that follow, as README.md
+  defines them.
+  - `(SELECT a ...) AS a` counts as computed, so it doesn't follow.
   - A WITH or a subquery that already has a `b` keeps its `a`. The view's column still follows, and
     the next select on its way up says `a AS b`.
   - The report says `rename` in place of `keep` for a column that follows, under its old name.
   - No more is rewritten than is needed. `a AS a` becomes `b`, and so does the `a` in a USING whose
-    two sides both follow. Only a name that would be misread is qualified, and only a join whose keys
-    would change becomes an ON, which spells out a bare `*` over it.
+    two sides both follow. Only a name that would be misread is qualified, and only a join whose
+    keys would change becomes an ON, which spells out a bare `*` over it.
   - It's refused if a published view's column would follow. A name that's taken is reported first.
   - A rename takes no `RESTRICT`, and that of a whole table or view takes no `CASCADE`.
 - No view gains a column unless it's redefined. When its source gains one, its `*` is spelled out.

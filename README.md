@@ -53,6 +53,20 @@ This new name is also a column of `customers`, so the natural join would gain a 
     north      30
     south       5
 
+With CASCADE, a new name goes up to each column that just passes the old one on.
+
+    $ echo 'ALTER TABLE orders RENAME amount TO cents CASCADE' | lineage shop plan
+    rename column orders.amount to cents
+      rename paid.amount (value: orders.amount)
+      keep totals.total (value: paid.amount)
+      rewrite paid
+        - SELECT region, amount
+        + SELECT region, cents
+      rewrite totals
+        - SELECT region, sum(amount) AS total FROM paid GROUP BY region
+        + SELECT region, sum(cents) AS total FROM paid GROUP BY region
+    nothing is changed: this is a plan for version 1
+
 Say what people read, and clear away the rest.
 
     $ echo 'PUBLISH totals' | lineage shop apply
@@ -112,13 +126,15 @@ slow:
   for each one more.
 - Each ALTER or DROP resolves every view again, so a script that alters each of 600 views takes some
   12 seconds. A PRUNE does that just once.
+- A rename with CASCADE resolves a view again for each place in it where the new name collides. A
+  single view with 1,000 such places takes some 7 seconds.
 
 ## The SQL
 
     CREATE TABLE t (a INTEGER, b TEXT, c BOOLEAN)
     CREATE [OR REPLACE] [MATERIALIZED] VIEW v [(names)] AS query
     ALTER TABLE|VIEW x RENAME TO y
-    ALTER TABLE|VIEW x RENAME [COLUMN] a TO b
+    ALTER TABLE|VIEW x RENAME [COLUMN] a TO b [CASCADE]
     ALTER TABLE|VIEW x DROP [COLUMN] a [CASCADE]
     ALTER TABLE t ADD [COLUMN] d INTEGER
     DROP TABLE|VIEW x [CASCADE]
@@ -133,6 +149,13 @@ A materialized view is one whose result is stored. A run of CREATE statements ta
 in any order, so a view and its readers can be replaced at once. Each name in the run means the
 definition at its end, and only that end state is judged. Defining a name a second time begins a
 new run. A replacement that changes whether a view is stored says `stop storing` or `start storing`.
+
+A rename changes just the name that it's given, and rebuilds nothing. With CASCADE, it also renames
+each view's column that *follows*. That's one which passes on the renamed column, or one that
+follows, under the old name all the way: as `a`, `t.a`, `a AS a` or part of a `*`, also through WITH
+and subqueries in FROM. The first side of a set operation decides. A column that a join merges
+passes on its left side, its right side in a RIGHT join, and neither in a FULL join. A computed
+column doesn't follow, and nor does one whose view already has a `b`.
 
 While a table or view is published, a statement or a run is refused if it would drop or rename it,
 or drop, rename, move or retype one of its columns, even with CASCADE or from layers beneath. Its
@@ -169,10 +192,13 @@ It sorts by the column `x` of the FROM, where PostgreSQL would sort by the subqu
 A view resolves to a plan that holds ids and positions, and no names (src/resolve.stet). Lineage is
 traced from that plan, and rows are computed from it, less the values that nothing reads
 (src/prune.stet). A rename edits the text, spelling out more until it resolves to the same plan
-again (src/respell.stet). A removal cuts out the outputs that depended on it (src/cut.stet), and
-PRUNE is one removal of all that's dead (src/dead.stet). A run of CREATE statements takes out the
-views that it replaces, and builds up again (src/create.stet). Each change writes new row files, and
-then replaces the one file that names them all (src/store.stet).
+again (src/respell.stet). With CASCADE, it first finds the columns that follow (src/cascade.stet),
+and afterward takes back what it spelled out needlessly (src/respell_sparingly.stet).
+
+A removal cuts out the outputs that depended on it (src/cut.stet), and PRUNE is one removal of all
+that's dead (src/dead.stet). A run of CREATE statements takes out the views that it replaces, and
+builds up again (src/create.stet). Each change writes new row files, and then replaces the one file
+that names them all (src/store.stet).
 
 ## What's proved, and what isn't
 
@@ -200,6 +226,14 @@ need is shown in, and reading a question and printing its answer.
 
 Only tested: which first columns are live, the order and wording of `dead`, that PRUNE takes just
 what that lists, that it leaves the other rows as they were, and that nothing's dead after PRUNE ALL.
+
+**Proved about renaming a column**
+- A column is only found to follow if it has the old name, and its view lacks the new one and reads
+  something else that has a column renamed.
+- The columns that are found renamed, for the report, are exactly those whose names have changed.
+
+Only tested: the rest of the rule for which columns follow, that just those are renamed, that the
+report has a line for each, and that no more is rewritten than is needed.
 
 **Proved about stored results**
 - Adding to a table's rows, replacing them, or taking out a view and installing its new definition
@@ -243,7 +277,8 @@ other people's files, that an old manifest stops the command, and that no crashe
 - On random catalogs with colliding names, values of every type, and divisions, casts and
   subqueries that can fail (src/rules.tests). Whether a column can be read counts as part of what
   it shows.
-  - A rename is accepted and keeps every view's rows.
+  - A rename is accepted and keeps every view's rows. With CASCADE, it renames and reports just
+    the columns that follow in a slow model, which reads the SQL and no plan (src/following.tests).
   - `dependents` and `sources` list all that changes with a column's values, and agree.
   - `unused` lists just the columns whose removal takes nothing from another view, and no value in
     one changes a view.
