@@ -202,6 +202,9 @@ that names them all (src/store.stet).
 
 ## What's proved, and what isn't
 
+It isn't proved that a DROP or a PRUNE leaves the rows of the other views as they were, even those
+that are published. REVIEWS.md has a case where they change, and a stored result goes out of date.
+
 **Proved about what's needed**
 
 These start from a view's plan. There an output, or the view's rows, *needs* a column if a chain of
@@ -225,43 +228,43 @@ need is shown in, and reading a question and printing its answer.
   traced to it.
 
 Only tested: which first columns are live, the order and wording of `dead`, that PRUNE takes just
-what that lists, that it leaves the other rows as they were, and that nothing's dead after PRUNE ALL.
+what that lists, and that nothing's dead after PRUNE ALL.
 
 **Proved about renaming a column**
-- A column is only found to follow if it has the old name, and its view lacks the new one and reads
-  something else that has a column renamed.
-- The columns that are found renamed, for the report, are exactly those whose names have changed.
+- CASCADE only picks a view's column if it has the old name, the view has no column with the new
+  name, and the view reads a table or view in which a column was picked.
+- The report is written from an exact list of the columns whose names have changed.
 
-Only tested: the rest of the rule for which columns follow, that just those are renamed, that the
-report has a line for each, and that no more is rewritten than is needed.
+Only tested: that CASCADE picks every column that follows and no other, that a rename changes no
+further names, that the report prints all of its list, and that no more is rewritten than is needed.
 
 **Proved about stored results**
-- Adding to a table's rows, replacing them, or taking out a view and installing its new definition
-  gives up the saved rows of every view above it, at any depth. They never come back.
-- The next version keeps no rows that were given up, and has new ones for each such stored view
+- When a table gets new rows or a view is replaced, every stored result above it, at any depth, is
+  marked out of date. Nothing later in the script can take that mark off.
+- The next version keeps no result that was marked, and has a new one for each such stored view
   that's still there.
 
 Only tested: that each statement reports the right table or view as changed, that the rebuilt rows
-are right, and that ADD and DROP leave the rows of a stored view alone if its columns are the same.
+are right, and that a stored result which an ADD, a DROP or a PRUNE doesn't rebuild is still right.
 
 **Proved about saving**
 - Every version names exactly one row file for each table and stored view, and none for anything
   that's been dropped.
-- A change takes the lock for itself, builds on the version that it loaded, and switches over once.
+- A change takes the lock for itself, loads the current version, and switches once to the next.
   By then each row file that the new version names is either one that it meant to keep, or has been
   saved with the new rows. Those saves are durable, and `apply` and `load` only succeed after them.
 - `init` only saves after it has taken the lock, and its checks for a catalog and for rows have
   found nothing.
 - New row files carry a later version number than any that the old version names, and clearing up
   spares each file of the current version.
-- Clearing up never removes a row file that's two or more versions later than the manifest, and a
-  change syncs a folder before it saves any rows.
-- `plan` and the commands that only look never save or remove a file, and a change that's refused
-  saves no version.
+- Clearing up never removes a row file that's two or more versions later than the file `catalog`.
+- Apart from taking the lock, `plan` and the commands that only look do nothing to files but read
+  them. A change that's refused saves no version, though it may clear up.
 
-Only tested: that the switch is atomic, which rests on the standard library's save, that the lock is
-held from the load to the end, that each file and sync has the right path, that clearing up spares
-other people's files, that an old manifest stops the command, and that no crashes make one look old.
+Only tested: that a kill or a power cut leaves the old version or the new one, that the new version
+is the old one with just the script's changes, that the lock is held from the load to the end, that
+each file and sync has the right path, that clearing up spares other people's files, that an old copy
+of `catalog` stops the command, and that no crash makes the current one look old.
 
 **Checked as it runs, before anything is saved**
 - After a rename, every view has exactly the plan that it had, and every column its type.
