@@ -77,3 +77,94 @@ I saw each of these. They're documented or may be deliberate, but could hurt.
   and on correlated WITHs, which are as it says. Nothing panicked.
 
 PostgreSQL's answers above are from what I know of it. I didn't run it.
+
+## 2027-01-08, a second review, at a3cd9da
+
+The code is the same as above, so bugs 1 to 4 still stand, and the numbers go on from there.
+
+### Bugs, worst first
+
+**5. If a link or a folder is swapped during an `apply`, the other catalog is destroyed.**
+
+    lineage a init; lineage b init; ln -s a cur
+    echo 'CREATE TABLE n (x INTEGER)' | lineage a apply
+    (echo x; seq 12000) | lineage a load n
+    echo 'CREATE TABLE mine (y INTEGER); INSERT INTO mine VALUES (7)' | lineage b apply
+    echo 'CREATE MATERIALIZED VIEW m AS SELECT count(*) FROM n p, n q WHERE p.x + q.x < 5' |
+      lineage cur apply &    # takes some 6 s
+    sleep 1; ln -sfn b cur; wait
+
+- Right: the change goes to `a`, or it stops and changes nothing. `b` was never locked or loaded, so
+  it stays as it was. README.md says that a change switches the version that it loaded to the next.
+- Seen: "switch to version 3", with exit code 0. `a` has no `m`. In `b`, the table `mine` is gone and
+  its row file is deleted. `b` now lists `n`, but reading that fails: "no such file or folder".
+- Restoring a backup during an `apply`, by `mv c c.old; mv backup c`, does the same. A table that
+  changed since the backup loses its rows there, and can't be read.
+
+**6. An unaliased CAST can make a subquery read the outer column, so a DELETE takes every row.**
+
+    CREATE TABLE t (id INTEGER); CREATE TABLE raw (note TEXT, id TEXT);
+    INSERT INTO t VALUES (1), (2), (3); INSERT INTO raw VALUES ('x', '2');
+    CREATE VIEW bad AS SELECT CAST(id AS INTEGER) FROM raw;
+    DELETE FROM t WHERE id IN (SELECT id FROM bad);
+
+- Right: just the row 2 goes, or the script is refused. NOTES.md says that the SQL is a subset of
+  PostgreSQL's, which calls that output `id`. README.md gives this difference only for ORDER BY.
+- Seen: "delete 3 rows from t" is saved, with no warning. A SELECT with that condition gives all
+  three rows, also with a WITH in place of the view. `CASE ... ELSE id END` and `(SELECT ... AS id)`
+  go wrong in the same way.
+- Lineage follows the wrong meaning. Publish the view `WITH b AS (SELECT CAST(id AS INTEGER) FROM
+  raw) SELECT id FROM t WHERE id IN (SELECT id FROM b)`. Then `dead` lists `raw.id`, and `PRUNE ALL`
+  drops it.
+- One ORDER BY gets through too. With `('aaa', 1), ('b', 2)` in `w (name TEXT, length INTEGER)`,
+  `SELECT CAST(length(name) AS INTEGER) FROM w ORDER BY length LIMIT 1` gives 3, and should give 1.
+
+**7. `LIMIT 1` inside an EXISTS turns a moment into minutes.** Load the 200,000 rows
+`(i, i % 50000, i % 7)`, from `i` = 0, into `o (id, cust, amt)`, all integers.
+
+    SELECT count(*) FROM o
+    WHERE EXISTS (SELECT 1 FROM o p WHERE p.amt = o.amt AND p.id <> o.id LIMIT 1)
+
+- Right: 200,000, in the 0.2 s that it takes without the LIMIT. SQLite takes 0.1 s either way.
+  README.md doesn't list this as slow.
+- Seen: I stopped it after 7 minutes. On the first 50,000 rows, it takes 47 s.
+
+**8. A join to one row that's picked by `= constant` takes minutes.** Beside that `o`, load the
+50,000 rows `(i, i % 5)` into `c (id, cap)`.
+
+    SELECT count(*) FROM o JOIN c ON c.id = 3 WHERE o.amt > c.cap
+
+- Right: 85,713, in the 0.06 s that it takes with `(SELECT * FROM c WHERE id = 3)` as the table.
+  SQLite takes 0.03 s. README.md's slow joins don't include a plain `=` like this.
+- Seen: the right count after 238 s, or 253 s as `c JOIN o`.
+
+### For the owner to decide
+I saw each of these.
+- **Should comments inside a CREATE TABLE be kept?** `a INTEGER, -- in cents` is dropped without a
+  word, as is a comment between a view's name and its AS. A successor may need just those.
+- **Should a table's new row file keep the old one's permissions?** After `chmod 600 catalog rows/*`
+  and an INSERT, `catalog` is still private, but everyone can read that table's rows.
+- **Should one view that can't be rewritten stop a whole PRUNE?** With
+  `SELECT (SELECT count(EXISTS (SELECT i.y WHERE t.a > 1)) FROM i) AS n FROM t` published, over
+  `t (a)` and `i (x, y)`, `dead` lists `i.y`. But `PRUNE ALL` is refused: "an aggregate has to use a
+  column of its own query". NOTES.md allows that.
+- **Should README.md say that many one-row UPDATEs are slow?** A script of 5,000 on `o` takes 139 s.
+  SQLite takes 33 s with no index.
+
+### What I tried
+- 100,000 random queries and 15,000 INSERTs, UPDATEs and DELETEs against SQLite 3.40, with text,
+  booleans, NULLs, outer joins, groupings and correlated subqueries and WITHs. I found no wrong
+  answer. The differences that I traced were SQLite's faults, as with `ON FALSE` before a FULL join.
+  I worded the queries around those, and the last three agreed once I'd reworded them by hand.
+- 1,500 random catalogs, each saved by one of five earlier releases that I built from the history.
+  All opened with the same definitions and rows.
+- 11,400 changes to those, one at a time and then as one script, with views that list their column
+  names, leading commas and CRLF. Both ways gave the same catalog, `plan` agreed with `apply`, and no
+  stored result was out of date.
+- The times of 33 shapes of query on 200,000 rows, long scripts, 800 views replaced in one run, 3,000
+  layers and 1,500 columns. Some other queries also ran past 10 s, and I didn't follow them up, such
+  as a join whose key is repeated in each side of an OR, or a subquery that's correlated in HAVING.
+- Four readers beside two writers, a write that hits the limit on a file's size, and a catalog
+  swapped while in use. Only the last went wrong.
+
+PostgreSQL's answers are again from what I know of it. I didn't run it.
