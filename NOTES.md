@@ -1,10 +1,7 @@
 # Notes
 
 ## Open questions about the spec
-- **Should a rename with `CASCADE` stop at a published view, and leave its column's name?** That
-  column follows by the ticket's rules, and rule 9 forbids it, so the whole statement is refused.
-- **Does a column of a WITH or a subquery follow when none of its view's own columns does?** Here it
-  does, so `WITH p AS (SELECT * FROM t) SELECT sum(a) FROM p` keeps its `*` and says `sum(b)`.
+None.
 
 ## Rules that must always hold
 1. A rename leaves every view's rows exactly as they were, even where names could collide.
@@ -25,12 +22,18 @@
 12. The columns of tables and views whose names a rename changes are exactly those that its report
     says are renamed.
 13. Without `CASCADE`, a rename changes no name but the one that it's given.
+14. A removal never changes the rows of a view that it leaves.
+15. A command never writes or removes anything in a catalog that it didn't load.
+16. A saved view keeps its columns and rows, and follows renames and removals, even if it would now
+    be refused.
 
 ## Other rules that a user would notice
 - A new name doesn't travel up by itself. A view keeps its column names, so `SELECT a` becomes
   `SELECT b AS a`. `RENAME a TO b CASCADE` passes it on to the columns that follow, as README.md
   defines them.
   - `(SELECT a ...) AS a` counts as computed, so it doesn't follow.
+  - A column of a WITH or a subquery follows even when none of its view's own columns does. So
+    `WITH p AS (SELECT * FROM t) SELECT sum(a) FROM p` keeps its `*` and says `sum(b)`.
   - A WITH or a subquery that already has a `b` keeps its `a`. The view's column still follows, and
     the next select on its way up says `a AS b`.
   - The report says `rename` in place of `keep` for a column that follows, under its old name.
