@@ -667,3 +667,54 @@ test "CASCADE carries a new name up through the views, and rebuilds nothing" wit
       """
   })
 }
+
+const numbers = """
+  CREATE TABLE t (id INTEGER); INSERT INTO t VALUES (1), (2), (3);
+  CREATE TABLE u (id INTEGER);
+  CREATE TABLE old (x INTEGER);
+  CREATE TABLE raw (id TEXT); INSERT INTO raw VALUES ('2');
+  CREATE TABLE w (name TEXT, length INTEGER); INSERT INTO w VALUES ('aaa', 1), ('b', 2);
+  """
+
+fn with_numbers(scene: fn()) {
+  scenarios.run(main, autostart: false, () => {
+    expect printed("db init") == ""
+    _ = printed("db apply", numbers)
+    scene()
+  })
+}
+
+// The lines of a query's result, with spaces between them.
+fn result_of(sql: Str) -> Text { printed("db query --csv \"{sql}\"").lines().join(" ") }
+
+test "a CAST with no alias can't make a DELETE take every row" with scenarios {
+  with_numbers(() => {
+    cast = "SELECT CAST(id AS INTEGER) FROM raw"
+    delete = "DELETE FROM t WHERE id IN (SELECT id FROM bad);"
+    expect run_command("db apply", input: "CREATE VIEW bad AS {cast};\n{delete}") == refused(
+      "line 1, column 27: this CAST would name a column differently than in PostgreSQL. "
+        + "Give it an alias with AS"
+    )
+
+    _ = printed("db apply", "CREATE VIEW bad (id) AS {cast};\n{delete}")
+    expect result_of("SELECT * FROM t") == "id 1 3"
+  })
+}
+
+test "a CAST needs no alias in a query's own result, or on a later side" with scenarios {
+  with_numbers(() => {
+    cast = "SELECT CAST(id AS INTEGER) FROM raw"
+    _ = printed("db apply", "CREATE VIEW sides AS SELECT id FROM u UNION ALL {cast}")
+    expect result_of("SELECT * FROM sides") == "id 2"
+    expect result_of(cast) == "?column? 2"
+  })
+}
+
+test "ORDER BY x is refused beside a CAST of a call to x" with scenarios {
+  with_numbers(() => {
+    result =
+      run_command("db query 'SELECT CAST(length(name) AS INTEGER) FROM w ORDER BY length LIMIT 1'")
+    expect result.exit_code == 1 and result.stdout == ""
+    expect result.stderr.starts_with("lineage: line 1, column 54: ORDER BY length could mean")
+  })
+}
