@@ -80,9 +80,11 @@ None.
 - PRUNE rewrites views as a DROP does. A `*` over tables or views stays if all that it loses goes
   from them too. Only stored views that lose a column are rebuilt.
 - With nothing published, `dead`, PRUNE and `dependents --published` are refused.
-- `ORDER BY x` is refused beside an output with no alias that's `x` inside any nesting of CAST, the
-  ELSE of a CASE, and `(SELECT ...)`. An alias in the subquery counts, so `(SELECT y AS x ...)` is
-  refused, and `(SELECT x AS y ...)` isn't.
+- `ORDER BY x` is refused beside an output with no alias that's `x` or a call `x(...)` inside any
+  nesting of CAST, the ELSE of a CASE, and `(SELECT ...)`. An alias in the subquery counts, so
+  `(SELECT y AS x ...)` is refused, and `(SELECT x AS y ...)` isn't.
+- Where a CAST, a CASE or a `(SELECT ...)` needs no alias, it's called `?column?`. If a removal puts
+  one in a subquery in FROM, it gets that name as its alias.
 - Stored results are rebuilt in the same change that makes them out of date.
 - A change is refused if a stored view can't be rebuilt, as after a division by zero.
 - Names are folded to lower case (A to Z only) unless they're in double quotes, on the command

@@ -177,15 +177,19 @@ These would mean something else than in PostgreSQL, so a script or a query that 
 with its line and column and a way to write it:
 - a RIGHT or FULL join after a comma in the same FROM
 - ISNULL or NOTNULL as an alias without AS or quotes
+- a CAST, a CASE or a `(SELECT ...)` with no alias, where it would name a column of a view, a WITH
+  or a subquery in FROM. It needs none in a query's own result, on a later side of a set operation,
+  or in a view that lists its column names
 - `ORDER BY x`, where an output with no alias is a CAST of `x`, `CASE ... ELSE x END` or
-  `(SELECT x ...)`, or one of those inside another
+  `(SELECT x ...)`, or one of those inside another. A call `x(...)` counts as `x` there
 - a `--` comment with more text after a carriage return that has no line feed.
 
 A view that an earlier release saved with one keeps its meaning, and follows renames and removals.
 `show` prints it as it is, so it has to be reworded before it can be applied again.
 
 That check has a limit. `ORDER BY x` is accepted beside a `(SELECT * ...)` whose one column is `x`.
-It sorts by the column `x` of the FROM, where PostgreSQL would sort by the subquery.
+It sorts by the column `x` of the FROM, where PostgreSQL would sort by the subquery. So it does
+where PostgreSQL makes up the name, as `text` for `CAST(1 AS TEXT)` or `btrim` for `trim(a)`.
 
 ## How it works
 
@@ -286,12 +290,15 @@ of `catalog` stops the command, and that no crash makes the current one look old
   - `unused` lists just the columns whose removal takes nothing from another view, and no value in
     one changes a view.
   - A removal leaves the other rows alone, and a new column changes no other view.
+  - No rename or DROP turns a view that a script could define into one that would be refused.
   - Stored results equal their queries, and those of a catalog that stores none.
   - Leaving out the values that nothing reads changes no answer.
   - A run of CREATE statements is refused in each order that's tried, or gives the same views.
   - Publishing refuses just the changes that break it when they're made on an unpublished copy.
   - PRUNE removes what `dead` lists, keeps the other rows, and rebuilds only what loses a column.
     After PRUNE ALL, no further column can go.
+- Random outputs with no alias get PostgreSQL's name wherever a query could read it, or are refused
+  (src/dialect.tests). That's by a model of its rules, and PostgreSQL itself isn't run.
 - Random joins give the same rows in the same order with and without the shortcuts of
   src/shortcuts.stet, or fail both ways. A subquery that works without them gives the same answer.
 - Query results, and definitions after a rename, agree with SQLite on integers (test/sqlite.py).

@@ -1,4 +1,4 @@
-import ./helpers { answer, catalog, refusal_of }
+import ./helpers { answer, catalog, refusal_of, run_leniently }
 
 const start = """
   CREATE TABLE t (a INT, b INT);
@@ -25,9 +25,11 @@ test "a name is passed up by renaming each layer" {
   expect sql_of(database, "w") == "SELECT big.x AS a FROM big"
 }
 
-// A view's query after a change.
+// A saved view's query after a change.
 fn rewritten(query: Str, change: Str) -> Text {
-  sql_of(catalog(start + "CREATE VIEW x AS {query}; {change}"), "x")
+  var database = catalog("")
+  run_leniently(edit database, start + "CREATE VIEW x AS {query}; {change}")
+  sql_of(database, "x")
 }
 
 test "a rename doesn't write what a script can't say" {
@@ -41,6 +43,23 @@ test "a rename doesn't write what a script can't say" {
     == "SELECT CAST(t.n AS TEXT), b AS n FROM t ORDER BY 2"
   expect rewritten(sorted, "ALTER VIEW x RENAME n TO a")
     == "SELECT CAST(t.a AS TEXT), b AS a FROM t ORDER BY 2"
+}
+
+test "no rewrite leaves ORDER BY beside a CAST of a call with the same name" {
+  expect rewritten("SELECT CAST(abs(a) AS TEXT) FROM t ORDER BY b", "ALTER TABLE t RENAME b TO abs")
+    == "SELECT CAST(abs(a) AS TEXT) FROM t ORDER BY t.abs"
+  expect rewritten(
+    "SELECT CAST(a AS TEXT) FROM t FULL JOIN w USING (a), (SELECT 1 coalesce) s ORDER BY coalesce",
+    "ALTER TABLE t RENAME a TO n",
+  )
+    == "SELECT CAST(COALESCE(t.n, w.a) AS TEXT) FROM t FULL JOIN w ON t.n = w.a, "
+      + "(SELECT 1 coalesce) s ORDER BY s.coalesce"
+}
+
+test "a view's list of names gives each CAST an alias, whatever the name" {
+  name = each("n", `"?column?"`)
+  expect sql_of(catalog("CREATE VIEW x ({name}) AS SELECT CAST(1 AS TEXT)"), "x")
+    == "SELECT CAST(1 AS TEXT) AS {name}"
 }
 
 test "no rewrite leaves ORDER BY beside a CASE or a subquery of the same name" {

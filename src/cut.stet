@@ -11,7 +11,8 @@ type Cutter {
   sql: Str,
   plan: read Plan,
   outline: read Outline,
-  dead: List<Set<Int>>,  // For each block, the outputs that can't be computed any more.
+  dead: List<Set<Int>>,       // For each block, the outputs that can't be computed any more.
+  wrapped: Set<Int> = Set(),  // The selects that come to name the columns of a subquery in FROM.
   edits: List<Edit> = [],
 }
 
@@ -39,12 +40,16 @@ pub fn cut(sql: Str, was: Resolved, gone: Set<Part>, unwanted: Set<Int>) -> Text
       (opening, closing) = wrapper(site, dead[number], lost)
       cutter.edits.push(insertion(site.span.start, opening))
       closings.push(insertion(site.span.end, closing))
+      cutter.wrapped.add(was.plan.naming_select(number))
       lost = copy dead[number]
     }
 
     cutter.renumber_keys(site, lost)
     match block.form {
-      :select(select) => cutter.cut_select(number, select, lost)
+      :select(select) => {
+        if cutter.wrapped.has(number) { cutter.add_aliases(site, lost) }
+        cutter.cut_select(number, select, lost)
+      }
       :arrange(how) => asked[how.input] = lost
       :combine(_, left, right) => {
         asked[left] = lost
@@ -102,6 +107,12 @@ fn Cutter.renumber_keys(edit self, site: BlockSite, lost: Set<Int>) {
     if shift > 0 and not key.is_name {
       @edits.push(replacement(key.span, "{key.position + 1 - shift}"))
     }
+  }
+}
+
+fn Cutter.add_aliases(edit self, site: BlockSite, lost: Set<Int>) {
+  for item in site.items {
+    if not lost.has(item.first) and item.missing_alias() is some(alias) { @edits.push(alias) }
   }
 }
 

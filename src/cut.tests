@@ -47,3 +47,9 @@ test "a WITH that only a lost output read goes too" {
     "WITH w AS (SELECT k FROM t WHERE a > 0) SELECT b, (SELECT max(k) FROM w) FROM u"
   ) == "SELECT b FROM u"
 }
+
+test "a side that has to stay whole gets the alias that a subquery in FROM needs" {
+  expect without_a("SELECT a, k FROM t UNION ALL SELECT DISTINCT k, CAST(b AS INT) FROM u")
+    == `SELECT k FROM t UNION ALL SELECT "?column?" FROM `
+      + `(SELECT DISTINCT k, CAST(b AS INT) AS "?column?" FROM u) AS kept`
+}

@@ -60,6 +60,9 @@ test "a saved view that a script can't say any more keeps its meaning, and follo
     ("SELECT CAST(a AS TEXT) FROM t ORDER BY a", "9;10"),
     ("SELECT CASE WHEN a = 9 THEN 11 ELSE a END FROM t ORDER BY a", "11;10"),
     ("SELECT (SELECT a FROM t v WHERE v.a <> t.a) FROM t ORDER BY a", "10;9"),
+    ("SELECT CAST(length(a || '') AS INT) FROM t, (SELECT 0 AS length) s ORDER BY length", "2;1"),
+    ("SELECT a FROM t WHERE a IN (SELECT a FROM (SELECT CAST(a + 1 AS INT), b FROM t) s)", "10;9"),
+    ("WITH p AS (SELECT (SELECT a), b FROM t) SELECT \"?column?\" FROM p", "10;9"),
     ("SELECT a FROM t -- big ones\rWHERE b > 1", "10;9"),
   )
   store.create("db")

@@ -1,9 +1,10 @@
 // Where each name in a query was written, and what it was found to mean. The resolver notes this
 // as it goes, so that code which edits a definition never has to resolve a name itself.
+import ./edits { Edit, insertion }
 import ./plan { Term }
 import ./scope { Field }
 import ./syntax { Entry, Name }
-import ./tokens { Span }
+import ./tokens { Span, spell }
 import ./values { Column }
 
 // `tables` has an entry for each of the plan's sources, and `blocks` for each of its blocks.
@@ -44,8 +45,15 @@ pub data ItemSite { form: ItemForm, entry: Entry, first: Int, fields: List<Field
 
 pub type ItemForm = wildcard(qualifier: Name?) | value(ValueSite)
 
-// `column` is set if the whole value is a column's name.
-pub data ValueSite { end: Size, alias: Name?, column: Name? }
+// `column` is set if the whole value is a column's name. If it `is_nameless`, a script can't have
+// it name the column of a view, a WITH or a subquery in FROM.
+pub data ValueSite { end: Size, alias: Name?, column: Name?, is_nameless: Bool }
+
+// The edit that lets a nameless item name a column, and keeps what that's called.
+pub fn ItemSite.missing_alias(self) -> Edit? {
+  if not (@form is :value(value) and value.is_nameless) { return none }
+  insertion(@entry.span.end, " AS {spell(@fields[0].name)}")
+}
 
 pub data Reference { qualifier: Name?, name: Name, term: Term }
 

@@ -44,6 +44,25 @@ pub fn finish_subquery(edit input: Parser) -> Box<Query> {
   Box.of(query)
 }
 
+// Reads the query of a WITH or in a FROM, and the parenthesis that closes it.
+fn finish_table(edit input: Parser) -> Box<Query> {
+  query = finish_subquery(edit input)
+  check_column_names(input, query.value)
+  query
+}
+
+// For a query whose outputs other queries read by name. If the name that they use isn't there, it
+// may quietly mean a column of a query around them.
+pub fn check_column_names(input: Parser, query: Query) {
+  for item in naming_items(query.body) {
+    output = item.nameless_kind() else continue
+    input.refuse_if_strict(
+      item.entry.span.start,
+      "this {output} would name a column differently than in PostgreSQL. Give it an alias with AS",
+    )
+  }
+}
+
 fn finish_entry(edit input: Parser, start: Size) -> Entry {
   span = input.since(start)
   next = input.peek().span
@@ -57,7 +76,7 @@ fn with_clause(edit input: Parser) -> WithClause? {
   loop {
     name = input.name()
     input.need("as (")
-    query = finish_subquery(edit input)
+    query = finish_table(edit input)
     entry = finish_entry(edit input, name.span.start)
     tables.push(CommonTable { name, query, entry })
     if entry.comma is none { return WithClause { tables, span: input.since(start) } }
@@ -71,14 +90,13 @@ fn sort_key(edit input: Parser) -> SortKey {
   SortKey { key, direction: Direction { is_descending, nulls_first } }
 }
 
-// PostgreSQL names some outputs after a column in them, so there the key would mean that output.
+// PostgreSQL names some outputs after a column or a call in them, so the key would mean that.
 fn check_sort_key(input: Parser, body: Body, key: Expression) {
   :column(none, name) = key.form else return
   for item in naming_items(body) {
-    :value(value, none) = item.form else continue
-    if value.form is :column(_, _) or not is_named_after(value, name.text) { continue }
+    output = item.nameless_kind() else continue
+    if not (item.form is :value(value, _) and is_named_after(value, name.text)) { continue }
     column = spell(name.text)
-    output = if value.form is :apply(operator, _) { operator.label } else { "subquery" }
     input.refuse_if_strict(
       key.span.start,
       "ORDER BY {column} could mean the column or its {output}. Give the {output} an alias with "
@@ -100,6 +118,8 @@ fn naming_items(body: Body) -> [Item] {
 fn is_named_after(value: Expression, column: Str) -> Bool {
   match value.form {
     :column(_, name) => name.text == column
+    :apply(operator, _) if operator.is_function => operator.label == column
+    :aggregate(aggregate, _, _) => aggregate.name == column
     :apply(:to_integer | :to_text | :to_boolean | :case_when | :case_of, operands) =>
       is_named_after(operands[operands.size - 1], column)
     :subquery(:scalar, query, _) => match naming_items(query.body)[0].form {
@@ -228,7 +248,7 @@ fn from_list(edit input: Parser) -> List<Join> {
 fn joined_table(edit input: Parser, kind: JoinKind) -> Join {
   start = input.start()
   origin: Origin = if input.eat("(") {
-    :derived(finish_subquery(edit input))
+    :derived(finish_table(edit input))
   } else {
     :named(input.name())
   }

@@ -1,5 +1,6 @@
 // Changes a relation's columns, without letting the change leak into the views that read it.
 import ./cut { cut }
+import ./edits
 import ./lineage { Part }
 import ./respell { Goal }
 import ./plan { Id }
@@ -30,12 +31,16 @@ pub fn add_column(schema: Schema, id: Id, column: Column) -> Schema {
 
 // The text of a new view, with the names from `CREATE VIEW v (a, b)` written into it as aliases.
 pub fn with_column_names(schema: Schema, view: Str, sql: Str, names: [Text]) -> Text {
-  width = resolve_text(sql, schema.headings).columns.size
+  query = resolve_text(sql, schema.headings)
+  width = query.columns.size
   if width != names.size {
     fail refuse("{view} has {width.with_noun("column", "columns")}, not {names.size}")
   }
 
-  respelled(view, sql, schema.headings, Goal {
+  // `show` prints no list, so a nameless output needs an alias even if it's to keep its name.
+  items = query.outline.blocks[query.plan.naming_select(query.plan.root())].items
+  text = edits.apply(sql, items.filter_map(item => item.missing_alias()))
+  respelled(view, text, schema.headings, Goal {
     headings: schema.headings,
     changed: [],
     outputs: names,

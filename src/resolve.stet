@@ -300,7 +300,8 @@ fn item_form(item: Item) -> outline.ItemForm {
     :wildcard(qualifier) => :wildcard(qualifier)
     :value(expression, alias) => {
       column: Name? = if expression.form is :column(_, name) { name } else { none }
-      :value(ValueSite { end: expression.span.end, alias, column })
+      is_nameless = item.nameless_kind() is not none
+      :value(ValueSite { end: expression.span.end, alias, column, is_nameless })
     }
   }
 }

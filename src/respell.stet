@@ -33,7 +33,8 @@ pub data Goal {
 // - `explicit_joins` turns USING and NATURAL into ON.
 // - `unique_aliases` renames an alias that hides another, and a WITH that hides a renamed table.
 // - `guarded_keys` counts the name behind a `*` of one column as new. Once that's spelled out in a
-//   subquery, a script can't have the bare name in an ORDER BY beside it.
+//   subquery, a script can't have the bare name in an ORDER BY beside it. The same goes for
+//   `coalesce`, which spells out the key of a FULL join.
 table Style      | qualifies: Bool | spells_joins: Bool | renames_aliases: Bool | guards_keys: Bool {
   plain          | false           | false              | false                 | false
   qualified      | true            | false              | false                 | false
@@ -135,6 +136,7 @@ fn Rewriter.new(
     }
   }
 
+  if style.guards_keys { rewriter.new_names.add(operators.Operator.coalesce.label) }
   for site in was.outline.blocks {
     if style.guards_keys and site.items is [ItemSite { form: :wildcard(_), fields: [only], .. }] {
       rewriter.new_names.add(only.name)

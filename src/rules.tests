@@ -14,6 +14,7 @@ import ./refusal { Refusal }
 import ./resolve { resolve_text }
 import ./schema { Form, Relation, Schema }
 import ./script
+import ./statements { parse_script }
 import ./tangles { Tangler, column_names, table_names }
 import ./values { Column, Rows, Type, Value }
 import ./store
@@ -361,6 +362,32 @@ fn Tangler.statement(edit self, database: Database) -> Text {
     "DROP VIEW {label} CASCADE",
     "CREATE OR REPLACE {@pick(["VIEW", "MATERIALIZED VIEW"])} {label} AS SELECT * FROM ({relation.sql() else ""}) s LIMIT 2",
   ])
+}
+
+// Whether a script could define the view, as `show` prints it.
+fn can_be_applied(view: Relation) -> Bool {
+  sql = view.sql() else return true
+  _ = parse_script("CREATE VIEW v AS {sql}") catch Refusal(_) { return false }
+  true
+}
+
+test "no change turns a view that a script could define into one that's refused" (seed: u64) {
+  var tangler = Tangler(seed)
+  database = tangler.catalog()
+  for _, relation in database.schema.relations {
+    for column in relation.columns {
+      for change in [
+        "DROP {column.name} CASCADE",
+        "RENAME {column.name} TO {tangler.pick(["max", "a"])}",
+      ] {
+        var changed = copy database
+        _ = script.run(edit changed, "{alter(relation)} {change}") catch Refusal(_) { continue }
+        for id, view in changed.schema.relations {
+          expect can_be_applied(view) or not can_be_applied(database.schema.get(id))
+        }
+      }
+    }
+  }
 }
 
 test "a stored result is always what its query gives" (seed: u64)

@@ -1,4 +1,5 @@
 import ./helpers { answer, catalog, refusal_of }
+import ./parse_query { parse }
 
 const start = "CREATE TABLE t (a INT, b INT); INSERT INTO t VALUES (1, 2), (3, NULL), (0, 6);"
 
@@ -79,6 +80,10 @@ const misleading: List<(Text, Text)> = [
     "SELECT CAST((SELECT CASE b WHEN 2 THEN 0 ELSE (SELECT a) END) AS INT) FROM t ORDER BY ^a",
     "CAST",
   ),
+  ("SELECT CAST(count(*) AS TEXT) FROM t ORDER BY ^count", "Give the CAST an alias"),
+  ("SELECT 1 FROM (SELECT a, ^(CAST(b AS TEXT)) FROM t) s", "this CAST"),
+  ("WITH p AS (SELECT a, ^CASE a WHEN 1 THEN b END FROM t) SELECT 1", "this CASE"),
+  ("SELECT 1 FROM t JOIN ((SELECT ^(SELECT 1 AS a)) UNION SELECT 2) s ON TRUE", "this subquery"),
   ("SELECT a FROM t ^-- big ones\rWHERE a > 1\n", "line feed"),
   ("SELECT a FROM t ^--\r\r WHERE (a > 1\r\n)", "line feed"),
 ]
@@ -109,7 +114,8 @@ test "what PostgreSQL reads another way is refused wherever a query can go" {
 }
 
 fn rows_of(query: Str) -> Text {
-  answer(catalog(start + "CREATE VIEW x AS {query}"), "SELECT * FROM x")
+  _ = parse(query, is_strict: true)
+  answer(catalog(start), query)
 }
 
 test "what only looks like that is accepted" {

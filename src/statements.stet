@@ -1,6 +1,6 @@
 // The grammar of scripts, which are statements with semicolons between them.
 import ./parse_expression { parse_expression, parse_expressions, parse_type }
-import ./parse_query { clause, parse_query }
+import ./parse_query { check_column_names, clause, parse_query }
 import ./parser { Parser }
 import ./syntax { Expression, Name, Query }
 import ./values { Column }
@@ -97,7 +97,9 @@ fn new_view(edit input: Parser) -> NewView {
   columns: List<Name>? = if input.sees("(") { input.names() } else { none }
   input.need("as")
   after_as = input.since(0).end
-  reads = parse_query(edit input).reads()
+  query = parse_query(edit input)
+  if columns is none { check_column_names(input, query) }
+  reads = query.reads()
   written = input.sql[after_as..input.start()]
   sql_start = input.start() - written.trim_start().size
   NewView { name, may_replace, columns, is_stored, sql: written.trim(), sql_start, reads }
