@@ -57,6 +57,18 @@ Output is cli.Cli {}
 // Only ADD, DROP and PRUNE of a column change a table's rows and keep what's stored above it.
 claim never uses Database.edit_rows except [Database.add_rows, alter.alter, alter.remove_dead]
 
+// A path may lead to another catalog at any moment, so files are only changed in an open folder.
+claim never uses files except [
+  files.read,
+  io.Folder.open_or_create,
+  io.Folder.open_to_edit,
+  io.Folder.lock,
+  io.Folder.make_folders,
+  io.Folder.save,
+  io.Folder.remove,
+  io.Folder.sync,
+]
+
 fn main() -> u8 {
   options = cli.read<Options>("lineage") catch e { return cli.report(e) }
   output = run(options.catalog.path(), options.command) catch e {

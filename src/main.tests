@@ -1,4 +1,7 @@
 // These tests run the real main on a simulated machine.
+import file_details
+import io
+import sim
 import server/scenarios {
   CommandResult, check_all_or_nothing, check_concurrent, read_file, read_file_bytes, run_command,
   write_file,
@@ -354,6 +357,63 @@ test "two commands at once act as if one ran after the other" (
   second: Concurrent,
 ) with scenarios {
   with_shop(() => check_concurrent(first.arguments, second.arguments, reads: reads))
+}
+
+// No command gets as far as this file operation.
+const last_operation = 90
+
+// Each file in a catalog's folder, with its contents.
+fn files_in(folder: Path) -> List<(Text, List<u8>)> {
+  io
+    .walk(folder, _ => true)
+    .filter(entry => entry.stat.kind == :file)
+    .map(entry => (entry.name, io.read(folder.inside(entry.name) else panic("it's listed"))))
+}
+
+// Makes the path `db` lead to the catalog `other` from now on. It led to the folder `own`, either
+// as a link or until that was moved away.
+fn swap_in_other(is_link: Bool) {
+  if is_link {
+    io.remove("db")
+    file_details.make_symlink("other", "db")
+  } else {
+    io.rename("db", "own")
+    io.rename("other", "db")
+  }
+}
+
+test "whenever another catalog takes a command's path, nothing in it is changed" with scenarios {
+  scenarios.run(main, autostart: false, files: scripts, () => {
+    (command, is_link) = (each("init", "apply add.sql", "load orders more.csv"), each(false, true))
+    io.make_folders(if is_link { "own" } else { "db" })
+    if is_link { file_details.make_symlink("own", "db") }
+    if command != "init" {
+      _ = printed("db init")
+      _ = printed("db apply", "CREATE TABLE orders (id INT, region TEXT, amount INT, status TEXT)")
+      write_file("db/rows/1-2", "left by a killed run")
+    }
+
+    // Each of the commands is refused there, if the swap comes before it has loaded anything.
+    _ = printed("other init")
+    _ = printed("other apply", "CREATE TABLE mine (y INT); INSERT INTO mine VALUES (7)")
+    others = files_in("other")
+
+    operation = each(1..=last_operation)
+    (result, swap) = sim.pause_at_file_operation(
+      operation,
+      1m,
+      () => run_command("db {command}"),
+      _ => swap_in_other(is_link),
+    )
+
+    if swap is none { return }
+    expect operation < last_operation
+    expect files_in(if is_link { "other" } else { "db" }) == others
+    own = run_command("own query 'SELECT 1 {if command == "init" { "" } else { "FROM orders" }}'")
+    expect own.stdout.contains("1") == (result.exit_code == 0)
+    expect own.exit_code == 0 or command == "init"
+    expect result.exit_code is 0 | 3 or result.stderr.contains("no table or view called orders")
+  })
 }
 
 const reports = """

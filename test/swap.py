@@ -1,15 +1,20 @@
 #!/usr/bin/env python3
 """Puts another catalog at a command's path in the middle of a long rebuild."""
-import fcntl
 import os
 import pathlib
+import shutil
 import signal
 import subprocess
+import sys
 import tempfile
 import time
 
 PROGRAM = os.environ["PROGRAM"]
 SLOW = "CREATE MATERIALIZED VIEW m AS SELECT count(*) FROM n p, n q WHERE p.x + q.x < 5"
+
+if not os.path.exists("/proc/self/stat"):
+    pathlib.Path(os.environ["SKIP_FILE"]).write_text("there's no /proc to say how far a command has got")
+    sys.exit(0)
 
 
 def lineage(*arguments, script=""):
@@ -20,15 +25,9 @@ def files(folder):
     return {path.relative_to(folder): path.read_bytes() for path in pathlib.Path(folder).rglob("*") if path.is_file()}
 
 
-def is_locked(folder):
-    handle = os.open(folder, os.O_RDONLY)
-    try:
-        fcntl.flock(handle, fcntl.LOCK_SH | fcntl.LOCK_NB)
-        return False
-    except BlockingIOError:
-        return True
-    finally:
-        os.close(handle)
+def cpu_seconds(child):
+    fields = pathlib.Path(f"/proc/{child.pid}/stat").read_text().rpartition(")")[2].split()
+    return int(fields[11]) / os.sysconf("SC_CLK_TCK")
 
 
 # Each of these returns where the catalogs a and b are afterward.
@@ -44,7 +43,23 @@ def restore_backup():
     return "a.old", "a"
 
 
-for path, swap in [("link", repoint_link), ("a", restore_backup)]:
+def restore_files():
+    os.mkdir("a.old")
+    for name in ["rows", "catalog"]:
+        os.rename(f"a/{name}", f"a.old/{name}")
+        os.rename(f"b/{name}", f"a/{name}")
+    return "a.old", "a"
+
+
+def copy_over():
+    shutil.copytree("a", "a.old")
+    shutil.rmtree("a/rows")
+    shutil.copytree("b", "a", dirs_exist_ok=True)
+    return "a.old", "a"
+
+
+for path, swap, exit_code in [("link", repoint_link, 0), ("a", restore_backup, 0),
+                              ("a", restore_files, 3), ("a", copy_over, 3)]:
     os.chdir(tempfile.mkdtemp(dir="."))
     for name in "ab":
         lineage(name, "init")
@@ -53,16 +68,18 @@ for path, swap in [("link", repoint_link), ("a", restore_backup)]:
     lineage("b", "apply", script="CREATE TABLE mine (y INTEGER); INSERT INTO mine VALUES (7)")
     os.symlink("a", "link")
     pathlib.Path("slow.sql").write_text(SLOW)
-    other = files("b")
+    own, other = files("a"), files("b")
 
     with subprocess.Popen([PROGRAM, path, "apply", "slow.sql"], stdout=subprocess.DEVNULL) as child:
-        while child.poll() is None and not is_locked("a"):
+        while child.poll() is None and cpu_seconds(child) < 0.1:  # By then it's in the rebuild.
             time.sleep(0.001)
-        time.sleep(0.3)
         child.send_signal(signal.SIGSTOP)
         a, b = swap()
         child.send_signal(signal.SIGCONT)
 
     assert files(b) == other, f"{swap.__name__}: the other catalog was changed"
-    assert child.returncode == 0, f"{swap.__name__}: exit code {child.returncode}"
-    assert lineage(a, "query", "--csv", "SELECT * FROM m") == "count\n15\n"
+    assert child.returncode == exit_code, f"{swap.__name__}: exit code {child.returncode}"
+    if exit_code == 0:
+        assert lineage(a, "query", "--csv", "SELECT * FROM m") == "count\n15\n"
+    else:
+        assert files(a) == own
