@@ -106,10 +106,11 @@ None.
   in a row, or 2,000 sides of a UNION. The last is only noticed when its rows are computed.
 - In CSV, an empty cell is NULL, and `""` is an empty text. Columns that aren't given are NULL.
 - Each `apply` and `load` that succeeds makes a new version. A command waits while another changes
-  the catalog.
+  the catalog. If another catalog has taken that path by the end of the wait, it works on that one.
 - The next `apply` or `load`, even one that's then refused, removes what a killed run left in rows/:
   unfinished saves, and unlisted files with names like `12-3`. Anything else there is left alone.
 - If a row file is two or more versions later than the file `catalog`, as when an old copy of that
   is put back, `apply` and `load` stop with exit code 3 and remove nothing. One version is enough if
   a file of its own is missing too. No kills or power cuts can bring that on.
+- `catalog`, rows/ or a row file may be a link, so long as it stays inside the folder that it's in.
 - `init` refuses a folder that has a catalog, or anything in rows/.

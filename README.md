@@ -114,6 +114,13 @@ remove nothing. That has a limit. If the copy still has all of its own row files
 more than one version later, it looks like a run that was killed. The next `apply` or `load`, even
 one that's refused, then clears those later files.
 
+A command holds on to the folder that it has locked. If that's moved, or a link to it is repointed,
+the change still goes to the catalog that was loaded, wherever that now is. If `catalog` or rows/ is
+replaced inside the folder, `apply` and `load` stop with exit code 3. That has a limit, since they
+only look just before they clear up, save rows and switch. Files that are put into the folder during
+one of those steps may be written over or removed. So restore a backup by moving a whole folder into
+place, or under the lock, as with `flock CATALOG cp ...`.
+
 Joins run in the order that they're written, and only an `=` is looked up by an index. These are
 slow:
 - A join tries every pair of rows if its `=` has a cast, a division or a subquery, and so does an
@@ -254,6 +261,8 @@ are right, and that a stored result which an ADD, a DROP or a PRUNE doesn't rebu
 **Proved about saving**
 - Every version names exactly one row file for each table and stored view, and none for anything
   that's been dropped.
+- No file is written or removed by its path, but only in a folder that's open. A command locks at
+  most one catalog, and looks for a restored backup before it saves or removes any rows.
 - A change takes the lock for itself, loads the current version, and switches once to the next.
   By then each row file that the new version names is either one that it meant to keep, or has been
   saved with the new rows. Those saves are durable, and `apply` and `load` only succeed after them.
@@ -268,7 +277,8 @@ are right, and that a stored result which an ADD, a DROP or a PRUNE doesn't rebu
 Only tested: that a kill or a power cut leaves the old version or the new one, that the new version
 is the old one with just the script's changes, that the lock is held from the load to the end, that
 each file and sync has the right path, that clearing up spares other people's files, that an old copy
-of `catalog` stops the command, and that no crash makes the current one look old.
+of `catalog` stops the command, that no crash makes the current one look old, that the open folder is
+the one that was locked and loaded, and that a restored backup is noticed.
 
 **Checked as it runs, before anything is saved**
 - After a rename, every view has exactly the plan that it had, and every column its type.
@@ -302,6 +312,8 @@ of `catalog` stops the command, and that no crash makes the current one look old
 - Random joins give the same rows in the same order with and without the shortcuts of
   src/shortcuts.stet, or fail both ways. A subquery that works without them gives the same answer.
 - Query results, and definitions after a rename, agree with SQLite on integers (test/sqlite.py).
+- If another catalog takes the path before any file operation of `init`, `apply` or `load`, nothing
+  in it changes (src/main.tests). test/swap.py does that to the real program during a rebuild.
 - A kill, a power cut or a failing disk at each file operation of `init`, `apply` or `load` leaves
   the old version or the new one, and two commands at once act as if they took turns
   (src/main.tests). test/large.py kills the real program, on 600 views over 100,000 rows. It also

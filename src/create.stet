@@ -56,6 +56,8 @@ pub fn create_all(edit database: Database, run: Run) -> List<Text> {
 
 // Returns the names that had their turn, less each faulty statement's and those built on one.
 fn Creator.build(edit self, edit database: Database, reads: Reads) -> Set<Text> {
+  from constants
+
   // A run with no replacement has nothing to compare with, and only adds to the schema.
   claim identical(@was, old @was)
   claim if @was.headings.is_empty() { keeps_published(old database.schema, database.schema) }
@@ -126,6 +128,8 @@ fn Creator.statement(self, name: Str) -> read Statement {
 
 // A refusal that has no place of its own is put at the start of the statement.
 fn Creator.define(edit self, edit database: Database, statement: Statement) -> Outcome {
+  from constants
+
   claim identical(@was, old @was)
   claim if @was.headings.is_empty() { keeps_published(old database.schema, database.schema) }
 
@@ -153,6 +157,8 @@ fn Creator.define_view(
   view: NewView,
   statement: Statement,
 ) -> Outcome {
+  from constants
+
   note = statement.note
   var sql = view.sql
   if view.columns is some(names) {
@@ -208,6 +214,8 @@ fn Creator.means_the_same(self, view: Relation) -> Bool {
 // Restores a view that's outside the run, with the columns that it had. After a fault, it may
 // have lost some, or not come back at all.
 fn Creator.bring_back(edit self, edit database: Database, name: Str) {
+  from constants
+
   view = @was.named(name)
   if @fault is not none {
     kept = kept_columns(view, @lost)

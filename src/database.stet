@@ -5,13 +5,13 @@ import ./plan { Id, Plan }
 import ./prune { Demand, all_columns, prune }
 import ./refusal { Refusal, refuse }
 import ./schema { Definition, Form, Relation, Schema, same_plans }
-import ./store { Draft, Manifest, Packed, RowFile }
+import ./store { Draft, Home, Manifest, Packed, RowFile }
 import ./values { Rows }
 
 // A table's rows are in `files` or in `edited`. A stored view's are in `files`, or else it's out
 // of date, and is computed like any other view until it's rebuilt.
 pub type Database {
-  folder: Path,
+  home: read Home?,  // A catalog that has never been saved has none.
   pub readonly schema: Schema,
   next_id: Id,
   files: Map<Id, RowFile>,
@@ -38,9 +38,11 @@ spec fn is_given_up(schema: Schema, files: Map<Id, RowFile>, changed: Id) -> Boo
   }
 }
 
-pub fn Database.new(take folder: Path, manifest: Manifest) -> Database {
+pub fn Database.new(home: read Home?, manifest: Manifest) -> Database {
+  from home
+
   Database {
-    folder,
+    home,
     schema: Schema(manifest.definitions),
     next_id: manifest.next_id,
     files: Map.of(manifest.files, file => (file.id, file)),
@@ -184,7 +186,8 @@ fn Database.is_held(self, id: Id) -> Bool { @files.has(id) or @edited.has(id) }
 
 fn Database.held_rows(self, id: Id) -> Frozen<Rows> {
   if @edited.get(id) is some(rows) { return rows }
-  store.load_rows(@folder, @files.get(id) else panic("a table's rows are saved or edited"))
+  home = @home else panic("a catalog with row files has a home")
+  store.load_rows(home, @files.get(id) else panic("a table's rows are saved or edited"))
 }
 
 // Converts the rows of each of these relations, in dependency order. Each view beneath them is

@@ -1,5 +1,5 @@
 import system { FakeDisk }
-import ./helpers
+import ./helpers { new_home, saved_in }
 import ./refusal { Refusal }
 import ./resolve { resolve_text }
 import ./script
@@ -7,16 +7,9 @@ import ./values { Column }
 
 with Fs, Disk, FileInfo, FileControl = FakeDisk.new()
 
-// Saves the changes, and opens the new version.
-fn save(database: Database) -> Database {
-  _ = store.commit("db", store.load("db"), database.draft())
-  Database("db", store.load("db"))
-}
-
 // Has t under the layers v and w, and u under x. w and x are stored.
-fn sample() -> Database {
-  store.create("db")
-  var database = Database("db", store.load("db"))
+fn sample(home: Home) -> Database {
+  var database = Database(home, store.load(home))
   for name in ["t", "u"] {
     id = database.create(name, "", :table([Column { name: "a", kind: :integer }]))
     database.add_rows(id, [[:integer(5)]])
@@ -25,7 +18,7 @@ fn sample() -> Database {
   _ = database.create("v", "", :view("SELECT 10 / a AS b FROM t", false))
   _ = database.create("w", "", :view("SELECT sum(b) AS c FROM v", true))
   _ = database.create("x", "", :view("SELECT * FROM u", true))
-  save(database)
+  saved_in(home, database)
 }
 
 fn answer(database: Database, sql: Str) -> Rows {
@@ -33,21 +26,24 @@ fn answer(database: Database, sql: Str) -> Rows {
 }
 
 test "a change of rows rebuilds only the stored views that are built on them" {
-  var database = sample()
+  home = new_home()
+  var database = sample(home)
   database.add_rows(1, [[:integer(1)]])
   expect answer(database, "SELECT c FROM w")[0][0] == :integer(12)
   expect database.draft().fresh.keys() == [1, 4]
-  expect answer(save(database), "SELECT c FROM w")[0][0] == :integer(12)
+  expect answer(saved_in(home, database), "SELECT c FROM w")[0][0] == :integer(12)
 }
 
 test "a stored view is read from its own file" {
-  database = sample()
+  home = new_home()
+  database = sample(home)
   _ = Fs.files.swap_remove("db/rows/1-1")
   expect answer(database, "SELECT c FROM w")[0][0] == :integer(2)
 }
 
 test "a rebuild that fails names the view" {
-  var database = sample()
+  home = new_home()
+  var database = sample(home)
   database.set_rows(1, [[:integer(0)]])
   expect database.draft() fails Refusal { message: "in v: division by zero", .. }
 }
@@ -65,12 +61,12 @@ test "a saved view that a script can't say any more keeps its meaning, and follo
     ("WITH p AS (SELECT (SELECT a), b FROM t) SELECT \"?column?\" FROM p", "10;9"),
     ("SELECT a FROM t -- big ones\rWHERE b > 1", "10;9"),
   )
-  store.create("db")
+  home = new_home()
   var database =
     helpers.catalog("CREATE TABLE t (a INT, b INT); INSERT INTO t VALUES (10, 1), (9, 2)")
   _ = database.create("x", "", :view(sql, each(false, true)))
   for change in ["RENAME a TO c", "DROP b", "ADD a INT", "RENAME TO u"] {
-    database = save(database)
+    database = saved_in(home, database)
     expect helpers.answer(database, "SELECT * FROM x") == rows
     _ = script.run(edit database, "ALTER TABLE t {change}")
     expect helpers.answer(database, "SELECT * FROM x") == rows

@@ -1,15 +1,31 @@
-// Catalogs that are only in memory, for the tests of other modules.
+// Catalogs for the tests of other modules.
 import ./database { Database }
 import ./refusal { Refusal }
 import ./resolve { resolve_text }
 import ./script
 import ./statements { parse_script }
-import ./store { Manifest }
+import ./store { Home, Manifest }
 
 pub fn catalog(sql: Str) -> Database {
-  var database = Database("unused", Manifest.empty())
+  from constants
+
+  var database = Database(none, Manifest.empty())
   _ = script.run(edit database, sql)
   database
+}
+
+// Makes an empty catalog on the test's disk, and holds its lock.
+pub fn new_home() -> Home {
+  store.create("db")
+  store.lock("db", shared: false)
+}
+
+// Saves the changes, and opens the new version.
+pub fn saved_in(home: Home, database: Database) -> Database {
+  from home
+
+  _ = store.commit(home, store.load(home), database.draft())
+  Database(home, store.load(home))
 }
 
 // Runs a script as earlier releases did, which saved views that are refused today.

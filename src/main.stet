@@ -113,6 +113,9 @@ fn run(folder: Path, command: Command) -> Text {
   // A change that's reported as done has been saved.
   claim if succeeds and command is :apply(_, _) | :load(_, _) { store.commit returned _ }
 
+  // Only the lock gives a home, so a command loads from and saves to one and the same.
+  claim store.lock.calls.size <= 1
+
   // A change takes the lock for itself before it loads a version, and works from that version.
   claim before store.load(_) { store.lock returned _ }
   claim before store.commit(_, was, _) {
@@ -190,15 +193,15 @@ fn located<T>(sql: Str, work: fn() -> T fails Refusal | TooDeep | store.Problem 
 }
 
 fn inspect<E>(folder: Path, look: fn(Database) -> Text fails E) -> Text {
-  _lock = store.lock(folder, shared: true)
-  look(Database(folder, store.load(folder)))
+  home = store.lock(folder, shared: true)
+  look(Database(home, store.load(home)))
 }
 
 // Does all the work of a change, rebuilds included, and saves none of it.
 fn plan<E>(folder: Path, work: fn(edit Database) -> List<Text> fails E) -> Text {
-  _lock = store.lock(folder, shared: true)
-  was = store.load(folder)
-  var database = Database(folder, was)
+  home = store.lock(folder, shared: true)
+  was = store.load(home)
+  var database = Database(home, was)
   steps = work(edit database)
   report.steps(steps, database.schema, database.draft())
     + "nothing is changed: this is a plan for version {was.version}\n"
@@ -209,18 +212,18 @@ fn change<E>(
   if_version: Int?,
   work: fn(edit Database) -> List<Text> fails E,
 ) -> Text {
-  _lock = store.lock(folder, shared: false)
-  was = store.load(folder)
+  home = store.lock(folder, shared: false)
+  was = store.load(home)
 
   // A run that was cut short may have left files, and their room may be needed.
-  store.remove_unlisted(folder, was)
+  store.remove_unlisted(home, was)
   if if_version is some(planned) and planned != was.version {
     fail refuse("the catalog is at version {was.version}, not {planned}")
   }
 
-  var database = Database(folder, was)
+  var database = Database(home, was)
   steps = work(edit database)
   draft = database.draft()
-  now = store.commit(folder, was, draft)
+  now = store.commit(home, was, draft)
   report.steps(steps, database.schema, draft) + "switch to version {now.version}\n"
 }

@@ -390,7 +390,7 @@ test "whenever another catalog takes a command's path, nothing in it is changed"
     if command != "init" {
       _ = printed("db init")
       _ = printed("db apply", "CREATE TABLE orders (id INT, region TEXT, amount INT, status TEXT)")
-      write_file("db/rows/1-2", "left by a killed run")
+      io.save("db/rows/1-2", "left by a killed run")
     }
 
     // Each of the commands is refused there, if the swap comes before it has loaded anything.
@@ -413,6 +413,22 @@ test "whenever another catalog takes a command's path, nothing in it is changed"
     expect own.stdout.contains("1") == (result.exit_code == 0)
     expect own.exit_code == 0 or command == "init"
     expect result.exit_code is 0 | 3 or result.stderr.contains("no table or view called orders")
+  })
+}
+
+test "a change that waits for the lock goes to the catalog that's there by then" with scenarios {
+  with_shop(() => {
+    _ = printed("other init")
+    _ = printed("other apply shop.sql")
+    before = files_in("db")
+    lock = io.lock("db/")
+    waiting = scenarios.start_command("db apply add.sql")
+    scenarios.wait(1s)
+    swap_in_other(is_link: false)
+    _ = take lock
+    scenarios.wait(1s)
+    expect waiting.exit_code() == 0 and files_in("own") == before
+    expect printed("db query --csv 'SELECT count(*) FROM orders'") == "count\n4\n"
   })
 }
 

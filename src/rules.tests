@@ -4,7 +4,7 @@ import system { FakeDisk }
 import ./database { Database }
 import ./evaluate { Inputs, evaluate }
 import ./following { followers }
-import ./helpers { run_leniently }
+import ./helpers { new_home, run_leniently, saved_in }
 import ./impact { dependents, links, rows_of }
 import ./lineage { Part }
 import ./parse_query { parse }
@@ -17,7 +17,6 @@ import ./script
 import ./statements { parse_script }
 import ./tangles { Tangler, column_names, table_names }
 import ./values { Column, Rows, Type, Value }
-import ./store
 
 // What a table or a view shows: each column's name, and its values in order, or none if asking for
 // them fails.
@@ -205,7 +204,7 @@ test "whatever changes with a column's values is listed as depending on it" (see
     for column, changed in table.columns {
       listed =
         dependents(links(database.schema), [Part { relation: id, column }]).map(link => link.reader)
-      for view, now in pictures(tangler.scrambled(database, table, changed)) {
+      for view, now in pictures(tangler.scrambled(copy database, table, changed)) {
         if view == id or listed.has(rows_of(view)) { continue }
         was = before.get(view) else panic("it was there before")
         for at, shown in now {
@@ -236,7 +235,7 @@ test "sources names each column that changes an output, and agrees with dependen
     for column in table.columns {
       input = "{table.label()}.{column.name}"
       above = questions.dependents(schema, input)
-      changed = tangler.scrambled(database, table, column)
+      changed = tangler.scrambled(copy database, table, column)
       for number, view in views {
         for at, (name, now) in picture(changed, view) {
           printed = questions.sources(schema, "{view.label()}.{name}")
@@ -285,7 +284,8 @@ test "no value in an unused column changes a view, or makes it fail" (seed: u64)
     for table in database.schema.relations.values()[..2] {
       for column in table.columns {
         if not unused.contains("{table.label()}.{column.name}\n") { continue }
-        expect pictures(tangler.scrambled(database, table, column)).values()[2..] == before[2..]
+        expect pictures(tangler.scrambled(copy database, table, column)).values()[2..]
+          == before[2..]
       }
     }
 
@@ -393,12 +393,11 @@ test "no change turns a view that a script could define into one that's refused"
 test "a stored result is always what its query gives" (seed: u64)
     with Fs, Disk, FileInfo, FileControl = FakeDisk.new() {
   var tangler = Tangler(seed)
-  store.create("db")
+  home = new_home()
   var database = tangler.catalog()
   var never_saved = copy database  // It has no stored results, so it computes every view afresh.
   for _ in 0..5 {
-    _ = store.commit("db", store.load("db"), database.draft())
-    database = Database("db", store.load("db"))
+    database = saved_in(home, database)
     expect pictures(database) == pictures(never_saved)
     for _, relation in database.schema.relations {
       sql = relation.sql() else continue
@@ -462,15 +461,15 @@ test "in any order, a run is refused every time or gives the same views" (seed: 
     with Fs, Disk, FileInfo, FileControl = FakeDisk.new() {
   var tangler = Tangler(seed)
   never_saved = tangler.catalog()
-  store.create("db")
-  saved = Database("db", store.commit("db", store.load("db"), never_saved.draft()))
+  home = new_home()
+  saved = saved_in(home, never_saved)
 
-  run = tangler.run(never_saved)
+  run = tangler.run(copy never_saved)
   var statements = run.values()
-  expected = views_after(never_saved, statements)
-  expect views_after(saved, statements.reversed()) == expected
+  expected = views_after(copy never_saved, statements)
+  expect views_after(copy saved, statements.reversed()) == expected
   tangler.rng.shuffle(edit statements)
-  expect views_after(saved, statements) == expected
+  expect views_after(copy saved, statements) == expected
 
   views = expected else return
   for _, was in saved.schema.relations {
@@ -496,17 +495,17 @@ fn objection(take database: Database, sql: Str) -> Text? {
 test "publishing refuses just the changes that would break it, and names each view" (seed: u64) {
   var tangler = Tangler(seed)
   open = tangler.catalog()
-  guarded = tangler.with_published(open)
+  guarded = tangler.with_published(copy open)
   for _ in 0..8 {
     sql = if tangler.one_in(3) {
-      tangler.run(open).values().join(";")
+      tangler.run(copy open).values().join(";")
     } else {
       tangler.statement(open)
     }
 
     var changed = copy open
     run_leniently(edit changed, sql) catch Refusal(_) {
-      expect objection(guarded, sql) is not none
+      expect objection(copy guarded, sql) is not none
       continue
     }
 
@@ -518,7 +517,7 @@ test "publishing refuses just the changes that would break it, and names each vi
     })
 
     if broken.is_empty() {
-      expect objection(guarded, sql) is none
+      expect objection(copy guarded, sql) is none
       continue
     }
 
@@ -526,7 +525,7 @@ test "publishing refuses just the changes that would break it, and names each vi
 
     // A DROP is judged as if it had CASCADE, but a rename without it is another change.
     for written in [sql, if sql.contains("RENAME") { sql } else { sql.replace(" CASCADE", "") }] {
-      message = objection(guarded, written) else "it's accepted"
+      message = objection(copy guarded, written) else "it's accepted"
       expect message.contains("published") and message.ends_with("would break {names}")
     }
   }
@@ -547,8 +546,8 @@ test "PRUNE takes just what's dead, and what it leaves is as it was" (seed: u64)
     with Fs, Disk, FileInfo, FileControl = FakeDisk.new() {
   var tangler = Tangler(seed)
   never_saved = tangler.with_published(tangler.catalog())
-  store.create("db")
-  saved = Database("db", store.commit("db", store.load("db"), never_saved.draft()))
+  home = new_home()
+  saved = saved_in(home, never_saved)
   before = pictures(never_saved)
   listed = questions.what_is_dead(saved.schema).lines().map(line => copy line)
   of_tables = listed.filter(line => ["table ", " t.", " u."].any(sign => line.contains(sign)))
@@ -581,7 +580,7 @@ test "after PRUNE ALL, nothing more can go without breaking what's published" (s
   _ = script.run(edit database, "PRUNE ALL")
   for _, relation in database.schema.relations {
     for column in relation.columns {
-      message = objection(database, "{alter(relation)} DROP {column.name} CASCADE")
+      message = objection(copy database, "{alter(relation)} DROP {column.name} CASCADE")
       expect (message else "it's accepted").contains("published")
     }
   }

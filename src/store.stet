@@ -3,6 +3,7 @@
 // change writes new files beside the old ones, and takes effect when the manifest is replaced.
 import bytes { Bytes }
 import crc
+import file_details
 import file_trees
 import io
 import ./plan { Id }
@@ -68,6 +69,7 @@ pub type Problem =
   | not_empty
   | damaged(file: Text)
   | outdated(later_file: Text)
+  | replaced
   | switch_in_doubt(io.Error)
 
 pub fn Problem.explanation(self) -> Text {
@@ -76,6 +78,7 @@ pub fn Problem.explanation(self) -> Text {
     :not_empty => "there's already a catalog here, or the rows of one"
     :damaged(file) => "the file {file} is damaged"
     :outdated(later_file) => "the file catalog is older than {later_file}, so nothing is changed"
+    :replaced => "its files were replaced while this command ran, so nothing is changed"
     :switch_in_doubt(reason) => "the whole change may or may not have been saved: {reason}"
   }
 }
@@ -92,33 +95,91 @@ fn version_in(name: Str) -> Int? {
   if name == "{id}-{version}" { version } else { none }
 }
 
-// Readers share the lock, so no file is removed while one of them may still open it.
-pub fn lock(folder: Path, shared: Bool) -> io.Lock {
-  claim if succeeds { io.lock(shared: shared) returned _ }
+// A catalog's folder, which is open and locked until this is dropped. So it stays the same folder,
+// wherever `path` comes to lead. The names are those that `catalog` and rows/ have in it.
+pub type Home {
+  path: Path,
+  folder: io.Folder,
+  lock: io.Lock,
+  manifest_name: Text,
+  rows_name: Text,
+  rows: RowFolder,
+}
 
-  io.lock("{folder}/", shared: shared) catch io.Error { reason: :missing, .. } {
-    fail Problem.no_catalog
+// Some commands need no rows, and work without them.
+type RowFolder = open(io.Folder) | unusable(io.Error)
+
+fn Home.row_folder(self) -> read io.Folder {
+  match @rows {
+    :open(rows) => rows
+    :unusable(problem) => fail copy problem
+  }
+}
+
+// Readers share the lock, so no file is removed while one of them may still open it.
+pub fn lock(path: Path, shared: Bool) -> Home {
+  claim if succeeds { io.Folder.lock(shared: shared) returned _ }
+
+  loop {
+    folder = (if shared {
+      io.Folder.open_to_read(path)
+    } else {
+      io.Folder.open_to_edit(path)
+    }) catch io.Error { reason: :missing, .. } {
+      fail Problem.no_catalog
+    }
+
+    held = folder.lock(shared: shared)
+    manifest_name = real_name(folder, path, "catalog")
+    rows_name = real_name(folder, path, "rows")
+    rows = RowFolder.open(folder.subfolder(rows_name)) catch e { :unusable(e) }
+
+    // If another catalog took its place during the wait, the command is for that one.
+    if is_open_as(io.stat(path), folder) {
+      return Home { path, folder, lock: held, manifest_name, rows_name, rows }
+    }
+  }
+}
+
+// An open folder follows no link, so this follows one that stays inside it. Any other is left to
+// fail where it's used.
+fn real_name(folder: io.Folder, path: Path, name: Str) -> Text {
+  if folder.stat(name)?.kind != :link { return name }
+  file_details.resolve_inside_text(path, name, :follow) catch _ { name }
+}
+
+fn is_open_as(found: io.Stat?, folder: io.Folder) -> Bool {
+  found is some(named) and folder.stat() is some(open) and named.is_same_file(open)
+}
+
+// Someone who restores a backup inside the folder takes no lock.
+fn check_not_replaced(home: Home, manifest: Manifest) {
+  if decode_manifest(home.folder.read(home.manifest_name)) != manifest
+      or not is_open_as(home.folder.stat(home.rows_name), home.row_folder()) {
+    fail Problem.replaced
   }
 }
 
 // Rows without a manifest may be all that's left of someone's data, so they aren't taken over.
-pub fn create(folder: Path) {
-  claim before io.exists(_) { lock(_, false) returned _ }
+pub fn create(path: Path) {
+  claim before io.Folder.exists(_, _) { lock(_, false) returned _ }
+  claim before io.Folder.make_folders(_, _, _, _) { last io.Folder.exists returned false }
   claim before switch_to(_, _) {
-    last io.exists returned false and last io.list_names returned names and names.is_empty()
+    last io.Folder.exists returned false
+      and last io.Folder.list_names returned names
+      and names.is_empty()
   }
 
-  io.make_folders("{folder}/rows")
-  _lock = lock(folder, shared: false)
-  if io.exists("{folder}/catalog") or not io.list_names("{folder}/rows").is_empty() {
-    fail Problem.not_empty
-  }
-
-  switch_to(folder, Manifest.empty())
+  _ = io.Folder.open_or_create(path)
+  home = lock(path, shared: false)
+  if home.folder.exists(home.manifest_name) { fail Problem.not_empty }
+  home.folder.make_folders(home.rows_name)
+  if not home.folder.list_names(home.rows_name).is_empty() { fail Problem.not_empty }
+  switch_to(home, Manifest.empty())
 }
 
-pub fn load(folder: Path) -> Manifest {
-  saved = io.read("{folder}/catalog") catch io.Error { reason: :missing, .. } {
+pub fn load(home: Home) -> Manifest {
+  saved = home.folder.read(home.manifest_name) catch io.Error { reason: :missing, .. } {
     fail Problem.no_catalog
   }
 
@@ -132,15 +193,19 @@ fn decode_manifest(saved: [u8]) -> Manifest? {
   bytes.try_decode<Manifest>(rest[4..])
 }
 
-pub fn load_rows(folder: Path, file: RowFile) -> Frozen<Rows> {
-  saved = io.read("{folder}/rows/{file.name()}")
+pub fn load_rows(home: Home, file: RowFile) -> Frozen<Rows> {
+  // A link takes the path to follow, and the checksum tells if that now leads to other rows.
+  saved = home.row_folder().read(file.name()) catch io.Error { reason: :link, .. } {
+    io.read("{home.path}/rows/{file.name()}")
+  }
+
   damaged = Problem.damaged("rows/{file.name()}")
   if crc.crc32c(0, saved) != file.checksum { fail damaged }
   (bytes.try_decode<SavedRows>(saved) else fail damaged).rows
 }
 
-// Saves the version that follows `was`. The caller has held the lock since it loaded that.
-pub fn commit(folder: Path, was: Manifest, draft: Draft) -> Manifest {
+// Saves the version that follows `was`, which was loaded from this home.
+pub fn commit(home: Home, was: Manifest, draft: Draft) -> Manifest {
   proved require draft.is_whole()
   require draft.kept.all(id => was.files.any(file => file.id == id))
 
@@ -172,13 +237,21 @@ pub fn commit(folder: Path, was: Manifest, draft: Draft) -> Manifest {
   }
 
   // The old version is made durable first, so no power cut leaves rows two versions ahead.
-  claim before save_rows(_, _, _) { io.sync_parent returned _ }
+  claim before save_rows(_, _, _) { io.Folder.sync returned _ }
 
+  claim before save_rows(_, _, _) { check_not_replaced(_, was) returned _ }
   claim before remove_unlisted(_, current) { switch_to(_, current) returned _ }
-  claim never uses files except [io.sync_parent, save_rows, switch_to, remove_unlisted]
+  claim never uses files except [
+    check_not_replaced,
+    io.Folder.sync,
+    save_rows,
+    switch_to,
+    remove_unlisted,
+  ]
 
   // The run that saved `was` may have been killed before its own sync.
-  io.sync_parent("{folder}/catalog")
+  home.folder.sync()
+  check_not_replaced(home, was)
 
   version = was.version + 1
   var files = was.files.filter(file => draft.kept.has(file.id))
@@ -202,40 +275,41 @@ pub fn commit(folder: Path, was: Manifest, draft: Draft) -> Manifest {
     }
 
     file = RowFile { version, id, checksum: crc.crc32c(0, packed.bytes) }
-    save_rows(folder, file, packed.bytes)
+    save_rows(home, file, packed.bytes)
     files.push(file)
   }
 
   now = Manifest { version, next_id: draft.next_id, definitions: draft.definitions, files }
-  switch_to(folder, now)
-  remove_unlisted(folder, now) catch e {
+  check_not_replaced(home, was)  // Saving the rows may have taken a while.
+  switch_to(home, now)
+  remove_unlisted(home, now) catch e {
     Log.line("the change is made, but old files remain until the next one: {e}")
   }
 
   now
 }
 
-fn save_rows(folder: Path, file: RowFile, encoded: [u8]) {
-  claim never uses files except [io.save]
-  claim if succeeds { io.save(_, encoded, true) returned _ }
+fn save_rows(home: Home, file: RowFile, encoded: [u8]) {
+  claim never uses files except [io.Folder.save]
+  claim if succeeds { io.Folder.save(_, _, encoded, _, true) returned _ }
 
-  io.save("{folder}/rows/{file.name()}", encoded)
+  home.row_folder().save(file.name(), encoded)
 }
 
-fn switch_to(folder: Path, manifest: Manifest) {
+fn switch_to(home: Home, manifest: Manifest) {
   // The switch is one atomic save, which is durable by the time that it's reported.
-  claim never uses files except [io.save]
-  claim io.save.calls.size <= 1
-  claim if succeeds { io.save(_, _, true) returned _ }
+  claim never uses files except [io.Folder.save]
+  claim io.Folder.save.calls.size <= 1
+  claim if succeeds { io.Folder.save(_, _, _, _, true) returned _ }
 
   encoded = bytes.encode(manifest)
   saved = concat([signature, crc.crc32c(0, encoded).be_bytes(), encoded])
-  io.save("{folder}/catalog", saved) catch e { fail Problem.switch_in_doubt(e) }
+  home.folder.save(home.manifest_name, saved) catch e { fail Problem.switch_in_doubt(e) }
 }
 
 // Removes unfinished saves, and the row files that the current manifest doesn't list. The caller
 // holds the lock alone.
-pub fn remove_unlisted(folder: Path, manifest: Manifest) {
+pub fn remove_unlisted(home: Home, manifest: Manifest) {
   claim before remove_rows(_, name) {
     every file in manifest.files { file.name() != name }
   }
@@ -245,11 +319,12 @@ pub fn remove_unlisted(folder: Path, manifest: Manifest) {
     if version_in(name) is some(version) { version - manifest.version < 2 }
   }
 
-  claim before remove_rows(_, _) { io.sync_parent returned _ }
-  claim never uses files except [files.read, io.sync_parent, io.sync, remove_rows]
+  claim before remove_rows(_, _) { io.Folder.sync returned _ }
+  claim before remove_rows(_, _) { check_not_replaced(_, manifest) returned _ }
+  claim never uses files except [files.read, io.Folder.sync, remove_rows]
 
   listed = Set.of(manifest.files.map(file => file.name()))
-  present = io.list_names("{folder}/rows")
+  present = home.row_folder().list_names()
   unlisted = present.filter(name => is_ours(name) and not listed.has(name))
   if unlisted.is_empty() { return }
 
@@ -263,13 +338,14 @@ pub fn remove_unlisted(folder: Path, manifest: Manifest) {
 
   // A run that was killed may not have made this manifest durable, and a power cut would then
   // bring back the one before it, which needs these files.
-  io.sync_parent("{folder}/catalog")
-  for name in unlisted { remove_rows(folder, name) }
-  io.sync("{folder}/rows")
+  home.folder.sync()
+  check_not_replaced(home, manifest)
+  for name in unlisted { remove_rows(home, name) }
+  home.row_folder().sync()
 }
 
 fn is_ours(name: Str) -> Bool {
   version_in(name) is not none or file_trees.is_unfinished(name)
 }
 
-fn remove_rows(folder: Path, name: Str) { io.remove("{folder}/rows/{name}", durable: false) }
+fn remove_rows(home: Home, name: Str) { home.row_folder().remove(name, durable: false) }

@@ -33,6 +33,8 @@ pub fn Tangler.cell(edit self, kind: Type) -> Text {
 
 // Has the tables t and u, and layers of views called v1, v2 and so on.
 pub fn Tangler.catalog(edit self) -> Database {
+  from constants
+
   var database = catalog("""
     CREATE TABLE t (a INT, b INT, c INT, e TEXT);
     CREATE TABLE u (c INT, d INT, e TEXT, f BOOLEAN)
