@@ -794,3 +794,22 @@ test "ORDER BY x is refused beside a CAST of a call to x" with scenarios {
     expect result.stderr.starts_with("lineage: line 1, column 54: ORDER BY length could mean")
   })
 }
+
+test "dropping a table that only an unread WITH names leaves the view its rows" with scenarios {
+  with_numbers(() => {
+    before = "SELECT id FROM t WHERE id NOT IN (WITH p AS (SELECT x FROM old) (SELECT id FROM u))"
+    _ = printed(
+      "db apply",
+      "CREATE VIEW v AS {before}; CREATE MATERIALIZED VIEW m AS SELECT * FROM v; PUBLISH m",
+    )
+
+    expect printed("db apply", each("DROP TABLE old", "PRUNE ALL")).ends_with("""
+        rewrite v
+          - {before}
+          + SELECT id FROM t WHERE id NOT IN (SELECT id FROM u)
+      switch to version 3
+
+      """)
+    expect result_of("SELECT * FROM v") == "id 1 2 3" and result_of("SELECT * FROM m") == "id 1 2 3"
+  })
+}
