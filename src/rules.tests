@@ -318,6 +318,59 @@ test "what a removal leaves is as it was, and without CASCADE that's all the res
   }
 }
 
+// A query of one column, in any arrangement of WITH, parentheses, set operations and LIMIT. Some of
+// its WITHs name old.x, but nothing reads those.
+fn Tangler.cluttered(edit self, depth: Int) -> Text {
+  var sql = "SELECT a FROM t WHERE a {@pick(["= 1", "> 1", "> 9"])}"
+  if depth > 0 and not @one_in(4) {
+    sql = "({@pick(["", " ", "-- (\n"])}{@cluttered(depth - 1)})"
+  }
+
+  if depth > 0 and @one_in(4) { sql += " {@pick(["UNION", "INTERSECT"])} ({@cluttered(0)})" }
+  if @one_in(4) {
+    sql += @pick([" ORDER BY 1 DESC", " LIMIT 1", " OFFSET 1", " OFFSET 0"])
+  }
+
+  unread = "{@pick(["p", "old"])} AS (SELECT x FROM old WHERE x > 0)"
+  other = "q AS (SELECT 1 AS x)"
+  tables = @pick([unread, unread, "{unread}, {other}", "{other}, {unread}"])
+  if @one_in(3) { sql } else { "WITH {tables}{@pick(["", " ", " /* ( */\n"])}{sql}" }
+}
+
+test "taking out a WITH changes no rows, wherever it stands and whatever follows it" (seed: u64) {
+  var tangler = Tangler(seed)
+  query = tangler.cluttered(3)
+  for view in [
+    query,
+    "SELECT * FROM ({query}) s",
+    "WITH w AS ({query}) SELECT * FROM w",
+    "SELECT a, EXISTS ({query}) AS b FROM t",
+    "SELECT a, ({query}) AS b FROM t",
+    "SELECT a, a IN ({query}) AS b FROM t",
+    "SELECT a FROM t WHERE a NOT IN ({query})",
+    "SELECT a FROM t WHERE a NOT IN (({query}))",
+  ] {
+    var database = helpers.catalog("""
+      CREATE TABLE t (a INT); INSERT INTO t VALUES (1), (2), (3);
+      CREATE TABLE old (x INT, y INT)
+      """)
+
+    // In an expression, not every query can begin with a parenthesis.
+    run_leniently(edit database, "CREATE VIEW v AS {view}") catch Refusal(_) {
+      expect query.starts_with("(")
+      continue
+    }
+
+    was = copy database.schema.named("v")
+    before = picture(database, was)
+    removal = tangler.pick(["DROP TABLE old", "ALTER TABLE old DROP x", "PUBLISH v; PRUNE ALL"])
+    _ = script.run(edit database, removal)
+    now = database.schema.named("v")
+    expect picture(database, now) == before
+    expect can_be_applied(now) or not can_be_applied(was)
+  }
+}
+
 test "a new column changes no other view, wherever it's put" (seed: u64) {
   var tangler = Tangler(seed)
   var database = tangler.catalog()

@@ -250,5 +250,11 @@ fn Tangler.subquery(edit self, outer: [Visible], depth: Int, function: Str, kind
     return "(SELECT * FROM (SELECT {item} FROM {from} WHERE {condition} UNION ALL {other}) {@pick(table_names)})"
   }
 
-  "(SELECT {item} FROM {from} WHERE {condition})"
+  select = "SELECT {item} FROM {from} WHERE {condition}"
+  if not @one_in(4) { return "({select})" }
+
+  // Nothing reads this WITH, so a removal may take it out.
+  var inner = List<Visible>()
+  unread = "SELECT 1 AS a FROM {@table(0, edit inner)} WHERE {@comparison(inner, "=")}"
+  "(WITH z AS ({unread}) {@pick([select, "({select})", "({select}) LIMIT 2"])})"
 }
