@@ -48,6 +48,9 @@ None.
 - If a view can't be rewritten to keep its meaning, the change is refused and names the view.
 - A column that's only named where it can't matter, such as an inner output that nothing reads,
   isn't needed. A removal takes it out of the text without `CASCADE`.
+  - When a WITH goes from an IN, so do the parentheses around the rest of its query.
+  - Where the rest couldn't be read as a subquery without it, as in
+    `IN (WITH p AS (...) (SELECT ...) UNION ...)`, it stays as `WITH p AS (SELECT NULL)`.
 - A value that nothing reads isn't computed, so it can't make a query fail. That goes for an inner
   output, and for a column of a view that isn't stored.
 - A column in ORDER BY is needed even without a LIMIT, since the order is part of a view's rows.

@@ -214,7 +214,7 @@ that names them all (src/store.stet).
 ## What's proved, and what isn't
 
 It isn't proved that a DROP or a PRUNE leaves the rows of the other views as they were, even those
-that are published. REVIEWS.md has a case where they change, and a stored result goes out of date.
+that are published. That's tested on random views.
 
 **Proved about what's needed**
 
@@ -300,6 +300,7 @@ the one that was locked and loaded, and that a restored backup is noticed.
   - `unused` lists just the columns whose removal takes nothing from another view, and no value in
     one changes a view.
   - A removal leaves the other rows alone, and a new column changes no other view.
+  - Taking out an unread WITH keeps the rows, wherever it stands and whatever follows it.
   - No rename or DROP turns a view that a script could define into one that would be refused.
   - Stored results equal their queries, and those of a catalog that stores none.
   - Leaving out the values that nothing reads changes no answer.

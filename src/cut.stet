@@ -96,8 +96,21 @@ fn Cutter.cut_with(edit self, clause: outline.WithSite, is_broken: [Bool]) {
   is_kept = clause.tables.map(common => not is_broken[common.block])
   if is_kept.has(true) {
     @edits.append(list_removals(@sql, clause.tables.map(common => common.entry), is_kept))
-  } else {
-    @edits.push(edits.removal(@sql, clause.span))
+    return
+  }
+
+  match clause.removal {
+    :with_parentheses(pairs) => {
+      @edits.push(edits.removal(@sql, clause.span))
+      for pair in pairs {
+        @edits.push(replacement(Span { start: pair.start, end: pair.start + 1 }, ""))
+        @edits.push(replacement(Span { start: pair.end - 1, end: pair.end }, ""))
+      }
+    }
+    :leaves_stub => {
+      stub = "WITH {spell(clause.tables[0].name.text)} AS (SELECT NULL)"
+      @edits.push(replacement(clause.span, stub))
+    }
   }
 }
 

@@ -53,3 +53,19 @@ test "a side that has to stay whole gets the alias that a subquery in FROM needs
     == `SELECT k FROM t UNION ALL SELECT "?column?" FROM `
       + `(SELECT DISTINCT k, CAST(b AS INT) AS "?column?" FROM u) AS kept`
 }
+
+// What's left of a subquery, where ? is a WITH that names t.a and that nothing reads.
+fn without_with(subquery: Str) -> Text {
+  without_a("SELECT {subquery.replace("?", "WITH w AS (SELECT k FROM t WHERE a > 0)")}")
+    .trim_prefix("SELECT ")
+}
+
+test without_with {
+  "1 IN (? ((SELECT 1)))"                      => "1 IN (SELECT 1)"
+  "1 IN (? (? (SELECT 1 UNION (SELECT 2))))"   => "1 IN (SELECT 1 UNION (SELECT 2))"
+  "1 IN (? (WITH v AS (SELECT 1) (SELECT 1)))" => "1 IN (WITH v AS (SELECT 1) (SELECT 1))"
+  "1 IN (? (SELECT 1) UNION SELECT 2)"         => "1 IN (WITH w AS (SELECT NULL) (SELECT 1) UNION SELECT 2)"
+  "(? (SELECT 1) LIMIT 1)"                     => "(WITH w AS (SELECT NULL) (SELECT 1) LIMIT 1)"
+  "(? (SELECT 1))"                             => "((SELECT 1))"
+  "EXISTS (? (SELECT 1) LIMIT 1)"              => "EXISTS ((SELECT 1) LIMIT 1)"
+}

@@ -57,5 +57,10 @@ pub fn ItemSite.missing_alias(self) -> Edit? {
 
 pub data Reference { qualifier: Name?, name: Name, term: Term }
 
-pub data WithSite { span: Span, tables: List<CommonSite> }
+pub data WithSite { span: Span, tables: List<CommonSite>, removal: WithRemoval }
+
+// What it takes to remove a whole WITH. In an expression, the word may be all that marks the
+// parentheses around it as a subquery's. Then some pairs after it go too, or a stub has to stay.
+pub type WithRemoval = with_parentheses(List<Span>) | leaves_stub
+
 pub data CommonSite { name: Name, entry: Entry, block: Int }

@@ -3,13 +3,13 @@ part resolve_groups, resolve_order, resolve_terms
 
 import ./outline {
   BlockSite, CommonSite, ImplicitJoin, ItemSite, Outline, OutputKey, Reference, TableSite,
-  ValueSite, WithSite,
+  ValueSite, WithRemoval, WithSite,
 }
 import ./parse_query
 import ./plan { Arrange, Block, BlockForm, Id, Join, Plan, Select, Slot, SortKey, Source, Term }
 import ./refusal { Refusal, refuse_at }
 import ./scope { Field, Scope, find_field }
-import ./syntax { Body, Expression, Item, Name, Query }
+import ./syntax { Body, Expression, Item, Name, Query, Test }
 import ./tokens { Span, spell }
 import ./values { Column, Type, common_type }
 
@@ -74,14 +74,14 @@ fn Resolver.add_block(edit self, take form: BlockForm, take site: BlockSite) -> 
 
 fn Resolver.columns(self, block: Int) -> [Column] { @outline.blocks[block].columns }
 
-// Returns the block that gives the query's rows.
-fn Resolver.query(edit self, query: Query) -> Int {
+// Returns the block that gives the query's rows. It has a `test` if an expression uses it.
+fn Resolver.query(edit self, query: Query, test: Test? = none) -> Int {
   around = @common_tables.size
-  if query.common is some(clause) { @with_clause(clause) }
+  if query.common is some(clause) { @with_clause(clause, with_removal(query, test)) }
   sorted = if query.body.form is :select(select) {
     @select(select.value, query.order, query.body.span)
   } else {
-    @sort_by_outputs(@body(query.body), query.order)
+    @sort_by_outputs(@body(query.body, test), query.order)
   }
 
   @common_tables.truncate(around)
@@ -98,7 +98,14 @@ fn Resolver.query(edit self, query: Query) -> Int {
   @add_block(:arrange(arrange), BlockSite { span: query.span, columns })
 }
 
-fn Resolver.with_clause(edit self, clause: syntax.WithClause) {
+// A second pair of parentheses does no harm around a value, but after IN it makes a list of one.
+fn with_removal(query: Query, test: Test?) -> WithRemoval {
+  if test is none or test == :exists { return :with_parentheses([]) }
+  pairs = query.outer_parentheses() else return :leaves_stub
+  :with_parentheses(if test == :member { pairs } else { [] })
+}
+
+fn Resolver.with_clause(edit self, clause: syntax.WithClause, take removal: WithRemoval) {
   var names = Set<Text>(), tables = List<CommonSite>()
   for common in clause.tables {
     if not names.add(common.name.text) {
@@ -110,13 +117,13 @@ fn Resolver.with_clause(edit self, clause: syntax.WithClause) {
     tables.push(CommonSite { name: common.name, entry: common.entry, block })
   }
 
-  @outline.with_clauses.push(WithSite { span: clause.span, tables })
+  @outline.with_clauses.push(WithSite { span: clause.span, tables, removal })
 }
 
-fn Resolver.body(edit self, body: Body) -> Int {
+fn Resolver.body(edit self, body: Body, test: Test? = none) -> Int {
   match body.form {
     :select(select) => @select(select.value, [], body.span).block
-    :nested(query) => @query(query.value)
+    :nested(query) => @query(query.value, test)
     :combine(first, others) => {
       var left = @body(first.value)
       for (operation, arm) in others {

@@ -25,7 +25,7 @@ fn Resolver.term(edit self, expression: Expression) -> (Term, Type) {
     }
     :subquery(test, query, operands) => {
       (terms, kinds) = @terms(operands)
-      block = @query(query.value)
+      block = @query(query.value, test)
       if test == :exists { @ignore_wildcard(block) }
       (:subquery(test, block, terms), subquery_type(test, @columns(block), kinds, at))
     }
@@ -44,7 +44,7 @@ fn Resolver.ignore_wildcard(edit self, block: Int) {
   @plan.blocks[block].width = 0
 }
 
-fn subquery_type(test: syntax.Test, columns: [Column], operands: [Type], at: Int) -> Type {
+fn subquery_type(test: Test, columns: [Column], operands: [Type], at: Int) -> Type {
   if test == :exists { return :boolean }
   [column] = columns else fail refuse_at(at, "this subquery has to give one column")
   [operand] = operands else return column.kind

@@ -92,6 +92,29 @@ pub table JoinKind | keeps_left: Bool | keeps_right: Bool {
 
 pub type Condition = always | on(Expression) | using(List<Name>, Span) | natural(Span)
 
+// The pairs of parentheses between a query's own WITH and the next SELECT or WITH. Returns none if
+// one of them holds just a part of the query.
+pub fn Query.outer_parentheses(self) -> List<Span>? {
+  if @body.begins_with_select() { return [] }
+  :nested(inner) = @body.form else return none
+  if @span != @body.span { return none }
+  further_in: List<Span> = if inner.common is none {
+    try inner.value.outer_parentheses()
+  } else {
+    []
+  }
+
+  further_in + [@span]
+}
+
+fn Body.begins_with_select(self) -> Bool {
+  match @form {
+    :select(_) => true
+    :nested(_) => false
+    :combine(first, _) => first.value.begins_with_select()
+  }
+}
+
 // The tables and views that the query names. A name from WITH hides one, once it's been defined.
 pub fn Query.reads(self) -> List<Name> {
   var names = @body.reads() + @order.flat_map(written => written.key.reads())
