@@ -813,3 +813,18 @@ test "dropping a table that only an unread WITH names leaves the view its rows" 
     expect result_of("SELECT * FROM v") == "id 1 2 3" and result_of("SELECT * FROM m") == "id 1 2 3"
   })
 }
+
+test "IN is refused if its list is one subquery, and says how to write each meaning"
+    with scenarios {
+  with_numbers(() => {
+    expect run_command("db query 'SELECT id FROM t WHERE id NOT IN ((SELECT id FROM u))'")
+      == refused(
+        "line 1, column 35: this would be a list of one value, unlike in PostgreSQL. "
+          + "Write NOT IN (SELECT ...) for the subquery's rows, or <> (SELECT ...) for its one value"
+      )
+
+    expect result_of("SELECT id FROM t WHERE id NOT IN (SELECT id FROM u)") == "id 1 2 3"
+    expect result_of("SELECT id FROM t WHERE id <> (SELECT id FROM u)") == "id"
+    expect result_of("SELECT id FROM t WHERE id IN ((SELECT 1), 2)") == "id 1 2"
+  })
+}
