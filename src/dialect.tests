@@ -76,11 +76,14 @@ test "a column that a query can read has PostgreSQL's name, or has to be given o
   expect naming(listed) == :named("n")
 }
 
-// The rows of a query from the command line, or none if it's refused.
-fn rows_of(sql: Str) -> Rows? {
+// What becomes of a query from the command line.
+type Outcome = rows(Rows) | refused | failed
+
+fn outcome(sql: Str) -> Outcome {
   database = catalog(start)
-  query = parse(sql, is_strict: true) catch Refusal(_) { return none }
-  database.run(resolve(query, database.schema.headings).plan)
+  query = parse(sql, is_strict: true) catch Refusal(_) { return :refused }
+  plan = resolve(query, database.schema.headings).plan
+  Outcome.rows(database.run(plan)) catch Refusal(_) { :failed }
 }
 
 test "ORDER BY a name sorts as in PostgreSQL, or is refused" (seed: u64) {
@@ -88,9 +91,34 @@ test "ORDER BY a name sorts as in PostgreSQL, or is refused" (seed: u64) {
   output = tangler.output(tangler.rng.below(4))
   for key in ["length", "abs", "max"] {
     rest = "FROM w ORDER BY {key}"
-    named = rows_of("SELECT {output.sql} AS \"{output.name else output.fallback}\" {rest}")
-    expect named is not none
+    named = outcome("SELECT {output.sql} AS \"{output.name else output.fallback}\" {rest}")
+    expect named is :rows(_)
     is_misleading = output.is_wrapped and output.name == key
-    expect rows_of("SELECT {output.sql} {rest}") == if is_misleading { none } else { named }
+    expect outcome("SELECT {output.sql} {rest}") == if is_misleading { :refused } else { named }
   }
+}
+
+// Puts what's between each < and > in this many pairs of parentheses.
+fn with_pairs(sql: Str, count: Int) -> Text {
+  sql.replace("<", "(".repeat(count)).replace(">", ")".repeat(count))
+}
+
+test "more parentheses change no answer, or else they're refused" {
+  rows = each("FROM w WHERE FALSE", "FROM w WHERE max = 1", "FROM w")
+  select = each("SELECT max {rows}", "WITH p AS (SELECT max {rows}) SELECT * FROM p")
+  member = "length {each("IN", "NOT IN")}"
+  (form, is_refused) = each(
+    ("SELECT {member} <(?)> FROM w", true),
+    ("SELECT {member} (<(?)>, <2>) FROM w", false),
+    ("SELECT {member} (<<(?)> + 1>) FROM w", false),
+    ("SELECT {member} (<2>) FROM w", false),
+    ("SELECT <EXISTS (?)> IN (<EXISTS <(?)>>) FROM w", false),
+    ("SELECT <<length> = <(?)>> FROM w", false),
+    ("WITH q AS <(?)> SELECT * FROM q, <(?)> s", false),
+    ("<<?> UNION <?>> ORDER BY <1>", false),
+  )
+  sql = form.replace("?", select)
+  plain = outcome(with_pairs(sql, 0))
+  expect plain != :refused
+  expect outcome(with_pairs(sql, each(1, 2, 3))) == if is_refused { :refused } else { plain }
 }
