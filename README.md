@@ -189,6 +189,7 @@ with its line and column and a way to write it:
   or in a view that lists its column names
 - `ORDER BY x`, where an output with no alias is a CAST of `x`, `CASE ... ELSE x END` or
   `(SELECT x ...)`, or one of those inside another. A call `x(...)` counts as `x` there
+- an IN or NOT IN whose list is just one subquery, as in `IN ((SELECT ...))`
 - a `--` comment with more text after a carriage return that has no line feed.
 
 A view that an earlier release saved with one keeps its meaning, and follows renames and removals.
@@ -309,7 +310,8 @@ the one that was locked and loaded, and that a restored backup is noticed.
   - PRUNE removes what `dead` lists, keeps the other rows, and rebuilds only what loses a column.
     After PRUNE ALL, no further column can go.
 - Random outputs with no alias get PostgreSQL's name wherever a query could read it, or are refused
-  (src/dialect.tests). That's by a model of its rules, and PostgreSQL itself isn't run.
+  (src/dialect.tests). Needless parentheses change no answer, or are refused. That's by a model of
+  its rules, and PostgreSQL itself isn't run.
 - Random joins give the same rows in the same order with and without the shortcuts of
   src/shortcuts.stet, or fail both ways. A subquery that works without them gives the same answer.
 - Query results, and definitions after a rename, agree with SQLite on integers (test/sqlite.py).

@@ -59,6 +59,7 @@ test "a saved view that a script can't say any more keeps its meaning, and follo
     ("SELECT CAST(length(a || '') AS INT) FROM t, (SELECT 0 AS length) s ORDER BY length", "2;1"),
     ("SELECT a FROM t WHERE a IN (SELECT a FROM (SELECT CAST(a + 1 AS INT), b FROM t) s)", "10;9"),
     ("WITH p AS (SELECT (SELECT a), b FROM t) SELECT \"?column?\" FROM p", "10;9"),
+    ("SELECT a IN ((SELECT a FROM t WHERE FALSE)) AS n FROM t", "-;-"),
     ("SELECT a FROM t -- big ones\rWHERE b > 1", "10;9"),
   )
   home = new_home()

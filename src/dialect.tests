@@ -115,7 +115,7 @@ test "more parentheses change no answer, or else they're refused" {
     ("SELECT <EXISTS (?)> IN (<EXISTS <(?)>>) FROM w", false),
     ("SELECT <<length> = <(?)>> FROM w", false),
     ("WITH q AS <(?)> SELECT * FROM q, <(?)> s", false),
-    ("<<?> UNION <?>> ORDER BY <1>", false),
+    ("<<(?)> UNION <(?)>> ORDER BY <1>", false),
   )
   sql = form.replace("?", select)
   plain = outcome(with_pairs(sql, 0))

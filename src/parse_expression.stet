@@ -99,7 +99,7 @@ fn comparison(edit input: Parser) -> Expression {
     input.need("and")
     form = :apply(:between, [left, low, chain(edit input, 0)])
   } else if input.eat("in") {
-    form = membership(edit input, left)
+    form = membership(edit input, left, is_negated)
   } else if is_negated {
     fail input.expected("IN, LIKE or BETWEEN")
   } else {
@@ -109,7 +109,7 @@ fn comparison(edit input: Parser) -> Expression {
   negated_if(is_negated, Expression { form, span: input.since(start) })
 }
 
-fn membership(edit input: Parser, take left: Expression) -> Form {
+fn membership(edit input: Parser, take left: Expression, is_negated: Bool) -> Form {
   input.need("(")
   if sees_query(input) {
     return :subquery(:member, finish_subquery(edit input), [left])
@@ -118,6 +118,15 @@ fn membership(edit input: Parser, take left: Expression) -> Form {
   var operands: List<Expression> = [left]
   operands.append(parse_expressions(edit input))
   input.need(")")
+  if operands is [_, only] and only.form is :subquery(:scalar, _, _) {
+    (test, operator) = if is_negated { ("NOT IN", "<>") } else { ("IN", "=") }
+    input.refuse_if_strict(
+      only.span.start,
+      "this would be a list of one value, unlike in PostgreSQL. Write {test} (SELECT ...) for the "
+        + "subquery's rows, or {operator} (SELECT ...) for its one value",
+    )
+  }
+
   :apply(:in_list, operands)
 }
 

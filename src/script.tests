@@ -84,6 +84,8 @@ const misleading: List<(Text, Text)> = [
   ("SELECT 1 FROM (SELECT a, ^(CAST(b AS TEXT)) FROM t) s", "this CAST"),
   ("WITH p AS (SELECT a, ^CASE a WHEN 1 THEN b END FROM t) SELECT 1", "this CASE"),
   ("SELECT 1 FROM t JOIN ((SELECT ^(SELECT 1 AS a)) UNION SELECT 2) s ON TRUE", "this subquery"),
+  ("SELECT a FROM t WHERE a IN (^(SELECT b FROM t))", "or = (SELECT ...)"),
+  ("SELECT a NOT IN ( ^(((SELECT 1)))) AS n FROM t", "Write NOT IN (SELECT ...)"),
   ("SELECT a FROM t ^-- big ones\rWHERE a > 1\n", "line feed"),
   ("SELECT a FROM t ^--\r\r WHERE (a > 1\r\n)", "line feed"),
 ]
