@@ -229,6 +229,22 @@ test "an EXISTS that soon finds a row doesn't list all the others" {
     == :integer(40_000)
 }
 
+// Counts what's selected from o(id, amt), which holds (i, i % 7), and c(id, cap), which holds
+// (i, i % 5) and has a quarter as many rows.
+fn count_from_pairs(size: Size, from: Str) -> Value {
+  headings: resolve.Headings =
+    Map.of_pairs([("o", heading(1, "id amt")), ("c", heading(2, "id cap"))])
+  o: Rows = List.filled_by(size, id => [Value.integer(id), :integer(id % 7)])
+  c: Rows = List.filled_by(size / 4, id => [Value.integer(id), :integer(id % 5)])
+  plan = resolve_text("SELECT count(*) FROM {from}", headings).plan
+  evaluate(plan, Map.of_pairs([(1, Frozen.of(o)), (2, Frozen.of(c))]))[0][0]
+}
+
+test "a join to one chosen row doesn't try every pair" {
+  from = each("o JOIN c ON c.id = 3 WHERE", "c JOIN o ON c.id = 3 WHERE", "o, c WHERE c.id = 3 AND")
+  expect count_from_pairs(200_000, "{from} o.amt > c.cap") == :integer(85_713)
+}
+
 fn pick(edit rng: random.Rng, choices: [Text]) -> Text { choices[rng.below(choices.size)] }
 
 // Mostly an `=` between the two tables. It may divide by a column d, which has the odd zero.
