@@ -245,9 +245,47 @@ test "a join to one chosen row doesn't try every pair" {
   expect count_from_pairs(200_000, "{from} o.amt > c.cap") == :integer(85_713)
 }
 
+// Whether the count is that from a table of just the rows of c that meet the condition, which is
+// written where the ? is. There are too many rows to try every pair.
+fn counts_as_if_chosen_first(from: Str, condition: Str) -> Bool {
+  chosen = "(SELECT * FROM c WHERE {condition}) c"
+  count_from_pairs(40_000, from.replace("?", condition).replace("#", "c"))
+    == count_from_pairs(40_000, from.replace("?", "TRUE").replace("#", chosen))
+}
+
+test "no condition on one table tries every pair, whichever table comes first" {
+  condition = each(
+    "c.id IN (3, 8)",
+    "c.id > 1 AND c.id < 4",
+    "c.id / 2 = 1",
+    "CAST('3' AS INT) = c.id",
+    "c.id = (SELECT max(cap) FROM c)",
+    "c.id IN (SELECT 3)",
+    "EXISTS (SELECT 1 WHERE c.id = 3)",
+  )
+  expect counts_as_if_chosen_first("{each("o JOIN #", "# JOIN o")} ON ? WHERE amt > cap", condition)
+}
+
+test "no kind of join to one chosen row tries every pair, wherever that's chosen" {
+  from = each(
+    "o JOIN # ON amt > cap WHERE ?",
+    "# JOIN o ON amt > cap AND ?",
+    "o JOIN # ON amt = cap AND ?",
+    "o JOIN # ON ? AND amt / cap > 0 WHERE c.id < 9",
+    "o LEFT JOIN # ON ? AND amt > cap",
+    "# LEFT JOIN o ON ? WHERE amt > cap",
+    "o FULL JOIN # ON ? WHERE amt > cap",
+    "# JOIN o ON TRUE JOIN o p ON p.id = o.id AND ?",
+    "o JOIN o p USING (id), # WHERE p.amt > cap AND ?",
+    "o WHERE EXISTS (SELECT 1 FROM # WHERE c.id > o.id AND ?)",
+  )
+  expect counts_as_if_chosen_first(from, "c.id = 3")
+}
+
 fn pick(edit rng: random.Rng, choices: [Text]) -> Text { choices[rng.below(choices.size)] }
 
-// Mostly an `=` between the two tables. It may divide by a column d, which has the odd zero.
+// Mostly an `=` between the two tables, or a test of one. It may divide by a column d, which has
+// the odd zero.
 fn random_condition(edit rng: random.Rng, left: Str, right: Str) -> Text {
   (x, y) = if rng.below(2) == 0 { (left, right) } else { (right, left) }
   key = "{y}.{pick(edit rng, ["a", "b"])}"
@@ -262,6 +300,8 @@ fn random_condition(edit rng: random.Rng, left: Str, right: Str) -> Text {
     "{guard} AND {risky} = {key}",
     "{guard} AND {risky} < {pick(edit rng, [key, "9"])}",
     "({x}.a IS NULL OR {x}.a <> {key})",
+    "{key} {pick(edit rng, ["= 2", "< 3", "IS NULL", "IN (SELECT 1 UNION SELECT 7)"])}",
+    pick(edit rng, ["{risky} = 1", "{guard} AND {risky} > 1", "{x}.a / {y}.d = 1 AND {key} = 3"]),
   ])
 }
 

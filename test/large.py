@@ -105,6 +105,10 @@ for rest, one_in in [("JOIN o t ON o.kind = 'num' AND CAST(o.ref AS INT) = t.id"
     printed = lineage("refs", "query", "--csv", f"SELECT count(*) FROM o {rest}")
     assert printed == f"count\n{len(range(0, ROWS, one_in))}\n"
 
+# A join to one chosen row doesn't try every pair either.
+for rest in ["o JOIN o t ON t.id = 2 WHERE", "o t JOIN o ON t.id = 2 WHERE", "o, o t WHERE t.id = 2 AND"]:
+    assert lineage("refs", "query", "--csv", f"SELECT count(*) FROM {rest} o.c > t.c") == f"count\n{ROWS - 4}\n"
+
 # Publishing and pruning 800 wide views, in layers that are read for a column or just for their rows.
 WIDTH = int(os.environ.get("WIDTH", "40"))
 columns = [f"c{n}" for n in range(WIDTH)]
