@@ -99,7 +99,7 @@ None.
   JOIN.
 - A condition that's false or NULL guards a division, a cast or a subquery that's written after it,
   in a query, an UPDATE or a DELETE. Nothing guards an overflow but CASE, and a join with an empty
-  table isn't a guard.
+  table isn't a guard. A pair of rows that a later condition rules out may or may not overflow.
 - A correlated subquery's key may rule out a row of a table that's joined earlier before anything
   else is tested on it. So a condition that would fail on just such rows may not fail the query.
 - A guard doesn't reach into another view. That's computed first, so its division by zero fails a

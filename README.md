@@ -121,10 +121,12 @@ only look just before they clear up, save rows and switch. Files that are put in
 one of those steps may be written over or removed. So restore a backup by moving a whole folder into
 place, or under the lock, as with `flock CATALOG cp ...`.
 
-Joins run in the order that they're written, and only an `=` is looked up by an index. These are
-slow:
+Joins run in the order that they're written, and only an `=` is looked up by an index. A condition on
+just one table, such as `c.id = 3`, picks out that table's rows once. These are slow:
 - A join tries every pair of rows if its `=` has a cast, a division or a subquery, and so does an
   earlier condition that reads both tables or a third.
+- A condition on one table is tested for every pair if it comes after such an earlier condition. So
+  is one with a correlated subquery, unless it comes first, and one in WHERE after an outer join.
 - A row on which a key would fail is tried against every other, if all that guards it is a third
   table, or a condition on both tables that isn't an `=`.
 - A correlated subquery whose key isn't on its first table goes through that table each time, if it

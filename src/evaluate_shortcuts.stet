@@ -24,6 +24,9 @@ const first_stretch = 8
 const tries_per_hop = 4
 const listed_per_try = 16
 
+// A sieve often lets most rows through, and then it would slow a short search down.
+const min_rows_to_sieve = 32
+
 // Moves the search on, and returns whether it has any rows left.
 fn Evaluator.next_stretch(
   edit self,
@@ -42,7 +45,7 @@ fn Evaluator.next_stretch(
   // An index can't pay for a table that's only gone through once.
   if search.end < count and @experience[source].tried >= size {
     effort = search.end - search.start
-    if @worth_trying(select, order, step, effort) is some(rows) { search.narrow_to(rows) }
+    if @worth_trying(select, order, step, effort, count) is some(rows) { search.narrow_to(rows) }
   }
 
   search.start < search.end
@@ -60,18 +63,21 @@ fn Search.narrow_to(edit self, proposed: [Int]) {
 }
 
 // Returns in order the rows that a shortcut proposes, if one can in the time of `effort` tries.
+// The search has `count` rows in all.
 fn Evaluator.worth_trying(
   edit self,
   select: Select,
   order: Schedule,
   step: Int,
   effort: Int,
+  count: Int,
 ) -> List<Int>? {
   plan = @plan
   source = select.joins[step].source
   known =
     copy @shortcuts.get_or_insert_by(source, () => Frozen.of(shortcuts(plan, select, order, step)))
   for number, shortcut in known.value {
+    if shortcut[0].is_sieve and count < min_rows_to_sieve { continue }
     if @follow(ShortcutId { step, number }, shortcut, effort) is some(rows) { return rows }
   }
 

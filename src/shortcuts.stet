@@ -1,6 +1,7 @@
 // Finds ways to pick out the rows of a table that are worth trying, by an `=` that the schedule
-// can't look up. A shortcut only proposes rows. Each is then tested as it would have been anyway,
-// in the table's order, so a guard still comes before what it guards.
+// can't look up, or by a condition on just one side of the join. A shortcut only proposes rows.
+// Each is then tested as it would have been anyway, in the table's order, so a guard still comes
+// before what it guards.
 import ./operators { Operator }
 import ./plan { Join, Plan, Select, Slot, Term }
 import ./schedule { Schedule, key_and_probe, needs_guard }
@@ -8,7 +9,9 @@ import ./schedule { Schedule, key_and_probe, needs_guard }
 // A row of the source is worth trying if each of its `keys` equals that probe, as far as the first
 // one that fails. They're in the order that they're tested in, so such a row may be about to make
 // the query fail, and mustn't be skipped.
-pub data Hop { source: Int, keys: List<Term> = [], probes: List<Term> = [] }
+// Most hops end at an `=`. A sieve needn't have one, so it tests a condition such as `c.id = 3`
+// once for each row of c, and not for each pair of rows.
+pub data Hop { source: Int, keys: List<Term> = [], probes: List<Term> = [], is_sieve: Bool = false }
 
 // The last hop is to the table whose rows are wanted. Any before it are to tables that are joined
 // later, and each hop's probes may read the rows that the one before it found.
@@ -41,7 +44,7 @@ const passes_null_on: List<Operator> = [
 pub fn shortcuts(plan: Plan, select: Select, order: Schedule, at: Int) -> List<Shortcut> {
   checks = checks_from(select, order, at)
   unknown = Set.of(select.joins[at..].map(join => join.source))
-  paths_to(plan, checks, select.joins[at..]).filter_map(path => {
+  var found = paths_to(plan, checks, select.joins[at..]).filter_map(path => {
     (hops, used) = try hops_along(plan, checks, path, unknown)
     is_of_use = if hops is [hop] {
       hop.keys != order.steps[at].keys and not hides_failure(checks, used)
@@ -52,6 +55,37 @@ pub fn shortcuts(plan: Plan, select: Select, order: Schedule, at: Int) -> List<S
 
     if is_of_use { hops } else { none }
   })
+
+  // This comes last, since a key usually leaves fewer rows.
+  hop = sieve(plan, checks, select.joins[at].source, unknown)
+  is_new = not found.any(other => other is [keyed] and keyed.keys == hop.keys)
+  if is_new and hop.keys.size > order.steps[at].keys.size { found.push([hop]) }
+  found
+}
+
+fn sieve(plan: Plan, checks: [Check], source: Int, unknown: Set<Int>) -> Hop {
+  (hop, used) = hop_to(plan, checks, source, slot => not unknown.has(slot.source), is_sieve: true)
+  var width = 0
+  for position, check in checks {
+    if not used.has(position) {
+      if needs_guard(check.term) { break }  // Skipping a row could hide its failure here.
+    } else if position > 0 and has_correlated_subquery(plan, check.term) {
+      break  // That may be slow, and the checks before it may spare it most rows.
+    } else {
+      width += 1
+    }
+  }
+
+  hop.leading(width)
+}
+
+fn has_correlated_subquery(plan: Plan, term: Term) -> Bool {
+  (term is :subquery(_, block, _) and not plan.blocks[block].outer.is_empty())
+    or term.operands().any(operand => has_correlated_subquery(plan, operand))
+}
+
+fn Hop.leading(self, width: Int) -> Hop {
+  Hop { ..self, keys: @keys[..width], probes: @probes[..width] }
 }
 
 // What's tested of a row of this join and may rule it out, in order.
@@ -127,14 +161,15 @@ fn hops_along(
 }
 
 // Returns a hop whose probes only read what's known, and the positions of the checks that it stands
-// for. It ends at its last `=`, and is empty if it has none.
+// for. Unless it's a sieve, it ends at its last `=`, and is empty if it has none.
 fn hop_to(
   plan: Plan,
   checks: [Check],
   source: Int,
   is_known: fn(Slot) -> Bool,
+  is_sieve: Bool = false,
 ) -> (Hop, List<Int>) {
-  var hop = Hop { source }, used = List<Int>(), width = 0
+  var hop = Hop { source, is_sieve }, used = List<Int>(), width = 0
   for position, check in checks {
     if not check.is_required { continue }
     slots = plan.slots_in(check.term)
@@ -158,7 +193,7 @@ fn hop_to(
     used.push(position)
   }
 
-  (Hop { source, keys: hop.keys[..width], probes: hop.probes[..width] }, used[..width])
+  if is_sieve { (hop, used) } else { (hop.leading(width), used[..width]) }
 }
 
 // Whether a row could fail on some other check, before it got to the used one that rules it out.
