@@ -416,6 +416,29 @@ test "whenever another catalog takes a command's path, nothing in it is changed"
   })
 }
 
+test "a file catalog that's replaced while rows are saved isn't switched over" with scenarios {
+  with_shop(() => {
+    _ = printed("other init")
+    backup = io.read("other/catalog")
+    (result, is_replaced) = sim.pause_at_file_operation(
+      each(1..=last_operation),
+      1m,
+      () => run_command("db apply pay.sql"),
+      _ => {
+        // These are the first and the last of its row files.
+        is_midway =
+          read_file_bytes("db/rows/1-2") is not none and read_file_bytes("db/rows/4-2") is none
+        if is_midway { write_file("db/catalog", backup) }
+        is_midway
+      },
+    )
+
+    if is_replaced != true { return }
+    expect result.exit_code == 3 and result.stderr.contains("its files were replaced")
+    expect io.read("db/catalog") == backup
+  })
+}
+
 test "a change that waits for the lock goes to the catalog that's there by then" with scenarios {
   with_shop(() => {
     _ = printed("other init")
