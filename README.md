@@ -119,10 +119,10 @@ the change still goes to the catalog that was loaded, wherever that now is. If `
 replaced inside the folder, `apply` and `load` stop with exit code 3. That has a limit, since they
 only look just before they clear up, save rows and switch. Files that are put into the folder during
 one of those steps may be written over or removed. So restore a backup by moving a whole folder into
-place, or under the lock, as with `flock CATALOG cp ...`.
+place, or hold the lock meanwhile, as `flock CATALOG` does.
 
-Joins run in the order that they're written, and only an `=` is looked up by an index. A condition on
-just one table, such as `c.id = 3`, picks out that table's rows once. These are slow:
+Joins run in the order that they're written, and only an `=` is looked up by an index. A condition
+on just one table, such as `c.id = 3`, picks out that table's rows once. These are slow:
 - A join tries every pair of rows if its `=` has a cast, a division or a subquery, and so does an
   earlier condition that reads both tables or a third.
 - A condition on one table is tested for every pair if it comes after such an earlier condition. So
@@ -280,8 +280,8 @@ are right, and that a stored result which an ADD, a DROP or a PRUNE doesn't rebu
 Only tested: that a kill or a power cut leaves the old version or the new one, that the new version
 is the old one with just the script's changes, that the lock is held from the load to the end, that
 each file and sync has the right path, that clearing up spares other people's files, that an old copy
-of `catalog` stops the command, that no crash makes the current one look old, that the open folder is
-the one that was locked and loaded, and that a restored backup is noticed.
+of `catalog` stops the command, that no crash makes the current one look old, that the open folder
+is the one that was locked and loaded, and that a restored backup is noticed.
 
 **Checked as it runs, before anything is saved**
 - After a rename, every view has exactly the plan that it had, and every column its type.

@@ -1,5 +1,7 @@
 # Reviews
 
+Of the bugs below, 4 and 7 still stand. The others have been fixed, or their SQL is now refused.
+
 ## 2027-01-08, at 244648f
 
 ### Bugs, worst first
