@@ -34,10 +34,14 @@ const reads: List<Text> = [
   "db query 'SELECT * FROM totals, best'",
 ]
 
-fn with_shop(scene: fn()) {
-  scenarios.run(main, autostart: false, files: scripts, () => {
-    expect run_command("db init") == CommandResult {}
-    expect run_command("db apply shop.sql").exit_code == 0
+// Plays a scene on a machine that has those files, and no catalog yet.
+fn with_machine(scene: fn()) { scenarios.run(main, autostart: false, files: scripts, scene) }
+
+// Plays a scene once this script has been applied to a new catalog, which is called db.
+fn with_catalog(sql: Str, scene: fn()) {
+  with_machine(() => {
+    expect printed("db init") == ""
+    _ = printed("db apply", sql)
     scene()
   })
 }
@@ -55,7 +59,7 @@ fn refused(message: Str) -> CommandResult {
 fn state() -> List<Text> { reads.map(command => printed(command)) }
 
 test "rows are printed as a table or as CSV" with scenarios {
-  with_shop(() => {
+  with_catalog(shop, () => {
     expect printed("db query 'SELECT * FROM totals'")
       == "region  total\nnorth      30\nNULL        5\n"
     expect printed("db query --csv 'SELECT id, region FROM orders'")
@@ -64,7 +68,7 @@ test "rows are printed as a table or as CSV" with scenarios {
 }
 
 test "loading a CSV file rebuilds what's built on the table" with scenarios {
-  with_shop(() => {
+  with_catalog(shop, () => {
     expect printed("db load Orders", "amount,status\n100,paid\n")
       == "insert 1 row into orders\nrebuild totals: 2 rows\nrebuild best: 1 row\nswitch to version 2\n"
     expect printed("db query 'SELECT * FROM best'") == "top\n105\n"
@@ -72,7 +76,7 @@ test "loading a CSV file rebuilds what's built on the table" with scenarios {
 }
 
 test "a column that's only in a filter is needed by every layer above it" with scenarios {
-  with_shop(() => {
+  with_catalog(shop, () => {
     expect printed("db dependents orders.status") == """
       OUTPUT          DEPENDS ON      AS
       rows of paid    orders.status   filter
@@ -88,7 +92,7 @@ test "a column that's only in a filter is needed by every layer above it" with s
 }
 
 test "an output is traced back to the tables" with scenarios {
-  with_shop(() => {
+  with_catalog(shop, () => {
     expect printed("db sources totals.total") == """
       OUTPUT          DEPENDS ON      AS
       rows of totals  paid.region     group
@@ -107,7 +111,7 @@ test "an output is traced back to the tables" with scenarios {
 }
 
 test "a rename lists what it affects and rewrites, and rebuilds nothing" with scenarios {
-  with_shop(() => {
+  with_catalog(shop, () => {
     before = printed("db query 'SELECT * FROM paid, totals'")
     expect printed("db apply rename.sql") == """
       rename column orders.amount to cents
@@ -125,7 +129,7 @@ test "a rename lists what it affects and rewrites, and rebuilds nothing" with sc
 }
 
 test "a column that's only in a filter can't be removed without CASCADE" with scenarios {
-  with_shop(() => {
+  with_catalog(shop, () => {
     expect run_command("db apply", input: "ALTER TABLE orders DROP status") == refused("""
       line 1, column 1: orders.status is still needed. With CASCADE, this would
         drop view paid (filter: orders.status)
@@ -136,7 +140,7 @@ test "a column that's only in a filter can't be removed without CASCADE" with sc
 }
 
 test "a removal rebuilds just the stored views whose columns change" with scenarios {
-  with_shop(() => {
+  with_catalog(shop, () => {
     _ = printed("db apply", "CREATE MATERIALIZED VIEW copy AS SELECT * FROM paid")
     expect printed("db apply", "ALTER TABLE orders DROP id CASCADE") == """
       drop column orders.id
@@ -154,7 +158,7 @@ test "a removal rebuilds just the stored views whose columns change" with scenar
 }
 
 test "replacing a view rebuilds the stored views above it, lowest first" with scenarios {
-  with_shop(() => {
+  with_catalog(shop, () => {
     output = printed("db apply", "CREATE OR REPLACE VIEW paid AS SELECT * FROM orders WHERE id > 1")
     expect output.contains("  may change best.top (value: totals.total)\n")
     expect output.ends_with("rebuild totals: 2 rows\nrebuild best: 1 row\nswitch to version 2\n")
@@ -164,7 +168,7 @@ test "replacing a view rebuilds the stored views above it, lowest first" with sc
 }
 
 test "a replacement says first whether its view stops or starts being stored" with scenarios {
-  with_shop(() => {
+  with_catalog(shop, () => {
     sql = """
       CREATE OR REPLACE VIEW best AS SELECT max(total) AS top FROM totals;
       CREATE OR REPLACE MATERIALIZED VIEW totals AS SELECT amount AS total FROM paid;
@@ -183,7 +187,7 @@ test "a replacement says first whether its view stops or starts being stored" wi
 }
 
 test "a plan lists the steps and the rebuilds, and changes nothing" with scenarios {
-  with_shop(() => {
+  with_catalog(shop, () => {
     steps = "update 3 rows of orders\nrebuild totals: 3 rows\nrebuild best: 1 row\n"
     before = state()
     expect printed("db plan pay.sql")
@@ -197,7 +201,7 @@ test "a plan lists the steps and the rebuilds, and changes nothing" with scenari
 }
 
 test "a script that's refused partway changes nothing" with scenarios {
-  with_shop(() => {
+  with_catalog(shop, () => {
     before = state()
     expect run_command("db apply", input: "DELETE FROM orders;\nDELETE FROM orders WHERE nope")
       == refused("line 2, column 26: there's no column called nope")
@@ -210,7 +214,7 @@ test "a script that's refused partway changes nothing" with scenarios {
 }
 
 test "SQL that would lose rows or a WHERE is refused, with its place" with scenarios {
-  with_shop(() => {
+  with_catalog(shop, () => {
     query =
       run_command("db query 'SELECT count(*) FROM best, paid RIGHT JOIN totals ON id = total'")
     expect query.exit_code == 1 and query.stderr.starts_with("lineage: line 1, column 33: ")
@@ -222,7 +226,7 @@ test "SQL that would lose rows or a WHERE is refused, with its place" with scena
 }
 
 test "what show prints makes the same catalog again" with scenarios {
-  with_shop(() => {
+  with_catalog(shop, () => {
     _ = printed("db apply", `CREATE VIEW "Odd" AS SELECT 1 AS one -- last word`)
     expect printed("db show paid")
       .starts_with("-- Finance reads this.\nCREATE VIEW paid AS\nSELECT")
@@ -233,7 +237,7 @@ test "what show prints makes the same catalog again" with scenarios {
 }
 
 test "PUBLISH and UNPUBLISH are saved and shown, and rebuild nothing" with scenarios {
-  with_shop(() => {
+  with_catalog(shop, () => {
     sql = "PUBLISH Orders; PUBLISH best; PUBLISH best; UNPUBLISH paid"
     expect printed("db apply", sql) == """
       publish table orders
@@ -255,7 +259,7 @@ test "PUBLISH and UNPUBLISH are saved and shown, and rebuild nothing" with scena
 }
 
 test "a missing catalog or script is an error, and isn't created" with scenarios {
-  with_shop(() => {
+  with_catalog(shop, () => {
     expect run_command("typo apply add.sql").exit_code == 3
     expect run_command("typo show").stderr.contains("there's no catalog here")
     expect run_command("db apply typo.sql").exit_code == 3
@@ -265,7 +269,7 @@ test "a missing catalog or script is an error, and isn't created" with scenarios
 }
 
 test "a CSV file that's kept in rows/ is still there after it's loaded" with scenarios {
-  with_shop(() => {
+  with_catalog(shop, () => {
     write_file("db/rows/orders.csv", "id\n7\n")
     _ = printed("db load orders db/rows/orders.csv")
     expect read_file("db/rows/orders.csv") == "id\n7\n"
@@ -273,7 +277,7 @@ test "a CSV file that's kept in rows/ is still there after it's loaded" with sce
 }
 
 test "a refused script doesn't remove the newer rows under an old manifest" with scenarios {
-  with_shop(() => {
+  with_catalog(shop, () => {
     older = read_file_bytes("db/catalog") else panic("it was saved")
     _ = printed("db apply pay.sql")
     newer = read_file_bytes("db/catalog") else panic("it was saved")
@@ -288,7 +292,7 @@ test "a refused script doesn't remove the newer rows under an old manifest" with
 }
 
 test "an old manifest doesn't cost the rows of the tables that were made since" with scenarios {
-  with_shop(() => {
+  with_catalog(shop, () => {
     older = read_file_bytes("db/catalog") else panic("it was saved")
     _ = printed("db apply", "CREATE TABLE a (x INT); INSERT INTO a VALUES (1)")
     _ = printed("db apply", "CREATE TABLE b (y INT); INSERT INTO b VALUES (2)")
@@ -304,7 +308,7 @@ test "an old manifest doesn't cost the rows of the tables that were made since" 
 }
 
 test "a change names the row file that's too late for the catalog, and keeps it" with scenarios {
-  with_shop(() => {
+  with_catalog(shop, () => {
     write_file("db/rows/9-3", "the rows of a later table")
     expect run_command("db apply add.sql") == CommandResult {
       exit_code: 3,
@@ -316,29 +320,29 @@ test "a change names the row file that's too late for the catalog, and keeps it"
 }
 
 test "whatever fails, a change of rows is made everywhere or nowhere" with scenarios {
-  with_shop(() => check_all_or_nothing("db apply pay.sql", reads: reads))
+  with_catalog(shop, () => check_all_or_nothing("db apply pay.sql", reads: reads))
 }
 
 test "whatever fails, the schema and its rows are all old or all new" with scenarios {
-  with_shop(() => check_all_or_nothing("db apply drop.sql", reads: reads))
+  with_catalog(shop, () => check_all_or_nothing("db apply drop.sql", reads: reads))
 }
 
 test "whatever fails, a view and what's stored above it are replaced together" with scenarios {
-  with_shop(() => check_all_or_nothing("db apply replace.sql", reads: reads))
+  with_catalog(shop, () => check_all_or_nothing("db apply replace.sql", reads: reads))
 }
 
 test "whatever fails, a CSV file is loaded everywhere or nowhere" with scenarios {
-  with_shop(() => check_all_or_nothing("db load orders more.csv", reads: reads))
+  with_catalog(shop, () => check_all_or_nothing("db load orders more.csv", reads: reads))
 }
 
 test "whatever fails, init makes a whole catalog or none" with scenarios {
-  scenarios.run(main, autostart: false, files: scripts, () => {
+  with_machine(() => {
     check_all_or_nothing("new/db init", reads: ["new/db plan shop.sql"])
   })
 }
 
 test "a second init never undoes what's been applied since the first" with scenarios {
-  scenarios.run(main, autostart: false, files: scripts, () => {
+  with_machine(() => {
     if each(false, true) { _ = printed("db init") }
     check_concurrent("db init", each("db init", "db apply shop.sql"), reads: ["db show"])
   })
@@ -356,7 +360,7 @@ test "two commands at once act as if one ran after the other" (
   first: Concurrent,
   second: Concurrent,
 ) with scenarios {
-  with_shop(() => check_concurrent(first.arguments, second.arguments, reads: reads))
+  with_catalog(shop, () => check_concurrent(first.arguments, second.arguments, reads: reads))
 }
 
 // No command gets as far as this file operation.
@@ -383,7 +387,7 @@ fn swap_in_other(is_link: Bool) {
 }
 
 test "whenever another catalog takes a command's path, nothing in it is changed" with scenarios {
-  scenarios.run(main, autostart: false, files: scripts, () => {
+  with_machine(() => {
     (command, is_link) = (each("init", "apply add.sql", "load orders more.csv"), each(false, true))
     io.make_folders(if is_link { "own" } else { "db" })
     if is_link { file_details.make_symlink("own", "db") }
@@ -417,7 +421,7 @@ test "whenever another catalog takes a command's path, nothing in it is changed"
 }
 
 test "a file catalog that's replaced while rows are saved isn't switched over" with scenarios {
-  with_shop(() => {
+  with_catalog(shop, () => {
     _ = printed("other init")
     backup = io.read("other/catalog")
     (result, is_replaced) = sim.pause_at_file_operation(
@@ -440,7 +444,7 @@ test "a file catalog that's replaced while rows are saved isn't switched over" w
 }
 
 test "a change that waits for the lock goes to the catalog that's there by then" with scenarios {
-  with_shop(() => {
+  with_catalog(shop, () => {
     _ = printed("other init")
     _ = printed("other apply shop.sql")
     before = files_in("db")
@@ -473,8 +477,8 @@ const reports = """
   PUBLISH traffic;
   """
 
-fn with_reports(scene: fn()) {
-  scenarios.run(main, autostart: false, () => {
+test "a first script lists each step, and then each rebuild" with scenarios {
+  with_machine(() => {
     expect printed("db init") == ""
     expect printed("db apply", reports) == """
       create table orders
@@ -496,12 +500,11 @@ fn with_reports(scene: fn()) {
       switch to version 1
 
       """
-    scene()
   })
 }
 
 test "dead lists what nothing published needs" with scenarios {
-  with_reports(() => {
+  with_catalog(reports, () => {
     expect printed("db dead") == """
       materialized view faxed
       table legacy
@@ -519,7 +522,7 @@ test "dead lists what nothing published needs" with scenarios {
 }
 
 test "dependents --published lists each published output that's named or reached" with scenarios {
-  with_reports(() => {
+  with_catalog(reports, () => {
     expect printed("db dependents orders.region --published") == "rows of revenue\nrevenue.region\n"
     expect printed("db dependents revenue.total --published") == "revenue.total\n"
     expect printed("db dependents traffic --published") == "rows of traffic\ntraffic.n\n"
@@ -547,7 +550,7 @@ test "dependents --published lists each published output that's named or reached
 }
 
 test "CASCADE doesn't take what's published" with scenarios {
-  with_reports(() => {
+  with_catalog(reports, () => {
     expect run_command("db apply", input: "ALTER TABLE orders DROP status CASCADE;") == refused(
       "line 1, column 1: what's published has to keep its name and its columns, "
         + "and this would break materialized view revenue"
@@ -556,7 +559,7 @@ test "CASCADE doesn't take what's published" with scenarios {
 }
 
 test "with nothing published, what starts from there is refused" with scenarios {
-  with_shop(() => {
+  with_catalog(shop, () => {
     command = each("dead", "dependents orders --published", "plan", "apply")
     sql = "PUBLISH best; UNPUBLISH best; PRUNE {each("ALL", "VIEWS")}"
     result = run_command("db {command}", input: sql)
@@ -566,7 +569,7 @@ test "with nothing published, what starts from there is refused" with scenarios 
 }
 
 test "PRUNE VIEWS goes by what's published at that point, and leaves the tables" with scenarios {
-  with_reports(() => {
+  with_catalog(reports, () => {
     expect printed("db plan", "UNPUBLISH traffic;\nPRUNE VIEWS;\n") == """
       unpublish view traffic
       prune views
@@ -589,7 +592,7 @@ test "PRUNE VIEWS goes by what's published at that point, and leaves the tables"
 }
 
 test "PRUNE ALL removes what's dead, and rebuilds just what loses a column" with scenarios {
-  with_reports(() => {
+  with_catalog(reports, () => {
     expect printed("db apply", "PRUNE ALL;\n") == """
       prune all
         drop materialized view faxed
@@ -642,7 +645,7 @@ test "PRUNE ALL removes what's dead, and rebuilds just what loses a column" with
 }
 
 test "whatever fails, the marks and a PRUNE are saved together or not at all" with scenarios {
-  with_shop(() => check_all_or_nothing("db apply prune.sql", reads: reads[..2]))
+  with_catalog(shop, () => check_all_or_nothing("db apply prune.sql", reads: reads[..2]))
 }
 
 const layers = """
@@ -658,16 +661,15 @@ const layers = """
   INSERT INTO orders VALUES (1, 10, 'paid'), (2, 20, 'paid'), (3, 5, 'paid'), (4, 70, 'open');
   """
 
-fn with_layers(scene: fn()) {
-  scenarios.run(main, autostart: false, () => {
+test "a stored view is built in the change that creates it" with scenarios {
+  with_machine(() => {
     expect printed("db init") == ""
     expect printed("db apply", layers).ends_with("rebuild big: 2 rows\nswitch to version 1\n")
-    scene()
   })
 }
 
 test "a plan says which columns would follow a rename with CASCADE" with scenarios {
-  with_layers(() => {
+  with_catalog(layers, () => {
     expect printed("db plan", "ALTER VIEW paid RENAME COLUMN amt TO \"Net Amount\" CASCADE;") == """
       rename column paid.amt to "Net Amount"
         rename big.amt (value: paid.amt)
@@ -704,7 +706,7 @@ test "a plan says which columns would follow a rename with CASCADE" with scenari
 }
 
 test "CASCADE carries a new name up through the views, and rebuilds nothing" with scenarios {
-  with_layers(() => {
+  with_catalog(layers, () => {
     expect run_command("db apply", input: "ALTER TABLE orders RENAME amt TO status CASCADE;")
       == refused("line 1, column 1: orders already has a column called status")
     expect printed("db apply", "ALTER TABLE orders RENAME amt TO amount CASCADE;") == """
@@ -775,19 +777,11 @@ const numbers = """
   CREATE TABLE w (name TEXT, length INTEGER); INSERT INTO w VALUES ('aaa', 1), ('b', 2);
   """
 
-fn with_numbers(scene: fn()) {
-  scenarios.run(main, autostart: false, () => {
-    expect printed("db init") == ""
-    _ = printed("db apply", numbers)
-    scene()
-  })
-}
-
 // The lines of a query's result, with spaces between them.
 fn result_of(sql: Str) -> Text { printed("db query --csv \"{sql}\"").lines().join(" ") }
 
 test "a CAST with no alias can't make a DELETE take every row" with scenarios {
-  with_numbers(() => {
+  with_catalog(numbers, () => {
     cast = "SELECT CAST(id AS INTEGER) FROM raw"
     delete = "DELETE FROM t WHERE id IN (SELECT id FROM bad);"
     expect run_command("db apply", input: "CREATE VIEW bad AS {cast};\n{delete}") == refused(
@@ -801,7 +795,7 @@ test "a CAST with no alias can't make a DELETE take every row" with scenarios {
 }
 
 test "a CAST needs no alias in a query's own result, or on a later side" with scenarios {
-  with_numbers(() => {
+  with_catalog(numbers, () => {
     cast = "SELECT CAST(id AS INTEGER) FROM raw"
     _ = printed("db apply", "CREATE VIEW sides AS SELECT id FROM u UNION ALL {cast}")
     expect result_of("SELECT * FROM sides") == "id 2"
@@ -810,7 +804,7 @@ test "a CAST needs no alias in a query's own result, or on a later side" with sc
 }
 
 test "ORDER BY x is refused beside a CAST of a call to x" with scenarios {
-  with_numbers(() => {
+  with_catalog(numbers, () => {
     result =
       run_command("db query 'SELECT CAST(length(name) AS INTEGER) FROM w ORDER BY length LIMIT 1'")
     expect result.exit_code == 1 and result.stdout == ""
@@ -819,7 +813,7 @@ test "ORDER BY x is refused beside a CAST of a call to x" with scenarios {
 }
 
 test "dropping a table that only an unread WITH names leaves the view its rows" with scenarios {
-  with_numbers(() => {
+  with_catalog(numbers, () => {
     before = "SELECT id FROM t WHERE id NOT IN (WITH p AS (SELECT x FROM old) (SELECT id FROM u))"
     _ = printed(
       "db apply",
@@ -839,7 +833,7 @@ test "dropping a table that only an unread WITH names leaves the view its rows" 
 
 test "IN is refused if its list is one subquery, and says how to write each meaning"
     with scenarios {
-  with_numbers(() => {
+  with_catalog(numbers, () => {
     expect run_command("db query 'SELECT id FROM t WHERE id NOT IN ((SELECT id FROM u))'")
       == refused(
         "line 1, column 35: this would be a list of one value, unlike in PostgreSQL. "
