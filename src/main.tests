@@ -1,13 +1,7 @@
 // These tests run the real main on a simulated machine.
-import file_details
-import io
-import sim
-import server/scenarios {
-  CommandResult, check_all_or_nothing, check_concurrent, read_file, read_file_bytes, run_command,
-  write_file,
-}
+import server/scenarios { CommandResult, read_file_bytes, run_command }
 
-const shop = """
+pub const shop = """
   CREATE TABLE orders (id INTEGER, region TEXT, amount INTEGER, status TEXT);
   INSERT INTO orders VALUES (1, 'north', 30, 'paid'), (2, NULL, 5, 'paid'), (3, '', 9, 'void');
   -- Finance reads this.
@@ -28,17 +22,17 @@ const scripts: List<(Str, [u8])> = [
 ]
 
 // Commands that print all of the catalog's state.
-const reads: List<Text> = [
+pub const reads: List<Text> = [
   "db show",
   "db query 'SELECT * FROM orders'",
   "db query 'SELECT * FROM totals, best'",
 ]
 
 // Plays a scene on a machine that has those files, and no catalog yet.
-fn with_machine(scene: fn()) { scenarios.run(main, autostart: false, files: scripts, scene) }
+pub fn with_machine(scene: fn()) { scenarios.run(main, autostart: false, files: scripts, scene) }
 
 // Plays a scene once this script has been applied to a new catalog, which is called db.
-fn with_catalog(sql: Str, scene: fn()) {
+pub fn with_catalog(sql: Str, scene: fn()) {
   with_machine(() => {
     expect printed("db init") == ""
     _ = printed("db apply", sql)
@@ -46,7 +40,7 @@ fn with_catalog(sql: Str, scene: fn()) {
   })
 }
 
-fn printed(arguments: Str, input: Str = "") -> Text {
+pub fn printed(arguments: Str, input: Str = "") -> Text {
   result = run_command(arguments, input: input)
   expect result.exit_code == 0 and result.stderr == ""
   result.stdout
@@ -56,7 +50,7 @@ fn refused(message: Str) -> CommandResult {
   CommandResult { exit_code: 1, stderr: "lineage: {message}\n" }
 }
 
-fn state() -> List<Text> { reads.map(command => printed(command)) }
+pub fn state() -> List<Text> { reads.map(command => printed(command)) }
 
 test "rows are printed as a table or as CSV" with scenarios {
   with_catalog(shop, () => {
@@ -268,197 +262,6 @@ test "a missing catalog or script is an error, and isn't created" with scenarios
   })
 }
 
-test "a CSV file that's kept in rows/ is still there after it's loaded" with scenarios {
-  with_catalog(shop, () => {
-    write_file("db/rows/orders.csv", "id\n7\n")
-    _ = printed("db load orders db/rows/orders.csv")
-    expect read_file("db/rows/orders.csv") == "id\n7\n"
-  })
-}
-
-test "a refused script doesn't remove the newer rows under an old manifest" with scenarios {
-  with_catalog(shop, () => {
-    older = read_file_bytes("db/catalog") else panic("it was saved")
-    _ = printed("db apply pay.sql")
-    newer = read_file_bytes("db/catalog") else panic("it was saved")
-    before = state()
-
-    write_file("db/catalog", older)
-    result = run_command("db apply", input: "nonsense")
-    write_file("db/catalog", newer)
-    expect state() == before
-    expect result.exit_code == 3
-  })
-}
-
-test "an old manifest doesn't cost the rows of the tables that were made since" with scenarios {
-  with_catalog(shop, () => {
-    older = read_file_bytes("db/catalog") else panic("it was saved")
-    _ = printed("db apply", "CREATE TABLE a (x INT); INSERT INTO a VALUES (1)")
-    _ = printed("db apply", "CREATE TABLE b (y INT); INSERT INTO b VALUES (2)")
-    newer = read_file_bytes("db/catalog") else panic("it was saved")
-
-    write_file("db/catalog", older)
-    command = each("db apply", "db apply add.sql", "db load orders more.csv")
-    result = run_command(command, input: "nonsense")
-    write_file("db/catalog", newer)
-    expect printed("db query --csv 'SELECT * FROM a, b'") == "x,y\n1,2\n"
-    expect result.exit_code == 3 and result.stderr.contains("catalog is older")
-  })
-}
-
-test "a change names the row file that's too late for the catalog, and keeps it" with scenarios {
-  with_catalog(shop, () => {
-    write_file("db/rows/9-3", "the rows of a later table")
-    expect run_command("db apply add.sql") == CommandResult {
-      exit_code: 3,
-      stderr: "lineage: db: the file catalog is older than rows/9-3, so nothing is changed\n",
-    }
-
-    expect read_file("db/rows/9-3") == "the rows of a later table"
-  })
-}
-
-test "whatever fails, a change of rows is made everywhere or nowhere" with scenarios {
-  with_catalog(shop, () => check_all_or_nothing("db apply pay.sql", reads: reads))
-}
-
-test "whatever fails, the schema and its rows are all old or all new" with scenarios {
-  with_catalog(shop, () => check_all_or_nothing("db apply drop.sql", reads: reads))
-}
-
-test "whatever fails, a view and what's stored above it are replaced together" with scenarios {
-  with_catalog(shop, () => check_all_or_nothing("db apply replace.sql", reads: reads))
-}
-
-test "whatever fails, a CSV file is loaded everywhere or nowhere" with scenarios {
-  with_catalog(shop, () => check_all_or_nothing("db load orders more.csv", reads: reads))
-}
-
-test "whatever fails, init makes a whole catalog or none" with scenarios {
-  with_machine(() => {
-    check_all_or_nothing("new/db init", reads: ["new/db plan shop.sql"])
-  })
-}
-
-test "a second init never undoes what's been applied since the first" with scenarios {
-  with_machine(() => {
-    if each(false, true) { _ = printed("db init") }
-    check_concurrent("db init", each("db init", "db apply shop.sql"), reads: ["db show"])
-  })
-}
-
-table Concurrent | arguments: Str {
-  pay            | "db apply pay.sql"
-  add            | "db apply add.sql"
-  rename         | "db apply rename.sql"
-  load           | "db load orders more.csv"
-  query          | "db query 'SELECT * FROM orders, best'"
-}
-
-test "two commands at once act as if one ran after the other" (
-  first: Concurrent,
-  second: Concurrent,
-) with scenarios {
-  with_catalog(shop, () => check_concurrent(first.arguments, second.arguments, reads: reads))
-}
-
-// No command gets as far as this file operation.
-const last_operation = 90
-
-// Each file in a catalog's folder, with its contents.
-fn files_in(folder: Path) -> List<(Text, List<u8>)> {
-  io
-    .walk(folder, _ => true)
-    .filter(entry => entry.stat.kind == :file)
-    .map(entry => (entry.name, io.read(folder.inside(entry.name) else panic("it's listed"))))
-}
-
-// Makes the path `db` lead to the catalog `other` from now on. It led to the folder `own`, either
-// as a link or until that was moved away.
-fn swap_in_other(is_link: Bool) {
-  if is_link {
-    io.remove("db")
-    file_details.make_symlink("other", "db")
-  } else {
-    io.rename("db", "own")
-    io.rename("other", "db")
-  }
-}
-
-test "whenever another catalog takes a command's path, nothing in it is changed" with scenarios {
-  with_machine(() => {
-    (command, is_link) = (each("init", "apply add.sql", "load orders more.csv"), each(false, true))
-    io.make_folders(if is_link { "own" } else { "db" })
-    if is_link { file_details.make_symlink("own", "db") }
-    if command != "init" {
-      _ = printed("db init")
-      _ = printed("db apply", "CREATE TABLE orders (id INT, region TEXT, amount INT, status TEXT)")
-      io.save("db/rows/1-2", "left by a killed run")
-    }
-
-    // Each of the commands is refused there, if the swap comes before it has loaded anything.
-    _ = printed("other init")
-    _ = printed("other apply", "CREATE TABLE mine (y INT); INSERT INTO mine VALUES (7)")
-    others = files_in("other")
-
-    operation = each(1..=last_operation)
-    (result, swap) = sim.pause_at_file_operation(
-      operation,
-      1m,
-      () => run_command("db {command}"),
-      _ => swap_in_other(is_link),
-    )
-
-    if swap is none { return }
-    expect operation < last_operation
-    expect files_in(if is_link { "other" } else { "db" }) == others
-    own = run_command("own query 'SELECT 1 {if command == "init" { "" } else { "FROM orders" }}'")
-    expect own.stdout.contains("1") == (result.exit_code == 0)
-    expect own.exit_code == 0 or command == "init"
-    expect result.exit_code is 0 | 3 or result.stderr.contains("no table or view called orders")
-  })
-}
-
-test "a file catalog that's replaced while rows are saved isn't switched over" with scenarios {
-  with_catalog(shop, () => {
-    _ = printed("other init")
-    backup = io.read("other/catalog")
-    (result, is_replaced) = sim.pause_at_file_operation(
-      each(1..=last_operation),
-      1m,
-      () => run_command("db apply pay.sql"),
-      _ => {
-        // These are the first and the last of its row files.
-        is_midway =
-          read_file_bytes("db/rows/1-2") is not none and read_file_bytes("db/rows/4-2") is none
-        if is_midway { write_file("db/catalog", backup) }
-        is_midway
-      },
-    )
-
-    if is_replaced != true { return }
-    expect result.exit_code == 3 and result.stderr.contains("its files were replaced")
-    expect io.read("db/catalog") == backup
-  })
-}
-
-test "a change that waits for the lock goes to the catalog that's there by then" with scenarios {
-  with_catalog(shop, () => {
-    _ = printed("other init")
-    _ = printed("other apply shop.sql")
-    before = files_in("db")
-    lock = io.lock("db/")
-    waiting = scenarios.start_command("db apply add.sql")
-    scenarios.wait(1s)
-    swap_in_other(is_link: false)
-    _ = take lock
-    scenarios.wait(1s)
-    expect waiting.exit_code() == 0 and files_in("own") == before
-    expect printed("db query --csv 'SELECT count(*) FROM orders'") == "count\n4\n"
-  })
-}
-
 const reports = """
   CREATE TABLE orders (id INTEGER, region TEXT, amount INTEGER, status TEXT, fax TEXT);
   CREATE TABLE visits (day INTEGER, page TEXT);
@@ -642,10 +445,6 @@ test "PRUNE ALL removes what's dead, and rebuilds just what loses a column" with
     expect printed("db dead") == ""
     expect printed("db apply", "PRUNE ALL") == "prune all\nswitch to version 3\n"
   })
-}
-
-test "whatever fails, the marks and a PRUNE are saved together or not at all" with scenarios {
-  with_catalog(shop, () => check_all_or_nothing("db apply prune.sql", reads: reads[..2]))
 }
 
 const layers = """
