@@ -1,4 +1,4 @@
-import ./helpers { answer, catalog }
+import ./helpers { answer, catalog, refusal_of, table_t }
 import ./script
 
 fn sample(more: Str = "") -> Database {
@@ -27,6 +27,54 @@ fn in_each_order(take statements: List<Text>) -> Text {
   var sql = ""
   while not statements.is_empty() { sql += statements.remove(each(0..statements.size)) + ";" }
   sql
+}
+
+test "views can be defined in any order" {
+  database = catalog("""
+    CREATE VIEW top AS SELECT * FROM middle, side;
+    CREATE VIEW middle AS SELECT a FROM t;
+    CREATE TABLE t (a INT);
+    CREATE VIEW side AS SELECT max(a) FROM middle;
+    INSERT INTO t VALUES (4)
+    """)
+  expect answer(database, "SELECT * FROM top") == "4 4"
+}
+
+test "a view doesn't overtake the replacement that it reads" {
+  database = catalog(
+    table_t + """
+      CREATE VIEW v AS SELECT a FROM t;
+      CREATE OR REPLACE VIEW v AS SELECT a, b FROM later;
+      CREATE VIEW w AS SELECT * FROM v;
+      CREATE VIEW later AS SELECT * FROM t
+      """
+  )
+  expect answer(database, "SELECT * FROM w") == "1 2;3 -;0 6"
+}
+
+test "in any order of a run, a view sees each replacement" {
+  var unwritten: List<Text> = [
+    "CREATE OR REPLACE VIEW v AS SELECT a, b, c FROM t, g, h LIMIT 1;",
+    "CREATE OR REPLACE VIEW w AS SELECT v.* FROM h, v;",
+    "CREATE VIEW g AS SELECT 3 AS c {each("", "FROM h")};",
+    "CREATE VIEW h AS SELECT 4 AS d;",
+  ]
+  var sql = ""
+  while not unwritten.is_empty() { sql += unwritten.remove(each(0..unwritten.size)) }
+  before = "CREATE VIEW v AS SELECT a FROM t; {each("", "CREATE VIEW w AS SELECT a FROM v;")}"
+  var database = catalog(table_t + before)
+  _ = script.run(edit database, sql)
+  expect answer(database, "SELECT * FROM w") == "1 2 3"
+}
+
+test "a view that never resolves is refused, for its real reason" {
+  expect refusal_of("CREATE VIEW a AS SELECT * FROM b; CREATE VIEW b AS SELECT * FROM typo")
+    == "there's no table or view called typo"
+  expect refusal_of("CREATE VIEW a AS SELECT * FROM b; CREATE VIEW b AS SELECT * FROM a")
+    == "a is built on views that depend on each other"
+  expect refusal_of(
+    "CREATE VIEW a AS SELECT * FROM t; CREATE OR REPLACE VIEW a AS SELECT 1; " + table_t
+  ) == "there's no table or view called t"
 }
 
 test "a view and its reader are replaced together, in any order" {

@@ -6,6 +6,8 @@ import ./script
 import ./statements { parse_script }
 import ./store { Home, Manifest }
 
+pub const table_t = "CREATE TABLE t (a INT, b INT); INSERT INTO t VALUES (1, 2), (3, NULL), (0, 6);"
+
 pub fn catalog(sql: Str) -> Database {
   from constants
 

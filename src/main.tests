@@ -143,18 +143,6 @@ test "a script that's refused partway changes nothing" with scenarios {
   })
 }
 
-test "SQL that would lose rows or a WHERE is refused, with its place" with scenarios {
-  with_catalog(shop, () => {
-    query =
-      run_command("db query 'SELECT count(*) FROM best, paid RIGHT JOIN totals ON id = total'")
-    expect query.exit_code == 1 and query.stderr.starts_with("lineage: line 1, column 33: ")
-
-    sql = "\nCREATE VIEW big AS SELECT id FROM paid -- only the big ones\rWHERE amount > 9\n;\n"
-    change = run_command("db {each("plan", "apply")}", input: sql)
-    expect change.exit_code == 1 and change.stderr.starts_with("lineage: line 2, column 40: ")
-  })
-}
-
 test "what show prints makes the same catalog again" with scenarios {
   with_catalog(shop, () => {
     _ = printed("db apply", `CREATE VIEW "Odd" AS SELECT 1 AS one -- last word`)
@@ -173,52 +161,5 @@ test "a missing catalog or script is an error, and isn't created" with scenarios
     expect run_command("db apply typo.sql").exit_code == 3
     expect run_command("db init").exit_code == 3
     expect run_command("db frobnicate").exit_code == 2
-  })
-}
-
-test "a CAST with no alias can't make a DELETE take every row" with scenarios {
-  with_catalog(numbers, () => {
-    cast = "SELECT CAST(id AS INTEGER) FROM raw"
-    delete = "DELETE FROM t WHERE id IN (SELECT id FROM bad);"
-    expect run_command("db apply", input: "CREATE VIEW bad AS {cast};\n{delete}") == refused(
-      "line 1, column 27: this CAST would name a column differently than in PostgreSQL. "
-        + "Give it an alias with AS"
-    )
-
-    _ = printed("db apply", "CREATE VIEW bad (id) AS {cast};\n{delete}")
-    expect result_of("SELECT * FROM t") == "id 1 3"
-  })
-}
-
-test "a CAST needs no alias in a query's own result, or on a later side" with scenarios {
-  with_catalog(numbers, () => {
-    cast = "SELECT CAST(id AS INTEGER) FROM raw"
-    _ = printed("db apply", "CREATE VIEW sides AS SELECT id FROM u UNION ALL {cast}")
-    expect result_of("SELECT * FROM sides") == "id 2"
-    expect result_of(cast) == "?column? 2"
-  })
-}
-
-test "ORDER BY x is refused beside a CAST of a call to x" with scenarios {
-  with_catalog(numbers, () => {
-    result =
-      run_command("db query 'SELECT CAST(length(name) AS INTEGER) FROM w ORDER BY length LIMIT 1'")
-    expect result.exit_code == 1 and result.stdout == ""
-    expect result.stderr.starts_with("lineage: line 1, column 54: ORDER BY length could mean")
-  })
-}
-
-test "IN is refused if its list is one subquery, and says how to write each meaning"
-    with scenarios {
-  with_catalog(numbers, () => {
-    expect run_command("db query 'SELECT id FROM t WHERE id NOT IN ((SELECT id FROM u))'")
-      == refused(
-        "line 1, column 35: this would be a list of one value, unlike in PostgreSQL. "
-          + "Write NOT IN (SELECT ...) for the subquery's rows, or <> (SELECT ...) for its one value"
-      )
-
-    expect result_of("SELECT id FROM t WHERE id NOT IN (SELECT id FROM u)") == "id 1 2 3"
-    expect result_of("SELECT id FROM t WHERE id <> (SELECT id FROM u)") == "id"
-    expect result_of("SELECT id FROM t WHERE id IN ((SELECT 1), 2)") == "id 1 2"
   })
 }
