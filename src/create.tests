@@ -18,7 +18,7 @@ fn applied(edit database: Database, sql: Str) -> Text {
   }
 }
 
-fn outcome(sql: Str, more: Str = "") -> Text {
+fn applied_to_sample(sql: Str, more: Str = "") -> Text {
   var database = sample(more)
   applied(edit database, sql)
 }
@@ -141,7 +141,7 @@ test "a * in the run loses a column that's gone" {
 }
 
 test "a reader of two replacements is rewritten under each" {
-  report = outcome(
+  report = applied_to_sample(
     "CREATE OR REPLACE VIEW p AS SELECT 1 x, 2 w, 3 v; CREATE OR REPLACE VIEW r AS SELECT 1 y, 2 v",
     "CREATE VIEW r AS SELECT 1 y; CREATE VIEW s AS SELECT p.*, r.* FROM p, r",
   )
@@ -166,8 +166,10 @@ test "an end state that's wrong is refused, at the statement that's to blame" {
     "CREATE OR REPLACE VIEW {statement}",
     "CREATE OR REPLACE VIEW r AS SELECT x AS y, 2 AS more FROM p",
   ])
-  expect outcome(sql, "CREATE VIEW r AS SELECT 1 y; CREATE VIEW s AS SELECT w + y AS n FROM q, r")
-    == refusal
+  expect applied_to_sample(
+    sql,
+    "CREATE VIEW r AS SELECT 1 y; CREATE VIEW s AS SELECT w + y AS n FROM q, r",
+  ) == refusal
 }
 
 test "a second definition of a name, or any other statement, begins a new run" {
@@ -182,7 +184,7 @@ test "a second definition of a name, or any other statement, begins a new run" {
 }
 
 test "what may change is listed in the catalog's old order" {
-  report = outcome(
+  report = applied_to_sample(
     "CREATE OR REPLACE VIEW p AS SELECT 1 x, 2 w; CREATE OR REPLACE VIEW q AS SELECT -w AS w FROM p",
     "CREATE VIEW r AS SELECT x FROM p",
   )

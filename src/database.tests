@@ -1,7 +1,6 @@
 import system { FakeDisk }
-import ./helpers { new_home, saved_in }
+import ./helpers { answer, catalog, new_home, query_rows, saved_in }
 import ./refusal { Refusal }
-import ./resolve { resolve_text }
 import ./script
 import ./values { Column }
 
@@ -21,24 +20,20 @@ fn sample(home: Home) -> Database {
   saved_in(home, database)
 }
 
-fn answer(database: Database, sql: Str) -> Rows {
-  database.run(resolve_text(sql, database.schema.headings).plan)
-}
-
 test "a change of rows rebuilds only the stored views that are built on them" {
   home = new_home()
   var database = sample(home)
   database.add_rows(1, [[:integer(1)]])
-  expect answer(database, "SELECT c FROM w")[0][0] == :integer(12)
+  expect query_rows(database, "SELECT c FROM w")[0][0] == :integer(12)
   expect database.draft().fresh.keys() == [1, 4]
-  expect answer(saved_in(home, database), "SELECT c FROM w")[0][0] == :integer(12)
+  expect query_rows(saved_in(home, database), "SELECT c FROM w")[0][0] == :integer(12)
 }
 
 test "a stored view is read from its own file" {
   home = new_home()
   database = sample(home)
   _ = Fs.files.swap_remove("db/rows/1-1")
-  expect answer(database, "SELECT c FROM w")[0][0] == :integer(2)
+  expect query_rows(database, "SELECT c FROM w")[0][0] == :integer(2)
 }
 
 test "a rebuild that fails names the view" {
@@ -63,13 +58,12 @@ test "a saved view that a script can't say any more keeps its meaning, and follo
     ("SELECT a FROM t -- big ones\rWHERE b > 1", "10;9"),
   )
   home = new_home()
-  var database =
-    helpers.catalog("CREATE TABLE t (a INT, b INT); INSERT INTO t VALUES (10, 1), (9, 2)")
+  var database = catalog("CREATE TABLE t (a INT, b INT); INSERT INTO t VALUES (10, 1), (9, 2)")
   _ = database.create("x", "", :view(sql, each(false, true)))
   for change in ["RENAME a TO c", "DROP b", "ADD a INT", "RENAME TO u"] {
     database = saved_in(home, database)
-    expect helpers.answer(database, "SELECT * FROM x") == rows
+    expect answer(database, "SELECT * FROM x") == rows
     _ = script.run(edit database, "ALTER TABLE t {change}")
-    expect helpers.answer(database, "SELECT * FROM x") == rows
+    expect answer(database, "SELECT * FROM x") == rows
   }
 }

@@ -1,7 +1,7 @@
 // SQL has to mean here what it does in PostgreSQL, or be refused. Chosen cases come first, then
 // random ones whose meaning there is known from how they're built, and then the commands' messages.
 import server/scenarios { run_command }
-import ./helpers { answer, catalog, table_t }
+import ./helpers { answer, catalog, place_of_refusal, refusal_of, table_t }
 import ./main { numbers, printed, refused, result_of, shop, with_catalog }
 import ./parse_query { parse }
 import ./refusal { Refusal }
@@ -53,14 +53,8 @@ test "what PostgreSQL reads another way is refused wherever a query can go" {
     "UPDATE t SET a = (SELECT 1 FROM ({nested}) s)",
     "DELETE FROM t WHERE EXISTS ({nested})",
   )
-  (place, message) = (
-    catalog(sql.replace("^", "")).schema.relations.size,
-    "it's accepted",
-  ) catch Refusal(problem) {
-    (problem.at else 0, problem.message)
-  }
-
-  expect message.contains(advice) and place == sql.find('^')
+  script = sql.replace("^", "")
+  expect refusal_of(script).contains(advice) and place_of_refusal(script) == sql.find('^')
 }
 
 fn strict_answer(query: Str) -> Text {
@@ -174,13 +168,13 @@ test "a column that a query can read has PostgreSQL's name, or has to be given o
 }
 
 // What becomes of a query from the command line.
-type Outcome = rows(Rows) | refused | failed
+type QueryResult = rows(Rows) | refused | failed
 
-fn outcome(sql: Str) -> Outcome {
+fn run_query(sql: Str) -> QueryResult {
   database = catalog(table_w)
   query = parse(sql, is_strict: true) catch Refusal(_) { return :refused }
   plan = resolve(query, database.schema.headings).plan
-  Outcome.rows(database.run(plan)) catch Refusal(_) { :failed }
+  QueryResult.rows(database.run(plan)) catch Refusal(_) { :failed }
 }
 
 test "ORDER BY a name sorts as in PostgreSQL, or is refused" (seed: u64) {
@@ -188,10 +182,10 @@ test "ORDER BY a name sorts as in PostgreSQL, or is refused" (seed: u64) {
   output = tangler.output(tangler.rng.below(4))
   for key in ["length", "abs", "max"] {
     rest = "FROM w ORDER BY {key}"
-    named = outcome("SELECT {output.sql} AS \"{output.name else output.fallback}\" {rest}")
+    named = run_query("SELECT {output.sql} AS \"{output.name else output.fallback}\" {rest}")
     expect named is :rows(_)
     is_misleading = output.is_wrapped and output.name == key
-    expect outcome("SELECT {output.sql} {rest}") == if is_misleading { :refused } else { named }
+    expect run_query("SELECT {output.sql} {rest}") == if is_misleading { :refused } else { named }
   }
 }
 
@@ -215,9 +209,9 @@ test "more parentheses change no answer, or else they're refused" {
     ("<<(?)> UNION <(?)>> ORDER BY <1>", false),
   )
   sql = form.replace("?", select)
-  plain = outcome(with_pairs(sql, 0))
+  plain = run_query(with_pairs(sql, 0))
   expect plain != :refused
-  expect outcome(with_pairs(sql, each(1, 2, 3))) == if is_refused { :refused } else { plain }
+  expect run_query(with_pairs(sql, each(1, 2, 3))) == if is_refused { :refused } else { plain }
 }
 
 test "SQL that would lose rows or a WHERE is refused, with its place" with scenarios {

@@ -1,4 +1,5 @@
 import random
+import ./helpers { one_line }
 import ./refusal { Refusal }
 import ./resolve { Heading, resolve_text }
 import ./values { Column, Rows, Type, Value }
@@ -11,47 +12,49 @@ fn table_of(rows: Str) -> Frozen<Rows> {
   Frozen.of(rows.split(';').map(row => row.words().map(cell => Type.integer.read(cell) else :null)))
 }
 
-// Runs a query on t(a, k) and u(k, b). A dash stands for NULL.
-fn answer(sql: Str) -> Text {
+// The rows of a query on t(a, k) and u(k, b), or why it fails. A dash stands for NULL.
+fn evaluated(sql: Str) -> Text {
   headings: resolve.Headings = Map.of_pairs([("t", heading(1, "a k")), ("u", heading(2, "k b"))])
   inputs = Map.of_pairs([(1, table_of("10 1;20 2;30 2;40 -")), (2, table_of("2 5;3 6;- 7"))])
   rows = evaluate(resolve_text(sql, headings).plan, inputs) catch Refusal(refusal) {
     return refusal.message
   }
 
-  rows.map(row => row.map(value => value.as_text() else "-").join(" ")).join(";")
+  one_line(rows)
 }
 
 test "filters and expressions" {
-  expect answer("SELECT a + k FROM t WHERE k <> 1 OR a > 30") == "22;32;-"
-  expect answer("SELECT DISTINCT k FROM t") == "1;2;-"
-  expect answer("SELECT NULL AND FALSE, NULL OR FALSE, coalesce(NULL, 2)") == "false - 2"
-  expect answer("SELECT CASE k WHEN 1 THEN 'x' WHEN NULL THEN 'y' END FROM t") == "x;-;-;-"
-  expect answer("SELECT CASE WHEN k <> 1 THEN 4 / (k - 1) ELSE 0 END FROM t") == "0;4;4;0"
-  expect answer("SELECT 4 / (k - 1) FROM t") == "division by zero"
+  expect evaluated("SELECT a + k FROM t WHERE k <> 1 OR a > 30") == "22;32;-"
+  expect evaluated("SELECT DISTINCT k FROM t") == "1;2;-"
+  expect evaluated("SELECT NULL AND FALSE, NULL OR FALSE, coalesce(NULL, 2)") == "false - 2"
+  expect evaluated("SELECT CASE k WHEN 1 THEN 'x' WHEN NULL THEN 'y' END FROM t") == "x;-;-;-"
+  expect evaluated("SELECT CASE WHEN k <> 1 THEN 4 / (k - 1) ELSE 0 END FROM t") == "0;4;4;0"
+  expect evaluated("SELECT 4 / (k - 1) FROM t") == "division by zero"
 }
 
 test "joins, in which NULL matches nothing" {
-  expect answer("SELECT * FROM t NATURAL JOIN u") == "2 20 5;2 30 5"
-  expect answer("SELECT a, b FROM t LEFT JOIN u ON t.k = u.k AND a > 20") == "10 -;20 -;30 5;40 -"
-  expect answer("SELECT * FROM t RIGHT JOIN u USING (k)") == "2 20 5;2 30 5;3 - 6;- - 7"
-  expect answer("SELECT k FROM t FULL JOIN u USING (k) WHERE a IS NULL OR b IS NULL") == "1;-;3;-"
-  expect answer("SELECT x, b FROM (SELECT a AS x FROM t WHERE k = 1) s, u") == "10 5;10 6;10 7"
+  expect evaluated("SELECT * FROM t NATURAL JOIN u") == "2 20 5;2 30 5"
+  expect evaluated("SELECT a, b FROM t LEFT JOIN u ON t.k = u.k AND a > 20")
+    == "10 -;20 -;30 5;40 -"
+  expect evaluated("SELECT * FROM t RIGHT JOIN u USING (k)") == "2 20 5;2 30 5;3 - 6;- - 7"
+  expect evaluated("SELECT k FROM t FULL JOIN u USING (k) WHERE a IS NULL OR b IS NULL")
+    == "1;-;3;-"
+  expect evaluated("SELECT x, b FROM (SELECT a AS x FROM t WHERE k = 1) s, u") == "10 5;10 6;10 7"
 }
 
 test "groupings" {
-  expect answer("SELECT k, count(*), sum(a) FROM t GROUP BY k") == "1 1 10;2 2 50;- 1 40"
-  expect answer("SELECT k + 1 AS n FROM t GROUP BY n HAVING min(a) > 10") == "3;-"
-  expect answer("SELECT a / 25 * 2, max(a) FROM t GROUP BY a / 25") == "0 20;2 40"
-  expect answer("SELECT count(k), count(DISTINCT k) FROM t") == "3 2"
-  expect answer("SELECT count(*), sum(a) FROM t WHERE FALSE") == "0 -"
-  expect answer("SELECT count(*) FROM t WHERE FALSE GROUP BY k") == ""
-  expect answer("SELECT 7 FROM t GROUP BY ()") == "7"
+  expect evaluated("SELECT k, count(*), sum(a) FROM t GROUP BY k") == "1 1 10;2 2 50;- 1 40"
+  expect evaluated("SELECT k + 1 AS n FROM t GROUP BY n HAVING min(a) > 10") == "3;-"
+  expect evaluated("SELECT a / 25 * 2, max(a) FROM t GROUP BY a / 25") == "0 20;2 40"
+  expect evaluated("SELECT count(k), count(DISTINCT k) FROM t") == "3 2"
+  expect evaluated("SELECT count(*), sum(a) FROM t WHERE FALSE") == "0 -"
+  expect evaluated("SELECT count(*) FROM t WHERE FALSE GROUP BY k") == ""
+  expect evaluated("SELECT 7 FROM t GROUP BY ()") == "7"
 }
 
 test "in GROUP BY, a column of the table hides an output of the same name" {
-  expect answer("SELECT k AS a FROM t GROUP BY 1") == "1;2;-"
-  expect answer("SELECT k AS a FROM t GROUP BY a")
+  expect evaluated("SELECT k AS a FROM t GROUP BY 1") == "1;2;-"
+  expect evaluated("SELECT k AS a FROM t GROUP BY a")
     == "t.k has to be in GROUP BY or inside an aggregate"
 }
 
@@ -61,73 +64,74 @@ test "an aggregate needs a group" {
     "SELECT sum(max(a)) FROM t",
     "SELECT sum(a) FROM t GROUP BY 1",
   )
-  expect answer(sql) == "an aggregate isn't allowed here"
+  expect evaluated(sql) == "an aggregate isn't allowed here"
 }
 
 test "set operations match columns by position" {
-  expect answer("SELECT k FROM t UNION ALL SELECT k FROM u") == "1;2;2;-;2;3;-"
-  expect answer("SELECT k FROM t UNION SELECT k FROM u ORDER BY k DESC") == "-;3;2;1"
-  expect answer("SELECT k FROM t INTERSECT SELECT k FROM u") == "2;-"
-  expect answer("SELECT k FROM t EXCEPT SELECT 1") == "2;-"
-  expect answer("SELECT k FROM t UNION SELECT * FROM u") == "this side has 2 columns, not 1"
-  expect answer("SELECT k FROM t UNION SELECT 'x'") == "the two sides have different types for k"
+  expect evaluated("SELECT k FROM t UNION ALL SELECT k FROM u") == "1;2;2;-;2;3;-"
+  expect evaluated("SELECT k FROM t UNION SELECT k FROM u ORDER BY k DESC") == "-;3;2;1"
+  expect evaluated("SELECT k FROM t INTERSECT SELECT k FROM u") == "2;-"
+  expect evaluated("SELECT k FROM t EXCEPT SELECT 1") == "2;-"
+  expect evaluated("SELECT k FROM t UNION SELECT * FROM u") == "this side has 2 columns, not 1"
+  expect evaluated("SELECT k FROM t UNION SELECT 'x'") == "the two sides have different types for k"
 }
 
 test "ordering and limits" {
-  expect answer("SELECT a FROM t ORDER BY k NULLS FIRST, a DESC") == "40;10;30;20"
-  expect answer("SELECT a FROM t ORDER BY 1 DESC LIMIT 2 OFFSET 1") == "30;20"
-  expect answer("SELECT a FROM t LIMIT 9223372036854775807 OFFSET 9223372036854775807") == ""
-  expect answer("SELECT k FROM t GROUP BY k ORDER BY sum(a) DESC LIMIT 1") == "2"
-  expect answer("(SELECT a FROM t LIMIT 2) ORDER BY a DESC") == "20;10"
-  expect answer("SELECT DISTINCT k FROM t ORDER BY a")
+  expect evaluated("SELECT a FROM t ORDER BY k NULLS FIRST, a DESC") == "40;10;30;20"
+  expect evaluated("SELECT a FROM t ORDER BY 1 DESC LIMIT 2 OFFSET 1") == "30;20"
+  expect evaluated("SELECT a FROM t LIMIT 9223372036854775807 OFFSET 9223372036854775807") == ""
+  expect evaluated("SELECT k FROM t GROUP BY k ORDER BY sum(a) DESC LIMIT 1") == "2"
+  expect evaluated("(SELECT a FROM t LIMIT 2) ORDER BY a DESC") == "20;10"
+  expect evaluated("SELECT DISTINCT k FROM t ORDER BY a")
     == "SELECT DISTINCT can only be ordered by its own columns"
 }
 
 test "in ORDER BY, an output hides a column of the same name" {
-  expect answer("SELECT -a AS a FROM t ORDER BY a LIMIT 1") == "-40"
-  expect answer("SELECT -a AS a FROM t ORDER BY t.a LIMIT 1") == "-10"
+  expect evaluated("SELECT -a AS a FROM t ORDER BY a LIMIT 1") == "-40"
+  expect evaluated("SELECT -a AS a FROM t ORDER BY t.a LIMIT 1") == "-10"
 }
 
 test "a subquery sees the row around it, unless it has the name itself" {
-  expect answer("SELECT a FROM t WHERE EXISTS (SELECT * FROM u WHERE k = t.k)") == "20;30"
-  expect answer("SELECT (SELECT max(b) + a FROM u WHERE k = 2) FROM t") == "15;25;35;45"
-  expect answer("SELECT k, (SELECT b FROM u WHERE u.k = t.k) FROM t GROUP BY k") == "1 -;2 5;- -"
-  expect answer("SELECT (SELECT a) FROM t GROUP BY k")
+  expect evaluated("SELECT a FROM t WHERE EXISTS (SELECT * FROM u WHERE k = t.k)") == "20;30"
+  expect evaluated("SELECT (SELECT max(b) + a FROM u WHERE k = 2) FROM t") == "15;25;35;45"
+  expect evaluated("SELECT k, (SELECT b FROM u WHERE u.k = t.k) FROM t GROUP BY k") == "1 -;2 5;- -"
+  expect evaluated("SELECT (SELECT a) FROM t GROUP BY k")
     == "t.a has to be in GROUP BY or inside an aggregate"
-  expect answer("SELECT (SELECT max(a) FROM u) FROM t")
+  expect evaluated("SELECT (SELECT max(a) FROM u) FROM t")
     == "an aggregate has to use a column of its own query"
-  expect answer("SELECT (SELECT b FROM u)")
+  expect evaluated("SELECT (SELECT b FROM u)")
     == "a subquery that stands for a value gave more than one row"
 }
 
 test "a subquery in a FROM sees the queries around it" {
-  expect answer(
+  expect evaluated(
     "SELECT (SELECT max(b) FROM t x JOIN (SELECT 1 AS k, b FROM u WHERE b * 4 <= a) s USING (k)) FROM t"
   ) == "-;5;7;7"
-  expect answer("SELECT (WITH w AS (SELECT a + 1 AS n) SELECT n FROM w) FROM t") == "11;21;31;41"
+  expect evaluated("SELECT (WITH w AS (SELECT a + 1 AS n) SELECT n FROM w) FROM t") == "11;21;31;41"
 }
 
 test "IN is unknown where a NULL might have matched" {
-  expect answer("SELECT k IN (SELECT k FROM u) FROM t") == "-;true;true;-"
-  expect answer("SELECT k NOT IN (SELECT k FROM u WHERE FALSE) FROM t") == "true;true;true;true"
-  expect answer("SELECT k IN (SELECT k FROM u WHERE b = a / 4) FROM t") == "false;true;-;false"
+  expect evaluated("SELECT k IN (SELECT k FROM u) FROM t") == "-;true;true;-"
+  expect evaluated("SELECT k NOT IN (SELECT k FROM u WHERE FALSE) FROM t") == "true;true;true;true"
+  expect evaluated("SELECT k IN (SELECT k FROM u WHERE b = a / 4) FROM t") == "false;true;-;false"
 }
 
 test "IN is right when its sets are too many to keep" {
-  expect answer(
+  expect evaluated(
     "SELECT a * 2 IN (SELECT x.a + y.a - 10 * b + 50 FROM t x, t y, u WHERE x.a < t.a) FROM t"
   ) == "false;true;true;false"
 }
 
 test "a name from WITH hides a table, but only in its own query" {
-  expect answer("WITH t AS (SELECT max(a) AS m FROM t), v AS (SELECT * FROM t) SELECT * FROM t, v")
-    == "40 40"
-  expect answer("SELECT count(*) FROM (WITH t AS (SELECT 1 AS a) SELECT a FROM t) s, t") == "4"
+  expect evaluated(
+    "WITH t AS (SELECT max(a) AS m FROM t), v AS (SELECT * FROM t) SELECT * FROM t, v"
+  ) == "40 40"
+  expect evaluated("SELECT count(*) FROM (WITH t AS (SELECT 1 AS a) SELECT a FROM t) s, t") == "4"
 }
 
 test "a filter doesn't turn a match into an unmatched row" {
-  expect answer("SELECT a, b FROM t LEFT JOIN u ON TRUE WHERE t.k = u.k") == "20 5;30 5"
-  expect answer("SELECT b FROM t RIGHT JOIN u USING (k) WHERE a IS NULL") == "6;7"
+  expect evaluated("SELECT a, b FROM t LEFT JOIN u ON TRUE WHERE t.k = u.k") == "20 5;30 5"
+  expect evaluated("SELECT b FROM t RIGHT JOIN u USING (k) WHERE a IS NULL") == "6;7"
 }
 
 test "joins and subqueries on equal keys don't try every pair" {
@@ -342,10 +346,10 @@ fn with_and_without_shortcuts(edit rng: random.Rng, sql: Str) -> (Rows?, Rows?) 
   schedules = schedules_of(plan)
   var usual = Evaluator(plan, inputs, schedules), plain = Evaluator(plan, inputs, schedules)
   for source in 0..plan.sources.size { plain.shortcuts[source] = Frozen.of(List<Shortcut>()) }
-  (usual.outcome(), plain.outcome())
+  (usual.rows_unless_failed(), plain.rows_unless_failed())
 }
 
-fn Evaluator.outcome(edit self) -> Rows? {
+fn Evaluator.rows_unless_failed(edit self) -> Rows? {
   @rows(@plan.root()) catch Refusal(_) { return none }
 }
 
@@ -381,22 +385,23 @@ test "with shortcuts, a subquery that worked gives the same answer" (seed: u64) 
 }
 
 test "a condition guards those after it" {
-  expect answer("SELECT a FROM t, u WHERE b <> 6 AND 20 / (6 - b) = a") == "20"
-  expect answer("SELECT a FROM t JOIN u ON b <> 6 AND 20 / (6 - b) = a") == "20"
-  expect answer("SELECT a FROM t JOIN u USING (k) WHERE 2 / (t.k - 1) = 2") == "20;30"
+  expect evaluated("SELECT a FROM t, u WHERE b <> 6 AND 20 / (6 - b) = a") == "20"
+  expect evaluated("SELECT a FROM t JOIN u ON b <> 6 AND 20 / (6 - b) = a") == "20"
+  expect evaluated("SELECT a FROM t JOIN u USING (k) WHERE 2 / (t.k - 1) = 2") == "20;30"
 }
 
 test "a condition keeps a row just when its value is true" {
   truths = List.filled_by(3, _ => each("TRUE", "FALSE", "NULL"))
   inner = "{each("", "NOT ")}({truths[0]} {each("AND", "OR")} {truths[1]})"
   condition = "{each("", "NOT ")}({inner} {each("AND", "OR")} {truths[2]})"
-  expect (answer("SELECT 1 WHERE {condition}") == "1") == (answer("SELECT {condition}") == "true")
+  expect (evaluated("SELECT 1 WHERE {condition}") == "1")
+    == (evaluated("SELECT {condition}") == "true")
 }
 
 test "EXISTS doesn't take the rows that it skipped for unmatched ones" {
   query = "SELECT x.a FROM t RIGHT JOIN t x USING (a) WHERE 40 / coalesce(t.a, 0) > 1"
-  expect answer(query) == "10;20"
-  expect answer("SELECT EXISTS ({query})") == "true"
+  expect evaluated(query) == "10;20"
+  expect evaluated("SELECT EXISTS ({query})") == "true"
 }
 
 test "EXISTS says whether its query has rows, under any joins, if that query works" {
@@ -405,15 +410,15 @@ test "EXISTS says whether its query has rows, under any joins, if that query wor
 
   // This fails on a row that an outer join has padded.
   filter = "40 / coalesce({each("x", "y", "z")}.a, 0) = {each(0, 1, 4)}"
-  count = answer("SELECT count(*) FROM {joins} WHERE {filter}")
+  count = evaluated("SELECT count(*) FROM {joins} WHERE {filter}")
   expect count == "division by zero"
-    or answer("SELECT EXISTS (SELECT * FROM {joins} WHERE {filter})") == "{count != "0"}"
+    or evaluated("SELECT EXISTS (SELECT * FROM {joins} WHERE {filter})") == "{count != "0"}"
 }
 
 test "deep expressions that are stacked through WITH don't overflow the stack" {
   layers =
     List.filled_by(40, at => "c{at + 1} AS (SELECT (SELECT a FROM c{at}){" + 0".repeat(400)} AS a)")
-  expect answer(
+  expect evaluated(
     "WITH c0 AS (SELECT 1 AS a), {layers.join(", ")} SELECT * FROM c40"
   ) fails TooDeep {}
 }

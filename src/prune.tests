@@ -8,17 +8,18 @@ const start = """
   CREATE VIEW v AS SELECT 10 / a AS x, b FROM t;
   """
 
-fn outcome(sql: Str) -> Text {
+fn answer_or_failure(sql: Str) -> Text {
   answer(catalog(start), sql) catch Refusal(problem) { problem.message }
 }
 
 test "a value that nothing reads can't make a query fail" {
-  expect outcome("SELECT b FROM (SELECT 10 / a AS x, b FROM t) s") == "2;3"
-  expect outcome("SELECT b FROM (SELECT (SELECT a FROM t) AS x, b FROM t) s") == "2;3"
-  expect outcome("SELECT b FROM v ORDER BY b DESC") == "3;2"
-  expect outcome("SELECT count(*) FROM (SELECT x FROM v UNION ALL SELECT x FROM v) s") == "4"
-  expect outcome("SELECT EXISTS (SELECT sum(x) FROM v)") == "true"
-  expect outcome("WITH w AS (SELECT 1 AS n FROM v WHERE x > 0) SELECT 7") == "7"
+  expect answer_or_failure("SELECT b FROM (SELECT 10 / a AS x, b FROM t) s") == "2;3"
+  expect answer_or_failure("SELECT b FROM (SELECT (SELECT a FROM t) AS x, b FROM t) s") == "2;3"
+  expect answer_or_failure("SELECT b FROM v ORDER BY b DESC") == "3;2"
+  expect answer_or_failure("SELECT count(*) FROM (SELECT x FROM v UNION ALL SELECT x FROM v) s")
+    == "4"
+  expect answer_or_failure("SELECT EXISTS (SELECT sum(x) FROM v)") == "true"
+  expect answer_or_failure("WITH w AS (SELECT 1 AS n FROM v WHERE x > 0) SELECT 7") == "7"
 }
 
 test "a value that's shown, or that decides rows, still fails" {
@@ -29,7 +30,7 @@ test "a value that's shown, or that decides rows, still fails" {
     "SELECT b FROM (SELECT DISTINCT * FROM v) s",
     "SELECT b FROM (SELECT * FROM t EXCEPT SELECT * FROM v) s",
   )
-  expect outcome(sql) == "in v: division by zero"
+  expect answer_or_failure(sql) == "in v: division by zero"
 }
 
 test "removing a column that nothing reads doesn't change when a condition is tested" {

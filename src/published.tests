@@ -1,4 +1,4 @@
-import ./helpers { catalog, refusal_of }
+import ./helpers { place_of_refusal, refusal_of }
 
 const start = """
   CREATE TABLE t (a INT, b INT, c INT, spare INT);
@@ -14,9 +14,9 @@ const start = """
 
 const protected = "what's published has to keep its name and its columns, and this would break "
 
-fn outcome(sql: Str) -> Text { refusal_of(start + sql).replace(protected, "breaks ") }
+fn verdict(sql: Str) -> Text { refusal_of(start + sql).replace(protected, "breaks ") }
 
-test outcome {
+test verdict {
   "DROP TABLE u"                     => "breaks table u"
   "ALTER TABLE u RENAME TO w"        => "breaks table u"
   "ALTER TABLE u RENAME k TO j"      => "breaks table u"
@@ -40,15 +40,15 @@ test outcome {
 }
 
 test "a rename with CASCADE is refused if a published column would follow" {
-  expect outcome("ALTER TABLE t RENAME b TO z CASCADE") == "breaks view second"
-  expect outcome("PUBLISH t; PUBLISH stg; ALTER TABLE t RENAME c TO z CASCADE")
+  expect verdict("ALTER TABLE t RENAME b TO z CASCADE") == "breaks view second"
+  expect verdict("PUBLISH t; PUBLISH stg; ALTER TABLE t RENAME c TO z CASCADE")
     == "breaks materialized view first, view stg, table t"
-  expect outcome("UNPUBLISH first; ALTER TABLE t RENAME c TO z CASCADE") == "it's accepted"
-  expect outcome("ALTER TABLE t RENAME b TO spare CASCADE") == "t already has a column called spare"
+  expect verdict("UNPUBLISH first; ALTER TABLE t RENAME c TO z CASCADE") == "it's accepted"
+  expect verdict("ALTER TABLE t RENAME b TO spare CASCADE") == "t already has a column called spare"
 }
 
 test "a published count is protected from the loss of a last column beneath it" {
-  expect outcome("""
+  expect verdict("""
     CREATE VIEW one AS SELECT spare FROM t;
     CREATE VIEW n AS SELECT count(*) FROM one;
     PUBLISH n;
@@ -57,9 +57,9 @@ test "a published count is protected from the loss of a last column beneath it" 
     == "breaks view n"
 }
 
-// The outcome of a run of replacements, which have semicolons between them.
+// The verdict on a run of replacements, which have semicolons between them.
 fn replacing(views: Str) -> Text {
-  outcome(views.split(';').map(view => "CREATE OR REPLACE VIEW {view}").join(";"))
+  verdict(views.split(';').map(view => "CREATE OR REPLACE VIEW {view}").join(";"))
 }
 
 test replacing {
@@ -103,6 +103,5 @@ test "what's built on a faulty statement isn't said to break" {
 test "a run that breaks a published view is refused at the replacement that's to blame" {
   blamed = "CREATE OR REPLACE VIEW {each("stg", "second")} AS SELECT a, 'x' AS b, c FROM base"
   sql = start + "CREATE OR REPLACE VIEW base AS SELECT 1 a, 2 b, 3 c; {blamed}"
-  place = catalog(sql).schema.relations.size catch refusal.Refusal(problem) { problem.at else 0 }
-  expect sql[place..] == blamed
+  expect sql[place_of_refusal(sql)..] == blamed
 }

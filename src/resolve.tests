@@ -14,12 +14,12 @@ fn sample() -> Headings {
 fn plan_of(sql: Str) -> Plan { resolve_text(sql, sample()).plan }
 
 // The names of the query's columns, or why it's refused.
-fn outcome(sql: Str) -> Text {
+fn columns_or_refusal(sql: Str) -> Text {
   resolved = resolve_text(sql, sample()) catch Refusal(refusal) { return refusal.message }
   resolved.columns.map(column => column.name).join(" ")
 }
 
-test outcome {
+test columns_or_refusal {
   "SELECT *, x.a AS c, abs(b), 1 FROM t x, u" => "a k k b c abs ?column?"
   "SELECT * FROM t NATURAL JOIN u"            => "k a b"
   "SELECT u.*, k FROM t JOIN u USING (k)"     => "k b k"

@@ -22,17 +22,17 @@ import ./values { Column, Rows, Type, Value }
 // them fails.
 type Picture = List<(Text, List<Value>?)>
 
-fn answer(database: Database, sql: Str) -> Rows? {
-  plan = resolve_text(sql, database.schema.headings).plan
+fn rows_unless_failed(database: Database, sql: Str) -> Rows? {
+  plan = resolve_text(sql, database.schema.headings).plan  // A test's query has to resolve.
   database.run(plan) catch Refusal(_) { return none }
 }
 
 fn picture(database: Database, relation: Relation) -> Picture {
-  whole = answer(database, "SELECT * FROM {relation.label()}")
+  whole = rows_unless_failed(database, "SELECT * FROM {relation.label()}")
   List.filled_by(relation.columns.size, at => {
     name = relation.columns[at].name
     if whole is some(rows) { return (name, rows.map(row => row[at])) }
-    alone = answer(database, "SELECT {name} FROM {relation.label()}")
+    alone = rows_unless_failed(database, "SELECT {name} FROM {relation.label()}")
     (name, alone.map(rows => rows.map(row => row[0])))
   })
 }
@@ -91,7 +91,7 @@ test "leaving out the values that nothing reads changes no answer" (seed: u64) {
   database = tangler.catalog()
   var in_full = Inputs()
   for id, relation in database.schema.relations {
-    whole = answer(database, "SELECT * FROM {relation.label()}")
+    whole = rows_unless_failed(database, "SELECT * FROM {relation.label()}")
     plan = relation.plan else {
       in_full[id] = Frozen.of(whole else panic("a table can be read"))
       continue
@@ -102,7 +102,7 @@ test "leaving out the values that nothing reads changes no answer" (seed: u64) {
     expect whole == rows
     for at, column in relation.columns {
       alone: Rows = rows.map(row => [row[at]])
-      expect answer(database, "SELECT {column.name} FROM {relation.label()}") == alone
+      expect rows_unless_failed(database, "SELECT {column.name} FROM {relation.label()}") == alone
     }
 
     in_full[id] = Frozen.of(rows)
@@ -454,7 +454,8 @@ test "a stored result is always what its query gives" (seed: u64)
     expect pictures(database) == pictures(never_saved)
     for _, relation in database.schema.relations {
       sql = relation.sql() else continue
-      expect answer(database, "SELECT * FROM {relation.label()}") == answer(database, sql)
+      expect rows_unless_failed(database, "SELECT * FROM {relation.label()}")
+        == rows_unless_failed(database, sql)
     }
 
     for _ in 0..4 {
@@ -463,7 +464,7 @@ test "a stored result is always what its query gives" (seed: u64)
       run_leniently(edit changed, statement) catch Refusal(_) { continue }
       can_rebuild = (changed.draft().next_id > 0) catch Refusal(_) { false }
       expect can_rebuild == changed.schema.relations.all((_, view) => {
-        not (view.definition.form is :view(sql, true) and answer(changed, sql) is none)
+        not (view.definition.form is :view(sql, true) and rows_unless_failed(changed, sql) is none)
       })
 
       if not can_rebuild { continue }

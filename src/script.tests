@@ -1,4 +1,4 @@
-import ./helpers { answer, catalog, refusal_of, table_t }
+import ./helpers { answer, catalog, place_of_refusal, refusal_of, table_t }
 
 fn rows_after(sql: Str) -> Text { answer(catalog(table_t + sql), "SELECT * FROM t") }
 
@@ -54,6 +54,5 @@ test refusal_after {
 
 test "a mistake in a view is found in the script" {
   sql = table_t + "CREATE VIEW v AS SELECT nope FROM t"
-  place = (catalog(sql).schema.relations.size) catch Refusal(problem) { problem.at else 0 }
-  expect sql[place..] == "nope FROM t"
+  expect sql[place_of_refusal(sql)..] == "nope FROM t"
 }
