@@ -4,7 +4,7 @@ import ./refusal { Refusal }
 import ./resolve { Heading, resolve_text }
 import ./values { Column, Rows, Type, Value }
 
-fn heading(id: Int, names: Str) -> Heading {
+pub fn heading(id: Int, names: Str) -> Heading {
   Heading { id, columns: names.words().map(name => Column { name, kind: :integer }) }
 }
 
@@ -134,156 +134,43 @@ test "a filter doesn't turn a match into an unmatched row" {
   expect evaluated("SELECT b FROM t RIGHT JOIN u USING (k) WHERE a IS NULL") == "6;7"
 }
 
-test "joins and subqueries on equal keys don't try every pair" {
-  headings: resolve.Headings = Map.of_pairs([("t", heading(1, "k"))])
-  rows: Rows = List.filled_by(20_000, k => [Value.integer(k)])
-  sql = each(
-    "SELECT count(*) FROM t, t u WHERE t.k = u.k + 1",
-    "SELECT count(*) FROM t WHERE EXISTS (SELECT 1 FROM t u WHERE u.k = t.k + 1)",
-  )
-  inputs = Map.of_pairs([(1, Frozen.of(rows))])
-  expect evaluate(resolve_text(sql, headings).plan, inputs)[0][0] == :integer(19_999)
+test "a condition guards those after it" {
+  expect evaluated("SELECT a FROM t, u WHERE b <> 6 AND 20 / (6 - b) = a") == "20"
+  expect evaluated("SELECT a FROM t JOIN u ON b <> 6 AND 20 / (6 - b) = a") == "20"
+  expect evaluated("SELECT a FROM t JOIN u USING (k) WHERE 2 / (t.k - 1) = 2") == "20;30"
 }
 
-// Counts the rows of t(k, half) that meet a condition. There are too many to try every pair.
-fn count_among_many(condition: Str) -> Value {
-  headings: resolve.Headings = Map.of_pairs([("t", heading(1, "k half"))])
-  rows: Rows = List.filled_by(40_000, k => [Value.integer(k), Value.integer(k % 2)])
-  plan = resolve_text("SELECT count(*) FROM t WHERE {condition}", headings).plan
-  evaluate(plan, Map.of_pairs([(1, Frozen.of(rows))]))[0][0]
+test "a condition keeps a row just when its value is true" {
+  truths = List.filled_by(3, _ => each("TRUE", "FALSE", "NULL"))
+  inner = "{each("", "NOT ")}({truths[0]} {each("AND", "OR")} {truths[1]})"
+  condition = "{each("", "NOT ")}({inner} {each("AND", "OR")} {truths[2]})"
+  expect (evaluated("SELECT 1 WHERE {condition}") == "1")
+    == (evaluated("SELECT {condition}") == "true")
 }
 
-test "an IN that depends on the row around it doesn't try every pair" {
-  expect count_among_many("k + 2 IN (SELECT k FROM t u WHERE u.half = t.half)") == :integer(39_998)
+test "EXISTS doesn't take the rows that it skipped for unmatched ones" {
+  query = "SELECT x.a FROM t RIGHT JOIN t x USING (a) WHERE 40 / coalesce(t.a, 0) > 1"
+  expect evaluated(query) == "10;20"
+  expect evaluated("SELECT EXISTS ({query})") == "true"
 }
 
-test "no kind of subquery tries every pair, whether its key has few values or many" {
-  key = each("half", "k")
-  rest = "FROM t u WHERE u.{key} = t.{key}"
-  condition = each(
-    "EXISTS (SELECT k {rest})",
-    "k <= (SELECT max(k) {rest})",
-    "k IN (SELECT k {rest})",
-    "k + 1 NOT IN (SELECT k {rest})",
-  )
-  expect count_among_many(condition) == :integer(40_000)
+test "EXISTS says whether its query has rows, under any joins, if that query works" {
+  kinds = List.filled_by(2, _ => each("INNER", "LEFT", "RIGHT", "FULL"))
+  joins = "t x {kinds[0]} JOIN t y USING ({each("a", "k")}) {kinds[1]} JOIN t z ON z.a = y.a"
+
+  // This fails on a row that an outer join has padded.
+  filter = "40 / coalesce({each("x", "y", "z")}.a, 0) = {each(0, 1, 4)}"
+  count = evaluated("SELECT count(*) FROM {joins} WHERE {filter}")
+  expect count == "division by zero"
+    or evaluated("SELECT EXISTS (SELECT * FROM {joins} WHERE {filter})") == "{count != "0"}"
 }
 
-// Counts what's selected from o(id, kind, ref, c), whose rows are too many to try every pair. An
-// even id has the kind 'num' and itself as its ref, and an odd one has a ref that can't be cast.
-fn count_from_orders(from: Str) -> Value {
-  var orders = heading(1, "id kind ref c")
-  for at in [1, 2] { orders.columns[at].kind = :text }
-  rows: Rows = List.filled_by(40_000, id => {
-    (kind, ref) = if id % 2 == 0 { ("num", "{id}") } else { ("note", "n/a") }
-    [Value.integer(id), :text(kind), :text(ref), :integer(id / 4)]
-  })
-
-  plan = resolve_text("SELECT count(*) FROM {from}", Map.of_pairs([("o", orders)])).plan
-  evaluate(plan, Map.of_pairs([(1, Frozen.of(rows))]))[0][0]
-}
-
-test "a join on a guarded cast doesn't try every pair" {
-  expect count_from_orders("o JOIN o t ON o.kind = 'num' AND CAST(o.ref AS INT) = t.id")
-    == :integer(20_000)
-}
-
-test "no guarded key tries every pair, whichever table it's on and wherever it's written" {
-  on = each(
-    "o.kind = 'num' AND CAST(o.ref AS INT) = t.id",
-    "o.id % 2 = t.id * 0 AND t.id = CAST(o.ref AS INT)",
-    "o.id % 2 = 0 AND t.c >= 0 AND t.id = (SELECT o.id / (1 - o.id % 2))",
-  )
-  from = each(
-    "o t JOIN o ON {on}",
-    "o, o t WHERE {on}",
-    "o FULL JOIN o t ON {on} WHERE o.c = t.c",
-    "o t WHERE EXISTS (SELECT 1 FROM o WHERE {on})",
-  )
-  expect count_from_orders(from) == :integer(20_000)
-}
-
-test "a subquery whose key is on its second table doesn't try every pair" {
-  subquery = "SELECT 1 FROM o l JOIN o m ON l.id = m.id WHERE m.c = o.id"
-  expect count_from_orders("o WHERE EXISTS ({subquery})") == :integer(10_000)
-}
-
-test "no kind of subquery tries every pair, however its key is joined to its first table" {
-  rest = each(
-    "FROM o l, o m WHERE o.id = m.c AND m.id = l.id",
-    "FROM o l LEFT JOIN o m USING (id) WHERE m.c + 1 = o.id + 1",
-    "FROM o l JOIN o m ON l.id = m.id JOIN o n ON n.id = m.id WHERE n.c = o.id",
-    "FROM o l JOIN o m ON l.kind = 'num' AND CAST(l.ref AS INT) = m.id WHERE m.id / 4 = o.id",
-    "FROM o l JOIN o m USING (id) JOIN o n USING (id) WHERE m.kind = o.kind AND n.c = o.id",
-    "FROM o l JOIN o m USING (id) WHERE l.id % 2 = 0 AND m.id / 4 = o.id",
-    "FROM o l JOIN o m USING (id) WHERE l.kind = o.kind AND m.c = o.id",
-  )
-  condition = each(
-    "EXISTS (SELECT 1 {rest})",
-    "o.id IN (SELECT l.c {rest})",
-    "o.id = (SELECT max(l.c) {rest})",
-  )
-  expect count_from_orders("o WHERE {condition}") == :integer(10_000)
-}
-
-test "an EXISTS that soon finds a row doesn't list all the others" {
-  rest =
-    each("l.id = m.id WHERE m.kind = o.kind AND l.id <> o.id", "l.kind = m.kind WHERE m.id = o.id")
-  expect count_from_orders("o WHERE EXISTS (SELECT 1 FROM o l JOIN o m ON {rest})")
-    == :integer(40_000)
-}
-
-// Counts what's selected from o(id, amt), which holds (i, i % 7), and c(id, cap), which holds
-// (i, i % 5) and has a quarter as many rows.
-fn count_from_pairs(size: Size, from: Str) -> Value {
-  headings: resolve.Headings =
-    Map.of_pairs([("o", heading(1, "id amt")), ("c", heading(2, "id cap"))])
-  o: Rows = List.filled_by(size, id => [Value.integer(id), :integer(id % 7)])
-  c: Rows = List.filled_by(size / 4, id => [Value.integer(id), :integer(id % 5)])
-  plan = resolve_text("SELECT count(*) FROM {from}", headings).plan
-  evaluate(plan, Map.of_pairs([(1, Frozen.of(o)), (2, Frozen.of(c))]))[0][0]
-}
-
-test "a join to one chosen row doesn't try every pair" {
-  from = each("o JOIN c ON c.id = 3 WHERE", "c JOIN o ON c.id = 3 WHERE", "o, c WHERE c.id = 3 AND")
-  expect count_from_pairs(200_000, "{from} o.amt > c.cap") == :integer(85_713)
-}
-
-// Whether the count is that from a table of just the rows of c that meet the condition, which is
-// written where the ? is. There are too many rows to try every pair.
-fn counts_as_if_chosen_first(from: Str, condition: Str) -> Bool {
-  chosen = "(SELECT * FROM c WHERE {condition}) c"
-  count_from_pairs(40_000, from.replace("?", condition).replace("#", "c"))
-    == count_from_pairs(40_000, from.replace("?", "TRUE").replace("#", chosen))
-}
-
-test "no condition on one table tries every pair, whichever table comes first" {
-  condition = each(
-    "c.id IN (3, 8)",
-    "c.id > 1 AND c.id < 4",
-    "c.id / 2 = 1",
-    "CAST('3' AS INT) = c.id",
-    "c.id = (SELECT max(cap) FROM c)",
-    "c.id IN (SELECT 3)",
-    "EXISTS (SELECT 1 WHERE c.id = 3)",
-  )
-  expect counts_as_if_chosen_first("{each("o JOIN #", "# JOIN o")} ON ? WHERE amt > cap", condition)
-}
-
-test "no kind of join to one chosen row tries every pair, wherever that's chosen" {
-  from = each(
-    "o JOIN # ON amt > cap WHERE ?",
-    "# JOIN o ON amt > cap AND ?",
-    "o JOIN # ON amt = cap AND ?",
-    "o JOIN # ON ? AND amt / cap > 0 WHERE c.id < 9",
-    "o LEFT JOIN # ON ? AND amt > cap",
-    "# LEFT JOIN o ON ? WHERE amt > cap",
-    "o FULL JOIN # ON ? WHERE amt > cap",
-    "# JOIN o ON TRUE JOIN o p ON p.id = o.id AND ?",
-    "o JOIN o p USING (id), # WHERE p.amt > cap AND ?",
-    "o WHERE EXISTS (SELECT 1 FROM # WHERE c.id > o.id AND ?)",
-  )
-  expect counts_as_if_chosen_first(from, "c.id = 3")
+test "deep expressions that are stacked through WITH don't overflow the stack" {
+  layers =
+    List.filled_by(40, at => "c{at + 1} AS (SELECT (SELECT a FROM c{at}){" + 0".repeat(400)} AS a)")
+  expect evaluated(
+    "WITH c0 AS (SELECT 1 AS a), {layers.join(", ")} SELECT * FROM c40"
+  ) fails TooDeep {}
 }
 
 fn pick(edit rng: random.Rng, choices: [Text]) -> Text { choices[rng.below(choices.size)] }
@@ -382,43 +269,4 @@ test "with shortcuts, a subquery that worked gives the same answer" (seed: u64) 
     // A row that the key rules out may be skipped before it can fail, as NOTES.md says.
     expect plain is none or usual == plain
   }
-}
-
-test "a condition guards those after it" {
-  expect evaluated("SELECT a FROM t, u WHERE b <> 6 AND 20 / (6 - b) = a") == "20"
-  expect evaluated("SELECT a FROM t JOIN u ON b <> 6 AND 20 / (6 - b) = a") == "20"
-  expect evaluated("SELECT a FROM t JOIN u USING (k) WHERE 2 / (t.k - 1) = 2") == "20;30"
-}
-
-test "a condition keeps a row just when its value is true" {
-  truths = List.filled_by(3, _ => each("TRUE", "FALSE", "NULL"))
-  inner = "{each("", "NOT ")}({truths[0]} {each("AND", "OR")} {truths[1]})"
-  condition = "{each("", "NOT ")}({inner} {each("AND", "OR")} {truths[2]})"
-  expect (evaluated("SELECT 1 WHERE {condition}") == "1")
-    == (evaluated("SELECT {condition}") == "true")
-}
-
-test "EXISTS doesn't take the rows that it skipped for unmatched ones" {
-  query = "SELECT x.a FROM t RIGHT JOIN t x USING (a) WHERE 40 / coalesce(t.a, 0) > 1"
-  expect evaluated(query) == "10;20"
-  expect evaluated("SELECT EXISTS ({query})") == "true"
-}
-
-test "EXISTS says whether its query has rows, under any joins, if that query works" {
-  kinds = List.filled_by(2, _ => each("INNER", "LEFT", "RIGHT", "FULL"))
-  joins = "t x {kinds[0]} JOIN t y USING ({each("a", "k")}) {kinds[1]} JOIN t z ON z.a = y.a"
-
-  // This fails on a row that an outer join has padded.
-  filter = "40 / coalesce({each("x", "y", "z")}.a, 0) = {each(0, 1, 4)}"
-  count = evaluated("SELECT count(*) FROM {joins} WHERE {filter}")
-  expect count == "division by zero"
-    or evaluated("SELECT EXISTS (SELECT * FROM {joins} WHERE {filter})") == "{count != "0"}"
-}
-
-test "deep expressions that are stacked through WITH don't overflow the stack" {
-  layers =
-    List.filled_by(40, at => "c{at + 1} AS (SELECT (SELECT a FROM c{at}){" + 0".repeat(400)} AS a)")
-  expect evaluated(
-    "WITH c0 AS (SELECT 1 AS a), {layers.join(", ")} SELECT * FROM c40"
-  ) fails TooDeep {}
 }
