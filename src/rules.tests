@@ -15,7 +15,7 @@ import ./resolve { resolve_text }
 import ./schema { Form, Relation, Schema }
 import ./script
 import ./statements { parse_script }
-import ./tangles { Tangler, column_names, table_names }
+import ./tangles { Tangler, alter, column_names, table_names }
 import ./values { Column, Rows, Type, Value }
 
 // What a table or a view shows: each column's name, and its values in order, or none if asking for
@@ -42,26 +42,6 @@ fn pictures(database: Database) -> Map<Id, Picture> {
   for id, relation in database.schema.relations { all[id] = picture(database, relation) }
   all
 }
-
-fn Tangler.relation(edit self, database: Database) -> Relation {
-  ids = database.schema.relations.keys()
-  database.schema.get(ids[@rng.below(if @one_in(2) { min(2, ids.size) } else { ids.size })])
-}
-
-// The same catalog, with other values in one column of a table.
-fn Tangler.scrambled(
-  edit self,
-  take database: Database,
-  table: Relation,
-  column: Column,
-) -> Database {
-  cases = List.filled_by(2, _ => "WHEN {@cell(column.kind)} THEN {@cell(column.kind)}")
-  value = "CASE {column.name} {cases.join(" ")} ELSE {@cell(column.kind)} END"
-  _ = script.run(edit database, "UPDATE {table.label()} SET {column.name} = {value}")
-  database
-}
-
-fn alter(relation: Relation) -> Text { "ALTER {relation.kind()} {relation.label()}" }
 
 test "the random views show values of every type, and some of their columns fail" {
   var kinds = Set<Type>(), has_partial_failure = false
@@ -318,25 +298,6 @@ test "what a removal leaves is as it was, and without CASCADE that's all the res
   }
 }
 
-// A query of one column, in any arrangement of WITH, parentheses, set operations and LIMIT. Some of
-// its WITHs name old.x, but nothing reads those.
-fn Tangler.cluttered(edit self, depth: Int) -> Text {
-  var sql = "SELECT a FROM t WHERE a {@pick(["= 1", "> 1", "> 9"])}"
-  if depth > 0 and not @one_in(4) {
-    sql = "({@pick(["", " ", "-- (\n"])}{@cluttered(depth - 1)})"
-  }
-
-  if depth > 0 and @one_in(4) { sql += " {@pick(["UNION", "INTERSECT"])} ({@cluttered(0)})" }
-  if @one_in(4) {
-    sql += @pick([" ORDER BY 1 DESC", " LIMIT 1", " OFFSET 1", " OFFSET 0"])
-  }
-
-  unread = "{@pick(["p", "old"])} AS (SELECT x FROM old WHERE x > 0)"
-  other = "q AS (SELECT 1 AS x)"
-  tables = @pick([unread, unread, "{unread}, {other}", "{other}, {unread}"])
-  if @one_in(3) { sql } else { "WITH {tables}{@pick(["", " ", " /* ( */\n"])}{sql}" }
-}
-
 test "taking out a WITH changes no rows, wherever it stands and whatever follows it" (seed: u64) {
   var tangler = Tangler(seed)
   query = tangler.cluttered(3)
@@ -391,30 +352,6 @@ test "a new column changes no other view, wherever it's put" (seed: u64) {
     run_leniently(edit database, statement)
     for id, now in pictures(database) { expect id == relation.id() or before.get(id) == now }
   }
-}
-
-fn Tangler.statement(edit self, database: Database) -> Text {
-  relation = @relation(database)
-  label = relation.label()
-  chosen = relation.columns[@rng.below(relation.columns.size)]
-  column = chosen.name
-  if @one_in(4) {
-    (kind, sql) = @view(database)
-    return "CREATE OR REPLACE {kind} {@pick([label, @pick(table_names)])} AS {sql}"
-  }
-
-  @pick([
-    "INSERT INTO {label} ({column}) VALUES ({@cell(chosen.kind)})",
-    "UPDATE {label} SET {column} = {@cell(chosen.kind)} WHERE {column} = {@cell(chosen.kind)}",
-    "DELETE FROM {label} WHERE {column} = {@cell(chosen.kind)}",
-    "{alter(relation)} RENAME {column} TO {@pick(column_names)}",
-    "{alter(relation)} RENAME {column} TO {@pick(column_names)} CASCADE",
-    "{alter(relation)} ADD {@pick(column_names)} {@kind().name}",
-    "{alter(relation)} DROP {column} CASCADE",
-    "{alter(relation)} RENAME TO {@pick(table_names)}",
-    "DROP VIEW {label} CASCADE",
-    "CREATE OR REPLACE {@pick(["VIEW", "MATERIALIZED VIEW"])} {label} AS SELECT * FROM ({relation.sql() else ""}) s LIMIT 2",
-  ])
 }
 
 // Whether a script could define the view, as `show` prints it.
@@ -474,34 +411,6 @@ test "a stored result is always what its query gives" (seed: u64)
   }
 }
 
-// CREATE statements for different names. Each is written for the catalog that those before it
-// leave, where they can be made one at a time.
-fn Tangler.run(edit self, take database: Database) -> Map<Text, Text> {
-  var statements = Map<Text, Text>()
-  for _ in 0..4 {
-    name = "v{1 + @rng.below(7)}"
-    var (kind, sql) = @view(database)
-    if database.schema.headings.has(name) and not @one_in(4) {
-      view = database.schema.named(name)
-      same = view.sql() else panic("it's a view")
-      added = @pick(column_names)
-      var items = view.columns.map(column => column.name).filter(other => other != added)
-      if not items.is_empty() and @one_in(4) { _ = items.pop() }
-      items.push("{@cell(@kind())} AS {added}")
-      @rng.shuffle(edit items)
-      sql = if @one_in(3) { same } else { "SELECT {items.join(", ")} FROM ({same}) s" }
-    }
-
-    statement = "CREATE OR REPLACE {kind} {name} AS {sql}"
-    statements[name] = statement
-    var changed = copy database
-    run_leniently(edit changed, statement) catch Refusal(_) { continue }
-    database = changed
-  }
-
-  statements
-}
-
 // Each definition after the statements, and what it shows, or none if they're refused.
 fn views_after(take database: Database, statements: [Text]) -> Map<Text, (Form, Picture)>? {
   run_leniently(edit database, statements.join(";")) catch Refusal(_) { return none }
@@ -531,13 +440,6 @@ test "in any order, a run is refused every time or gives the same views" (seed: 
     (_, shown) = views.get(was.definition.name) else panic("a run drops nothing")
     expect shown.map(((name, _)) => name) == was.columns.map(column => column.name)
   }
-}
-
-// Publishes a view, and now and then other tables and views.
-fn Tangler.with_published(edit self, take database: Database) -> Database {
-  names = database.schema.headings.keys().filter(_ => @one_in(8)) + ["v{1 + @rng.below(5)}"]
-  for name in names { _ = script.run(edit database, "PUBLISH {name}") }
-  database
 }
 
 // Why the statements are refused, or none if they aren't.

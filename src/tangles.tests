@@ -1,10 +1,12 @@
 // Makes random catalogs whose views use every part of the grammar. They draw on very few names, so
 // that a new name usually collides with something. Some of their expressions fail on some values.
+// The methods at the end of this file draw changes to such a catalog.
 import random
 import ./database { Database }
 import ./helpers { catalog, run_leniently }
 import ./refusal { Refusal }
 import ./resolve { Heading, Headings, check_unique, resolve_text }
+import ./schema { Relation }
 import ./script
 import ./values { Column, Type }
 
@@ -257,4 +259,105 @@ fn Tangler.subquery(edit self, outer: [Visible], depth: Int, function: Str, kind
   var inner = List<Visible>()
   unread = "SELECT 1 AS a FROM {@table(0, edit inner)} WHERE {@comparison(inner, "=")}"
   "(WITH z AS ({unread}) {@pick([select, "({select})", "({select}) LIMIT 2"])})"
+}
+
+// How a statement that alters this table or view begins.
+pub fn alter(relation: Relation) -> Text { "ALTER {relation.kind()} {relation.label()}" }
+
+// One of the tables or views, and more often a table.
+pub fn Tangler.relation(edit self, database: Database) -> Relation {
+  ids = database.schema.relations.keys()
+  database.schema.get(ids[@rng.below(if @one_in(2) { min(2, ids.size) } else { ids.size })])
+}
+
+// The same catalog, with other values in one column of a table.
+pub fn Tangler.scrambled(
+  edit self,
+  take database: Database,
+  table: Relation,
+  column: Column,
+) -> Database {
+  cases = List.filled_by(2, _ => "WHEN {@cell(column.kind)} THEN {@cell(column.kind)}")
+  value = "CASE {column.name} {cases.join(" ")} ELSE {@cell(column.kind)} END"
+  _ = script.run(edit database, "UPDATE {table.label()} SET {column.name} = {value}")
+  database
+}
+
+// Publishes a view, and now and then other tables and views.
+pub fn Tangler.with_published(edit self, take database: Database) -> Database {
+  names = database.schema.headings.keys().filter(_ => @one_in(8)) + ["v{1 + @rng.below(5)}"]
+  for name in names { _ = script.run(edit database, "PUBLISH {name}") }
+  database
+}
+
+// Any change to the catalog, which may be one that's refused.
+pub fn Tangler.statement(edit self, database: Database) -> Text {
+  relation = @relation(database)
+  label = relation.label()
+  chosen = relation.columns[@rng.below(relation.columns.size)]
+  column = chosen.name
+  if @one_in(4) {
+    (kind, sql) = @view(database)
+    return "CREATE OR REPLACE {kind} {@pick([label, @pick(table_names)])} AS {sql}"
+  }
+
+  @pick([
+    "INSERT INTO {label} ({column}) VALUES ({@cell(chosen.kind)})",
+    "UPDATE {label} SET {column} = {@cell(chosen.kind)} WHERE {column} = {@cell(chosen.kind)}",
+    "DELETE FROM {label} WHERE {column} = {@cell(chosen.kind)}",
+    "{alter(relation)} RENAME {column} TO {@pick(column_names)}",
+    "{alter(relation)} RENAME {column} TO {@pick(column_names)} CASCADE",
+    "{alter(relation)} ADD {@pick(column_names)} {@kind().name}",
+    "{alter(relation)} DROP {column} CASCADE",
+    "{alter(relation)} RENAME TO {@pick(table_names)}",
+    "DROP VIEW {label} CASCADE",
+    "CREATE OR REPLACE {@pick(["VIEW", "MATERIALIZED VIEW"])} {label} AS SELECT * FROM ({relation.sql() else ""}) s LIMIT 2",
+  ])
+}
+
+// CREATE statements for different names. Each is written for the catalog that those before it
+// leave, where they can be made one at a time.
+pub fn Tangler.run(edit self, take database: Database) -> Map<Text, Text> {
+  var statements = Map<Text, Text>()
+  for _ in 0..4 {
+    name = "v{1 + @rng.below(7)}"
+    var (kind, sql) = @view(database)
+    if database.schema.headings.has(name) and not @one_in(4) {
+      view = database.schema.named(name)
+      same = view.sql() else panic("it's a view")
+      added = @pick(column_names)
+      var items = view.columns.map(column => column.name).filter(other => other != added)
+      if not items.is_empty() and @one_in(4) { _ = items.pop() }
+      items.push("{@cell(@kind())} AS {added}")
+      @rng.shuffle(edit items)
+      sql = if @one_in(3) { same } else { "SELECT {items.join(", ")} FROM ({same}) s" }
+    }
+
+    statement = "CREATE OR REPLACE {kind} {name} AS {sql}"
+    statements[name] = statement
+    var changed = copy database
+    run_leniently(edit changed, statement) catch Refusal(_) { continue }
+    database = changed
+  }
+
+  statements
+}
+
+// A query of one column, in any arrangement of WITH, parentheses, set operations and LIMIT. Some of
+// its WITHs name old.x, but nothing reads those.
+pub fn Tangler.cluttered(edit self, depth: Int) -> Text {
+  var sql = "SELECT a FROM t WHERE a {@pick(["= 1", "> 1", "> 9"])}"
+  if depth > 0 and not @one_in(4) {
+    sql = "({@pick(["", " ", "-- (\n"])}{@cluttered(depth - 1)})"
+  }
+
+  if depth > 0 and @one_in(4) { sql += " {@pick(["UNION", "INTERSECT"])} ({@cluttered(0)})" }
+  if @one_in(4) {
+    sql += @pick([" ORDER BY 1 DESC", " LIMIT 1", " OFFSET 1", " OFFSET 0"])
+  }
+
+  unread = "{@pick(["p", "old"])} AS (SELECT x FROM old WHERE x > 0)"
+  other = "q AS (SELECT 1 AS x)"
+  tables = @pick([unread, unread, "{unread}, {other}", "{other}, {unread}"])
+  if @one_in(3) { sql } else { "WITH {tables}{@pick(["", " ", " /* ( */\n"])}{sql}" }
 }
