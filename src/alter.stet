@@ -1,5 +1,4 @@
 // Carries out ALTER, DROP and PRUNE, and says what each one affects.
-import diff
 import ./cascade { Cascade }
 import ./database { Database }
 import ./dead { dead_lines, dead_parts }
@@ -10,7 +9,8 @@ import ./refusal { refuse }
 import ./removal { Removal }
 import ./redefine { add_column }
 import ./rename { rename_column, rename_relation, renamed_columns }
-import ./schema { Definition, Schema }
+import ./report { effect_lines, reason, rewrite_lines }
+import ./schema { Schema }
 import ./statements { Alteration, Extent, Target }
 import ./tokens { spell }
 
@@ -140,49 +140,15 @@ fn losses(schema: Schema, removal: Removal) -> List<Text> {
   lines.values()
 }
 
-fn reason(schema: Schema, link: impact.Link) -> Text {
-  "({link.role.name}: {label(schema, link.input)})"
-}
-
 fn effects(schema: Schema, parts: [Part], renamed: Set<Part>) -> List<Text> {
   found = dependents(links(schema), parts)
   effect_lines(schema, found, output => if renamed.has(output) { "rename" } else { "keep" })
-}
-
-// A line for each output that these links reach, with the first reason that they do.
-pub fn effect_lines(schema: Schema, found: [impact.Link], verb: fn(Part) -> Text) -> List<Text> {
-  var seen = Set<Part>(), lines = List<Text>()
-  for link in found {
-    if not seen.add(link.reader) { continue }
-    lines.push("  {verb(link.reader)} {label(schema, link.reader)} {reason(schema, link)}")
-  }
-
-  lines
 }
 
 fn rewrites(was: Schema, now: Schema) -> List<Text> {
   var lines = List<Text>()
   for id, relation in now.relations {
     lines.append(rewrite_lines(was.get(id).definition, relation.definition))
-  }
-
-  lines
-}
-
-// Shows the lines that differ, if this is a view whose text has changed.
-pub fn rewrite_lines(was: Definition, now: Definition) -> List<Text> {
-  :view(before, _) = was.form else return []
-  :view(after, _) = now.form else return []
-  if before == after { return [] }
-  var lines: List<Text> = ["  rewrite {spell(now.name)}"]
-  old_lines = before.lines()
-  new_lines = after.lines()
-  for change in diff.items(old_lines, new_lines) {
-    match change {
-      :same(_, _) => {}
-      :removed(at) => lines.push("    - {old_lines[at]}")
-      :added(at) => lines.push("    + {new_lines[at]}")
-    }
   }
 
   lines

@@ -7,7 +7,6 @@
 // A run that has a fault goes on as far as it can, as if with CASCADE, so that its refusal can name
 // all that's published that it would break.
 import graph
-import ./alter { effect_lines, rewrite_lines }
 import ./database { Database }
 import ./impact { Link, dependents, links, rows_of, whole }
 import ./lineage { Part }
@@ -16,6 +15,7 @@ import ./published { broken_by, keeps_published, protect }
 import ./redefine { Replacements, dropped_by, with_column_names }
 import ./refusal { Refusal, refuse, refuse_at }
 import ./removal { kept_columns }
+import ./report { effect_lines, rewrite_lines }
 import ./run_order { Reads, definition_order, reads_of }
 import ./schema { Definition, Relation, Schema }
 import ./statements { NewView, Statement }

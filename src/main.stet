@@ -151,7 +151,7 @@ fn run(folder: Path, command: Command) -> Text {
       text = read_text(file)
       change(folder, none, (edit database) => {
         count = import_csv(edit database, name, text)
-        ["insert {script.rows_text(count)} into {tokens.spell(name)}"]
+        ["insert {report.rows_text(count)} into {tokens.spell(name)}"]
       })
     }
     :query(sql, output) => inspect(folder, database => {

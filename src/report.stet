@@ -1,9 +1,11 @@
-// The text that the commands print.
+// The text that the commands print, and the lines that the reports of several statements share.
 import csv
+import diff
 import unicode
+import ./impact { Link, label }
+import ./lineage { Part }
 import ./parser { parse_name }
-import ./schema { Relation, Schema }
-import ./script { rows_text }
+import ./schema { Definition, Relation, Schema }
 import ./store { Draft }
 import ./tokens { spell }
 import ./values { Column, Rows }
@@ -71,4 +73,41 @@ pub fn steps(done: [Text], schema: Schema, draft: Draft) -> Text {
   }
 
   text
+}
+
+pub fn rows_text(count: Int) -> Text { count.with_noun("row", "rows") }
+
+// A line for each output that these links reach, with the first reason that they do.
+pub fn effect_lines(schema: Schema, found: [Link], verb: fn(Part) -> Text) -> List<Text> {
+  var seen = Set<Part>(), lines = List<Text>()
+  for link in found {
+    if not seen.add(link.reader) { continue }
+    lines.push("  {verb(link.reader)} {label(schema, link.reader)} {reason(schema, link)}")
+  }
+
+  lines
+}
+
+// Why an output is affected.
+pub fn reason(schema: Schema, link: Link) -> Text {
+  "({link.role.name}: {label(schema, link.input)})"
+}
+
+// Shows the lines that differ, if this is a view whose text has changed.
+pub fn rewrite_lines(was: Definition, now: Definition) -> List<Text> {
+  :view(before, _) = was.form else return []
+  :view(after, _) = now.form else return []
+  if before == after { return [] }
+  var lines: List<Text> = ["  rewrite {spell(now.name)}"]
+  old_lines = before.lines()
+  new_lines = after.lines()
+  for change in diff.items(old_lines, new_lines) {
+    match change {
+      :same(_, _) => {}
+      :removed(at) => lines.push("    - {old_lines[at]}")
+      :added(at) => lines.push("    + {new_lines[at]}")
+    }
+  }
+
+  lines
 }

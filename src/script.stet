@@ -5,6 +5,7 @@ import ./database { Database }
 import ./modify
 import ./published { keeps_published }
 import ./refusal { Refusal }
+import ./report { rows_text }
 import ./statements { Statement, parse_script }
 import ./tokens { Span, spell }
 
@@ -85,5 +86,3 @@ fn steps_of(edit database: Database, statement: Statement) -> List<Text> {
     }
   }
 }
-
-pub fn rows_text(count: Int) -> Text { count.with_noun("row", "rows") }
