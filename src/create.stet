@@ -6,6 +6,8 @@
 //
 // A run that has a fault goes on as far as it can, as if with CASCADE, so that its refusal can name
 // all that's published that it would break.
+part create_report
+
 import graph
 import ./database { Database }
 import ./impact { Link, dependents, links, rows_of, whole }
@@ -51,7 +53,7 @@ pub fn create_all(edit database: Database, run: Run) -> List<Text> {
   var creator = Creator { run, old_links: links(was), replacements: Replacements(was), was }
   judged = creator.build(edit database, reads)
   creator.check(database.schema, judged)
-  creator.report(database.schema)
+  run_report(run, creator.was, database.schema, creator.outcomes)
 }
 
 // Returns the names that had their turn, less each faulty statement's and those built on one.
@@ -262,73 +264,4 @@ fn Creator.cycle(self, reads: Reads, stuck: [Text]) -> Refusal {
     input?.span.start else @statement(stuck[0]).start,
     "{spell(stuck[0])} is built on views that depend on each other",
   )
-}
-
-fn Creator.report(self, now: Schema) -> List<Text> {
-  new_links = if @replacements.names.is_empty() { List<Link>() } else { @links_in_old_order(now) }
-  var lines = List<Text>(), reported = Replacements(@was), shown = Map<Id, Definition>()
-  for name, outcome in @outcomes {
-    relation = now.named(name)
-    match outcome {
-      :created => lines.push("create {relation.kind()} {relation.label()}")
-      :kept => lines.push("keep {relation.kind()} {relation.label()} as it is")
-      :replaced => {
-        before = @was.get(relation.id())
-        affected = dependents(new_links, whole(now, relation.id()))
-          .filter(link => @existed(now, link.reader))
-        lines.push("replace {before.kind()} {before.label()}")
-        if relation.is_stored_view() != before.is_stored_view() {
-          verb = if relation.is_stored_view() { "start" } else { "stop" }
-          lines.push("  {verb} storing {relation.label()}")
-        }
-
-        lines.append(effect_lines(now, affected, _ => "may change"))
-        lines.append(rewrite_lines(before.definition, relation.definition))
-        reported.add(before, relation.columns)
-        lines.append(@reader_rewrites(now, relation.id(), reported, edit shown))
-      }
-    }
-  }
-
-  lines
-}
-
-// The links at the run's end, with the views in the order that they had, as far as that still has
-// each after those that it reads.
-fn Creator.links_in_old_order(self, now: Schema) -> List<Link> {
-  ids = Set.of(@was.relations.keys() + now.relations.keys()).keys()
-  edges = ids.flat_map(id => now.get(id).reads.map(input => (id, input)))
-  :sorted(order) = graph.dependency_order(ids, edges) else panic("a schema has no cycle")
-  by_view = links(now).group_by(link => link.reader.relation)
-  order.flat_map(id => copy by_view.get(id) else [])
-}
-
-// Whether this part of the new schema was there before the run. Columns are matched by name.
-fn Creator.existed(self, now: Schema, part: Part) -> Bool {
-  before = @was.relations.get(part.relation) else return false
-  position = part.column else return true
-  before.columns.any(column => column.name == now.get(part.relation).columns[position].name)
-}
-
-// How a view's readers outside the run are rewritten. One that reads several replacements gets to
-// its last text in steps, and `shown` has where the report has left each.
-fn Creator.reader_rewrites(
-  self,
-  now: Schema,
-  view: Id,
-  reported: Replacements,
-  edit shown: Map<Id, Definition>,
-) -> List<Text> {
-  var lines = List<Text>()
-  for id, reader in @was.relations {
-    if not reader.reads.has(view) or @run.has(reader.definition.name) { continue }
-    if now.get(id).definition == reader.definition { continue }
-
-    // Only the last step has to be possible.
-    next = reported.followed_by(@was, reader) catch _ { continue }
-    lines.append(rewrite_lines(shown.get(id) else reader.definition, next))
-    shown[id] = next
-  }
-
-  lines
 }
