@@ -1,4 +1,5 @@
 // The grammar of queries.
+import ./output_names { nameless, naming_items }
 import ./parse_expression { parse_expression, parse_expressions }
 import ./parser { Parser }
 import ./syntax {
@@ -55,7 +56,7 @@ fn finish_table(edit input: Parser) -> Box<Query> {
 // may quietly mean a column of a query around them.
 pub fn check_column_names(input: Parser, query: Query) {
   for item in naming_items(query.body) {
-    output = item.nameless_kind() else continue
+    output = nameless(item)?.kind else continue
     input.refuse_if_strict(
       item.entry.span.start,
       "this {output} would name a column differently than in PostgreSQL. Give it an alias with AS",
@@ -94,40 +95,15 @@ fn sort_key(edit input: Parser) -> SortKey {
 fn check_sort_key(input: Parser, body: Body, key: Expression) {
   :column(none, name) = key.form else return
   for item in naming_items(body) {
-    output = item.nameless_kind() else continue
-    if not (item.form is :value(value, _) and is_named_after(value, name.text)) { continue }
+    found = nameless(item) else continue
+    if found.name_in_postgres != name.text { continue }
+    output = found.kind
     column = spell(name.text)
     input.refuse_if_strict(
       key.span.start,
       "ORDER BY {column} could mean the column or its {output}. Give the {output} an alias with "
         + "AS, and order by that alias for PostgreSQL's meaning, or by {column} for the column",
     )
-  }
-}
-
-// The items of the select that names the outputs.
-fn naming_items(body: Body) -> [Item] {
-  match body.form {
-    :select(select) => select.items
-    :nested(query) => naming_items(query.body)
-    :combine(first, _) => naming_items(first.value)
-  }
-}
-
-// In PostgreSQL, a name passes out through a CAST, the ELSE of a CASE, and a subquery's output.
-fn is_named_after(value: Expression, column: Str) -> Bool {
-  match value.form {
-    :column(_, name) => name.text == column
-    :apply(operator, _) if operator.is_function => operator.label == column
-    :aggregate(aggregate, _, _) => aggregate.name == column
-    :apply(:to_integer | :to_text | :to_boolean | :case_when | :case_of, operands) =>
-      is_named_after(operands[operands.size - 1], column)
-    :subquery(:scalar, query, _) => match naming_items(query.body)[0].form {
-      :value(_, some(alias)) => alias.text == column
-      :value(inner, none) => is_named_after(inner, column)
-      :wildcard(_) => false
-    }
-    else => false
   }
 }
 

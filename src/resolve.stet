@@ -5,6 +5,7 @@ import ./outline {
   BlockSite, CommonSite, ImplicitJoin, ItemSite, Outline, OutputKey, Reference, TableSite,
   ValueSite, WithRemoval, WithSite,
 }
+import ./output_names { default_name, nameless, no_name }
 import ./parse_query
 import ./plan { Arrange, Block, BlockForm, Id, Join, Plan, Select, Slot, SortKey, Source, Term }
 import ./refusal { Refusal, refuse_at }
@@ -21,9 +22,6 @@ pub data Heading { id: Id, columns: List<Column>, slots: List<Int>? = none }
 pub type Headings = Map<Text, Heading>
 
 pub data Resolved { plan: Plan, columns: List<Column>, outline: Outline }
-
-// The name of an output that's neither a column nor a call, and has no alias.
-const no_name = "?column?"
 
 type Resolver {
   headings: read Headings,
@@ -307,17 +305,8 @@ fn item_form(item: Item) -> outline.ItemForm {
     :wildcard(qualifier) => :wildcard(qualifier)
     :value(expression, alias) => {
       column: Name? = if expression.form is :column(_, name) { name } else { none }
-      is_nameless = item.nameless_kind() is not none
+      is_nameless = nameless(item) is not none
       :value(ValueSite { end: expression.span.end, alias, column, is_nameless })
     }
-  }
-}
-
-fn default_name(expression: Expression) -> Text {
-  match expression.form {
-    :column(_, name) => name.text
-    :apply(operator, _) if operator.is_function => operator.label
-    :aggregate(aggregate, _, _) => aggregate.name
-    else => no_name
   }
 }

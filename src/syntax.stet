@@ -59,18 +59,6 @@ pub data Select {
 pub data Item { form: ItemForm, entry: Entry }
 pub type ItemForm = wildcard(qualifier: Name?) | value(Expression, alias: Name?)
 
-// What the item is, if it's of a kind that only an alias can name here. Without one, PostgreSQL
-// names it after something inside it.
-pub fn Item.nameless_kind(self) -> Str? {
-  :value(value, none) = @form else return none
-  match value.form {
-    :apply(:to_integer | :to_text | :to_boolean, _) => "CAST"
-    :apply(:case_when | :case_of, _) => "CASE"
-    :subquery(:scalar, _, _) => "subquery"
-    else => none
-  }
-}
-
 // The first table of a FROM, and any after a comma, is an inner join with no condition.
 // `table_span` includes the alias.
 pub data Join {
