@@ -58,7 +58,7 @@ test "what PostgreSQL reads another way is refused wherever a query can go" {
 }
 
 fn strict_answer(query: Str) -> Text {
-  _ = parse(query, is_strict: true)
+  _ = parse(query, :strict)
   answer(catalog(table_t), query)
 }
 
@@ -172,7 +172,7 @@ type QueryResult = rows(Rows) | refused | failed
 
 fn run_query(sql: Str) -> QueryResult {
   database = catalog(table_w)
-  query = parse(sql, is_strict: true) catch Refusal(_) { return :refused }
+  query = parse(sql, :strict) catch Refusal(_) { return :refused }
   plan = resolve(query, database.schema.headings).plan
   QueryResult.rows(database.run(plan)) catch Refusal(_) { :failed }
 }

@@ -15,7 +15,7 @@ pub fn followers(schema: Schema, start: Str, column: Str, new_name: Str) -> List
     names = relation.columns.map(each => each.name)
     follows = relation.sql() is some(sql)
       and names.all(name => name != new_name)
-      and of_query(parse(sql), tables).any(seen => seen.follows)
+      and of_query(parse(sql, :lenient), tables).any(seen => seen.follows)
     if follows { found.push(relation.label()) }
     is_renamed = follows or relation.label() == start
     tables[relation.label()] =

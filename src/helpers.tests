@@ -33,7 +33,7 @@ pub fn saved_in(home: Home, database: Database) -> Database {
 
 // Runs a script as earlier releases did, which saved views that are refused today.
 pub fn run_leniently(edit database: Database, sql: Str) {
-  _ = script.run_statements(edit database, parse_script(sql, is_strict: false))
+  _ = script.run_statements(edit database, parse_script(sql, :lenient))
 }
 
 pub fn query_rows(database: Database, sql: Str) -> Rows {

@@ -155,7 +155,7 @@ fn run(folder: Path, command: Command) -> Text {
       })
     }
     :query(sql, output) => inspect(folder, database => {
-      resolved = located(sql, () => resolve(parse(sql, is_strict: true), database.schema.headings))
+      resolved = located(sql, () => resolve(parse(sql, :strict), database.schema.headings))
       rows = database.run(resolved.plan)
       if output.csv {
         report.as_csv(resolved.columns, rows)

@@ -118,15 +118,7 @@ fn membership(edit input: Parser, take left: Expression, is_negated: Bool) -> Fo
   var operands: List<Expression> = [left]
   operands.append(parse_expressions(edit input))
   input.need(")")
-  if operands is [_, only] and only.form is :subquery(:scalar, _, _) {
-    (test, operator) = if is_negated { ("NOT IN", "<>") } else { ("IN", "=") }
-    input.refuse_if_strict(
-      only.span.start,
-      "this would be a list of one value, unlike in PostgreSQL. Write {test} (SELECT ...) for the "
-        + "subquery's rows, or {operator} (SELECT ...) for its one value",
-    )
-  }
-
+  input.dialect.check_in_list(operands[1..], is_negated)
   :apply(:in_list, operands)
 }
 

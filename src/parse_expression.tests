@@ -17,7 +17,7 @@ fn outline(expression: Expression) -> Text {
 }
 
 fn parsed(sql: Str) -> Text {
-  var input = Parser(sql)
+  var input = Parser(sql, :lenient)
   expression = parse_expression(edit input)
   if not input.is_at_end() { fail input.expected("the end") }
   outline(expression)

@@ -1,16 +1,16 @@
 // The grammar of queries.
-import ./output_names { nameless, naming_items }
+import ./dialect { Dialect }
 import ./parse_expression { parse_expression, parse_expressions }
 import ./parser { Parser }
 import ./syntax {
   Body, BodyForm, CommonTable, Condition, Direction, Entry, Expression, Item, ItemForm, Join,
   JoinKind, Name, Origin, Query, Select, SetOperation, SortKey, WithClause,
 }
-import ./tokens { Span, spell }
+import ./tokens { Span }
 
 // Parses text that holds one query and nothing else, apart from a closing semicolon.
-pub fn parse(sql: Str, is_strict: Bool = false) -> Query {
-  var input = Parser(sql, is_strict)
+pub fn parse(sql: Str, dialect: Dialect) -> Query {
+  var input = Parser(sql, dialect)
   query = parse_query(edit input)
   _ = input.eat(";")
   if not input.is_at_end() { fail input.expected("the end of the query") }
@@ -31,7 +31,7 @@ pub fn parse_query(edit input: Parser) -> Query {
     while input.eat(",") { order.push(sort_key(edit input)) }
   }
 
-  for written in order { check_sort_key(input, body, written.key) }
+  for written in order { input.dialect.check_sort_key(body, written.key) }
 
   limit: Int? = if input.eat("limit") { input.integer() } else { none }
   offset = if input.eat("offset") { input.integer() } else { 0 }
@@ -48,20 +48,8 @@ pub fn finish_subquery(edit input: Parser) -> Box<Query> {
 // Reads the query of a WITH or in a FROM, and the parenthesis that closes it.
 fn finish_table(edit input: Parser) -> Box<Query> {
   query = finish_subquery(edit input)
-  check_column_names(input, query.value)
+  input.dialect.check_column_names(query.value)
   query
-}
-
-// For a query whose outputs other queries read by name. If the name that they use isn't there, it
-// may quietly mean a column of a query around them.
-pub fn check_column_names(input: Parser, query: Query) {
-  for item in naming_items(query.body) {
-    output = nameless(item)?.kind else continue
-    input.refuse_if_strict(
-      item.entry.span.start,
-      "this {output} would name a column differently than in PostgreSQL. Give it an alias with AS",
-    )
-  }
 }
 
 fn finish_entry(edit input: Parser, start: Size) -> Entry {
@@ -89,22 +77,6 @@ fn sort_key(edit input: Parser) -> SortKey {
   is_descending = not input.eat("asc") and input.eat("desc")
   nulls_first = input.eat("nulls first") or (not input.eat("nulls last") and is_descending)
   SortKey { key, direction: Direction { is_descending, nulls_first } }
-}
-
-// PostgreSQL names some outputs after a column or a call in them, so the key would mean that.
-fn check_sort_key(input: Parser, body: Body, key: Expression) {
-  :column(none, name) = key.form else return
-  for item in naming_items(body) {
-    found = nameless(item) else continue
-    if found.name_in_postgres != name.text { continue }
-    output = found.kind
-    column = spell(name.text)
-    input.refuse_if_strict(
-      key.span.start,
-      "ORDER BY {column} could mean the column or its {output}. Give the {output} an alias with "
-        + "AS, and order by that alias for PostgreSQL's meaning, or by {column} for the column",
-    )
-  }
 }
 
 // INTERSECT binds more tightly than UNION and EXCEPT.
@@ -182,23 +154,8 @@ fn item(edit input: Parser) -> ItemForm {
   :value(value, alias(edit input))
 }
 
-// The test that a word stands for in PostgreSQL, if it comes right after a value.
-pub table null_test(word: Str) -> Str? {
-  "isnull"  => "IS NULL"
-  "notnull" => "IS NOT NULL"
-  else      => none
-}
-
 fn alias(edit input: Parser) -> Name? {
-  next = input.peek()
-  if next.kind == :word and null_test(next.text) is some(meaning) {
-    input.refuse_if_strict(
-      next.span.start,
-      "{next.text.upper_ascii()} would be an alias here, unlike in PostgreSQL. "
-        + "Write {meaning} for the test, or AS {next.text} for an alias",
-    )
-  }
-
+  input.dialect.check_bare_alias(input.peek())
   if input.eat("as") or input.sees_name() { input.name() } else { none }
 }
 
@@ -208,15 +165,7 @@ fn from_list(edit input: Parser) -> List<Join> {
     start = input.start()
     if input.sees(",") { has_comma = true }
     join = next_join(edit input) else return joins
-    if has_comma and join.kind.keeps_right {
-      input.refuse_if_strict(
-        start,
-        "a {join.kind.name.upper_ascii()} JOIN after a comma would mean something else than in "
-          + "PostgreSQL. For its meaning, put this join first in the FROM, or in a subquery. "
-          + "To join from left to right, write CROSS JOIN in place of the comma",
-      )
-    }
-
+    if has_comma { input.dialect.check_join_after_comma(join.kind, start) }
     joins.push(join)
   }
 }

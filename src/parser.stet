@@ -1,18 +1,18 @@
 // A position in a list of tokens, and the small steps that the grammar is written with.
+import ./dialect { Dialect }
 import ./refusal { Refusal, refuse_at }
 import ./syntax { Name }
 import ./tokens { Span, Token, is_reserved, tokenize }
 
-// A strict parser refuses what PostgreSQL would read another way. Scripts and queries get one, but
-// a saved view doesn't, since it may have been accepted earlier and has to keep its meaning.
-pub type Parser { pub readonly sql: Str, is_strict: Bool, tokens: List<Token>, at: Int = 0 }
-
-pub fn Parser.new(sql: Str, is_strict: Bool = false) -> Parser {
-  Parser { sql, is_strict, tokens: tokenize(sql, is_strict) }
+pub type Parser {
+  pub readonly sql: Str,
+  pub readonly dialect: Dialect,
+  tokens: List<Token>,
+  at: Int = 0,
 }
 
-pub fn Parser.refuse_if_strict(self, at: Int, message: Str) {
-  if @is_strict { fail refuse_at(at, message) }
+pub fn Parser.new(sql: Str, dialect: Dialect) -> Parser {
+  Parser { sql, dialect, tokens: tokenize(sql, dialect) }
 }
 
 // Looking past the end gives the `end` token.
@@ -100,7 +100,7 @@ pub fn Parser.expected(self, wanted: Str) -> Refusal {
 
 // Reads a name from the command line, by the same rules as in SQL.
 pub fn parse_name(text: Str) -> Text {
-  var input = Parser(text)
+  var input = Parser(text, :lenient)
   name = input.name().text
   if not input.is_at_end() { fail input.expected("just one name") }
   name

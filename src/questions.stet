@@ -56,7 +56,7 @@ pub fn what_is_dead(schema: Schema) -> Text {
 
 // Reads `relation.column`, or just `relation` for all of it.
 fn parts_named(schema: Schema, target: Str) -> List<Part> {
-  var input = Parser(target)
+  var input = Parser(target, :lenient)
   relation = schema.named(input.name().text)
   parts: List<Part> = if input.eat(".") {
     [Part { relation: relation.id(), column: relation.position(input.name().text) }]

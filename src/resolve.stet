@@ -50,8 +50,9 @@ pub fn resolve(query: Query, headings: Headings) -> Resolved {
   Resolved { plan: take resolver.plan, columns, outline: take resolver.outline }
 }
 
+// This is for the text of a view, which has already been accepted.
 pub fn resolve_text(sql: Str, headings: Headings) -> Resolved {
-  resolve(parse_query.parse(sql), headings)
+  resolve(parse_query.parse(sql, :lenient), headings)
 }
 
 // Whatever is read in a FROM needs names that tell its columns apart.

@@ -5,11 +5,12 @@
 part respell_items, respell_sparingly
 
 import ./cascade { Cascade, Output, naming_output }
+import ./dialect { Dialect, null_test }
 import ./edits { Edit, insertion, removal, replacement }
 import ./operators
 import ./scope { Field }
 import ./outline { BlockSite, ItemSite, Outline, Reference, TableSite, ValueSite }
-import ./parse_query { null_test, parse }
+import ./parse_query { parse }
 import ./plan { Id, Plan, Select, Slot, Term }
 import ./refusal { Refusal }
 import ./resolve { Headings, Resolved, resolve }
@@ -45,14 +46,14 @@ table Style      | qualifies: Bool | spells_joins: Bool | renames_aliases: Bool 
 
 // `was` is what `sql` resolved to before the change. Returns none if no style keeps its plan.
 pub fn respell(sql: Str, was: Resolved, goal: Goal) -> Text? {
-  // If a script could say the old text, it has to be able to say the new one, which `show` prints.
-  is_strict = is_allowed_in_scripts(sql)
+  // A rewrite mustn't bring in what a script can't say, since `show` prints it.
+  dialect = dialect_of_query(sql)
   for style in Style.all {
     rewriter = Rewriter(sql, was, goal, style, spared: Set())
-    text = rewriter.checked_text(is_strict) else continue
+    text = rewriter.checked_text(dialect) else continue
     if goal.cascade is none or style == :plain { return text }
     return sparingly(text, rewriter.spelled_sites(), spared => {
-      Rewriter(sql, was, goal, style, spared).checked_text(is_strict)
+      Rewriter(sql, was, goal, style, spared).checked_text(dialect)
     })
   }
 
@@ -60,16 +61,18 @@ pub fn respell(sql: Str, was: Resolved, goal: Goal) -> Text? {
 }
 
 // The new text, if it has the old plan and the names that it's meant to.
-fn Rewriter.checked_text(self, is_strict: Bool) -> Text? {
+fn Rewriter.checked_text(self, dialect: Dialect) -> Text? {
   text = edits.apply(@sql, @edits())
-  now = resolve(parse(text, is_strict), @goal.headings) catch Refusal(_) { return none }
+  now = resolve(parse(text, dialect), @goal.headings) catch Refusal(_) { return none }
   if now.plan != @plan or now.columns.map(column => column.name) != @goal.outputs { return none }
   text
 }
 
-fn is_allowed_in_scripts(sql: Str) -> Bool {
-  _ = parse(sql, is_strict: true) catch Refusal(_) { return false }
-  true
+// The strictest dialect that accepts the text as a query. That leaves out the check on a view's own
+// column names, which is CREATE VIEW's. A rewrite never takes away an alias that they need.
+fn dialect_of_query(sql: Str) -> Dialect {
+  _ = parse(sql, :strict) catch Refusal(_) { return :lenient }
+  :strict
 }
 
 type Rewriter {

@@ -61,7 +61,7 @@ test "the names that a view is seen to read are those that it resolves to" (seed
   schema = tangler.catalog().schema
   for _, view in schema.relations {
     sql = view.sql() else continue
-    expect Set.of(parse(sql).reads().map(name => name.text))
+    expect Set.of(parse(sql, :lenient).reads().map(name => name.text))
       == Set.of(view.reads.map(id => schema.get(id).definition.name))
   }
 }
@@ -357,7 +357,7 @@ test "a new column changes no other view, wherever it's put" (seed: u64) {
 // Whether a script could define the view, as `show` prints it.
 fn can_be_applied(view: Relation) -> Bool {
   sql = view.sql() else return true
-  _ = parse_script("CREATE VIEW v AS {sql}") catch Refusal(_) { return false }
+  _ = parse_script("CREATE VIEW v AS {sql}", :strict) catch Refusal(_) { return false }
   true
 }
 

@@ -10,7 +10,7 @@ import ./statements { Statement, parse_script }
 import ./tokens { Span, spell }
 
 pub fn run(edit database: Database, sql: Str) -> List<Text> {
-  run_statements(edit database, parse_script(sql))
+  run_statements(edit database, parse_script(sql, :strict))
 }
 
 // A run of CREATE statements ends at any other statement, or at a name that it has already defined.

@@ -1,6 +1,7 @@
 // The grammar of scripts, which are statements with semicolons between them.
+import ./dialect { Dialect }
 import ./parse_expression { parse_expression, parse_expressions, parse_type }
-import ./parse_query { check_column_names, clause, parse_query }
+import ./parse_query { clause, parse_query }
 import ./parser { Parser }
 import ./syntax { Expression, Name, Query }
 import ./values { Column }
@@ -42,8 +43,8 @@ pub type Extent = all | views
 
 pub type NewRows = values(List<List<Expression>>) | query(Query)
 
-pub fn parse_script(sql: Str, is_strict: Bool = true) -> List<Statement> {
-  var input = Parser(sql, is_strict), statements = List<Statement>()
+pub fn parse_script(sql: Str, dialect: Dialect) -> List<Statement> {
+  var input = Parser(sql, dialect), statements = List<Statement>()
   while not input.is_at_end() {
     if input.eat(";") { continue }
     start = input.start()
@@ -98,7 +99,7 @@ fn new_view(edit input: Parser) -> NewView {
   input.need("as")
   after_as = input.since(0).end
   query = parse_query(edit input)
-  if columns is none { check_column_names(input, query) }
+  if columns is none { input.dialect.check_column_names(query) }
   reads = query.reads()
   written = input.sql[after_as..input.start()]
   sql_start = input.start() - written.trim_start().size

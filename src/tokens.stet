@@ -1,6 +1,7 @@
 // Splits SQL into tokens. Each keeps its place in the text, so that a definition can be edited
 // later without losing its layout or its comments.
 import scan
+import ./dialect { Dialect }
 import ./refusal { refuse_at }
 
 pub data Span { start: Size, end: Size }
@@ -46,12 +47,12 @@ pub fn spell(name: Str) -> Text {
   if is_plain { name } else { `"` + name.replace(`"`, `""`) + `"` }
 }
 
-// The last token is always of the kind `end`. `is_strict` is as for a Parser.
-pub fn tokenize(sql: Str, is_strict: Bool = false) -> List<Token> {
+// The last token is always of the kind `end`.
+pub fn tokenize(sql: Str, dialect: Dialect) -> List<Token> {
   var input = scan.new(sql), tokens = List<Token>()
   _ = input.eat(byte_order_mark)
   loop {
-    skip_blanks(edit input, is_strict)
+    skip_blanks(edit input, dialect)
     start = input.offset()
     (kind, text) = read_token(edit input)
     tokens.push(Token { kind, text, span: Span { start, end: input.offset() } })
@@ -59,19 +60,12 @@ pub fn tokenize(sql: Str, is_strict: Bool = false) -> List<Token> {
   }
 }
 
-fn skip_blanks(edit input: scan.Scanner, is_strict: Bool) {
+fn skip_blanks(edit input: scan.Scanner, dialect: Dialect) {
   loop {
     input.skip_while(spaces)
     start = input.offset()
     if input.eat("--") {
-      comment = input.eat_until('\n')
-      if is_strict and comment.trim_end().has('\r') {
-        fail refuse_at(
-          start,
-          "this comment goes on after a carriage return, where PostgreSQL would end it. "
-            + "Put a line feed after the carriage return",
-        )
-      }
+      dialect.check_line_comment(input.eat_until('\n'), start)
     } else if input.eat("/*") {
       _ = input.eat_until_text("*/")
       if not input.eat("*/") { fail refuse_at(start, "this comment isn't closed") }
