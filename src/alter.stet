@@ -93,7 +93,8 @@ fn remove(edit database: Database, name: Str, parts: [Part], cascades: Bool) -> 
   lines
 }
 
-pub fn remove_dead(edit database: Database, extent: Extent) -> List<Text> {
+// Carries out PRUNE, which removes what's dead.
+pub fn prune(edit database: Database, extent: Extent) -> List<Text> {
   claim if succeeds { keeps_published(old database.schema, database.schema) }
 
   was = database.schema

@@ -2,7 +2,7 @@
 // Nothing here writes a file.
 import ./evaluate { Inputs, evaluate }
 import ./plan { Id, Plan }
-import ./prune { Demand, all_columns, prune }
+import ./lean_plan { Demand, all_columns, leave_out_unread }
 import ./refusal { Refusal, refuse }
 import ./schema { Definition, Form, Relation, Schema, same_plans }
 import ./store { Draft, Home, Manifest, Packed, RowFile }
@@ -99,8 +99,8 @@ pub fn Database.restore(edit self, view: Definition) {
 }
 
 pub fn Database.run(self, plan: Plan) -> Rows {
-  pruned = prune(plan, all_columns(plan.blocks[plan.root()].width))
-  evaluate(pruned.plan, @results_of(pruned.demand, rows => rows))
+  lean = leave_out_unread(plan, all_columns(plan.blocks[plan.root()].width))
+  evaluate(lean.plan, @results_of(lean.demand, rows => rows))
 }
 
 pub fn Database.set_rows(edit self, table: Id, take rows: Rows) {
@@ -211,13 +211,13 @@ fn Database.results_of<T: Owned>(
     columns = needed.get(id) else continue
     if @is_held(id) { continue }
     plan = @schema.get(id).plan else panic("a table's rows are saved or edited")
-    pruned = prune(plan, columns)
-    for input, read_columns in pruned.demand {
+    lean = leave_out_unread(plan, columns)
+    for input, read_columns in lean.demand {
       needed.get_or_insert(input, Set()).add_all(read_columns)
       if not last_reader.has(input) { last_reader[input] = id }
     }
 
-    plans[id] = pruned.plan
+    plans[id] = lean.plan
   }
 
   var results = Inputs(), converted = Map<Id, T>()

@@ -116,13 +116,16 @@ fn trace_select(plan: Plan, traced: [Lineage], select: Select) -> Lineage {
       :block(block) => rows.extend(traced[block].rows)
     }
 
-    rows.append(needs(plan, traced, join.conditions, :join))
+    rows.append(terms_in_role(plan, traced, join.conditions, :join))
   }
 
-  rows.append(needs(plan, traced, select.filters, :filter))
-  rows.append(needs(plan, traced, select.group_keys else [], :group))
-  rows.append(needs(plan, traced, select.having, :filter))
-  if select.is_distinct { rows.append(needs(plan, traced, select.outputs, :distinct)) }
+  rows.append(terms_in_role(plan, traced, select.filters, :filter))
+  rows.append(terms_in_role(plan, traced, select.group_keys else [], :group))
+  rows.append(terms_in_role(plan, traced, select.having, :filter))
+  if select.is_distinct {
+    rows.append(terms_in_role(plan, traced, select.outputs, :distinct))
+  }
+
   Lineage { outputs: select.outputs.map(term => parts_in(plan, traced, term)), rows }
 }
 
@@ -185,7 +188,8 @@ fn in_role(parts: [Part], role: Role) -> List<Need> {
   parts.map(part => Need { part, role })
 }
 
-fn needs(plan: Plan, traced: [Lineage], terms: [Term], role: Role) -> List<Need> {
+// All that can change these terms, which decide rows in this role.
+fn terms_in_role(plan: Plan, traced: [Lineage], terms: [Term], role: Role) -> List<Need> {
   claim covers(plan, result, terms, role)
   claim every input: Input, part: Part {
     if terms_read(plan, terms, input) and leads_to(traced, input, part) { has_part(result, part) }
@@ -212,7 +216,7 @@ fn parts_in(plan: Plan, traced: [Lineage], term: Term) -> List<Part> {
 
   var parts = term.operands().flat_map(operand => parts_in(plan, traced, operand))
   prove every operand in term.operands() { is_traced(plan, traced, operand, parts) }
-  if term is :slot(slot) { parts.append(parts_of(plan, traced, slot)) }
+  if term is :slot(slot) { parts.append(parts_behind(plan, traced, slot)) }
   if term is :subquery(test, block, _) {
     parts.append(traced[block].rows.map(need => need.part))
     if test != :exists { parts.extend(traced[block].outputs[0]) }
@@ -221,7 +225,7 @@ fn parts_in(plan: Plan, traced: [Lineage], term: Term) -> List<Part> {
   parts
 }
 
-fn parts_of(plan: Plan, traced: [Lineage], slot: Slot) -> List<Part> {
+fn parts_behind(plan: Plan, traced: [Lineage], slot: Slot) -> List<Part> {
   match plan.sources[slot.source] {
     :relation(id) => [Part { relation: id, column: slot.column }]
     :block(block) => copy traced[block].outputs[slot.column]

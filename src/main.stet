@@ -55,7 +55,7 @@ Reach is cli.Cli {}
 Output is cli.Cli {}
 
 // Only ADD, DROP and PRUNE of a column change a table's rows and keep what's stored above it.
-claim never uses Database.edit_rows except [Database.add_rows, alter.alter, alter.remove_dead]
+claim never uses Database.edit_rows except [Database.add_rows, alter.alter, alter.prune]
 
 // A path may lead to another catalog at any moment, so files are only changed in an open folder.
 claim never uses files except [

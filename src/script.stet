@@ -1,5 +1,5 @@
 // Runs a script on a database, and reports each step. If it fails, the database is thrown away.
-import ./alter { alter, remove_dead }
+import ./alter { alter, prune }
 import ./create { Run, create_all }
 import ./database { Database }
 import ./modify
@@ -71,7 +71,7 @@ fn steps_of(edit database: Database, statement: Statement) -> List<Text> {
       verb = if is_published { "publish" } else { "unpublish" }
       ["{verb} {database.schema.named(name).kind()} {spell(name)}"]
     }
-    :prune(extent) => remove_dead(edit database, extent)
+    :prune(extent) => prune(edit database, extent)
     :insert(table, columns, rows) => {
       count = modify.insert(edit database, table, columns, rows)
       ["insert {rows_text(count)} into {spell(table)}"]

@@ -5,9 +5,9 @@ import ./plan { BlockForm, Id, Plan, Select, Term }
 // The tables and views that have to be at hand, each with the columns that are read from it.
 pub type Demand = Map<Id, Set<Int>>
 
-pub data Pruned { plan: Plan, demand: Demand }
+pub data LeanPlan { plan: Plan, demand: Demand }
 
-type Pruner {
+type Thinner {
   plan: read Plan,
   outputs: Map<Int, Set<Int>> = Map(),  // Those that are read, of each block that may run.
   demand: Demand = Map(),
@@ -16,23 +16,23 @@ type Pruner {
 pub fn all_columns(width: Size) -> Set<Int> { Set.of(List.filled_by(width, at => at)) }
 
 // The new plan gives the same rows, except that an output which isn't `wanted` may be NULL.
-pub fn prune(plan: Plan, wanted: Set<Int>) -> Pruned {
-  var pruner = Pruner { plan }, forms = plan.blocks.map(block => block.form)
-  pruner.read_block(plan.root(), wanted.keys())
+pub fn leave_out_unread(plan: Plan, wanted: Set<Int>) -> LeanPlan {
+  var thinner = Thinner { plan }, forms = plan.blocks.map(block => block.form)
+  thinner.read_block(plan.root(), wanted.keys())
   for number in reverse 0..forms.size {
-    columns = pruner.outputs.get(number)?.keys() else continue
-    pruner.prune_block(edit forms[number], columns)
+    columns = thinner.outputs.get(number)?.keys() else continue
+    thinner.thin_block(edit forms[number], columns)
   }
 
   // A block may now read less of the query around it, which decides when its condition is tested.
-  var pruned = Plan { sources: plan.sources }
-  for number, form in take forms { pruned.add_block(form, plan.blocks[number].width) }
-  Pruned { plan: pruned, demand: take pruner.demand }
+  var lean = Plan { sources: plan.sources }
+  for number, form in take forms { lean.add_block(form, plan.blocks[number].width) }
+  LeanPlan { plan: lean, demand: take thinner.demand }
 }
 
-fn Pruner.prune_block(edit self, edit form: BlockForm, wanted: [Int]) {
+fn Thinner.thin_block(edit self, edit form: BlockForm, wanted: [Int]) {
   match edit form {
-    :select(select) => @prune_select(edit select, wanted)
+    :select(select) => @thin_select(edit select, wanted)
     :arrange(how) => @read_block(how.input, wanted + how.keys.map(key => key.column))
     :combine(operation, left, right) => for side in [left, right] {
       @read_block(side, wanted)
@@ -43,7 +43,7 @@ fn Pruner.prune_block(edit self, edit form: BlockForm, wanted: [Int]) {
   }
 }
 
-fn Pruner.prune_select(edit self, edit select: Select, wanted: [Int]) {
+fn Thinner.thin_select(edit self, edit select: Select, wanted: [Int]) {
   for at, edit output in select.outputs {
     if not select.is_distinct and not wanted.has(at) { output = :constant(:null) }
   }
@@ -59,7 +59,7 @@ fn Pruner.prune_select(edit self, edit select: Select, wanted: [Int]) {
   @read_terms(select.outputs)
 }
 
-fn Pruner.read_terms(edit self, terms: [Term]) {
+fn Thinner.read_terms(edit self, terms: [Term]) {
   for term in terms {
     @read_terms(term.operands())
     match term {
@@ -71,13 +71,13 @@ fn Pruner.read_terms(edit self, terms: [Term]) {
   }
 }
 
-fn Pruner.read_source(edit self, source: Int, columns: [Int]) {
+fn Thinner.read_source(edit self, source: Int, columns: [Int]) {
   match @plan.sources[source] {
     :relation(id) => @demand.get_or_insert(id, Set()).extend(columns)
     :block(block) => @read_block(block, columns)
   }
 }
 
-fn Pruner.read_block(edit self, block: Int, columns: [Int]) {
+fn Thinner.read_block(edit self, block: Int, columns: [Int]) {
   @outputs.get_or_insert(block, Set()).extend(columns)
 }
