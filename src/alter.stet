@@ -84,8 +84,8 @@ fn remove(edit database: Database, name: Str, parts: [Part], cascades: Bool) -> 
 
   removal = Removal(database.schema, parts)
   protect(database.schema, removal.touched().keys())
-  lines = losses(database.schema, removal)
-  if not cascades and not removal.losses.is_empty() {
+  lines = removal_lines(database.schema, removal)
+  if not cascades and not removal.reasons.is_empty() {
     fail refuse("{name} is still needed. With CASCADE, this would\n{lines.join("\n")}")
   }
 
@@ -112,7 +112,7 @@ fn carry_out(edit database: Database, removal: Removal) {
   tables = removal.touched()
     .keys()
     .filter(id => database.schema.get(id).is_table() and not removal.drops(id))
-    .map(id => (id, removal.lost_columns(database.schema.get(id))))
+    .map(id => (id, removal.split(database.schema.get(id)).gone))
   database.reshape(removal.apply(database.schema))
   for (id, positions) in tables {
     database.edit_rows(
@@ -126,15 +126,15 @@ fn carry_out(edit database: Database, removal: Removal) {
 
 // A line for each view that goes, and for each column that goes from a view that stays. Where a
 // view's rows depend on what's removed, that's the reason given.
-fn losses(schema: Schema, removal: Removal) -> List<Text> {
+fn removal_lines(schema: Schema, removal: Removal) -> List<Text> {
   var lines = Map<Part, Text>()
-  for link in removal.losses {
+  for link in removal.reasons {
     view = schema.get(link.reader.relation)
     is_dropped = removal.drops(view.id())
     part = if is_dropped { impact.rows_of(view.id()) } else { link.reader }
-    lost = if is_dropped { "{view.kind()} {view.label()}" } else { "column {label(schema, part)}" }
+    what = if is_dropped { "{view.kind()} {view.label()}" } else { "column {label(schema, part)}" }
     if not lines.has(part) or link.role != :value {
-      lines[part] = "  drop {lost} {reason(schema, link)}"
+      lines[part] = "  drop {what} {reason(schema, link)}"
     }
   }
 

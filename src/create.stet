@@ -9,14 +9,14 @@
 part create_blame, create_build, create_damage, create_report
 
 import graph
+import ./column_split { split_by_names, split_by_parts }
 import ./database { Database }
 import ./impact { Link, dependents, links, rows_of, whole }
 import ./lineage { Part }
 import ./plan { Id }
 import ./published { broken_by, keeps_published, protect }
-import ./redefine { Replacements, dropped_by, with_column_names }
+import ./redefine { Replacements, with_column_names }
 import ./refusal { Refusal, refuse, refuse_at }
-import ./removal { kept_columns }
 import ./report { effect_lines, rewrite_lines }
 import ./run_order { Reads, definition_order, reads_of }
 import ./schema { Definition, Form, Relation, Schema }

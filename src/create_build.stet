@@ -78,7 +78,7 @@ fn Builder.replace(edit self, edit database: Database, view: NewView, note: Str)
 
   // A view in the run answers for itself, when its turn comes.
   outside = @old_links.filter(link => not @run.has(@was.get(link.reader.relation).definition.name))
-  needs = dependents(outside, dropped_by(before, columns))
+  needs = dependents(outside, split_by_names(before, columns).gone_parts())
   if not needs.is_empty() { fail Fault.needed_columns(needs) }
   :replaced
 }

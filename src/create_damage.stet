@@ -48,7 +48,7 @@ fn carry_on(
 
 // The columns that a CASCADE would leave a view, or none if it would take the whole view.
 fn Damage.columns_left(self, now: Schema, view: Relation) -> List<Column>? {
-  kept = kept_columns(view, @gone)
+  kept = split_by_parts(view, @gone).kept
   has_inputs = view.reads.all(input => now.relations.has(input))
   if kept.is_empty() or @gone.has(rows_of(view.id())) or not has_inputs { none } else { kept }
 }

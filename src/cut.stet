@@ -11,49 +11,50 @@ type Cutter {
   sql: Str,
   plan: read Plan,
   outline: read Outline,
-  dead: List<Set<Int>>,       // For each block, the outputs that can't be computed any more.
-  wrapped: Set<Int> = Set(),  // The selects that come to name the columns of a subquery in FROM.
+  uncomputable: List<Set<Int>>,  // For each block, the outputs that depend on what's gone.
+  wrapped: Set<Int> = Set(),     // The selects that come to name the columns of a subquery in FROM.
   edits: List<Edit> = [],
 }
 
-// `unwanted` are outputs of the view that have to go even though they could still be computed.
-pub fn cut(sql: Str, was: Resolved, gone: Set<Part>, unwanted: Set<Int>) -> Text {
+// `gone` is all that's being removed. `gone_columns` are the positions of the view's own columns
+// among that, which go even if they could still be computed.
+pub fn cut(sql: Str, was: Resolved, gone: Set<Part>, gone_columns: Set<Int>) -> Text {
   traced = trace(was.plan)
-  dead = traced.map(lineage => {
+  uncomputable = traced.map(lineage => {
     Set.of(
       indexes(lineage.outputs.size).filter(at => lineage.outputs[at].any(part => gone.has(part)))
     )
   })
 
-  // A block whose rows can't be decided is inside an output that's dead, or a WITH that's unused.
+  // A block whose rows can't be decided is inside an output that goes, or a WITH that's unused.
   is_broken = traced.map(lineage => lineage.rows.any(need => gone.has(need.part)))
-  var cutter = Cutter { sql, plan: was.plan, outline: was.outline, dead }
+  var cutter = Cutter { sql, plan: was.plan, outline: was.outline, uncomputable }
   for clause in was.outline.with_clauses { cutter.cut_with(clause, is_broken) }
 
   var asked = List.filled(traced.size, Set<Int>()), closings = List<Edit>()
-  asked[was.plan.root()] = unwanted
+  asked[was.plan.root()] = gone_columns
   for number, block in reverse was.plan.blocks {
     if is_broken[number] { continue }
     site = was.outline.blocks[number]
-    var lost = dead[number].union(asked[number])
-    if not lost.all(at => dead[number].has(at) or cutter.is_loose(number, at)) {
-      (opening, closing) = wrapper(site, dead[number], lost)
+    var gone_outputs = uncomputable[number].union(asked[number])
+    if not gone_outputs.all(at => uncomputable[number].has(at) or cutter.is_loose(number, at)) {
+      (opening, closing) = wrapper(site, uncomputable[number], gone_outputs)
       cutter.edits.push(insertion(site.span.start, opening))
       closings.push(insertion(site.span.end, closing))
       cutter.wrapped.add(was.plan.naming_select(number))
-      lost = copy dead[number]
+      gone_outputs = copy uncomputable[number]
     }
 
-    cutter.renumber_keys(site, lost)
+    cutter.renumber_keys(site, gone_outputs)
     match block.form {
       :select(select) => {
-        if cutter.wrapped.has(number) { cutter.add_aliases(site, lost) }
-        cutter.cut_select(number, select, lost)
+        if cutter.wrapped.has(number) { cutter.add_aliases(site, gone_outputs) }
+        cutter.cut_select(number, select, gone_outputs)
       }
-      :arrange(how) => asked[how.input] = lost
+      :arrange(how) => asked[how.input] = gone_outputs
       :combine(_, left, right) => {
-        asked[left] = lost
-        asked[right] = lost
+        asked[left] = gone_outputs
+        asked[right] = gone_outputs
       }
     }
   }
@@ -72,17 +73,17 @@ fn Cutter.is_loose(self, block: Int, position: Int) -> Bool {
   }
 }
 
-// The text to put before and after a block that has lost its `dead` outputs, to hide the rest of
-// `lost`. The right side of a UNION ALL may repeat a name, so it gets new ones from an empty
-// select.
-fn wrapper(site: BlockSite, dead: Set<Int>, lost: Set<Int>) -> (Text, Text) {
-  inner = indexes(site.columns.size).filter(at => not dead.has(at))
+// The text to put before and after a block that only has its `uncomputable` outputs cut out, to
+// hide the others that are `gone`. The right side of a UNION ALL may repeat a name, so it gets new
+// ones from an empty select.
+fn wrapper(site: BlockSite, uncomputable: Set<Int>, gone: Set<Int>) -> (Text, Text) {
+  inner = indexes(site.columns.size).filter(at => not uncomputable.has(at))
   has_repeats = Set.of(inner.map(at => site.columns[at].name)).size < inner.size
   names = List.filled_by(site.columns.size, at => {
     if has_repeats { "column_{at + 1}" } else { spell(site.columns[at].name) }
   })
 
-  kept = inner.filter(at => not lost.has(at)).map(at => names[at])
+  kept = inner.filter(at => not gone.has(at)).map(at => names[at])
   opening = "SELECT {if kept.is_empty() { placeholder(site) } else { kept.join(", ") }} FROM ("
   if not has_repeats { return (opening, ") AS kept") }
   header = inner.map(at => "NULL AS {names[at]}").join(", ")
@@ -114,29 +115,29 @@ fn Cutter.cut_with(edit self, clause: outline.WithSite, is_broken: [Bool]) {
   }
 }
 
-fn Cutter.renumber_keys(edit self, site: BlockSite, lost: Set<Int>) {
+fn Cutter.renumber_keys(edit self, site: BlockSite, gone: Set<Int>) {
   for key in site.keys {
-    shift = lost.count(at => at < key.position)
+    shift = gone.count(at => at < key.position)
     if shift > 0 and not key.is_name {
       @edits.push(replacement(key.span, "{key.position + 1 - shift}"))
     }
   }
 }
 
-fn Cutter.add_aliases(edit self, site: BlockSite, lost: Set<Int>) {
+fn Cutter.add_aliases(edit self, site: BlockSite, gone: Set<Int>) {
   for item in site.items {
-    if not lost.has(item.first) and item.missing_alias() is some(alias) { @edits.push(alias) }
+    if not gone.has(item.first) and item.missing_alias() is some(alias) { @edits.push(alias) }
   }
 }
 
-fn Cutter.cut_select(edit self, block: Int, select: Select, lost: Set<Int>) {
-  if lost.is_empty() { return }
+fn Cutter.cut_select(edit self, block: Int, select: Select, gone: Set<Int>) {
+  if gone.is_empty() { return }
   site = @outline.blocks[block]
-  var is_kept = site.items.map(item => positions(item).any(at => not lost.has(at)))
+  var is_kept = site.items.map(item => positions(item).any(at => not gone.has(at)))
   for at, item in site.items {
-    if is_kept[at] and not @shrinks_by_itself(block, select, item, lost) {
+    if is_kept[at] and not @shrinks_by_itself(block, select, item, gone) {
       list = positions(item)
-        .filter(each => not lost.has(each))
+        .filter(each => not gone.has(each))
         .map(each => @spelled_item(select.outputs[each], site.columns[each].name))
       @edits.push(replacement(item.entry.span, list.join(", ")))
     }
@@ -151,7 +152,7 @@ fn Cutter.cut_select(edit self, block: Int, select: Select, lost: Set<Int>) {
 
   // Without its last aggregate, a select would give a row for each row, and not just one.
   has_aggregate =
-    indexes(select.outputs.size).any(at => not lost.has(at) and select.outputs[at].has_aggregate())
+    indexes(select.outputs.size).any(at => not gone.has(at) and select.outputs[at].has_aggregate())
   if site.group_at is some(at) and select.group_keys is not none and not has_aggregate {
     @edits.push(insertion(at, " GROUP BY ()"))
   }
@@ -169,18 +170,19 @@ fn Cutter.shrinks_by_itself(
   block: Int,
   select: Select,
   item: ItemSite,
-  lost: Set<Int>,
+  gone: Set<Int>,
 ) -> Bool {
-  loses = positions(item).filter(at => lost.has(at))
+  own = positions(item).filter(at => gone.has(at))
   has_placeholder = select.joins.any(join => {
     if item.form is :wildcard(some(alias)) and alias.text != @outline.tables[join.source].known_as {
       return false
     }
 
-    @plan.sources[join.source] is :block(inner) and @dead[inner].size == @plan.blocks[inner].width
+    @plan.sources[join.source] is :block(inner)
+      and @uncomputable[inner].size == @plan.blocks[inner].width
   })
 
-  loses.is_empty() or (loses.all(at => @dead[block].has(at)) and not has_placeholder)
+  own.is_empty() or (own.all(at => @uncomputable[block].has(at)) and not has_placeholder)
 }
 
 fn Cutter.spelled_item(self, term: Term, name: Str) -> Text {

@@ -1,4 +1,5 @@
 // Changes a relation's columns, without letting the change leak into the views that read it.
+import ./column_split { split_by_names }
 import ./cut { cut }
 import ./edits
 import ./lineage { Part }
@@ -47,18 +48,6 @@ pub fn with_column_names(schema: Schema, view: Str, sql: Str, names: [Text]) -> 
   })
 }
 
-// The columns of a view that it won't have once it has these instead. They're matched by name.
-pub fn dropped_by(view: Relation, columns: [Column]) -> List<Part> {
-  var parts = List<Part>()
-  for column, before in view.columns {
-    if not columns.any(now => now.name == before.name) {
-      parts.push(Part { relation: view.id(), column })
-    }
-  }
-
-  parts
-}
-
 // The views that have been given new columns, for their readers to follow.
 //
 // A reader first stops naming the columns that are `gone`, so that it's written for `trimmed`, and
@@ -77,11 +66,11 @@ pub fn Replacements.new(was: Schema) -> Replacements {
 
 pub fn Replacements.add(edit self, view: Relation, columns: [Column]) {
   name = view.definition.name
-  kept = view.columns.filter(before => columns.any(column => column.name == before.name))
+  split = split_by_names(view, columns)
   @names[view.id()] = name
-  @gone.extend(dropped_by(view, columns))
-  @trimmed[name] = Heading { id: view.id(), columns: kept }
-  @moved[name] = moved_heading(view.id(), kept, columns)
+  @gone.extend(split.gone_parts())
+  @trimmed[name] = Heading { id: view.id(), columns: split.kept }
+  @moved[name] = moved_heading(view.id(), split.kept, columns)
 }
 
 // A view of the old schema, rewritten to mean what it did. It mustn't need a column that's gone,

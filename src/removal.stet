@@ -1,20 +1,20 @@
 // Works out all that a removal takes with it, and the schema that's left.
+import ./column_split { ColumnSplit, split_by_parts }
 import ./cut { cut }
 import ./impact { Link, dependents, label, links, needs, rows_of, whole }
 import ./lineage { Part, Role }
 import ./plan { Id }
 import ./resolve { resolve_text }
 import ./schema { Definition, Relation, Schema }
-import ./values
 
 // `gone` is what the statement names, and all that depends on it. If a relation's rows are gone, so
-// is the relation. `losses` are the links that it spread by.
-pub type Removal { gone: Set<Part>, pub readonly losses: List<Link> }
+// is the relation. `reasons` are the links that it spread by.
+pub type Removal { gone: Set<Part>, pub readonly reasons: List<Link> }
 
 // A view that loses its last column goes too, and so do those that take their rows from it.
 pub fn Removal.new(schema: Schema, asked: [Part]) -> Removal {
   claim every link in links(schema) {
-    if asked.has(link.input) { result.losses.has(link) }
+    if asked.has(link.input) { result.reasons.has(link) }
   }
 
   // Nothing that stays needs anything that goes.
@@ -35,29 +35,29 @@ pub fn Removal.new(schema: Schema, asked: [Part]) -> Removal {
     invariant every part in gone { asked.has(part) or has_to_go(schema, all, gone, part) }
 
     spec before = gone
-    losses = dependents(all, gone.keys())
-    gone.extend(losses.map(link => link.reader))
+    reasons = dependents(all, gone.keys())
+    gone.extend(reasons.map(link => link.reader))
     prove every link in all {
-      if gone.has(link.input) { losses.has(link) }
+      if gone.has(link.input) { reasons.has(link) }
     }
 
     prove every link in all {
       if gone.has(link.input) { gone.has(link.reader) }
     }
 
-    prove every link in losses { all.has(link) and gone.has(link.input) }
+    prove every link in reasons { all.has(link) and gone.has(link.input) }
     prove every part in before { gone.has(part) }
     prove every part in before { asked.has(part) or has_to_go(schema, all, gone, part) }
     prove every part in gone { asked.has(part) or has_to_go(schema, all, gone, part) }
 
     emptied = newly_emptied(schema, gone)
-    if emptied.is_empty() { return Removal { gone, losses } }
+    if emptied.is_empty() { return Removal { gone, reasons } }
     gone.extend(emptied)
   }
 }
 
 // For parts that nothing but each other depends on.
-pub fn Removal.of_just(parts: [Part]) -> Removal { Removal { gone: Set.of(parts), losses: [] } }
+pub fn Removal.of_just(parts: [Part]) -> Removal { Removal { gone: Set.of(parts), reasons: [] } }
 
 spec fn has_to_go(schema: Schema, all: [Link], gone: Set<Part>, part: Part) -> Bool {
   is_emptied(schema, gone, part) or any link in all { link.reader == part and gone.has(link.input) }
@@ -100,27 +100,12 @@ fn Removal.definitions(self, schema: Schema) -> List<Definition> {
   left
 }
 
-pub fn kept_columns(relation: Relation, gone: Set<Part>) -> List<values.Column> {
-  var kept = List<values.Column>()
-  for column, each in relation.columns {
-    if not gone.has(Part { relation: relation.id(), column }) { kept.push(each) }
-  }
-
-  kept
-}
-
-// The positions of the columns that a table or a view loses, in order.
-pub fn Removal.lost_columns(self, relation: Relation) -> List<Int> {
-  List
-    .filled_by(relation.columns.size, at => at)
-    .filter(column => @gone.has(Part { relation: relation.id(), column }))
-}
+pub fn Removal.split(self, relation: Relation) -> ColumnSplit { split_by_parts(relation, @gone) }
 
 fn Removal.trimmed(self, schema: Schema, relation: Relation) -> Definition {
-  sql = relation.sql()
-    else return Definition { ..relation.definition, form: :table(kept_columns(relation, @gone)) }
-  unwanted = @lost_columns(relation)
-  relation.with_sql(cut(sql, resolve_text(sql, schema.headings), @gone, Set.of(unwanted)))
+  columns = @split(relation)
+  sql = relation.sql() else return Definition { ..relation.definition, form: :table(columns.kept) }
+  relation.with_sql(cut(sql, resolve_text(sql, schema.headings), @gone, Set.of(columns.gone)))
 }
 
 // The schema after the removal. As a check on the rewriting, each view has to have just the columns
@@ -130,9 +115,7 @@ pub fn Removal.apply(self, schema: Schema) -> Schema {
   expected =
     links(schema).filter(link => not @gone.has(link.reader) and not @drops(link.reader.relation))
   if by_name(now, links(now)) != by_name(schema, expected)
-      or now.relations.any(
-        (id, relation) => relation.columns != kept_columns(schema.get(id), @gone)
-      ) {
+      or now.relations.any((id, relation) => relation.columns != @split(schema.get(id)).kept) {
     panic("a rewritten view doesn't mean what it did")
   }
 
