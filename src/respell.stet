@@ -2,7 +2,7 @@
 //
 // It starts with the fewest edits, and spells more out until the new text resolves to the very
 // plan that the old one had. So a collision can make the text longer, but never wrong.
-part respell_items, respell_sparingly
+part respell_collisions, respell_items, respell_sparingly
 
 import ./cascade { Cascade, Output, naming_output }
 import ./dialect { Dialect, null_test }
@@ -16,6 +16,7 @@ import ./refusal { Refusal }
 import ./resolve { Headings, Resolved, resolve }
 import ./tokens { spell }
 import ./syntax
+import ./values { Column }
 
 // `headings` are those after the change, and `changed` are the names there of the relations that
 // changed. `outputs` are the names that the view's own columns are to have. With a `cascade`, the
@@ -33,15 +34,14 @@ pub data Goal {
 //   keeps its old name as its alias.
 // - `explicit_joins` turns USING and NATURAL into ON.
 // - `unique_aliases` renames an alias that hides another, and a WITH that hides a renamed table.
-// - `guarded_keys` counts the name behind a `*` of one column as new. Once that's spelled out in a
-//   subquery, a script can't have the bare name in an ORDER BY beside it. The same goes for
-//   `coalesce`, which spells out the key of a FULL join.
-table Style      | qualifies: Bool | spells_joins: Bool | renames_aliases: Bool | guards_keys: Bool {
+// - `safe_sorting` also qualifies a name wherever spelling out the rest could get an ORDER BY
+//   refused. `exposed_names` has an example.
+table Style      | qualifies: Bool | spells_joins: Bool | renames_aliases: Bool | safe_sorts: Bool {
   plain          | false           | false              | false                 | false
   qualified      | true            | false              | false                 | false
   explicit_joins | true            | true               | false                 | false
   unique_aliases | true            | true               | true                  | false
-  guarded_keys   | true            | true               | true                  | true
+  safe_sorting   | true            | true               | true                  | true
 }
 
 // `was` is what `sql` resolved to before the change. Returns none if no style keeps its plan.
@@ -81,13 +81,13 @@ type Rewriter {
   outline: read Outline,
   goal: Goal,
   style: Style,
-  spared: Set<Site>,                   // These are written in the plain style.
-  aliases: List<Text> = [],            // For each source, after the change.
-  new_names: Set<Text> = Set(),        // Column names that mean something that they didn't.
-  unshared: Set<Text> = Set(),         // Names that were joined on, and now stand for two columns.
-  named_blocks: Set<Int>,              // Those whose outputs are looked up by name.
-  top_blocks: Set<Int>,                // Those that name the view's own columns.
-  carried: Map<Output, Text> = Map(),  // The names that a cascade gives to outputs.
+  spared: Set<Site>,             // These are written in the plain style.
+  aliases: List<Text> = [],      // For each source, after the change.
+  new_names: Set<Text> = Set(),  // Column names that mean something that they didn't.
+  unshared: Set<Text> = Set(),   // Names that were joined on, and now stand for two columns.
+  named_blocks: Set<Int>,        // Those whose outputs are looked up by name.
+  top_blocks: Set<Int>,          // Those that name the view's own columns.
+  carried: Map<Output, Text>,    // The names that a cascade gives to outputs.
 }
 
 fn Rewriter.new(
@@ -97,7 +97,6 @@ fn Rewriter.new(
   style: Style,
   take spared: Set<Site>,
 ) -> Rewriter {
-  top_blocks = Set.of(was.plan.naming_chain(was.plan.root()))
   var rewriter = Rewriter {
     sql,
     plan: was.plan,
@@ -105,48 +104,21 @@ fn Rewriter.new(
     goal,
     style,
     spared,
-    top_blocks,
     named_blocks: named_blocks(was),
+    top_blocks: Set.of(was.plan.naming_chain(was.plan.root())),
+    carried: carried_names(was, goal),
   }
 
-  if goal.cascade is some(cascade) {
-    for output in cascade.outputs_in(was, goal.outputs) {
-      rewriter.carried[output] = cascade.new_name
-    }
-  }
-
-  for at, name in goal.outputs {
-    if name != was.columns[at].name { rewriter.new_names.add(name) }
-  }
-
-  for source, site in was.outline.tables {
-    rewriter.aliases.push(rewriter.new_alias(source, site))
-    if rewriter.new_heading(source) is some(heading) {
-      names = heading.columns.map(column => column.name)
-      rewriter.new_names.extend(
-        names.filter(name => not site.columns.any(before => before.name == name))
-      )
-    }
-  }
-
-  for block in was.plan.blocks {
-    if block.form is :select(select) and rewriter.spells_joins_of(select) {
-      for join in select.joins {
-        if rewriter.can_spell(join) {
-          rewriter.unshared.extend(was.outline.tables[join.source].shared)
-        }
-      }
-    }
-  }
-
-  if style.guards_keys { rewriter.new_names.add(operators.Operator.coalesce.label) }
-  for site in was.outline.blocks {
-    if style.guards_keys and site.items is [ItemSite { form: :wildcard(_), fields: [only], .. }] {
-      rewriter.new_names.add(only.name)
-    }
-  }
-
+  // Each alias has to differ from those before it.
+  for source, site in was.outline.tables { rewriter.aliases.push(rewriter.new_alias(source, site)) }
+  rewriter.new_names = rewriter.find_new_names(was.columns)
+  rewriter.unshared = rewriter.find_unshared()
   rewriter
+}
+
+fn carried_names(was: Resolved, goal: Goal) -> Map<Output, Text> {
+  cascade = goal.cascade else return Map()
+  Map.of(cascade.outputs_in(was, goal.outputs).keys(), output => (output, cascade.new_name))
 }
 
 // A WITH counts even if nothing reads it, since its names still have to differ.
