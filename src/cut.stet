@@ -3,8 +3,9 @@
 import ./edits { Edit, insertion, list_removals, replacement }
 import ./lineage { Part, trace }
 import ./outline { BlockSite, ItemSite, Outline }
-import ./plan { Plan, Select, Term }
+import ./plan { Plan, Select, Slot }
 import ./resolve { Resolved }
+import ./spelling { Naming, spelled_item }
 import ./tokens { Span, spell }
 
 type Cutter {
@@ -14,6 +15,13 @@ type Cutter {
   uncomputable: List<Set<Int>>,  // For each block, the outputs that depend on what's gone.
   wrapped: Set<Int> = Set(),     // The selects that come to name the columns of a subquery in FROM.
   edits: List<Edit> = [],
+}
+
+Cutter is Naming {
+  fn table_alias(self, source: Int) -> Text { @outline.tables[source].known_as }
+  fn column_name(self, slot: Slot) -> Text {
+    @outline.tables[slot.source].columns[slot.column].name
+  }
 }
 
 // `gone` is all that's being removed. `gone_columns` are the positions of the view's own columns
@@ -138,7 +146,9 @@ fn Cutter.cut_select(edit self, block: Int, select: Select, gone: Set<Int>) {
     if is_kept[at] and not @shrinks_by_itself(block, select, item, gone) {
       list = positions(item)
         .filter(each => not gone.has(each))
-        .map(each => @spelled_item(select.outputs[each], site.columns[each].name))
+        .map(
+          each => spelled_item(self, select.outputs[each], site.columns[each].name, is_bare: false)
+        )
       @edits.push(replacement(item.entry.span, list.join(", ")))
     }
   }
@@ -183,19 +193,4 @@ fn Cutter.shrinks_by_itself(
   })
 
   own.is_empty() or (own.all(at => @uncomputable[block].has(at)) and not has_placeholder)
-}
-
-fn Cutter.spelled_item(self, term: Term, name: Str) -> Text {
-  if term is :slot(_) { @spelled(term) } else { "{@spelled(term)} AS {spell(name)}" }
-}
-
-fn Cutter.spelled(self, term: Term) -> Text {
-  match term {
-    :slot(slot) => {
-      table = @outline.tables[slot.source]
-      "{spell(table.known_as)}.{spell(table.columns[slot.column].name)}"
-    }
-    :apply(:coalesce, [left, right]) => "COALESCE({@spelled(left)}, {@spelled(right)})"
-    else => panic("a wildcard stands for no such term")
-  }
 }

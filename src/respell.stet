@@ -14,6 +14,7 @@ import ./parse_query { parse }
 import ./plan { Id, Plan, Select, Slot, Term }
 import ./refusal { Refusal }
 import ./resolve { Headings, Resolved, resolve }
+import ./spelling { Naming, spelled, spelled_item }
 import ./tokens { spell }
 import ./syntax
 import ./values { Column }
@@ -237,14 +238,9 @@ fn Rewriter.shared_name(self, sides: [Term], was: Str) -> Text {
   if sides.all(side => @term_name(side, was) == cascade.new_name) { cascade.new_name } else { was }
 }
 
-// Spells, with qualifiers, one of the terms that a name or an implicit join can stand for.
-fn Rewriter.spelled(self, term: Term) -> Text {
-  match term {
-    :slot(slot) => "{spell(@aliases[slot.source])}.{spell(@name_of(slot))}"
-    :apply(:coalesce, [left, right]) => "COALESCE({@spelled(left)}, {@spelled(right)})"
-    :apply(:equal, [left, right]) => "{@spelled(left)} = {@spelled(right)}"
-    else => panic("no name stands for such a term")
-  }
+Rewriter is Naming {
+  fn table_alias(self, source: Int) -> Text { @aliases[source] }
+  fn column_name(self, slot: Slot) -> Text { @name_of(slot) }
 }
 
 fn Rewriter.edits(self) -> List<Edit> {
@@ -287,7 +283,7 @@ fn Rewriter.reference_edits(self, reference: Reference) -> List<Edit> {
   if reference.qualifier is some(qualifier) {
     all.append(@qualifier_edits(qualifier, reference.term))
   } else if @needs_qualifier(reference.name, reference.term) {
-    return [replacement(reference.name.span, @spelled(reference.term))]
+    return [replacement(reference.name.span, spelled(self, reference.term))]
   }
 
   all + renaming(reference.name, name)
@@ -314,7 +310,7 @@ fn Rewriter.table_edits(self, source: Int, site: TableSite) -> List<Edit> {
 fn Rewriter.join_edits(self, join: plan.Join) -> List<Edit> {
   site = @outline.tables[join.source]
   implicit = site.implicit_join else return []
-  tests = join.conditions.map(condition => @spelled(condition))
+  tests = join.conditions.map(condition => spelled(self, condition))
   condition = "ON {if tests.is_empty() { "TRUE" } else { tests.join(" AND ") }}"
   match implicit {
     :using(_, span) => [replacement(span, condition)]

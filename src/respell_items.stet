@@ -36,7 +36,7 @@ fn Rewriter.item_edits(self, block: Int, select: Select, item: ItemSite) -> List
           or (qualifier is none and @spells_joins_of(select))
           or @covers_new_layout(select, qualifier?.text) {
         is_bare = qualifier is none and select.joins.size == 1
-        list = outputs.map(output => @spelled_item(output.term, output.name, is_bare))
+        list = outputs.map(output => spelled_item(self, output.term, output.name, is_bare))
         return [replacement(item.entry.span, list.join(", "))]
       }
 
@@ -52,12 +52,6 @@ fn Rewriter.covers_new_layout(self, select: Select, qualifier: Str?) -> Bool {
       and heading.slots is not none
       and (qualifier is none or qualifier == @outline.tables[join.source].known_as)
   })
-}
-
-fn Rewriter.spelled_item(self, term: Term, name: Str, is_bare: Bool) -> Text {
-  :slot(slot) = term else return "{@spelled(term)} AS {spell(name)}"
-  column = if is_bare { spell(@name_of(slot)) } else { @spelled(term) }
-  if @name_of(slot) == name { column } else { "{column} AS {spell(name)}" }
 }
 
 // Adds the alias that gives an output its name, or takes off one that the change makes needless.
