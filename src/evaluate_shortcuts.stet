@@ -24,9 +24,6 @@ const first_stretch = 8
 const tries_per_hop = 4
 const listed_per_try = 16
 
-// A sieve often lets most rows through, and then it would slow a short search down.
-const min_rows_to_sieve = 32
-
 // Moves the search on, and returns whether it has any rows left.
 fn Evaluator.next_stretch(
   edit self,
@@ -77,22 +74,22 @@ fn Evaluator.worth_trying(
   known =
     copy @shortcuts.get_or_insert_by(source, () => Frozen.of(shortcuts(plan, select, order, step)))
   for number, shortcut in known.value {
-    if shortcut[0].is_sieve and count < min_rows_to_sieve { continue }
-    if @follow(ShortcutId { step, number }, shortcut, effort) is some(rows) { return rows }
+    if count < shortcut.min_rows { continue }
+    if @follow(ShortcutId { step, number }, shortcut.hops, effort) is some(rows) { return rows }
   }
 
   none
 }
 
-fn Evaluator.follow(edit self, id: ShortcutId, shortcut: Shortcut, effort: Int) -> List<Int>? {
+fn Evaluator.follow(edit self, id: ShortcutId, hops: [Hop], effort: Int) -> List<Int>? {
   var rows = List<Int>()
-  for at, hop in shortcut {
+  for at, hop in hops {
     if rows.size * tries_per_hop > effort { return none }
 
     // Starting from no row finds those whose keys fail, even if the hop before found nothing.
     starts = replace(edit rows, []) + [no_row]
     for start in starts {
-      if at > 0 { @cursor[shortcut[at - 1].source] = start }
+      if at > 0 { @cursor[hops[at - 1].source] = start }
       for listed in @proposed(id, hop) {
         if rows.size + listed.value.size > effort * listed_per_try { return none }
         rows.extend(listed.value)

@@ -9,16 +9,22 @@ import ./schedule { Schedule, key_and_probe, needs_guard }
 // A row of the source is worth trying if each of its `keys` equals that probe, as far as the first
 // one that fails. They're in the order that they're tested in, so such a row may be about to make
 // the query fail, and mustn't be skipped.
-// Most hops end at an `=`. A sieve needn't have one, so it tests a condition such as `c.id = 3`
-// once for each row of c, and not for each pair of rows.
-pub data Hop { source: Int, keys: List<Term> = [], probes: List<Term> = [], is_sieve: Bool = false }
+pub data Hop { source: Int, keys: List<Term>, probes: List<Term> }
 
 // The last hop is to the table whose rows are wanted. Any before it are to tables that are joined
-// later, and each hop's probes may read the rows that the one before it found.
-pub type Shortcut = List<Hop>
+// later, and each hop's probes may read the rows that the one before it found. The shortcut isn't
+// worth taking in a search of fewer than `min_rows`.
+pub data Shortcut { hops: List<Hop>, min_rows: Int = 0 }
 
 // A condition, and whether every row that the select finds has to pass it.
 data Check { term: Term, is_required: Bool }
+
+// The check at `position`, written as `key = probe`. Unless it `reads_both_sides` of the join, one
+// of those is just TRUE.
+data Equation { position: Int, key: Term, probe: Term, reads_both_sides: Bool }
+
+// A sieve often lets most rows through, and then it would slow a short search down.
+const min_rows_to_sieve = 32
 
 // The operators of a key or an `=` that are NULL if any operand is.
 const passes_null_on: List<Operator> = [
@@ -44,48 +50,68 @@ const passes_null_on: List<Operator> = [
 pub fn shortcuts(plan: Plan, select: Select, order: Schedule, at: Int) -> List<Shortcut> {
   checks = checks_from(select, order, at)
   unknown = Set.of(select.joins[at..].map(join => join.source))
-  var found = paths_to(plan, checks, select.joins[at..]).filter_map(path => {
-    (hops, used) = try hops_along(plan, checks, path, unknown)
-    is_of_use = if hops is [hop] {
-      hop.keys != order.steps[at].keys and not hides_failure(checks, used)
+  var found = List<Shortcut>()
+  for path in paths_to(plan, checks, select.joins[at..]) {
+    chain = equations_along(plan, checks, path, unknown) else continue
+    hops = List.filled_by(path.size, step => Hop(path[step], chain[step]))
+    is_of_use = if chain is [equations] {
+      hops[0].keys != order.steps[at].keys and safe_part(checks, equations).size == equations.size
     } else {
       // Only the key of a correlated subquery rules out the rows of earlier tables.
       hops[0].probes.flat_map(probe => plan.slots_in(probe)).any(slot => not select.owns(slot))
     }
 
-    if is_of_use { hops } else { none }
-  })
+    if is_of_use { found.push(Shortcut { hops }) }
+  }
 
   // This comes last, since a key usually leaves fewer rows.
   hop = sieve(plan, checks, select.joins[at].source, unknown)
-  is_new = not found.any(other => other is [keyed] and keyed.keys == hop.keys)
-  if is_new and hop.keys.size > order.steps[at].keys.size { found.push([hop]) }
+  is_new = not found.any(other => other.hops is [keyed] and keyed.keys == hop.keys)
+  if is_new and hop.keys.size > order.steps[at].keys.size {
+    found.push(Shortcut { hops: [hop], min_rows: min_rows_to_sieve })
+  }
+
   found
 }
 
-fn sieve(plan: Plan, checks: [Check], source: Int, unknown: Set<Int>) -> Hop {
-  (hop, used) = hop_to(plan, checks, source, slot => not unknown.has(slot.source), is_sieve: true)
-  var width = 0
+fn Hop.new(source: Int, equations: [Equation]) -> Hop {
+  Hop { source, keys: equations.map(each => each.key), probes: equations.map(each => each.probe) }
+}
+
+// Skipping a row mustn't hide a failure. So these are the equations that come before the first of
+// the other checks that could fail.
+fn safe_part(checks: [Check], equations: [Equation]) -> [Equation] {
+  from equations
+
+  var count = 0
   for position, check in checks {
-    if not used.has(position) {
-      if needs_guard(check.term) { break }  // Skipping a row could hide its failure here.
-    } else if position > 0 and has_correlated_subquery(plan, check.term) {
-      break  // That may be slow, and the checks before it may spare it most rows.
-    } else {
-      width += 1
+    if equations.get(count)?.position == position {
+      count += 1
+    } else if needs_guard(check.term) {
+      break
     }
   }
 
-  hop.leading(width)
+  equations[..count]
+}
+
+// A hop that needs no `=` between the two sides. So it tests a condition such as `c.id = 3` once
+// for each row of c, and not for each pair of rows.
+fn sieve(plan: Plan, checks: [Check], source: Int, unknown: Set<Int>) -> Hop {
+  equations = equations_for(plan, checks, source, slot => not unknown.has(slot.source))
+  safe = safe_part(checks, equations)
+
+  // A correlated subquery may be slow, and the checks before it may spare it most rows.
+  slow = safe.find_where(each => {
+    each.position > 0 and has_correlated_subquery(plan, checks[each.position].term)
+  })
+
+  Hop(source, safe[..slow else safe.size])
 }
 
 fn has_correlated_subquery(plan: Plan, term: Term) -> Bool {
   (term is :subquery(_, block, _) and not plan.blocks[block].outer.is_empty())
     or term.operands().any(operand => has_correlated_subquery(plan, operand))
-}
-
-fn Hop.leading(self, width: Int) -> Hop {
-  Hop { ..self, keys: @keys[..width], probes: @probes[..width] }
 }
 
 // What's tested of a row of this join and may rule it out, in order.
@@ -140,67 +166,54 @@ fn paths_to(plan: Plan, checks: [Check], joins: [Join]) -> List<List<Int>> {
   paths
 }
 
-// Returns a hop to each source of the path, and the positions of the checks that they stand for.
-fn hops_along(
+// The equations for a hop to each source of the path, as far as the last that reads both sides.
+// Returns none if a source has no such equation.
+fn equations_along(
   plan: Plan,
   checks: [Check],
   path: [Int],
   unknown: Set<Int>,
-) -> (Shortcut, List<Int>)? {
-  var hops = Shortcut(), all_used = List<Int>()
+) -> List<List<Equation>>? {
+  var chain = List<List<Equation>>(), previous: Int? = none
   for source in path {
-    previous = hops.last()?.source
-    (hop, used) =
-      hop_to(plan, checks, source, slot => slot.source == previous or not unknown.has(slot.source))
-    if used.is_empty() { return none }
-    hops.push(hop)
-    all_used.append(used)
+    var equations = equations_for(
+      plan,
+      checks,
+      source,
+      slot => slot.source == previous or not unknown.has(slot.source),
+    )
+    last = try equations.find_last_where(each => each.reads_both_sides)
+    equations.truncate(last + 1)
+    chain.push(equations)
+    previous = source
   }
 
-  (hops, all_used)
+  chain
 }
 
-// Returns a hop whose probes only read what's known, and the positions of the checks that it stands
-// for. Unless it's a sieve, it ends at its last `=`, and is empty if it has none.
-fn hop_to(
+// The required checks that can be written with a key on the source, and a probe that only reads
+// what's known.
+fn equations_for(
   plan: Plan,
   checks: [Check],
   source: Int,
   is_known: fn(Slot) -> Bool,
-  is_sieve: Bool = false,
-) -> (Hop, List<Int>) {
-  var hop = Hop { source, is_sieve }, used = List<Int>(), width = 0
+) -> List<Equation> {
+  var equations = List<Equation>()
   for position, check in checks {
     if not check.is_required { continue }
     slots = plan.slots_in(check.term)
-
-    // A check on just one side is written as an `=` with TRUE.
     yes = Term.constant(:boolean(true))
     holds = Term.apply(:case_when, [check.term, yes, :constant(:null)])
-    (key, probe) = if slots.all(is_known) {
-      (yes, holds)
+    if slots.all(is_known) {
+      equations.push(Equation { position, key: yes, probe: holds, reads_both_sides: false })
     } else if slots.all(slot => slot.source == source) {
-      (holds, yes)
-    } else {
-      sides = key_and_probe(plan, source, check.term) else continue
-      if not plan.slots_in(sides.1).all(is_known) { continue }
-      width = used.size + 1
-      sides
+      equations.push(Equation { position, key: holds, probe: yes, reads_both_sides: false })
+    } else if key_and_probe(plan, source, check.term) is some((key, probe))
+        and plan.slots_in(probe).all(is_known) {
+      equations.push(Equation { position, key, probe, reads_both_sides: true })
     }
-
-    hop.keys.push(key)
-    hop.probes.push(probe)
-    used.push(position)
   }
 
-  if is_sieve { (hop, used) } else { (hop.leading(width), used[..width]) }
-}
-
-// Whether a row could fail on some other check, before it got to the used one that rules it out.
-fn hides_failure(checks: [Check], used: [Int]) -> Bool {
-  for position, check in checks[..used.max() else 0] {
-    if needs_guard(check.term) and not used.has(position) { return true }
-  }
-
-  false
+  equations
 }
