@@ -96,7 +96,7 @@ These are the ones that neither SPEC.md nor README.md gives.
 - A value that nothing reads isn't computed, so it can't make a query fail. That goes for an inner
   output, and for a column of a view that isn't stored.
 - A false condition guards a division, a cast or a subquery that's written after it, in a query, an
-  UPDATE or a DELETE. A NULL one does so only in WHERE, ON, HAVING or the WHEN of a CASE.
+  UPDATE or a DELETE. A NULL one does so only where it decides a WHERE, an ON, a HAVING or a WHEN.
 - Nothing guards an overflow but CASE, and a join with an empty table isn't a guard. A pair of rows
   that a later condition rules out may or may not overflow.
 - A correlated subquery's key may rule out a row of a table that's joined earlier before anything
