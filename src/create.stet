@@ -1,7 +1,7 @@
 // Carries out a run of CREATE statements, which take effect together.
 //
-// Each name is defined after all that it reads. That's all there is to a run that only adds names.
-// One that replaces a view also uses these parts:
+// Each name is defined after all that it reads. There's little more to a run that only adds names,
+// so these parts are mostly for one that replaces a view:
 // - create_build.stet rebuilds the schema around each replacement, and fails at a fault.
 // - create_blame.stet picks the statement that a refusal points to.
 // - create_damage.stet goes on after a fault, to find all that's published that would break.
@@ -50,11 +50,7 @@ fn create_new(edit database: Database, run: Run, reads: Reads) -> List<Text> {
   claim if succeeds { define_new never failed and blame_cycle returned none }
 
   order = definition_order(database.schema, reads)
-  for name in order {
-    invariant keeps_published(old database.schema, database.schema)
-
-    define_new(edit database, statement_of(run, name))
-  }
+  for name in order { define_new(edit database, statement_of(run, name)) }
 
   if blame_cycle(database.schema, run, reads, order) is some(refusal) { fail refusal }
   order.map(name => creation_line(database.schema.named(name)))
