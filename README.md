@@ -290,11 +290,12 @@ noticed.
 **How it's tested.** Most of the rules are tried on random catalogs whose names collide and whose
 expressions can fail, and are judged by the rows that the views give (src/rules.tests). Queries on
 integers are compared with SQLite (test/sqlite.py), and joins with a run that takes no shortcuts
-(src/evaluate.tests). The refusals are compared with a model of PostgreSQL's rules, but PostgreSQL
-itself isn't run (src/dialect.tests). A simulated machine kills `init`, `apply` and `load`, cuts the
-power and fails the disk at each file operation (src/main_crashes.tests), and swaps the catalog for
-another (src/main_files.tests). test/large.py runs and kills the real program on 600 views over
-100,000 rows, and test/run.sh runs the session above.
+(src/evaluate.tests). The names of outputs, and what parentheses mean, are compared with a model of
+PostgreSQL's rules, but PostgreSQL itself isn't run (src/dialect.tests). A simulated machine kills
+`init`, `apply` and `load`, cuts the power and fails the disk at each file operation
+(src/main_crashes.tests), and swaps the catalog for another (src/main_files.tests). test/large.py
+runs and kills the real program on 600 views over 100,000 rows, and test/run.sh runs the session
+above.
 
 ## How the code works
 
